@@ -1,0 +1,32 @@
+// Counts of licenses, by kind.
+
+// A kind that isn't listed has a count of 0.
+pub type Licenses = Map<Text, u32>
+
+pub fn count(licenses: Licenses, kind: Str) -> u32 { licenses.get(kind) else 0 }
+
+pub fn is_nothing(licenses: Licenses) -> Bool { licenses.all((_, number) => number == 0) }
+
+// Returns what `wanted` has beyond `taken`. It lists no kind with a count of 0.
+pub fn beyond(wanted: Licenses, taken: Licenses) -> Licenses {
+  claim every kind: Text {
+    count(result, kind) == max(Int(count(wanted, kind)) - count(taken, kind), 0)
+  }
+
+  var rest = Licenses()
+  for kind, number in wanted {
+    if number > count(taken, kind) { rest[kind] = number - count(taken, kind) }
+  }
+
+  rest
+}
+
+// For example, "2 sim + 1 wave".
+pub fn describe(licenses: Licenses) -> Text {
+  if is_nothing(licenses) { return "no licenses" }
+  kinds = licenses.keys().filter(kind => count(licenses, kind) > 0).sorted()
+  kinds.map(kind => "{count(licenses, kind)} {kind}").join(" + ")
+}
+
+expect describe(Map.of_pairs([("wave", 1), ("lint", 0), ("sim", 2)])) == "2 sim + 1 wave"
+expect describe(Licenses()) == "no licenses"
