@@ -1,12 +1,53 @@
 // All that the reclaimer remembers, and the rules for changing it. Nothing here does any I/O.
-part plans
+part plans, checks
 
 import json { Json }
 import ./choice { Holder }
 import ./licenses { Licenses, beyond, count, is_nothing }
+import ./notices { Notice, Obstacle }
 import ./survey { Survey, Waiter }
 
-// Sessions and waiters are named by their session ids.
-pub data Ledger { last_plan_number: Int = 0, plans: List<Plan> = [] }
+// The maps' keys are session ids.
+pub data Ledger {
+  last_plan_number: Int = 0,
+  plans: List<Plan> = [],
+  // Sessions to leave alone, after an objection or a failure.
+  kept_until: Map<Text, Moment> = Map(),
+  // Notices that haven't been delivered yet. A session's latest replaces any earlier one.
+  outbox: Map<Text, Notice> = Map(),
+}
 
 pub Ledger is Json { is_saved = true }
+
+// What the watcher knows at one poll.
+pub data Round {
+  survey: Survey,
+  now: Moment,
+  min_idle: Duration,
+  // The sessions that had a job running when the poll began. Each has one job at a time.
+  busy: Set<Text>,
+}
+
+// Slow work that the watcher does beside its polling.
+pub type Job = carry_out(Plan) | deliver(Notice)
+
+pub fn Job.sessions(self) -> List<Text> {
+  match self {
+    :carry_out(plan) => plan.members.map(member => member.session)
+    :deliver(notice) => [notice.session]
+  }
+}
+
+// Brings the ledger up to date with a poll, and returns the jobs to start.
+pub fn Ledger.review(edit self, round: Round) -> List<Job> {
+  @check_plans(round)
+  @kept_until.retain((_, until) => round.now < until)
+  @outbox.retain((session, _) => round.survey.sessions.has(session))
+
+  var jobs = @make_plans(round).map(plan => Job.carry_out(plan))
+  for session, notice in @outbox {
+    if not round.busy.has(session) { jobs.push(:deliver(notice)) }
+  }
+
+  jobs
+}

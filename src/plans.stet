@@ -31,19 +31,31 @@ fn Ledger.shortfall(self, queue: [Waiter], place: Size, free: Licenses) -> Licen
   beyond(queue[place].needs, spare)
 }
 
-// A session that's queued for a license only looks idle.
-fn Ledger.idle_holders(self, survey: Survey, min_idle: Duration) -> List<Holder> {
-  survey.sessions.filter_map((id, session) => {
-    is_idle = session.state is :running and session.idle_seconds >= min_idle.seconds()
-    if not is_idle or survey.is_queued(id) or @plans.any(plan => plan.has(id)) { return none }
-    Holder { session: id, holds: try survey.pool.held.get(id), idle_seconds: session.idle_seconds }
+// A session that's queued for a license only looks idle. One with an undelivered notice has an
+// owner who may be out of reach, and who mustn't get that notice after a new warning.
+fn Ledger.is_available(self, session: Str, round: Round) -> Bool {
+  not round.survey.is_queued(session)
+    and not @outbox.has(session)
+    and not @is_kept(session, round.now)
+    and not round.busy.has(session)
+    and not @plans.any(plan => plan.has(session))
+}
+
+fn Ledger.idle_holders(self, round: Round) -> List<Holder> {
+  round.survey.sessions.filter_map((id, session) => {
+    holds = try round.survey.pool.held.get(id)
+    is_idle =
+      session.state is :running and Duration.from_seconds(session.idle_seconds) >= round.min_idle
+    if not is_idle or not @is_available(id, round) { return none }
+    Holder { session: id, holds, idle_seconds: session.idle_seconds }
   })
 }
 
-// Makes a plan for each waiter whom idle sessions could unblock, in the queue's order. The sessions
-// in `busy` have a job running, and are left out. Returns the new plans.
-fn Ledger.make_plans(edit self, survey: Survey, min_idle: Duration, busy: Set<Text>) -> List<Plan> {
-  var idle = @idle_holders(survey, min_idle).filter(holder => not busy.has(holder.session))
+// Makes a plan for each waiter whom idle sessions could unblock, in the queue's order, and returns
+// the new plans.
+fn Ledger.make_plans(edit self, round: Round) -> List<Plan> {
+  survey = round.survey
+  var idle = @idle_holders(round)
   var made = List<Plan>()
   queue = survey.pool.queue
   for place, waiter in queue {

@@ -1,0 +1,86 @@
+// Checking that a plan still stands, and calling it off when it doesn't.
+part of ledger
+
+pub fn Ledger.plan(self, number: Int) -> Plan? { @plans.first_where(plan => plan.number == number) }
+
+pub fn Ledger.is_kept(self, session: Str, now: Moment) -> Bool {
+  @kept_until.get(session) is some(until) and now < until
+}
+
+// Returns the members that the waiter still needs, with what they hold now.
+fn Ledger.still_needed(self, plan: Plan, survey: Survey, now: Moment) -> List<Holder> {
+  for member in plan.members {
+    session = survey.sessions.get(member.session) else fail Obstacle.session_gone
+    if session.state is not :running or session.owner != member.owner { fail Obstacle.session_gone }
+
+    was_used = session.activity != member.activity or session.idle_seconds < member.idle_seconds
+    if was_used or survey.is_queued(member.session) { fail Obstacle.activity }
+    if @is_kept(member.session, now) { fail Obstacle.objection }
+  }
+
+  queue = survey.pool.queue
+  place =
+    queue.find_where(waiter => waiter.session == plan.waiter.session) else fail Obstacle.waiter_gone
+  short = @shortfall(queue, place, survey.pool.free)
+  if is_nothing(short) { fail Obstacle.not_needed }
+
+  holders = plan.members.map(member => Holder {
+    session: member.session,
+    holds: survey.held_by(member.session),
+    idle_seconds: member.idle_seconds,
+  })
+
+  if not choice.covers(holders, short) { fail Obstacle.not_enough }
+  choice.trim(holders, short)
+}
+
+// Checks a plan before its next step, and lets off any members that it can now do without.
+pub fn Ledger.confirm(edit self, number: Int, survey: Survey, now: Moment) -> List<Holder> {
+  at = @plans.find_where(plan => plan.number == number) else fail Obstacle.ended
+  needed = @still_needed(@plans[at], survey, now)
+  members = copy @plans[at].members
+  @plans[at].members.clear()
+  for member in members {
+    if needed.any(holder => holder.session == member.session) {
+      @plans[at].members.push(member)
+    } else {
+      @tell(notices.called_off(member.owner, member.session, :not_needed))
+    }
+  }
+
+  needed
+}
+
+// Does nothing if the plan has ended already.
+pub fn Ledger.call_off(edit self, number: Int, obstacle: Obstacle) {
+  at = @plans.find_where(plan => plan.number == number) else return
+  plan = @plans.remove(at)
+  for member in plan.members {
+    @tell(notices.called_off(member.owner, member.session, obstacle))
+  }
+}
+
+fn Ledger.check_plans(edit self, round: Round) {
+  for plan in copy @plans {
+    // If its task is gone, as after a restart, nobody knows whether the owners were warned.
+    if not plan.members.all(member => round.busy.has(member.session)) {
+      @call_off(plan.number, :interrupted)
+      continue
+    }
+
+    _ = @still_needed(plan, round.survey, round.now) catch obstacle {
+      @call_off(plan.number, obstacle)
+    }
+  }
+}
+
+// Leaves a session out of new plans for a while. It never shortens an owner's objection.
+pub fn Ledger.rest(edit self, session: Str, until: Moment) {
+  if not @is_kept(session, until) { @kept_until[session] = until }
+}
+
+fn Ledger.tell(edit self, notice: Notice) { @outbox[notice.session] = notice }
+
+pub fn Ledger.mark_delivered(edit self, notice: Notice) {
+  if @outbox.get(notice.session) == notice { @outbox.swap_remove(notice.session) }
+}

@@ -1,0 +1,85 @@
+import ./helpers { of, survey_of }
+
+const start = Moment.epoch()
+
+fn blocked() -> Survey {
+  survey_of([("a", "sim"), ("b", "wave")], [("w", "sim wave")])
+}
+
+fn round_of(survey: Survey, busy: [Text] = ["a", "b"], now: Moment = start) -> Round {
+  Round { survey, now, min_idle: 30m, busy: Set.of(busy) }
+}
+
+// Plan 1 parks a and b for w.
+fn with_plan() -> Ledger {
+  var ledger = Ledger {}
+  _ = ledger.review(round_of(blocked(), busy: []))
+  ledger
+}
+
+fn expect_called_off(survey: Survey, obstacle: Obstacle) {
+  var ledger = with_plan()
+  expect ledger.confirm(1, survey, start) fails obstacle
+  _ = ledger.review(round_of(survey))
+  expect ledger.plans.is_empty()
+  expect ledger.outbox["b"] == notices.called_off("b-owner", "b", obstacle)
+  expect ledger.confirm(1, blocked(), start) fails :ended
+}
+
+test "a plan stands while nothing changes" {
+  var ledger = with_plan()
+  expect ledger.review(round_of(blocked())).is_empty()
+  expect ledger.confirm(1, blocked(), start).size == 2
+}
+
+test "any sign of use in one session calls off the whole plan" (sign: u8) {
+  var survey = blocked()
+  match sign % 4 {
+    0 => survey.sessions["a"].activity = 2
+    1 => survey.sessions["a"].activity = 0
+    2 => survey.sessions["a"].idle_seconds = 5
+    else => survey.pool.queue.push(Waiter { session: "a", user: "a-owner", needs: of("lint") })
+  }
+
+  expect_called_off(survey, :activity)
+}
+
+test "a plan is called off when the waiter or a member is gone" {
+  expect_called_off(survey_of([("a", "sim"), ("b", "wave")], []), :waiter_gone)
+  expect_called_off(survey_of([("b", "wave")], [("w", "sim wave")]), :session_gone)
+}
+
+test "a plan is called off when it would free too little, or isn't needed" {
+  idle = [("a", "sim"), ("b", "wave")]
+  expect_called_off(survey_of(idle, [("w", "sim wave lint")]), :not_enough)
+  expect_called_off(survey_of([("a", ""), ("b", "wave")], [("w", "sim wave")]), :not_enough)
+  expect_called_off(survey_of(idle, [("w", "sim wave")], free: "sim wave"), :not_needed)
+}
+
+test "a member is let off when its license turns up elsewhere" {
+  var ledger = with_plan(), survey = blocked()
+  survey.pool.free = of("sim")
+  expect ledger.confirm(1, survey, start).map(holder => holder.session) == ["b"]
+  expect not ledger.plans[0].has("a") and ledger.outbox.keys() == ["a"]
+}
+
+test "after a restart the owners are told, and only then warned again" {
+  var ledger = with_plan()
+  jobs = ledger.review(round_of(blocked(), busy: []))
+  expect jobs.size == 2 and ledger.plans.is_empty()
+
+  for job in jobs {
+    if job is :deliver(notice) { ledger.mark_delivered(notice) }
+  }
+
+  expect ledger.review(round_of(blocked(), busy: [])) is [:carry_out(_)]
+}
+
+test "a resting session is left out until its time is up, which is never brought forward" {
+  var ledger = Ledger {}
+  ledger.rest("a", start + 2h)
+  ledger.rest("a", start + 1h)
+  expect ledger.review(round_of(blocked(), busy: [], now: start + 119m)).is_empty()
+  expect ledger.review(round_of(blocked(), busy: [], now: start + 2h)).size == 1
+  expect ledger.kept_until.is_empty()
+}

@@ -1,0 +1,42 @@
+// What owners are told.
+import json { Json }
+import shlex
+
+pub type Event = warning | called_off
+
+pub data Notice is Json { to: Text, session: Text, event: Event, text: Text }
+
+// Why a plan was called off.
+pub table Obstacle | reason: Str {
+  waiter_gone      | "the colleague is no longer waiting"
+  not_needed       | "its licenses are no longer needed"
+  not_enough       | "the plan would no longer free enough"
+  activity         | "a session in the plan was used"
+  session_gone     | "a session in the plan is no longer running"
+  objection        | "an owner objected"
+  not_warned       | "an owner couldn't be warned"
+  not_checked      | "the sessions couldn't be checked again"
+  not_saved        | "a session in the plan couldn't save"
+  ended            | "the plan has ended already"
+  interrupted      | "the reclaimer was interrupted"
+}
+
+// Owners paste these into a shell, and a session's id may be any text.
+fn command(verb: Str, session: Str) -> Text {
+  end_of_options = if session.starts_with("-") { "-- " } else { "" }
+  "reclaimer {verb} {end_of_options}{shlex.quote(session)}"
+}
+
+pub fn warning(to: Str, session: Str, waiter: Str, time: Duration) -> Notice {
+  text = "Your session {session} is idle, and {waiter} is waiting for its licenses. "
+    + "It will be saved and parked in {time}, unless you use it or run: {command("keep", session)}"
+  Notice { to, session, event: :warning, text }
+}
+
+pub fn called_off(to: Str, session: Str, obstacle: Obstacle) -> Notice {
+  text = "Your session {session} won't be parked after all: {obstacle.reason}."
+  Notice { to, session, event: :called_off, text }
+}
+
+expect command("keep", "s1") == "reclaimer keep s1"
+expect command("keep", "-a; rm b") == "reclaimer keep -- '-a; rm b'"
