@@ -51,17 +51,28 @@ pub fn Ledger.confirm(edit self, number: Int, survey: Survey, now: Moment) -> Li
   needed
 }
 
-// Does nothing if the plan has ended already.
+// Any members that were asked to let go are to be resumed, since part of a plan is no use to its
+// waiter. This does nothing if the plan has ended already.
 pub fn Ledger.call_off(edit self, number: Int, obstacle: Obstacle) {
   at = @plans.find_where(plan => plan.number == number) else return
   plan = @plans.remove(at)
   for member in plan.members {
-    @tell(notices.called_off(member.owner, member.session, obstacle))
+    if plan.committed_at is not none and @parkings.has(member.session) {
+      @parkings[member.session].is_undone = true
+      @tell(notices.undone(member.owner, member.session, obstacle))
+    } else {
+      @tell(notices.called_off(member.owner, member.session, obstacle))
+    }
   }
 }
 
 fn Ledger.check_plans(edit self, round: Round) {
   for plan in copy @plans {
+    if plan.committed_at is some(at) {
+      @settle(plan, at, round)
+      continue
+    }
+
     // If its task is gone, as after a restart, nobody knows whether the owners were warned.
     if not plan.members.all(member => round.busy.has(member.session)) {
       @call_off(plan.number, :interrupted)

@@ -1,21 +1,4 @@
-import ./helpers { of, survey_of }
-
-const start = Moment.epoch()
-
-fn blocked() -> Survey {
-  survey_of([("a", "sim"), ("b", "wave")], [("w", "sim wave")])
-}
-
-fn round_of(survey: Survey, busy: [Text] = ["a", "b"], now: Moment = start) -> Round {
-  Round { survey, now, min_idle: 30m, busy: Set.of(busy) }
-}
-
-// Plan 1 parks a and b for w.
-fn with_plan() -> Ledger {
-  var ledger = Ledger {}
-  _ = ledger.review(round_of(blocked(), busy: []))
-  ledger
-}
+import ./helpers { blocked, of, round_of, start, survey_of, with_plan }
 
 fn expect_called_off(survey: Survey, obstacle: Obstacle) {
   var ledger = with_plan()

@@ -1,3 +1,4 @@
+import ./ledger { Ledger, Round }
 import ./licenses { Licenses }
 import ./survey { Pool, Session, Survey, Waiter }
 
@@ -25,4 +26,35 @@ pub fn survey_of(idle: [(Str, Str)], queue: [(Str, Str)], free: Str = "") -> Sur
       ("{id}", Session { owner: "{id}-owner", state: :running, idle_seconds: 3600, activity: 1 })
     }),
   }
+}
+
+pub const start = Moment.epoch()
+
+pub fn blocked() -> Survey {
+  survey_of([("a", "sim"), ("b", "wave")], [("w", "sim wave")])
+}
+
+pub fn round_of(survey: Survey, busy: [Text] = ["a", "b"], now: Moment = start) -> Round {
+  Round { survey, now, min_idle: 30m, patience: 10m, busy: Set.of(busy) }
+}
+
+// Plan 1 parks a and b for w.
+pub fn with_plan() -> Ledger {
+  var ledger = Ledger {}
+  _ = ledger.review(round_of(blocked(), busy: []))
+  ledger
+}
+
+// The same, after both have saved and been cleared to let go.
+pub fn committed() -> Ledger {
+  var ledger = with_plan()
+  _ = ledger.commit(1, Map.of_pairs([("a", "a.chk"), ("b", "b.chk")]), blocked(), start)
+  ledger
+}
+
+// The tool lets go of a session, and the service frees its licenses.
+pub fn park(edit survey: Survey, session: Str) {
+  survey.sessions[session].state = :parked
+  for kind, number in survey.held_by(session) { survey.pool.free.get_or_insert(kind, 0) += number }
+  survey.pool.held.swap_remove(session)
 }

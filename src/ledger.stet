@@ -1,5 +1,5 @@
 // All that the reclaimer remembers, and the rules for changing it. Nothing here does any I/O.
-part plans, checks
+part plans, checks, parkings
 
 import json { Json }
 import ./choice { Holder }
@@ -11,6 +11,7 @@ import ./survey { Survey, Waiter }
 pub data Ledger {
   last_plan_number: Int = 0,
   plans: List<Plan> = [],
+  parkings: Map<Text, Parking> = Map(),
   // Sessions to leave alone, after an objection or a failure.
   kept_until: Map<Text, Moment> = Map(),
   // Notices that haven't been delivered yet. A session's latest replaces any earlier one.
@@ -24,6 +25,8 @@ pub data Round {
   survey: Survey,
   now: Moment,
   min_idle: Duration,
+  // How long the service may take to confirm that a plan's licenses are free.
+  patience: Duration,
   // The sessions that had a job running when the poll began. Each has one job at a time.
   busy: Set<Text>,
 }
@@ -40,6 +43,7 @@ pub fn Job.sessions(self) -> List<Text> {
 
 // Brings the ledger up to date with a poll, and returns the jobs to start.
 pub fn Ledger.review(edit self, round: Round) -> List<Job> {
+  @follow_parkings(round)
   @check_plans(round)
   @kept_until.retain((_, until) => round.now < until)
   @outbox.retain((session, _) => round.survey.sessions.has(session))

@@ -2,7 +2,7 @@
 import json { Json }
 import shlex
 
-pub type Event = warning | called_off
+pub type Event = warning | called_off | parked
 
 pub data Notice is Json { to: Text, session: Text, event: Event, text: Text }
 
@@ -17,6 +17,7 @@ pub table Obstacle | reason: Str {
   not_warned       | "an owner couldn't be warned"
   not_checked      | "the sessions couldn't be checked again"
   not_saved        | "a session in the plan couldn't save"
+  not_released     | "a session in the plan didn't give up its licenses"
   ended            | "the plan has ended already"
   interrupted      | "the reclaimer was interrupted"
 }
@@ -36,6 +37,18 @@ pub fn warning(to: Str, session: Str, waiter: Str, time: Duration) -> Notice {
 pub fn called_off(to: Str, session: Str, obstacle: Obstacle) -> Notice {
   text = "Your session {session} won't be parked after all: {obstacle.reason}."
   Notice { to, session, event: :called_off, text }
+}
+
+pub fn undone(to: Str, session: Str, obstacle: Obstacle) -> Notice {
+  text = "Parking your session {session} was called off: {obstacle.reason}. "
+    + "If it has let go already, it will be resumed as soon as its licenses are free."
+  Notice { to, session, event: :called_off, text }
+}
+
+pub fn parked(to: Str, session: Str, checkpoint: Str) -> Notice {
+  text = "Your session {session} was saved as {checkpoint} and parked. "
+    + "To get it back, run: {command("resume", session)}"
+  Notice { to, session, event: :parked, text }
 }
 
 expect command("keep", "s1") == "reclaimer keep s1"

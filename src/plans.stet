@@ -10,6 +10,8 @@ pub data Plan {
   members: List<Member>,
   // The kinds of which the members hold more than the waiter is short of.
   surplus: List<Text>,
+  // When the members were cleared to let go. From then on it's too late to object.
+  committed_at: Moment? = none,
 }
 
 pub fn Plan.has(self, session: Str) -> Bool { @members.any(member => member.session == session) }

@@ -1,8 +1,8 @@
-import ./helpers { survey_of }
+import ./helpers { round_of, survey_of }
 
 // Returns the new plans, as in "w: a b, x: c".
 fn Ledger.planned(edit self, survey: Survey) -> Text {
-  plans = @make_plans(Round { survey, now: Moment.epoch(), min_idle: 30m, busy: Set() })
+  plans = @make_plans(round_of(survey, busy: []))
   plans
     .map(plan => "{plan.waiter.session}: {plan.members.map(it => it.session).sorted().join(" ")}")
     .join(", ")

@@ -1,0 +1,102 @@
+// Sessions that have been asked to let go. What became of each is learned only from later polls,
+// since a request that failed may still have worked, and one that worked may not have freed
+// anything.
+part of ledger
+
+// A session that the tools leave out may only be out of their reach, so its checkpoint is kept.
+const remember_missing_for = 168h
+
+pub type Stage =
+  | asked      // The tool hasn't let go, as far as we know.
+  | lingering  // The tool has let go, but the license service still counts its licenses as held.
+  | freed
+  | missing  // The tools no longer list the session.
+
+pub data Parking {
+  owner: Text,
+  licenses: Licenses,
+  checkpoint: Text,
+  activity: Int,
+  stage: Stage,
+  since: Moment,  // when it reached this stage
+  // Its plan failed after all, so it's to be resumed without being asked for.
+  is_undone: Bool = false,
+}
+
+// Leave for one session to let go. The tool has to refuse if `activity` has changed.
+pub data Release is Json { session: Text, checkpoint: Text, activity: Int }
+
+// The point of no return. It checks the plan once more, and records each session as asked to let
+// go. `checkpoints` has each member's save.
+pub fn Ledger.commit(
+  edit self,
+  number: Int,
+  checkpoints: Map<Text, Text>,
+  survey: Survey,
+  now: Moment,
+) -> List<Release> {
+  holders = @confirm(number, survey, now)
+  var releases = List<Release>()
+  for holder in holders {
+    session = survey.sessions[holder.session]
+    checkpoint = checkpoints.get(holder.session) else panic("every member has saved")
+    releases.push(Release { session: holder.session, checkpoint, activity: session.activity })
+    @parkings[holder.session] = Parking {
+      owner: session.owner,
+      licenses: holder.holds,
+      checkpoint,
+      activity: session.activity,
+      stage: :asked,
+      since: now,
+    }
+  }
+
+  for edit plan in @plans {
+    if plan.number == number { plan.committed_at = now }
+  }
+
+  releases
+}
+
+// Returns none once the session is running and no release can still take effect.
+fn next_stage(id: Str, parking: Parking, survey: Survey) -> Stage? {
+  session = survey.sessions.get(id) else return :missing
+  match session.state {
+    :parked => if is_nothing(survey.held_by(id)) { :freed } else { :lingering }
+    :running => {
+      if parking.has_let_go() or session.activity != parking.activity { none } else { :asked }
+    }
+  }
+}
+
+pub fn Parking.has_let_go(self) -> Bool { @stage is :lingering | :freed }
+
+fn Ledger.follow_parkings(edit self, round: Round) {
+  for id, parking in copy @parkings {
+    stage = next_stage(id, parking, round.survey) else {
+      @parkings.swap_remove(id)
+      @rest(id, round.now + round.min_idle)
+      continue
+    }
+
+    if stage != parking.stage {
+      @parkings[id] = Parking { ..parking, stage, since: round.now }
+      is_news = @parkings[id].has_let_go() and not parking.has_let_go() and not parking.is_undone
+      if is_news { @tell(notices.parked(parking.owner, id, parking.checkpoint)) }
+    } else if stage is :missing and round.now - parking.since >= remember_missing_for {
+      @parkings.swap_remove(id)
+    }
+  }
+}
+
+// A committed plan keeps its waiter from getting another until the service confirms what it freed.
+fn Ledger.settle(edit self, plan: Plan, committed_at: Moment, round: Round) {
+  holding = plan.members.filter(member => not is_nothing(round.survey.held_by(member.session)))
+  if holding.is_empty() { return @plans.retain(other => other.number != plan.number) }
+
+  is_back_in_use = holding.any(member => not @parkings.has(member.session))
+  if is_back_in_use or round.now - committed_at >= round.patience {
+    for member in holding { @rest(member.session, round.now + round.min_idle) }
+    @call_off(plan.number, :not_released)
+  }
+}

@@ -1,0 +1,67 @@
+import ./helpers { blocked, committed, of, park, round_of, start, survey_of, with_plan }
+
+test "a commit releases only the members that are still needed" {
+  var ledger = with_plan(), survey = blocked()
+  survey.pool.free = of("sim")
+  expect ledger.commit(1, Map.of_pairs([("a", "a.chk"), ("b", "b.chk")]), survey, start)
+    == [Release { session: "b", checkpoint: "b.chk", activity: 1 }]
+  expect ledger.parkings.keys() == ["b"]
+}
+
+test "use during the save stops the commit" {
+  var ledger = with_plan(), survey = blocked()
+  survey.sessions["a"].activity = 2
+  expect ledger.commit(
+    1,
+    Map.of_pairs([("a", "a.chk"), ("b", "b.chk")]),
+    survey,
+    start,
+  ) fails :activity
+  expect ledger.parkings.is_empty()
+}
+
+test "nothing is freed, and nobody else is parked, until the service confirms" {
+  var ledger = committed()
+  var survey = survey_of([("a", "sim"), ("b", "wave"), ("c", "sim wave")], [("w", "sim wave")])
+  for id in ["a", "b"] { survey.sessions[id].state = :parked }
+  _ = ledger.review(round_of(survey, busy: []))
+  expect ledger.parkings["a"].stage is :lingering and ledger.plans.map(plan => plan.number) == [1]
+  expect ledger.outbox["a"].event is :parked
+
+  for id in ["a", "b"] { park(edit survey, id) }
+  _ = ledger.review(round_of(survey, busy: []))
+  expect ledger.parkings["a"].stage is :freed and ledger.plans.is_empty()
+}
+
+test "if one member is used instead of letting go, the rest are undone" {
+  var ledger = committed(), survey = blocked()
+  park(edit survey, "a")
+  survey.sessions["b"].activity = 2
+  _ = ledger.review(round_of(survey))
+  expect ledger.plans.is_empty()
+    and ledger.parkings.keys() == ["a"]
+    and ledger.parkings["a"].is_undone
+}
+
+test "a release that takes effect after its plan was given up is still noticed" {
+  var ledger = committed(), survey = blocked()
+  _ = ledger.review(round_of(survey, now: start + 599s))
+  expect ledger.plans.size == 1
+  _ = ledger.review(round_of(survey, now: start + 10m))
+  expect ledger.plans.is_empty()
+
+  park(edit survey, "a")
+  _ = ledger.review(round_of(survey, now: start + 1h))
+  expect ledger.parkings["a"].stage is :freed and ledger.parkings["a"].is_undone
+}
+
+test "a parked session that the tools leave out is remembered for a week" {
+  var ledger = committed(), survey = blocked()
+  for id in ["a", "b"] { park(edit survey, id) }
+  _ = ledger.review(round_of(survey_of([], [])))
+  _ = ledger.review(round_of(survey_of([], []), now: start + 167h))
+
+  survey.sessions.swap_remove("b")
+  _ = ledger.review(round_of(survey, now: start + 168h))
+  expect ledger.parkings.keys() == ["a"] and ledger.parkings["a"].stage is :freed
+}
