@@ -1,0 +1,81 @@
+// The calls to the license service, the tools and the messenger. README.md describes each one.
+import error
+import json { Json }
+import settings
+import tasks
+import web
+import ./ledger { Release }
+import ./notices { Notice }
+import ./survey { Pool, Session, Survey }
+
+pub type Services { licenses: web.Client, tools: web.Client, messenger: web.Client }
+
+data SessionList is Json { sessions: Map<Text, Session> }
+data SaveRequest is Json { session: Text }
+
+data SaveReply is Json { checkpoint: Text }
+  where not checkpoint.is_blank(), "the checkpoint is blank"
+
+pub fn Services.from_settings() -> Services {
+  licenses = settings.url("LICENSE_URL") else fail error.bad_request("LICENSE_URL isn't set")
+  tools = settings.url("TOOLS_URL") else fail error.bad_request("TOOLS_URL isn't set")
+  messenger = settings.url("NOTIFY_URL") else fail error.bad_request("NOTIFY_URL isn't set")
+  Services {
+    licenses: web.Client {
+      site: web.site(licenses),
+      auth: if settings.has("LICENSE_TOKEN") {
+        web.bearer_from_env("LICENSE_TOKEN", licenses)
+      } else {
+        none
+      },
+    },
+    tools: web.Client {
+      site: web.site(tools),
+      auth: if settings.has("TOOLS_TOKEN") {
+        web.bearer_from_env("TOOLS_TOKEN", tools)
+      } else {
+        none
+      },
+    },
+    messenger: web.Client {
+      site: web.site(messenger),
+      auth: if settings.has("NOTIFY_TOKEN") {
+        web.bearer_from_env("NOTIFY_TOKEN", messenger)
+      } else {
+        none
+      },
+    },
+  }
+}
+
+// Asks both at once. Neither call is retried by itself, since the other's answer would grow old.
+pub fn Services.survey(self) -> Survey {
+  (pool, list) = tasks.all(
+    () => @licenses.get_json<Pool>("/licenses"),
+    () => @tools.get_json<SessionList>("/sessions"),
+  )
+  Survey { pool, sessions: list.sessions }
+}
+
+pub fn Services.notify(self, notice: Notice) {
+  _ = @messenger.post("/messages", :json(json.encode(notice)))
+}
+
+// Returns the name of the checkpoint. The session keeps running, whether or not this succeeds.
+pub fn Services.save(self, session: Str, time_limit: Duration) -> Text {
+  body = json.encode(SaveRequest { session })
+  response =
+    @tools.request("/save", web.Request { method: "POST", body: :json(body), timeout: time_limit })
+
+  // A 202 would only say that the save has begun.
+  if response.status != 200 {
+    fail error.other("the tool answered {response.status} and not 200")
+  }
+
+  response.parse_json<SaveReply>().checkpoint
+}
+
+pub fn Services.release(self, release: Release) {
+  tools = web.Client { ..@tools, retry: web.Retry { max_attempts: 3, time_limit: 30s } }
+  _ = tools.post("/release", :json(json.encode(release)), effect: :repeatable)
+}
