@@ -28,9 +28,18 @@ fn command(verb: Str, session: Str) -> Text {
   "reclaimer {verb} {end_of_options}{shlex.quote(session)}"
 }
 
-pub fn warning(to: Str, session: Str, waiter: Str, time: Duration) -> Notice {
+fn in_words(wait: Duration) -> Text {
+  if wait.ms() % 60_000 == 0 {
+    (wait.ms() / 60_000).with_noun("minute", "minutes")
+  } else {
+    "{wait}"
+  }
+}
+
+pub fn warning(to: Str, session: Str, waiter: Str, wait: Duration) -> Notice {
   text = "Your session {session} is idle, and {waiter} is waiting for its licenses. "
-    + "It will be saved and parked in {time}, unless you use it or run: {command("keep", session)}"
+    + "It will be saved and parked in {in_words(wait)}, "
+    + "unless you use it or run: {command("keep", session)}"
   Notice { to, session, event: :warning, text }
 }
 

@@ -1,0 +1,105 @@
+// Carries out one plan: warn, wait, check, save, check, release.
+part of watcher
+
+// Long enough to commit a plan and send its releases, retries included.
+pub const finishing_time = 45s
+
+// One session is the reason that the plan can't go on.
+data Blame { session: Text, obstacle: Obstacle }
+
+fn Watcher.carry_out(self, plan: Plan) {
+  @park(plan) catch failure {
+    match failure {
+      Obstacle(obstacle) => @store.change((edit ledger) => ledger.call_off(plan.number, obstacle))
+      // Resting it lets the waiter's next plan try other sessions.
+      Blame(blame) => @store.change((edit ledger) => {
+        ledger.rest(blame.session, Clock.now() + @timing.idle)
+        ledger.call_off(plan.number, blame.obstacle)
+      })
+      else => fail failure  // The next poll finds that the plan has no task.
+    }
+  }
+}
+
+fn Watcher.park(self, plan: Plan) {
+  @warn_owners(plan)
+  @sit_out_warning(plan.number)
+
+  survey = @fresh_survey()
+  needed = @store.change((edit ledger) => ledger.confirm(plan.number, survey, Clock.now()))
+  checkpoints =
+    Map.of_pairs(tasks.map(needed, holder => (copy holder.session, @save(holder.session))))
+  @commit_and_release(plan.number, checkpoints)
+}
+
+fn Watcher.warn_owners(self, plan: Plan) {
+  _ = tasks.map(plan.members, member => {
+    notice = notices.warning(member.owner, member.session, plan.waiter.user, @timing.warning)
+    @services.notify(notice) catch e {
+      log_failure("plan {plan.number}: can't warn {member.owner}: {e}")
+      fail Blame { session: member.session, obstacle: :not_warned }
+    }
+
+    Log.line(
+      "plan {plan.number}: warned {member.owner} about {member.session}, for {plan.waiter.user}"
+    )
+  })
+}
+
+// It goes by the monotonic clock, so that setting the date can't shorten a warning. It ends early
+// if the plan is called off, so that the sessions are free for another.
+fn Watcher.sit_out_warning(self, number: Int) {
+  start = Clock.monotonic()
+  loop {
+    waited = Clock.monotonic() - start
+    if waited >= @timing.warning { return }
+    if tasks.sleep(min(@timing.warning - waited, @timing.poll)) is not :woke {
+      fail Obstacle.interrupted
+    }
+
+    if @store.load().plan(number) is none { fail Obstacle.ended }
+  }
+}
+
+fn Watcher.fresh_survey(self) -> Survey {
+  backoff.retry_any_failure(() => @services.survey(), first_delay: 1s) catch e {
+    log_failure("can't check a plan: {e}")
+    fail Obstacle.not_checked
+  }
+}
+
+fn Watcher.save(self, session: Str) -> Text {
+  @services.save(session, @timing.save_timeout) catch e {
+    log_failure("{session} didn't save, and is left running: {e}")
+    fail Blame { session, obstacle: :not_saved }
+  }
+}
+
+fn Watcher.commit_and_release(self, number: Int, checkpoints: Map<Text, Text>) {
+  survey = @fresh_survey()
+
+  // A signal mustn't leave half of a plan released.
+  refusals = tasks.uncanceled(finishing_time, () => {
+    releases =
+      @store.change((edit ledger) => ledger.commit(number, checkpoints, survey, Clock.now()))
+    tasks.map(releases, release => @release(release))
+  })
+
+  for refusal in refusals {
+    if refusal is some(blame) { fail blame }
+  }
+}
+
+// Only a plain refusal gives a Blame. If the outcome is unknown, later polls will show it.
+fn Watcher.release(self, release: Release) -> Blame? {
+  @services.release(release) catch e {
+    Log.line("{release.session} didn't confirm that it let go: {e}")
+    return if e.had_no_effect() {
+      Blame { session: release.session, obstacle: :not_released }
+    } else {
+      none
+    }
+  }
+
+  none
+}

@@ -1,0 +1,149 @@
+// A fake site: a license service, its tools and a messenger. The rules that must never be broken
+// are checked here, at every call, from what the services themselves have seen.
+import json
+import server/scenarios { FakeResponse, PeerRequest, Peers }
+import ./helpers { of }
+import ./licenses { Licenses }
+import ./notices { Notice }
+import ./survey { Pool, Session, Waiter }
+
+pub data Tool {
+  uses: Licenses,
+  is_parked: Bool = false,
+  activity: Int = 0,
+  last_used: Moment = Moment.epoch(),
+  // Using the session clears these two.
+  warned_at: Moment? = none,
+  checkpoint: Text? = none,
+  // Ways to misbehave.
+  save_ms: Int = 0,
+  cannot_save: Bool = false,
+  refuses_release: Bool = false,
+  is_unreachable: Bool = false,
+  lingers: Bool = false,
+}
+
+// Session "a" belongs to "a-owner".
+pub shared type Site {
+  pub warning: Duration = 5m,
+  pub pool: Pool = Pool { free: Map(), held: Map(), queue: [] },
+  pub tools: Map<Text, Tool> = Map(),
+  pub messages: List<Notice> = [],
+  pub saves: Int = 0,
+  pub now: Moment = Moment.epoch(),
+}
+
+// Adds a session that has been idle for years, and the licenses that it holds.
+pub fn Site.add_idle(edit self, id: Str, holds: Str) {
+  @tools[id] = Tool { uses: of(holds) }
+  @pool.held[id] = of(holds)
+}
+
+pub fn Site.enqueue(edit self, id: Str, needs: Str) {
+  @pool.queue.push(Waiter { session: id, user: "{id}-owner", needs: of(needs) })
+}
+
+pub fn Site.touch(edit self, id: Str) {
+  edit tool = @tools[id]
+  tool.activity += 1
+  tool.last_used = @now
+  tool.warned_at = none
+  tool.checkpoint = none
+}
+
+// The service takes back a session's licenses, and serves the waiters that it now can.
+pub fn Site.check_in(edit self, id: Str) {
+  for kind, number in @pool.held.swap_remove(id) else Map() {
+    @pool.free.get_or_insert(kind, 0) += number
+  }
+
+  for waiter in copy @pool.queue {
+    if @check_out(waiter.session, waiter.needs) {
+      @pool.queue.retain(other => other.session != waiter.session)
+    }
+  }
+}
+
+fn Site.check_out(edit self, id: Str, needs: Licenses) -> Bool {
+  if needs.any((kind, number) => number > (@pool.free.get(kind) else 0)) { return false }
+  for kind, number in needs { @pool.free[kind] -= number }
+  @pool.held[id] = needs
+  true
+}
+
+pub fn Site.parked(self) -> Text { @tools.filter((_, tool) => tool.is_parked).keys().join(" ") }
+pub fn Site.waiting(self) -> Text { @pool.queue.map(waiter => waiter.session).join(" ") }
+
+// The events that a session's owner has been told of, in order.
+pub fn Site.told(self, id: Str) -> Text {
+  @messages.filter(notice => notice.session == id).map(notice => "{notice.event}").join(" ")
+}
+
+pub Site is Peers {
+  fn respond(edit self, request: PeerRequest) -> FakeResponse {
+    @now = request.at
+    if request.route == ["GET", "licenses"] { return FakeResponse { body: json.encode(@pool) } }
+    if request.route == ["GET", "sessions"] { return @list_sessions() }
+
+    id = request.text_at("session")
+    match request.route {
+      ["POST", "messages"] =>
+        @message(json.try_decode<Notice>(request.body) else panic("not a notice"))
+      ["POST", "save"] => @save(id)
+      ["POST", "release"] => @release(id, request.text_at("checkpoint"), request.int_at("activity"))
+      else => panic("there's no such call")
+    }
+  }
+}
+
+fn Site.list_sessions(self) -> FakeResponse {
+  sessions = Map.of_pairs(
+    @tools.map(
+      (id, tool) => (
+        copy id,
+        Session {
+          owner: "{id}-owner",
+          state: if tool.is_parked { :parked } else { :running },
+          idle_seconds: u32((@now - tool.last_used).seconds()),
+          activity: tool.activity,
+        },
+      )
+    )
+  )
+  FakeResponse { body: "\{\"sessions\": {json.encode(sessions)}\}" }
+}
+
+fn Site.message(edit self, notice: Notice) -> FakeResponse {
+  expect notice.to == "{notice.session}-owner"
+  edit tool = @tools[notice.session]
+  if tool.is_unreachable { return FakeResponse { status: 404 } }
+  if notice.event is :warning and tool.warned_at is none { tool.warned_at = @now }
+  @messages.push(notice)
+  FakeResponse {}
+}
+
+fn Site.save(edit self, id: Str) -> FakeResponse {
+  @saves += 1
+  edit tool = @tools[id]
+  if tool.cannot_save { return FakeResponse { status: 500, delay_ms: tool.save_ms } }
+
+  checkpoint = "{id}-{tool.activity}.chk"
+  tool.checkpoint = copy checkpoint
+  FakeResponse {
+    body: json.object().put("checkpoint", checkpoint).finish(),
+    delay_ms: tool.save_ms,
+  }
+}
+
+fn Site.release(edit self, id: Str, checkpoint: Str, activity: Int) -> FakeResponse {
+  edit tool = @tools[id]
+  if tool.refuses_release or activity != tool.activity { return FakeResponse { status: 409 } }
+
+  // Since the session was last used, it has saved, and its owner has had a whole warning.
+  expect tool.checkpoint == checkpoint
+  expect tool.warned_at is some(at) and @now - at >= @warning
+
+  tool.is_parked = true
+  if not tool.lingers { @check_in(id) }
+  FakeResponse {}
+}

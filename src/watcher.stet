@@ -1,0 +1,105 @@
+// The polling loop. Slow work runs in tasks beside it, so that a long save holds up nothing else.
+part parking_job
+
+import backoff
+import cli
+import queue
+import system { unquoted_line }
+import tasks
+import ./ledger { Job, Plan, Release, Round }
+import ./notices { Notice, Obstacle }
+import ./services { Services }
+import ./store { Store }
+import ./survey { Survey }
+
+type Period = Duration where 100ms <= it <= 8760h, "has to be from 100ms to 8760h"
+
+pub data Timing is cli.Cli {
+  idle: Period = 30m,          // how long a session has to be unused before it may be parked
+  warning: Period = 5m,        // how long its owner has to object
+  poll: Period = 15s,          // the time between polls
+  save_timeout: Period = 10m,  // how long a tool may take to save or to resume
+  patience: Period = 10m,      // how long the service may take to confirm that licenses are free
+}
+
+pub data Watcher { services: Services, store: Store, timing: Timing }
+
+shared port Busy = BusySessions { start, finish, snapshot }
+
+type BusySessions { sessions: Set<Text> = Set() }
+
+fn BusySessions.start(edit self, sessions: List<Text>) { @sessions.extend(sessions) }
+
+fn BusySessions.finish(edit self, sessions: List<Text>) {
+  for session in sessions { @sessions.swap_remove(session) }
+}
+
+fn BusySessions.snapshot(self) -> Set<Text> { @sessions }
+
+// Runs until the task is canceled.
+pub fn Watcher.run(self) {
+  _lock = @store.become_watcher()
+  Log.line("watching")
+  with Busy = BusySessions {} {
+    queue.Queue<Job>.new(64).feed_workers(
+      max_tasks: tasks.unlimited,
+      start => while not tasks.is_canceled() {
+        for job in @poll() {
+          Busy.start(job.sessions())
+          if not start(job) { return }
+        }
+
+        _ = tasks.sleep(@timing.poll)
+      },
+      job => {
+        @work_on(job)
+        Busy.finish(job.sessions())
+      },
+    ) catch queue.Unfinished(_) {}  // The next run picks up from the ledger.
+  }
+}
+
+// Returns the jobs to start. A poll that fails changes nothing, and the next one tries again.
+fn Watcher.poll(self) -> List<Job> {
+  // This comes first, so that a job which ends during the poll isn't judged by an older survey.
+  busy = Busy.snapshot()
+  survey = @services.survey() catch e {
+    log_failure("can't poll: {e}")
+    return []
+  }
+
+  @store.change((edit ledger) => ledger.review(Round {
+    survey,
+    now: Clock.now(),
+    min_idle: @timing.idle,
+    patience: @timing.patience,
+    busy,
+  })) catch e {
+    log_failure("can't update the ledger: {e}")
+    []
+  }
+}
+
+fn Watcher.work_on(self, job: Job) {
+  match job {
+    :carry_out(plan) => @carry_out(plan)
+    :deliver(notice) => @deliver(notice)
+  } catch e {
+    log_failure("can't update the ledger: {e}")
+  }
+}
+
+// A notice that isn't delivered stays in the outbox for the next poll.
+fn Watcher.deliver(self, notice: Notice) {
+  @services.notify(notice) catch e {
+    return log_failure("can't tell {notice.to} that {notice.session} is {notice.event}: {e}")
+  }
+
+  Log.line("told {notice.to}: {unquoted_line(notice.text)}")
+  @store.change((edit ledger) => ledger.mark_delivered(notice))
+}
+
+// Shutting down makes every call fail, which isn't worth reporting.
+fn log_failure(line: LogLine) {
+  if not tasks.is_canceled() { Log.line(line) }
+}
