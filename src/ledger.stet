@@ -1,5 +1,5 @@
 // All that the reclaimer remembers, and the rules for changing it. Nothing here does any I/O.
-part plans, checks, parkings
+part plans, checks, parkings, requests
 
 import json { Json }
 import ./choice { Holder }
@@ -12,6 +12,8 @@ pub data Ledger {
   last_plan_number: Int = 0,
   plans: List<Plan> = [],
   parkings: Map<Text, Parking> = Map(),
+  // The sessions at the last poll, so that an objection with a typo isn't taken as done.
+  seen: Set<Text> = Set(),
   // Sessions to leave alone, after an objection or a failure.
   kept_until: Map<Text, Moment> = Map(),
   // Notices that haven't been delivered yet. A session's latest replaces any earlier one.
@@ -43,6 +45,7 @@ pub fn Job.sessions(self) -> List<Text> {
 
 // Brings the ledger up to date with a poll, and returns the jobs to start.
 pub fn Ledger.review(edit self, round: Round) -> List<Job> {
+  @seen = Set.of(round.survey.sessions.keys())
   @follow_parkings(round)
   @check_plans(round)
   @kept_until.retain((_, until) => round.now < until)

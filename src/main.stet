@@ -3,18 +3,26 @@ import cli
 import io
 import settings
 import sockets
+import system { unquoted_line }
+import ./ledger { Refusal }
 import ./services { Services }
 import ./store { Store }
-import ./watcher { Timing, Watcher }
+import ./watcher { Period, Timing, Watcher }
 
 // Parks idle tool sessions when colleagues are waiting for their licenses. RECLAIMER_DIR names the
 // folder that all the commands share.
 data Options { command: Command }
 
 type Command =
-  | watch(Timing)  // poll LICENSE_URL and TOOLS_URL, and warn owners through NOTIFY_URL
+  | watch(Timing)              // poll LICENSE_URL and TOOLS_URL, and warn owners through NOTIFY_URL
+  | keep(session: Text, Keep)  // object to a session being parked
+
+data Keep {
+  time: Period = 2h,  // how long to leave it alone
+}
 
 Options is cli.Cli { command as "COMMAND" }
+Keep is cli.Cli { time as "--for DURATION" }
 
 fn watch(store: Store, timing: Timing) -> u8 {
   services = Services.from_settings() catch e { return io.report(2, "reclaimer: {e}") }
@@ -31,12 +39,26 @@ fn watch(store: Store, timing: Timing) -> u8 {
   exit_code
 }
 
+fn keep(store: Store, session: Str, time: Duration) {
+  until = Clock.now() + time
+  store.change((edit ledger) => ledger.keep(session, until))
+  Console.line("Session {session} won't be parked before {until}.")
+}
+
 fn main() -> u8 {
   options = cli.read<Options>("reclaimer") catch e { return cli.report(e) }
   folder =
     settings.path("RECLAIMER_DIR") else return io.report(2, "reclaimer: RECLAIMER_DIR isn't set")
   store = Store.at(folder)
   match options.command {
-    :watch(timing) => watch(store, timing)
+    :watch(timing) => return watch(store, timing)
+    :keep(session, Keep { time }) => keep(store, session, time)
+  } catch failure {
+    return match failure {
+      Refusal(refusal) => io.report(1, "reclaimer: {unquoted_line(refusal.message)}")
+      else => io.report(1, "reclaimer: {failure}")
+    }
   }
+
+  0
 }

@@ -2,6 +2,7 @@
 import server/scenarios {
   CommandResult, HostProcess, Peers, peer_address, run_command, set_peer, start_command, wait,
 }
+import tasks
 import ./site { Site }
 
 with scenarios
@@ -110,5 +111,46 @@ test "only one watcher runs at a time" {
     _ = watch_for(1s)
     expect run_command("watch")
       == CommandResult { exit_code: 1, stderr: "reclaimer: another reclaimer is watching data\n" }
+  })
+}
+
+test "an objection cancels the plan, even during the save, and lasts for its time" {
+  at_site(() => {
+    Peers.tools["a"].save_ms = 60_000
+    _ = watch_for(each(1m, 330s))
+    expect run_command("keep b --for 20m").stdout
+      .starts_with("Session b won't be parked before 2027")
+    wait(9m)
+    wait(9m)
+    expect Peers.parked() == "" and Peers.told("a") == "warning called_off"
+
+    wait(9m)
+    expect Peers.parked() == "a b"
+  })
+}
+
+test "an objection that can't be honored says so" {
+  at_site(() => {
+    _ = watch_for(6m)
+    expect run_command("keep a") == CommandResult {
+      exit_code: 1,
+      stderr: "reclaimer: it has been asked to let go already, so use `reclaimer resume`\n",
+    }
+
+    expect run_command("keep typo") == CommandResult {
+      exit_code: 1,
+      stderr: "reclaimer: no such session was there at the last poll\n",
+    }
+  })
+}
+
+test "objections at the last moment either stop the plan or are refused" {
+  at_site(() => {
+    Peers.warning = 2s
+    _ = start_command("watch --warning 2s --poll 1s")
+    wait(2s + 10ms * each(0..30))
+    codes = tasks.map(["a", "b"], session => run_command("keep {session}").exit_code)
+    wait(5s)
+    expect Peers.parked() == if codes.has(0) { "" } else { "a b" }
   })
 }

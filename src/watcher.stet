@@ -12,7 +12,7 @@ import ./services { Services }
 import ./store { Store }
 import ./survey { Survey }
 
-type Period = Duration where 100ms <= it <= 8760h, "has to be from 100ms to 8760h"
+pub type Period = Duration where 100ms <= it <= 8760h, "has to be from 100ms to 8760h"
 
 pub data Timing is cli.Cli {
   idle: Period = 30m,          // how long a session has to be unused before it may be parked

@@ -1,0 +1,18 @@
+// What owners can ask for.
+part of ledger
+
+pub table Refusal | message: Str {
+  unknown         | "no such session was there at the last poll"
+  too_late        | "it has been asked to let go already, so use `reclaimer resume`"
+}
+
+// An owner's objection. It calls off the session's plan, and keeps it out of others for a time.
+pub fn Ledger.keep(edit self, session: Str, until: Moment) {
+  plan = copy @plans.first_where(plan => plan.has(session))
+  is_parked = @parkings.get(session) is some(parking) and parking.has_let_go()
+  if is_parked or plan?.committed_at is not none { fail Refusal.too_late }
+  if plan is none and not @seen.has(session) { fail Refusal.unknown }
+
+  @kept_until[session] = until
+  if plan is some(objected) { @call_off(objected.number, :objection) }
+}
