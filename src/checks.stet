@@ -18,7 +18,8 @@ fn Ledger.still_needed(self, plan: Plan, survey: Survey, now: Moment) -> List<Ho
     if @is_kept(member.session, now) { fail Obstacle.objection }
   }
 
-  queue = survey.pool.queue
+  if not @is_waiting(plan.waiter.session, survey) { fail Obstacle.waiter_gone }
+  queue = @queue(survey)
   place =
     queue.find_where(waiter => waiter.session == plan.waiter.session) else fail Obstacle.waiter_gone
   short = @shortfall(queue, place, survey.pool.free)

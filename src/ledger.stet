@@ -1,5 +1,5 @@
 // All that the reclaimer remembers, and the rules for changing it. Nothing here does any I/O.
-part plans, checks, parkings, requests
+part plans, checks, parkings, resuming, requests
 
 import json { Json }
 import ./choice { Holder }
@@ -34,11 +34,12 @@ pub data Round {
 }
 
 // Slow work that the watcher does beside its polling.
-pub type Job = carry_out(Plan) | deliver(Notice)
+pub type Job = carry_out(Plan) | resume(Resume) | deliver(Notice)
 
 pub fn Job.sessions(self) -> List<Text> {
   match self {
     :carry_out(plan) => plan.members.map(member => member.session)
+    :resume(resume) => [resume.session]
     :deliver(notice) => [notice.session]
   }
 }
@@ -52,8 +53,11 @@ pub fn Ledger.review(edit self, round: Round) -> List<Job> {
   @outbox.retain((session, _) => round.survey.sessions.has(session))
 
   var jobs = @make_plans(round).map(plan => Job.carry_out(plan))
+  resumes = @due_resumes(round)
+  for resume in resumes { jobs.push(:resume(resume)) }
   for session, notice in @outbox {
-    if not round.busy.has(session) { jobs.push(:deliver(notice)) }
+    is_resuming = resumes.any(resume => resume.session == session)
+    if not round.busy.has(session) and not is_resuming { jobs.push(:deliver(notice)) }
   }
 
   jobs

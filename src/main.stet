@@ -16,6 +16,7 @@ data Options { command: Command }
 type Command =
   | watch(Timing)              // poll LICENSE_URL and TOOLS_URL, and warn owners through NOTIFY_URL
   | keep(session: Text, Keep)  // object to a session being parked
+  | resume(session: Text)      // bring a parked session back
 
 data Keep {
   time: Period = 2h,  // how long to leave it alone
@@ -45,6 +46,14 @@ fn keep(store: Store, session: Str, time: Duration) {
   Console.line("Session {session} won't be parked before {until}.")
 }
 
+fn resume(store: Store, session: Str) {
+  store.change((edit ledger) => ledger.request_resume(session, Clock.now()))
+  Console.line("Session {session} will be resumed as soon as its licenses are free.")
+  if not store.has_watcher() {
+    Log.line("reclaimer: that needs the watcher, which isn't running")
+  }
+}
+
 fn main() -> u8 {
   options = cli.read<Options>("reclaimer") catch e { return cli.report(e) }
   folder =
@@ -53,6 +62,7 @@ fn main() -> u8 {
   match options.command {
     :watch(timing) => return watch(store, timing)
     :keep(session, Keep { time }) => keep(store, session, time)
+    :resume(session) => resume(store, session)
   } catch failure {
     return match failure {
       Refusal(refusal) => io.report(1, "reclaimer: {unquoted_line(refusal.message)}")

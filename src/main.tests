@@ -154,3 +154,71 @@ test "objections at the last moment either stop the plan or are refused" {
     expect Peers.parked() == if codes.has(0) { "" } else { "a b" }
   })
 }
+
+test "a parked session is resumed on request, once its licenses are free" {
+  at_site(() => {
+    _ = watch_for(6m)
+    expect run_command("resume a")
+      == CommandResult { stdout: "Session a will be resumed as soon as its licenses are free.\n" }
+    wait(5m)
+    expect Peers.parked() == "a b"
+
+    Peers.check_in("w")
+    wait(1m)
+    expect Peers.parked() == "b" and Peers.told("a") == "warning parked resumed"
+    expect run_command("resume a")
+      == CommandResult { exit_code: 1, stderr: "reclaimer: no such session is parked\n" }
+  })
+}
+
+test "an owner who wants a session back is a waiter too" {
+  at_site(() => {
+    _ = watch_for(6m)
+    Peers.add_idle("d", "sim")
+    _ = run_command("resume a")
+    wait(6m)
+    expect Peers.parked() == "b d" and Peers.told("d") == "warning parked"
+  })
+}
+
+test "if one tool refuses to let go, the others are put back" {
+  at_site(() => {
+    Peers.tools["b"].refuses_release = true
+    _ = watch_for(7m)
+    expect Peers.parked() == "" and Peers.told("a").ends_with("resumed")
+    expect Peers.told("b") == "warning called_off"
+  })
+}
+
+test "licenses that the service never frees get nobody else parked meanwhile, and the plan is undone" {
+  at_site(() => {
+    Peers.tools["b"].lingers = true
+    _ = watch_for(6m)
+    Peers.add_idle("d", "wave")
+    wait(9m)
+    expect Peers.parked() == "a b" and Peers.told("d") == ""
+
+    // a's license is still of use, now with d's.
+    wait(7m)
+    expect Peers.parked() == "a d" and Peers.waiting() == ""
+  })
+}
+
+test "the owner hears of a session that can't be restored, and may ask again after a restart" {
+  at_site(() => {
+    watcher = watch_for(6m)
+    Peers.check_in("w")
+    Peers.tools["a"].cannot_restore = true
+    _ = run_command("resume a")
+    wait(2m)
+    expect Peers.told("a") == "warning parked not_resumed"
+
+    watcher.signal(:term)
+    expect watcher.wait_for_exit(1s) == 143
+    Peers.tools["a"].cannot_restore = false
+    expect run_command("resume a").stderr
+      == "reclaimer: that needs the watcher, which isn't running\n"
+    _ = watch_for(1m)
+    expect Peers.parked() == "b"
+  })
+}

@@ -2,7 +2,7 @@
 import json { Json }
 import shlex
 
-pub type Event = warning | called_off | parked
+pub type Event = warning | called_off | parked | resumed | not_resumed
 
 pub data Notice is Json { to: Text, session: Text, event: Event, text: Text }
 
@@ -58,6 +58,16 @@ pub fn parked(to: Str, session: Str, checkpoint: Str) -> Notice {
   text = "Your session {session} was saved as {checkpoint} and parked. "
     + "To get it back, run: {command("resume", session)}"
   Notice { to, session, event: :parked, text }
+}
+
+pub fn resumed(to: Str, session: Str) -> Notice {
+  Notice { to, session, event: :resumed, text: "Your session {session} is running again." }
+}
+
+pub fn not_resumed(to: Str, session: Str, checkpoint: Str) -> Notice {
+  text = "The tool couldn't restore your session {session}, which was saved as {checkpoint}. "
+    + "To try again, run: {command("resume", session)}"
+  Notice { to, session, event: :not_resumed, text }
 }
 
 expect command("keep", "s1") == "reclaimer keep s1"

@@ -21,6 +21,7 @@ pub data Parking {
   since: Moment,  // when it reached this stage
   // Its plan failed after all, so it's to be resumed without being asked for.
   is_undone: Bool = false,
+  requested_at: Moment? = none,  // when its owner asked for it back
 }
 
 // Leave for one session to let go. The tool has to refuse if `activity` has changed.
@@ -76,12 +77,14 @@ fn Ledger.follow_parkings(edit self, round: Round) {
     stage = next_stage(id, parking, round.survey) else {
       @parkings.swap_remove(id)
       @rest(id, round.now + round.min_idle)
+      if parking.stage is not :asked { @tell(notices.resumed(parking.owner, id)) }
       continue
     }
 
     if stage != parking.stage {
       @parkings[id] = Parking { ..parking, stage, since: round.now }
-      is_news = @parkings[id].has_let_go() and not parking.has_let_go() and not parking.is_undone
+      is_news =
+        @parkings[id].has_let_go() and not parking.has_let_go() and not parking.is_wanted_back()
       if is_news { @tell(notices.parked(parking.owner, id, parking.checkpoint)) }
     } else if stage is :missing and round.now - parking.since >= remember_missing_for {
       @parkings.swap_remove(id)
@@ -99,4 +102,12 @@ fn Ledger.settle(edit self, plan: Plan, committed_at: Moment, round: Round) {
     for member in holding { @rest(member.session, round.now + round.min_idle) }
     @call_off(plan.number, :not_released)
   }
+}
+
+// Whether a session is parked or on its way. One that was asked for a plan that has since ended is
+// only remembered in case the request is still carried out.
+pub fn Ledger.is_parking(self, session: Str) -> Bool {
+  parking = @parkings.get(session) else return false
+  parking.stage is not :asked
+    or @plans.any(plan => plan.committed_at is not none and plan.has(session))
 }

@@ -59,9 +59,9 @@ fn Ledger.make_plans(edit self, round: Round) -> List<Plan> {
   survey = round.survey
   var idle = @idle_holders(round)
   var made = List<Plan>()
-  queue = survey.pool.queue
+  queue = @queue(survey)
   for place, waiter in queue {
-    if @has_plan_for(waiter.session) { continue }
+    if @has_plan_for(waiter.session) or not @is_waiting(waiter.session, survey) { continue }
     short = @shortfall(queue, place, survey.pool.free)
 
     // Another plan's surplus can't be counted on, but it may save parking someone, so wait for it.

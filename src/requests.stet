@@ -4,6 +4,7 @@ part of ledger
 pub table Refusal | message: Str {
   unknown         | "no such session was there at the last poll"
   too_late        | "it has been asked to let go already, so use `reclaimer resume`"
+  not_parked      | "no such session is parked"
 }
 
 // An owner's objection. It calls off the session's plan, and keeps it out of others for a time.
@@ -15,4 +16,11 @@ pub fn Ledger.keep(edit self, session: Str, until: Moment) {
 
   @kept_until[session] = until
   if plan is some(objected) { @call_off(objected.number, :objection) }
+}
+
+// Asking again doesn't lose the session its place.
+pub fn Ledger.request_resume(edit self, session: Str, now: Moment) {
+  if not @is_parking(session) { fail Refusal.not_parked }
+  edit parking = @parkings[session]
+  if parking.requested_at is none { parking.requested_at = now }
 }

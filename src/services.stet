@@ -4,7 +4,7 @@ import json { Json }
 import settings
 import tasks
 import web
-import ./ledger { Release }
+import ./ledger { Release, Resume }
 import ./notices { Notice }
 import ./survey { Pool, Session, Survey }
 
@@ -78,4 +78,16 @@ pub fn Services.save(self, session: Str, time_limit: Duration) -> Text {
 pub fn Services.release(self, release: Release) {
   tools = web.Client { ..@tools, retry: web.Retry { max_attempts: 3, time_limit: 30s } }
   _ = tools.post("/release", :json(json.encode(release)), effect: :repeatable)
+}
+
+// Returns false if the tool says that it can't restore the session, so that there's no use in
+// trying again.
+pub fn Services.resume(self, resume: Resume, time_limit: Duration) -> Bool {
+  call = web.Request { method: "POST", body: :json(json.encode(resume)), timeout: time_limit }
+  _ = @tools.request("/resume", call) catch error.Error(e) {
+    if e.code == "422" { return false }
+    fail e
+  }
+
+  true
 }

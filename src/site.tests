@@ -21,6 +21,7 @@ pub data Tool {
   refuses_release: Bool = false,
   is_unreachable: Bool = false,
   lingers: Bool = false,
+  cannot_restore: Bool = false,
 }
 
 // Session "a" belongs to "a-owner".
@@ -91,6 +92,7 @@ pub Site is Peers {
         @message(json.try_decode<Notice>(request.body) else panic("not a notice"))
       ["POST", "save"] => @save(id)
       ["POST", "release"] => @release(id, request.text_at("checkpoint"), request.int_at("activity"))
+      ["POST", "resume"] => @resume(id, request.text_at("checkpoint"))
       else => panic("there's no such call")
     }
   }
@@ -145,5 +147,20 @@ fn Site.release(edit self, id: Str, checkpoint: Str, activity: Int) -> FakeRespo
 
   tool.is_parked = true
   if not tool.lingers { @check_in(id) }
+  FakeResponse {}
+}
+
+fn Site.resume(edit self, id: Str, checkpoint: Str) -> FakeResponse {
+  tool = copy @tools[id]
+  if not tool.is_parked { return FakeResponse {} }
+
+  expect tool.checkpoint == checkpoint
+  if tool.cannot_restore { return FakeResponse { status: 422 } }
+  if not @pool.held.has(id) and not @check_out(id, tool.uses) {
+    return FakeResponse { status: 409 }
+  }
+
+  @tools[id].is_parked = false
+  @touch(id)
   FakeResponse {}
 }

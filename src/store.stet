@@ -27,6 +27,14 @@ pub fn Store.become_watcher(self) -> io.Lock {
   lock
 }
 
+pub fn Store.has_watcher(self) -> Bool {
+  _lock = io.lock(@watcher_lock(), 0s, shared: true) catch io.Error { reason: :busy, .. } {
+    return true
+  }
+
+  false
+}
+
 pub fn Store.load(self) -> Ledger {
   json.decode_saved<Ledger>(io.read(@file())) catch json.Error(e) {
     fail error.other("{@file().display()} is damaged: {e}")

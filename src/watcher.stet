@@ -6,7 +6,7 @@ import cli
 import queue
 import system { unquoted_line }
 import tasks
-import ./ledger { Job, Plan, Release, Round }
+import ./ledger { Job, Plan, Release, Resume, Round }
 import ./notices { Notice, Obstacle }
 import ./services { Services }
 import ./store { Store }
@@ -83,9 +83,21 @@ fn Watcher.poll(self) -> List<Job> {
 fn Watcher.work_on(self, job: Job) {
   match job {
     :carry_out(plan) => @carry_out(plan)
+    :resume(resume) => @resume(resume)
     :deliver(notice) => @deliver(notice)
   } catch e {
     log_failure("can't update the ledger: {e}")
+  }
+}
+
+// The request stays in the ledger until a poll shows the session running.
+fn Watcher.resume(self, resume: Resume) {
+  is_restorable = @services.resume(resume, @timing.save_timeout) catch e {
+    return log_failure("{resume.session} didn't resume, and will be asked again: {e}")
+  }
+
+  if not is_restorable {
+    @store.change((edit ledger) => ledger.give_up_resuming(resume.session))
   }
 }
 
