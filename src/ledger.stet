@@ -3,6 +3,7 @@ part plans, checks, parkings, resuming, requests
 
 import json { Json }
 import ./choice { Holder }
+import ./hours { History }
 import ./licenses { Licenses, beyond, count, is_nothing }
 import ./notices { Notice, Obstacle }
 import ./survey { Survey, Waiter }
@@ -18,6 +19,7 @@ pub data Ledger {
   kept_until: Map<Text, Moment> = Map(),
   // Notices that haven't been delivered yet. A session's latest replaces any earlier one.
   outbox: Map<Text, Notice> = Map(),
+  history: History = History {},
 }
 
 pub Ledger is Json { is_saved = true }
@@ -26,6 +28,8 @@ pub Ledger is Json { is_saved = true }
 pub data Round {
   survey: Survey,
   now: Moment,
+  // The time since the poll before, or 0 if that one failed. Hours that nobody saw aren't counted.
+  elapsed: Duration = 0s,
   min_idle: Duration,
   // How long the service may take to confirm that a plan's licenses are free.
   patience: Duration,
@@ -47,6 +51,7 @@ pub fn Job.sessions(self) -> List<Text> {
 // Brings the ledger up to date with a poll, and returns the jobs to start.
 pub fn Ledger.review(edit self, round: Round) -> List<Job> {
   @seen = Set.of(round.survey.sessions.keys())
+  @count_hours(round)
   @follow_parkings(round)
   @check_plans(round)
   @kept_until.retain((_, until) => round.now < until)

@@ -4,6 +4,7 @@ import io
 import settings
 import sockets
 import system { unquoted_line }
+import time { Date }
 import ./ledger { Refusal }
 import ./services { Services }
 import ./store { Store }
@@ -17,9 +18,14 @@ type Command =
   | watch(Timing)              // poll LICENSE_URL and TOOLS_URL, and warn owners through NOTIFY_URL
   | keep(session: Text, Keep)  // object to a session being parked
   | resume(session: Text)      // bring a parked session back
+  | report(Report)             // show the license-hours that were recovered
 
 data Keep {
   time: Period = 2h,  // how long to leave it alone
+}
+
+data Report is cli.Cli {
+  since: Date?,  // the first day to count, in UTC
 }
 
 Options is cli.Cli { command as "COMMAND" }
@@ -63,6 +69,7 @@ fn main() -> u8 {
     :watch(timing) => return watch(store, timing)
     :keep(session, Keep { time }) => keep(store, session, time)
     :resume(session) => resume(store, session)
+    :report(Report { since }) => Console.print(store.load().history.report(since))
   } catch failure {
     return match failure {
       Refusal(refusal) => io.report(1, "reclaimer: {unquoted_line(refusal.message)}")

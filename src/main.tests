@@ -222,3 +222,30 @@ test "the owner hears of a session that can't be restored, and may ask again aft
     expect Peers.parked() == "b"
   })
 }
+
+test "the report counts only the hours that the service confirmed" {
+  at_site(() => {
+    Peers.tools["b"].lingers = true
+    _ = start_command("watch --poll 5s --patience 1h")
+    wait(305s)
+
+    // a's license lies unused for six minutes, and then both are used for nine.
+    wait(6m)
+    Peers.check_in("b")
+    wait(9m + 5s)
+    set_peer("licenses", :down)
+    wait(9m)
+    set_peer("licenses", :ok)
+    wait(5s)
+    expect run_command("report").stdout == """
+      License  Hours freed  Hours used by others
+      sim             0.25                  0.15
+      wave            0.15                  0.15
+      Total           0.40                  0.30
+
+      Sessions parked: 2
+
+      """
+    expect run_command("report --since 2028-01-01").stdout.ends_with("0.00\n\nSessions parked: 0\n")
+  })
+}

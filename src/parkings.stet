@@ -72,6 +72,16 @@ fn next_stage(id: Str, parking: Parking, survey: Survey) -> Stage? {
 
 pub fn Parking.has_let_go(self) -> Bool { @stage is :lingering | :freed }
 
+// A license counts only if the service showed it given up at both ends of the time.
+fn Ledger.count_hours(edit self, round: Round) {
+  given_up = @parkings.filter_map((id, parking) => {
+    is_freed = parking.stage is :freed and next_stage(id, parking, round.survey) == :freed
+    if is_freed { copy parking.licenses } else { none }
+  })
+
+  @history.add(round.now, round.elapsed, given_up, round.survey.pool.free)
+}
+
 fn Ledger.follow_parkings(edit self, round: Round) {
   for id, parking in copy @parkings {
     stage = next_stage(id, parking, round.survey) else {
@@ -83,6 +93,10 @@ fn Ledger.follow_parkings(edit self, round: Round) {
 
     if stage != parking.stage {
       @parkings[id] = Parking { ..parking, stage, since: round.now }
+      if parking.stage is :asked and @parkings[id].has_let_go() {
+        @history.count_parking(round.now)
+      }
+
       is_news =
         @parkings[id].has_let_go() and not parking.has_let_go() and not parking.is_wanted_back()
       if is_news { @tell(notices.parked(parking.owner, id, parking.checkpoint)) }

@@ -43,14 +43,7 @@ pub fn Watcher.run(self) {
   with Busy = BusySessions {} {
     queue.Queue<Job>.new(64).feed_workers(
       max_tasks: tasks.unlimited,
-      start => while not tasks.is_canceled() {
-        for job in @poll() {
-          Busy.start(job.sessions())
-          if not start(job) { return }
-        }
-
-        _ = tasks.sleep(@timing.poll)
-      },
+      start => @keep_polling(start),
       job => {
         @work_on(job)
         Busy.finish(job.sessions())
@@ -59,25 +52,39 @@ pub fn Watcher.run(self) {
   }
 }
 
-// Returns the jobs to start. A poll that fails changes nothing, and the next one tries again.
-fn Watcher.poll(self) -> List<Job> {
+// A poll that fails changes nothing, and the next one tries again.
+fn Watcher.keep_polling(self, start: fn(take Job) -> Bool) {
+  var previous: MonotonicTime? = none
+  loop {
+    began = Clock.monotonic()
+    jobs = @poll(elapsed: began - (previous else began)) catch e {
+      log_failure("can't poll: {e}")
+      none
+    }
+
+    previous = if jobs is none { none } else { began }
+    for job in jobs else [] {
+      Busy.start(job.sessions())
+      if not start(job) { return }
+    }
+
+    if tasks.sleep(@timing.poll) is not :woke { return }
+  }
+}
+
+// Returns the jobs to start.
+fn Watcher.poll(self, elapsed: Duration) -> List<Job> {
   // This comes first, so that a job which ends during the poll isn't judged by an older survey.
   busy = Busy.snapshot()
-  survey = @services.survey() catch e {
-    log_failure("can't poll: {e}")
-    return []
-  }
-
+  survey = @services.survey()
   @store.change((edit ledger) => ledger.review(Round {
     survey,
     now: Clock.now(),
+    elapsed,
     min_idle: @timing.idle,
     patience: @timing.patience,
     busy,
-  })) catch e {
-    log_failure("can't update the ledger: {e}")
-    []
-  }
+  }))
 }
 
 fn Watcher.work_on(self, job: Job) {
