@@ -10,6 +10,7 @@ import ./survey { Survey, Waiter }
 
 // The maps' keys are session ids.
 pub data Ledger {
+  polled_at: Moment? = none,
   last_plan_number: Int = 0,
   plans: List<Plan> = [],
   parkings: Map<Text, Parking> = Map(),
@@ -50,6 +51,7 @@ pub fn Job.sessions(self) -> List<Text> {
 
 // Brings the ledger up to date with a poll, and returns the jobs to start.
 pub fn Ledger.review(edit self, round: Round) -> List<Job> {
+  @polled_at = round.now
   @seen = Set.of(round.survey.sessions.keys())
   @count_hours(round)
   @follow_parkings(round)

@@ -7,6 +7,7 @@ import system { unquoted_line }
 import time { Date }
 import ./ledger { Refusal }
 import ./services { Services }
+import ./status
 import ./store { Store }
 import ./watcher { Period, Timing, Watcher }
 
@@ -18,6 +19,7 @@ type Command =
   | watch(Timing)              // poll LICENSE_URL and TOOLS_URL, and warn owners through NOTIFY_URL
   | keep(session: Text, Keep)  // object to a session being parked
   | resume(session: Text)      // bring a parked session back
+  | status                     // list the sessions that are warned, parked or kept
   | report(Report)             // show the license-hours that were recovered
 
 data Keep {
@@ -69,6 +71,7 @@ fn main() -> u8 {
     :watch(timing) => return watch(store, timing)
     :keep(session, Keep { time }) => keep(store, session, time)
     :resume(session) => resume(store, session)
+    :status => io.write_stdout(status.summary(store.load(), store.has_watcher(), Clock.now()))
     :report(Report { since }) => Console.print(store.load().history.report(since))
   } catch failure {
     return match failure {

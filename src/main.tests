@@ -1,6 +1,7 @@
 // These tests run the real main against the fake site, on a simulated disk, network and clock.
 import server/scenarios {
-  CommandResult, HostProcess, Peers, peer_address, run_command, set_peer, start_command, wait,
+  CommandResult, HostProcess, Peers, peer_address, read_file, write_file, run_command, set_peer,
+  start_command, wait,
 }
 import tasks
 import ./site { Site }
@@ -247,5 +248,39 @@ test "the report counts only the hours that the service confirmed" {
 
       """
     expect run_command("report --since 2028-01-01").stdout.ends_with("0.00\n\nSessions parked: 0\n")
+  })
+}
+
+test "the status shows what is happening to each session" {
+  at_site(() => {
+    Peers.tools["b"].lingers = true
+    watcher = watch_for(6m)
+    Peers.enqueue("x", "lint")
+    wait(20s)
+    _ = run_command("resume a")
+    lines = run_command("status").stdout.lines().map(line => "{line}")
+    expect lines[0].starts_with("The watcher is running. Last good poll: 2027-03-01T09:06:1")
+    expect lines[2..] == [
+      "a  parked, which freed 1 sim; saved as a-0.chk; waiting to resume",
+      "b  parked, but the service hasn't freed 1 wave; saved as b-0.chk",
+      "c  about to be parked, as x-owner needs 1 lint",
+    ]
+
+    watcher.signal(:kill)
+    _ = run_command("keep c")
+    after = run_command("status").stdout
+    expect after.starts_with("The watcher ISN'T RUNNING.")
+    expect after.contains("\nc  left alone until 2027-03-01T11:06:2")
+  })
+}
+
+test "a missing or damaged ledger is reported, and never replaced" {
+  at_site(() => {
+    expect run_command(each("status", "report", "keep a", "resume a")).exit_code == 1
+
+    write_file("data/ledger.json", `{"plans": [`)
+    run = run_command(each("watch", "status", "keep a"))
+    expect run.exit_code == 1 and run.stderr.contains("is damaged")
+    expect read_file("data/ledger.json") == `{"plans": [`
   })
 }

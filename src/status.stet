@@ -1,0 +1,46 @@
+// What the status command prints.
+import time
+import unicode
+import ./ledger { Ledger, Parking, Plan }
+import ./licenses { describe }
+
+pub fn summary(ledger: Ledger, has_watcher: Bool, now: Moment) -> Text {
+  watcher = if has_watcher { "is running" } else { "ISN'T RUNNING" }
+  polled = ledger.polled_at.map(at => time.format(at)) else "never"
+  heading = "The watcher {watcher}. Last good poll: {polled}\n\n"
+
+  var rows = List<List<Text>>()
+  for plan in ledger.plans {
+    for member in plan.members {
+      if not ledger.is_parking(member.session) { rows.push([member.session, warned_state(plan)]) }
+    }
+  }
+
+  for id, parking in ledger.parkings {
+    if ledger.is_parking(id) { rows.push([id, parked_state(parking)]) }
+  }
+
+  for id, until in ledger.kept_until {
+    if now < until { rows.push([id, "left alone until {time.format(until)}"]) }
+  }
+
+  if rows.is_empty() { return "{heading}No session is warned, parked or kept.\n" }
+  heading + unicode.format_table(rows.sorted(), [])
+}
+
+fn warned_state(plan: Plan) -> Text {
+  "about to be parked, as {plan.waiter.user} needs {describe(plan.waiter.needs)}"
+}
+
+fn parked_state(parking: Parking) -> Text {
+  licenses = describe(parking.licenses)
+  state: Text = match parking.stage {
+    :asked => "asked to let go of {licenses}"
+    :lingering => "parked, but the service hasn't freed {licenses}"
+    :freed => "parked, which freed {licenses}"
+    :missing => "no longer listed by the tools"
+  }
+
+  resuming = if parking.is_wanted_back() { "; waiting to resume" } else { "" }
+  "{state}; saved as {parking.checkpoint}{resuming}"
+}
