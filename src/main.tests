@@ -1,9 +1,10 @@
 // These tests run the real main against the fake site, on a simulated disk, network and clock.
 import server/scenarios {
-  CommandResult, HostProcess, Peers, peer_address, read_file, write_file, run_command, set_peer,
-  start_command, wait,
+  CommandResult, HostProcess, Peers, becomes_true, move_clock, peer_address, power_loss,
+  set_disk_fault, read_file, write_file, run_command, set_peer, start_command, wait,
 }
 import tasks
+import unix
 import ./site { Site }
 
 with scenarios
@@ -282,5 +283,154 @@ test "a missing or damaged ledger is reported, and never replaced" {
     run = run_command(each("watch", "status", "keep a"))
     expect run.exit_code == 1 and run.stderr.contains("is damaged")
     expect read_file("data/ledger.json") == `{"plans": [`
+  })
+}
+
+// ## Failures
+
+const quick_watch = "watch --idle 1m --warning 20s --poll 10s --patience 1m --save-timeout 20s"
+
+fn restart(watcher: HostProcess) -> HostProcess {
+  watcher.signal(:kill)
+  _ = watcher.wait_for_exit(1s)
+  start_command(quick_watch)
+}
+
+// Everyone else goes home, and each parked session's owner asks for it back.
+fn expect_all_come_back() {
+  Peers.pool.queue.clear()
+  for id in Peers.pool.held.keys() {
+    if not Peers.tools.has(id) { Peers.check_in(id) }
+  }
+
+  for id in Peers.parked().words() { expect run_command("resume {id}").exit_code == 0 }
+  wait(1m)
+  expect Peers.parked() == ""
+}
+
+test "whatever fails, the waiter starts in the end, and parked sessions can be had back" {
+  set_time_limit(120s)
+  at_site(() => {
+    Peers.warning = 20s
+    watcher = simulate(() => {
+      process = start_command(quick_watch)
+      wait(35s)
+      process
+    })
+
+    _ = restart(watcher)
+    wait(5m)
+    expect Peers.parked() == "a b" and Peers.waiting() == ""
+    expect_all_come_back()
+  })
+}
+
+test "a signal or a kill at any moment of the release leaves no plan half done" {
+  at_site(() => {
+    Peers.warning = 20s
+    signal = each(unix.SignalKind.term, :kill)
+    watcher = start_command(quick_watch)
+    wait(20s + 10ms * each(0..30))
+    watcher.signal(signal)
+    _ = watcher.wait_for_exit(1m)
+    if signal is :term { expect Peers.parked() is "" | "a b" }
+
+    Peers.pool.queue.clear()
+    _ = start_command(quick_watch)
+    wait(2m)
+    expect Peers.parked() is "" | "a b"
+    expect_all_come_back()
+  })
+}
+
+test "nothing lets go unless that's on record, and the watcher outlasts a full disk" {
+  at_site(() => {
+    Peers.tools["a"].save_ms = 60_000
+    _ = watch_for(330s)
+    set_disk_fault(:full)
+    wait(2m)
+    expect Peers.parked() == ""
+
+    set_disk_fault(:ok)
+    wait(8m)
+    expect Peers.parked() == "a b"
+  })
+}
+
+test "setting the date doesn't shorten a warning" {
+  at_site(() => {
+    _ = watch_for(1m)
+    move_clock(each(24h, -24h))
+    wait(230s)
+    expect Peers.saves == 0
+    wait(20s)
+    expect Peers.parked() == "a b"
+  })
+}
+
+table Who {
+  a
+  b
+  c
+}
+
+type Step =
+  | pass(u8)
+  | use(Who)
+  | object(Who)
+  | ask_back(Who)
+  | arrive(Who, Who)
+  | finish_work
+  | spoil_saves(Who, Bool)
+  | be_flaky(Bool)
+  | cut_power
+
+type Story = List<Step> where it.size <= 12
+
+fn Who.kind(self) -> Str {
+  match self {
+    :a => "sim"
+    :b => "wave"
+    :c => "lint"
+  }
+}
+
+fn set_all_peers(is_flaky: Bool) {
+  for peer in ["licenses", "tools", "messenger"] {
+    set_peer(peer, if is_flaky { :flaky(20) } else { :ok }, optional: true)
+  }
+}
+
+test "the site's rules hold through any day" (story: Story) {
+  set_time_limit(120s)
+  at_site(() => {
+    Peers.warning = 20s
+    var watcher = start_command(quick_watch)
+    for at, step in story {
+      wait(7s)
+      match step {
+        :pass(seconds) => wait(1s * (Int(seconds) % 60))
+        :use(who) => if not Peers.tools[who.name].is_parked { Peers.touch(who.name) }
+        :object(who) => if run_command("keep {who.name}").exit_code == 0 {
+          Peers.tools[who.name].has_objection = true
+        }
+        :ask_back(who) => _ = run_command("resume {who.name}")
+        :arrive(first, second) => Peers.enqueue("x{at}", "{first.kind()} {second.kind()}")
+        :finish_work =>
+          Peers.check_in(Peers.pool.held.keys().first_where(id => not Peers.tools.has(id)) else "")
+        :spoil_saves(who, is_spoiled) => Peers.tools[who.name].cannot_save = is_spoiled
+        :be_flaky(is_flaky) => set_all_peers(is_flaky)
+        :cut_power => {
+          power_loss()
+          watcher = restart(watcher)
+        }
+      }
+    }
+
+    set_all_peers(false)
+    wait(1m)
+    Peers.pool.queue.clear()
+    wait(2m)
+    expect_all_come_back()
   })
 }

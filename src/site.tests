@@ -15,6 +15,7 @@ pub data Tool {
   // Using the session clears these two.
   warned_at: Moment? = none,
   checkpoint: Text? = none,
+  has_objection: Bool = false,
   // Ways to misbehave.
   save_ms: Int = 0,
   cannot_save: Bool = false,
@@ -34,7 +35,7 @@ pub shared type Site {
   pub now: Moment = Moment.epoch(),
 }
 
-// Adds a session that has been idle for years, and the licenses that it holds.
+// Adds a session that has been idle for a day, and the licenses that it holds.
 pub fn Site.add_idle(edit self, id: Str, holds: Str) {
   @tools[id] = Tool { uses: of(holds) }
   @pool.held[id] = of(holds)
@@ -82,7 +83,8 @@ pub fn Site.told(self, id: Str) -> Text {
 
 pub Site is Peers {
   fn respond(edit self, request: PeerRequest) -> FakeResponse {
-    @now = request.at
+    // The site has a steady clock, since a test may change the date on the reclaimer's machine.
+    @now = Moment.epoch() + 24h + 1us * Clock.monotonic_micros()
     if request.route == ["GET", "licenses"] { return FakeResponse { body: json.encode(@pool) } }
     if request.route == ["GET", "sessions"] { return @list_sessions() }
 
@@ -142,6 +144,7 @@ fn Site.release(edit self, id: Str, checkpoint: Str, activity: Int) -> FakeRespo
   if tool.refuses_release or activity != tool.activity { return FakeResponse { status: 409 } }
 
   // Since the session was last used, it has saved, and its owner has had a whole warning.
+  expect not tool.has_objection
   expect tool.checkpoint == checkpoint
   expect tool.warned_at is some(at) and @now - at >= @warning
 
