@@ -50,8 +50,15 @@ fn watch(store: Store, timing: Timing) -> u8 {
 
 fn keep(store: Store, session: Str, time: Duration) {
   until = Clock.now() + time
-  store.change((edit ledger) => ledger.keep(session, until))
+  was_asked = store.change((edit ledger) => {
+    ledger.keep(session, until)
+    ledger.parkings.has(session)
+  })
+
   Console.line("Session {session} won't be parked before {until}.")
+  if was_asked {
+    Log.line("reclaimer: an earlier plan asked it to let go. If it did, it will be resumed")
+  }
 }
 
 fn resume(store: Store, session: Str) {

@@ -146,6 +146,18 @@ test "an objection that can't be honored says so" {
   })
 }
 
+test "an objection just after a plan broke down says that the session may have let go" {
+  at_site(() => {
+    Peers.tools["b"].refuses_release = true
+    _ = start_command("watch --poll 2m")
+    wait(305s)
+    expect Peers.parked() == "a"
+    expect run_command("keep a").stderr.contains("If it did, it will be resumed")
+    wait(2m)
+    expect Peers.parked() == ""
+  })
+}
+
 test "objections at the last moment either stop the plan or are refused" {
   at_site(() => {
     Peers.warning = 2s
@@ -411,7 +423,8 @@ test "the site's rules hold through any day" (story: Story) {
       match step {
         :pass(seconds) => wait(1s * (Int(seconds) % 60))
         :use(who) => if not Peers.tools[who.name].is_parked { Peers.touch(who.name) }
-        :object(who) => if run_command("keep {who.name}").exit_code == 0 {
+        :object(who) => if run_command("keep {who.name}")
+            is CommandResult { exit_code: 0, stderr: "", .. } {
           Peers.tools[who.name].has_objection = true
         }
         :ask_back(who) => _ = run_command("resume {who.name}")
