@@ -7,8 +7,38 @@ pub fn Ledger.is_kept(self, session: Str, now: Moment) -> Bool {
   @kept_until.get(session) is some(until) and now < until
 }
 
+// The session is running, and hasn't been used since its plan was made.
+spec fn is_untouched(member: Member, survey: Survey) -> Bool {
+  survey.sessions.get(member.session) is some(session)
+    and session.state is :running
+    and session.activity == member.activity
+}
+
+// What the service calls free, and what it says that these sessions hold, is all that's needed.
+spec fn would_unblock(holders: [Holder], needs: Licenses, survey: Survey) -> Bool {
+  every kind, number in needs {
+    number
+      <= count(survey.pool.free, kind)
+        + holders.sum(holder => Int(count(survey.held_by(holder.session), kind)))
+  }
+}
+
 // Returns the members that the waiter still needs, with what they hold now.
 fn Ledger.still_needed(self, plan: Plan, survey: Survey, now: Moment) -> List<Holder> {
+  claim if succeeds {
+    every member in plan.members {
+      is_untouched(member, survey) and not @is_kept(member.session, now)
+    }
+  }
+
+  claim if succeeds {
+    every holder in result { plan.has(holder.session) }
+  }
+
+  claim if succeeds {
+    any waiter in @queue(survey) { would_unblock(result, waiter.needs, survey) }
+  }
+
   for member in plan.members {
     session = survey.sessions.get(member.session) else fail Obstacle.session_gone
     if session.state is not :running or session.owner != member.owner { fail Obstacle.session_gone }
@@ -32,7 +62,10 @@ fn Ledger.still_needed(self, plan: Plan, survey: Survey, now: Moment) -> List<Ho
   })
 
   if not choice.covers(holders, short) { fail Obstacle.not_enough }
-  choice.trim(holders, short)
+  needed = choice.trim(holders, short)
+  prove every holder in needed { identical(holder.holds, survey.held_by(holder.session)) }
+  prove would_unblock(needed, queue[place].needs, survey)
+  needed
 }
 
 // Checks a plan before its next step, and lets off any members that it can now do without.

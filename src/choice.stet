@@ -6,17 +6,40 @@ pub data Holder { session: Text, holds: Licenses, idle_seconds: u32 }
 // Finding the fewest sessions takes exponential time at worst, and polling stops meanwhile.
 const max_search_steps = 100_000
 
+pub spec fn held(holders: [Holder], kind: Str) -> Int {
+  holders.sum(holder => Int(count(holder.holds, kind)))
+}
+
+pub spec fn are_enough(holders: [Holder], short: Licenses) -> Bool {
+  every kind, number in short { number <= held(holders, kind) }
+}
+
+// Without this one, the rest would fall short.
+pub spec fn is_needed_in(holders: [Holder], one: Holder, short: Licenses) -> Bool {
+  any kind, number in short { number > held(holders, kind) - count(one.holds, kind) }
+}
+
 pub fn total(holders: [Holder], kind: Str) -> Int {
+  claim result == held(holders, kind)
+
   holders.sum(holder => Int(count(holder.holds, kind)))
 }
 
 pub fn covers(holders: [Holder], short: Licenses) -> Bool {
-  short.all((kind, number) => number <= total(holders, kind))
+  claim result == are_enough(holders, short)
+
+  for kind, number in short {
+    if number > total(holders, kind) { return false }
+  }
+
+  true
 }
 
 // Returns the sessions to park, or none if even all of them wouldn't be enough. It picks as few as
 // it can, and among equally few, those that have been idle longest in total.
 pub fn choose(idle: [Holder], short: Licenses, max_steps: Int = max_search_steps) -> List<Holder>? {
+  claim (result is not none) == are_enough(idle, short)
+
   if not covers(idle, short) { return none }
 
   useful = idle
@@ -28,8 +51,25 @@ pub fn choose(idle: [Holder], short: Licenses, max_steps: Int = max_search_steps
 
 // Leaves out each session that the rest can do without. Earlier ones are left out first.
 pub fn trim(holders: [Holder], short: Licenses) -> List<Holder> {
+  claim if are_enough(holders, short) { are_enough(result, short) }
+  claim every holder in result {
+    any given in holders { identical(holder, given) }
+  }
+
+  claim every holder in result { is_needed_in(result, holder, short) }
+
   var kept = List<Holder>()
   for at, holder in holders {
+    invariant if are_enough(holders, short) {
+      every kind, number in short { number <= held(kept, kind) + held(holders[at..], kind) }
+    }
+
+    invariant every one in kept {
+      any kind, number in short {
+        number > held(kept, kind) + held(holders[at..], kind) - count(one.holds, kind)
+      }
+    }
+
     is_needed =
       short.any((kind, number) => number > total(kept, kind) + total(holders[at + 1..], kind))
     if is_needed { kept.push(holder) }

@@ -23,8 +23,15 @@ fn Ledger.has_plan_for(self, waiter: Str) -> Bool {
 // Returns what the waiter at this place in the queue needs beyond the free licenses. Those ahead of
 // it come first if they can start already or have a plan, so no free license is counted twice.
 fn Ledger.shortfall(self, queue: [Waiter], place: Size, free: Licenses) -> Licenses {
+  // It never counts on more than the service calls free.
+  claim every kind: Text {
+    count(queue[place].needs, kind) <= Int(count(free, kind)) + count(result, kind)
+  }
+
   var spare = copy free
   for ahead in queue[..place] {
+    invariant every kind: Text { count(spare, kind) <= count(free, kind) }
+
     if is_nothing(beyond(ahead.needs, spare)) or @has_plan_for(ahead.session) {
       spare = beyond(spare, ahead.needs)
     }
