@@ -15,11 +15,11 @@ spec fn is_untouched(member: Member, survey: Survey) -> Bool {
 }
 
 // What the service calls free, and what it says that these sessions hold, is all that's needed.
-spec fn would_unblock(holders: [Holder], needs: Licenses, survey: Survey) -> Bool {
+spec fn would_unblock(sessions: [Text], needs: Licenses, survey: Survey) -> Bool {
   every kind, number in needs {
     number
       <= count(survey.pool.free, kind)
-        + holders.sum(holder => Int(count(survey.held_by(holder.session), kind)))
+        + sessions.sum(session => Int(count(survey.held_by(session), kind)))
   }
 }
 
@@ -36,7 +36,9 @@ fn Ledger.still_needed(self, plan: Plan, survey: Survey, now: Moment) -> List<Ho
   }
 
   claim if succeeds {
-    any waiter in @queue(survey) { would_unblock(result, waiter.needs, survey) }
+    any waiter in @queue(survey) {
+      would_unblock(result.map(holder => holder.session), waiter.needs, survey)
+    }
   }
 
   for member in plan.members {
@@ -64,12 +66,28 @@ fn Ledger.still_needed(self, plan: Plan, survey: Survey, now: Moment) -> List<Ho
   if not choice.covers(holders, short) { fail Obstacle.not_enough }
   needed = choice.trim(holders, short)
   prove every holder in needed { identical(holder.holds, survey.held_by(holder.session)) }
-  prove would_unblock(needed, queue[place].needs, survey)
+  prove would_unblock(needed.map(holder => holder.session), queue[place].needs, survey)
   needed
 }
 
 // Checks a plan before its next step, and lets off any members that it can now do without.
 pub fn Ledger.confirm(edit self, number: Int, survey: Survey, now: Moment) -> List<Holder> {
+  claim if succeeds {
+    any plan in old @plans {
+      plan.number == number
+        and (every holder in result { plan.has(holder.session) })
+        and every member in plan.members {
+          is_untouched(member, survey) and not (old self).is_kept(member.session, now)
+        }
+    }
+  }
+
+  claim if succeeds {
+    any waiter in (old self).queue(survey) {
+      would_unblock(result.map(holder => holder.session), waiter.needs, survey)
+    }
+  }
+
   at = @plans.find_where(plan => plan.number == number) else fail Obstacle.ended
   needed = @still_needed(@plans[at], survey, now)
   members = copy @plans[at].members
@@ -121,6 +139,10 @@ fn Ledger.check_plans(edit self, round: Round) {
 
 // Leaves a session out of new plans for a while. It never shortens an owner's objection.
 pub fn Ledger.rest(edit self, session: Str, until: Moment) {
+  claim every id, before in old @kept_until {
+    @kept_until.get(id) is some(after) and after >= before
+  }
+
   if not @is_kept(session, until) { @kept_until[session] = until }
 }
 

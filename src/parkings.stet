@@ -36,9 +36,37 @@ pub fn Ledger.commit(
   survey: Survey,
   now: Moment,
 ) -> List<Release> {
+  // Only members are released, and only if no member has been used or has an objection.
+  claim if succeeds {
+    any plan in old @plans {
+      plan.number == number
+        and (every release in result { plan.has(release.session) })
+        and every member in plan.members {
+          is_untouched(member, survey) and not (old self).is_kept(member.session, now)
+        }
+    }
+  }
+
+  // Those that are released free all that someone is waiting for.
+  claim if succeeds {
+    any waiter in (old self).queue(survey) {
+      would_unblock(result.map(release => release.session), waiter.needs, survey)
+    }
+  }
+
+  // Each has its own save, which is on record.
+  claim if succeeds {
+    every release in result {
+      checkpoints.get(release.session) == release.checkpoint
+        and @parkings.get(release.session)?.checkpoint == release.checkpoint
+    }
+  }
+
   holders = @confirm(number, survey, now)
   var releases = List<Release>()
-  for holder in holders {
+  for at, holder in holders {
+    invariant releases.map(release => release.session) == holders[..at].map(done => done.session)
+
     session = survey.sessions[holder.session]
     checkpoint = checkpoints.get(holder.session) else panic("every member has saved")
     releases.push(Release { session: holder.session, checkpoint, activity: session.activity })

@@ -9,6 +9,8 @@ pub table Refusal | message: Str {
 
 // An owner's objection. It calls off the session's plan, and keeps it out of others for a time.
 pub fn Ledger.keep(edit self, session: Str, until: Moment) {
+  claim if succeeds { @kept_until.get(session) == until }
+
   plan = copy @plans.first_where(plan => plan.has(session))
   is_parked = @parkings.get(session) is some(parking) and parking.has_let_go()
   if is_parked or plan?.committed_at is not none { fail Refusal.too_late }
