@@ -1,15 +1,52 @@
-// The command line.
+// The command line, and the rules about what the whole program may do to a session.
 import cli
 import io
 import settings
 import sockets
 import system { unquoted_line }
 import time { Date }
-import ./ledger { Refusal }
+import ./ledger { Ledger, Refusal }
 import ./services { Services }
 import ./status
 import ./store { Store }
 import ./watcher { Period, Timing, Watcher }
+
+// The order of a plan's steps. First come the warning and the wait, and only then the saves.
+claim before Watcher.sit_out_warning(_, _) inside Watcher.park { Watcher.warn_owners returned _ }
+claim before Services.save(_, _, _) inside Watcher.park { Watcher.sit_out_warning returned _ }
+
+// The last check uses a poll that began after the saves had ended.
+claim before Ledger.commit(_, _, _, survey, _) inside Watcher.park {
+  Watcher.save_all returned _
+    and after Watcher.save_all(_, _) returned _ {
+      any Services.survey(_) returned polled { identical(polled, survey) }
+    }
+}
+
+// A session is asked to let go only if that check cleared it, and that's on disk.
+claim before Services.release(_, release) inside Watcher.park {
+  (any Ledger.commit(_, _, _, _, _) returned releases { releases.has(release) })
+    and after Ledger.commit(_, _, _, _, _) returned _ { Store.save returned _ }
+}
+
+// By then it has saved, and no save in its plan has failed.
+claim before Services.release(_, release) inside Watcher.park {
+  Services.save never failed
+    and any Services.save(_, session, _) returned checkpoint {
+      session == release.session and checkpoint == release.checkpoint
+    }
+}
+
+// There's no other way to touch a session, so none can be killed.
+claim never uses programs
+
+claim never uses network except [
+  Services.survey,
+  Services.notify,
+  Services.save,
+  Services.release,
+  Services.resume,
+]
 
 // Parks idle tool sessions when colleagues are waiting for their licenses. RECLAIMER_DIR names the
 // folder that all the commands share.

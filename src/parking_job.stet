@@ -27,12 +27,19 @@ fn Watcher.park(self, plan: Plan) {
 
   survey = @fresh_survey()
   needed = @store.change((edit ledger) => ledger.confirm(plan.number, survey, Clock.now()))
-  checkpoints =
-    Map.of_pairs(tasks.map(needed, holder => (copy holder.session, @save(holder.session))))
+  checkpoints = @save_all(needed.map(holder => copy holder.session))
   @commit_and_release(plan.number, checkpoints)
 }
 
 fn Watcher.warn_owners(self, plan: Plan) {
+  claim if succeeds {
+    every member in plan.members {
+      any Services.notify(_, notice) returned _ {
+        notice.to == member.owner and notice.session == member.session and notice.event is :warning
+      }
+    }
+  }
+
   _ = tasks.map(plan.members, member => {
     notice = notices.warning(member.owner, member.session, plan.waiter.user, @timing.warning)
     @services.notify(notice) catch e {
@@ -49,6 +56,12 @@ fn Watcher.warn_owners(self, plan: Plan) {
 // It goes by the monotonic clock, so that setting the date can't shorten a warning. It ends early
 // if the plan is called off, so that the sessions are free for another.
 fn Watcher.sit_out_warning(self, number: Int) {
+  claim if succeeds {
+    any Clock.monotonic() returned first {
+      any Clock.monotonic() returned later { later - first >= @timing.warning }
+    }
+  }
+
   start = Clock.monotonic()
   loop {
     waited = Clock.monotonic() - start
@@ -66,6 +79,17 @@ fn Watcher.fresh_survey(self) -> Survey {
     log_failure("can't check a plan: {e}")
     fail Obstacle.not_checked
   }
+}
+
+// Returns each session's checkpoint.
+fn Watcher.save_all(self, sessions: [Text]) -> Map<Text, Text> {
+  claim if succeeds {
+    every session, checkpoint in result {
+      any Services.save(_, saved, _) returned answer { saved == session and answer == checkpoint }
+    }
+  }
+
+  Map.of_pairs(tasks.map(sessions, session => (copy session, @save(session))))
 }
 
 fn Watcher.save(self, session: Str) -> Text {

@@ -54,6 +54,13 @@ pub fn Ledger.commit(
     }
   }
 
+  // The tool is told which activity was checked, so that it can refuse after any more.
+  claim if succeeds {
+    every release in result {
+      survey.sessions.get(release.session)?.activity == release.activity
+    }
+  }
+
   // Each has its own save, which is on record.
   claim if succeeds {
     every release in result {
