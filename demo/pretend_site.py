@@ -1,0 +1,123 @@
+"""A license service, its tools and a messenger, all on one port, to try the reclaimer against.
+
+    python3 demo/pretend_site.py PORT
+
+ann and bob have left sessions idle, and cy needs the licenses of both, for 20 seconds of work.
+It stops by itself after ten minutes.
+"""
+import collections
+import http.server
+import json
+import sys
+import threading
+import time
+
+
+class Site:
+    def __init__(self, work_seconds=20):
+        self.work_seconds = work_seconds
+        self.free = collections.Counter()
+        self.held = {}
+        self.queue = []
+        self.working_until = {}
+        self.tools = {}
+        self.messages = []
+        self.lock = threading.Lock()
+
+    def add_idle(self, session, owner, licenses):
+        self.held[session] = licenses
+        self.tools[session] = {
+            "owner": owner, "state": "running", "activity": 0,
+            "last_used": time.monotonic() - 3600, "licenses": licenses,
+        }
+
+    def enqueue(self, session, user, needs):
+        self.queue.append({"session": session, "user": user, "needs": needs})
+
+    def check_out(self, session, needs):
+        if any(self.free[kind] < number for kind, number in needs.items()):
+            return False
+        self.free.subtract(needs)
+        self.held[session] = needs
+        return True
+
+    def check_in(self, session):
+        self.free.update(self.held.pop(session, {}))
+        for waiter in list(self.queue):
+            if self.check_out(waiter["session"], waiter["needs"]):
+                self.queue.remove(waiter)
+                self.working_until[waiter["session"]] = time.monotonic() + self.work_seconds
+
+    def respond(self, path, call):
+        now = time.monotonic()
+        for session in [session for session, end in self.working_until.items() if end <= now]:
+            del self.working_until[session]
+            self.check_in(session)
+
+        if path == "/licenses":
+            return 200, {"free": self.free, "held": self.held, "queue": self.queue}
+        if path == "/sessions":
+            return 200, {"sessions": {
+                session: {
+                    "owner": tool["owner"], "state": tool["state"], "activity": tool["activity"],
+                    "idle_seconds": int(now - tool["last_used"]),
+                } for session, tool in self.tools.items()
+            }}
+        if path == "/messages":
+            self.messages.append(call)
+            return 200, {}
+
+        session = call.get("session")
+        tool = self.tools.get(session)
+        if tool and path == "/save":
+            return 200, {"checkpoint": f"{session}-{tool['activity']}.chk"}
+        if tool and path == "/release":
+            if call["activity"] != tool["activity"]:
+                return 409, {}
+            tool["state"] = "parked"
+            self.check_in(session)
+            return 200, {}
+        if tool and path == "/resume":
+            if tool["state"] == "parked":
+                if not self.check_out(session, tool["licenses"]):
+                    return 409, {}
+                tool.update(state="running", activity=tool["activity"] + 1, last_used=now)
+            return 200, {}
+        return 404, {}
+
+
+def serve(site, port):
+    class Handler(http.server.BaseHTTPRequestHandler):
+        def do_POST(self):
+            call = json.loads(self.rfile.read(int(self.headers.get("Content-Length", 0))) or "{}")
+            with site.lock:
+                status, reply = site.respond(self.path, call)
+                body = json.dumps(reply).encode()
+            self.send_response(status)
+            self.send_header("Content-Length", str(len(body)))
+            self.end_headers()
+            self.wfile.write(body)
+
+        do_GET = do_POST
+
+        def log_message(self, *_):
+            pass
+
+    class Server(http.server.ThreadingHTTPServer):
+        request_queue_size = 4096
+
+    threading.Thread(target=Server(("127.0.0.1", port), Handler).serve_forever, daemon=True).start()
+
+
+def small_team(work_seconds=20):
+    site = Site(work_seconds)
+    site.add_idle("ann-1", "ann", {"sim": 1})
+    site.add_idle("bob-1", "bob", {"wave": 1})
+    site.add_idle("dee-1", "dee", {"lint": 1})
+    site.enqueue("cy-1", "cy", {"sim": 1, "wave": 1})
+    return site
+
+
+if __name__ == "__main__":
+    serve(small_team(), int(sys.argv[1]))
+    time.sleep(600)
