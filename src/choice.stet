@@ -44,9 +44,9 @@ pub fn choose(idle: [Holder], short: Licenses, max_steps: Int = max_search_steps
 
   useful = idle
     .filter(holder => short.any((kind, _) => count(holder.holds, kind) > 0))
-    .sorted_by(holder => holder.idle_seconds)
+    .sorted_by(holder => -Int(holder.idle_seconds))
   proposal = search(useful, short, max_steps) else useful
-  trim(proposal, short)
+  trim(proposal.reversed(), short)
 }
 
 // Leaves out each session that the rest can do without. Earlier ones are left out first.
@@ -86,7 +86,7 @@ fn Pick.is_better_than(self, other: Pick) -> Bool {
 }
 
 // Adds one session at a time, and keeps the best pick for each amount that could still be missing.
-// Returns none if that takes too many steps.
+// If that takes too many steps, it returns the best whole pick so far, if there's one.
 fn search(holders: [Holder], short: Licenses, max_steps: Int) -> List<Holder>? {
   kinds = short.keys()
   var best = Map<List<u32>, Pick>(), steps = 0
@@ -94,7 +94,7 @@ fn search(holders: [Holder], short: Licenses, max_steps: Int) -> List<Holder>? {
 
   for at, holder in holders {
     steps += best.size
-    if steps > max_steps { return none }
+    if steps > max_steps { break }
 
     for before in best.values() {
       pick = Pick {

@@ -39,6 +39,16 @@ test "a search that's too large still gives a plan with nobody to spare" {
   expect chosen(idle, short) == List.filled_by(30, i => "s{i + 30}").join(" ")
 }
 
+test "a search that's cut short keeps the best that it has found" {
+  idle = [
+    holder("a", "sim", 9),
+    holder("b", "wave", 8),
+    holder("c", "sim wave", 7),
+    holder("d", "sim", 1),
+  ]
+  expect choose(idle, of("sim wave"), max_steps: 7) == [idle[2]]
+}
+
 type Few = u32 where it <= 3
 data Counts { sim: Few, wave: Few, lint: Few }
 type Team = List<(Counts, u8)> where it.size <= 7
