@@ -18,3 +18,24 @@
 5. My work is never lost. No session lets go until every session in its plan has saved, and nothing
    is ever killed.
 6. I can get my parked session back, even if the reclaimer crashed in between.
+
+## Other rules
+- Among equally small plans, the one that has been idle longest in total wins. If the search is too
+  large to finish, a plan may not be the smallest, but it still has no session to spare.
+- A session that's itself queued for a license is never parked. A waiter's own idle sessions may be.
+- One session's use, objection or failed save calls off its whole plan. A session that the plan no
+  longer needs is let off before the save or before the release, and the rest go on.
+- A waiter gets no plan while another plan is about to free a surplus of a kind that it's short of.
+- A session is left alone for the `--idle` time after it's resumed, fails to save, fails to let go or
+  its owner can't be warned. It isn't warned while an earlier message about it is undelivered.
+- If a session refuses to let go, or the service hasn't confirmed the plan's licenses within
+  `--patience`, the plan is undone. Its parked sessions are resumed when their licenses are free.
+- A session whose owner asks for it back is a waiter, behind the service's queue, so others may be
+  parked for it. Nobody is parked just to undo a plan.
+- `keep` is refused once the plan has been committed. A later `keep` replaces an earlier one's time.
+- A restart calls off the plans that were being warned or saved. They start over with a new warning.
+- Messages other than warnings are retried until delivered, and may arrive twice. An undelivered one
+  is dropped when there's a newer one about the session, or the tools no longer list it.
+- A parked session that the tools stop listing earns no hours, and is forgotten after a week.
+- Hours count only between two good polls in a row, and go to the UTC day of the later one.
+- A duration in an option is from 100ms to a year.
