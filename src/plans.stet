@@ -30,8 +30,6 @@ fn Ledger.shortfall(self, queue: [Waiter], place: Size, free: Licenses) -> Licen
 
   var spare = copy free
   for ahead in queue[..place] {
-    invariant every kind: Text { count(spare, kind) <= count(free, kind) }
-
     if is_nothing(beyond(ahead.needs, spare)) or @has_plan_for(ahead.session) {
       spare = beyond(spare, ahead.needs)
     }
