@@ -73,7 +73,10 @@ owner has been told. The events are `warning`, `called_off`, `parked`, `resumed`
   them kills a session is up to the tools.
 
 ## What's only tested
-Choosing the fewest sessions (against trying every subset), sharing free licenses among waiters,
+The proofs say when a session may be parked. That plans do go ahead is only tested, and so are reading
+the services' answers, and that a saved plan still has the members who were warned.
+
+So are choosing the fewest sessions (against trying every subset), sharing free licenses among waiters,
 objections that race with a commit, undoing a broken plan, resuming, the hours, and recovery from
 kills, power cuts, full disks and failing services. The scripts in test/ run the built program against
 the pretend site, with up to 3,000 sessions. It hasn't been run against a real license service, or by
