@@ -85,10 +85,12 @@ test "an owner who can't be warned isn't parked" {
 test "nobody is parked while a service can't be asked, and work goes on afterward" {
   at_site(() => {
     service = each("licenses", "tools")
-    _ = watch_for(4m)
+    watcher = watch_for(4m)
     set_peer(service, each(:down, :stall, :status(500)))
     wait(5m)
     expect Peers.saves == 0
+    name = if service == "tools" { "the tools" } else { "the license service" }
+    expect watcher.stderr().contains("can't poll: {name}: ")
 
     set_peer(service, :ok)
     wait(7m)

@@ -51,8 +51,10 @@ pub fn Services.from_settings() -> Services {
 // Asks both at once. Neither call is retried by itself, since the other's answer would grow old.
 pub fn Services.survey(self) -> Survey {
   (pool, list) = tasks.all(
-    () => @licenses.get_json<Pool>("/licenses"),
-    () => @tools.get_json<SessionList>("/sessions"),
+    () => @licenses.get_json<Pool>("/licenses") catch e {
+      fail error.other("the license service: {e}")
+    },
+    () => @tools.get_json<SessionList>("/sessions") catch e { fail error.other("the tools: {e}") },
   )
   Survey { pool, sessions: list.sessions }
 }
