@@ -8,6 +8,8 @@
 3. **Who may object or resume?** Anyone who can write the reclaimer's folder, for any session.
 4. **What is an hour recovered?** The report gives two numbers: the hours that parked sessions'
    licenses were out of their hands, and the part of those in which someone else really used them.
+5. **When should a failing resume be given up?** Only when the tool answers 422. Until then its owner
+   is still a waiter, so someone may be parked for a session that then fails to come back.
 
 ## Rules that must always hold
 1. My session is parked only as part of a plan that frees everything that some waiter needs, and only
@@ -32,6 +34,10 @@
   `--patience`, the plan is undone. Its parked sessions are resumed when their licenses are free.
 - A session whose owner asks for it back is a waiter, behind the service's queue, so others may be
   parked for it. Nobody is parked just to undo a plan.
+- A resume has failed if the session is still parked at the next poll after it, whatever the tool
+  answered, unless it has joined the service's queue. It's tried again, behind all the other sessions
+  that are waiting to resume, and those that haven't failed always go first. Its owner is told at the
+  first failure, and `status` shows it.
 - `keep` is refused once the plan has been committed. A later `keep` replaces an earlier one's time.
 - A restart calls off the plans that were being warned or saved. They start over with a new warning.
 - Messages other than warnings are retried until delivered, and may arrive twice. An undelivered one

@@ -59,6 +59,7 @@ A release or a resume may arrive twice, and the second should succeed and do not
 
 **`NOTIFY_URL`**: `POST /messages`, with `to`, `session`, `event` and `text`. A 2xx means that the
 owner has been told. The events are `warning`, `called_off`, `parked`, `resumed` and `not_resumed`.
+The last is sent after a 422, and also when a resume first fails and will be tried again.
 
 ## What's proved
 - A session is asked to let go only after these steps, in order: the messenger accepted a warning for

@@ -39,12 +39,16 @@ pub data Round {
 }
 
 // Slow work that the watcher does beside its polling.
-pub type Job = carry_out(Plan) | resume(Resume) | deliver(Notice)
+pub type Job =
+  | carry_out(Plan)
+  // It takes along the session's undelivered notice, since it may be due again at every poll.
+  | resume(Resume, Notice?)
+  | deliver(Notice)
 
 pub fn Job.sessions(self) -> List<Text> {
   match self {
     :carry_out(plan) => plan.members.map(member => member.session)
-    :resume(resume) => [resume.session]
+    :resume(resume, _) => [resume.session]
     :deliver(notice) => [notice.session]
   }
 }
@@ -55,13 +59,18 @@ pub fn Ledger.review(edit self, round: Round) -> List<Job> {
   @seen = Set.of(round.survey.sessions.keys())
   @count_hours(round)
   @follow_parkings(round)
+  @follow_resumes(round)
   @check_plans(round)
   @kept_until.retain((_, until) => round.now < until)
   @outbox.retain((session, _) => round.survey.sessions.has(session))
 
   var jobs = @make_plans(round).map(plan => Job.carry_out(plan))
   resumes = @due_resumes(round)
-  for resume in resumes { jobs.push(:resume(resume)) }
+  for resume in resumes {
+    @parkings[resume.session].is_resuming = true
+    jobs.push(:resume(resume, @outbox.get(resume.session)))
+  }
+
   for session, notice in @outbox {
     is_resuming = resumes.any(resume => resume.session == session)
     if not round.busy.has(session) and not is_resuming { jobs.push(:deliver(notice)) }

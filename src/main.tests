@@ -239,6 +239,74 @@ test "the owner hears of a session that can't be restored, and may ask again aft
   })
 }
 
+// a and d, with one sim each, are parked and asked back in that order. One sim comes free.
+fn compete_for_one_license() -> HostProcess {
+  Peers.add_idle("d", "sim")
+  Peers.enqueue("x", "sim")
+  watcher = start_command("watch --save-timeout 1m")
+  wait(6m)
+  expect Peers.parked() == "a b d"
+
+  for id in ["a", "d"] { expect run_command("resume {id}").exit_code == 0 }
+  Peers.check_in("x")
+  watcher
+}
+
+test "a resume that fails, hangs or does nothing holds up nobody, and its owner is told once" {
+  at_site(() => {
+    botch: (u16, Int) = each((500, 0), (200, 90_000), (200, 0))
+    Peers.tools["a"].botches_resume = botch
+    _ = compete_for_one_license()
+    wait(3m)
+    expect Peers.parked() == "a b" and Peers.told("d") == "warning parked resumed"
+    expect Peers.told("a") == "warning parked not_resumed"
+    expect run_command("status").stdout.contains("a-0.chk; waiting to resume, after a failed try\n")
+
+    // The request stands, however often it fails.
+    Peers.check_in("w")
+    wait(5m)
+    Peers.tools["a"].botches_resume = none
+    wait(2m)
+    expect Peers.parked() == "b" and Peers.told("a") == "warning parked not_resumed resumed"
+  })
+}
+
+test "a resume that a kill cuts off counts as a failed try" {
+  at_site(() => {
+    Peers.tools["a"].botches_resume = (200, 90_000)
+    watcher = compete_for_one_license()
+    wait(30s)
+    expect Peers.parked() == "a b d"
+
+    _ = restart(watcher)
+    wait(5s)
+    expect Peers.parked() == "a b" and Peers.told("a") == "warning parked not_resumed"
+  })
+}
+
+test "a session's resumes and its messages don't hold each other up" {
+  at_site(() => {
+    Peers.tools["a"].botches_resume = (500, 0)
+    _ = watch_for(6m)
+    Peers.check_in("w")
+    Peers.tools["a"].is_unreachable = true
+    _ = run_command("resume a")
+    wait(2m)
+
+    if each(true, false) {
+      Peers.tools["a"].is_unreachable = false
+      wait(1m)
+      expect Peers.parked() == "a b"
+        and Peers.messages.last()?.text
+          == "The tool was asked to restore your session a, which was saved as a-0.chk, but hasn't done so. It will be asked again, though other sessions may go first."
+    } else {
+      Peers.tools["a"].botches_resume = none
+      wait(1m)
+      expect Peers.parked() == "b" and Peers.told("a") == "warning parked"
+    }
+  })
+}
+
 test "the report counts only the hours that the service confirmed" {
   at_site(() => {
     Peers.tools["b"].lingers = true

@@ -64,6 +64,12 @@ pub fn resumed(to: Str, session: Str) -> Notice {
   Notice { to, session, event: :resumed, text: "Your session {session} is running again." }
 }
 
+pub fn resume_failed(to: Str, session: Str, checkpoint: Str) -> Notice {
+  text = "The tool was asked to restore your session {session}, which was saved as {checkpoint}, "
+    + "but hasn't done so. It will be asked again, though other sessions may go first."
+  Notice { to, session, event: :not_resumed, text }
+}
+
 pub fn not_resumed(to: Str, session: Str, checkpoint: Str) -> Notice {
   text = "The tool couldn't restore your session {session}, which was saved as {checkpoint}. "
     + "To try again, run: {command("resume", session)}"

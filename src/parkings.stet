@@ -22,6 +22,10 @@ pub data Parking {
   // Its plan failed after all, so it's to be resumed without being asked for.
   is_undone: Bool = false,
   requested_at: Moment? = none,  // when its owner asked for it back
+  // Its tool has been asked to resume it, and no poll has shown yet how that ended.
+  is_resuming: Bool = false,
+  // Lower turns are resumed first. It's 0 until a resume fails, and then behind all the others.
+  turn: Size = 0,
 }
 
 // Leave for one session to let go. The tool has to refuse if `activity` has changed.

@@ -5,7 +5,8 @@ part of ledger
 pub data Resume is Json { session: Text, checkpoint: Text }
 
 // The parked sessions that are wanted back, as waiters. Those whose owners have asked come first,
-// in the order of asking. One whose tool has joined the service's queue is on its way already.
+// in the order of asking, except that one whose resume fails goes to the back. One whose tool has
+// joined the service's queue is on its way already.
 fn Ledger.returning(self, survey: Survey) -> List<Waiter> {
   wanted = @parkings
     .filter(
@@ -14,9 +15,7 @@ fn Ledger.returning(self, survey: Survey) -> List<Waiter> {
         and not survey.is_queued(id)
     )
     .into_list()
-    .sorted_by(
-      ((_, parking)) => (parking.requested_at is none, parking.requested_at else parking.since)
-    )
+    .sorted_by(((_, parking)) => parking.place_in_line())
 
   wanted.map(((id, parking)) => Waiter {
     session: id,
@@ -26,6 +25,10 @@ fn Ledger.returning(self, survey: Survey) -> List<Waiter> {
 }
 
 pub fn Parking.is_wanted_back(self) -> Bool { @is_undone or @requested_at is not none }
+
+fn Parking.place_in_line(self) -> (Int, Bool, Moment) {
+  (@turn, @requested_at is none, @requested_at else @since)
+}
 
 // Everyone who wants licenses. The service serves its own queue first, so that comes first here.
 fn Ledger.queue(self, survey: Survey) -> List<Waiter> { survey.pool.queue + @returning(survey) }
@@ -49,11 +52,28 @@ fn Ledger.due_resumes(self, round: Round) -> List<Resume> {
   due
 }
 
+// A resume has failed if its job is over and the session is still parked, whatever the tool
+// answered. The session then goes to the back, so that it can't keep a free license from the rest.
+fn Ledger.follow_resumes(edit self, round: Round) {
+  for id, parking in copy @parkings {
+    is_over = parking.is_resuming and not round.busy.has(id) and not round.survey.is_queued(id)
+    if not is_over or not parking.has_let_go() { continue }
+
+    last_turn = @parkings.map((_, other) => other.turn).max() else 0
+    @parkings[id] = Parking { ..parking, is_resuming: false, turn: last_turn + 1 }
+    if parking.turn == 0 {
+      @tell(notices.resume_failed(parking.owner, id, parking.checkpoint))
+    }
+  }
+}
+
 // The tool can't restore the session. It stays parked, and its owner may ask again.
 pub fn Ledger.give_up_resuming(edit self, session: Str) {
   edit parking = @parkings.get(session) else return
   parking.requested_at = none
   parking.is_undone = false
+  parking.is_resuming = false
+  parking.turn = 0
   notice = notices.not_resumed(parking.owner, session, parking.checkpoint)
   @tell(notice)
 }

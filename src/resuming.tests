@@ -1,4 +1,5 @@
 import ./helpers { blocked, committed, of, park, round_of, start, survey_of }
+import ./survey { Session }
 
 // a and b have been asked to give up one sim license each.
 fn two_asked() -> Ledger {
@@ -12,7 +13,7 @@ fn Ledger.resumed(edit self, queue: [(Str, Str)], free: Str) -> List<Text> {
   var survey = survey_of([("a", ""), ("b", ""), ("c", "sim")], queue, free)
   for id in ["a", "b"] { park(edit survey, id) }
   @review(round_of(survey, busy: []))
-    .filter_map(job => if job is :resume(it) { copy it.session } else { none })
+    .filter_map(job => if job is :resume(it, _) { copy it.session } else { none })
 }
 
 test "one free license goes to whoever asked first" {
@@ -21,6 +22,16 @@ test "one free license goes to whoever asked first" {
   ledger.request_resume("a", start + 1s)
   ledger.request_resume("b", start + 2s)
   expect ledger.resumed([], free: "sim") == ["b"]
+}
+
+test "sessions whose resumes keep failing take turns at one free license" {
+  var ledger = two_asked()
+  ledger.request_resume("a", start)
+  for _ in 0..77 { expect ledger.resumed([], free: "sim") == ["a"] }
+
+  // The date makes no difference.
+  ledger.request_resume("b", start + each(-24h, 0s, 24h))
+  for id in ["b", "a", "b", "a"] { expect ledger.resumed([], free: "sim") == [id] }
 }
 
 test "a resume doesn't take a license that a waiter is about to get" {
@@ -39,4 +50,68 @@ test "a session that never let go can't be resumed" {
   var ledger = two_asked()
   ledger.call_off(1, :not_released)
   expect ledger.request_resume("a", start) fails :not_parked
+}
+
+test "a resume hasn't failed while it runs, or its tool is queued for a license or out of reach" {
+  var ledger = two_asked()
+  ledger.request_resume("a", start)
+  expect ledger.resumed([], free: "sim") == ["a"]
+
+  var parked = survey_of([("a", "")], [])
+  park(edit parked, "a")
+  queued = Survey { ..parked, pool: survey_of([], [("a", "sim")]).pool }
+  rounds = [round_of(parked), round_of(queued, busy: []), round_of(survey_of([], []), busy: [])]
+  for round in rounds {
+    _ = ledger.review(round)
+    expect ledger.parkings["a"].turn == 0
+  }
+
+  expect ledger.resumed([], free: "sim") == ["a"] and ledger.outbox["a"].event is :not_resumed
+}
+
+table Bundle | words: Str {
+  sim        | "sim"
+  wave       | "wave"
+  both       | "sim wave"
+  large      | "sim sim wave"
+}
+
+data Returner { needs: Bundle, can_resume: Bool, asked_at_second: u8? }
+type Returners = List<Returner> where it.size <= 5
+
+test "no license stays free that a session could come back with" (team: Returners, free: Bundle) {
+  var ledger = Ledger {}, survey = survey_of([], [], free.words)
+  for at, one in team {
+    survey.sessions["{at}"] = Session {
+      owner: "a-owner",
+      state: :parked,
+      idle_seconds: 0,
+      activity: 1,
+    }
+
+    ledger.parkings["{at}"] = Parking {
+      ..committed().parkings["a"],
+      licenses: of(one.needs.words),
+      is_undone: one.asked_at_second is none,
+      requested_at: one.asked_at_second.map(second => start + 1s * Int(second)),
+    }
+  }
+
+  for _ in 0..=team.size {
+    for job in ledger.review(round_of(survey, busy: [])) {
+      :resume(resume, _) = job else continue
+      one = team[resume.session.to_int() else panic("the ids are positions")]
+      expect is_nothing(beyond(of(one.needs.words), survey.pool.free))
+      if not one.can_resume { continue }
+      survey.sessions[resume.session].state = :running
+      survey.pool.free = beyond(survey.pool.free, of(one.needs.words))
+    }
+  }
+
+  for at, one in team {
+    has_room = is_nothing(beyond(of(one.needs.words), survey.pool.free))
+    if has_room and survey.sessions["{at}"].state is :parked {
+      expect not one.can_resume and ledger.outbox["{at}"].event is :not_resumed
+    }
+  }
 }

@@ -23,6 +23,8 @@ pub data Tool {
   is_unreachable: Bool = false,
   lingers: Bool = false,
   cannot_restore: Bool = false,
+  // It answers a resume with this status, after this long, and stays parked.
+  botches_resume: (u16, Int)? = none,
 }
 
 // Session "a" belongs to "a-owner".
@@ -159,6 +161,7 @@ fn Site.resume(edit self, id: Str, checkpoint: Str) -> FakeResponse {
 
   expect tool.checkpoint == checkpoint
   if tool.cannot_restore { return FakeResponse { status: 422 } }
+  if tool.botches_resume is some((status, delay_ms)) { return FakeResponse { status, delay_ms } }
   if not @pool.held.has(id) and not @check_out(id, tool.uses) {
     return FakeResponse { status: 409 }
   }

@@ -42,5 +42,6 @@ fn parked_state(parking: Parking) -> Text {
   }
 
   resuming = if parking.is_wanted_back() { "; waiting to resume" } else { "" }
-  "{state}; saved as {parking.checkpoint}{resuming}"
+  trouble = if parking.turn > 0 { ", after a failed try" } else { "" }
+  "{state}; saved as {parking.checkpoint}{resuming}{trouble}"
 }

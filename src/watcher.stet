@@ -90,7 +90,8 @@ fn Watcher.poll(self, elapsed: Duration) -> List<Job> {
 fn Watcher.work_on(self, job: Job) {
   match job {
     :carry_out(plan) => @carry_out(plan)
-    :resume(resume) => @resume(resume)
+    :resume(resume, none) => @resume(resume)
+    :resume(resume, some(notice)) => _ = tasks.all(() => @resume(resume), () => @deliver(notice))
     :deliver(notice) => @deliver(notice)
   } catch e {
     log_failure("can't update the ledger: {e}")
