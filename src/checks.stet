@@ -14,13 +14,43 @@ spec fn is_untouched(member: Member, survey: Survey) -> Bool {
     and session.activity == member.activity
 }
 
-// What the service calls free, and what it says that these sessions hold, is all that's needed.
-spec fn would_unblock(sessions: [Text], needs: Licenses, survey: Survey) -> Bool {
-  every kind, number in needs {
-    number
-      <= count(survey.pool.free, kind)
-        + sessions.sum(session => Int(count(survey.held_by(session), kind)))
-  }
+// How many licenses of a kind the service says that a session holds.
+spec fn listed(session: Str, kind: Str, survey: Survey) -> Int {
+  if survey.pool.held.get(session) is some(held) { count(held, kind) } else { 0 }
+}
+
+spec fn total_listed(sessions: [Text], kind: Str, survey: Survey) -> Int {
+  sessions.sum(session => listed(session, kind, survey))
+}
+
+// With these sessions' licenses, and the free ones that those ahead leave, the waiter at this place
+// would have this many of a kind beyond its needs.
+spec fn Ledger.margin(
+  self,
+  sessions: [Text],
+  queue: [Waiter],
+  place: Int,
+  kind: Str,
+  survey: Survey,
+) -> Int {
+  waiter = queue.get(place) else return 0
+  @free_after(queue[..place], survey.pool.free, kind)
+    + total_listed(sessions, kind, survey)
+    - count(waiter.needs, kind)
+}
+
+// This waiter is in the service's queue, or has been asked back. These sessions free all that it
+// needs, and wouldn't without any one of them.
+spec fn Ledger.is_just_enough(self, sessions: [Text], waiter: Str, survey: Survey) -> Bool {
+  queue = @queue(survey)
+  place = queue.find_where(other => other.session == waiter) else return false
+  (place < survey.pool.queue.size or @parkings.get(waiter)?.requested_at is not none)
+    and (every kind: Text { @margin(sessions, queue, place, kind, survey) >= 0 })
+    and every session in sessions {
+      any kind: Text {
+        listed(session, kind, survey) > @margin(sessions, queue, place, kind, survey)
+      }
+    }
 }
 
 // Returns the members that the waiter still needs, with what they hold now.
@@ -36,9 +66,7 @@ fn Ledger.still_needed(self, plan: Plan, survey: Survey, now: Moment) -> List<Ho
   }
 
   claim if succeeds {
-    any waiter in @queue(survey) {
-      would_unblock(result.map(holder => holder.session), waiter.needs, survey)
-    }
+    @is_just_enough(result.map(holder => holder.session), plan.waiter.session, survey)
   }
 
   for member in plan.members {
@@ -66,7 +94,25 @@ fn Ledger.still_needed(self, plan: Plan, survey: Survey, now: Moment) -> List<Ho
   if not choice.covers(holders, short) { fail Obstacle.not_enough }
   needed = choice.trim(holders, short)
   prove every holder in needed { identical(holder.holds, survey.held_by(holder.session)) }
-  prove would_unblock(needed.map(holder => holder.session), queue[place].needs, survey)
+  spec sessions = needed.map(holder => holder.session)
+  prove every kind: Text {
+    choice.held(needed, kind) == total_listed(sessions, kind, survey)
+  }
+
+  prove every kind: Text { @margin(sessions, queue, place, kind, survey) >= 0 }
+  prove every holder in needed {
+    every kind: Text {
+      listed(holder.session, kind, survey) == count(holder.holds, kind)
+        and count(holder.holds, kind) <= choice.held(needed, kind)
+    }
+  }
+
+  prove every holder in needed {
+    any kind: Text {
+      listed(holder.session, kind, survey) > @margin(sessions, queue, place, kind, survey)
+    }
+  }
+
   needed
 }
 
@@ -83,8 +129,13 @@ pub fn Ledger.confirm(edit self, number: Int, survey: Survey, now: Moment) -> Li
   }
 
   claim if succeeds {
-    any waiter in (old self).queue(survey) {
-      would_unblock(result.map(holder => holder.session), waiter.needs, survey)
+    any plan in old @plans {
+      plan.number == number
+        and (old self).is_just_enough(
+          result.map(holder => holder.session),
+          plan.waiter.session,
+          survey,
+        )
     }
   }
 

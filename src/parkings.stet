@@ -51,10 +51,15 @@ pub fn Ledger.commit(
     }
   }
 
-  // Those that are released free all that someone is waiting for.
+  // Those that are released free all that this plan's waiter needs, and each of them is needed.
   claim if succeeds {
-    any waiter in (old self).queue(survey) {
-      would_unblock(result.map(release => release.session), waiter.needs, survey)
+    any plan in old @plans {
+      plan.number == number
+        and (old self).is_just_enough(
+          result.map(release => release.session),
+          plan.waiter.session,
+          survey,
+        )
     }
   }
 

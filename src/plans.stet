@@ -20,6 +20,19 @@ fn Ledger.has_plan_for(self, waiter: Str) -> Bool {
   @plans.any(plan => plan.waiter.session == waiter)
 }
 
+// How many free licenses of a kind are left, once each of these waiters who can start already or
+// has a plan has taken what it needs.
+spec fn Ledger.free_after(self, waiters: [Waiter], free: Licenses, kind: Str) -> Int {
+  claim 0 <= result <= count(free, kind)
+
+  last = waiters.last() else return count(free, kind)
+  earlier = waiters[..waiters.size - 1]
+  can_start = every other, number in last.needs { number <= @free_after(earlier, free, other) }
+  has_plan = any plan in @plans { plan.waiter.session == last.session }
+  left = @free_after(earlier, free, kind)
+  if can_start or has_plan { max(left - count(last.needs, kind), 0) } else { left }
+}
+
 // Returns what the waiter at this place in the queue needs beyond the free licenses. Those ahead of
 // it come first if they can start already or have a plan, so no free license is counted twice.
 fn Ledger.shortfall(self, queue: [Waiter], place: Size, free: Licenses) -> Licenses {
@@ -28,8 +41,16 @@ fn Ledger.shortfall(self, queue: [Waiter], place: Size, free: Licenses) -> Licen
     count(queue[place].needs, kind) <= Int(count(free, kind)) + count(result, kind)
   }
 
+  // Nor on less than those ahead leave.
+  claim every kind: Text {
+    count(result, kind)
+      == max(count(queue[place].needs, kind) - @free_after(queue[..place], free, kind), 0)
+  }
+
   var spare = copy free
-  for ahead in queue[..place] {
+  for at, ahead in queue[..place] {
+    invariant every kind: Text { count(spare, kind) == @free_after(queue[..at], free, kind) }
+
     if is_nothing(beyond(ahead.needs, spare)) or @has_plan_for(ahead.session) {
       spare = beyond(spare, ahead.needs)
     }
