@@ -69,6 +69,8 @@ fn Ledger.still_needed(self, plan: Plan, survey: Survey, now: Moment) -> List<Ho
     @is_just_enough(result.map(holder => holder.session), plan.waiter.session, survey)
   }
 
+  claim if succeeds { choice.are_distinct(result) }
+
   for member in plan.members {
     session = survey.sessions.get(member.session) else fail Obstacle.session_gone
     if session.state is not :running or session.owner != member.owner { fail Obstacle.session_gone }
@@ -139,14 +141,14 @@ pub fn Ledger.confirm(edit self, number: Int, survey: Survey, now: Moment) -> Li
     }
   }
 
+  claim if succeeds { choice.are_distinct(result) }
+
   at = @plans.find_where(plan => plan.number == number) else fail Obstacle.ended
   needed = @still_needed(@plans[at], survey, now)
   members = copy @plans[at].members
-  @plans[at].members.clear()
+  @plans[at].members.retain(member => needed.any(holder => holder.session == member.session))
   for member in members {
-    if needed.any(holder => holder.session == member.session) {
-      @plans[at].members.push(member)
-    } else {
+    if not @plans[at].has(member.session) {
       @tell(notices.called_off(member.owner, member.session, :not_needed))
     }
   }

@@ -19,6 +19,18 @@ pub spec fn is_needed_in(holders: [Holder], one: Holder, short: Licenses) -> Boo
   any kind, number in short { number > held(holders, kind) - count(one.holds, kind) }
 }
 
+pub spec fn are_distinct(holders: [Holder]) -> Bool {
+  every j in 0..holders.size {
+    every i in 0..j { holders[i].session != holders[j].session }
+  }
+}
+
+pub spec fn are_among(holders: [Holder], given: [Holder]) -> Bool {
+  every holder in holders {
+    any one in given { identical(holder, one) }
+  }
+}
+
 pub fn total(holders: [Holder], kind: Str) -> Int {
   claim result == held(holders, kind)
 
@@ -39,23 +51,30 @@ pub fn covers(holders: [Holder], short: Licenses) -> Bool {
 // it can, and among equally few, those that have been idle longest in total.
 pub fn choose(idle: [Holder], short: Licenses, max_steps: Int = max_search_steps) -> List<Holder>? {
   claim (result is not none) == are_enough(idle, short)
+  claim if result is some(chosen) { are_among(chosen, idle) }
+  claim if result is some(chosen) and are_distinct(idle) { are_distinct(chosen) }
 
   if not covers(idle, short) { return none }
 
-  useful = idle
-    .filter(holder => short.any((kind, _) => count(holder.holds, kind) > 0))
-    .sorted_by(holder => -Int(holder.idle_seconds))
-  proposal = search(useful, short, max_steps) else useful
+  useful = idle.filter(holder => short.any((kind, _) => count(holder.holds, kind) > 0))
+  prove are_among(useful, idle)
+  prove if are_distinct(idle) { are_distinct(useful) }
+  idlest_first = useful.sorted_by(holder => -Int(holder.idle_seconds))
+  prove are_among(idlest_first, idle)
+  prove if are_distinct(idle) { are_distinct(idlest_first) }
+  proposal = search(idlest_first, short, max_steps) else idlest_first
+  prove are_among(proposal, idle)
+  prove if are_distinct(idle) { are_distinct(proposal) }
+  prove are_among(proposal.reversed(), idle)
+  prove if are_distinct(idle) { are_distinct(proposal.reversed()) }
   trim(proposal.reversed(), short)
 }
 
 // Leaves out each session that the rest can do without. Earlier ones are left out first.
 pub fn trim(holders: [Holder], short: Licenses) -> List<Holder> {
   claim if are_enough(holders, short) { are_enough(result, short) }
-  claim every holder in result {
-    any given in holders { identical(holder, given) }
-  }
-
+  claim are_among(result, holders)
+  claim if are_distinct(holders) { are_distinct(result) }
   claim every holder in result { is_needed_in(result, holder, short) }
 
   var kept = List<Holder>()
@@ -79,7 +98,10 @@ pub fn trim(holders: [Holder], short: Licenses) -> List<Holder> {
 }
 
 // A set of sessions, by their positions, and what would still be missing if they were parked.
-data Pick { positions: List<Int>, idle_seconds: Int, missing: Licenses }
+type Pick { positions: List<Int>, idle_seconds: Int, missing: Licenses }
+  claim every j in 0..@positions.size {
+    every i in 0..j { @positions[i] < @positions[j] }
+  }
 
 fn Pick.is_better_than(self, other: Pick) -> Bool {
   (@positions.size, -@idle_seconds) < (other.positions.size, -other.idle_seconds)
@@ -88,15 +110,26 @@ fn Pick.is_better_than(self, other: Pick) -> Bool {
 // Adds one session at a time, and keeps the best pick for each amount that could still be missing.
 // If that takes too many steps, it returns the best whole pick so far, if there's one.
 fn search(holders: [Holder], short: Licenses, max_steps: Int) -> List<Holder>? {
+  claim if result is some(found) { are_among(found, holders) }
+  claim if result is some(found) and are_distinct(holders) { are_distinct(found) }
+
   kinds = short.keys()
   var best = Map<List<u32>, Pick>(), steps = 0
   best[short.values()] = Pick { positions: [], idle_seconds: 0, missing: short }
 
   for at, holder in holders {
+    invariant every _, pick in best {
+      every position in pick.positions { position < at }
+    }
+
     steps += best.size
     if steps > max_steps { break }
 
     for before in best.values() {
+      invariant every _, known in best {
+        every position in known.positions { position <= at }
+      }
+
       pick = Pick {
         positions: before.positions + [at],
         idle_seconds: before.idle_seconds + holder.idle_seconds,

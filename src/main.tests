@@ -368,6 +368,24 @@ test "a missing or damaged ledger is reported, and never replaced" {
   })
 }
 
+// Changes the ledger behind the watcher's back, so that its plan has another session in b's place.
+fn replace_member_b(id: Str) {
+  saved = read_file("data/ledger.json") else panic("the watcher has saved")
+  write_file(
+    "data/ledger.json",
+    saved.replace(`"session": "b"`, "\"session\": \"{id}\"").replace("b-owner", "{id}-owner"),
+  )
+}
+
+test "a saved plan that lists a session twice counts as damage" {
+  at_site(() => {
+    _ = watch_for(1m)
+    replace_member_b("a")
+    wait(6m)
+    expect Peers.saves == 0 and run_command("status").stderr.contains("is damaged")
+  })
+}
+
 // ## Failures
 
 const quick_watch = "watch --idle 1m --warning 20s --poll 10s --patience 1m --save-timeout 20s"

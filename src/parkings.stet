@@ -63,6 +63,13 @@ pub fn Ledger.commit(
     }
   }
 
+  // None of them is counted twice.
+  claim if succeeds {
+    every j in 0..result.size {
+      every i in 0..j { result[i].session != result[j].session }
+    }
+  }
+
   // The tool is told which activity was checked, so that it can refuse after any more.
   claim if succeeds {
     every release in result {

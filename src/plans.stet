@@ -4,15 +4,22 @@ part of ledger
 // A session in a plan, as it was when the plan was made.
 pub data Member { session: Text, owner: Text, activity: Int, idle_seconds: u32 }
 
-pub data Plan {
-  number: Int,
-  waiter: Waiter,
-  members: List<Member>,
+pub type Plan {
+  pub number: Int,
+  pub waiter: Waiter,
+  pub readonly members: List<Member>,
   // The kinds of which the members hold more than the waiter is short of.
-  surplus: List<Text>,
+  pub surplus: List<Text>,
   // When the members were cleared to let go. From then on it's too late to object.
-  committed_at: Moment? = none,
+  pub committed_at: Moment? = none,
 }
+  // No session is listed twice, or its licenses would count twice.
+  // allow(slow-guard): a plan has no more members than the licenses that one waiter needs
+  claim every j in 0..@members.size {
+    every i in 0..j { @members[i].session != @members[j].session }
+  }
+
+pub Plan is Json
 
 pub fn Plan.has(self, session: Str) -> Bool { @members.any(member => member.session == session) }
 
@@ -70,6 +77,8 @@ fn Ledger.is_available(self, session: Str, round: Round) -> Bool {
 }
 
 fn Ledger.idle_holders(self, round: Round) -> List<Holder> {
+  claim choice.are_distinct(result)
+
   round.survey.sessions.filter_map((id, session) => {
     holds = try round.survey.pool.held.get(id)
     is_idle =
@@ -87,6 +96,8 @@ fn Ledger.make_plans(edit self, round: Round) -> List<Plan> {
   var made = List<Plan>()
   queue = @queue(survey)
   for place, waiter in queue {
+    invariant choice.are_distinct(idle)
+
     if @has_plan_for(waiter.session) or not @is_waiting(waiter.session, survey) { continue }
     short = @shortfall(queue, place, survey.pool.free)
 
