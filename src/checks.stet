@@ -7,11 +7,18 @@ pub fn Ledger.is_kept(self, session: Str, now: Moment) -> Bool {
   @kept_until.get(session) is some(until) and now < until
 }
 
-// The session is running, and hasn't been used since its plan was made.
+// The session is running, has the same owner, and hasn't been used since its plan was made.
 spec fn is_untouched(member: Member, survey: Survey) -> Bool {
   survey.sessions.get(member.session) is some(session)
     and session.state is :running
+    and session.owner == member.owner
     and session.activity == member.activity
+    and session.idle_seconds >= member.idle_seconds
+    and every waiter in survey.pool.queue { waiter.session != member.session }
+}
+
+spec fn Ledger.has_objection(self, session: Str, now: Moment) -> Bool {
+  any id, until in @kept_until { id == session and until > now }
 }
 
 // How many licenses of a kind the service says that a session holds.
@@ -57,7 +64,7 @@ spec fn Ledger.is_just_enough(self, sessions: [Text], waiter: Str, survey: Surve
 fn Ledger.still_needed(self, plan: Plan, survey: Survey, now: Moment) -> List<Holder> {
   claim if succeeds {
     every member in plan.members {
-      is_untouched(member, survey) and not @is_kept(member.session, now)
+      is_untouched(member, survey) and not @has_objection(member.session, now)
     }
   }
 
@@ -119,20 +126,23 @@ fn Ledger.still_needed(self, plan: Plan, survey: Survey, now: Moment) -> List<Ho
 }
 
 // Checks a plan before its next step, and lets off any members that it can now do without.
-pub fn Ledger.confirm(edit self, number: Int, survey: Survey, now: Moment) -> List<Holder> {
+// `warned` is the plan as it was when its owners were warned.
+pub fn Ledger.confirm(edit self, warned: Plan, survey: Survey, now: Moment) -> List<Holder> {
   claim if succeeds {
     any plan in old @plans {
-      plan.number == number
+      plan.number == warned.number
         and (every holder in result { plan.has(holder.session) })
         and every member in plan.members {
-          is_untouched(member, survey) and not (old self).is_kept(member.session, now)
+          warned.members.has(member)
+            and is_untouched(member, survey)
+            and not (old self).has_objection(member.session, now)
         }
     }
   }
 
   claim if succeeds {
     any plan in old @plans {
-      plan.number == number
+      plan.number == warned.number
         and (old self).is_just_enough(
           result.map(holder => holder.session),
           plan.waiter.session,
@@ -143,7 +153,9 @@ pub fn Ledger.confirm(edit self, number: Int, survey: Survey, now: Moment) -> Li
 
   claim if succeeds { choice.are_distinct(result) }
 
-  at = @plans.find_where(plan => plan.number == number) else fail Obstacle.ended
+  at = @plans.find_where(plan => plan.number == warned.number) else fail Obstacle.ended
+  if not @plans[at].members.all(member => warned.members.has(member)) { fail Obstacle.not_warned }
+
   needed = @still_needed(@plans[at], survey, now)
   members = copy @plans[at].members
   @plans[at].members.retain(member => needed.any(holder => holder.session == member.session))

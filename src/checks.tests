@@ -1,18 +1,18 @@
-import ./helpers { blocked, of, round_of, start, survey_of, with_plan }
+import ./helpers { blocked, first_plan, of, round_of, start, survey_of, with_plan }
 
 fn expect_called_off(survey: Survey, obstacle: Obstacle) {
   var ledger = with_plan()
-  expect ledger.confirm(1, survey, start) fails obstacle
+  expect ledger.confirm(first_plan(), survey, start) fails obstacle
   _ = ledger.review(round_of(survey))
   expect ledger.plans.is_empty()
   expect ledger.outbox["b"] == notices.called_off("b-owner", "b", obstacle)
-  expect ledger.confirm(1, blocked(), start) fails :ended
+  expect ledger.confirm(first_plan(), blocked(), start) fails :ended
 }
 
 test "a plan stands while nothing changes" {
   var ledger = with_plan()
   expect ledger.review(round_of(blocked())).is_empty()
-  expect ledger.confirm(1, blocked(), start).size == 2
+  expect ledger.confirm(first_plan(), blocked(), start).size == 2
 }
 
 test "any sign of use in one session calls off the whole plan" (sign: u8) {
@@ -39,10 +39,22 @@ test "a plan is called off when it would free too little, or isn't needed" {
   expect_called_off(survey_of(idle, [("w", "sim wave")], free: "sim wave"), :not_needed)
 }
 
+test "a saved plan is refused if a member isn't as it was warned" {
+  var warned = first_plan()
+  match each(0..3) {
+    0 => warned.members.truncate(1)
+    1 => warned.members[0].owner = "someone else"
+    else => warned.members[0].activity = 0
+  }
+
+  var ledger = with_plan()
+  expect ledger.confirm(warned, blocked(), start) fails :not_warned
+}
+
 test "a member is let off when its license turns up elsewhere" {
   var ledger = with_plan(), survey = blocked()
   survey.pool.free = of("sim")
-  expect ledger.confirm(1, survey, start).map(holder => holder.session) == ["b"]
+  expect ledger.confirm(first_plan(), survey, start).map(holder => holder.session) == ["b"]
   expect not ledger.plans[0].has("a") and ledger.outbox.keys() == ["a"]
 }
 

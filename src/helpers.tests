@@ -1,4 +1,4 @@
-import ./ledger { Ledger, Round }
+import ./ledger { Ledger, Plan, Round }
 import ./licenses { Licenses }
 import ./survey { Pool, Session, Survey, Waiter }
 
@@ -45,10 +45,12 @@ pub fn with_plan() -> Ledger {
   ledger
 }
 
-// The same, after both have saved and been cleared to let go.
+pub fn first_plan() -> Plan { with_plan().plans[0] }
+
+// That ledger, after both have saved and been cleared to let go.
 pub fn committed() -> Ledger {
   var ledger = with_plan()
-  _ = ledger.commit(1, Map.of_pairs([("a", "a.chk"), ("b", "b.chk")]), blocked(), start)
+  _ = ledger.commit(first_plan(), Map.of_pairs([("a", "a.chk"), ("b", "b.chk")]), blocked(), start)
   ledger
 }
 

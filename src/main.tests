@@ -386,6 +386,18 @@ test "a saved plan that lists a session twice counts as damage" {
   })
 }
 
+test "a session that turns up in a saved plan isn't parked on another's warning" {
+  at_site(() => {
+    Peers.add_idle("d", "wave")
+    _ = start_command("watch --poll 9m")
+    wait(1m)
+    expect Peers.told("b") == "warning" and Peers.told("d") == ""
+    replace_member_b("d")
+    wait(6m)
+    expect Peers.saves == 0 and Peers.parked() == ""
+  })
+}
+
 // ## Failures
 
 const quick_watch = "watch --idle 1m --warning 20s --poll 10s --patience 1m --save-timeout 20s"

@@ -21,23 +21,44 @@ fn Watcher.carry_out(self, plan: Plan) {
   }
 }
 
+spec fn was_warned(member: Member) -> Bool {
+  any Services.notify(_, notice) returned _ {
+    notice.to == member.owner and notice.session == member.session and notice.event is :warning
+  }
+}
+
 fn Watcher.park(self, plan: Plan) {
+  // `Ledger.review` claims this of each plan, but a proof can't follow one through the job queue.
+  require plan.members.all(member => Duration.from_seconds(member.idle_seconds) >= @timing.idle)
+
+  // The wait begins only once every owner has been warned.
+  claim before Watcher.sit_out_warning(_, _) {
+    every member in plan.members { was_warned(member) }
+  }
+
+  // Only a session that was idle, and was warned, is asked to let go. The tool is given its
+  // activity from before the warning, so that it can refuse after any use since.
+  claim before Services.release(_, release) {
+    any member in plan.members {
+      member.session == release.session
+        and member.activity == release.activity
+        and Duration.from_seconds(member.idle_seconds) >= @timing.idle
+        and was_warned(member)
+    }
+  }
+
   @warn_owners(plan)
   @sit_out_warning(plan.number)
 
   survey = @fresh_survey()
-  needed = @store.change((edit ledger) => ledger.confirm(plan.number, survey, Clock.now()))
+  needed = @store.change((edit ledger) => ledger.confirm(plan, survey, Clock.now()))
   checkpoints = @save_all(needed.map(holder => copy holder.session))
-  @commit_and_release(plan.number, checkpoints)
+  @commit_and_release(plan, checkpoints)
 }
 
 fn Watcher.warn_owners(self, plan: Plan) {
   claim if succeeds {
-    every member in plan.members {
-      any Services.notify(_, notice) returned _ {
-        notice.to == member.owner and notice.session == member.session and notice.event is :warning
-      }
-    }
+    every member in plan.members { was_warned(member) }
   }
 
   _ = tasks.map(plan.members, member => {
@@ -99,13 +120,12 @@ fn Watcher.save(self, session: Str) -> Text {
   }
 }
 
-fn Watcher.commit_and_release(self, number: Int, checkpoints: Map<Text, Text>) {
+fn Watcher.commit_and_release(self, plan: Plan, checkpoints: Map<Text, Text>) {
   survey = @fresh_survey()
 
   // A signal mustn't leave half of a plan released.
   refusals = tasks.uncanceled(finishing_time, () => {
-    releases =
-      @store.change((edit ledger) => ledger.commit(number, checkpoints, survey, Clock.now()))
+    releases = @store.change((edit ledger) => ledger.commit(plan, checkpoints, survey, Clock.now()))
     tasks.map(releases, release => @release(release))
   })
 

@@ -35,18 +35,20 @@ pub data Release is Json { session: Text, checkpoint: Text, activity: Int }
 // go. `checkpoints` has each member's save.
 pub fn Ledger.commit(
   edit self,
-  number: Int,
+  warned: Plan,
   checkpoints: Map<Text, Text>,
   survey: Survey,
   now: Moment,
 ) -> List<Release> {
-  // Only members are released, and only if no member has been used or has an objection.
+  // Only members are released, and only if each was warned, is unused since and has no objection.
   claim if succeeds {
     any plan in old @plans {
-      plan.number == number
+      plan.number == warned.number
         and (every release in result { plan.has(release.session) })
         and every member in plan.members {
-          is_untouched(member, survey) and not (old self).is_kept(member.session, now)
+          warned.members.has(member)
+            and is_untouched(member, survey)
+            and not (old self).has_objection(member.session, now)
         }
     }
   }
@@ -54,7 +56,7 @@ pub fn Ledger.commit(
   // Those that are released free all that this plan's waiter needs, and each of them is needed.
   claim if succeeds {
     any plan in old @plans {
-      plan.number == number
+      plan.number == warned.number
         and (old self).is_just_enough(
           result.map(release => release.session),
           plan.waiter.session,
@@ -85,7 +87,7 @@ pub fn Ledger.commit(
     }
   }
 
-  holders = @confirm(number, survey, now)
+  holders = @confirm(warned, survey, now)
   var releases = List<Release>()
   for at, holder in holders {
     invariant releases.map(release => release.session) == holders[..at].map(done => done.session)
@@ -104,7 +106,7 @@ pub fn Ledger.commit(
   }
 
   for edit plan in @plans {
-    if plan.number == number { plan.committed_at = now }
+    if plan.number == warned.number { plan.committed_at = now }
   }
 
   releases

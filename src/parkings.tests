@@ -1,9 +1,9 @@
-import ./helpers { blocked, committed, of, park, round_of, start, survey_of, with_plan }
+import ./helpers { blocked, committed, first_plan, of, park, round_of, start, survey_of, with_plan }
 
 test "a commit releases only the members that are still needed" {
   var ledger = with_plan(), survey = blocked()
   survey.pool.free = of("sim")
-  expect ledger.commit(1, Map.of_pairs([("a", "a.chk"), ("b", "b.chk")]), survey, start)
+  expect ledger.commit(first_plan(), Map.of_pairs([("a", "a.chk"), ("b", "b.chk")]), survey, start)
     == [Release { session: "b", checkpoint: "b.chk", activity: 1 }]
   expect ledger.parkings.keys() == ["b"]
 }
@@ -12,7 +12,7 @@ test "use during the save stops the commit" {
   var ledger = with_plan(), survey = blocked()
   survey.sessions["a"].activity = 2
   expect ledger.commit(
-    1,
+    first_plan(),
     Map.of_pairs([("a", "a.chk"), ("b", "b.chk")]),
     survey,
     start,

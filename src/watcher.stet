@@ -6,7 +6,7 @@ import cli
 import queue
 import system { unquoted_line }
 import tasks
-import ./ledger { Job, Plan, Release, Resume, Round }
+import ./ledger { Job, Member, Plan, Release, Resume, Round }
 import ./notices { Notice, Obstacle }
 import ./services { Services }
 import ./store { Store }
