@@ -55,6 +55,13 @@ pub fn Job.sessions(self) -> List<Text> {
 
 // Brings the ledger up to date with a poll, and returns the jobs to start.
 pub fn Ledger.review(edit self, round: Round) -> List<Job> {
+  // Nobody is warned about a session unless it has been idle for long enough.
+  claim every job in result {
+    if job is :carry_out(plan) {
+      every member in plan.members { is_idle_member(member, round) }
+    }
+  }
+
   @polled_at = round.now
   @seen = Set.of(round.survey.sessions.keys())
   @count_hours(round)

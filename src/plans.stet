@@ -76,8 +76,23 @@ fn Ledger.is_available(self, session: Str, round: Round) -> Bool {
     and not @plans.any(plan => plan.has(session))
 }
 
+// The tools say that it has been unused for the `--idle` time, and it isn't waiting for a license.
+spec fn is_long_idle(id: Str, round: Round) -> Bool {
+  round.survey.sessions.get(id) is some(session)
+    and session.state is :running
+    and Duration.from_seconds(session.idle_seconds) >= round.min_idle
+    and every waiter in round.survey.pool.queue { waiter.session != id }
+}
+
+// The member is just as this poll shows it, and has been unused for the `--idle` time.
+spec fn is_idle_member(member: Member, round: Round) -> Bool {
+  is_untouched(member, round.survey)
+    and Duration.from_seconds(member.idle_seconds) >= round.min_idle
+}
+
 fn Ledger.idle_holders(self, round: Round) -> List<Holder> {
   claim choice.are_distinct(result)
+  claim every holder in result { is_long_idle(holder.session, round) }
 
   round.survey.sessions.filter_map((id, session) => {
     holds = try round.survey.pool.held.get(id)
@@ -91,12 +106,17 @@ fn Ledger.idle_holders(self, round: Round) -> List<Holder> {
 // Makes a plan for each waiter whom idle sessions could unblock, in the queue's order, and returns
 // the new plans.
 fn Ledger.make_plans(edit self, round: Round) -> List<Plan> {
+  claim every plan in result {
+    every member in plan.members { is_idle_member(member, round) }
+  }
+
   survey = round.survey
   var idle = @idle_holders(round)
   var made = List<Plan>()
   queue = @queue(survey)
   for place, waiter in queue {
     invariant choice.are_distinct(idle)
+    invariant every holder in idle { is_long_idle(holder.session, round) }
 
     if @has_plan_for(waiter.session) or not @is_waiting(waiter.session, survey) { continue }
     short = @shortfall(queue, place, survey.pool.free)

@@ -6,7 +6,7 @@ import cli
 import queue
 import system { unquoted_line }
 import tasks
-import ./ledger { Job, Member, Plan, Release, Resume, Round }
+import ./ledger { Job, Ledger, Member, Plan, Release, Resume, Round }
 import ./notices { Notice, Obstacle }
 import ./services { Services }
 import ./store { Store }
@@ -74,6 +74,12 @@ fn Watcher.keep_polling(self, start: fn(take Job) -> Bool) {
 
 // Returns the jobs to start.
 fn Watcher.poll(self, elapsed: Duration) -> List<Job> {
+  // The ledger goes by what the services have just said, and by the `--idle` option.
+  claim before Ledger.review(_, round) {
+    round.min_idle == @timing.idle
+      and any Services.survey(_) returned polled { identical(polled, round.survey) }
+  }
+
   // This comes first, so that a job which ends during the poll isn't judged by an older survey.
   busy = Busy.snapshot()
   survey = @services.survey()
