@@ -153,6 +153,14 @@ pub fn Ledger.confirm(edit self, warned: Plan, survey: Survey, now: Moment) -> L
 
   claim if succeeds { choice.are_distinct(result) }
 
+  claim if succeeds {
+    any plan in @plans {
+      plan.number == warned.number and every member in plan.members {
+        any holder in result { holder.session == member.session }
+      }
+    }
+  }
+
   at = @plans.find_where(plan => plan.number == warned.number) else fail Obstacle.ended
   if not @plans[at].members.all(member => warned.members.has(member)) { fail Obstacle.not_warned }
 

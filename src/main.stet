@@ -37,6 +37,16 @@ claim before Services.release(_, release) inside Watcher.park {
     }
 }
 
+// So has every other session that was cleared. `Ledger.commit` claims that those are the whole
+// plan.
+claim before Services.release(_, _) inside Watcher.park {
+  every Ledger.commit(_, _, _, _, _) returned releases {
+    every cleared in releases {
+      any Services.save(_, session, _) returned _ { session == cleared.session }
+    }
+  }
+}
+
 // There's no other way to touch a session, so none can be killed.
 claim never uses programs
 

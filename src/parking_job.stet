@@ -105,6 +105,10 @@ fn Watcher.fresh_survey(self) -> Survey {
 // Returns each session's checkpoint.
 fn Watcher.save_all(self, sessions: [Text]) -> Map<Text, Text> {
   claim if succeeds {
+    every session in sessions { result.has(session) }
+  }
+
+  claim if succeeds {
     every session, checkpoint in result {
       any Services.save(_, saved, _) returned answer { saved == session and answer == checkpoint }
     }

@@ -31,6 +31,15 @@ pub data Parking {
 // Leave for one session to let go. The tool has to refuse if `activity` has changed.
 pub data Release is Json { session: Text, checkpoint: Text, activity: Int }
 
+// The plan is committed, and none of its members is left out of these.
+spec fn Ledger.is_whole_plan(self, releases: [Release], number: Int) -> Bool {
+  any plan in @plans {
+    plan.number == number and plan.committed_at is not none and every member in plan.members {
+      any release in releases { release.session == member.session }
+    }
+  }
+}
+
 // The point of no return. It checks the plan once more, and records each session as asked to let
 // go. `checkpoints` has each member's save.
 pub fn Ledger.commit(
@@ -79,6 +88,9 @@ pub fn Ledger.commit(
     }
   }
 
+  // They're all that's left in the plan.
+  claim if succeeds { @is_whole_plan(result, warned.number) }
+
   // Each has its own save, which is on record.
   claim if succeeds {
     every release in result {
@@ -93,7 +105,7 @@ pub fn Ledger.commit(
     invariant releases.map(release => release.session) == holders[..at].map(done => done.session)
 
     session = survey.sessions[holder.session]
-    checkpoint = checkpoints.get(holder.session) else panic("every member has saved")
+    checkpoint = checkpoints.get(holder.session) else fail Obstacle.not_saved
     releases.push(Release { session: holder.session, checkpoint, activity: session.activity })
     @parkings[holder.session] = Parking {
       owner: session.owner,

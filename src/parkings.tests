@@ -20,6 +20,16 @@ test "use during the save stops the commit" {
   expect ledger.parkings.is_empty()
 }
 
+test "a member with no save stops the commit" {
+  var ledger = with_plan()
+  expect ledger.commit(
+    first_plan(),
+    Map.of_pairs([("a", "a.chk")]),
+    blocked(),
+    start,
+  ) fails :not_saved
+}
+
 test "nothing is freed, and nobody else is parked, until the service confirms" {
   var ledger = committed()
   var survey = survey_of([("a", "sim"), ("b", "wave"), ("c", "sim wave")], [("w", "sim wave")])
