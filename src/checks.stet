@@ -77,6 +77,9 @@ fn Ledger.still_needed(self, plan: Plan, survey: Survey, now: Moment) -> List<Ho
   }
 
   claim if succeeds { choice.are_distinct(result) }
+  claim if succeeds {
+    every holder in result { identical(holder.holds, survey.held_by(holder.session)) }
+  }
 
   for member in plan.members {
     session = survey.sessions.get(member.session) else fail Obstacle.session_gone
@@ -152,6 +155,9 @@ pub fn Ledger.confirm(edit self, warned: Plan, survey: Survey, now: Moment) -> L
   }
 
   claim if succeeds { choice.are_distinct(result) }
+  claim if succeeds {
+    every holder in result { identical(holder.holds, survey.held_by(holder.session)) }
+  }
 
   claim if succeeds {
     any plan in @plans {
@@ -179,6 +185,8 @@ pub fn Ledger.confirm(edit self, warned: Plan, survey: Survey, now: Moment) -> L
 // Any members that were asked to let go are to be resumed, since part of a plan is no use to its
 // waiter. This does nothing if the plan has ended already.
 pub fn Ledger.call_off(edit self, number: Int, obstacle: Obstacle) {
+  claim are_alike(old @parkings, @parkings)
+
   at = @plans.find_where(plan => plan.number == number) else return
   plan = @plans.remove(at)
   for member in plan.members {
@@ -192,7 +200,11 @@ pub fn Ledger.call_off(edit self, number: Int, obstacle: Obstacle) {
 }
 
 fn Ledger.check_plans(edit self, round: Round) {
+  claim are_alike(old @parkings, @parkings)
+
   for plan in copy @plans {
+    invariant are_alike(old @parkings, @parkings)
+
     if plan.committed_at is some(at) {
       @settle(plan, at, round)
       continue

@@ -62,10 +62,18 @@ pub fn Ledger.review(edit self, round: Round) -> List<Job> {
     }
   }
 
+  // Only the service's word makes a license count as freed.
+  claim every id, parking in @parkings { parking.agrees_with(id, round.survey) }
+
+  // Hours are counted once, while the stages are still those of the poll before.
+  claim Ledger.count_hours.calls.size == 1
+  claim before Ledger.count_hours(ledger, _) { identical(ledger.parkings, old @parkings) }
+
   @polled_at = round.now
   @seen = Set.of(round.survey.sessions.keys())
   @count_hours(round)
   @follow_parkings(round)
+  spec followed = @parkings
   @follow_resumes(round)
   @check_plans(round)
   @kept_until.retain((_, until) => round.now < until)
@@ -74,6 +82,8 @@ pub fn Ledger.review(edit self, round: Round) -> List<Job> {
   var jobs = @make_plans(round).map(plan => Job.carry_out(plan))
   resumes = @due_resumes(round)
   for resume in resumes {
+    invariant are_alike(followed, @parkings)
+
     @parkings[resume.session].is_resuming = true
     jobs.push(:resume(resume, @outbox.get(resume.session)))
   }

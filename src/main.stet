@@ -5,6 +5,7 @@ import settings
 import sockets
 import system { unquoted_line }
 import time { Date }
+import ./hours { History }
 import ./ledger { Ledger, Refusal }
 import ./services { Services }
 import ./status
@@ -46,6 +47,9 @@ claim before Services.release(_, _) inside Watcher.park {
     }
   }
 }
+
+// Hours are earned in just one place.
+claim never uses History.add except [Ledger.count_hours]
 
 // There's no other way to touch a session, so none can be killed.
 claim never uses programs

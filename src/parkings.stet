@@ -99,10 +99,26 @@ pub fn Ledger.commit(
     }
   }
 
+  // What each holds is recorded as the service lists it, and doesn't count as freed yet.
+  claim if succeeds {
+    every release in result {
+      @parkings.get(release.session) is some(parking)
+        and parking.stage is :asked
+        and every kind: Text {
+          count(parking.licenses, kind) == listed(release.session, kind, survey)
+        }
+    }
+  }
+
   holders = @confirm(warned, survey, now)
   var releases = List<Release>()
   for at, holder in holders {
     invariant releases.map(release => release.session) == holders[..at].map(done => done.session)
+    invariant every done in holders[..at] {
+      @parkings.get(done.session) is some(parking)
+        and parking.stage is :asked
+        and identical(parking.licenses, survey.held_by(done.session))
+    }
 
     session = survey.sessions[holder.session]
     checkpoint = checkpoints.get(holder.session) else fail Obstacle.not_saved
@@ -124,8 +140,20 @@ pub fn Ledger.commit(
   releases
 }
 
+// The tools say that the session is parked, and the service lists no license as held by it.
+spec fn is_confirmed_free(id: Str, survey: Survey) -> Bool {
+  is_shown_parked(id, survey) and every kind: Text { listed(id, kind, survey) == 0 }
+}
+
+spec fn is_shown_parked(id: Str, survey: Survey) -> Bool {
+  survey.sessions.get(id) is some(session) and session.state is :parked
+}
+
 // Returns none once the session is running and no release can still take effect.
 fn next_stage(id: Str, parking: Parking, survey: Survey) -> Stage? {
+  claim (result is some(:freed)) == is_confirmed_free(id, survey)
+  claim (result is some(:freed | :lingering)) == is_shown_parked(id, survey)
+
   session = survey.sessions.get(id) else return :missing
   match session.state {
     :parked => if is_nothing(survey.held_by(id)) { :freed } else { :lingering }
@@ -137,8 +165,25 @@ fn next_stage(id: Str, parking: Parking, survey: Survey) -> Stage? {
 
 pub fn Parking.has_let_go(self) -> Bool { @stage is :lingering | :freed }
 
+// How many of a parked session's licenses of a kind earn hours, for the time up to this poll.
+spec fn earning(id: Str, parking: Parking, kind: Str, survey: Survey) -> Int {
+  if parking.stage is :freed and is_confirmed_free(id, survey) {
+    count(parking.licenses, kind)
+  } else {
+    0
+  }
+}
+
 // A license counts only if the service showed it given up at both ends of the time.
 fn Ledger.count_hours(edit self, round: Round) {
+  claim History.add.calls.size == 1
+  claim before History.add(_, _, elapsed, counted, free) {
+    elapsed == round.elapsed and identical(free, round.survey.pool.free) and every kind: Text {
+      counted.sum(licenses => Int(count(licenses, kind))) == (old @parkings).entry_list()
+        .sum(entry => earning(entry.key, entry.value, kind, round.survey))
+    }
+  }
+
   given_up = @parkings.filter_map((id, parking) => {
     is_freed = parking.stage is :freed and next_stage(id, parking, round.survey) == :freed
     if is_freed { copy parking.licenses } else { none }
@@ -147,8 +192,32 @@ fn Ledger.count_hours(edit self, round: Round) {
   @history.add(round.now, round.elapsed, given_up, round.survey.pool.free)
 }
 
+// A session counts as parked just when the tools say so, and as freed just when the service agrees.
+spec fn Parking.agrees_with(self, id: Str, survey: Survey) -> Bool {
+  (@stage is :freed) == is_confirmed_free(id, survey)
+    and (@stage is :freed | :lingering) == is_shown_parked(id, survey)
+}
+
+// The same sessions are on record, at the same stages.
+spec fn are_alike(before: Map<Text, Parking>, after: Map<Text, Parking>) -> Bool {
+  (every id, _ in after { before.has(id) }) and every id, was in before {
+    after.get(id) is some(parking) and parking.stage == was.stage
+  }
+}
+
 fn Ledger.follow_parkings(edit self, round: Round) {
-  for id, parking in copy @parkings {
+  claim every id, parking in @parkings { parking.agrees_with(id, round.survey) }
+
+  earlier = copy @parkings
+  for id, parking in earlier {
+    invariant every other, was in earlier {
+      if _rest.has(other) { @parkings.get(other) is some(same) and identical(same, was) }
+    }
+
+    invariant every other, seen in @parkings {
+      _rest.has(other) or seen.agrees_with(other, round.survey)
+    }
+
     stage = next_stage(id, parking, round.survey) else {
       @parkings.swap_remove(id)
       @rest(id, round.now + round.min_idle)

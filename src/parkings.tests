@@ -43,6 +43,21 @@ test "nothing is freed, and nobody else is parked, until the service confirms" {
   expect ledger.parkings["a"].stage is :freed and ledger.plans.is_empty()
 }
 
+test "a license earns hours only between two polls that both show it given up" {
+  var ledger = committed(), survey = blocked()
+  survey.sessions["a"].state = :parked
+  (first, second) = (each("", "sim", "lint"), each("", "sim", "lint"))
+  for holds in [first, second] {
+    survey.pool.held["a"] = of(holds)
+    survey.pool.held["a"]["wave"] = 0
+    _ = ledger.review(Round { ..round_of(survey), elapsed: 1h })
+  }
+
+  hours =
+    ledger.history.days.values().flat_map(day => day.by_kind.map((kind, it) => "{kind} {it.freed}"))
+  expect hours.join(", ") == if first == "" and second == "" { "sim 1" } else { "" }
+}
+
 test "if one member is used instead of letting go, the rest are undone" {
   var ledger = committed(), survey = blocked()
   park(edit survey, "a")

@@ -55,7 +55,11 @@ fn Ledger.due_resumes(self, round: Round) -> List<Resume> {
 // A resume has failed if its job is over and the session is still parked, whatever the tool
 // answered. The session then goes to the back, so that it can't keep a free license from the rest.
 fn Ledger.follow_resumes(edit self, round: Round) {
+  claim are_alike(old @parkings, @parkings)
+
   for id, parking in copy @parkings {
+    invariant are_alike(old @parkings, @parkings)
+
     is_over = parking.is_resuming and not round.busy.has(id) and not round.survey.is_queued(id)
     if not is_over or not parking.has_let_go() { continue }
 
