@@ -65,6 +65,15 @@ pub fn Ledger.review(edit self, round: Round) -> List<Job> {
   // Only the service's word makes a license count as freed.
   claim every id, parking in @parkings { parking.agrees_with(id, round.survey) }
 
+  // A parked session's checkpoint is kept, and so is a request to resume it.
+  claim every id, was in old @parkings {
+    if @parkings.get(id) is some(parking) {
+      parking.continues(was)
+    } else {
+      was.may_be_forgotten(id, round)
+    }
+  }
+
   // Hours are counted once, while the stages are still those of the poll before.
   claim Ledger.count_hours.calls.size == 1
   claim before Ledger.count_hours(ledger, _) { identical(ledger.parkings, old @parkings) }

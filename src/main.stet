@@ -6,7 +6,7 @@ import sockets
 import system { unquoted_line }
 import time { Date }
 import ./hours { History }
-import ./ledger { Ledger, Refusal }
+import ./ledger { Ledger, Refusal, are_alike }
 import ./services { Services }
 import ./status
 import ./store { Store }
@@ -24,10 +24,14 @@ claim before Ledger.commit(_, _, _, survey, _) inside Watcher.park {
     }
 }
 
-// A session is asked to let go only if that check cleared it, and that's on disk.
+// A session is asked to let go only if that check cleared it, and its checkpoint is on disk.
 claim before Services.release(_, release) inside Watcher.park {
   (any Ledger.commit(_, _, _, _, _) returned releases { releases.has(release) })
-    and after Ledger.commit(_, _, _, _, _) returned _ { Store.save returned _ }
+    and after Ledger.commit(_, _, _, _, _) returned _ {
+      any Store.save(_, saved) returned _ {
+        saved.parkings.get(release.session)?.checkpoint == release.checkpoint
+      }
+    }
 }
 
 // By then it has saved, and no save in its plan has failed.
@@ -47,6 +51,22 @@ claim before Services.release(_, _) inside Watcher.park {
     }
   }
 }
+
+// No change to the ledger loses a parked session, its checkpoint or a request for it. These three
+// may, and each has its own claim about when.
+claim before Store.save(_, changed) inside Store.change, Store.become_watcher {
+  Ledger.review called
+    or Ledger.commit called
+    or Ledger.give_up_resuming called
+    or every Store.load(_) returned loaded { are_alike(loaded.parkings, changed.parkings) }
+}
+
+// A ledger is only started afresh if there's none, and nothing else writes to the folder.
+claim before Store.save(_, _) inside Store.change, Store.become_watcher {
+  Store.load returned _ or last io.exists returned false
+}
+
+claim never uses files except [files.read, io.lock, io.make_folders, Store.save]
 
 // Hours are earned in just one place.
 claim never uses History.add except [Ledger.count_hours]

@@ -110,6 +110,14 @@ pub fn Ledger.commit(
     }
   }
 
+  // The record of a session that isn't running is left alone.
+  claim if succeeds {
+    every id, was in old @parkings {
+      survey.sessions.get(id)?.state is some(:running)
+        or (@parkings.get(id) is some(same) and identical(same, was))
+    }
+  }
+
   holders = @confirm(warned, survey, now)
   var releases = List<Release>()
   for at, holder in holders {
@@ -198,15 +206,39 @@ spec fn Parking.agrees_with(self, id: Str, survey: Survey) -> Bool {
     and (@stage is :freed | :lingering) == is_shown_parked(id, survey)
 }
 
-// The same sessions are on record, at the same stages.
-spec fn are_alike(before: Map<Text, Parking>, after: Map<Text, Parking>) -> Bool {
+// It has all that it had for the way back, and is still wanted back if it was.
+spec fn Parking.continues(self, was: Parking) -> Bool {
+  @owner == was.owner
+    and @checkpoint == was.checkpoint
+    and identical(@licenses, was.licenses)
+    and (was.requested_at is none or @requested_at == was.requested_at)
+    and (@is_undone or not was.is_undone)
+}
+
+// The same sessions are on record, at the same stages, and none has lost anything.
+pub spec fn are_alike(before: Map<Text, Parking>, after: Map<Text, Parking>) -> Bool {
   (every id, _ in after { before.has(id) }) and every id, was in before {
-    after.get(id) is some(parking) and parking.stage == was.stage
+    after.get(id) is some(parking) and parking.stage == was.stage and parking.continues(was)
   }
+}
+
+// It's running after being parked or used, or the tools have left it out for a week.
+spec fn Parking.may_be_forgotten(self, id: Str, round: Round) -> Bool {
+  session =
+    round.survey.sessions.get(id) else return @stage is :missing and round.now - @since >= 168h
+  session.state is :running and (@stage is :lingering | :freed or session.activity != @activity)
 }
 
 fn Ledger.follow_parkings(edit self, round: Round) {
   claim every id, parking in @parkings { parking.agrees_with(id, round.survey) }
+
+  claim every id, was in old @parkings {
+    if @parkings.get(id) is some(parking) {
+      parking.continues(was)
+    } else {
+      was.may_be_forgotten(id, round)
+    }
+  }
 
   earlier = copy @parkings
   for id, parking in earlier {
@@ -216,6 +248,14 @@ fn Ledger.follow_parkings(edit self, round: Round) {
 
     invariant every other, seen in @parkings {
       _rest.has(other) or seen.agrees_with(other, round.survey)
+    }
+
+    invariant every other, was in earlier {
+      if @parkings.get(other) is some(kept) {
+        kept.continues(was)
+      } else {
+        was.may_be_forgotten(other, round)
+      }
     }
 
     stage = next_stage(id, parking, round.survey) else {

@@ -22,6 +22,10 @@ pub fn Ledger.keep(edit self, session: Str, until: Moment) {
 
 // Asking again doesn't lose the session its place.
 pub fn Ledger.request_resume(edit self, session: Str, now: Moment) {
+  claim if (old @parkings).get(session) is some(was) and was.stage is not :asked { succeeds }
+  claim if succeeds { @parkings.get(session)?.requested_at is not none }
+  claim are_alike(old @parkings, @parkings)
+
   if not @is_parking(session) { fail Refusal.not_parked }
   edit parking = @parkings[session]
   if parking.requested_at is none { parking.requested_at = now }

@@ -73,6 +73,13 @@ fn Ledger.follow_resumes(edit self, round: Round) {
 
 // The tool can't restore the session. It stays parked, and its owner may ask again.
 pub fn Ledger.give_up_resuming(edit self, session: Str) {
+  claim every id, was in old @parkings {
+    @parkings.get(id) is some(kept)
+      and kept.stage == was.stage
+      and kept.checkpoint == was.checkpoint
+      and (id == session or kept.continues(was))
+  }
+
   edit parking = @parkings.get(session) else return
   parking.requested_at = none
   parking.is_undone = false

@@ -51,4 +51,8 @@ pub fn Store.change<R: Owned, E>(self, apply: fn(edit Ledger) -> R fails E) -> R
   outcome
 }
 
-fn Store.save(self, ledger: Ledger) { io.save(@file(), json.pretty(json.encode(ledger))) }
+fn Store.save(self, ledger: Ledger) {
+  claim if succeeds { io.save returned _ }
+
+  io.save(@file(), json.pretty(json.encode(ledger)))
+}
