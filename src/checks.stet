@@ -185,6 +185,7 @@ pub fn Ledger.confirm(edit self, warned: Plan, survey: Survey, now: Moment) -> L
 // Any members that were asked to let go are to be resumed, since part of a plan is no use to its
 // waiter. This does nothing if the plan has ended already.
 pub fn Ledger.call_off(edit self, number: Int, obstacle: Obstacle) {
+  claim have_same_tries(old @parkings, @parkings)
   claim are_alike(old @parkings, @parkings)
 
   at = @plans.find_where(plan => plan.number == number) else return
@@ -200,6 +201,7 @@ pub fn Ledger.call_off(edit self, number: Int, obstacle: Obstacle) {
 }
 
 fn Ledger.check_plans(edit self, round: Round) {
+  claim have_same_tries(old @parkings, @parkings)
   claim are_alike(old @parkings, @parkings)
 
   for plan in copy @plans {

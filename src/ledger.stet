@@ -74,6 +74,31 @@ pub fn Ledger.review(edit self, round: Round) -> List<Job> {
     }
   }
 
+  // A session that's next for its licenses is resumed.
+  claim every id, _ in @parkings {
+    if is_next(id, @parkings, round) {
+      any job in result { job is :resume(resume, _) and resume.session == id }
+    }
+  }
+
+  // Each try is on record, and uses the session's own checkpoint.
+  claim every job in result {
+    if job is :resume(resume, _) {
+      @parkings.get(resume.session) is some(parking)
+        and parking.is_resuming
+        and parking.checkpoint == resume.checkpoint
+    }
+  }
+
+  // A session whose try has failed goes behind all the others.
+  claim every id, was in old @parkings {
+    if was.has_failed_to_resume(id, round) and is_shown_parked(id, round.survey) {
+      @parkings.get(id) is some(parking) and every other, rival in old @parkings {
+        parking.turn > rival.turn or not @parkings.has(other)
+      }
+    }
+  }
+
   // Hours are counted once, while the stages are still those of the poll before.
   claim Ledger.count_hours.calls.size == 1
   claim before Ledger.count_hours(ledger, _) { identical(ledger.parkings, old @parkings) }
@@ -82,21 +107,14 @@ pub fn Ledger.review(edit self, round: Round) -> List<Job> {
   @seen = Set.of(round.survey.sessions.keys())
   @count_hours(round)
   @follow_parkings(round)
-  spec followed = @parkings
   @follow_resumes(round)
   @check_plans(round)
   @kept_until.retain((_, until) => round.now < until)
   @outbox.retain((session, _) => round.survey.sessions.has(session))
 
   var jobs = @make_plans(round).map(plan => Job.carry_out(plan))
-  resumes = @due_resumes(round)
-  for resume in resumes {
-    invariant are_alike(followed, @parkings)
-
-    @parkings[resume.session].is_resuming = true
-    jobs.push(:resume(resume, @outbox.get(resume.session)))
-  }
-
+  resumes = @start_resumes(round)
+  jobs += resumes.map(resume => Job.resume(resume, @outbox.get(resume.session)))
   for session, notice in @outbox {
     is_resuming = resumes.any(resume => resume.session == session)
     if not round.busy.has(session) and not is_resuming { jobs.push(:deliver(notice)) }

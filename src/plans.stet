@@ -31,6 +31,7 @@ fn Ledger.has_plan_for(self, waiter: Str) -> Bool {
 // has a plan has taken what it needs.
 spec fn Ledger.free_after(self, waiters: [Waiter], free: Licenses, kind: Str) -> Int {
   claim 0 <= result <= count(free, kind)
+  claim result == count(free, kind) or any waiter in waiters { count(waiter.needs, kind) > 0 }
 
   last = waiters.last() else return count(free, kind)
   earlier = waiters[..waiters.size - 1]

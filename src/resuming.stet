@@ -4,10 +4,80 @@ part of ledger
 
 pub data Resume is Json { session: Text, checkpoint: Text }
 
+// It's parked and wanted back, and its tool isn't in the service's queue.
+spec fn Parking.is_returning(self, id: Str, survey: Survey) -> Bool {
+  (@stage is :lingering | :freed)
+    and (@requested_at is not none or @is_undone)
+    and every waiter in survey.pool.queue { waiter.session != id }
+}
+
+// How many of its licenses of a kind it no longer holds.
+spec fn Parking.lacks(self, id: Str, kind: Str, survey: Survey) -> Int {
+  max(count(@licenses, kind) - listed(id, kind, survey), 0)
+}
+
+// The service calls free all that it lacks.
+spec fn Parking.has_room(self, id: Str, survey: Survey) -> Bool {
+  every kind: Text { @lacks(id, kind, survey) <= count(survey.pool.free, kind) }
+}
+
+// Its licenses are free, it has no job, and nobody who may be ahead of it wants any of those kinds.
+spec fn is_next(id: Str, parkings: Map<Text, Parking>, round: Round) -> Bool {
+  survey = round.survey
+  parking = parkings.get(id) else return false
+  parking.is_returning(id, survey)
+    and parking.has_room(id, survey)
+    and not round.busy.has(id)
+    and every kind: Text {
+      parking.lacks(id, kind, survey) == 0
+        or not has_rival(id, parking.turn, kind, parkings, survey)
+    }
+}
+
+// Someone in the service's queue wants this kind, or another session whose turn is no later does.
+spec fn has_rival(
+  id: Str,
+  turn: Int,
+  kind: Str,
+  parkings: Map<Text, Parking>,
+  survey: Survey,
+) -> Bool {
+  (any waiter in survey.pool.queue { count(waiter.needs, kind) > 0 })
+    or any other, rival in parkings {
+      other != id
+        and rival.turn <= turn
+        and rival.is_returning(other, survey)
+        and rival.lacks(other, kind, survey) > 0
+    }
+}
+
 // The parked sessions that are wanted back, as waiters. Those whose owners have asked come first,
 // in the order of asking, except that one whose resume fails goes to the back. One whose tool has
 // joined the service's queue is on its way already.
 fn Ledger.returning(self, survey: Survey) -> List<Waiter> {
+  claim every id, parking in @parkings {
+    if parking.is_returning(id, survey) {
+      any waiter in result { waiter.session == id }
+    }
+  }
+
+  claim every waiter in result {
+    @parkings.get(waiter.session) is some(parking)
+      and parking.is_returning(waiter.session, survey)
+      and every kind: Text {
+        count(waiter.needs, kind) == parking.lacks(waiter.session, kind, survey)
+      }
+  }
+
+  claim every j in 0..result.size {
+    every i in 0..j {
+      result[i].session != result[j].session
+        and @parkings.get(result[i].session) is some(ahead)
+        and @parkings.get(result[j].session) is some(behind)
+        and ahead.turn <= behind.turn
+    }
+  }
+
   wanted = @parkings
     .filter(
       (id, parking) => parking.has_let_go()
@@ -39,10 +109,37 @@ fn Ledger.is_waiting(self, session: Str, survey: Survey) -> Bool {
 }
 
 fn Ledger.due_resumes(self, round: Round) -> List<Resume> {
+  // A session is resumed only if it's wanted back and has room, and from its own checkpoint.
+  claim every resume in result {
+    @parkings.get(resume.session) is some(parking)
+      and parking.is_returning(resume.session, round.survey)
+      and parking.has_room(resume.session, round.survey)
+      and parking.checkpoint == resume.checkpoint
+  }
+
+  claim every id, _ in @parkings {
+    if is_next(id, @parkings, round) {
+      any resume in result { resume.session == id }
+    }
+  }
+
   queue = @queue(round.survey)
   var due = List<Resume>()
   for place in round.survey.pool.queue.size..queue.size {
+    invariant every done in round.survey.pool.queue.size..place {
+      if is_next(queue[done].session, @parkings, round) {
+        any resume in due { resume.session == queue[done].session }
+      }
+    }
+
     session = queue[place].session
+    prove if is_next(session, @parkings, round) {
+      every kind: Text {
+        count(queue[place].needs, kind) == 0
+          or every ahead in 0..place { count(queue[ahead].needs, kind) == 0 }
+      }
+    }
+
     if round.busy.has(session) { continue }
     if is_nothing(@shortfall(queue, place, round.survey.pool.free)) {
       due.push(Resume { session, checkpoint: @parkings[session].checkpoint })
@@ -52,12 +149,96 @@ fn Ledger.due_resumes(self, round: Round) -> List<Resume> {
   due
 }
 
-// A resume has failed if its job is over and the session is still parked, whatever the tool
-// answered. The session then goes to the back, so that it can't keep a free license from the rest.
+// Records a try for each session that's due.
+fn Ledger.start_resumes(edit self, round: Round) -> List<Resume> {
+  claim are_alike(old @parkings, @parkings)
+  claim every id, was in old @parkings { @parkings.get(id)?.turn == was.turn }
+  claim every id, _ in @parkings {
+    if is_next(id, @parkings, round) {
+      any resume in result { resume.session == id }
+    }
+  }
+
+  claim every resume in result {
+    @parkings.get(resume.session) is some(parking)
+      and parking.is_resuming
+      and parking.checkpoint == resume.checkpoint
+  }
+
+  due = @due_resumes(round)
+  for resume in due {
+    invariant are_alike(old @parkings, @parkings)
+    invariant every id, was in old @parkings {
+      @parkings.get(id) is some(parking)
+        and identical(parking, Parking { ..was, is_resuming: parking.is_resuming })
+    }
+
+    @parkings[resume.session].is_resuming = true
+  }
+
+  prove every id, _ in @parkings {
+    if is_next(id, @parkings, round) { is_next(id, old @parkings, round) }
+  }
+
+  due
+}
+
+// No try has been started, ended or forgotten.
+spec fn have_same_tries(before: Map<Text, Parking>, after: Map<Text, Parking>) -> Bool {
+  every id, parking in after {
+    before.get(id) is some(was)
+      and parking.turn == was.turn
+      and parking.is_resuming == was.is_resuming
+  }
+}
+
+// Its job is over and it's still parked, whatever the tool answered.
+spec fn Parking.has_failed_to_resume(self, id: Str, round: Round) -> Bool {
+  @is_resuming
+    and (@stage is :lingering | :freed)
+    and not round.busy.has(id)
+    and every waiter in round.survey.pool.queue { waiter.session != id }
+}
+
+spec fn Ledger.reports_trouble(self, id: Str, owner: Str) -> Bool {
+  @outbox.get(id) is some(notice) and notice.event is :not_resumed and notice.to == owner
+}
+
+// A session whose resume has failed goes to the back, so that it can't keep a free license from the
+// rest. Its owner is told the first time.
 fn Ledger.follow_resumes(edit self, round: Round) {
   claim are_alike(old @parkings, @parkings)
+  claim every id, was in old @parkings {
+    @parkings.get(id) is some(parking)
+      and if was.has_failed_to_resume(id, round) {
+        every _, other in old @parkings { parking.turn > other.turn }
+      } else {
+        identical(parking, was)
+      }
+  }
 
-  for id, parking in copy @parkings {
+  claim every id, was in old @parkings {
+    if was.has_failed_to_resume(id, round) and was.turn == 0 { @reports_trouble(id, was.owner) }
+  }
+
+  earlier = copy @parkings
+  for id, parking in earlier {
+    invariant every done, was in earlier {
+      @parkings.get(done) is some(now)
+        and now.turn >= was.turn
+        and if not _rest.has(done) and was.has_failed_to_resume(done, round) {
+          every _, other in earlier { now.turn > other.turn }
+        } else {
+          identical(now, was)
+        }
+    }
+
+    invariant every done, was in earlier {
+      if not _rest.has(done) and was.has_failed_to_resume(done, round) and was.turn == 0 {
+        @reports_trouble(done, was.owner)
+      }
+    }
+
     invariant are_alike(old @parkings, @parkings)
 
     is_over = parking.is_resuming and not round.busy.has(id) and not round.survey.is_queued(id)
