@@ -21,6 +21,10 @@ spec fn Ledger.has_objection(self, session: Str, now: Moment) -> Bool {
   any id, until in @kept_until { id == session and until > now }
 }
 
+pub spec fn Ledger.keeps_objections_of(self, earlier: Ledger) -> Bool {
+  every id, until in earlier.kept_until { @kept_until.get(id) is some(later) and later >= until }
+}
+
 // How many licenses of a kind the service says that a session holds.
 spec fn listed(session: Str, kind: Str, survey: Survey) -> Int {
   if survey.pool.held.get(session) is some(held) { count(held, kind) } else { 0 }
@@ -201,6 +205,7 @@ pub fn Ledger.call_off(edit self, number: Int, obstacle: Obstacle) {
 }
 
 fn Ledger.check_plans(edit self, round: Round) {
+  claim @keeps_objections_of(old self)
   claim have_same_tries(old @parkings, @parkings)
   claim are_alike(old @parkings, @parkings)
 

@@ -62,6 +62,11 @@ pub fn Ledger.review(edit self, round: Round) -> List<Job> {
     }
   }
 
+  // An objection lasts for its whole time.
+  claim every id, until in old @kept_until {
+    until <= round.now or (@kept_until.get(id) is some(later) and later >= until)
+  }
+
   // Only the service's word makes a license count as freed.
   claim every id, parking in @parkings { parking.agrees_with(id, round.survey) }
 

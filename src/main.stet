@@ -61,6 +61,13 @@ claim before Store.save(_, changed) inside Store.change, Store.become_watcher {
     or every Store.load(_) returned loaded { are_alike(loaded.parkings, changed.parkings) }
 }
 
+// Nor does any drop or shorten an objection, except as these two claim.
+claim before Store.save(_, changed) inside Store.change, Store.become_watcher {
+  Ledger.review called
+    or Ledger.keep called
+    or every Store.load(_) returned loaded { changed.keeps_objections_of(loaded) }
+}
+
 // A ledger is only started afresh if there's none, and nothing else writes to the folder.
 claim before Store.save(_, _) inside Store.change, Store.become_watcher {
   Store.load returned _ or last io.exists returned false

@@ -133,6 +133,15 @@ test "an objection cancels the plan, even during the save, and lasts for its tim
   })
 }
 
+test "an objection that runs out before the next poll still cancels the plan" {
+  at_site(() => {
+    _ = watch_for(245s)
+    expect run_command("keep b --for 1s").exit_code == 0
+    wait(5m)
+    expect Peers.saves == 0 and Peers.told("b") == "warning called_off warning"
+  })
+}
+
 test "an objection that can't be honored says so" {
   at_site(() => {
     _ = watch_for(6m)

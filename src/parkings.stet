@@ -230,6 +230,7 @@ spec fn Parking.may_be_forgotten(self, id: Str, round: Round) -> Bool {
 }
 
 fn Ledger.follow_parkings(edit self, round: Round) {
+  claim @keeps_objections_of(old self)
   claim have_same_tries(old @parkings, @parkings)
   claim every id, parking in @parkings { parking.agrees_with(id, round.survey) }
 

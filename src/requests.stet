@@ -10,6 +10,13 @@ pub table Refusal | message: Str {
 // An owner's objection. It calls off the session's plan, and keeps it out of others for a time.
 pub fn Ledger.keep(edit self, session: Str, until: Moment) {
   claim if succeeds { @kept_until.get(session) == until }
+  claim every id, was in old @kept_until { id == session or @kept_until.get(id) == was }
+
+  // A warned owner can always object, until the plan is committed.
+  spec is_warned = any plan in old @plans { plan.has(session) }
+  spec is_committed = any plan in old @plans { plan.has(session) and plan.committed_at is not none }
+  spec has_let_go = (old @parkings).get(session)?.stage is some(:lingering | :freed)
+  claim if is_warned and not is_committed and not has_let_go { succeeds }
 
   plan = copy @plans.first_where(plan => plan.has(session))
   is_parked = @parkings.get(session) is some(parking) and parking.has_let_go()
