@@ -45,6 +45,17 @@ test "idle sessions are warned, saved and parked, and the waiter starts" {
   })
 }
 
+test "nobody is warned before the --idle time has passed" {
+  at_site(() => {
+    Peers.tools["b"].last_used = Moment.epoch() + 24h
+    _ = start_command("watch --idle 4m")
+    wait(235s)
+    expect Peers.messages.is_empty()
+    wait(25s)
+    expect Peers.told("a") == "warning" and Peers.told("b") == "warning"
+  })
+}
+
 test "activity cancels the whole plan, even after the last poll or during the save" {
   at_site(() => {
     Peers.tools["a"].save_ms = 60_000
@@ -263,7 +274,7 @@ fn compete_for_one_license() -> HostProcess {
 
 test "a resume that fails, hangs or does nothing holds up nobody, and its owner is told once" {
   at_site(() => {
-    botch: (u16, Int) = each((500, 0), (200, 90_000), (200, 0))
+    botch: (u16, Int) = each((500, 0), (409, 0), (200, 90_000), (200, 0))
     Peers.tools["a"].botches_resume = botch
     _ = compete_for_one_license()
     wait(3m)
@@ -446,6 +457,28 @@ test "whatever fails, the waiter starts in the end, and parked sessions can be h
   })
 }
 
+test "whatever fails during the resumes, the session that can come back does" {
+  set_time_limit(120s)
+  at_site(() => {
+    Peers.warning = 1s
+    Peers.pool.queue.clear()
+    Peers.add_idle("d", "sim")
+    Peers.enqueue("x", "sim")
+    Peers.enqueue("y", "sim")
+    Peers.tools["a"].botches_resume = (500, 0)
+    watcher = start_command("watch --warning 1s --poll 10s --save-timeout 20s")
+    wait(15s)
+    for id in ["a", "d"] { expect run_command("resume {id}").exit_code == 0 }
+    Peers.check_in("x")
+    simulate(() => wait(20s))
+
+    _ = restart(watcher)
+    wait(1m)
+    expect Peers.parked() == "a" and Peers.told("a").ends_with("not_resumed")
+    expect Peers.told("d").ends_with(" resumed")
+  })
+}
+
 test "a signal or a kill at any moment of the release leaves no plan half done" {
   at_site(() => {
     Peers.warning = 20s
@@ -503,6 +536,7 @@ type Step =
   | arrive(Who, Who)
   | finish_work
   | spoil_saves(Who, Bool)
+  | spoil_resumes(Who)
   | be_flaky(Bool)
   | cut_power
 
@@ -541,6 +575,7 @@ test "the site's rules hold through any day" (story: Story) {
         :finish_work =>
           Peers.check_in(Peers.pool.held.keys().first_where(id => not Peers.tools.has(id)) else "")
         :spoil_saves(who, is_spoiled) => Peers.tools[who.name].cannot_save = is_spoiled
+        :spoil_resumes(who) => Peers.tools[who.name].botches_resume = (500, 0)
         :be_flaky(is_flaky) => set_all_peers(is_flaky)
         :cut_power => {
           power_loss()
@@ -550,6 +585,7 @@ test "the site's rules hold through any day" (story: Story) {
     }
 
     set_all_peers(false)
+    for who in Who.all { Peers.tools[who.name].botches_resume = none }
     wait(1m)
     Peers.pool.queue.clear()
     wait(2m)

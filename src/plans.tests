@@ -47,6 +47,12 @@ test "a session that's waiting, parked or unknown to the tools isn't chosen" {
   expect first_plans(survey) == ""
 }
 
+test "a session isn't chosen while an earlier job on it is still running" {
+  var ledger = Ledger {}
+  expect ledger.make_plans(round_of(survey_of([("a", "sim")], [("w", "sim")]), busy: ["a"]))
+    .is_empty()
+}
+
 test "two waiters get plans at once, with no session in both, and only once" {
   survey = survey_of([("a", "sim"), ("b", "sim")], [("w", "sim"), ("x", "sim"), ("y", "sim")])
   var ledger = Ledger {}

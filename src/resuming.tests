@@ -9,10 +9,10 @@ fn two_asked() -> Ledger {
 }
 
 // Reviews a poll in which a and b are parked, and c is idle with another sim license.
-fn Ledger.resumed(edit self, queue: [(Str, Str)], free: Str) -> List<Text> {
+fn Ledger.resumed(edit self, queue: [(Str, Str)], free: Str, busy: [Text] = []) -> List<Text> {
   var survey = survey_of([("a", ""), ("b", ""), ("c", "sim")], queue, free)
   for id in ["a", "b"] { park(edit survey, id) }
-  @review(round_of(survey, busy: []))
+  @review(round_of(survey, busy))
     .filter_map(job => if job is :resume(it, _) { copy it.session } else { none })
 }
 
@@ -67,6 +67,35 @@ test "a resume hasn't failed while it runs, or its tool is queued for a license 
   }
 
   expect ledger.resumed([], free: "sim") == ["a"] and ledger.outbox["a"].event is :not_resumed
+}
+
+test "a session that's being resumed keeps its license, and isn't asked twice at once" {
+  var ledger = two_asked()
+  ledger.request_resume("a", start)
+  ledger.request_resume("b", start + 1s)
+  expect ledger.resumed([], free: "sim") == ["a"]
+  expect ledger.resumed([], free: "sim", busy: ["a"]).is_empty()
+}
+
+test "a session that was asked for goes before one whose plan was only undone" {
+  var ledger = two_asked()
+  ledger.call_off(1, :not_released)
+  expect ledger.resumed([], free: "").is_empty()
+  ledger.request_resume("b", start + 1h)
+  expect ledger.resumed([], free: "sim") == ["b"]
+}
+
+test "a session that was given up isn't tried until its owner asks, and then starts afresh" {
+  var ledger = two_asked()
+  ledger.parkings["a"].is_undone = true
+  for _ in 0..2 { expect ledger.resumed([], free: "sim") == ["a"] }
+  ledger.give_up_resuming("a")
+  expect ledger.resumed([], free: "sim").is_empty()
+  expect ledger.outbox["a"] == notices.not_resumed("a-owner", "a", "a.chk")
+
+  ledger.request_resume("a", start)
+  for _ in 0..2 { expect ledger.resumed([], free: "sim") == ["a"] }
+  expect ledger.outbox["a"] == notices.resume_failed("a-owner", "a", "a.chk")
 }
 
 table Bundle | words: Str {

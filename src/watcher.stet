@@ -80,6 +80,8 @@ fn Watcher.poll(self, elapsed: Duration) -> List<Job> {
       and any Services.survey(_) returned polled { identical(polled, round.survey) }
   }
 
+  claim before Services.survey(_) { Busy.snapshot called }
+
   // This comes first, so that a job which ends during the poll isn't judged by an older survey.
   busy = Busy.snapshot()
   survey = @services.survey()
