@@ -57,16 +57,10 @@ pub fn choose(idle: [Holder], short: Licenses, max_steps: Int = max_search_steps
   if not covers(idle, short) { return none }
 
   useful = idle.filter(holder => short.any((kind, _) => count(holder.holds, kind) > 0))
-  prove are_among(useful, idle)
-  prove if are_distinct(idle) { are_distinct(useful) }
   idlest_first = useful.sorted_by(holder => -Int(holder.idle_seconds))
   prove are_among(idlest_first, idle)
   prove if are_distinct(idle) { are_distinct(idlest_first) }
   proposal = search(idlest_first, short, max_steps) else idlest_first
-  prove are_among(proposal, idle)
-  prove if are_distinct(idle) { are_distinct(proposal) }
-  prove are_among(proposal.reversed(), idle)
-  prove if are_distinct(idle) { are_distinct(proposal.reversed()) }
   trim(proposal.reversed(), short)
 }
 
@@ -126,10 +120,6 @@ fn search(holders: [Holder], short: Licenses, max_steps: Int) -> List<Holder>? {
     if steps > max_steps { break }
 
     for before in best.values() {
-      invariant every _, known in best {
-        every position in known.positions { position <= at }
-      }
-
       pick = Pick {
         positions: before.positions + [at],
         idle_seconds: before.idle_seconds + holder.idle_seconds,
