@@ -86,11 +86,12 @@ pub fn Ledger.review(edit self, round: Round) -> List<Job> {
     }
   }
 
-  // Each try is on record, and uses the session's own checkpoint.
+  // Each try is on record, has the licenses that it needs, and uses the session's own checkpoint.
   claim every job in result {
     if job is :resume(resume, _) {
       @parkings.get(resume.session) is some(parking)
         and parking.is_resuming
+        and parking.has_room(resume.session, round.survey)
         and parking.checkpoint == resume.checkpoint
     }
   }
@@ -106,7 +107,9 @@ pub fn Ledger.review(edit self, round: Round) -> List<Job> {
 
   // Hours are counted once, while the stages are still those of the poll before.
   claim Ledger.count_hours.calls.size == 1
-  claim before Ledger.count_hours(ledger, _) { identical(ledger.parkings, old @parkings) }
+  claim before Ledger.count_hours(ledger, given) {
+    identical(ledger.parkings, old @parkings) and identical(given, round)
+  }
 
   @polled_at = round.now
   @seen = Set.of(round.survey.sessions.keys())

@@ -3,7 +3,11 @@
 // A kind that isn't listed has a count of 0.
 pub type Licenses = Map<Text, u32>
 
-pub fn count(licenses: Licenses, kind: Str) -> u32 { licenses.get(kind) else 0 }
+pub fn count(licenses: Licenses, kind: Str) -> u32 {
+  claim if licenses.has(kind) { result == licenses[kind] } else { result == 0 }
+
+  licenses.get(kind) else 0
+}
 
 pub fn is_nothing(licenses: Licenses) -> Bool { licenses.all((_, number) => number == 0) }
 

@@ -52,20 +52,26 @@ claim before Services.release(_, _) inside Watcher.park {
   }
 }
 
-// No change to the ledger loses a parked session, its checkpoint or a request for it. These three
-// may, and each has its own claim about when.
+// No change to the ledger loses a parked session, its checkpoint, a request for it or an objection.
+// These four may, and each has its own claims about when.
 claim before Store.save(_, changed) inside Store.change, Store.become_watcher {
-  Ledger.review called
-    or Ledger.commit called
-    or Ledger.give_up_resuming called
-    or every Store.load(_) returned loaded { are_alike(loaded.parkings, changed.parkings) }
+  (any Ledger.review(ledger, _) returned _ { identical(ledger, changed) })
+    or (any Ledger.commit(ledger, _, _, _, _) returned _ { identical(ledger, changed) })
+    or (any Ledger.keep(ledger, _, _) returned _ { identical(ledger, changed) })
+    or (any Ledger.give_up_resuming(ledger, _) returned _ { identical(ledger, changed) })
+    or every Store.load(_) returned loaded {
+      are_alike(loaded.parkings, changed.parkings) and changed.keeps_objections_of(loaded)
+    }
 }
 
-// Nor does any drop or shorten an objection, except as these two claim.
-claim before Store.save(_, changed) inside Store.change, Store.become_watcher {
-  Ledger.review called
-    or Ledger.keep called
-    or every Store.load(_) returned loaded { changed.keeps_objections_of(loaded) }
+// Those four start from what was saved.
+claim before Ledger.review(ledger, _) inside Store.change { is_as_loaded(ledger) }
+claim before Ledger.commit(ledger, _, _, _, _) inside Store.change { is_as_loaded(ledger) }
+claim before Ledger.keep(ledger, _, _) inside Store.change { is_as_loaded(ledger) }
+claim before Ledger.give_up_resuming(ledger, _) inside Store.change { is_as_loaded(ledger) }
+
+spec fn is_as_loaded(ledger: Ledger) -> Bool {
+  any Store.load(_) returned loaded { identical(loaded, ledger) }
 }
 
 // A ledger is only started afresh if there's none, and nothing else writes to the folder.

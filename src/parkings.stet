@@ -118,6 +118,8 @@ pub fn Ledger.commit(
     }
   }
 
+  claim @keeps_objections_of(old self)
+
   holders = @confirm(warned, survey, now)
   var releases = List<Release>()
   for at, holder in holders {

@@ -11,6 +11,7 @@ pub table Refusal | message: Str {
 pub fn Ledger.keep(edit self, session: Str, until: Moment) {
   claim if succeeds { @kept_until.get(session) == until }
   claim every id, was in old @kept_until { id == session or @kept_until.get(id) == was }
+  claim are_alike(old @parkings, @parkings)
 
   // A warned owner can always object, until the plan is committed.
   spec is_warned = any plan in old @plans { plan.has(session) }

@@ -101,7 +101,11 @@ fn Parking.place_in_line(self) -> (Int, Bool, Moment) {
 }
 
 // Everyone who wants licenses. The service serves its own queue first, so that comes first here.
-fn Ledger.queue(self, survey: Survey) -> List<Waiter> { survey.pool.queue + @returning(survey) }
+fn Ledger.queue(self, survey: Survey) -> List<Waiter> {
+  claim identical(result, survey.pool.queue + @returning(survey))
+
+  survey.pool.queue + @returning(survey)
+}
 
 // Nobody is parked to make room for a session that no one has asked for.
 fn Ledger.is_waiting(self, session: Str, survey: Survey) -> Bool {
@@ -162,6 +166,7 @@ fn Ledger.start_resumes(edit self, round: Round) -> List<Resume> {
   claim every resume in result {
     @parkings.get(resume.session) is some(parking)
       and parking.is_resuming
+      and parking.has_room(resume.session, round.survey)
       and parking.checkpoint == resume.checkpoint
   }
 
@@ -254,6 +259,7 @@ fn Ledger.follow_resumes(edit self, round: Round) {
 
 // The tool can't restore the session. It stays parked, and its owner may ask again.
 pub fn Ledger.give_up_resuming(edit self, session: Str) {
+  claim @keeps_objections_of(old self)
   claim every id, was in old @parkings {
     @parkings.get(id) is some(kept)
       and kept.stage == was.stage
