@@ -53,7 +53,7 @@ holds. The service is taken to serve waiters in order, passing over those that d
 |-|-|-|
 | `POST /save` | `session` | Keep running. Answer 200 and `{"checkpoint": "…"}` only once the save is complete |
 | `POST /release` | `session`, `checkpoint`, `activity` | Let go, or **refuse with 409 if its activity is no longer that**. This covers use in the last instant |
-| `POST /resume` | `session`, `checkpoint` | Restore the session. 422 means that it can't be. After any other failure it's asked again |
+| `POST /resume` | `session`, `checkpoint` | Restore the session, and list it as `running` only once that has worked. 422 means that it can't be restored. After any other failure it's asked again |
 
 A release or a resume may arrive twice, and the second should succeed and do nothing.
 
@@ -62,23 +62,48 @@ owner has been told. The events are `warning`, `called_off`, `parked`, `resumed`
 The last is sent after a 422, and also when a resume first fails and will be tried again.
 
 ## What's proved
-- A session is asked to let go only after these steps, in order: the messenger accepted a warning for
-  each owner in the plan, the warning time passed, the session saved, no save in the plan failed, a
-  new poll passed the last check, and the ledger was saved.
-- That check passes only if no session in the plan has new activity or an objection on record, and if
-  the service's counts of free licenses and of those sessions' holdings cover all that some waiter
-  needs. That a plan lists no session twice, and what a parked session needs to come back, are only
-  tested.
-- Trimming a plan keeps it sufficient, and leaves no session that it could do without.
-- The program starts no other program, and uses the network only in the calls above. That none of
-  them kills a session is up to the tools.
+These follow the numbers of the rules in NOTES.md. They all take the services at their word. Reading
+the services' answers, and that a saved ledger reads back the same, are only tested.
+
+1. **A plan is just enough.** At the last check, the sessions that are cleared to let go hold all that
+   their plan's waiter lacks, and wouldn't without any one of them. None counts twice. A free license
+   counts only if nobody ahead, who can start or has a plan, needs it. The waiter is in the service's
+   queue, or is a parked session that its owner has asked for. Undoing a plan whose tools don't all
+   let go is only tested.
+2. **The warning comes first.** A session is asked to let go only if it's in the plan that was warned,
+   the messenger accepted a warning for each owner in that plan, and then the warning time passed. A
+   new plan has only sessions that have been idle for the `--idle` time. The proof can't follow a plan
+   to the task that carries it out, so that task checks the idle times again at run time.
+3. **Use or an objection stops it.** The last check uses a poll from after the saves. It passes only
+   if each session has the activity and the owner that it had before the warning, and no objection on
+   record. The ledger accepts a warned owner's objection unless the plan is committed or the session
+   is parked, and keeps it until its time is up or a later `keep` replaces it. That `keep` calls the
+   plan off at once, and objections that race with a commit, are only tested. Refusing after use in
+   the last instant is up to the tool.
+4. **Only the service frees a license.** After each poll, a session's licenses count as freed just if
+   the tools say that it's parked and the service lists none as held by it. They earn hours only if
+   the poll before showed that too. Measuring the time, adding up the hours and printing `report`
+   and `status` are only tested.
+5. **Work is saved first.** No session is asked to let go until every session that's still in its plan
+   has saved, with no save failing, and the ledger has been saved with its checkpoint. The program
+   starts no other program, and uses the network only in the calls above. That none of them kills a
+   session is up to the tools.
+6. **The way back is kept.**
+   - No change to the ledger loses a parked session's checkpoint until the tools show it running, or
+     have left it out for a week. The ledger always accepts a request for a session that a poll has
+     shown parked, and keeps it as long, unless the resume is given up. That only a 422 does that is
+     only tested.
+   - A poll orders a session's resume, from its own checkpoint, if it's wanted back, it has no job
+     running, it isn't in the service's queue, its licenses are free, and none of those kinds is wanted
+     by that queue or by a returning session whose turn is as early. Those that haven't failed share
+     the first turn, and one whose try has failed goes behind all the others.
+   - Those are single steps. That a session does come back in the end, that the first to ask goes
+     first, and that an owner hears of a failed try, are only tested.
 
 ## What's only tested
-The proofs say when a session may be parked. That plans do go ahead is only tested, and so are reading
-the services' answers, and that a saved plan still has the members who were warned.
+The proofs say when a session may be parked. That plans do go ahead is only tested.
 
-So are choosing the fewest sessions (against trying every subset), sharing free licenses among waiters,
-objections that race with a commit, undoing a broken plan, resuming, the hours, and recovery from
-kills, power cuts, full disks and failing services. The scripts in test/ run the built program against
-the pretend site, with up to 3,000 sessions. It hasn't been run against a real license service, or by
-several users at once.
+So are choosing the fewest sessions (against trying every subset), and recovery from kills, power cuts,
+full disks and failing services, during both parking and resuming. The scripts in test/ run the built
+program against the pretend site, with up to 3,000 sessions. It hasn't been run against a real license
+service, or by several users at once.
