@@ -80,18 +80,18 @@ the services' answers, and that a saved ledger reads back the same, are only tes
    is parked, and keeps it until its time is up or a later `keep` replaces it. That `keep` calls the
    plan off at once, and objections that race with a commit, are only tested. Refusing after use in
    the last instant is up to the tool.
-4. **Only the service frees a license.** After each poll, a session's licenses count as freed just if
-   the tools say that it's parked and the service lists none as held by it. They earn hours only if
-   the poll before showed that too. Measuring the time, adding up the hours and printing `report`
-   and `status` are only tested.
+4. **Only the service frees a license.** After each poll, the licenses of a session that was asked to
+   let go count as freed exactly when the tools say that it's parked and the service lists none as held
+   by it. They earn hours only if the poll before showed that too. Measuring the time, adding up the
+   hours and printing `report` and `status` are only tested.
 5. **Work is saved first.** No session is asked to let go until every session that's still in its plan
    has saved, with no save failing, and the ledger has been saved with its checkpoint. The program
    starts no other program, and uses the network only in the calls above. That none of them kills a
    session is up to the tools.
 6. **The way back is kept.**
    - No change to the ledger loses a parked session's checkpoint until the tools show it running, or
-     have left it out for a week. The ledger always accepts a request for a session that a poll has
-     shown parked, and keeps it as long, unless the resume is given up. That only a 422 does that is
+     have left it out for a week. Once a poll has shown it parked, the ledger accepts a request for it,
+     and keeps that just as long, unless the resume is given up. That nothing but a 422 gives it up is
      only tested.
    - A poll orders a session's resume, from its own checkpoint, if it's wanted back, it has no job
      running, it isn't in the service's queue, its licenses are free, and none of those kinds is wanted
