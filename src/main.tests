@@ -180,6 +180,22 @@ test "an objection just after a plan broke down says that the session may have l
   })
 }
 
+test "a session whose licenses are freed before the tools list it as parked is still on its way" {
+  at_site(() => {
+    Peers.tools["a"].is_listed_as_running = true
+    _ = watch_for(6m)
+    expect Peers.parked() == "a b" and Peers.waiting() == ""
+    expect run_command("keep a").exit_code == 1
+    expect run_command("status").stdout.contains("a  asked to let go of 1 sim")
+    expect run_command("resume a").exit_code == 0
+
+    Peers.tools["a"].is_listed_as_running = false
+    Peers.check_in("w")
+    wait(1m)
+    expect Peers.parked() == "b"
+  })
+}
+
 test "objections at the last moment either stop the plan or are refused" {
   at_site(() => {
     Peers.warning = 2s

@@ -22,6 +22,7 @@ pub data Tool {
   refuses_release: Bool = false,
   is_unreachable: Bool = false,
   lingers: Bool = false,
+  is_listed_as_running: Bool = false,
   cannot_restore: Bool = false,
   // It answers a resume with this status, after this long, and stays parked.
   botches_resume: (u16, Int)? = none,
@@ -109,7 +110,7 @@ fn Site.list_sessions(self) -> FakeResponse {
         copy id,
         Session {
           owner: "{id}-owner",
-          state: if tool.is_parked { :parked } else { :running },
+          state: if tool.is_parked and not tool.is_listed_as_running { :parked } else { :running },
           idle_seconds: u32((@now - tool.last_used).seconds()),
           activity: tool.activity,
         },
