@@ -286,6 +286,16 @@ fn Ledger.follow_parkings(edit self, round: Round) {
 
 // A committed plan keeps its waiter from getting another until the service confirms what it freed.
 fn Ledger.settle(edit self, plan: Plan, committed_at: Moment, round: Round) {
+  // A member whose tool may still let go stays in its plan, or else will be brought back.
+  claim every member in plan.members {
+    if (old self).plan(plan.number) == plan
+        and plan.committed_at is not none
+        and @parkings.get(member.session) is some(parking)
+        and parking.stage is :asked {
+      parking.is_undone or identical(@plans, old @plans)
+    }
+  }
+
   holding = plan.members.filter(member => not is_nothing(round.survey.held_by(member.session)))
   if holding.is_empty() { return @plans.retain(other => other.number != plan.number) }
 

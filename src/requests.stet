@@ -13,6 +13,9 @@ pub fn Ledger.keep(edit self, session: Str, until: Moment) {
   claim every id, was in old @kept_until { id == session or @kept_until.get(id) == was }
   claim are_alike(old @parkings, @parkings)
 
+  // If it may yet let go for an earlier plan, it will be brought back.
+  claim if succeeds and @parkings.get(session) is some(parking) { parking.is_undone }
+
   // A warned owner can always object, until the plan is committed.
   spec is_warned = any plan in old @plans { plan.has(session) }
   spec is_committed = any plan in old @plans { plan.has(session) and plan.committed_at is not none }
