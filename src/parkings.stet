@@ -284,7 +284,8 @@ fn Ledger.follow_parkings(edit self, round: Round) {
   }
 }
 
-// A committed plan keeps its waiter from getting another until the service confirms what it freed.
+// A committed plan keeps its waiter from getting another until the tools and the service both show
+// that its members have let go. Either may show it first.
 fn Ledger.settle(edit self, plan: Plan, committed_at: Moment, round: Round) {
   // A member whose tool may still let go stays in its plan, or else will be brought back.
   claim every member in plan.members {
@@ -296,7 +297,11 @@ fn Ledger.settle(edit self, plan: Plan, committed_at: Moment, round: Round) {
     }
   }
 
-  holding = plan.members.filter(member => not is_nothing(round.survey.held_by(member.session)))
+  holding = plan.members.filter(member => {
+    @parkings.get(member.session)?.stage is some(:asked)
+      or not is_nothing(round.survey.held_by(member.session))
+  })
+
   if holding.is_empty() { return @plans.retain(other => other.number != plan.number) }
 
   is_back_in_use = holding.any(member => not @parkings.has(member.session))

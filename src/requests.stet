@@ -28,6 +28,7 @@ pub fn Ledger.keep(edit self, session: Str, until: Moment) {
   if plan is none and not @seen.has(session) { fail Refusal.unknown }
 
   @kept_until[session] = until
+  if edit @parkings.get(session) is some(asked) { asked.is_undone = true }
   if plan is some(objected) { @call_off(objected.number, :objection) }
 }
 
