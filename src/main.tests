@@ -223,6 +223,16 @@ test "a parked session is resumed on request, once its licenses are free" {
   })
 }
 
+test "an owner who resumes before the service has freed anything hears that it's running again" {
+  at_site(() => {
+    Peers.tools["b"].lingers = true
+    _ = watch_for(6m)
+    _ = run_command("resume b")
+    wait(1m)
+    expect Peers.told("b") == "warning parked resumed"
+  })
+}
+
 test "an owner who wants a session back is a waiter too" {
   at_site(() => {
     _ = watch_for(6m)
