@@ -90,3 +90,37 @@ test "a parked session that the tools leave out is remembered for a week" {
   _ = ledger.review(round_of(survey, now: start + 168h))
   expect ledger.parkings.keys() == ["a"] and ledger.parkings["a"].stage is :freed
 }
+
+// What a poll shows of a session that was asked to let go.
+type Sight = unchanged | parked_holding | parked | used_holding | used
+type Polls = List<(Sight, Sight)> where it.size <= 6
+
+fn show(edit survey: Survey, id: Str, sight: Sight) {
+  if sight is :unchanged or survey.sessions[id].activity == 2 { return }
+
+  is_used = sight is :used_holding | :used
+  survey.sessions[id].state = if is_used { :running } else { :parked }
+  survey.sessions[id].activity = if is_used { 2 } else { 1 }
+  survey.pool.held[id] = if sight is :parked | :used { of("") } else { blocked().held_by(id) }
+}
+
+test "an owner's latest message is true to what the polls have shown" (polls: Polls) {
+  var ledger = committed(), survey = blocked(), ever_parked = Set<Text>()
+  for at, (of_a, of_b) in polls {
+    show(edit survey, "a", of_a)
+    show(edit survey, "b", of_b)
+    _ = ledger.review(round_of(survey, now: start + 4m * at))
+
+    for id, session in survey.sessions {
+      event = ledger.outbox.get(id)?.event
+      if session.state is :parked {
+        ever_parked.add(id)
+        expect event == if ledger.parkings[id].is_undone { :called_off } else { :parked }
+      } else if session.activity == 2 {
+        expect event == if ever_parked.has(id) { :resumed } else { :called_off }
+      } else {
+        expect event == if ledger.plans.is_empty() { :called_off } else { none }
+      }
+    }
+  }
+}
