@@ -195,11 +195,11 @@ pub fn Ledger.call_off(edit self, number: Int, obstacle: Obstacle) {
   at = @plans.find_where(plan => plan.number == number) else return
   plan = @plans.remove(at)
   for member in plan.members {
-    if plan.committed_at is not none and @parkings.has(member.session) {
+    if plan.committed_at is none {
+      @tell(notices.called_off(member.owner, member.session, obstacle))
+    } else if @parkings.has(member.session) {  // Otherwise it's back in use, and its owner was told.
       @parkings[member.session].is_undone = true
       @tell(notices.undone(member.owner, member.session, obstacle))
-    } else {
-      @tell(notices.called_off(member.owner, member.session, obstacle))
     }
   }
 }

@@ -265,7 +265,12 @@ fn Ledger.follow_parkings(edit self, round: Round) {
     stage = next_stage(id, parking, round.survey) else {
       @parkings.swap_remove(id)
       @rest(id, round.now + round.min_idle)
-      if parking.stage is not :asked { @tell(notices.resumed(parking.owner, id)) }
+      if parking.stage is not :asked {
+        @tell(notices.resumed(parking.owner, id))
+      } else if not parking.is_undone {
+        @tell(notices.called_off(parking.owner, id, :activity))
+      }
+
       continue
     }
 
