@@ -380,6 +380,23 @@ test "the report counts only the hours that the service confirmed" {
   })
 }
 
+test "a license that one session after another gives up is counted once" {
+  at_site(() => {
+    Peers.pool.queue.clear()
+    Peers.enqueue("w", "sim")
+    _ = start_command("watch --poll 5s")
+    wait(6m)
+
+    // w has had the site's only sim license for a minute, and now it's idle too.
+    Peers.add_idle("w", "sim")
+    Peers.enqueue("x", "sim")
+    wait(7m)
+    wait(7m)
+    expect Peers.parked() == "a w"
+    expect run_command("report").stdout.lines()[1] == "sim             0.25                  0.25"
+  })
+}
+
 test "the status shows what is happening to each session" {
   at_site(() => {
     Peers.tools["b"].lingers = true
