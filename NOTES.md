@@ -8,6 +8,8 @@
 3. **Who may object or resume?** Anyone who can write the reclaimer's folder, for any session.
 4. **What is an hour recovered?** The report gives two numbers: the hours that parked sessions'
    licenses were out of their hands, and the part of those in which someone else really used them.
+   A kind never counts for more licenses than are free or in use. A session that nobody asks back
+   goes on earning hours for as long as the tools list it. The alternative is a cutoff, such as a day.
 5. **When should a failing resume be given up?** Only when the tool answers 422. Until then its owner
    is still a waiter, so someone may be parked for a session that then fails to come back.
 

@@ -38,8 +38,9 @@ kill $watcher $site
 They speak JSON over HTTP, and share session ids, which are never reused. If `LICENSE_TOKEN`,
 `TOOLS_TOKEN` or `NOTIFY_TOKEN` is set, it's sent as a bearer token, which needs https or this machine.
 
-**`LICENSE_URL`**: `GET /licenses`. The queue lists a session once, with what it needs beyond what it
-holds. The service is taken to serve waiters in order, passing over those that don't fit.
+**`LICENSE_URL`**: `GET /licenses`. `held` lists every holder, even one that the tools don't know. The
+queue lists a session once, with what it needs beyond what it holds. The service is taken to serve
+waiters in order, passing over those that don't fit.
 
     {"free": {"sim": 0}, "held": {"ann-1": {"sim": 1}},
      "queue": [{"session": "cy-1", "user": "cy", "needs": {"sim": 1}}]}

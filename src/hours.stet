@@ -2,7 +2,7 @@
 import json { Json }
 import time { Date }
 import unicode
-import ./licenses { Licenses, count }
+import ./licenses { Licenses, count, totals }
 
 // `reused` is the part of `freed` in which others were using more licenses than they could have had
 // with nothing parked.
@@ -15,21 +15,21 @@ pub fn History.count_parking(edit self, now: Moment) {
   @days.get_or_insert(time.date(now), Day {}).sessions_parked += 1
 }
 
-// Adds a stretch of time in which parked sessions had given up `given_up`, and `free` lay unused.
+// Adds a stretch of time in which parked sessions had given up `given_up`, `free` lay unused, and
+// the sessions that weren't parked held `in_use`.
 pub fn History.add(
   edit self,
   now: Moment,
   elapsed: Duration,
   given_up: [Licenses],
   free: Licenses,
+  in_use: [Licenses],
 ) {
-  var freed = Map<Text, Int>()
-  for of_session in given_up {
-    for kind, number in of_session { freed.get_or_insert(kind, 0) += number }
-  }
-
+  used = totals(in_use)
   span = elapsed.float_seconds() / 3600.0
-  for kind, number in freed {
+  for kind, times_given_up in totals(given_up) {
+    // One session after another may have given up the same license.
+    number = min(times_given_up, (used.get(kind) else 0) + count(free, kind))
     edit hours = @days.get_or_insert(time.date(now), Day {}).by_kind.get_or_insert(kind, Hours {})
     hours.add(Hours {
       freed: F64(number) * span,

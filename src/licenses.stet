@@ -25,6 +25,15 @@ pub fn beyond(wanted: Licenses, taken: Licenses) -> Licenses {
   rest
 }
 
+pub fn totals(lots: [Licenses]) -> Map<Text, Int> {
+  var sums = Map<Text, Int>()
+  for lot in lots {
+    for kind, number in lot { sums.get_or_insert(kind, 0) += number }
+  }
+
+  sums
+}
+
 // For example, "2 sim + 1 wave".
 pub fn describe(licenses: Licenses) -> Text {
   if is_nothing(licenses) { return "no licenses" }

@@ -187,7 +187,7 @@ spec fn earning(id: Str, parking: Parking, kind: Str, survey: Survey) -> Int {
 // A license counts only if the service showed it given up at both ends of the time.
 fn Ledger.count_hours(edit self, round: Round) {
   claim History.add.calls.size == 1
-  claim before History.add(_, _, elapsed, counted, free) {
+  claim before History.add(_, _, elapsed, counted, free, _) {
     elapsed == round.elapsed and identical(free, round.survey.pool.free) and every kind: Text {
       counted.sum(licenses => Int(count(licenses, kind))) == (old @parkings).entry_list()
         .sum(entry => earning(entry.key, entry.value, kind, round.survey))
@@ -199,7 +199,8 @@ fn Ledger.count_hours(edit self, round: Round) {
     if is_freed { copy parking.licenses } else { none }
   })
 
-  @history.add(round.now, round.elapsed, given_up, round.survey.pool.free)
+  in_use = round.survey.pool.held.filter((id, _) => not round.survey.is_parked(id)).values()
+  @history.add(round.now, round.elapsed, given_up, round.survey.pool.free, in_use)
 }
 
 // A session counts as parked just when the tools say so, and as freed just when the service agrees.

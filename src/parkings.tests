@@ -47,6 +47,7 @@ test "nothing is freed, and nobody else is parked, until the service confirms" {
 test "a license earns hours only between two polls that both show it given up" {
   var ledger = committed(), survey = blocked()
   survey.sessions["a"].state = :parked
+  survey.pool.free = of("sim")
   (first, second) = (each("", "sim", "lint"), each("", "sim", "lint"))
   for holds in [first, second] {
     survey.pool.held["a"] = of(holds)

@@ -23,6 +23,10 @@ fn has_no_repeats(queue: [Waiter]) -> Bool {
 
 pub fn Survey.held_by(self, session: Str) -> Licenses { @pool.held.get(session) else Licenses() }
 
+pub fn Survey.is_parked(self, session: Str) -> Bool {
+  @sessions.get(session)?.state is some(:parked)
+}
+
 pub fn Survey.is_queued(self, session: Str) -> Bool {
   @pool.queue.any(waiter => waiter.session == session)
 }
