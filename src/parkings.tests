@@ -126,6 +126,14 @@ test "a parked session that the tools leave out is remembered for a week" {
   expect ledger.parkings.keys() == ["a"] and ledger.parkings["a"].stage is :freed
 }
 
+test "a session that the tools leave out while it lets go still counts as parked" {
+  var ledger = committed(), survey = blocked()
+  _ = ledger.review(round_of(survey_of([], [])))
+  for id in ["a", "b"] { park(edit survey, id) }
+  _ = ledger.review(round_of(survey))
+  expect ledger.history.report(none).lines().last() == "Sessions parked: 2"
+}
+
 // What a poll shows of a session that was asked to let go.
 type Sight = unchanged | parked_holding | parked | used_holding | used
 type Polls = List<(Sight, Sight)> where it.size <= 6
