@@ -135,11 +135,11 @@ test "a session that the tools leave out while it lets go still counts as parked
 }
 
 // What a poll shows of a session that was asked to let go.
-type Sight = unchanged | parked_holding | parked | used_holding | used
+type Sight = unchanged | unlisted | parked_holding | parked | used_holding | used
 type Polls = List<(Sight, Sight)> where it.size <= 6
 
 fn show(edit survey: Survey, id: Str, sight: Sight) {
-  if sight is :unchanged or survey.sessions[id].activity == 2 { return }
+  if sight is :unchanged | :unlisted or survey.sessions[id].activity == 2 { return }
 
   is_used = sight is :used_holding | :used
   survey.sessions[id].state = if is_used { :running } else { :parked }
@@ -147,15 +147,26 @@ fn show(edit survey: Survey, id: Str, sight: Sight) {
   survey.pool.held[id] = if sight is :parked | :used { of("") } else { blocked().held_by(id) }
 }
 
-test "an owner's latest message is true to what the polls have shown" (polls: Polls) {
+test "each owner's latest message, and the count of parkings, are true to the polls" (
+  polls: Polls,
+) {
   var ledger = committed(), survey = blocked(), ever_parked = Set<Text>()
+  var latest = Map<Text, notices.Event>()
   for at, (of_a, of_b) in polls {
     show(edit survey, "a", of_a)
     show(edit survey, "b", of_b)
-    _ = ledger.review(round_of(survey, now: start + 4m * at))
+    var polled = copy survey
+    polled.sessions.retain((id, _) => (if id == "a" { of_a } else { of_b }) is not :unlisted)
+    _ = ledger.review(round_of(polled, now: start + 4m * at))
+    for id, notice in ledger.outbox { latest[id] = notice.event }
 
-    for id, session in survey.sessions {
-      event = ledger.outbox.get(id)?.event
+    // A message about a session that isn't listed is dropped, so this takes it as sent.
+    for id, parking in ledger.parkings {
+      if parking.is_undone and not polled.sessions.has(id) { latest[id] = :called_off }
+    }
+
+    for id, session in polled.sessions {
+      event = latest.get(id)
       if session.state is :parked {
         ever_parked.add(id)
         expect event == if ledger.parkings[id].is_undone { :called_off } else { :parked }
@@ -165,5 +176,7 @@ test "an owner's latest message is true to what the polls have shown" (polls: Po
         expect event == if ledger.plans.is_empty() { :called_off } else { none }
       }
     }
+
+    expect ledger.history.days.values().sum(day => day.sessions_parked) == ever_parked.size
   }
 }
