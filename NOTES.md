@@ -32,8 +32,8 @@
 - A waiter gets no plan while another plan is about to free a surplus of a kind that it's short of.
 - A session is left alone for the `--idle` time after it's resumed, fails to save, fails to let go or
   its owner can't be warned. It isn't warned while an earlier message about it is undelivered.
-- If a session refuses to let go, or after `--patience` still holds a license or is listed as running,
-  the plan is undone. Its parked sessions are resumed when their licenses are free.
+- If a session refuses to let go, or after `--patience` still holds a license or hasn't been listed as
+  parked, the plan is undone. Its parked sessions are resumed when their licenses are free.
 - A session whose owner asks for it back is a waiter, behind the service's queue, so others may be
   parked for it. Nobody is parked just to undo a plan.
 - A resume has failed if the session is still parked at the next poll after it, whatever the tool

@@ -10,7 +10,8 @@ pub type Stage =
   | asked      // The tool hasn't let go, as far as we know.
   | lingering  // The tool has let go, but the license service still counts its licenses as held.
   | freed
-  | missing  // The tools no longer list the session.
+  | missing             // The tool has let go, but the tools no longer list the session.
+  | missing_when_asked  // The tools stopped listing it before any poll showed it parked.
 
 pub data Parking {
   owner: Text,
@@ -164,7 +165,10 @@ fn next_stage(id: Str, parking: Parking, survey: Survey) -> Stage? {
   claim (result is some(:freed)) == is_confirmed_free(id, survey)
   claim (result is some(:freed | :lingering)) == is_shown_parked(id, survey)
 
-  session = survey.sessions.get(id) else return :missing
+  session = survey.sessions.get(id) else {
+    return if parking.was_seen_parked() { :missing } else { :missing_when_asked }
+  }
+
   match session.state {
     :parked => if is_nothing(survey.held_by(id)) { :freed } else { :lingering }
     :running => {
@@ -174,6 +178,8 @@ fn next_stage(id: Str, parking: Parking, survey: Survey) -> Stage? {
 }
 
 pub fn Parking.has_let_go(self) -> Bool { @stage is :lingering | :freed }
+
+fn Parking.was_seen_parked(self) -> Bool { @stage is :lingering | :freed | :missing }
 
 // How many of a parked session's licenses of a kind earn hours, for the time up to this poll.
 spec fn earning(id: Str, parking: Parking, kind: Str, survey: Survey) -> Int {
@@ -227,8 +233,9 @@ pub spec fn are_alike(before: Map<Text, Parking>, after: Map<Text, Parking>) -> 
 
 // It's running after being parked or used, or the tools have left it out for a week.
 spec fn Parking.may_be_forgotten(self, id: Str, round: Round) -> Bool {
-  session =
-    round.survey.sessions.get(id) else return @stage is :missing and round.now - @since >= 168h
+  session = round.survey.sessions.get(id)
+    else return (@stage is :missing | :missing_when_asked) and round.now - @since >= 168h
+
   session.state is :running and (@stage is :lingering | :freed or session.activity != @activity)
 }
 
@@ -266,7 +273,7 @@ fn Ledger.follow_parkings(edit self, round: Round) {
     stage = next_stage(id, parking, round.survey) else {
       @parkings.swap_remove(id)
       @rest(id, round.now + round.min_idle)
-      if parking.stage is not :asked {
+      if parking.was_seen_parked() {
         @tell(notices.resumed(parking.owner, id))
       } else if not parking.is_undone {
         @tell(notices.called_off(parking.owner, id, :activity))
@@ -277,14 +284,15 @@ fn Ledger.follow_parkings(edit self, round: Round) {
 
     if stage != parking.stage {
       @parkings[id] = Parking { ..parking, stage, since: round.now }
-      if parking.stage is :asked and @parkings[id].has_let_go() {
+      if not parking.was_seen_parked() and @parkings[id].has_let_go() {
         @history.count_parking(round.now)
       }
 
       is_news =
         @parkings[id].has_let_go() and not parking.has_let_go() and not parking.is_wanted_back()
       if is_news { @tell(notices.parked(parking.owner, id, parking.checkpoint)) }
-    } else if stage is :missing and round.now - parking.since >= remember_missing_for {
+    } else if not round.survey.sessions.has(id)
+        and round.now - parking.since >= remember_missing_for {
       @parkings.swap_remove(id)
     }
   }
@@ -298,13 +306,13 @@ fn Ledger.settle(edit self, plan: Plan, committed_at: Moment, round: Round) {
     if (old self).plan(plan.number) == plan
         and plan.committed_at is not none
         and @parkings.get(member.session) is some(parking)
-        and parking.stage is :asked {
+        and (parking.stage is :asked | :missing_when_asked) {
       parking.is_undone or identical(@plans, old @plans)
     }
   }
 
   holding = plan.members.filter(member => {
-    @parkings.get(member.session)?.stage is some(:asked)
+    (@parkings.get(member.session) is some(parking) and not parking.was_seen_parked())
       or not is_nothing(round.survey.held_by(member.session))
   })
 

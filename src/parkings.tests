@@ -118,6 +118,7 @@ test "a release that takes effect after its plan was given up is still noticed" 
 test "a parked session that the tools leave out is remembered for a week" {
   var ledger = committed(), survey = blocked()
   for id in ["a", "b"] { park(edit survey, id) }
+  if each(true, false) { _ = ledger.review(round_of(survey)) }
   _ = ledger.review(round_of(survey_of([], [])))
   _ = ledger.review(round_of(survey_of([], []), now: start + 167h))
 

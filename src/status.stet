@@ -38,7 +38,7 @@ fn parked_state(parking: Parking) -> Text {
     :asked => "asked to let go of {licenses}"
     :lingering => "parked, but the service hasn't freed {licenses}"
     :freed => "parked, which freed {licenses}"
-    :missing => "no longer listed by the tools"
+    :missing | :missing_when_asked => "no longer listed by the tools"
   }
 
   resuming = if parking.is_wanted_back() { "; waiting to resume" } else { "" }
