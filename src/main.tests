@@ -243,6 +243,21 @@ test "an owner who wants a session back is a waiter too" {
   })
 }
 
+test "nobody is parked for a session that was asked back, and has been closed since the last poll" {
+  at_site(() => {
+    _ = start_command("watch --poll 2m")
+    wait(7m)
+    Peers.add_idle("d", "sim")
+    _ = run_command("resume a")
+    wait(330s)
+    expect Peers.told("d") == "warning" and Peers.parked() == "a b"
+
+    Peers.tools.swap_remove("a")
+    wait(2m)
+    expect Peers.parked() == "b" and Peers.told("d") == "warning called_off"
+  })
+}
+
 test "if one tool refuses to let go, the others are put back" {
   at_site(() => {
     Peers.tools["b"].refuses_release = true
