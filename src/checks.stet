@@ -50,12 +50,14 @@ spec fn Ledger.margin(
     - count(waiter.needs, kind)
 }
 
-// This waiter is in the service's queue, or has been asked back. These sessions free all that it
-// needs, and wouldn't without any one of them.
+// This waiter is in the service's queue, or is parked and has been asked back. These sessions free
+// all that it needs, and wouldn't without any one of them.
 spec fn Ledger.is_just_enough(self, sessions: [Text], waiter: Str, survey: Survey) -> Bool {
   queue = @queue(survey)
   place = queue.find_where(other => other.session == waiter) else return false
-  (place < survey.pool.queue.size or @parkings.get(waiter)?.requested_at is not none)
+  is_asked_back =
+    is_shown_parked(waiter, survey) and @parkings.get(waiter)?.requested_at is not none
+  (place < survey.pool.queue.size or is_asked_back)
     and (every kind: Text { @margin(sessions, queue, place, kind, survey) >= 0 })
     and every session in sessions {
       any kind: Text {
