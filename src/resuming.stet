@@ -6,7 +6,7 @@ pub data Resume is Json { session: Text, checkpoint: Text }
 
 // It's parked and wanted back, and its tool isn't in the service's queue.
 spec fn Parking.is_returning(self, id: Str, survey: Survey) -> Bool {
-  (@stage is :lingering | :freed)
+  is_shown_parked(id, survey)
     and (@requested_at is not none or @is_undone)
     and every waiter in survey.pool.queue { waiter.session != id }
 }
@@ -80,7 +80,7 @@ fn Ledger.returning(self, survey: Survey) -> List<Waiter> {
 
   wanted = @parkings
     .filter(
-      (id, parking) => parking.has_let_go()
+      (id, parking) => survey.is_parked(id)
         and parking.is_wanted_back()
         and not survey.is_queued(id)
     )
