@@ -243,6 +243,19 @@ test "an owner who wants a session back is a waiter too" {
   })
 }
 
+test "a plan is called off if someone ahead of its waiter would take only part of it" {
+  at_site(() => {
+    _ = watch_for(1m)
+    Peers.enqueue("v", "sim")
+    Peers.pool.queue.reverse()
+    wait(5m)
+    expect Peers.parked() == "" and Peers.told("b") == "warning called_off"
+
+    wait(6m)
+    expect Peers.parked() == "a" and Peers.waiting() == "w"
+  })
+}
+
 test "nobody is parked for a session that was asked back, and has been closed since the last poll" {
   at_site(() => {
     _ = start_command("watch --poll 2m")
