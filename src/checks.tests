@@ -1,4 +1,5 @@
-import ./helpers { blocked, first_plan, of, round_of, start, survey_of, with_plan }
+import ./helpers { blocked, first_plan, of, park, round_of, start, survey_of, with_plan }
+import ./survey { Pool }
 
 fn expect_called_off(survey: Survey, obstacle: Obstacle) {
   var ledger = with_plan()
@@ -56,6 +57,66 @@ test "a member is let off when its license turns up elsewhere" {
   survey.pool.free = of("sim")
   expect ledger.confirm(first_plan(), survey, start).map(holder => holder.session) == ["b"]
   expect not ledger.plans[0].has("a") and ledger.outbox.keys() == ["a"]
+}
+
+table Lot | words: Str {
+  sim     | "sim"
+  wave    | "wave"
+  two     | "sim sim"
+  both    | "sim wave"
+  all_of  | "sim wave lint"
+}
+
+type Lots = List<Lot> where it.size <= 4
+
+fn named(prefix: Str, lots: Lots) -> List<(Text, Text)> {
+  List.filled_by(lots.size, at => ("{prefix}{at}", "{lots[at].words}"))
+}
+
+// The service serves each waiter that fits, in order. Returns what's left.
+fn after_serving(pool: Pool) -> Pool {
+  var after = Pool { ..pool, queue: [] }
+  for waiter in pool.queue {
+    if waiter.needs.all((kind, number) => number <= count(after.free, kind)) {
+      for kind, number in waiter.needs { after.free[kind] -= number }
+    } else {
+      after.queue.push(waiter)
+    }
+  }
+
+  after
+}
+
+test "a plan goes on just if each of its sessions would help someone to start" (
+  idle: Lots,
+  needs: Lots,
+  ahead: Lots,
+  behind: Lots,
+) {
+  var ledger = Ledger {}
+  var survey = survey_of([], [("w", needs.map(lot => lot.words).join(" "))], free: "lint")
+  for (id, words) in named("idle", idle) {
+    survey.sessions[id] = blocked().sessions["a"]
+    survey.pool.held[id] = of(words)
+  }
+
+  [:carry_out(plan)] = ledger.review(round_of(survey)) else return
+  for (session, words) in named("ahead", ahead) {
+    survey.pool.queue.insert(0, Waiter { session, user: "someone", needs: of(words) })
+  }
+
+  for (session, words) in named("behind", behind) {
+    survey.pool.queue.push(Waiter { session, user: "someone", needs: of(words) })
+  }
+
+  var released = copy survey
+  for member in plan.members { park(edit released, member.session) }
+  unused = after_serving(released.pool).free
+  if plan.members.any(member => is_nothing(beyond(survey.held_by(member.session), unused))) {
+    expect ledger.confirm(plan, survey, start) fails _
+  } else {
+    expect ledger.confirm(plan, survey, start).size == plan.members.size
+  }
 }
 
 test "after a restart the owners are told, and only then warned again" {

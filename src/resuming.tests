@@ -46,6 +46,16 @@ test "nobody is parked to undo a failed plan" {
   expect ledger.resumed([], free: "").is_empty() and ledger.plans.is_empty()
 }
 
+test "nobody is parked for a session if one whose plan was only undone would get the license" {
+  var ledger = two_asked()
+  ledger.call_off(1, :not_released)
+  expect ledger.resumed([], free: "sim") == ["b"]
+
+  // That try fails, which puts b behind a.
+  ledger.request_resume("b", start)
+  expect ledger.resumed([], free: "").is_empty() and ledger.plans.is_empty()
+}
+
 test "a session that never let go can't be resumed" {
   var ledger = two_asked()
   ledger.call_off(1, :not_released)
