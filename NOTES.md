@@ -29,6 +29,9 @@
 - A session that's itself queued for a license is never parked. A waiter's own idle sessions may be.
 - One session's use, objection or failed save calls off its whole plan. A session that the plan no
   longer needs is let off before the save or before the release, and the rest go on.
+- No plan is made, saved or released if someone ahead of its waiter, with no plan of their own, would
+  be served first and leave one of its sessions parked for nothing. If all would still be of use, it
+  goes on.
 - A waiter gets no plan while another plan is about to free a surplus of a kind that it's short of.
 - A session is left alone for the `--idle` time after it's resumed, fails to save, fails to let go or
   its owner can't be warned. It isn't warned while an earlier message about it is undelivered.

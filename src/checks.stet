@@ -177,6 +177,10 @@ pub fn Ledger.confirm(edit self, warned: Plan, survey: Survey, now: Moment) -> L
   if not @plans[at].members.all(member => warned.members.has(member)) { fail Obstacle.not_warned }
 
   needed = @still_needed(@plans[at], survey, now)
+
+  // This isn't checked at every poll, since someone who's ahead may be gone by the warning's end.
+  if @is_overtaken(needed, @plans[at].waiter.session, survey) { fail Obstacle.overtaken }
+
   members = copy @plans[at].members
   @plans[at].members.retain(member => needed.any(holder => holder.session == member.session))
   for member in members {

@@ -59,6 +59,17 @@ test "a member is let off when its license turns up elsewhere" {
   expect not ledger.plans[0].has("a") and ledger.outbox.keys() == ["a"]
 }
 
+test "a newcomer who's ahead for only part of the warning doesn't stop a plan" {
+  var ledger = with_plan()
+  overtaken = survey_of([("a", "sim"), ("b", "wave")], [("v", "sim"), ("w", "sim wave")])
+  _ = ledger.review(round_of(overtaken))
+  expect ledger.confirm(first_plan(), blocked(), start).size == 2
+
+  // But one who arrives during the saves does.
+  checkpoints: Map<Text, Text> = Map.of_pairs([("a", "a.chk"), ("b", "b.chk")])
+  expect ledger.commit(first_plan(), checkpoints, overtaken, start) fails :overtaken
+}
+
 table Lot | words: Str {
   sim     | "sim"
   wave    | "wave"

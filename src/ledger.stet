@@ -4,7 +4,7 @@ part plans, checks, parkings, resuming, requests
 import json { Json }
 import ./choice { Holder }
 import ./hours { History }
-import ./licenses { Licenses, beyond, count, is_nothing }
+import ./licenses { Licenses, beyond, count, is_nothing, totals }
 import ./notices { Notice, Obstacle }
 import ./survey { Survey, Waiter }
 

@@ -11,6 +11,7 @@ pub table Obstacle | reason: Str {
   waiter_gone      | "the colleague is no longer waiting"
   not_needed       | "its licenses are no longer needed"
   not_enough       | "the plan would no longer free enough"
+  overtaken        | "someone else would be served first, and some of the licenses would go unused"
   activity         | "a session in the plan was used"
   session_gone     | "a session in the plan is no longer running"
   objection        | "an owner objected"

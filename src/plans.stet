@@ -67,6 +67,32 @@ fn Ledger.shortfall(self, queue: [Waiter], place: Size, free: Licenses) -> Licen
   beyond(queue[place].needs, spare)
 }
 
+// Whether one of these sessions would be parked for nothing, because others would be served before
+// the intended waiter and leave it too little. Those ahead who have a plan are left to that.
+fn Ledger.is_overtaken(self, holders: [Holder], intended: Str, survey: Survey) -> Bool {
+  queue = @queue(survey)
+  place = queue.find_where(waiter => waiter.session == intended) else panic("it's waiting")
+  var free = copy survey.pool.free
+  var released = totals(holders.map(holder => copy holder.holds))
+  var wasted = copy released
+  for at, waiter in queue {
+    short = beyond(waiter.needs, free)
+    if at < place and @has_plan_for(waiter.session) {
+      free = beyond(free, waiter.needs)
+    } else if short.all((kind, number) => number <= (released.get(kind) else 0)) {
+      if at == place { return false }
+
+      free = beyond(free, waiter.needs)
+      for kind, number in short {
+        released[kind] -= number
+        if @is_waiting(waiter.session, survey) { wasted[kind] -= number }
+      }
+    }
+  }
+
+  holders.any(holder => holder.holds.all((kind, number) => number <= wasted[kind]))
+}
+
 // A session that's queued for a license only looks idle. One with an undelivered notice has an
 // owner who may be out of reach, and who mustn't get that notice after a new warning.
 fn Ledger.is_available(self, session: Str, round: Round) -> Bool {
@@ -127,6 +153,8 @@ fn Ledger.make_plans(edit self, round: Round) -> List<Plan> {
     if is_nothing(short) or is_help_coming { continue }
 
     chosen = choice.choose(idle, short) else continue
+    if @is_overtaken(chosen, waiter.session, survey) { continue }
+
     @last_plan_number += 1
     plan = Plan {
       number: @last_plan_number,
