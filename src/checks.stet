@@ -195,6 +195,12 @@ pub fn Ledger.confirm(edit self, warned: Plan, survey: Survey, now: Moment) -> L
 // Any members that were asked to let go are to be resumed, since part of a plan is no use to its
 // waiter. This does nothing if the plan has ended already.
 pub fn Ledger.call_off(edit self, number: Int, obstacle: Obstacle) {
+  claim if (old self).plan(number) is some(ended) and ended.committed_at is not none {
+    every member in ended.members {
+      if @parkings.get(member.session) is some(parking) { parking.is_undone }
+    }
+  }
+
   claim have_same_tries(old @parkings, @parkings)
   claim are_alike(old @parkings, @parkings)
 

@@ -60,11 +60,18 @@ pub fn Services.survey(self) -> Survey {
 }
 
 pub fn Services.notify(self, notice: Notice) {
+  // `post` fails unless the answer is a 2xx.
+  claim if succeeds { web.Client.post returned _ }
+
   _ = @messenger.post("/messages", :json(json.encode(notice)))
 }
 
 // Returns the name of the checkpoint. The session keeps running, whether or not this succeeds.
 pub fn Services.save(self, session: Str, time_limit: Duration) -> Text {
+  claim if succeeds {
+    any web.Client.request(_, _, _) returned answer { answer.status == 200 }
+  }
+
   body = json.encode(SaveRequest { session })
   response =
     @tools.request("/save", web.Request { method: "POST", body: :json(body), timeout: time_limit })
