@@ -280,6 +280,31 @@ test "if one tool refuses to let go, the others are put back" {
   })
 }
 
+test "a release that's lost is sent again, and one that only seems to fail undoes nothing" {
+  at_site(() => {
+    if each(true, false) {
+      Peers.tools["b"].ignores_next_release = true
+    } else {
+      Peers.tools["b"].status_after_release = 500
+    }
+
+    _ = watch_for(6m)
+    expect Peers.waiting() == ""
+    expect Peers.told("a") == "warning parked" and Peers.told("b") == "warning parked"
+  })
+}
+
+test "the service has the --patience time to confirm" {
+  at_site(() => {
+    Peers.tools["b"].lingers = true
+    _ = start_command("watch --patience 2m")
+    wait(415s)
+    expect Peers.parked() == "a b"
+    wait(30s)
+    expect Peers.parked() == ""
+  })
+}
+
 test "licenses that the service never frees get nobody else parked meanwhile, and the plan is undone" {
   at_site(() => {
     Peers.tools["b"].lingers = true

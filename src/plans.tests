@@ -67,6 +67,14 @@ test "one free license isn't promised to two waiters" {
   expect first_plans(survey_of(idle, [("w", "wave"), ("x", "sim wave")], free: "wave")) == ""
 }
 
+test "someone ahead is no threat to a plan if they have their own, or lack what's promised" {
+  idle = [("a", "sim"), ("b", "sim"), ("c", "wave")]
+  expect first_plans(survey_of(idle, [("w", "sim"), ("x", "sim wave")])) == "w: a, x: b c"
+
+  queue = [("w", "sim lint"), ("v", "wave lint"), ("x", "sim wave")]
+  expect first_plans(survey_of(idle, queue, free: "lint")) == "w: a, x: b c"
+}
+
 test "a waiter whom another plan's surplus may help waits for it" {
   var survey = survey_of([("a", "sim sim"), ("b", "sim")], [("w", "sim"), ("x", "sim")])
   survey.sessions["a"].idle_seconds = 7200

@@ -20,6 +20,8 @@ pub data Tool {
   save_ms: Int = 0,
   cannot_save: Bool = false,
   refuses_release: Bool = false,
+  ignores_next_release: Bool = false,
+  status_after_release: u16 = 200,
   is_unreachable: Bool = false,
   lingers: Bool = false,
   is_listed_as_running: Bool = false,
@@ -145,6 +147,7 @@ fn Site.save(edit self, id: Str) -> FakeResponse {
 fn Site.release(edit self, id: Str, checkpoint: Str, activity: Int) -> FakeResponse {
   edit tool = @tools[id]
   if tool.refuses_release or activity != tool.activity { return FakeResponse { status: 409 } }
+  if replace(edit tool.ignores_next_release, false) { return FakeResponse { delay_ms: 60_000 } }
 
   // Since the session was last used, it has saved, and its owner has had a whole warning.
   expect not tool.has_objection
@@ -153,7 +156,7 @@ fn Site.release(edit self, id: Str, checkpoint: Str, activity: Int) -> FakeRespo
 
   tool.is_parked = true
   if not tool.lingers { @check_in(id) }
-  FakeResponse {}
+  FakeResponse { status: @tools[id].status_after_release }
 }
 
 fn Site.resume(edit self, id: Str, checkpoint: Str) -> FakeResponse {
