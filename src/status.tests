@@ -1,0 +1,22 @@
+import json
+
+// A ledger that the built program saved.
+const sample: [u8] = embed "sample_ledger.json"
+
+fn shown(saved: [u8]) -> Text {
+  ledger = json.decode_saved<Ledger>(saved)
+  summary(ledger, false, Moment.epoch()) + ledger.history.report(none)
+}
+
+expect shown(sample) == """
+  The watcher ISN'T RUNNING. Last good poll: 2027-01-07T23:59:30.824274Z
+
+  a  parked, which freed 1 sim; saved as a-0.chk; waiting to resume
+  b  about to be parked, as xi needs 1 wave
+  c  left alone until 2027-01-08T01:59:30.567756Z
+  License  Hours freed  Hours used by others
+  sim             0.00                  0.00
+  Total           0.00                  0.00
+
+  Sessions parked: 1
+  """
