@@ -4,14 +4,28 @@
 1. **Which license service and which tools?** SPEC.md names none. The reclaimer calls three small
    HTTP services, which README.md describes. A site has to put those in front of what it runs.
 2. **Can freed licenses be reserved for the waiter?** It's assumed that they can't. The service hands
-   them out, so someone else in its queue may get them first. The waiter then gets a new plan.
+   them out as they come in, so even someone behind the waiter may get the first of them. If cy needs
+   ann's sim and bob's wave, and dee needs only wave, dee starts if bob lets go first. ann then stays
+   parked with her license unused, and cy waits for a new plan. The alternatives are a call that
+   reserves licenses, or resuming ann at once, which would make cy wait longer.
 3. **Who may object or resume?** Anyone who can write the reclaimer's folder, for any session.
 4. **What is an hour recovered?** The report gives two numbers: the hours that parked sessions'
    licenses were out of their hands, and the part of those in which someone else really used them.
    A kind never counts for more licenses than are free or in use. A session that nobody asks back
    goes on earning hours for as long as the tools list it. The alternative is a cutoff, such as a day.
 5. **When should a failing resume be given up?** Only when the tool answers 422. Until then its owner
-   is still a waiter, so someone may be parked for a session that then fails to come back.
+   is still a waiter, so someone may be parked for a session that then fails to come back, and again
+   whenever the freed license has gone elsewhere. The alternative is to park nobody for it after a
+   failed try, until its owner asks again.
+6. **Do your tools list a session as `running` while it's still being restored?** It's assumed that they
+   don't. If one does and the restore then fails, its owner has been told that it's running, and
+   `resume` no longer knows it. The alternative is to keep its checkpoint for a while longer.
+7. **Should one plan serve several waiters?** Each is the smallest for its own waiter. If cy needs sim and
+   dee needs wave, ann (sim) may be parked for cy and bob (sim + wave) for dee, though bob alone would
+   do. Planning them together would park fewer, but one objection would then hold up both.
+8. **Should a resume that's under way keep its license?** It does against those behind it in line. Until
+   its tool has taken the license, a session that's ahead may be resumed with the same one, and the
+   loser has a failed try. The alternative lets a hung resume hold up the rest for `--save-timeout`.
 
 ## Rules that must always hold
 1. My session is parked only as part of a plan that frees everything that some waiter needs, and only

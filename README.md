@@ -13,8 +13,9 @@ for objections, has every one of them save, checks again, and only then asks the
 | `reclaimer report [--since 2027-01-01]` | Shows the license-hours freed, and how many others used |
 
 `watch` takes `--idle 30m`, `--warning 5m`, `--poll 15s`, `--save-timeout 10m` and `--patience 10m`,
-which is how long the service may take to confirm that licenses are free. A command exits with 1 if
-it fails or is refused, and with 2 for a wrong option or setting.
+which is how long the tools and the service may take to show that a session has let go. A command exits
+with 1 if it fails or is refused, and with 2 for a wrong option or setting. `keep`, `resume` and `report`
+exit with 101 if they did their work but couldn't print.
 
 Every command needs `RECLAIMER_DIR`, a folder that they share. For a team, give it to the team's
 group with mode 2775, and start the watcher with umask 002.
@@ -63,14 +64,16 @@ owner has been told. The events are `warning`, `called_off`, `parked`, `resumed`
 The last is sent after a 422, and also when a resume first fails and will be tried again.
 
 ## What's proved
-These follow the numbers of the rules in NOTES.md. They all take the services at their word. Reading
-the services' answers, and that a saved ledger reads back the same, are only tested.
+These follow the numbers of the rules in NOTES.md. They all take the services at their word. What's
+sent to the services, reading their answers, that a saved ledger reads back the same, and what happens
+while the watcher is being stopped, are only tested.
 
 1. **A plan is just enough.** At the last check, the sessions that are cleared to let go hold all that
    their plan's waiter lacks, and wouldn't without any one of them. None counts twice. A free license
    counts only if nobody ahead, who can start or has a plan, needs it. The waiter is in the service's
-   queue, or is a parked session that its owner has asked for. Undoing a plan whose tools don't all
-   let go is only tested.
+   queue, or is a parked session that its owner has asked for. It isn't proved that the waiter
+   then gets those licenses, and it may not (NOTES.md, question 2). Calling off a plan that someone
+   ahead would take part of, and undoing one whose tools don't all let go, are only tested.
 2. **The warning comes first.** A session is asked to let go only if it's in the plan that was warned,
    the messenger accepted a warning for each owner in that plan, and then the warning time passed. A
    new plan has only sessions that have been idle for the `--idle` time. The proof can't follow a plan
@@ -78,9 +81,10 @@ the services' answers, and that a saved ledger reads back the same, are only tes
 3. **Use or an objection stops it.** The last check uses a poll from after the saves. It passes only
    if each session has the activity and the owner that it had before the warning, and no objection on
    record. The ledger accepts a warned owner's objection unless the plan is committed or the session
-   is parked, and keeps it until its time is up or a later `keep` replaces it. That `keep` calls the
-   plan off at once, and objections that race with a commit, are only tested. Refusing after use in
-   the last instant is up to the tool.
+   is parked, and keeps it until its time is up or a later `keep` replaces it. If an earlier plan had
+   asked the session to let go, it's marked to be brought back. That `keep` calls the plan off at once,
+   and objections that race with a commit, are only tested. Refusing after use in the last instant is
+   up to the tool.
 4. **Only the service frees a license.** After each poll, the licenses of a session that was asked to
    let go count as freed exactly when the tools say that it's parked and the service lists none as held
    by it. They earn hours only if the poll before showed that too. Measuring the time, adding up the

@@ -32,7 +32,7 @@ pub data Round {
   // The time since the poll before, or 0 if that one failed. Hours that nobody saw aren't counted.
   elapsed: Duration = 0s,
   min_idle: Duration,
-  // How long the service may take to confirm that a plan's licenses are free.
+  // How long the tools and the service may take to show that a plan's sessions have let go.
   patience: Duration,
   // The sessions that had a job running when the poll began. Each has one job at a time.
   busy: Set<Text>,

@@ -19,7 +19,7 @@ pub data Timing is cli.Cli {
   warning: Period = 5m,        // how long its owner has to object
   poll: Period = 15s,          // the time between polls
   save_timeout: Period = 10m,  // how long a tool may take to save or to resume
-  patience: Period = 10m,      // how long the service may take to confirm that licenses are free
+  patience: Period = 10m,      // how long it may take to confirm that a session has let go
 }
 
 pub data Watcher { services: Services, store: Store, timing: Timing }
