@@ -5,7 +5,7 @@ import server/scenarios {
 }
 import tasks
 import unix
-import ./site { Site }
+import ./site { Restore, Site }
 
 with scenarios
 with Peers = Site {}
@@ -403,6 +403,45 @@ test "a session's resumes and its messages don't hold each other up" {
       wait(1m)
       expect Peers.parked() == "b" and Peers.told("a") == "warning parked"
     }
+  })
+}
+
+// a is parked and asked back, and its tool has listed it as running for all but the last 20 s or so
+// of a restore that will end with this status.
+fn begin_restore(status: u16) -> HostProcess {
+  watcher = watch_for(6m)
+  Peers.tools["a"].next_restore = Restore { time: 155s, status }
+  _ = run_command("resume a")
+  Peers.check_in("w")
+  wait(140s)
+  expect Peers.parked() == "b" and Peers.told("a") == "warning parked"
+  watcher
+}
+
+test "a session whose restore ends in a 422 can be asked for again" {
+  at_site(() => {
+    _ = begin_restore(422)
+    expect run_command("status").stdout
+      .contains("a  being restored; saved as a-0.chk; waiting to resume\n")
+    expect run_command("keep a").exit_code == 1
+
+    wait(2m)
+    expect Peers.parked() == "a b" and Peers.told("a") == "warning parked not_resumed"
+    expect run_command("resume a").exit_code == 0
+
+    wait(1m)
+    expect Peers.parked() == "b" and Peers.told("a") == "warning parked not_resumed resumed"
+    expect run_command("report").stdout.ends_with("Sessions parked: 2\n")
+  })
+}
+
+test "a restore is judged after its answer, and tried again if it failed" {
+  at_site(() => {
+    (status, news): (u16, Str) = each((200, "resumed"), (500, "not_resumed resumed"))
+    _ = begin_restore(status)
+    wait(2m)
+    expect Peers.parked() == "b" and Peers.told("a") == "warning parked {news}"
+    expect run_command("report").stdout.ends_with("Sessions parked: 2\n")
   })
 }
 

@@ -7,6 +7,10 @@ import ./licenses { Licenses }
 import ./notices { Notice }
 import ./survey { Pool, Session, Waiter }
 
+// A restore that takes time. The session is listed as running meanwhile, and is parked again just
+// before any answer but 200.
+pub data Restore { time: Duration, status: u16 }
+
 pub data Tool {
   uses: Licenses,
   is_parked: Bool = false,
@@ -28,6 +32,8 @@ pub data Tool {
   cannot_restore: Bool = false,
   // It answers a resume with this status, after this long, and stays parked.
   botches_resume: (u16, Int)? = none,
+  next_restore: Restore? = none,
+  falls_back_at: Moment? = none,
 }
 
 // Session "a" belongs to "a-owner".
@@ -90,6 +96,7 @@ pub Site is Peers {
   fn respond(edit self, request: PeerRequest) -> FakeResponse {
     // The site has a steady clock, since a test may change the date on the reclaimer's machine.
     @now = Moment.epoch() + 24h + 1us * Clock.monotonic_micros()
+    @end_failed_restores()
     if request.route == ["GET", "licenses"] { return FakeResponse { body: json.encode(@pool) } }
     if request.route == ["GET", "sessions"] { return @list_sessions() }
 
@@ -170,7 +177,18 @@ fn Site.resume(edit self, id: Str, checkpoint: Str) -> FakeResponse {
     return FakeResponse { status: 409 }
   }
 
+  restore = @tools[id].next_restore.take() else Restore { time: 0s, status: 200 }
   @tools[id].is_parked = false
-  @touch(id)
-  FakeResponse {}
+  if restore.status == 200 { @touch(id) } else { @tools[id].falls_back_at = @now + restore.time }
+  FakeResponse { status: restore.status, delay_ms: restore.time.ms() }
+}
+
+fn Site.end_failed_restores(edit self) {
+  for id in @tools.keys() {
+    if @tools[id].falls_back_at is some(at) and at <= @now {
+      @tools[id].falls_back_at = none
+      @tools[id].is_parked = true
+      @check_in(id)
+    }
+  }
 }
