@@ -35,7 +35,12 @@ pub fn blocked() -> Survey {
 }
 
 pub fn round_of(survey: Survey, busy: [Text] = ["a", "b"], now: Moment = start) -> Round {
-  Round { survey, now, min_idle: 30m, patience: 10m, busy: Set.of(busy) }
+  Round { survey, now, min_idle: 30m, patience: 10m, busy: Set.of(busy), awaited: Set() }
+}
+
+// A poll that began while this session's resume call was unanswered.
+pub fn awaiting(session: Text, survey: Survey) -> Round {
+  Round { ..round_of(survey, busy: [session]), awaited: Set.of([session]) }
 }
 
 // Plan 1 parks a and b for w.

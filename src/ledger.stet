@@ -36,6 +36,8 @@ pub data Round {
   patience: Duration,
   // The sessions that had a job running when the poll began. Each has one job at a time.
   busy: Set<Text>,
+  // Those of them whose resume call hadn't ended yet, by an answer or a timeout.
+  awaited: Set<Text>,
 }
 
 // Slow work that the watcher does beside its polling.
@@ -77,6 +79,11 @@ pub fn Ledger.review(edit self, round: Round) -> List<Job> {
     } else {
       was.may_be_forgotten(id, round)
     }
+  }
+
+  // No poll loses the way back while the answer to a resume is awaited, whatever it shows.
+  claim every id, _ in old @parkings {
+    if round.awaited.has(id) { @parkings.has(id) }
   }
 
   // A session that's next for its licenses is resumed.

@@ -1,4 +1,4 @@
-import ./helpers { blocked, committed, of, park, round_of, start, survey_of }
+import ./helpers { awaiting, blocked, committed, of, park, round_of, start, survey_of }
 import ./survey { Session }
 
 // a and b have been asked to give up one sim license each.
@@ -106,6 +106,48 @@ test "a session that was given up isn't tried until its owner asks, and then sta
   ledger.request_resume("a", start)
   for _ in 0..2 { expect ledger.resumed([], free: "sim") == ["a"] }
   expect ledger.outbox["a"] == notices.resume_failed("a-owner", "a", "a.chk")
+}
+
+type Listing = as_parked | as_running | unlisted
+type Listings = List<Listing> where it.size <= 6
+type Ending = worked | failed | given_up
+
+// A site with one sim license, which a holds if it's running.
+fn Listing.survey(self) -> Survey {
+  var survey = survey_of([("a", "sim")], [])
+  if self is not :as_running { park(edit survey, "a") }
+  if self is :unlisted { survey.sessions.clear() }
+  survey
+}
+
+test "nothing is settled until a resume call has ended, whatever the polls show meanwhile" (
+  meanwhile: Listings,
+  ending: Ending,
+) {
+  var ledger = committed(), previous = Listing.as_parked, hours = 0.0
+  ledger.request_resume("a", start)
+  ledger.plans.clear()
+  expect ledger.review(round_of(previous.survey(), busy: [])) is [:resume(_, none)]
+
+  for at, listing in meanwhile {
+    round = Round { ..awaiting("a", listing.survey()), now: start + 100h * at, elapsed: 1h }
+    expect ledger.review(round).is_empty() and ledger.outbox.is_empty()
+    expect ledger.parkings["a"].checkpoint == "a.chk" and ledger.parkings["a"].requested_at == start
+    if previous is :as_parked and listing is :as_parked { hours += 1.0 }
+    previous = listing
+  }
+
+  has_worked = ending is :worked
+  if ending is :given_up { ledger.give_up_resuming("a") }
+  outcome: Listing = if has_worked { :as_running } else { :as_parked }
+  _ = ledger.review(Round { ..round_of(outcome.survey(), [], start + 600h), elapsed: 1h })
+  if previous is :as_parked and not has_worked { hours += 1.0 }
+
+  days = ledger.history.days.values()
+  expect ledger.outbox["a"].event == if has_worked { :resumed } else { :not_resumed }
+  expect ledger.parkings.has("a") != has_worked
+  expect days.sum(day => day.sessions_parked) == 1
+  expect days.flat_map(day => day.by_kind.values()).sum(it => it.freed) == hours
 }
 
 table Bundle | words: Str {

@@ -24,17 +24,26 @@ pub data Timing is cli.Cli {
 
 pub data Watcher { services: Services, store: Store, timing: Timing }
 
-shared port Busy = BusySessions { start, finish, snapshot }
+shared port Busy = BusySessions { start, stop_awaiting, finish, snapshot }
 
-type BusySessions { sessions: Set<Text> = Set() }
+// The sessions that have a job running, and those of them whose resume call hasn't ended.
+type BusySessions { sessions: Set<Text> = Set(), awaited: Set<Text> = Set() }
 
-fn BusySessions.start(edit self, sessions: List<Text>) { @sessions.extend(sessions) }
-
-fn BusySessions.finish(edit self, sessions: List<Text>) {
-  for session in sessions { @sessions.swap_remove(session) }
+fn BusySessions.start(edit self, job: Job) {
+  @sessions.extend(job.sessions())
+  if job is :resume(resume, _) { @awaited.add(resume.session) }
 }
 
-fn BusySessions.snapshot(self) -> Set<Text> { @sessions }
+fn BusySessions.stop_awaiting(edit self, session: Str) { @awaited.swap_remove(session) }
+
+fn BusySessions.finish(edit self, job: Job) {
+  for session in job.sessions() {
+    @sessions.swap_remove(session)
+    @stop_awaiting(session)
+  }
+}
+
+fn BusySessions.snapshot(self) -> BusySessions { self }
 
 // Runs until the task is canceled.
 pub fn Watcher.run(self) {
@@ -46,7 +55,7 @@ pub fn Watcher.run(self) {
       start => @keep_polling(start),
       job => {
         @work_on(job)
-        Busy.finish(job.sessions())
+        Busy.finish(job)
       },
     ) catch queue.Unfinished(_) {}  // The next run picks up from the ledger.
   }
@@ -64,7 +73,7 @@ fn Watcher.keep_polling(self, start: fn(take Job) -> Bool) {
 
     previous = if jobs is none { none } else { began }
     for job in jobs else [] {
-      Busy.start(job.sessions())
+      Busy.start(job)
       if not start(job) { return }
     }
 
@@ -91,7 +100,8 @@ fn Watcher.poll(self, elapsed: Duration) -> List<Job> {
     elapsed,
     min_idle: @timing.idle,
     patience: @timing.patience,
-    busy,
+    busy: busy.sessions,
+    awaited: busy.awaited,
   }))
 }
 
@@ -109,12 +119,16 @@ fn Watcher.work_on(self, job: Job) {
 // The request stays in the ledger until a poll shows the session running.
 fn Watcher.resume(self, resume: Resume) {
   is_restorable = @services.resume(resume, @timing.save_timeout) catch e {
-    return log_failure("{resume.session} didn't resume, and will be asked again: {e}")
+    log_failure("{resume.session} didn't resume, and will be asked again: {e}")
+    true
   }
 
   if not is_restorable {
     @store.change((edit ledger) => ledger.give_up_resuming(resume.session))
   }
+
+  // The job may go on, to deliver a notice.
+  Busy.stop_awaiting(resume.session)
 }
 
 // A notice that isn't delivered stays in the outbox for the next poll.
