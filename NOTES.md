@@ -17,9 +17,6 @@
    is still a waiter, so someone may be parked for a session that then fails to come back, and again
    whenever the freed license has gone elsewhere. The alternative is to park nobody for it after a
    failed try, until its owner asks again.
-6. **Do your tools list a session as `running` while it's still being restored?** It's assumed that they
-   don't. If one does and the restore then fails, its owner has been told that it's running, and
-   `resume` no longer knows it. The alternative is to keep its checkpoint for a while longer.
 7. **Should one plan serve several waiters?** Each is the smallest for its own waiter. If cy needs sim and
    dee needs wave, ann (sim) may be parked for cy and bob (sim + wave) for dee, though bob alone would
    do. Planning them together would park fewer, but one objection would then hold up both.
@@ -36,6 +33,7 @@
 5. My work is never lost. No session lets go until every session in its plan has saved, and nothing
    is ever killed.
 6. I can get my parked session back, even if the reclaimer crashed in between.
+7. My session's way back is never forgotten while the running watcher awaits the answer to its resume.
 
 ## Other rules
 - Among equally small plans, the one that has been idle longest in total wins. If the search is too
@@ -53,7 +51,10 @@
   parked, the plan is undone. Its parked sessions are resumed when their licenses are free.
 - A session whose owner asks for it back is a waiter, behind the service's queue, so others may be
   parked for it. Nobody is parked just to undo a plan.
-- A resume has failed if the session is still parked at the next poll after it, whatever the tool
+- While its resume call is unanswered, a session that's listed as running is only "being restored". It
+  keeps its checkpoint, its request and its place in line, earns no hours and gets no plan, and `keep`
+  is refused. If it falls back, it isn't counted or announced as parked again.
+- A resume has failed if the session is parked at the first poll after the call, whatever the tool
   answered, unless it has joined the service's queue. It's tried again, behind all the other sessions
   that are waiting to resume, and those that haven't failed always go first. Its owner is told at the
   first failure, and `status` shows it.
@@ -61,6 +62,7 @@
 - A restart calls off the plans that were being warned or saved. They start over with a new warning.
 - Messages other than warnings are retried until delivered, and may arrive twice. An undelivered one
   is dropped when there's a newer one about the session, or the tools no longer list it.
-- A parked session that the tools stop listing earns no hours, and is forgotten after a week.
+- A parked session that the tools stop listing earns no hours, and is forgotten after a week. If one
+  whose resume was given up is listed as parked again, its owner gets `not_resumed`, and not `parked`.
 - Hours count only between two good polls in a row, and go to the UTC day of the later one.
 - A duration in an option is from 100ms to a year.

@@ -55,9 +55,14 @@ waiters in order, passing over those that don't fit.
 |-|-|-|
 | `POST /save` | `session` | Keep running. Answer 200 and `{"checkpoint": "…"}` only once the save is complete |
 | `POST /release` | `session`, `checkpoint`, `activity` | Let go, or **refuse with 409 if its activity is no longer that**. This covers use in the last instant |
-| `POST /resume` | `session`, `checkpoint` | Restore the session, and list it as `running` only once that has worked. 422 means that it can't be restored. After any other failure it's asked again |
+| `POST /resume` | `session`, `checkpoint` | Restore the session, and answer once that has worked or failed. It may be listed as `running` meanwhile. 422 means that it can't be restored. After any other failure it's asked again |
 
 A release or a resume may arrive twice, and the second should succeed and do nothing.
+
+A resume is judged by the first poll that begins after its call has ended, by an answer or by
+`--save-timeout`. **If a restore fails only after that poll, or after a restarted watcher has seen the
+session running, the reclaimer can't tell.** The owner has been told that it's running again, and
+`resume` no longer knows it.
 
 **`NOTIFY_URL`**: `POST /messages`, with `to`, `session`, `event` and `text`. A 2xx means that the
 owner has been told. The events are `warning`, `called_off`, `parked`, `resumed` and `not_resumed`.

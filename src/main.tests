@@ -408,19 +408,18 @@ test "a session's resumes and its messages don't hold each other up" {
 
 // a is parked and asked back, and its tool has listed it as running for all but the last 20 s or so
 // of a restore that will end with this status.
-fn begin_restore(status: u16) -> HostProcess {
-  watcher = watch_for(6m)
+fn begin_restore(status: u16) {
+  _ = watch_for(6m)
   Peers.tools["a"].next_restore = Restore { time: 155s, status }
   _ = run_command("resume a")
   Peers.check_in("w")
   wait(140s)
   expect Peers.parked() == "b" and Peers.told("a") == "warning parked"
-  watcher
 }
 
 test "a session whose restore ends in a 422 can be asked for again" {
   at_site(() => {
-    _ = begin_restore(422)
+    begin_restore(422)
     expect run_command("status").stdout
       .contains("a  being restored; saved as a-0.chk; waiting to resume\n")
     expect run_command("keep a").exit_code == 1
@@ -438,10 +437,48 @@ test "a session whose restore ends in a 422 can be asked for again" {
 test "a restore is judged after its answer, and tried again if it failed" {
   at_site(() => {
     (status, news): (u16, Str) = each((200, "resumed"), (500, "not_resumed resumed"))
-    _ = begin_restore(status)
+    begin_restore(status)
     wait(2m)
     expect Peers.parked() == "b" and Peers.told("a") == "warning parked {news}"
     expect run_command("report").stdout.ends_with("Sessions parked: 2\n")
+  })
+}
+
+test "a restore that outlasts its call's timeout, or the watcher, is taken to have worked" {
+  at_site(() => {
+    watcher = start_command("watch --save-timeout 1m")
+    wait(6m)
+    Peers.tools["a"].next_restore = Restore { time: 9m, status: 200 }
+    _ = run_command("resume a")
+    Peers.check_in("w")
+    wait(50s)
+    expect Peers.told("a") == "warning parked"
+
+    if each(true, false) { _ = restart(watcher) }
+    wait(45s)
+    expect Peers.told("a") == "warning parked resumed"
+  })
+}
+
+test "a full disk during a message doesn't end the wait for a restore" {
+  at_site(() => {
+    _ = watch_for(1m)
+    Peers.tools["a"].is_unreachable = true
+    wait(305s)
+
+    // The `parked` message goes out beside the resume, and its delivery can't be recorded.
+    Peers.tools["a"].is_unreachable = false
+    Peers.tools["a"].message_ms = 5000
+    Peers.tools["a"].next_restore = Restore { time: 1m, status: 422 }
+    _ = run_command("resume a")
+    Peers.check_in("w")
+    expect becomes_true(20s, () => Peers.parked() == "b")
+    set_disk_fault(:full)
+    wait(7s)
+    set_disk_fault(:ok)
+    wait(2m)
+    expect Peers.told("a").ends_with("parked not_resumed")
+    expect run_command("resume a").exit_code == 0
   })
 }
 

@@ -10,6 +10,7 @@ pub type Stage =
   | asked      // The tool hasn't let go, as far as we know.
   | lingering  // The tool has let go, but the license service still counts its licenses as held.
   | freed
+  | restoring           // The tools list it as running, but its resume call is unanswered.
   | missing             // The tool has let go, but the tools no longer list the session.
   | missing_when_asked  // The tools stopped listing it before any poll showed it parked.
 
@@ -27,6 +28,8 @@ pub data Parking {
   is_resuming: Bool = false,
   // Lower turns are resumed first. It's 0 until a resume fails, and then behind all the others.
   turn: Size = 0,
+  // Its tool has said that it can't be restored, and its owner hasn't asked for it since.
+  is_given_up: Bool = false,
 }
 
 // Leave for one session to let go. The tool has to refuse if `activity` has changed.
@@ -160,26 +163,29 @@ spec fn is_shown_parked(id: Str, survey: Survey) -> Bool {
   survey.sessions.get(id) is some(session) and session.state is :parked
 }
 
-// Returns none once the session is running and no release can still take effect.
-fn next_stage(id: Str, parking: Parking, survey: Survey) -> Stage? {
-  claim (result is some(:freed)) == is_confirmed_free(id, survey)
-  claim (result is some(:freed | :lingering)) == is_shown_parked(id, survey)
+// Returns none once the session is running, no release can still take effect, and no restore can
+// still fail.
+fn next_stage(id: Str, parking: Parking, round: Round) -> Stage? {
+  claim (result is some(:freed)) == is_confirmed_free(id, round.survey)
+  claim (result is some(:freed | :lingering)) == is_shown_parked(id, round.survey)
 
+  survey = round.survey
   session = survey.sessions.get(id) else {
     return if parking.was_seen_parked() { :missing } else { :missing_when_asked }
   }
 
   match session.state {
     :parked => if is_nothing(survey.held_by(id)) { :freed } else { :lingering }
+    :running if round.awaited.has(id) => :restoring
     :running => {
       if parking.has_let_go() or session.activity != parking.activity { none } else { :asked }
     }
   }
 }
 
-pub fn Parking.has_let_go(self) -> Bool { @stage is :lingering | :freed }
+pub fn Parking.has_let_go(self) -> Bool { @stage is :lingering | :freed | :restoring }
 
-fn Parking.was_seen_parked(self) -> Bool { @stage is :lingering | :freed | :missing }
+fn Parking.was_seen_parked(self) -> Bool { @has_let_go() or @stage is :missing }
 
 // How many of a parked session's licenses of a kind earn hours, for the time up to this poll.
 spec fn earning(id: Str, parking: Parking, kind: Str, survey: Survey) -> Int {
@@ -201,7 +207,7 @@ fn Ledger.count_hours(edit self, round: Round) {
   }
 
   given_up = @parkings.filter_map((id, parking) => {
-    is_freed = parking.stage is :freed and next_stage(id, parking, round.survey) == :freed
+    is_freed = parking.stage is :freed and next_stage(id, parking, round) == :freed
     if is_freed { copy parking.licenses } else { none }
   })
 
@@ -231,12 +237,16 @@ pub spec fn are_alike(before: Map<Text, Parking>, after: Map<Text, Parking>) -> 
   }
 }
 
-// It's running after being parked or used, or the tools have left it out for a week.
+// It's running after being parked or used, or the tools have left it out for a week. Neither counts
+// while its resume call is unanswered.
 spec fn Parking.may_be_forgotten(self, id: Str, round: Round) -> Bool {
+  if round.awaited.has(id) { return false }
+
   session = round.survey.sessions.get(id)
     else return (@stage is :missing | :missing_when_asked) and round.now - @since >= 168h
 
-  session.state is :running and (@stage is :lingering | :freed or session.activity != @activity)
+  session.state is :running
+    and (@stage is :lingering | :freed | :restoring or session.activity != @activity)
 }
 
 fn Ledger.follow_parkings(edit self, round: Round) {
@@ -270,7 +280,7 @@ fn Ledger.follow_parkings(edit self, round: Round) {
       }
     }
 
-    stage = next_stage(id, parking, round.survey) else {
+    stage = next_stage(id, parking, round) else {
       @parkings.swap_remove(id)
       @rest(id, round.now + round.min_idle)
       if parking.was_seen_parked() {
@@ -289,12 +299,22 @@ fn Ledger.follow_parkings(edit self, round: Round) {
       }
 
       is_news =
-        @parkings[id].has_let_go() and not parking.has_let_go() and not parking.is_wanted_back()
-      if is_news { @tell(notices.parked(parking.owner, id, parking.checkpoint)) }
+        round.survey.is_parked(id) and not parking.has_let_go() and not parking.is_wanted_back()
+      if is_news { @tell(parking.parked_notice(id)) }
     } else if not round.survey.sessions.has(id)
+        and not round.awaited.has(id)
         and round.now - parking.since >= remember_missing_for {
       @parkings.swap_remove(id)
     }
+  }
+}
+
+// A notice is dropped while its session is unlisted, so the owner may not have heard of a 422.
+fn Parking.parked_notice(self, id: Str) -> Notice {
+  if @is_given_up {
+    notices.not_resumed(@owner, id, @checkpoint)
+  } else {
+    notices.parked(@owner, id, @checkpoint)
   }
 }
 

@@ -19,7 +19,7 @@ pub fn Ledger.keep(edit self, session: Str, until: Moment) {
   // A warned owner can always object, until the plan is committed.
   spec is_warned = any plan in old @plans { plan.has(session) }
   spec is_committed = any plan in old @plans { plan.has(session) and plan.committed_at is not none }
-  spec has_let_go = (old @parkings).get(session)?.stage is some(:lingering | :freed)
+  spec has_let_go = (old @parkings).get(session)?.stage is some(:lingering | :freed | :restoring)
   claim if is_warned and not is_committed and not has_let_go { succeeds }
 
   plan = copy @plans.first_where(plan => plan.has(session))
@@ -41,4 +41,5 @@ pub fn Ledger.request_resume(edit self, session: Str, now: Moment) {
   if not @is_parking(session) { fail Refusal.not_parked }
   edit parking = @parkings[session]
   if parking.requested_at is none { parking.requested_at = now }
+  parking.is_given_up = false
 }

@@ -4,9 +4,9 @@ part of ledger
 
 pub data Resume is Json { session: Text, checkpoint: Text }
 
-// It's parked and wanted back, and its tool isn't in the service's queue.
+// It's parked or being restored, it's wanted back, and its tool isn't in the service's queue.
 spec fn Parking.is_returning(self, id: Str, survey: Survey) -> Bool {
-  is_shown_parked(id, survey)
+  (is_shown_parked(id, survey) or @stage is :restoring)
     and (@requested_at is not none or @is_undone)
     and every waiter in survey.pool.queue { waiter.session != id }
 }
@@ -53,7 +53,8 @@ spec fn has_rival(
 
 // The parked sessions that are wanted back, as waiters. Those whose owners have asked come first,
 // in the order of asking, except that one whose resume fails goes to the back. One whose tool has
-// joined the service's queue is on its way already.
+// joined the service's queue is on its way already. One that's being restored keeps its place,
+// since its tool may not have taken its licenses yet.
 fn Ledger.returning(self, survey: Survey) -> List<Waiter> {
   claim every id, parking in @parkings {
     if parking.is_returning(id, survey) {
@@ -80,7 +81,7 @@ fn Ledger.returning(self, survey: Survey) -> List<Waiter> {
 
   wanted = @parkings
     .filter(
-      (id, parking) => survey.is_parked(id)
+      (id, parking) => (survey.is_parked(id) or parking.stage is :restoring)
         and parking.is_wanted_back()
         and not survey.is_queued(id)
     )
@@ -109,7 +110,8 @@ fn Ledger.queue(self, survey: Survey) -> List<Waiter> {
 
 // Nobody is parked to make room for a session that no one has asked for.
 fn Ledger.is_waiting(self, session: Str, survey: Survey) -> Bool {
-  survey.is_queued(session) or @parkings.get(session)?.requested_at is not none
+  survey.is_queued(session)
+    or (survey.is_parked(session) and @parkings.get(session)?.requested_at is not none)
 }
 
 fn Ledger.due_resumes(self, round: Round) -> List<Resume> {
@@ -197,11 +199,11 @@ spec fn have_same_tries(before: Map<Text, Parking>, after: Map<Text, Parking>) -
   }
 }
 
-// Its job is over and it's still parked, whatever the tool answered.
+// Its resume call has ended and it's still parked, whatever the tool answered.
 spec fn Parking.has_failed_to_resume(self, id: Str, round: Round) -> Bool {
   @is_resuming
     and (@stage is :lingering | :freed)
-    and not round.busy.has(id)
+    and not round.awaited.has(id)
     and every waiter in round.survey.pool.queue { waiter.session != id }
 }
 
@@ -246,8 +248,8 @@ fn Ledger.follow_resumes(edit self, round: Round) {
 
     invariant are_alike(old @parkings, @parkings)
 
-    is_over = parking.is_resuming and not round.busy.has(id) and not round.survey.is_queued(id)
-    if not is_over or not parking.has_let_go() { continue }
+    is_over = parking.is_resuming and not round.awaited.has(id) and not round.survey.is_queued(id)
+    if not is_over or (parking.stage is not :lingering | :freed) { continue }
 
     last_turn = @parkings.map((_, other) => other.turn).max() else 0
     @parkings[id] = Parking { ..parking, is_resuming: false, turn: last_turn + 1 }
@@ -272,6 +274,7 @@ pub fn Ledger.give_up_resuming(edit self, session: Str) {
   parking.is_undone = false
   parking.is_resuming = false
   parking.turn = 0
+  parking.is_given_up = true
   notice = notices.not_resumed(parking.owner, session, parking.checkpoint)
   @tell(notice)
 }

@@ -8,11 +8,12 @@ fn two_asked() -> Ledger {
   ledger
 }
 
-// Reviews a poll in which a and b are parked, and c is idle with another sim license.
+// Reviews a poll in which a and b are parked, and c is idle with another sim license. `busy` has
+// the sessions whose resume calls are unanswered.
 fn Ledger.resumed(edit self, queue: [(Str, Str)], free: Str, busy: [Text] = []) -> List<Text> {
   var survey = survey_of([("a", ""), ("b", ""), ("c", "sim")], queue, free)
   for id in ["a", "b"] { park(edit survey, id) }
-  @review(round_of(survey, busy))
+  @review(Round { ..round_of(survey, busy), awaited: Set.of(busy) })
     .filter_map(job => if job is :resume(it, _) { copy it.session } else { none })
 }
 
@@ -70,7 +71,11 @@ test "a resume hasn't failed while it runs, or its tool is queued for a license 
   var parked = survey_of([("a", "")], [])
   park(edit parked, "a")
   queued = Survey { ..parked, pool: survey_of([], [("a", "sim")]).pool }
-  rounds = [round_of(parked), round_of(queued, busy: []), round_of(survey_of([], []), busy: [])]
+  rounds = [
+    awaiting("a", parked),
+    round_of(queued, busy: []),
+    round_of(survey_of([], []), busy: []),
+  ]
   for round in rounds {
     _ = ledger.review(round)
     expect ledger.parkings["a"].turn == 0
@@ -139,8 +144,9 @@ test "nothing is settled until a resume call has ended, whatever the polls show 
 
   has_worked = ending is :worked
   if ending is :given_up { ledger.give_up_resuming("a") }
-  outcome: Listing = if has_worked { :as_running } else { :as_parked }
-  _ = ledger.review(Round { ..round_of(outcome.survey(), [], start + 600h), elapsed: 1h })
+  var outcome = if has_worked { Listing.as_running.survey() } else { Listing.as_parked.survey() }
+  if has_worked { outcome.sessions["a"].activity = 2 }
+  _ = ledger.review(Round { ..round_of(outcome, [], start + 600h), elapsed: 1h })
   if previous is :as_parked and not has_worked { hours += 1.0 }
 
   days = ledger.history.days.values()
@@ -148,6 +154,39 @@ test "nothing is settled until a resume call has ended, whatever the polls show 
   expect ledger.parkings.has("a") != has_worked
   expect days.sum(day => day.sessions_parked) == 1
   expect days.flat_map(day => day.by_kind.values()).sum(it => it.freed) == hours
+}
+
+test "a poll that began before a 422 doesn't take the session as running" {
+  var ledger = two_asked()
+  ledger.request_resume("a", start)
+  expect ledger.resumed([], free: "sim") == ["a"]
+  _ = ledger.review(awaiting("a", each(Listing.all).survey()))
+
+  ledger.give_up_resuming("a")
+  _ = ledger.review(awaiting("a", Listing.as_running.survey()))
+  expect ledger.resumed([], free: "sim").is_empty()
+  expect ledger.parkings["a"].checkpoint == "a.chk" and ledger.outbox["a"].event is :not_resumed
+}
+
+test "a session that's listed as running in mid-restore keeps its license, but gets no plan" {
+  var ledger = two_asked()
+  ledger.request_resume("a", start)
+  ledger.parkings["b"].is_undone = true
+  expect ledger.resumed([], free: "sim") == ["a"]
+
+  var survey = survey_of([("a", ""), ("b", ""), ("c", "sim")], [], free: each("sim", ""))
+  park(edit survey, "b")
+  expect ledger.review(awaiting("a", survey)).is_empty()
+}
+
+test "a message that outlasts the resume call doesn't put off the verdict" {
+  var ledger = two_asked()
+  ledger.request_resume("a", start)
+  expect ledger.resumed([], free: "sim") == ["a"]
+
+  listing = each(Listing.as_parked, :as_running)
+  _ = ledger.review(round_of(listing.survey(), busy: ["a"]))
+  expect ledger.outbox["a"].event == if listing is :as_running { :resumed } else { :not_resumed }
 }
 
 table Bundle | words: Str {

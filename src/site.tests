@@ -27,6 +27,7 @@ pub data Tool {
   ignores_next_release: Bool = false,
   status_after_release: u16 = 200,
   is_unreachable: Bool = false,
+  message_ms: Int = 0,
   lingers: Bool = false,
   is_listed_as_running: Bool = false,
   cannot_restore: Bool = false,
@@ -132,10 +133,13 @@ fn Site.list_sessions(self) -> FakeResponse {
 fn Site.message(edit self, notice: Notice) -> FakeResponse {
   expect notice.to == "{notice.session}-owner"
   edit tool = @tools[notice.session]
-  if tool.is_unreachable { return FakeResponse { status: 404 } }
+  if tool.is_unreachable {
+    return FakeResponse { status: 404, delay_ms: tool.message_ms }
+  }
+
   if notice.event is :warning and tool.warned_at is none { tool.warned_at = @now }
   @messages.push(notice)
-  FakeResponse {}
+  FakeResponse { delay_ms: tool.message_ms }
 }
 
 fn Site.save(edit self, id: Str) -> FakeResponse {

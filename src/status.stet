@@ -38,6 +38,7 @@ fn parked_state(parking: Parking) -> Text {
     :asked => "asked to let go of {licenses}"
     :lingering => "parked, but the service hasn't freed {licenses}"
     :freed => "parked, which freed {licenses}"
+    :restoring => "being restored"
     :missing | :missing_when_asked => "no longer listed by the tools"
   }
 

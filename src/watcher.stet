@@ -105,18 +105,20 @@ fn Watcher.poll(self, elapsed: Duration) -> List<Job> {
   }))
 }
 
+// It doesn't fail, so trouble with a notice can't cut short the resume call beside it.
 fn Watcher.work_on(self, job: Job) {
   match job {
     :carry_out(plan) => @carry_out(plan)
     :resume(resume, none) => @resume(resume)
-    :resume(resume, some(notice)) => _ = tasks.all(() => @resume(resume), () => @deliver(notice))
+    :resume(resume, some(notice)) =>
+      _ = tasks.all(() => @resume(resume), () => @work_on(:deliver(notice)))
     :deliver(notice) => @deliver(notice)
   } catch e {
     log_failure("can't update the ledger: {e}")
   }
 }
 
-// The request stays in the ledger until a poll shows the session running.
+// The request stays in the ledger until a poll that begins after this shows the session running.
 fn Watcher.resume(self, resume: Resume) {
   is_restorable = @services.resume(resume, @timing.save_timeout) catch e {
     log_failure("{resume.session} didn't resume, and will be asked again: {e}")
