@@ -482,6 +482,83 @@ test "a full disk during a message doesn't end the wait for a restore" {
   })
 }
 
+fn newcomer_takes_sim(id: Str) {
+  Peers.enqueue(id, "sim")
+  Peers.serve()
+  expect Peers.waiting() == ""
+}
+
+// Every resume of a gets a 500. u0 has been parked for it, and a newcomer has taken that license.
+// u1 and u2 are idle too.
+fn ask_back_broken_session() -> HostProcess {
+  Peers.warning = 20s
+  watcher = start_command(quick_watch)
+  wait(1m)
+  for at in 0..3 {
+    Peers.add_idle("u{at}", "sim")
+    Peers.tools["u{at}"].last_used += 1h * at
+  }
+
+  Peers.tools["a"].botches_resume = (500, 0)
+  _ = run_command("resume a")
+  wait(2m)
+  newcomer_takes_sim("n0")
+  wait(2m)
+  expect Peers.parked() == "a b u0" and Peers.told("a") == "warning parked not_resumed"
+  watcher
+}
+
+test "nobody else is parked for a session whose resume has failed, but it's still tried" {
+  at_site(() => {
+    _ = restart(ask_back_broken_session())
+    wait(2m)
+    expect Peers.told("u1") == "" and Peers.told("u2") == ""
+    expect run_command("status").stdout
+      .contains("a-0.chk; waiting to resume, after a failed try; nobody will be parked for it\n")
+
+    Peers.tools["a"].botches_resume = none
+    Peers.check_in("w")
+    wait(1m)
+    expect Peers.parked() == "b u0" and Peers.told("a") == "warning parked not_resumed resumed"
+  })
+}
+
+test "asking again makes a session a waiter until its next failed try" {
+  at_site(() => {
+    watcher = ask_back_broken_session()
+    expect run_command("resume a").exit_code == 0
+    expect run_command("status").stdout.contains("a-0.chk; waiting to resume, after a failed try\n")
+    if each(true, false) { _ = restart(watcher) }
+    wait(2m)
+    newcomer_takes_sim("n1")
+    wait(2m)
+    expect Peers.parked() == "a b u0 u1" and Peers.told("u2") == ""
+    expect Peers.told("a") == "warning parked not_resumed not_resumed"
+  })
+}
+
+test "a failed try calls off the plan for its session, even if no poll comes before the last check" {
+  at_site(() => {
+    Peers.warning = 20s
+    _ = start_command("watch --warning 20s --poll 2m")
+    wait(3m)
+    Peers.add_idle("d", "sim")
+    Peers.tools["d"].save_ms = 20_000
+
+    // The call is made at the next poll, and d is warned at the one after. It fails during d's
+    // warning, or during its save.
+    delay_ms = each(130_000, 150_000)
+    Peers.tools["a"].botches_resume = (500, delay_ms)
+    _ = run_command("resume a")
+    Peers.check_in("w")
+    wait(2m)
+    newcomer_takes_sim("n0")
+    wait(8m)
+    expect Peers.parked() == "a b" and Peers.told("d") == "warning called_off"
+    expect Peers.saves == if delay_ms < 140_000 { 2 } else { 3 }
+  })
+}
+
 test "the report counts only the hours that the service confirmed" {
   at_site(() => {
     Peers.tools["b"].lingers = true

@@ -71,6 +71,10 @@ pub fn Site.check_in(edit self, id: Str) {
     @pool.free.get_or_insert(kind, 0) += number
   }
 
+  @serve()
+}
+
+pub fn Site.serve(edit self) {
   for waiter in copy @pool.queue {
     if @check_out(waiter.session, waiter.needs) {
       @pool.queue.retain(other => other.session != waiter.session)
