@@ -64,6 +64,19 @@ pub fn Ledger.review(edit self, round: Round) -> List<Job> {
     }
   }
 
+  // Nor for a session whose resume has failed, until it's asked for again.
+  claim every job in result {
+    if job is :carry_out(plan) { not needs_asking_again(plan.waiter.session, @parkings) }
+  }
+
+  // That holds from the poll that shows the failure, and no later poll lifts it.
+  claim every id, was in old @parkings {
+    has_just_failed = was.has_failed_to_resume(id, round) and is_shown_parked(id, round.survey)
+    if has_just_failed or needs_asking_again(id, old @parkings) {
+      needs_asking_again(id, @parkings) or not @parkings.has(id)
+    }
+  }
+
   // An objection lasts for its whole time.
   claim every id, until in old @kept_until {
     until <= round.now or (@kept_until.get(id) is some(later) and later >= until)

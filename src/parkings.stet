@@ -28,6 +28,8 @@ pub data Parking {
   is_resuming: Bool = false,
   // Lower turns are resumed first. It's 0 until a resume fails, and then behind all the others.
   turn: Size = 0,
+  // A try has failed, and its owner has asked for it since the latest one did.
+  is_asked_again: Bool = false,
   // Its tool has said that it can't be restored, and its owner hasn't asked for it since.
   is_given_up: Bool = false,
 }
@@ -76,6 +78,11 @@ pub fn Ledger.commit(
           survey,
         )
     }
+  }
+
+  // Nobody is released for a session whose resume has failed, until it's asked for again.
+  claim if succeeds and (old self).plan(warned.number) is some(plan) {
+    not needs_asking_again(plan.waiter.session, old @parkings)
   }
 
   // None of them is counted twice.

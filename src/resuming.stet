@@ -108,6 +108,12 @@ fn Ledger.queue(self, survey: Survey) -> List<Waiter> {
   survey.pool.queue + @returning(survey)
 }
 
+// A resume of this session has failed or been given up, and nobody has asked for it since.
+spec fn needs_asking_again(id: Str, parkings: Map<Text, Parking>) -> Bool {
+  parkings.get(id) is some(parking)
+    and (parking.is_given_up or (parking.turn > 0 and not parking.is_asked_again))
+}
+
 // Nobody is parked to make room for a session that no one has asked for.
 fn Ledger.is_waiting(self, session: Str, survey: Survey) -> Bool {
   survey.is_queued(session)

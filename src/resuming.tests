@@ -189,6 +189,50 @@ test "a message that outlasts the resume call doesn't put off the verdict" {
   expect ledger.outbox["a"].event == if listing is :as_running { :resumed } else { :not_resumed }
 }
 
+type Happening = ask | license_comes_free | license_is_taken | fails_once | gives_up | queues(Bool)
+type Happenings = List<Happening> where it.size <= 16
+
+test "a session has a plan only if it was asked for since its last failed try" (story: Happenings) {
+  var ledger = committed(), survey = survey_of([("a", ""), ("c", "sim")], [])
+  park(edit survey, "a")
+  ledger.request_resume("a", start)
+  ledger.plans.clear()
+
+  var is_asked = true, is_wanted = true, is_awaited = false, is_unjudged = false
+  for happening in [Happening.license_comes_free] + story {
+    var is_news = false
+    match happening {
+      :ask => {
+        ledger.request_resume("a", start)
+        (is_asked, is_wanted) = (true, true)
+      }
+      :license_comes_free => survey.pool.free = of("sim")
+      :license_is_taken => survey.pool.free.clear()
+      :fails_once => if is_awaited { (is_awaited, is_unjudged) = (false, true) }
+      :gives_up => if is_awaited {
+        ledger.give_up_resuming("a")
+        (is_awaited, is_asked, is_wanted, is_news) = (false, false, false, true)
+      }
+      :queues(true) => survey.pool.queue = survey_of([], [("a", "sim")]).pool.queue
+      :queues(false) => survey.pool.queue.clear()
+    }
+
+    is_queued = not survey.pool.queue.is_empty()
+    is_free = not survey.pool.free.is_empty()
+    if is_unjudged and not is_queued { (is_news, is_asked, is_unjudged) = (is_asked, false, false) }
+
+    var round = if is_awaited { awaiting("a", survey) } else { round_of(survey, busy: []) }
+    if not ledger.plans.is_empty() { round.busy.add("c") }
+    is_tried = ledger.review(round).any(job => job is :resume(_, _))
+    expect is_tried == (is_wanted and is_free and not is_queued and not is_awaited)
+    expect ledger.has_plan_for("a") == (is_asked and not is_free)
+    expect ledger.outbox.get("a")?.event == if is_news { :not_resumed } else { none }
+
+    if is_tried { is_awaited = true }
+    ledger.outbox.clear()
+  }
+}
+
 table Bundle | words: Str {
   sim        | "sim"
   wave       | "wave"
