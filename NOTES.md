@@ -13,10 +13,6 @@
    licenses were out of their hands, and the part of those in which someone else really used them.
    A kind never counts for more licenses than are free or in use. A session that nobody asks back
    goes on earning hours for as long as the tools list it. The alternative is a cutoff, such as a day.
-5. **When should a failing resume be given up?** Only when the tool answers 422. Until then its owner
-   is still a waiter, so someone may be parked for a session that then fails to come back, and again
-   whenever the freed license has gone elsewhere. The alternative is to park nobody for it after a
-   failed try, until its owner asks again.
 7. **Should one plan serve several waiters?** Each is the smallest for its own waiter. If cy needs sim and
    dee needs wave, ann (sim) may be parked for cy and bob (sim + wave) for dee, though bob alone would
    do. Planning them together would park fewer, but one objection would then hold up both.
@@ -34,6 +30,7 @@
    is ever killed.
 6. I can get my parked session back, even if the reclaimer crashed in between.
 7. My session's way back is never forgotten while the running watcher awaits the answer to its resume.
+8. Once a session's resume has failed, no plan is made or committed for it until it's asked for again.
 
 ## Other rules
 - Among equally small plans, the one that has been idle longest in total wins. If the search is too
@@ -56,8 +53,12 @@
   is refused. If it falls back, it isn't counted or announced as parked again.
 - A resume has failed if the session is parked at the first poll after the call, whatever the tool
   answered, unless it has joined the service's queue. It's tried again, behind all the other sessions
-  that are waiting to resume, and those that haven't failed always go first. Its owner is told at the
-  first failure, and `status` shows it.
+  that are waiting to resume, and those that haven't failed always go first. Only a 422 gives it up.
+- After a failed try, nobody is warned or parked for the session, even if its tool joins the service's
+  queue, and a plan for it that isn't committed is called off. Its owner is told once. `status` says so
+  while it's waiting to resume, and shows one that was given up like any other parked session.
+- Running `resume` again keeps its place, and makes it a waiter until a poll next finds that a try has
+  failed, even one from just before the request. Its owner is then told again.
 - `keep` is refused once the plan has been committed. A later `keep` replaces an earlier one's time.
 - A restart calls off the plans that were being warned or saved. They start over with a new warning.
 - Messages other than warnings are retried until delivered, and may arrive twice. An undelivered one

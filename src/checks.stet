@@ -82,6 +82,7 @@ fn Ledger.still_needed(self, plan: Plan, survey: Survey, now: Moment) -> List<Ho
     @is_just_enough(result.map(holder => holder.session), plan.waiter.session, survey)
   }
 
+  claim if succeeds { not needs_asking_again(plan.waiter.session, @parkings) }
   claim if succeeds { choice.are_distinct(result) }
   claim if succeeds {
     every holder in result { identical(holder.holds, survey.held_by(holder.session)) }
@@ -96,7 +97,7 @@ fn Ledger.still_needed(self, plan: Plan, survey: Survey, now: Moment) -> List<Ho
     if @is_kept(member.session, now) { fail Obstacle.objection }
   }
 
-  if not @is_waiting(plan.waiter.session, survey) { fail Obstacle.waiter_gone }
+  if not @may_have_plan(plan.waiter.session, survey) { fail Obstacle.waiter_gone }
   queue = @queue(survey)
   place =
     queue.find_where(waiter => waiter.session == plan.waiter.session) else fail Obstacle.waiter_gone
@@ -135,8 +136,15 @@ fn Ledger.still_needed(self, plan: Plan, survey: Survey, now: Moment) -> List<Ho
 }
 
 // Checks a plan before its next step, and lets off any members that it can now do without.
-// `warned` is the plan as it was when its owners were warned.
-pub fn Ledger.confirm(edit self, warned: Plan, survey: Survey, now: Moment) -> List<Holder> {
+// `warned` is the plan as it was when its owners were warned, and `awaited` has the sessions whose
+// resume calls are unanswered.
+pub fn Ledger.confirm(
+  edit self,
+  warned: Plan,
+  survey: Survey,
+  now: Moment,
+  awaited: Set<Text> = Set(),
+) -> List<Holder> {
   claim if succeeds {
     any plan in old @plans {
       plan.number == warned.number
@@ -173,13 +181,23 @@ pub fn Ledger.confirm(edit self, warned: Plan, survey: Survey, now: Moment) -> L
     }
   }
 
+  claim if succeeds and (old self).plan(warned.number) is some(plan) {
+    not has_failed_since_asked(plan.waiter.session, @parkings, survey, awaited)
+  }
+
   at = @plans.find_where(plan => plan.number == warned.number) else fail Obstacle.ended
   if not @plans[at].members.all(member => warned.members.has(member)) { fail Obstacle.not_warned }
 
   needed = @still_needed(@plans[at], survey, now)
 
+  // A try that has ended since the last poll has either failed, or left no need for the plan.
+  waiter = @plans[at].waiter.session
+  if @parkings.get(waiter) is some(parking) and parking.is_try_over(waiter, survey, awaited) {
+    fail Obstacle.waiter_gone
+  }
+
   // This isn't checked at every poll, since someone who's ahead may be gone by the warning's end.
-  if @is_overtaken(needed, @plans[at].waiter.session, survey) { fail Obstacle.overtaken }
+  if @is_overtaken(needed, waiter, survey) { fail Obstacle.overtaken }
 
   members = copy @plans[at].members
   @plans[at].members.retain(member => needed.any(holder => holder.session == member.session))

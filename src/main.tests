@@ -359,7 +359,8 @@ test "a resume that fails, hangs or does nothing holds up nobody, and its owner 
     wait(3m)
     expect Peers.parked() == "a b" and Peers.told("d") == "warning parked resumed"
     expect Peers.told("a") == "warning parked not_resumed"
-    expect run_command("status").stdout.contains("a-0.chk; waiting to resume, after a failed try\n")
+    expect run_command("status").stdout
+      .contains("a-0.chk; waiting to resume, after a failed try; nobody will be parked for it\n")
 
     // The request stands, however often it fails.
     Peers.check_in("w")
@@ -397,7 +398,7 @@ test "a session's resumes and its messages don't hold each other up" {
       wait(1m)
       expect Peers.parked() == "a b"
         and Peers.messages.last()?.text
-          == "The tool was asked to restore your session a, which was saved as a-0.chk, but hasn't done so. It will be asked again, though other sessions may go first."
+          == "The tool was asked to restore your session a, which was saved as a-0.chk, but hasn't done so. It will be asked again, though other sessions may go first, and nobody will be parked for it. To ask again, run: reclaimer resume a"
     } else {
       Peers.tools["a"].botches_resume = none
       wait(1m)
@@ -556,6 +557,20 @@ test "a failed try calls off the plan for its session, even if no poll comes bef
     wait(8m)
     expect Peers.parked() == "a b" and Peers.told("d") == "warning called_off"
     expect Peers.saves == if delay_ms < 140_000 { 2 } else { 3 }
+  })
+}
+
+test "a session whose first resume call is still unanswered may have someone parked for it" {
+  at_site(() => {
+    _ = watch_for(6m)
+    Peers.add_idle("d", "sim")
+    Peers.tools["a"].botches_resume = (500, 540_000)
+    _ = run_command("resume a")
+    Peers.check_in("w")
+    wait(20s)
+    newcomer_takes_sim("n0")
+    wait(6m)
+    expect Peers.parked() == "a b d"
   })
 }
 

@@ -67,13 +67,14 @@ pub fn resumed(to: Str, session: Str) -> Notice {
 
 pub fn resume_failed(to: Str, session: Str, checkpoint: Str) -> Notice {
   text = "The tool was asked to restore your session {session}, which was saved as {checkpoint}, "
-    + "but hasn't done so. It will be asked again, though other sessions may go first."
+    + "but hasn't done so. It will be asked again, though other sessions may go first, "
+    + "and nobody will be parked for it. To ask again, run: {command("resume", session)}"
   Notice { to, session, event: :not_resumed, text }
 }
 
 pub fn not_resumed(to: Str, session: Str, checkpoint: Str) -> Notice {
-  text = "The tool couldn't restore your session {session}, which was saved as {checkpoint}. "
-    + "To try again, run: {command("resume", session)}"
+  text = "The tool couldn't restore your session {session}, which was saved as {checkpoint}, "
+    + "and nobody will be parked for it. To try again, run: {command("resume", session)}"
   Notice { to, session, event: :not_resumed, text }
 }
 

@@ -51,7 +51,10 @@ fn Watcher.park(self, plan: Plan) {
   @sit_out_warning(plan.number)
 
   survey = @fresh_survey()
-  needed = @store.change((edit ledger) => ledger.confirm(plan, survey, Clock.now()))
+  needed = @store.change((edit ledger) => {
+    ledger.confirm(plan, survey, Clock.now(), Busy.snapshot().awaited)
+  })
+
   checkpoints = @save_all(needed.map(holder => copy holder.session))
   @commit_and_release(plan, checkpoints)
 }
@@ -129,7 +132,10 @@ fn Watcher.commit_and_release(self, plan: Plan, checkpoints: Map<Text, Text>) {
 
   // A signal mustn't leave half of a plan released.
   refusals = tasks.uncanceled(finishing_time, () => {
-    releases = @store.change((edit ledger) => ledger.commit(plan, checkpoints, survey, Clock.now()))
+    releases = @store.change((edit ledger) => {
+      ledger.commit(plan, checkpoints, survey, Clock.now(), Busy.snapshot().awaited)
+    })
+
     tasks.map(releases, release => @release(release))
   })
 

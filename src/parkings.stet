@@ -54,6 +54,7 @@ pub fn Ledger.commit(
   checkpoints: Map<Text, Text>,
   survey: Survey,
   now: Moment,
+  awaited: Set<Text> = Set(),
 ) -> List<Release> {
   // Only members are released, and only if each was warned, is unused since and has no objection.
   claim if succeeds {
@@ -82,7 +83,7 @@ pub fn Ledger.commit(
 
   // Nobody is released for a session whose resume has failed, until it's asked for again.
   claim if succeeds and (old self).plan(warned.number) is some(plan) {
-    not needs_asking_again(plan.waiter.session, old @parkings)
+    not has_failed_since_asked(plan.waiter.session, old @parkings, survey, awaited)
   }
 
   // None of them is counted twice.
@@ -131,7 +132,7 @@ pub fn Ledger.commit(
 
   claim @keeps_objections_of(old self)
 
-  holders = @confirm(warned, survey, now)
+  holders = @confirm(warned, survey, now, awaited)
   var releases = List<Release>()
   for at, holder in holders {
     invariant releases.map(release => release.session) == holders[..at].map(done => done.session)

@@ -137,6 +137,8 @@ fn Ledger.make_plans(edit self, round: Round) -> List<Plan> {
     every member in plan.members { is_idle_member(member, round) }
   }
 
+  claim every plan in result { not needs_asking_again(plan.waiter.session, @parkings) }
+
   survey = round.survey
   var idle = @idle_holders(round)
   var made = List<Plan>()
@@ -145,7 +147,7 @@ fn Ledger.make_plans(edit self, round: Round) -> List<Plan> {
     invariant choice.are_distinct(idle)
     invariant every holder in idle { is_long_idle(holder.session, round) }
 
-    if @has_plan_for(waiter.session) or not @is_waiting(waiter.session, survey) { continue }
+    if @has_plan_for(waiter.session) or not @may_have_plan(waiter.session, survey) { continue }
     short = @shortfall(queue, place, survey.pool.free)
 
     // Another plan's surplus can't be counted on, but it may save parking someone, so wait for it.

@@ -32,14 +32,17 @@ pub fn Ledger.keep(edit self, session: Str, until: Moment) {
   if plan is some(objected) { @call_off(objected.number, :objection) }
 }
 
-// Asking again doesn't lose the session its place.
+// Asking again doesn't lose the session its place, and after a failed try it's a waiter once more.
 pub fn Ledger.request_resume(edit self, session: Str, now: Moment) {
   claim if (old @parkings).get(session) is some(was) and was.stage is not :asked { succeeds }
   claim if succeeds { @parkings.get(session)?.requested_at is not none }
+  claim if succeeds { not needs_asking_again(session, @parkings) }
+  claim every id, was in old @parkings { @parkings.get(id)?.turn == was.turn }
   claim are_alike(old @parkings, @parkings)
 
   if not @is_parking(session) { fail Refusal.not_parked }
   edit parking = @parkings[session]
   if parking.requested_at is none { parking.requested_at = now }
+  parking.is_asked_again = parking.turn > 0
   parking.is_given_up = false
 }

@@ -114,10 +114,37 @@ spec fn needs_asking_again(id: Str, parkings: Map<Text, Parking>) -> Bool {
     and (parking.is_given_up or (parking.turn > 0 and not parking.is_asked_again))
 }
 
+// The same, but it also counts a failure that no poll has recorded yet.
+spec fn has_failed_since_asked(
+  id: Str,
+  parkings: Map<Text, Parking>,
+  survey: Survey,
+  awaited: Set<Text>,
+) -> Bool {
+  has_just_failed = parkings.get(id)?.is_resuming == true
+    and not awaited.has(id)
+    and is_shown_parked(id, survey)
+    and every waiter in survey.pool.queue { waiter.session != id }
+  has_just_failed or needs_asking_again(id, parkings)
+}
+
 // Nobody is parked to make room for a session that no one has asked for.
 fn Ledger.is_waiting(self, session: Str, survey: Survey) -> Bool {
-  survey.is_queued(session)
-    or (survey.is_parked(session) and @parkings.get(session)?.requested_at is not none)
+  survey.is_queued(session) or @parkings.get(session)?.requested_at is not none
+}
+
+// A try has failed since its owner last asked, so nobody is parked for it.
+pub fn Parking.is_stalled(self) -> Bool { @is_given_up or (@turn > 0 and not @is_asked_again) }
+
+// A stalled session gets no plan even if its tool has joined the service's queue.
+fn Ledger.may_have_plan(self, session: Str, survey: Survey) -> Bool {
+  if @parkings.get(session) is some(parking) and parking.is_stalled() { return false }
+  survey.is_queued(session) or (survey.is_parked(session) and @is_waiting(session, survey))
+}
+
+// Its resume call has ended, and no license is still to come from the service's queue.
+fn Parking.is_try_over(self, id: Str, survey: Survey, awaited: Set<Text>) -> Bool {
+  @is_resuming and not awaited.has(id) and not survey.is_queued(id)
 }
 
 fn Ledger.due_resumes(self, round: Round) -> List<Resume> {
@@ -165,6 +192,10 @@ fn Ledger.due_resumes(self, round: Round) -> List<Resume> {
 fn Ledger.start_resumes(edit self, round: Round) -> List<Resume> {
   claim are_alike(old @parkings, @parkings)
   claim every id, was in old @parkings { @parkings.get(id)?.turn == was.turn }
+  claim every id: Text {
+    needs_asking_again(id, @parkings) == needs_asking_again(id, old @parkings)
+  }
+
   claim every id, _ in @parkings {
     if is_next(id, @parkings, round) {
       any resume in result { resume.session == id }
@@ -196,12 +227,14 @@ fn Ledger.start_resumes(edit self, round: Round) -> List<Resume> {
   due
 }
 
-// No try has been started, ended or forgotten.
+// No try has been started, ended, forgotten or asked for again.
 spec fn have_same_tries(before: Map<Text, Parking>, after: Map<Text, Parking>) -> Bool {
   every id, parking in after {
     before.get(id) is some(was)
       and parking.turn == was.turn
       and parking.is_resuming == was.is_resuming
+      and parking.is_asked_again == was.is_asked_again
+      and parking.is_given_up == was.is_given_up
   }
 }
 
@@ -218,20 +251,22 @@ spec fn Ledger.reports_trouble(self, id: Str, owner: Str) -> Bool {
 }
 
 // A session whose resume has failed goes to the back, so that it can't keep a free license from the
-// rest. Its owner is told the first time.
+// rest. Its owner is told the first time, and the first time after each new request.
 fn Ledger.follow_resumes(edit self, round: Round) {
   claim are_alike(old @parkings, @parkings)
   claim every id, was in old @parkings {
     @parkings.get(id) is some(parking)
       and if was.has_failed_to_resume(id, round) {
-        every _, other in old @parkings { parking.turn > other.turn }
+        not parking.is_asked_again and every _, other in old @parkings { parking.turn > other.turn }
       } else {
         identical(parking, was)
       }
   }
 
   claim every id, was in old @parkings {
-    if was.has_failed_to_resume(id, round) and was.turn == 0 { @reports_trouble(id, was.owner) }
+    if was.has_failed_to_resume(id, round) and (was.turn == 0 or was.is_asked_again) {
+      @reports_trouble(id, was.owner)
+    }
   }
 
   earlier = copy @parkings
@@ -240,26 +275,34 @@ fn Ledger.follow_resumes(edit self, round: Round) {
       @parkings.get(done) is some(now)
         and now.turn >= was.turn
         and if not _rest.has(done) and was.has_failed_to_resume(done, round) {
-          every _, other in earlier { now.turn > other.turn }
+          not now.is_asked_again and every _, other in earlier { now.turn > other.turn }
         } else {
           identical(now, was)
         }
     }
 
     invariant every done, was in earlier {
-      if not _rest.has(done) and was.has_failed_to_resume(done, round) and was.turn == 0 {
+      if not _rest.has(done)
+          and was.has_failed_to_resume(done, round)
+          and (was.turn == 0 or was.is_asked_again) {
         @reports_trouble(done, was.owner)
       }
     }
 
     invariant are_alike(old @parkings, @parkings)
 
-    is_over = parking.is_resuming and not round.awaited.has(id) and not round.survey.is_queued(id)
+    is_over = parking.is_try_over(id, round.survey, round.awaited)
     if not is_over or (parking.stage is not :lingering | :freed) { continue }
 
     last_turn = @parkings.map((_, other) => other.turn).max() else 0
-    @parkings[id] = Parking { ..parking, is_resuming: false, turn: last_turn + 1 }
-    if parking.turn == 0 {
+    @parkings[id] = Parking {
+      ..parking,
+      is_resuming: false,
+      turn: last_turn + 1,
+      is_asked_again: false,
+    }
+
+    if parking.turn == 0 or parking.is_asked_again {
       @tell(notices.resume_failed(parking.owner, id, parking.checkpoint))
     }
   }
@@ -267,6 +310,7 @@ fn Ledger.follow_resumes(edit self, round: Round) {
 
 // The tool can't restore the session. It stays parked, and its owner may ask again.
 pub fn Ledger.give_up_resuming(edit self, session: Str) {
+  claim if @parkings.has(session) { needs_asking_again(session, @parkings) }
   claim @keeps_objections_of(old self)
   claim every id, was in old @parkings {
     @parkings.get(id) is some(kept)
@@ -280,6 +324,7 @@ pub fn Ledger.give_up_resuming(edit self, session: Str) {
   parking.is_undone = false
   parking.is_resuming = false
   parking.turn = 0
+  parking.is_asked_again = false
   parking.is_given_up = true
   notice = notices.not_resumed(parking.owner, session, parking.checkpoint)
   @tell(notice)

@@ -189,6 +189,20 @@ test "a message that outlasts the resume call doesn't put off the verdict" {
   expect ledger.outbox["a"].event == if listing is :as_running { :resumed } else { :not_resumed }
 }
 
+test "asking again keeps a session's place, and a stalled one ahead doesn't deny it a plan" {
+  var ledger = two_asked()
+  for id in ["a", "b"] { ledger.request_resume(id, start) }
+  expect ledger.resumed([], free: "sim") == ["b"] and ledger.resumed([], free: "sim") == ["a"]
+  expect ledger.resumed([], free: "").is_empty() and ledger.plans.is_empty()
+
+  // c was in a plan for a while b had the license, and is free again once its owner has been told.
+  ledger.mark_delivered(ledger.outbox["c"])
+  ledger.request_resume("a", start + 1h)
+  expect ledger.resumed([], free: "").is_empty()
+  expect ledger.plans.map(plan => plan.waiter.session) == ["a"]
+  expect ledger.resumed([], free: "sim") == ["b"] and ledger.resumed([], free: "sim") == ["a"]
+}
+
 type Happening = ask | license_comes_free | license_is_taken | fails_once | gives_up | queues(Bool)
 type Happenings = List<Happening> where it.size <= 16
 

@@ -44,5 +44,7 @@ fn parked_state(parking: Parking) -> Text {
 
   resuming = if parking.is_wanted_back() { "; waiting to resume" } else { "" }
   trouble = if parking.turn > 0 { ", after a failed try" } else { "" }
-  "{state}; saved as {parking.checkpoint}{resuming}{trouble}"
+  is_on_its_own = parking.is_wanted_back() and parking.is_stalled()
+  outlook = if is_on_its_own { "; nobody will be parked for it" } else { "" }
+  "{state}; saved as {parking.checkpoint}{resuming}{trouble}{outlook}"
 }

@@ -20,3 +20,8 @@ expect shown(sample) == """
 
   Sessions parked: 1
   """
+
+test "a failed try in a ledger that has no word of asking again counts as not asked for again" {
+  expect shown(sample.replace(`"turn": 0`, `"turn": 3`))
+    .contains("waiting to resume, after a failed try; nobody will be parked for it\n")
+}
