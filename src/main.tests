@@ -85,6 +85,56 @@ test "if one session fails to save or takes too long, none lets go, and another 
   })
 }
 
+// cy needs 3 sim + 1 wave. The best plan is ann and bob, and the next best is ann and eve.
+fn at_larger_site(story: fn()) {
+  at_site(() => {
+    Peers.tools.clear()
+    Peers.pool.held.clear()
+    Peers.pool.queue.clear()
+    Peers.add_idle("ann", "sim sim sim")
+    for id in ["bob", "eve"] { Peers.add_idle(id, "wave") }
+    for id in ["s1", "s2", "s3"] { Peers.add_idle(id, "sim") }
+    Peers.tools["eve"].last_used += 1h
+    Peers.enqueue("cy", "sim sim sim wave")
+    story()
+  })
+}
+
+test "after a call-off, the next plan may have the same members, who get a whole new warning" {
+  at_larger_site(() => {
+    if each(true, false) {
+      Peers.tools["bob"].cannot_save = true
+      _ = watch_for(5m)
+    } else {
+      _ = watch_for(1m)
+      expect run_command("keep bob").exit_code == 0
+    }
+
+    expect becomes_true(46s, () => Peers.told("eve") == "warning")
+    wait(299s)
+    expect Peers.parked() == ""
+    wait(1m)
+    expect Peers.parked() == "ann eve" and Peers.waiting() == ""
+    expect Peers.told("ann") == "warning called_off warning parked"
+  })
+}
+
+test "an owner who can't be told of a call-off holds up the next plan for just two polls" {
+  at_larger_site(() => {
+    _ = watch_for(65s)
+    delay_ms = each(0, 600_000)
+    Peers.tools["ann"].is_unreachable = true
+    Peers.tools["ann"].message_ms = delay_ms
+    expect run_command("keep bob").exit_code == 0
+
+    // The polls are at 75 s, 90 s and 105 s.
+    wait(41s)
+    expect ["eve", "s1", "s2", "s3"].all(id => Peers.told(id) == "warning")
+    wait(6m)
+    expect Peers.parked() == "eve s1 s2 s3" and Peers.told("ann") == "warning"
+  })
+}
+
 test "an owner who can't be warned isn't parked" {
   at_site(() => {
     Peers.tools["b"].is_unreachable = true
