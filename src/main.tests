@@ -119,6 +119,51 @@ test "after a call-off, the next plan may have the same members, who get a whole
   })
 }
 
+type Upset = objection | use | objection_and_restart | other_waiter
+type Milliseconds = Int where 1000 <= it <= 55_000
+
+// bob's warning takes 9 s, the wait 20 s and ann's save 30 s.
+fn expect_fewest_after(upset: Upset, at: Milliseconds) {
+  at_larger_site(() => {
+    command = "watch --warning 20s --poll 2s"
+    Peers.tools["bob"].message_ms = 9000
+    Peers.tools["ann"].save_ms = 30_000
+    watcher = start_command(command)
+    wait(1ms * at)
+
+    match upset {
+      :objection | :objection_and_restart => _ = run_command("keep bob")
+      :use => Peers.touch("bob")
+      :other_waiter => {
+        Peers.pool.queue.clear()
+        Peers.enqueue("di", "sim sim sim")
+      }
+    }
+
+    if upset is :objection_and_restart {
+      watcher.signal(:kill)
+      _ = watcher.wait_for_exit(1s)
+      _ = start_command(command)
+    }
+
+    // One poll finds the plan called off, and the next plan may take two more.
+    wait(6.5s)
+    expect Peers.told("ann") == "warning called_off warning" and Peers.told("s1") == ""
+  })
+}
+
+test "however and whenever a plan is called off, the next has the fewest sessions" (
+  upset: Upset,
+  at: Milliseconds,
+) {
+  set_time_limit(120s)
+  expect_fewest_after(upset, at)
+}
+
+test "a slow warning or save in a called-off plan doesn't keep its members out of the next" {
+  expect_fewest_after(each(Upset.all), each(1000, 35_000))
+}
+
 test "an owner who can't be told of a call-off holds up the next plan for just two polls" {
   at_larger_site(() => {
     _ = watch_for(65s)
