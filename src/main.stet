@@ -13,7 +13,7 @@ import ./store { Store }
 import ./watcher { Period, Timing, Watcher }
 
 // The order of a plan's steps. First come the warning and the wait, and only then the saves.
-claim before Watcher.sit_out_warning(_, _) inside Watcher.park { Watcher.warn_owners returned _ }
+claim before Watcher.sit_out_warning(_) inside Watcher.park { Watcher.warn_owners returned _ }
 claim before Services.save(_, _, _) inside Watcher.park { Watcher.sit_out_warning returned _ }
 
 // The last check uses a poll that began after the saves had ended.

@@ -85,6 +85,17 @@ test "if one session fails to save or takes too long, none lets go, and another 
   })
 }
 
+test "owners hear of a call-off without waiting for a slow save, which isn't held against them" {
+  at_site(() => {
+    Peers.tools["a"].save_ms = 540_000
+    _ = watch_for(6m)
+    _ = run_command("keep b")
+    wait(31s)
+    expect Peers.told("a") == "warning called_off"
+    expect not run_command("status").stdout.contains("a  left alone")
+  })
+}
+
 // cy needs 3 sim + 1 wave. The best plan is ann and bob, and the next best is ann and eve.
 fn at_larger_site(story: fn()) {
   at_site(() => {

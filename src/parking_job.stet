@@ -4,11 +4,11 @@ part of watcher
 // Long enough to commit a plan and send its releases, retries included.
 pub const finishing_time = 45s
 
-// One session is the reason that the plan can't go on.
+// One session is the reason that the plan can't go on. A call that we cut short is nobody's fault.
 data Blame { session: Text, obstacle: Obstacle }
 
 fn Watcher.carry_out(self, plan: Plan) {
-  @park(plan) catch failure {
+  tasks.cancel_when(() => @park(plan), () => @wait_for_end(plan.number)) catch failure {
     match failure {
       Obstacle(obstacle) => @store.change((edit ledger) => ledger.call_off(plan.number, obstacle))
       // Resting it lets the waiter's next plan try other sessions.
@@ -18,6 +18,15 @@ fn Watcher.carry_out(self, plan: Plan) {
       })
       else => fail failure  // The next poll finds that the plan has no task.
     }
+  }
+}
+
+// Returns once the plan has left the ledger. Its owners aren't told of a call-off until its job is
+// over, so this looks often enough for that to be before the next poll.
+fn Watcher.wait_for_end(self, number: Int) {
+  while tasks.sleep(@timing.poll / 2) is :woke {
+    ledger = @store.load() catch _ { continue }  // The polls report that.
+    if ledger.plan(number) is none { return }
   }
 }
 
@@ -32,7 +41,7 @@ fn Watcher.park(self, plan: Plan) {
   require plan.members.all(member => Duration.from_seconds(member.idle_seconds) >= @timing.idle)
 
   // The wait begins only once every owner has been warned.
-  claim before Watcher.sit_out_warning(_, _) {
+  claim before Watcher.sit_out_warning(_) {
     every member in plan.members { was_warned(member) }
   }
 
@@ -48,7 +57,7 @@ fn Watcher.park(self, plan: Plan) {
   }
 
   @warn_owners(plan)
-  @sit_out_warning(plan.number)
+  @sit_out_warning()
 
   survey = @fresh_survey()
   needed = @store.change((edit ledger) => {
@@ -67,6 +76,7 @@ fn Watcher.warn_owners(self, plan: Plan) {
   _ = tasks.map(plan.members, member => {
     notice = notices.warning(member.owner, member.session, plan.waiter.user, @timing.warning)
     @services.notify(notice) catch e {
+      if tasks.is_canceled() { fail Obstacle.interrupted }
       log_failure("plan {plan.number}: can't warn {member.owner}: {e}")
       fail Blame { session: member.session, obstacle: :not_warned }
     }
@@ -77,9 +87,8 @@ fn Watcher.warn_owners(self, plan: Plan) {
   })
 }
 
-// It goes by the monotonic clock, so that setting the date can't shorten a warning. It ends early
-// if the plan is called off, so that the sessions are free for another.
-fn Watcher.sit_out_warning(self, number: Int) {
+// It goes by the monotonic clock, so that setting the date can't shorten a warning.
+fn Watcher.sit_out_warning(self) {
   claim if succeeds {
     any Clock.monotonic() returned first {
       any Clock.monotonic() returned later { later - first >= @timing.warning }
@@ -90,11 +99,7 @@ fn Watcher.sit_out_warning(self, number: Int) {
   loop {
     waited = Clock.monotonic() - start
     if waited >= @timing.warning { return }
-    if tasks.sleep(min(@timing.warning - waited, @timing.poll)) is not :woke {
-      fail Obstacle.interrupted
-    }
-
-    if @store.load().plan(number) is none { fail Obstacle.ended }
+    if tasks.sleep(@timing.warning - waited) is not :woke { fail Obstacle.interrupted }
   }
 }
 
@@ -122,6 +127,7 @@ fn Watcher.save_all(self, sessions: [Text]) -> Map<Text, Text> {
 
 fn Watcher.save(self, session: Str) -> Text {
   @services.save(session, @timing.save_timeout) catch e {
+    if tasks.is_canceled() { fail Obstacle.interrupted }
     log_failure("{session} didn't save, and is left running: {e}")
     fail Blame { session, obstacle: :not_saved }
   }
