@@ -31,6 +31,7 @@
 6. I can get my parked session back, even if the reclaimer crashed in between.
 7. My session's way back is never forgotten while the running watcher awaits the answer to its resume.
 8. Once a session's resume has failed, no plan is made or committed for it until it's asked for again.
+9. An owner who can't be reached after a call-off delays nobody's next plan by more than two polls.
 
 ## Other rules
 - Among equally small plans, the one that has been idle longest in total wins. If the search is too
@@ -38,10 +39,14 @@
 - A session that's itself queued for a license is never parked. A waiter's own idle sessions may be.
 - One session's use, objection or failed save calls off its whole plan. A session that the plan no
   longer needs is let off before the save or before the release, and the rest go on.
+- After a call-off, any waiter's plan that would be better with one of the old members is put off for
+  up to two good polls, while that owner is told. Meanwhile those behind can't take the sessions or
+  free licenses that it would otherwise use. A warning or a save that's still under way isn't waited for.
 - No plan is made, saved or released if someone ahead of its waiter, with no plan of their own, would
   be served first and leave one of its sessions parked for nothing. If all would still be of use, it
   goes on.
-- A waiter gets no plan while another plan is about to free a surplus of a kind that it's short of.
+- A waiter gets no plan while another plan is about to free a surplus of a kind that it's short of,
+  unless its own has already been put off.
 - A session is left alone for the `--idle` time after it's resumed, fails to save, fails to let go or
   its owner can't be warned. It isn't warned while an earlier message about it is undelivered.
 - If a session refuses to let go, or after `--patience` still holds a license or hasn't been listed as

@@ -225,6 +225,7 @@ pub fn Ledger.call_off(edit self, number: Int, obstacle: Obstacle) {
   at = @plans.find_where(plan => plan.number == number) else return
   plan = @plans.remove(at)
   for member in plan.members {
+    @called_off[member.session] = max_polls_put_off
     if plan.committed_at is none {
       @tell(notices.called_off(member.owner, member.session, obstacle))
     } else if @parkings.has(member.session) {  // Otherwise it's back in use, and its owner was told.

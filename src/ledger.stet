@@ -20,6 +20,10 @@ pub data Ledger {
   kept_until: Map<Text, Moment> = Map(),
   // Notices that haven't been delivered yet. A session's latest replaces any earlier one.
   outbox: Map<Text, Notice> = Map(),
+  // Sessions whose plan was just called off, and how many more polls a new plan may wait for each.
+  called_off: Map<Text, Int> = Map(),
+  // Waiters whose plan is waiting for such a session, and how many polls in a row it has.
+  put_off: Map<Text, Int> = Map(),
   history: History = History {},
 }
 
@@ -76,6 +80,9 @@ pub fn Ledger.review(edit self, round: Round) -> List<Job> {
       needs_asking_again(id, @parkings) or not @parkings.has(id)
     }
   }
+
+  // Nobody's plan is put off for more than two polls in a row.
+  claim is_one_poll_later(old @put_off, @put_off)
 
   // An objection lasts for its whole time.
   claim every id, until in old @kept_until {
@@ -141,6 +148,7 @@ pub fn Ledger.review(edit self, round: Round) -> List<Job> {
   @outbox.retain((session, _) => round.survey.sessions.has(session))
 
   var jobs = @make_plans(round).map(plan => Job.carry_out(plan))
+  @age_call_offs()
   resumes = @start_resumes(round)
   jobs += resumes.map(resume => Job.resume(resume, @outbox.get(resume.session)))
   for session, notice in @outbox {

@@ -1,6 +1,9 @@
 // Making plans. A plan is a set of idle sessions that together would let one waiter start.
 part of ledger
 
+// After a call-off, it takes one poll for the plan's job to end, and one to tell its owners.
+const max_polls_put_off = 2
+
 // A session in a plan, as it was when the plan was made.
 pub data Member { session: Text, owner: Text, activity: Int, idle_seconds: u32 }
 
@@ -23,8 +26,9 @@ pub Plan is Json
 
 pub fn Plan.has(self, session: Str) -> Bool { @members.any(member => member.session == session) }
 
+// One that's put off counts, or those behind could take the free licenses that it will need.
 fn Ledger.has_plan_for(self, waiter: Str) -> Bool {
-  @plans.any(plan => plan.waiter.session == waiter)
+  @put_off.has(waiter) or @plans.any(plan => plan.waiter.session == waiter)
 }
 
 // How many free licenses of a kind are left, once each of these waiters who can start already or
@@ -36,7 +40,8 @@ spec fn Ledger.free_after(self, waiters: [Waiter], free: Licenses, kind: Str) ->
   last = waiters.last() else return count(free, kind)
   earlier = waiters[..waiters.size - 1]
   can_start = every other, number in last.needs { number <= @free_after(earlier, free, other) }
-  has_plan = any plan in @plans { plan.waiter.session == last.session }
+  has_plan = @put_off.has(last.session)
+    or any plan in @plans { plan.waiter.session == last.session }
   left = @free_after(earlier, free, kind)
   if can_start or has_plan { max(left - count(last.needs, kind), 0) } else { left }
 }
@@ -93,14 +98,17 @@ fn Ledger.is_overtaken(self, holders: [Holder], intended: Str, survey: Survey) -
   holders.any(holder => holder.holds.all((kind, number) => number <= wasted[kind]))
 }
 
-// A session that's queued for a license only looks idle. One with an undelivered notice has an
-// owner who may be out of reach, and who mustn't get that notice after a new warning.
+// A session that's queued for a license only looks idle.
 fn Ledger.is_available(self, session: Str, round: Round) -> Bool {
   not round.survey.is_queued(session)
-    and not @outbox.has(session)
     and not @is_kept(session, round.now)
-    and not round.busy.has(session)
     and not @plans.any(plan => plan.has(session))
+}
+
+// A session with an undelivered notice has an owner who may be out of reach, and who mustn't get
+// that notice after a new warning.
+fn Ledger.can_warn(self, session: Str, round: Round) -> Bool {
+  not @outbox.has(session) and not round.busy.has(session)
 }
 
 // The tools say that it has been unused for the `--idle` time, and it isn't waiting for a license.
@@ -130,17 +138,30 @@ fn Ledger.idle_holders(self, round: Round) -> List<Holder> {
   })
 }
 
+// Each waiter who's put off now has been for one poll more than before, and for two at most.
+spec fn is_one_poll_later(before: Map<Text, Int>, after: Map<Text, Int>) -> Bool {
+  every waiter, polls in after { polls == (before.get(waiter) else 0) + 1 and polls <= 2 }
+}
+
 // Makes a plan for each waiter whom idle sessions could unblock, in the queue's order, and returns
-// the new plans.
+// the new plans. One is put off if a better one needs an owner who's still to hear of a call-off.
+// Those behind then go on as if it had been made, so that it can still be made later.
 fn Ledger.make_plans(edit self, round: Round) -> List<Plan> {
   claim every plan in result {
     every member in plan.members { is_idle_member(member, round) }
   }
 
   claim every plan in result { not needs_asking_again(plan.waiter.session, @parkings) }
+  claim is_one_poll_later(old @put_off, @put_off)
 
   survey = round.survey
-  var idle = @idle_holders(round)
+  holders = @idle_holders(round)
+  var idle = holders.filter(holder => @can_warn(holder.session, round))
+  untold = holders.filter(
+    holder => @called_off.has(holder.session) and not @can_warn(holder.session, round)
+  )
+  was_put_off = replace(edit @put_off, Map())
+  var surplus_coming = @plans.flat_map(plan => plan.surplus)
   var made = List<Plan>()
   queue = @queue(survey)
   for place, waiter in queue {
@@ -151,26 +172,57 @@ fn Ledger.make_plans(edit self, round: Round) -> List<Plan> {
     short = @shortfall(queue, place, survey.pool.free)
 
     // Another plan's surplus can't be counted on, but it may save parking someone, so wait for it.
-    is_help_coming = @plans.any(plan => plan.surplus.any(kind => short.has(kind)))
+    // A plan that was put off is past that point.
+    polls_waited = was_put_off.get(waiter.session) else 0
+    is_help_coming = polls_waited == 0 and surplus_coming.any(kind => short.has(kind))
     if is_nothing(short) or is_help_coming { continue }
 
     chosen = choice.choose(idle, short) else continue
     if @is_overtaken(chosen, waiter.session, survey) { continue }
+
+    is_worth_waiting = polls_waited < max_polls_put_off
+      and @is_better_with(untold, idle, short, waiter.session, survey)
+    surplus = surplus_kinds(chosen, short)
+    surplus_coming += surplus
+    idle.retain(holder => not chosen.any(member => member.session == holder.session))
+    if is_worth_waiting {
+      @put_off[waiter.session] = polls_waited + 1
+      continue
+    }
 
     @last_plan_number += 1
     plan = Plan {
       number: @last_plan_number,
       waiter,
       members: chosen.map(holder => as_member(holder, survey)),
-      surplus: surplus_kinds(chosen, short),
+      surplus,
     }
 
-    idle.retain(holder => not plan.has(holder.session))
     @plans.push(plan)
     made.push(plan)
   }
 
   made
+}
+
+// Whether this waiter's plan would have one of the `untold` sessions, if they could be warned.
+fn Ledger.is_better_with(
+  self,
+  untold: [Holder],
+  idle: [Holder],
+  short: Licenses,
+  waiter: Str,
+  survey: Survey,
+) -> Bool {
+  not untold.is_empty()
+    and choice.choose(idle + untold, short) is some(best)
+    and best.any(holder => untold.has(holder))
+    and not @is_overtaken(best, waiter, survey)
+}
+
+fn Ledger.age_call_offs(edit self) {
+  for _, edit polls_left in @called_off { polls_left -= 1 }
+  @called_off.retain((_, polls_left) => polls_left > 0)
 }
 
 fn as_member(holder: Holder, survey: Survey) -> Member {

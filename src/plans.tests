@@ -1,11 +1,15 @@
-import ./helpers { round_of, survey_of }
+import ./helpers { committed, of, park, round_of, survey_of }
 
-// Returns the new plans, as in "w: a b, x: c".
-fn Ledger.planned(edit self, survey: Survey) -> Text {
-  plans = @make_plans(round_of(survey, busy: []))
+// As in "w: a b, x: c".
+fn in_words(plans: [Plan]) -> Text {
   plans
     .map(plan => "{plan.waiter.session}: {plan.members.map(it => it.session).sorted().join(" ")}")
     .join(", ")
+}
+
+// Returns the new plans.
+fn Ledger.planned(edit self, survey: Survey) -> Text {
+  in_words(@make_plans(round_of(survey, busy: [])))
 }
 
 fn first_plans(survey: Survey) -> Text {
@@ -79,4 +83,107 @@ test "a waiter whom another plan's surplus may help waits for it" {
   var survey = survey_of([("a", "sim sim"), ("b", "sim")], [("w", "sim"), ("x", "sim")])
   survey.sessions["a"].idle_seconds = 7200
   expect first_plans(survey) == "w: a"
+}
+
+// ## After a call-off
+
+// Like `planned`, but for a whole poll, in which every plan's job is running.
+fn Ledger.polled(edit self, survey: Survey) -> Text {
+  busy = @plans.flat_map(plan => Job.carry_out(plan).sessions())
+  jobs = @review(round_of(survey, busy))
+  expect not jobs.any(job => job is :resume(_, _))
+  in_words(jobs.filter_map(job => if job is :carry_out(plan) { copy plan } else { none }))
+}
+
+// The first waiter's plan has been called off, and nobody has been told yet.
+fn after_call_off(survey: Survey) -> Ledger {
+  var ledger = Ledger {}, earlier = copy survey
+  earlier.pool.queue.truncate(1)
+  _ = ledger.polled(earlier)
+  ledger.call_off(1, :interrupted)
+  ledger
+}
+
+const big_and_small: [(Str, Str)] = [("big", "sim sim"), ("s1", "sim"), ("s2", "sim")]
+
+test "a plan waits for a called-off member until it's told, or for two polls" {
+  survey = survey_of(big_and_small, [("w", "sim sim")])
+  var ledger = after_call_off(survey)
+  polls = each(1, 2)
+  for _ in 0..polls { expect ledger.polled(survey) == "" }
+
+  is_told = polls == 1 or each(true, false)
+  if is_told { ledger.mark_delivered(ledger.outbox["big"]) }
+  expect ledger.polled(survey) == if is_told { "w: big" } else { "w: s1 s2" }
+}
+
+test "nobody waits for a member that's used, kept, no better, or was called off too long ago" {
+  var survey = survey_of(big_and_small, [("w", "sim sim")])
+  var ledger = after_call_off(survey)
+  match each(0..4) {
+    0 => survey.sessions["big"].idle_seconds = 0
+    1 => ledger.keep("big", Moment.epoch() + 1h)
+    2 => survey.pool.queue[0].needs = of("sim")
+    else => for _ in 0..2 { _ = ledger.polled(survey_of(big_and_small, [])) }
+  }
+
+  expect ledger.polled(survey).starts_with("w: s1")
+}
+
+test "a plan that's put off keeps its free licenses from a session that's waiting to resume" {
+  var survey = survey_of(big_and_small + [("b", "wave")], [("w", "sim sim wave")])
+  park(edit survey, "b")
+  var ledger = after_call_off(survey)
+  ledger.parkings["b"] = Parking { ..committed().parkings["b"], is_undone: true }
+  for plans in ["", "", "w: s1 s2"] { expect ledger.polled(survey) == plans }
+}
+
+test "one call-off after another doesn't put a plan off for longer" {
+  survey = survey_of(big_and_small + [("other", "sim sim lint")], [("w", "sim sim"), ("x", "lint")])
+  var ledger = Ledger {}
+  expect ledger.polled(survey) == "w: big, x: other"
+  ledger.plans[1].surplus.clear()
+  ledger.call_off(1, :interrupted)
+  for _ in 0..2 { expect ledger.polled(survey) == "" }
+
+  ledger.call_off(2, :interrupted)
+  expect ledger.polled(survey) == "w: s1 s2"
+}
+
+table Lot | words: Str {
+  sim     | "sim"
+  wave    | "wave"
+  two     | "sim sim"
+  both    | "sim wave"
+  other   | "sim lint"
+}
+
+type Lots = List<Lot> where it.size <= 5
+
+test "if no owner can be reached, everyone has the same plan two polls later as with no wait" (
+  idle: Lots,
+  behind: Lots,
+  free: Lot?,
+) {
+  var survey = survey_of(
+    big_and_small + [("eve", "wave"), ("fay", "wave")],
+    [("w", "sim sim wave")],
+    free?.words else "",
+  )
+  for at, lot in idle {
+    survey.sessions["idle{at}"] = survey.sessions["big"]
+    survey.pool.held["idle{at}"] = of(lot.words)
+  }
+
+  for at, lot in behind {
+    survey.pool.queue.push(Waiter { session: "x{at}", user: "someone", needs: of(lot.words) })
+  }
+
+  var ledger = after_call_off(survey)
+  var hasty = Ledger { ..ledger, called_off: Map() }
+  _ = hasty.polled(survey)
+  for _ in 0..3 { _ = ledger.polled(survey) }
+  for plan in hasty.plans {
+    expect ledger.plans.any(same => same.waiter == plan.waiter and same.members == plan.members)
+  }
 }
