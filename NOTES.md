@@ -1,24 +1,11 @@
 # Notes
 
 ## Open questions
-1. **Which license service and which tools?** SPEC.md names none. The reclaimer calls three small
-   HTTP services, which README.md describes. A site has to put those in front of what it runs.
 2. **Can freed licenses be reserved for the waiter?** It's assumed that they can't. The service hands
    them out as they come in, so even someone behind the waiter may get the first of them. If cy needs
    ann's sim and bob's wave, and dee needs only wave, dee starts if bob lets go first. ann then stays
    parked with her license unused, and cy waits for a new plan. The alternatives are a call that
    reserves licenses, or resuming ann at once, which would make cy wait longer.
-3. **Who may object or resume?** Anyone who can write the reclaimer's folder, for any session.
-4. **What is an hour recovered?** The report gives two numbers: the hours that parked sessions'
-   licenses were out of their hands, and the part of those in which someone else really used them.
-   A kind never counts for more licenses than are free or in use. A session that nobody asks back
-   goes on earning hours for as long as the tools list it. The alternative is a cutoff, such as a day.
-7. **Should one plan serve several waiters?** Each is the smallest for its own waiter. If cy needs sim and
-   dee needs wave, ann (sim) may be parked for cy and bob (sim + wave) for dee, though bob alone would
-   do. Planning them together would park fewer, but one objection would then hold up both.
-8. **Should a resume that's under way keep its license?** It does against those behind it in line. Until
-   its tool has taken the license, a session that's ahead may be resumed with the same one, and the
-   loser has a failed try. The alternative lets a hung resume hold up the rest for `--save-timeout`.
 
 ## Rules that must always hold
 1. My session is parked only as part of a plan that frees everything that some waiter needs, and only
@@ -64,6 +51,8 @@
   while it's waiting to resume, and shows one that was given up like any other parked session.
 - Running `resume` again keeps its place, and makes it a waiter until a poll next finds that a try has
   failed, even one from just before the request. Its owner is then told again.
+- A session that isn't asked for again still counts as someone ahead, with no plan. If it would take
+  only part of the plan of one behind it, that plan waits until its own licenses come free and it's tried.
 - `keep` is refused once the plan has been committed. A later `keep` replaces an earlier one's time.
 - A restart calls off the plans that were being warned or saved. They start over with a new warning.
 - Messages other than warnings are retried until delivered, and may arrive twice. An undelivered one
@@ -72,3 +61,15 @@
   whose resume was given up is listed as parked again, its owner gets `not_resumed`, and not `parked`.
 - Hours count only between two good polls in a row, and go to the UTC day of the later one.
 - A duration in an option is from 100ms to a year.
+
+### Settled by the owner
+- **The services** (question 1). The reclaimer calls three small HTTP services, which README.md
+  describes. A site has to put those in front of what it runs.
+- **Who may object or resume** (3). Anyone who can write the reclaimer's folder, for any session.
+- **An hour recovered** (4). The report gives the hours that parked sessions' licenses were out of their
+  hands, and the part of those in which someone else used them. A kind never counts for more licenses
+  than are free or in use. A session that nobody asks back earns hours for as long as the tools list it.
+- **A plan serves one waiter** (7), and is the smallest for that waiter. If cy needs sim and dee needs
+  wave, ann (sim) may be parked for cy and bob (sim + wave) for dee, though bob alone would do.
+- **A resume that's under way keeps its license only against those behind it** (8). Until its tool has
+  taken the license, a session that's ahead may be resumed with the same one. The loser has a failed try.

@@ -8,7 +8,7 @@ for objections, has every one of them save, checks again, and only then asks the
 |-|-|
 | `reclaimer watch` | Polls, parks and resumes until it's stopped. Several plans run at once |
 | `reclaimer keep SESSION [--for 2h]` | Objects: calls off the session's plan, and keeps it out of others |
-| `reclaimer resume SESSION` | Has the watcher bring a parked session back |
+| `reclaimer resume SESSION` | Has the watcher bring a parked session back. After a failed try, nobody is parked for it until this is run again |
 | `reclaimer status` | Lists the sessions that are warned, parked or kept |
 | `reclaimer report [--since 2027-01-01]` | Shows the license-hours freed, and how many others used |
 
@@ -16,6 +16,9 @@ for objections, has every one of them save, checks again, and only then asks the
 which is how long the tools and the service may take to show that a session has let go. A command exits
 with 1 if it fails or is refused, and with 2 for a wrong option or setting. `keep`, `resume` and `report`
 exit with 101 if they did their work but couldn't print.
+
+After a call-off, the next plan may wait up to two polls for the old one's owners to be told, so that
+their sessions can be chosen again.
 
 Every command needs `RECLAIMER_DIR`, a folder that they share. For a team, give it to the team's
 group with mode 2775, and start the watcher with umask 002.
@@ -66,7 +69,7 @@ session running, the reclaimer can't tell.** The owner has been told that it's r
 
 **`NOTIFY_URL`**: `POST /messages`, with `to`, `session`, `event` and `text`. A 2xx means that the
 owner has been told. The events are `warning`, `called_off`, `parked`, `resumed` and `not_resumed`.
-The last is sent after a 422, and also when a resume first fails and will be tried again.
+The last is sent after a 422, and also at the first failed try since the owner last asked.
 
 ## What's proved
 These follow the numbers of the rules in NOTES.md. They all take the services at their word. What's
@@ -75,10 +78,11 @@ while the watcher is being stopped, are only tested.
 
 1. **A plan is just enough.** At the last check, the sessions that are cleared to let go hold all that
    their plan's waiter lacks, and wouldn't without any one of them. None counts twice. A free license
-   counts only if nobody ahead, who can start or has a plan, needs it. The waiter is in the service's
-   queue, or is a parked session that its owner has asked for. It isn't proved that the waiter
-   then gets those licenses, and it may not (NOTES.md, question 2). Calling off a plan that someone
-   ahead would take part of, and undoing one whose tools don't all let go, are only tested.
+   counts only if nobody ahead, who can start or has a plan (even one that's put off), needs it.
+   The waiter is in the service's queue, or is a parked session that its owner has asked for. It isn't
+   proved that the waiter then gets those licenses, and it may not (NOTES.md, question 2). Calling off a
+   plan that someone ahead would take part of, and undoing one whose tools don't all let go, are only
+   tested.
 2. **The warning comes first.** A session is asked to let go only if it's in the plan that was warned,
    the messenger accepted a warning for each owner in that plan, and then the warning time passed. A
    new plan has only sessions that have been idle for the `--idle` time. The proof can't follow a plan
@@ -109,6 +113,16 @@ while the watcher is being stopped, are only tested.
      the first turn, and one whose try has failed goes behind all the others.
    - Those are single steps. That a session does come back in the end, that the first to ask goes
      first, and that an owner hears of a failed try, are only tested.
+7. **A restore can fail safely.** No poll forgets a session, its checkpoint or a request for it, if its
+   resume call was awaited when the poll began. Keeping track of which calls are awaited is only tested,
+   and so are the messages and the count of parkings.
+8. **Nobody is parked for a broken session.** The poll that shows a failed try marks the session, as
+   does giving it up, and no poll lifts that mark while the session is on record. `resume` does, and
+   leaves its turn alone. No plan is made or committed for a marked session, and none is committed for
+   one whose try has failed since the last poll. That nothing else lifts the mark, and calling off a
+   plan that's under way, are only tested.
+9. **A call-off holds up nobody for long.** No waiter's plan is put off at more than two polls in a row.
+   That it's then made, and that it uses the old plan's members where that's better, are only tested.
 
 ## What's only tested
 The proofs say when a session may be parked. That plans do go ahead is only tested.
