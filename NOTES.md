@@ -51,8 +51,8 @@
   while it's waiting to resume, and shows one that was given up like any other parked session.
 - Running `resume` again keeps its place, and makes it a waiter until a poll next finds that a try has
   failed, even one from just before the request. Its owner is then told again.
-- A session that isn't asked for again still counts as someone ahead, with no plan. If it would take
-  only part of the plan of one behind it, that plan waits until its own licenses come free and it's tried.
+- A session that has failed and isn't asked for again still counts as someone ahead, with no plan. If it
+  would take only part of a plan for one behind it, that plan isn't made until it has had its next try.
 - `keep` is refused once the plan has been committed. A later `keep` replaces an earlier one's time.
 - A restart calls off the plans that were being warned or saved. They start over with a new warning.
 - Messages other than warnings are retried until delivered, and may arrive twice. An undelivered one

@@ -241,8 +241,6 @@ fn Ledger.check_plans(edit self, round: Round) {
   claim are_alike(old @parkings, @parkings)
 
   for plan in copy @plans {
-    invariant are_alike(old @parkings, @parkings)
-
     if plan.committed_at is some(at) {
       @settle(plan, at, round)
       continue

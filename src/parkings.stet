@@ -136,11 +136,6 @@ pub fn Ledger.commit(
   var releases = List<Release>()
   for at, holder in holders {
     invariant releases.map(release => release.session) == holders[..at].map(done => done.session)
-    invariant every done in holders[..at] {
-      @parkings.get(done.session) is some(parking)
-        and parking.stage is :asked
-        and identical(parking.licenses, survey.held_by(done.session))
-    }
 
     session = survey.sessions[holder.session]
     checkpoint = checkpoints.get(holder.session) else fail Obstacle.not_saved
