@@ -1,11 +1,10 @@
 # Notes
 
 ## Open questions
-2. **Can freed licenses be reserved for the waiter?** It's assumed that they can't. The service hands
-   them out as they come in, so even someone behind the waiter may get the first of them. If cy needs
-   ann's sim and bob's wave, and dee needs only wave, dee starts if bob lets go first. ann then stays
-   parked with her license unused, and cy waits for a new plan. The alternatives are a call that
-   reserves licenses, or resuming ann at once, which would make cy wait longer.
+9. **Could `/unreserve` name the reservation that it means?** It names only the session, so a cancel
+   that the service carries out very late could end a newer reservation. It's assumed that the service
+   is done with a cancel once it has answered, or else 30 seconds after the call has ended. One that a
+   kill cuts off has the next plan's warning time.
 
 ## Rules that must always hold
 1. My session is parked only as part of a plan that frees everything that some waiter needs, and only
@@ -19,6 +18,10 @@
 7. My session's way back is never forgotten while the running watcher awaits the answer to its resume.
 8. Once a session's resume has failed, no plan is made or committed for it until it's asked for again.
 9. An owner who can't be reached after a call-off delays nobody's next plan by more than two polls.
+10. With `--reserve`, no session is asked to let go unless the service has promised its plan's waiter
+    everything that it needs.
+11. A license set aside for one session is never counted for another.
+12. Canceling never hits a newer plan's reservation (but see question 9).
 
 ## Other rules
 - Among equally small plans, the one that has been idle longest in total wins. If the search is too
@@ -29,9 +32,9 @@
 - After a call-off, any waiter's plan that would be better with one of the old members is put off for
   up to two good polls, while that owner is told. Meanwhile those behind can't take the sessions or
   free licenses that it would otherwise use. A warning or a save that's still under way isn't waited for.
-- No plan is made, saved or released if someone ahead of its waiter, with no plan of their own, would
-  be served first and leave one of its sessions parked for nothing. If all would still be of use, it
-  goes on.
+- Without `--reserve`, no plan is made, saved or released if someone ahead of its waiter, with no plan
+  of their own, would be served first and leave one of its sessions parked for nothing. If all would
+  still be of use, it goes on. With `--reserve` it always does, since a reservation beats the queue.
 - A waiter gets no plan while another plan is about to free a surplus of a kind that it's short of,
   unless its own has already been put off.
 - A session is left alone for the `--idle` time after it's resumed, fails to save, fails to let go or
@@ -45,14 +48,16 @@
   is refused. If it falls back, it isn't counted or announced as parked again.
 - A resume has failed if the session is parked at the first poll after the call, whatever the tool
   answered, unless it has joined the service's queue. It's tried again, behind all the other sessions
-  that are waiting to resume, and those that haven't failed always go first. Only a 422 gives it up.
+  that are waiting to resume, and those that haven't failed get free licenses first. Only a 422 gives it
+  up.
 - After a failed try, nobody is warned or parked for the session, even if its tool joins the service's
   queue, and a plan for it that isn't committed is called off. Its owner is told once. `status` says so
   while it's waiting to resume, and shows one that was given up like any other parked session.
 - Running `resume` again keeps its place, and makes it a waiter until a poll next finds that a try has
   failed, even one from just before the request. Its owner is then told again.
-- A session that has failed and isn't asked for again still counts as someone ahead, with no plan. If it
-  would take only part of a plan for one behind it, that plan isn't made until it has had its next try.
+- A session that has failed and isn't asked for again still counts as someone ahead, with no plan.
+  Without `--reserve`, if it would take only part of a plan for one behind it, that plan isn't made until
+  it has had its next try.
 - `keep` is refused once the plan has been committed. A later `keep` replaces an earlier one's time.
 - A restart calls off the plans that were being warned or saved. They start over with a new warning.
 - Messages other than warnings are retried until delivered, and may arrive twice. An undelivered one
@@ -62,9 +67,36 @@
 - Hours count only between two good polls in a row, and go to the UTC day of the later one.
 - A duration in an option is from 100ms to a year.
 
+### Giving back
+- If a poll within `--patience` of the commit shows that the waiter has left the service's queue without
+  starting, the plan is undone, even if all its sessions have let go, and even after a restart. If no
+  poll shows it in that time, they stay parked.
+- A waiter has started once a poll shows it holding more of any kind than it held at the commit.
+- A plan for a parked session isn't undone this way, even if its tool had joined the service's queue.
+- Undoing a completed plan leaves out a session that has since been resumed, parked again or given up.
+
+### With `--reserve`
+- A plan reserves after all its saves, and before its last check. If that check lets a session off, or
+  finds that the waiter's needs have changed, the plan reserves again and checks again.
+- If reserving fails, takes over 10 seconds or isn't listed, the plan is called off, and its waiter gets
+  no plan for `--patience`, even after a restart. The sessions may serve other waiters.
+- If the reservation is listed, but it and the plan's sessions don't cover the waiter, the plan is called
+  off as one that "would no longer free enough", and the waiter isn't held back.
+- Set-aside licenses count toward their own waiter's needs, and the report counts them as free. A parked
+  session is resumed once its reservation covers it, whoever is ahead, unless that's being canceled.
+- A reservation is canceled when its plan is called off or undone, when its waiter's resume fails, or if
+  it belongs to no plan. A completed plan's is left for its waiter. Each good poll that lists it sends
+  the cancel, unless one is under way.
+- A waiter may get a new plan while its old reservation is being canceled. Before it reserves, that plan
+  waits for a cancel that's under way, and for 30 seconds after one that got no answer.
+- `status` shows the reservations that the last poll listed. It leaves out the needs of a stray one whose
+  session wasn't waiting.
+
 ### Settled by the owner
 - **The services** (question 1). The reclaimer calls three small HTTP services, which README.md
   describes. A site has to put those in front of what it runs.
+- **Freed licenses can be reserved for the waiter** (2), with `--reserve`. Without it, the service hands
+  them out as they come in, so even someone behind the waiter may get the first of them.
 - **Who may object or resume** (3). Anyone who can write the reclaimer's folder, for any session.
 - **An hour recovered** (4). The report gives the hours that parked sessions' licenses were out of their
   hands, and the part of those in which someone else used them. A kind never counts for more licenses
