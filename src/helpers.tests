@@ -52,12 +52,17 @@ pub fn with_plan() -> Ledger {
 
 pub fn first_plan() -> Plan { with_plan().plans[0] }
 
+pub fn checkpoints() -> Map<Text, Text> { Map.of_pairs([("a", "a.chk"), ("b", "b.chk")]) }
+
 // That ledger, after both have saved and been cleared to let go.
 pub fn committed() -> Ledger {
   var ledger = with_plan()
-  _ = ledger.commit(first_plan(), Map.of_pairs([("a", "a.chk"), ("b", "b.chk")]), blocked(), start)
+  _ = ledger.commit(first_plan(), checkpoints(), blocked(), start)
   ledger
 }
+
+// The same, once w has started, so that it undoes nothing by leaving.
+pub fn handed_over() -> Ledger { Ledger { ..committed(), handovers: [] } }
 
 // The tool lets go of a session, and the service frees its licenses.
 pub fn park(edit survey: Survey, session: Str) {

@@ -1,5 +1,5 @@
 // All that the reclaimer remembers, and the rules for changing it. Nothing here does any I/O.
-part plans, checks, parkings, resuming, requests
+part plans, checks, parkings, handovers, resuming, requests
 
 import json { Json }
 import ./choice { Holder }
@@ -14,6 +14,7 @@ pub data Ledger {
   last_plan_number: Int = 0,
   plans: List<Plan> = [],
   parkings: Map<Text, Parking> = Map(),
+  handovers: List<Handover> = [],
   // The sessions at the last poll, so that an objection with a typo isn't taken as done.
   seen: Set<Text> = Set(),
   // Sessions to leave alone, after an objection or a failure.
@@ -36,7 +37,8 @@ pub data Round {
   // The time since the poll before, or 0 if that one failed. Hours that nobody saw aren't counted.
   elapsed: Duration = 0s,
   min_idle: Duration,
-  // How long the tools and the service may take to show that a plan's sessions have let go.
+  // How long the tools and the service may take to show that a plan's sessions have let go, and
+  // for how long they're given back if its waiter leaves.
   patience: Duration,
   // The sessions that had a job running when the poll began. Each has one job at a time.
   busy: Set<Text>,
@@ -142,6 +144,7 @@ pub fn Ledger.review(edit self, round: Round) -> List<Job> {
   @seen = Set.of(round.survey.sessions.keys())
   @count_hours(round)
   @follow_parkings(round)
+  @follow_handovers(round)
   @follow_resumes(round)
   @check_plans(round)
   @kept_until.retain((_, until) => round.now < until)

@@ -788,14 +788,76 @@ test "a session that turns up in a saved plan isn't parked on another's warning"
   })
 }
 
+// ## Giving back
+
+test "if the waiter leaves as the first release arrives, both sessions are given back" {
+  at_site(() => {
+    Peers.queue_after_release = []
+    _ = watch_for(6m)
+    expect Peers.parked() == ""
+    for id in ["a", "b"] {
+      expect Peers.told(id) == "warning called_off resumed"
+      expect Peers.has_heard(id, "called off: the colleague is no longer waiting.")
+    }
+  })
+}
+
+test "sessions stay parked if their waiter starts, and finishes five polls later" {
+  at_site(() => {
+    _ = watch_for(5m + 80s)
+    Peers.check_in("w")
+    wait(2m)
+    expect Peers.parked() == "a b" and Peers.told("a") == "warning parked"
+  })
+}
+
+// a and b are parked for w, but x has taken a's license while b was letting go.
+fn lose_first_license(command: Str) -> HostProcess {
+  Peers.enqueue("x", "sim")
+  Peers.tools["b"].release_time = 75s
+  watcher = start_command(command)
+  wait(7m)
+  expect Peers.parked() == "a b" and Peers.waiting() == "w"
+  watcher
+}
+
+test "a completed plan is undone if its waiter leaves in time, even across a restart" {
+  at_site(() => {
+    watcher = lose_first_license("watch")
+    (time, news): (Duration, Str) = each((7m, " called_off resumed"), (9m, ""))
+    wait(time)
+    Peers.pool.queue.clear()
+    Peers.check_in("x")
+    _ = restart(watcher, "watch")
+    wait(1m)
+    for id in ["a", "b"] { expect Peers.told(id) == "warning parked{news}" }
+  })
+}
+
+test "a session that has since been parked for someone else isn't given back" {
+  at_site(() => {
+    _ = lose_first_license("watch --idle 1m --patience 1h")
+    Peers.pool.queue[0].needs["rare"] = 1
+    Peers.check_in("x")
+    _ = run_command("resume a")
+    wait(1m)
+    Peers.enqueue("y", "sim")
+    wait(7m)
+    Peers.pool.queue.clear()
+    Peers.check_in("y")
+    wait(1m)
+    expect Peers.parked() == "a" and Peers.told("a") == "warning parked resumed warning parked"
+  })
+}
+
 // ## Failures
 
 const quick_watch = "watch --idle 1m --warning 20s --poll 10s --patience 1m --save-timeout 20s"
 
-fn restart(watcher: HostProcess) -> HostProcess {
+fn restart(watcher: HostProcess, command: Str = quick_watch) -> HostProcess {
   watcher.signal(:kill)
   _ = watcher.wait_for_exit(1s)
-  start_command(quick_watch)
+  start_command(command)
 }
 
 // Everyone else goes home, and each parked session's owner asks for it back.

@@ -20,7 +20,8 @@ pub data Parking {
   checkpoint: Text,
   activity: Int,
   stage: Stage,
-  since: Moment,  // when it reached this stage
+  since: Moment,      // when it reached this stage
+  plan: Int? = none,  // the number of the plan that parked it, which older ledgers don't have
   // Its plan failed after all, so it's to be resumed without being asked for.
   is_undone: Bool = false,
   requested_at: Moment? = none,  // when its owner asked for it back
@@ -147,6 +148,7 @@ pub fn Ledger.commit(
       activity: session.activity,
       stage: :asked,
       since: now,
+      plan: warned.number,
     }
   }
 
@@ -154,6 +156,7 @@ pub fn Ledger.commit(
     if plan.number == warned.number { plan.committed_at = now }
   }
 
+  @begin_handover(warned, survey, now)
   releases
 }
 

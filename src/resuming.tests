@@ -1,9 +1,9 @@
-import ./helpers { awaiting, blocked, committed, of, park, round_of, start, survey_of }
+import ./helpers { awaiting, blocked, committed, handed_over, of, park, round_of, start, survey_of }
 import ./survey { Session }
 
 // a and b have been asked to give up one sim license each.
 fn two_asked() -> Ledger {
-  var ledger = committed()
+  var ledger = handed_over()
   ledger.parkings["b"].licenses = of("sim")
   ledger
 }
@@ -129,7 +129,7 @@ test "nothing is settled until a resume call has ended, whatever the polls show 
   meanwhile: Listings,
   ending: Ending,
 ) {
-  var ledger = committed(), previous = Listing.as_parked, hours = 0.0
+  var ledger = handed_over(), previous = Listing.as_parked, hours = 0.0
   ledger.request_resume("a", start)
   ledger.plans.clear()
   expect ledger.review(round_of(previous.survey(), busy: [])) is [:resume(_, none)]
@@ -207,7 +207,7 @@ type Happening = ask | license_comes_free | license_is_taken | fails_once | give
 type Happenings = List<Happening> where it.size <= 16
 
 test "a session has a plan only if it was asked for since its last failed try" (story: Happenings) {
-  var ledger = committed(), survey = survey_of([("a", ""), ("c", "sim")], [])
+  var ledger = handed_over(), survey = survey_of([("a", ""), ("c", "sim")], [])
   park(edit survey, "a")
   ledger.request_resume("a", start)
   ledger.plans.clear()

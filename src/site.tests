@@ -24,6 +24,9 @@ pub data Tool {
   save_ms: Int = 0,
   cannot_save: Bool = false,
   refuses_release: Bool = false,
+  // It answers a release at once, but takes this long to let go.
+  release_time: Duration = 0s,
+  lets_go_at: Moment? = none,
   ignores_next_release: Bool = false,
   status_after_release: u16 = 200,
   is_unreachable: Bool = false,
@@ -44,6 +47,8 @@ pub shared type Site {
   pub tools: Map<Text, Tool> = Map(),
   pub messages: List<Notice> = [],
   pub saves: Int = 0,
+  // The queue becomes this as the next release arrives.
+  pub queue_after_release: List<Waiter>? = none,
   pub now: Moment = Moment.epoch(),
 }
 
@@ -97,11 +102,16 @@ pub fn Site.told(self, id: Str) -> Text {
   @messages.filter(notice => notice.session == id).map(notice => "{notice.event}").join(" ")
 }
 
+pub fn Site.has_heard(self, id: Str, words: Str) -> Bool {
+  @messages.any(notice => notice.session == id and notice.text.contains(words))
+}
+
 pub Site is Peers {
   fn respond(edit self, request: PeerRequest) -> FakeResponse {
     // The site has a steady clock, since a test may change the date on the reclaimer's machine.
     @now = Moment.epoch() + 24h + 1us * Clock.monotonic_micros()
     @end_failed_restores()
+    @end_releases()
     if request.route == ["GET", "licenses"] { return FakeResponse { body: json.encode(@pool) } }
     if request.route == ["GET", "sessions"] { return @list_sessions() }
 
@@ -160,6 +170,7 @@ fn Site.save(edit self, id: Str) -> FakeResponse {
 }
 
 fn Site.release(edit self, id: Str, checkpoint: Str, activity: Int) -> FakeResponse {
+  if @queue_after_release.take() is some(queue) { @pool.queue = queue }
   edit tool = @tools[id]
   if tool.refuses_release or activity != tool.activity { return FakeResponse { status: 409 } }
   if replace(edit tool.ignores_next_release, false) { return FakeResponse { delay_ms: 60_000 } }
@@ -169,9 +180,19 @@ fn Site.release(edit self, id: Str, checkpoint: Str, activity: Int) -> FakeRespo
   expect tool.checkpoint == checkpoint
   expect tool.warned_at is some(at) and @now - at >= @warning
 
-  tool.is_parked = true
-  if not tool.lingers { @check_in(id) }
+  tool.lets_go_at = @now + tool.release_time
+  @end_releases()
   FakeResponse { status: @tools[id].status_after_release }
+}
+
+fn Site.end_releases(edit self) {
+  for id in @tools.keys() {
+    if @tools[id].lets_go_at is some(at) and at <= @now {
+      @tools[id].lets_go_at = none
+      @tools[id].is_parked = true
+      if not @tools[id].lingers { @check_in(id) }
+    }
+  }
 }
 
 fn Site.resume(edit self, id: Str, checkpoint: Str) -> FakeResponse {
