@@ -30,6 +30,11 @@ spec fn listed(session: Str, kind: Str, survey: Survey) -> Int {
   if survey.pool.held.get(session) is some(held) { count(held, kind) } else { 0 }
 }
 
+// How many licenses of a kind the service says that it has set aside for a session.
+spec fn set_aside(session: Str, kind: Str, survey: Survey) -> Int {
+  if survey.pool.reserved.get(session) is some(reserved) { count(reserved, kind) } else { 0 }
+}
+
 spec fn total_listed(sessions: [Text], kind: Str, survey: Survey) -> Int {
   sessions.sum(session => listed(session, kind, survey))
 }

@@ -2,7 +2,7 @@
 import json { Json }
 import time { Date }
 import unicode
-import ./licenses { Licenses, count, totals }
+import ./licenses { Licenses, totals }
 
 // `reused` is the part of `freed` in which others were using more licenses than they could have had
 // with nothing parked.
@@ -22,19 +22,19 @@ pub fn History.add(
   now: Moment,
   elapsed: Duration,
   given_up: [Licenses],
-  free: Licenses,
+  free: [Licenses],
   in_use: [Licenses],
 ) {
   used = totals(in_use)
+  unused = totals(free)
   span = elapsed.float_seconds() / 3600.0
   for kind, times_given_up in totals(given_up) {
+    spare = unused.get(kind) else 0
+
     // One session after another may have given up the same license.
-    number = min(times_given_up, (used.get(kind) else 0) + count(free, kind))
+    number = min(times_given_up, (used.get(kind) else 0) + spare)
     edit hours = @days.get_or_insert(time.date(now), Day {}).by_kind.get_or_insert(kind, Hours {})
-    hours.add(Hours {
-      freed: F64(number) * span,
-      reused: F64(max(number - count(free, kind), 0)) * span,
-    })
+    hours.add(Hours { freed: F64(number) * span, reused: F64(max(number - spare, 0)) * span })
   }
 }
 

@@ -5,9 +5,9 @@ import ./helpers { of, start }
 fn history() -> History {
   var made = History {}
   made.count_parking(start)
-  made.add(start, 1h, [of("sim"), of("sim")], free: of("sim"), in_use: [of("sim")])
+  made.add(start, 1h, [of("sim"), of("sim")], free: [of("sim")], in_use: [of("sim")])
   made.count_parking(start + 24h)
-  made.add(start + 24h, 30m, [of("wave lint")], free: of("lint lint"), in_use: [of("wave")])
+  made.add(start + 24h, 30m, [of("wave lint")], free: [of("lint lint")], in_use: [of("wave")])
   made
 }
 

@@ -205,11 +205,16 @@ spec fn earning(id: Str, parking: Parking, kind: Str, survey: Survey) -> Int {
 // A license counts only if the service showed it given up at both ends of the time.
 fn Ledger.count_hours(edit self, round: Round) {
   claim History.add.calls.size == 1
-  claim before History.add(_, _, elapsed, counted, free, _) {
-    elapsed == round.elapsed and identical(free, round.survey.pool.free) and every kind: Text {
+  claim before History.add(_, _, elapsed, counted, _, _) {
+    elapsed == round.elapsed and every kind: Text {
       counted.sum(licenses => Int(count(licenses, kind))) == (old @parkings).entry_list()
         .sum(entry => earning(entry.key, entry.value, kind, round.survey))
     }
+  }
+
+  // Nobody is using a license that's set aside.
+  claim before History.add(_, _, _, _, unused, _) {
+    identical(unused, round.survey.pool.reserved.values() + [round.survey.pool.free])
   }
 
   given_up = @parkings.filter_map((id, parking) => {
@@ -218,7 +223,8 @@ fn Ledger.count_hours(edit self, round: Round) {
   })
 
   in_use = round.survey.pool.held.filter((id, _) => not round.survey.is_parked(id)).values()
-  @history.add(round.now, round.elapsed, given_up, round.survey.pool.free, in_use)
+  not_in_use = round.survey.pool.reserved.values() + [round.survey.pool.free]
+  @history.add(round.now, round.elapsed, given_up, not_in_use, in_use)
 }
 
 // A session counts as parked just when the tools say so, and as freed just when the service agrees.

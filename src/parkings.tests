@@ -61,7 +61,7 @@ test "a license earns hours only between two polls that both show it given up" {
 }
 
 // Where some sim licenses are, or were. A batch job holds them without being known to the tools.
-type Whereabouts = free | running | batch_job | lingering | given_up
+type Whereabouts = free | set_aside | running | batch_job | lingering | given_up
 type Lots = List<(Whereabouts, u8)> where it.size <= 6
 
 test "the hours recovered are those that others couldn't have had with nothing parked" (
@@ -73,6 +73,7 @@ test "the hours recovered are those that others couldn't have had with nothing p
     id = "s{at}"
     lot: Licenses = Map.of_pairs([("sim", u32(number))])
     if whereabouts is :free { survey.pool.free.get_or_insert("sim", 0) += number }
+    if whereabouts is :set_aside { survey.pool.reserved[id] = lot }
     if whereabouts is :running | :batch_job | :lingering { survey.pool.held[id] = lot }
     if whereabouts is :running { survey.sessions[id] = blocked().sessions["a"] }
     if whereabouts is :lingering | :given_up {
@@ -80,7 +81,7 @@ test "the hours recovered are those that others couldn't have had with nothing p
       ledger.parkings[id] = Parking { ..committed().parkings["a"], licenses: lot }
     }
 
-    if whereabouts is :free | :running | :batch_job { available += number }
+    if whereabouts is :free | :set_aside | :running | :batch_job { available += number }
     if whereabouts is :running | :batch_job { used += number }
     if whereabouts is :given_up { given_up += number }
   }

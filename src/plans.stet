@@ -163,6 +163,7 @@ fn Ledger.make_plans(edit self, round: Round) -> List<Plan> {
   was_put_off = replace(edit @put_off, Map())
   var surplus_coming = @plans.flat_map(plan => plan.surplus)
   var made = List<Plan>()
+  waiters = @waiters(survey)
   queue = @queue(survey)
   for place, waiter in queue {
     invariant choice.are_distinct(idle)
@@ -193,7 +194,7 @@ fn Ledger.make_plans(edit self, round: Round) -> List<Plan> {
     @last_plan_number += 1
     plan = Plan {
       number: @last_plan_number,
-      waiter,
+      waiter: waiters[place],
       members: chosen.map(holder => as_member(holder, survey)),
       surplus,
     }

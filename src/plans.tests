@@ -28,6 +28,22 @@ test "free licenses make up the rest" {
   expect first_plans(survey) == "w: a"
 }
 
+test "a license that's set aside counts for its own waiter, and for nobody else" {
+  var survey = survey_of([("a", "sim")], [("w", "sim wave"), ("x", "sim wave")])
+  (owner, plans): (Str, Str) = each(("w", "w: a"), ("x", "x: a"), ("gone", ""))
+  survey.pool.reserved[owner] = of("wave")
+  var ledger = Ledger {}
+  expect ledger.planned(survey) == plans
+  expect ledger.plans.all(plan => plan.waiter.needs == of("sim wave"))
+}
+
+test "someone ahead keeps no free license of a kind that's set aside for them already" {
+  idle = [("a", "sim"), ("b", "lint")]
+  var survey = survey_of(idle, [("w", "sim wave"), ("x", "lint wave")], free: "wave")
+  survey.pool.reserved["w"] = of("wave")
+  expect first_plans(survey) == "w: a, x: b"
+}
+
 test "a waiter who can't be helped doesn't hold up the next, or keep a free license from them" {
   survey = survey_of([("a", "sim")], [("w", "sim wave lint"), ("x", "sim wave")], free: "wave")
   expect first_plans(survey) == "x: a"

@@ -16,9 +16,11 @@ spec fn Parking.lacks(self, id: Str, kind: Str, survey: Survey) -> Int {
   max(count(@licenses, kind) - listed(id, kind, survey), 0)
 }
 
-// The service calls free all that it lacks.
+// All that it lacks is free, or set aside for it.
 spec fn Parking.has_room(self, id: Str, survey: Survey) -> Bool {
-  every kind: Text { @lacks(id, kind, survey) <= count(survey.pool.free, kind) }
+  every kind: Text {
+    @lacks(id, kind, survey) <= count(survey.pool.free, kind) + set_aside(id, kind, survey)
+  }
 }
 
 // Its licenses are free, it has no job, and nobody who may be ahead of it wants any of those kinds.
@@ -102,10 +104,28 @@ fn Parking.place_in_line(self) -> (Int, Bool, Moment) {
 }
 
 // Everyone who wants licenses. The service serves its own queue first, so that comes first here.
-fn Ledger.queue(self, survey: Survey) -> List<Waiter> {
+fn Ledger.waiters(self, survey: Survey) -> List<Waiter> {
   claim identical(result, survey.pool.queue + @returning(survey))
 
   survey.pool.queue + @returning(survey)
+}
+
+// The same, with only what each needs beyond its reservation.
+fn Ledger.queue(self, survey: Survey) -> List<Waiter> {
+  // A license that's set aside counts for its own waiter, and for nobody else.
+  spec waiters = @waiters(survey)
+  claim result.size == waiters.size
+  claim every place, waiter in waiters {
+    result[place].session == waiter.session and every kind: Text {
+      count(result[place].needs, kind)
+        == max(count(waiter.needs, kind) - set_aside(waiter.session, kind, survey), 0)
+    }
+  }
+
+  @waiters(survey).map(waiter => Waiter {
+    ..waiter,
+    needs: beyond(waiter.needs, survey.reserved_for(waiter.session)),
+  })
 }
 
 // A resume of this session has failed or been given up, and nobody has asked for it since.

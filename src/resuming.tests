@@ -41,6 +41,19 @@ test "a resume doesn't take a license that a waiter is about to get" {
   expect ledger.resumed([("x", "sim")], free: "sim").is_empty()
 }
 
+test "a session is resumed once its own reservation covers it, whoever is ahead" {
+  var ledger = two_asked(), survey = survey_of([("a", ""), ("b", "")], [("x", "sim")])
+  for at, id in ["a", "b"] {
+    park(edit survey, id)
+    ledger.request_resume(id, start + 1s * at)
+  }
+
+  survey.pool.reserved["b"] = of("")
+  expect ledger.review(round_of(survey, busy: [])).is_empty()
+  survey.pool.reserved["b"] = of("sim")
+  expect ledger.review(round_of(survey, busy: [])) is [:resume(Resume { session: "b", .. }, _)]
+}
+
 test "nobody is parked to undo a failed plan" {
   var ledger = two_asked()
   ledger.call_off(1, :not_released)

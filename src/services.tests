@@ -26,6 +26,11 @@ test "a survey joins the two answers" {
     == Session { owner: "ann", state: :running, idle_seconds: 60, activity: 7 }
 }
 
+test "reservations are read, even one that has nothing yet" {
+  found = surveyed(`"free": {}, "held": {}, "queue": [], "reserved": {"w": {"sim": 1}, "x": {}}`)
+  expect found.reserved_for("w") == of("sim") and found.pool.reserved.has("x")
+}
+
 test "an answer that's incomplete or makes no sense is refused" {
   waiter = `{"session": "w", "user": "bo", "needs": {"sim": 1}}`
   expect surveyed(

@@ -6,8 +6,13 @@ import ./licenses { Licenses }
 pub data Waiter is Json { session: Text, user: Text, needs: Licenses }
 
 // The license service's answer. `held` is by session, and the queue's first waiter is served first.
-pub data Pool is Json { free: Licenses, held: Map<Text, Licenses>, queue: List<Waiter> }
-  where has_no_repeats(queue), "a session is in the queue twice"
+pub data Pool is Json {
+  free: Licenses,
+  held: Map<Text, Licenses>,
+  queue: List<Waiter>,
+  // What each session's reservation has set aside so far. That's in neither `free` nor `held`.
+  reserved: Map<Text, Licenses> = Map(),
+} where has_no_repeats(queue), "a session is in the queue twice"
 
 pub type State = running | parked
 
@@ -22,6 +27,10 @@ fn has_no_repeats(queue: [Waiter]) -> Bool {
 }
 
 pub fn Survey.held_by(self, session: Str) -> Licenses { @pool.held.get(session) else Licenses() }
+
+pub fn Survey.reserved_for(self, session: Str) -> Licenses {
+  @pool.reserved.get(session) else Licenses()
+}
 
 pub fn Survey.is_parked(self, session: Str) -> Bool {
   @sessions.get(session)?.state is some(:parked)
