@@ -1,5 +1,5 @@
 // All that the reclaimer remembers, and the rules for changing it. Nothing here does any I/O.
-part plans, checks, parkings, handovers, resuming, requests
+part plans, checks, reservations, parkings, handovers, resuming, requests
 
 import json { Json }
 import ./choice { Holder }
@@ -25,6 +25,8 @@ pub data Ledger {
   called_off: Map<Text, Int> = Map(),
   // Waiters whose plan is waiting for such a session, and how many polls in a row it has.
   put_off: Map<Text, Int> = Map(),
+  // Waiters who get no plan for now, since their licenses couldn't be reserved.
+  held_back_until: Map<Text, Moment> = Map(),
   history: History = History {},
 }
 
@@ -148,6 +150,7 @@ pub fn Ledger.review(edit self, round: Round) -> List<Job> {
   @follow_resumes(round)
   @check_plans(round)
   @kept_until.retain((_, until) => round.now < until)
+  @held_back_until.retain((_, until) => round.now < until)
   @outbox.retain((session, _) => round.survey.sessions.has(session))
 
   var jobs = @make_plans(round).map(plan => Job.carry_out(plan))

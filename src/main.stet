@@ -17,7 +17,7 @@ claim before Watcher.sit_out_warning(_) inside Watcher.park { Watcher.warn_owner
 claim before Services.save(_, _, _) inside Watcher.park { Watcher.sit_out_warning returned _ }
 
 // The last check uses a poll that began after the saves had ended.
-claim before Ledger.commit(_, _, _, survey, _, _) inside Watcher.park {
+claim before Ledger.commit(_, _, _, survey, _, _, _) inside Watcher.park {
   Watcher.save_all returned _
     and after Watcher.save_all(_, _) returned _ {
       any Services.survey(_) returned polled { identical(polled, survey) }
@@ -26,8 +26,8 @@ claim before Ledger.commit(_, _, _, survey, _, _) inside Watcher.park {
 
 // A session is asked to let go only if that check cleared it, and its checkpoint is on disk.
 claim before Services.release(_, release) inside Watcher.park {
-  (any Ledger.commit(_, _, _, _, _, _) returned releases { releases.has(release) })
-    and after Ledger.commit(_, _, _, _, _, _) returned _ {
+  (any Ledger.commit(_, _, _, _, _, _, _) returned releases { releases.has(release) })
+    and after Ledger.commit(_, _, _, _, _, _, _) returned _ {
       any Store.save(_, saved) returned _ {
         saved.parkings.get(release.session)?.checkpoint == release.checkpoint
       }
@@ -45,7 +45,7 @@ claim before Services.release(_, release) inside Watcher.park {
 // So has every other session that was cleared. `Ledger.commit` claims that those are the whole
 // plan.
 claim before Services.release(_, _) inside Watcher.park {
-  every Ledger.commit(_, _, _, _, _, _) returned releases {
+  every Ledger.commit(_, _, _, _, _, _, _) returned releases {
     every cleared in releases {
       any Services.save(_, session, _) returned _ { session == cleared.session }
     }
@@ -56,7 +56,7 @@ claim before Services.release(_, _) inside Watcher.park {
 // These four may, and each has its own claims about when.
 claim before Store.save(_, changed) inside Store.change, Store.become_watcher {
   (any Ledger.review(ledger, _) returned _ { identical(ledger, changed) })
-    or (any Ledger.commit(ledger, _, _, _, _, _) returned _ { identical(ledger, changed) })
+    or (any Ledger.commit(ledger, _, _, _, _, _, _) returned _ { identical(ledger, changed) })
     or (any Ledger.keep(ledger, _, _) returned _ { identical(ledger, changed) })
     or (any Ledger.give_up_resuming(ledger, _) returned _ { identical(ledger, changed) })
     or every Store.load(_) returned loaded {
@@ -66,7 +66,7 @@ claim before Store.save(_, changed) inside Store.change, Store.become_watcher {
 
 // Those four start from what was saved.
 claim before Ledger.review(ledger, _) inside Store.change { is_as_loaded(ledger) }
-claim before Ledger.commit(ledger, _, _, _, _, _) inside Store.change { is_as_loaded(ledger) }
+claim before Ledger.commit(ledger, _, _, _, _, _, _) inside Store.change { is_as_loaded(ledger) }
 claim before Ledger.keep(ledger, _, _) inside Store.change { is_as_loaded(ledger) }
 claim before Ledger.give_up_resuming(ledger, _) inside Store.change { is_as_loaded(ledger) }
 
@@ -91,6 +91,7 @@ claim never uses network except [
   Services.survey,
   Services.notify,
   Services.save,
+  Services.reserve,
   Services.release,
   Services.resume,
 ]

@@ -5,7 +5,8 @@ import server/scenarios {
 }
 import tasks
 import unix
-import ./site { Restore, Site }
+import ./helpers { of }
+import ./site { Reply, Restore, Site }
 
 with scenarios
 with Peers = Site {}
@@ -785,6 +786,123 @@ test "a session that turns up in a saved plan isn't parked on another's warning"
     replace_member_b("d")
     wait(6m)
     expect Peers.saves == 0 and Peers.parked() == ""
+  })
+}
+
+// ## Reserving
+
+const reserving_watch = "watch --reserve"
+
+fn reserve_for(time: Duration) -> HostProcess {
+  Peers.is_reserving = true
+  process = start_command(reserving_watch)
+  wait(time)
+  process
+}
+
+// The kinds of call that the license service and the tools have had, in order.
+fn calls() -> Text { Peers.calls.map(call => "{call.cut(' ').0}").join(" ") }
+
+test "a reservation keeps the first license from someone behind the waiter" {
+  at_site(() => {
+    Peers.enqueue("x", "sim")
+    Peers.tools["b"].release_time = 75s
+    _ = reserve_for(330s)
+    expect calls() == "save save reserve release release"
+    expect Peers.reserve_bodies
+      == [`{"session":"w","needs":{"sim":1,"wave":1},"from":["a","b"],"seconds":660}`]
+    expect Peers.parked() == "a" and Peers.waiting() == "w x"
+
+    wait(2m)
+    expect Peers.parked() == "a b" and Peers.waiting() == "x" and Peers.calls.size == 5
+  })
+}
+
+test "a free license is set aside at once, for the plan that counted on it" {
+  at_site(() => {
+    Peers.pool.free = of("sim")
+    Peers.enqueue("x", "sim lint")
+    Peers.tools["b"].save_ms = 150_000
+    Peers.tools["b"].release_time = 1m
+    _ = reserve_for(6m)
+    expect Peers.waiting() == "w" and Peers.reserve_bodies[0].contains(`"from":["a","c"]`)
+
+    wait(2m)
+    expect Peers.reserve_bodies[1].contains(`"from":["b"]`)
+    expect Peers.pool.reserved["w"] == of("sim") and Peers.pool.free["sim"] == 0
+    wait(1m)
+    expect Peers.waiting() == "" and ["a", "b", "c"].all(id => Peers.told(id) == "warning parked")
+  })
+}
+
+test "if the last check lets a session off, the plan reserves again for the rest" {
+  at_site(() => {
+    Peers.tools["b"].save_ms = 60_000
+    _ = reserve_for(330s)
+    Peers.pool.free = of("sim")
+    wait(1m)
+    expect calls() == "save save reserve reserve release"
+    expect Peers.reserve_bodies[1].contains(`"from":["b"]`)
+    expect Peers.waiting() == "" and Peers.told("a") == "warning called_off"
+  })
+}
+
+test "if the waiter needs more by the last check, the plan reserves that too" {
+  at_site(() => {
+    Peers.add_idle("a", "sim sim")
+    Peers.tools["b"].save_ms = 60_000
+    Peers.tools["b"].release_time = 30s
+    Peers.enqueue("x", "sim")
+    _ = reserve_for(330s)
+    Peers.pool.queue[0].needs = of("sim sim wave")
+    wait(2m)
+    expect calls() == "save save reserve reserve release release" and Peers.waiting() == "x"
+  })
+}
+
+fn each_failed_reserve() -> Reply {
+  each(
+    Reply { status: 500, has_effect: false },
+    Reply { delay: 1h, has_effect: false },
+    Reply { has_effect: false },
+  )
+}
+
+test "if reserving fails, nobody lets go, and the waiter is held back even across a restart" {
+  at_site(() => {
+    Peers.next_reserves = [each_failed_reserve()]
+    watcher = reserve_for(6m)
+    expect calls() == "save save reserve"
+    for id in ["a", "b"] {
+      expect Peers.has_heard(id, "the licenses couldn't be reserved")
+    }
+
+    _ = restart(watcher, reserving_watch)
+    wait(535s)
+    expect Peers.told("a") == "warning called_off" and Peers.told("b") == "warning called_off"
+    wait(35s)
+    expect Peers.told("a") == "warning called_off warning"
+  })
+}
+
+test "the sessions of a waiter who's held back may serve another" {
+  at_site(() => {
+    Peers.next_reserves = [each_failed_reserve()]
+    _ = reserve_for(6m)
+    Peers.enqueue("x", "sim")
+    wait(6m)
+    expect Peers.parked() == "a" and Peers.waiting() == "w"
+  })
+}
+
+test "the report counts a license that's set aside as freed, but not as used" {
+  at_site(() => {
+    Peers.pool.held["a"]["sim"] = 3600
+    Peers.pool.queue[0].needs["sim"] = 3600
+    Peers.tools["b"].release_time = 5m
+    _ = reserve_for(5m + 150s)
+    row = run_command("report").stdout.lines()[1].words().map(word => "{word}")
+    expect row[0] == "sim" and (row[1].to_float() else 0.0) > 120.0 and row[2] == "0.00"
   })
 }
 

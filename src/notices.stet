@@ -18,6 +18,7 @@ pub table Obstacle | reason: Str {
   not_warned       | "an owner couldn't be warned"
   not_checked      | "the sessions couldn't be checked again"
   not_saved        | "a session in the plan couldn't save"
+  not_reserved     | "the licenses couldn't be reserved"
   not_released     | "a session in the plan didn't give up its licenses"
   ended            | "the plan has ended already"
   interrupted      | "the reclaimer was interrupted"

@@ -1,4 +1,4 @@
-// Carries out one plan: warn, wait, check, save, check, release.
+// Carries out one plan: warn, wait, check, save, reserve, check, release.
 part of watcher
 
 // Long enough to commit a plan and send its releases, retries included.
@@ -10,7 +10,13 @@ data Blame { session: Text, obstacle: Obstacle }
 fn Watcher.carry_out(self, plan: Plan) {
   tasks.cancel_when(() => @park(plan), () => @wait_for_end(plan.number)) catch failure {
     match failure {
-      Obstacle(obstacle) => @store.change((edit ledger) => ledger.call_off(plan.number, obstacle))
+      Obstacle(obstacle) => @store.change((edit ledger) => {
+        if obstacle is :not_reserved {
+          ledger.held_back_until[plan.waiter.session] = Clock.now() + @timing.patience
+        }
+
+        ledger.call_off(plan.number, obstacle)
+      })
       // Resting it lets the waiter's next plan try other sessions.
       Blame(blame) => @store.change((edit ledger) => {
         ledger.rest(blame.session, Clock.now() + @timing.idle)
@@ -59,13 +65,25 @@ fn Watcher.park(self, plan: Plan) {
   @warn_owners(plan)
   @sit_out_warning()
 
-  survey = @fresh_survey()
-  needed = @store.change((edit ledger) => {
+  var survey = @fresh_survey()
+  needed = @confirm(plan, survey)
+  checkpoints = @save_all(needed.map(holder => copy holder.session))
+  loop {
+    promised = if @timing.reserve { @reserve(plan, survey) } else { none }
+    survey = @fresh_survey()
+    @commit_and_release(plan, checkpoints, survey, promised) catch Outdated(_) {
+      _ = @confirm(plan, survey)  // A commit that fails isn't saved, so it has let nobody off.
+      continue
+    }
+
+    return
+  }
+}
+
+fn Watcher.confirm(self, plan: Plan, survey: Survey) -> List<Holder> {
+  @store.change((edit ledger) => {
     ledger.confirm(plan, survey, Clock.now(), Busy.snapshot().awaited)
   })
-
-  checkpoints = @save_all(needed.map(holder => copy holder.session))
-  @commit_and_release(plan, checkpoints)
 }
 
 fn Watcher.warn_owners(self, plan: Plan) {
@@ -133,13 +151,29 @@ fn Watcher.save(self, session: Str) -> Text {
   }
 }
 
-fn Watcher.commit_and_release(self, plan: Plan, checkpoints: Map<Text, Text>) {
-  survey = @fresh_survey()
+// Returns what the service has promised.
+fn Watcher.reserve(self, plan: Plan, survey: Survey) -> Reserve {
+  reserve = @store.load().to_reserve(plan, survey, @timing.patience)
+  @services.reserve(reserve) catch e {
+    if tasks.is_canceled() { fail Obstacle.interrupted }
+    log_failure("plan {plan.number}: can't reserve for {reserve.session}: {e}")
+    fail Obstacle.not_reserved
+  }
 
+  reserve
+}
+
+fn Watcher.commit_and_release(
+  self,
+  plan: Plan,
+  checkpoints: Map<Text, Text>,
+  survey: Survey,
+  promised: Reserve?,
+) {
   // A signal mustn't leave half of a plan released.
   refusals = tasks.uncanceled(finishing_time, () => {
     releases = @store.change((edit ledger) => {
-      ledger.commit(plan, checkpoints, survey, Clock.now(), Busy.snapshot().awaited)
+      ledger.commit(plan, checkpoints, survey, Clock.now(), Busy.snapshot().awaited, promised)
     })
 
     tasks.map(releases, release => @release(release))

@@ -48,7 +48,8 @@ spec fn Ledger.is_whole_plan(self, releases: [Release], number: Int) -> Bool {
 }
 
 // The point of no return. It checks the plan once more, and records each session as asked to let
-// go. `checkpoints` has each member's save.
+// go. `checkpoints` has each member's save. With `--reserve`, `promised` is what the service has
+// agreed to set aside.
 pub fn Ledger.commit(
   edit self,
   warned: Plan,
@@ -56,6 +57,7 @@ pub fn Ledger.commit(
   survey: Survey,
   now: Moment,
   awaited: Set<Text> = Set(),
+  promised: Reserve? = none,
 ) -> List<Release> {
   // Only members are released, and only if each was warned, is unused since and has no objection.
   claim if succeeds {
@@ -134,6 +136,8 @@ pub fn Ledger.commit(
   claim @keeps_objections_of(old self)
 
   holders = @confirm(warned, survey, now, awaited)
+  if promised is some(reserve) { @check_reservation(reserve, holders, survey) }
+
   var releases = List<Release>()
   for at, holder in holders {
     invariant releases.map(release => release.session) == holders[..at].map(done => done.session)

@@ -170,6 +170,7 @@ fn Ledger.make_plans(edit self, round: Round) -> List<Plan> {
     invariant every holder in idle { is_long_idle(holder.session, round) }
 
     if @has_plan_for(waiter.session) or not @may_have_plan(waiter.session, survey) { continue }
+    if @is_held_back(waiter.session, round.now) { continue }
     short = @shortfall(queue, place, survey.pool.free)
 
     // Another plan's surplus can't be counted on, but it may save parking someone, so wait for it.

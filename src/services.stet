@@ -4,7 +4,7 @@ import json { Json }
 import settings
 import tasks
 import web
-import ./ledger { Release, Resume }
+import ./ledger { Release, Reserve, Resume }
 import ./notices { Notice }
 import ./survey { Pool, Session, Survey }
 
@@ -82,6 +82,13 @@ pub fn Services.save(self, session: Str, time_limit: Duration) -> Text {
   }
 
   response.parse_json<SaveReply>().checkpoint
+}
+
+pub fn Services.reserve(self, reserve: Reserve) {
+  status = @licenses.post("/reserve", :json(json.encode(reserve))).status
+  if status != 200 {
+    fail error.other("the license service answered {status} and not 200")
+  }
 }
 
 pub fn Services.release(self, release: Release) {

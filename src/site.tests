@@ -3,7 +3,8 @@
 import json
 import server/scenarios { FakeResponse, PeerRequest, Peers }
 import ./helpers { of }
-import ./licenses { Licenses }
+import ./ledger { Reserve }
+import ./licenses { Licenses, count }
 import ./notices { Notice }
 import ./survey { Pool, Session, Waiter }
 
@@ -40,6 +41,9 @@ pub data Tool {
   falls_back_at: Moment? = none,
 }
 
+// How the service answers a call about a reservation, and whether it carries the call out.
+pub data Reply { status: u16 = 200, delay: Duration = 0s, has_effect: Bool = true }
+
 // Session "a" belongs to "a-owner".
 pub shared type Site {
   pub warning: Duration = 5m,
@@ -49,6 +53,13 @@ pub shared type Site {
   pub saves: Int = 0,
   // The queue becomes this as the next release arrives.
   pub queue_after_release: List<Waiter>? = none,
+  // It's set if the watcher has `--reserve`.
+  pub is_reserving: Bool = false,
+  pub promises: Map<Text, (Reserve, Moment)> = Map(),
+  pub next_reserves: List<Reply> = [],
+  pub reserve_bodies: List<Text> = [],
+  // Every call but the polls and the messages, as in "save a".
+  pub calls: List<Text> = [],
   pub now: Moment = Moment.epoch(),
 }
 
@@ -74,9 +85,49 @@ pub fn Site.touch(edit self, id: Str) {
 pub fn Site.check_in(edit self, id: Str) {
   for kind, number in @pool.held.swap_remove(id) else Map() {
     @pool.free.get_or_insert(kind, 0) += number
+    for (reserve, _) in @promises.values() {
+      if reserve.from.has(id) { @set_aside(reserve, kind, number) }
+    }
   }
 
   @serve()
+}
+
+// Moves up to this many free licenses into a reservation.
+fn Site.set_aside(edit self, reserve: Reserve, kind: Str, at_most: Int) {
+  lacking = count(reserve.needs, kind) - count(@pool.reserved[reserve.session], kind)
+  number = min(at_most, Int(min(lacking, count(@pool.free, kind))))
+  if number <= 0 { return }
+  @pool.free[kind] -= u32(number)
+  @pool.reserved[reserve.session].get_or_insert(kind, 0) += u32(number)
+}
+
+fn Site.held_by(self, sessions: [Text], kind: Str) -> Int {
+  sessions.sum(id => Int(count(@pool.held.get(id) else Map(), kind)))
+}
+
+pub fn Site.begin_reservation(edit self, reserve: Reserve) {
+  @end_reservation(reserve.session)
+  @promises[reserve.session] = (reserve, @now + 1s * reserve.seconds)
+  @pool.reserved[reserve.session] = Map()
+  for kind, number in reserve.needs {
+    @set_aside(reserve, kind, number - @held_by(reserve.from, kind))
+  }
+}
+
+fn Site.end_reservation(edit self, id: Str) {
+  @promises.swap_remove(id)
+  for kind, number in @pool.reserved.swap_remove(id) else Map() {
+    @pool.free.get_or_insert(kind, 0) += number
+  }
+}
+
+fn Site.expire_reservations(edit self) {
+  for (reserve, until) in @promises.values() {
+    if until > @now { continue }
+    @end_reservation(reserve.session)
+    @serve()
+  }
 }
 
 pub fn Site.serve(edit self) {
@@ -88,7 +139,12 @@ pub fn Site.serve(edit self) {
 }
 
 fn Site.check_out(edit self, id: Str, needs: Licenses) -> Bool {
-  if needs.any((kind, number) => number > (@pool.free.get(kind) else 0)) { return false }
+  own = @pool.reserved.get(id) else Map()
+  if needs.any((kind, number) => number > count(@pool.free, kind) + count(own, kind)) {
+    return false
+  }
+
+  @end_reservation(id)
   for kind, number in needs { @pool.free[kind] -= number }
   @pool.held[id] = needs
   true
@@ -112,14 +168,17 @@ pub Site is Peers {
     @now = Moment.epoch() + 24h + 1us * Clock.monotonic_micros()
     @end_failed_restores()
     @end_releases()
+    @expire_reservations()
     if request.route == ["GET", "licenses"] { return FakeResponse { body: json.encode(@pool) } }
     if request.route == ["GET", "sessions"] { return @list_sessions() }
 
     id = request.text_at("session")
+    if request.route != ["POST", "messages"] { @calls.push("{request.route[1]} {id}") }
     match request.route {
       ["POST", "messages"] =>
         @message(json.try_decode<Notice>(request.body) else panic("not a notice"))
       ["POST", "save"] => @save(id)
+      ["POST", "reserve"] if @is_reserving and request.peer == "licenses" => @reserve(request.body)
       ["POST", "release"] => @release(id, request.text_at("checkpoint"), request.int_at("activity"))
       ["POST", "resume"] => @resume(id, request.text_at("checkpoint"))
       else => panic("there's no such call")
@@ -167,6 +226,17 @@ fn Site.save(edit self, id: Str) -> FakeResponse {
     body: json.object().put("checkpoint", checkpoint).finish(),
     delay_ms: tool.save_ms,
   }
+}
+
+fn Site.reserve(edit self, body: Str) -> FakeResponse {
+  @reserve_bodies.push(body)
+  reply = if @next_reserves.is_empty() { Reply {} } else { @next_reserves.remove(0) }
+  if reply.has_effect {
+    @begin_reservation(json.try_decode<Reserve>(body) else panic("not a reservation"))
+    @serve()
+  }
+
+  FakeResponse { status: reply.status, delay_ms: reply.delay.ms() }
 }
 
 fn Site.release(edit self, id: Str, checkpoint: Str, activity: Int) -> FakeResponse {

@@ -6,7 +6,8 @@ import cli
 import queue
 import system { unquoted_line }
 import tasks
-import ./ledger { Job, Ledger, Member, Plan, Release, Resume, Round }
+import ./choice { Holder }
+import ./ledger { Job, Ledger, Member, Outdated, Plan, Release, Reserve, Resume, Round }
 import ./notices { Notice, Obstacle }
 import ./services { Services }
 import ./store { Store }
@@ -20,6 +21,7 @@ pub data Timing is cli.Cli {
   poll: Period = 15s,          // the time between polls
   save_timeout: Period = 10m,  // how long a tool may take to save or to resume
   patience: Period = 10m,      // how long it may take to confirm that a session has let go
+  reserve: Bool,               // have the license service set aside what's freed for each waiter
 }
 
 pub data Watcher { services: Services, store: Store, timing: Timing }
