@@ -229,6 +229,7 @@ pub fn Ledger.call_off(edit self, number: Int, obstacle: Obstacle) {
 
   at = @plans.find_where(plan => plan.number == number) else return
   plan = @plans.remove(at)
+  @abandon_reservation(number)
   for member in plan.members {
     @called_off[member.session] = max_polls_put_off
     if plan.committed_at is none {

@@ -37,6 +37,7 @@ fn Ledger.follow_handovers(edit self, round: Round) {
 // Undoes a plan, whether or not it has been completed.
 fn Ledger.give_back(edit self, number: Int) {
   @call_off(number, :waiter_gone)
+  @abandon_reservation(number)
   for id, parking in @parkings.filter((_, parking) => parking.plan == number) {
     if parking.is_undone or parking.is_given_up { continue }
     @parkings[id].is_undone = true

@@ -25,6 +25,8 @@ pub data Ledger {
   called_off: Map<Text, Int> = Map(),
   // Waiters whose plan is waiting for such a session, and how many polls in a row it has.
   put_off: Map<Text, Int> = Map(),
+  // The number of the plan that each waiter's reservation belongs to. Any other is to be canceled.
+  reserved_by: Map<Text, Int> = Map(),
   // Waiters who get no plan for now, since their licenses couldn't be reserved.
   held_back_until: Map<Text, Moment> = Map(),
   history: History = History {},
@@ -46,6 +48,10 @@ pub data Round {
   busy: Set<Text>,
   // Those of them whose resume call hadn't ended yet, by an answer or a timeout.
   awaited: Set<Text>,
+  // The watcher has `--reserve`.
+  is_reserving: Bool = false,
+  // The waiters whose reservation was being canceled when the poll began.
+  canceling: Set<Text> = Set(),
 }
 
 // Slow work that the watcher does beside its polling.
@@ -54,12 +60,14 @@ pub type Job =
   // It takes along the session's undelivered notice, since it may be due again at every poll.
   | resume(Resume, Notice?)
   | deliver(Notice)
+  | unreserve(waiter: Text)
 
 pub fn Job.sessions(self) -> List<Text> {
   match self {
     :carry_out(plan) => plan.members.map(member => member.session)
     :resume(resume, _) => [resume.session]
     :deliver(notice) => [notice.session]
+    :unreserve(_) => []
   }
 }
 
@@ -149,6 +157,7 @@ pub fn Ledger.review(edit self, round: Round) -> List<Job> {
   @follow_handovers(round)
   @follow_resumes(round)
   @check_plans(round)
+  @follow_reservations(round.survey)
   @kept_until.retain((_, until) => round.now < until)
   @held_back_until.retain((_, until) => round.now < until)
   @outbox.retain((session, _) => round.survey.sessions.has(session))
@@ -160,6 +169,12 @@ pub fn Ledger.review(edit self, round: Round) -> List<Job> {
   for session, notice in @outbox {
     is_resuming = resumes.any(resume => resume.session == session)
     if not round.busy.has(session) and not is_resuming { jobs.push(:deliver(notice)) }
+  }
+
+  for waiter, _ in round.survey.pool.reserved {
+    if @is_to_cancel(waiter, round) and not round.canceling.has(waiter) {
+      jobs.push(:unreserve(waiter))
+    }
   }
 
   jobs

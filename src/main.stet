@@ -92,6 +92,7 @@ claim never uses network except [
   Services.notify,
   Services.save,
   Services.reserve,
+  Services.unreserve,
   Services.release,
   Services.resume,
 ]

@@ -6,6 +6,7 @@ import server/scenarios {
 import tasks
 import unix
 import ./helpers { of }
+import ./ledger { Reserve }
 import ./site { Reply, Restore, Site }
 
 with scenarios
@@ -792,6 +793,7 @@ test "a session that turns up in a saved plan isn't parked on another's warning"
 // ## Reserving
 
 const reserving_watch = "watch --reserve"
+const refusal = Reply { status: 500, has_effect: false }
 
 fn reserve_for(time: Duration) -> HostProcess {
   Peers.is_reserving = true
@@ -861,11 +863,7 @@ test "if the waiter needs more by the last check, the plan reserves that too" {
 }
 
 fn each_failed_reserve() -> Reply {
-  each(
-    Reply { status: 500, has_effect: false },
-    Reply { delay: 1h, has_effect: false },
-    Reply { has_effect: false },
-  )
+  each(refusal, Reply { delay: 1h, has_effect: false }, Reply { has_effect: false })
 }
 
 test "if reserving fails, nobody lets go, and the waiter is held back even across a restart" {
@@ -906,12 +904,108 @@ test "the report counts a license that's set aside as freed, but not as used" {
   })
 }
 
+// ## Canceling
+
+test "an undone plan's reservation is canceled in the end, and only then is its session resumed" {
+  at_site(() => {
+    Peers.tools["b"].refuses_release = true
+    Peers.next_cancels = List.filled(3, refusal)
+    watcher = reserve_for(5m)
+    expect becomes_true(1m, () => Peers.next_cancels.size == 1)
+    _ = restart(watcher, reserving_watch)
+    wait(2m)
+    expect calls().ends_with("release unreserve unreserve unreserve unreserve resume")
+    expect Peers.parked() == ""
+  })
+}
+
+test "a reservation that a kill leaves behind is canceled, and the plan starts over" {
+  at_site(() => {
+    Peers.next_reserves = [Reply { delay: 9s }]
+    watcher = reserve_for(305s)
+    expect Peers.pool.reserved.has("w")
+    _ = restart(watcher, reserving_watch)
+    wait(310s)
+    expect calls() == "save save reserve unreserve"
+
+    wait(1m)
+    expect calls() == "save save reserve unreserve save save reserve release release"
+    expect Peers.waiting() == ""
+    for id in ["a", "b"] { expect Peers.told(id) == "warning called_off warning parked" }
+  })
+}
+
+test "an objection or a timeout during the reserve call has the reservation canceled" {
+  at_site(() => {
+    is_objection = each(true, false)
+    Peers.next_reserves = [Reply { delay: if is_objection { 6s } else { 1h } }]
+    _ = reserve_for(305s)
+    if is_objection { expect run_command("keep b").exit_code == 0 }
+    wait(1m)
+    expect calls() == "save save reserve unreserve" and Peers.pool.reserved.is_empty()
+  })
+}
+
+fn leave_stray(session: Str, needs: Str) {
+  Peers.begin_reservation(Reserve { session, needs: of(needs), from: [], seconds: 1_000_000 })
+}
+
+test "without --reserve, not even a stray reservation is canceled" {
+  at_site(() => {
+    leave_stray("x", "sim")
+    _ = watch_for(6m)
+    expect calls() == "save save release release"
+  })
+}
+
+test "a slow cancel holds up no other waiter, and doesn't hit the next plan's reservation" {
+  at_site(() => {
+    Peers.is_reserving = true
+    Peers.warning = 2s
+    Peers.enqueue("x", "lint")
+    Peers.enqueue("y", "sim")
+    Peers.tools["b"].release_time = 1m
+    leave_stray("w", "sim wave")
+
+    // The longer one is carried out well after its call has timed out.
+    Peers.next_cancels = [Reply { delay: each(8s, 35s) }]
+    _ = start_command("watch --reserve --warning 2s --poll 1s")
+    wait(5s)
+    expect Peers.waiting() == "w y"
+    wait(2m)
+    expect Peers.waiting() == "y" and Peers.calls.count(call => call == "unreserve w") == 1
+  })
+}
+
+test "a cancel that gets no answer is sent again" {
+  at_site(() => {
+    leave_stray("x", "sim")
+    Peers.next_cancels = [Reply { status: 0, has_effect: false }, Reply { delay: 1h }]
+    _ = reserve_for(35s)
+    expect calls() == "unreserve unreserve unreserve" and Peers.pool.reserved.is_empty()
+  })
+}
+
+test "a reservation that can't be canceled is replaced by its waiter's next plan" {
+  at_site(() => {
+    Peers.pool.free = of("sim")
+    leave_stray("w", "sim wave")
+    Peers.next_cancels = List.filled(99, refusal)
+    Peers.tools["b"].release_time = 40s
+    _ = reserve_for(6m)
+    expect calls().ends_with(" reserve release") and Peers.waiting() == "" and Peers.told("a") == ""
+  })
+}
+
 // ## Giving back
 
 test "if the waiter leaves as the first release arrives, both sessions are given back" {
   at_site(() => {
     Peers.queue_after_release = []
-    _ = watch_for(6m)
+    release_time = each(0s, 20s)
+    Peers.tools["b"].release_time = release_time
+    _ = if each(true, false) { reserve_for(6m) } else { watch_for(6m) }
+    expect Peers.pool.reserved.is_empty()
     expect Peers.parked() == ""
     for id in ["a", "b"] {
       expect Peers.told(id) == "warning called_off resumed"
@@ -922,7 +1016,7 @@ test "if the waiter leaves as the first release arrives, both sessions are given
 
 test "sessions stay parked if their waiter starts, and finishes five polls later" {
   at_site(() => {
-    _ = watch_for(5m + 80s)
+    _ = if each(true, false) { reserve_for(380s) } else { watch_for(380s) }
     Peers.check_in("w")
     wait(2m)
     expect Peers.parked() == "a b" and Peers.told("a") == "warning parked"

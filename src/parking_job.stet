@@ -153,7 +153,13 @@ fn Watcher.save(self, session: Str) -> Text {
 
 // Returns what the service has promised.
 fn Watcher.reserve(self, plan: Plan, survey: Survey) -> Reserve {
-  reserve = @store.load().to_reserve(plan, survey, @timing.patience)
+  reserve = @store.change((edit ledger) => ledger.begin_reserving(plan, survey, @timing.patience))
+
+  // A cancel names only the session, so one that's meant for an older reservation would end this.
+  while Busy.has_cancel_pending(reserve.session, Clock.monotonic()) {
+    if tasks.sleep(@timing.poll / 2) is not :woke { fail Obstacle.interrupted }
+  }
+
   @services.reserve(reserve) catch e {
     if tasks.is_canceled() { fail Obstacle.interrupted }
     log_failure("plan {plan.number}: can't reserve for {reserve.session}: {e}")

@@ -4,18 +4,24 @@ part of ledger
 // What the service is asked to promise.
 pub data Reserve is Json { session: Text, needs: Licenses, from: List<Text>, seconds: Int }
 
-// The plan's sessions or its waiter's needs have changed since it reserved, so it has to do so
-// again.
+// The plan's sessions or its waiter's needs have changed, so it has to reserve again.
 pub data Outdated {}
 
 fn Ledger.waiter(self, session: Str, survey: Survey) -> Waiter? {
   @waiters(survey).first_where(waiter => waiter.session == session)
 }
 
-// Returns what to reserve for the sessions that are still in a plan.
-pub fn Ledger.to_reserve(self, warned: Plan, survey: Survey, patience: Duration) -> Reserve {
+// Returns what to reserve for the sessions that are still in a plan. From now on the waiter's
+// reservation is this plan's, and no poll has it canceled.
+pub fn Ledger.begin_reserving(
+  edit self,
+  warned: Plan,
+  survey: Survey,
+  patience: Duration,
+) -> Reserve {
   plan = @plan(warned.number) else fail Obstacle.ended
   waiter = @waiter(warned.waiter.session, survey) else fail Obstacle.waiter_gone
+  @reserved_by[waiter.session] = warned.number
   Reserve {
     session: waiter.session,
     needs: waiter.needs,
@@ -29,9 +35,27 @@ fn Ledger.check_reservation(self, promised: Reserve, holders: [Holder], survey: 
   waiter = @waiter(promised.session, survey) else fail Obstacle.waiter_gone
   so_far = survey.pool.reserved.get(promised.session) else fail Obstacle.not_reserved
 
+  // It's being canceled, if the waiter's resume was given up and then asked for again meanwhile.
+  if not @reserved_by.has(promised.session) { fail Outdated {} }
+
   sessions = holders.map(holder => copy holder.session).sorted()
   if promised.from != sessions or promised.needs != waiter.needs { fail Outdated {} }
   if not choice.covers(holders, beyond(waiter.needs, so_far)) { fail Obstacle.not_enough }
+}
+
+// A completed plan's reservation is left for its waiter, for as long as the service lists it.
+fn Ledger.follow_reservations(edit self, survey: Survey) {
+  under_way = Set.of(@plans.map(plan => plan.number))
+  @reserved_by.retain((waiter, number) => under_way.has(number) or survey.pool.reserved.has(waiter))
+}
+
+// The next poll that lists this plan's reservation has it canceled.
+fn Ledger.abandon_reservation(edit self, number: Int) {
+  @reserved_by.retain((_, owner) => owner != number)
+}
+
+fn Ledger.is_to_cancel(self, waiter: Str, round: Round) -> Bool {
+  round.is_reserving and not @reserved_by.has(waiter)
 }
 
 // Its licenses couldn't be reserved, and trying again at once would only warn people for nothing.

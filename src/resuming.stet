@@ -28,7 +28,9 @@ spec fn is_next(id: Str, parkings: Map<Text, Parking>, round: Round) -> Bool {
   survey = round.survey
   parking = parkings.get(id) else return false
   parking.is_returning(id, survey)
-    and parking.has_room(id, survey)
+    and (every kind: Text {
+      parking.lacks(id, kind, survey) <= count(survey.pool.free, kind)
+    })
     and not round.busy.has(id)
     and every kind: Text {
       parking.lacks(id, kind, survey) == 0
@@ -122,9 +124,13 @@ fn Ledger.queue(self, survey: Survey) -> List<Waiter> {
     }
   }
 
-  @waiters(survey).map(waiter => Waiter {
+  less_reserved(@waiters(survey), survey.pool.reserved)
+}
+
+fn less_reserved(waiters: [Waiter], reserved: Map<Text, Licenses>) -> List<Waiter> {
+  waiters.map(waiter => Waiter {
     ..waiter,
-    needs: beyond(waiter.needs, survey.reserved_for(waiter.session)),
+    needs: beyond(waiter.needs, reserved.get(waiter.session) else Licenses()),
   })
 }
 
@@ -182,7 +188,9 @@ fn Ledger.due_resumes(self, round: Round) -> List<Resume> {
     }
   }
 
-  queue = @queue(round.survey)
+  // A reservation that's being canceled could be gone by the time that the tool asks for it.
+  standing = round.survey.pool.reserved.filter((waiter, _) => not @is_to_cancel(waiter, round))
+  queue = less_reserved(@waiters(round.survey), standing)
   var due = List<Resume>()
   for place in round.survey.pool.queue.size..queue.size {
     invariant every done in round.survey.pool.queue.size..place {
@@ -322,6 +330,7 @@ fn Ledger.follow_resumes(edit self, round: Round) {
       is_asked_again: false,
     }
 
+    @reserved_by.swap_remove(id)
     if parking.turn == 0 or parking.is_asked_again {
       @tell(notices.resume_failed(parking.owner, id, parking.checkpoint))
     }
@@ -348,4 +357,5 @@ pub fn Ledger.give_up_resuming(edit self, session: Str) {
   parking.is_given_up = true
   notice = notices.not_resumed(parking.owner, session, parking.checkpoint)
   @tell(notice)
+  @reserved_by.swap_remove(session)
 }

@@ -12,6 +12,7 @@ pub type Services { licenses: web.Client, tools: web.Client, messenger: web.Clie
 
 data SessionList is Json { sessions: Map<Text, Session> }
 data SaveRequest is Json { session: Text }
+data Unreserve is Json { session: Text }
 
 data SaveReply is Json { checkpoint: Text }
   where not checkpoint.is_blank(), "the checkpoint is blank"
@@ -89,6 +90,15 @@ pub fn Services.reserve(self, reserve: Reserve) {
   if status != 200 {
     fail error.other("the license service answered {status} and not 200")
   }
+}
+
+pub fn Services.unreserve(self, session: Str) {
+  _ = @licenses.post("/unreserve", :json(json.encode(Unreserve { session })))
+}
+
+// The call went out, but no answer came, or only a gateway's. So it may yet be carried out.
+pub fn is_unanswered(failure: error.Error) -> Bool {
+  not failure.had_no_effect() and (failure.code.to_int() is none | some(502 | 504))
 }
 
 pub fn Services.release(self, release: Release) {

@@ -28,7 +28,7 @@ test "a survey joins the two answers" {
 
 test "reservations are read, even one that has nothing yet" {
   found = surveyed(`"free": {}, "held": {}, "queue": [], "reserved": {"w": {"sim": 1}, "x": {}}`)
-  expect found.reserved_for("w") == of("sim") and found.pool.reserved.has("x")
+  expect found.pool.reserved["w"] == of("sim") and found.pool.reserved.has("x")
 }
 
 test "an answer that's incomplete or makes no sense is refused" {

@@ -57,6 +57,9 @@ pub shared type Site {
   pub is_reserving: Bool = false,
   pub promises: Map<Text, (Reserve, Moment)> = Map(),
   pub next_reserves: List<Reply> = [],
+  pub next_cancels: List<Reply> = [],
+  // Cancels that have arrived, and when each is to be carried out, which is as it's answered.
+  pub cancels: List<(Text, Moment)> = [],
   pub reserve_bodies: List<Text> = [],
   // Every call but the polls and the messages, as in "save a".
   pub calls: List<Text> = [],
@@ -122,12 +125,17 @@ fn Site.end_reservation(edit self, id: Str) {
   }
 }
 
-fn Site.expire_reservations(edit self) {
+fn Site.end_due_reservations(edit self) {
   for (reserve, until) in @promises.values() {
-    if until > @now { continue }
+    if until > @now and not @cancels.any(((id, at)) => id == reserve.session and at <= @now) {
+      continue
+    }
+
     @end_reservation(reserve.session)
     @serve()
   }
+
+  @cancels = @cancels.filter(((_, at)) => at > @now)
 }
 
 pub fn Site.serve(edit self) {
@@ -168,7 +176,7 @@ pub Site is Peers {
     @now = Moment.epoch() + 24h + 1us * Clock.monotonic_micros()
     @end_failed_restores()
     @end_releases()
-    @expire_reservations()
+    @end_due_reservations()
     if request.route == ["GET", "licenses"] { return FakeResponse { body: json.encode(@pool) } }
     if request.route == ["GET", "sessions"] { return @list_sessions() }
 
@@ -179,6 +187,7 @@ pub Site is Peers {
         @message(json.try_decode<Notice>(request.body) else panic("not a notice"))
       ["POST", "save"] => @save(id)
       ["POST", "reserve"] if @is_reserving and request.peer == "licenses" => @reserve(request.body)
+      ["POST", "unreserve"] if @is_reserving and request.peer == "licenses" => @unreserve(id)
       ["POST", "release"] => @release(id, request.text_at("checkpoint"), request.int_at("activity"))
       ["POST", "resume"] => @resume(id, request.text_at("checkpoint"))
       else => panic("there's no such call")
@@ -236,6 +245,13 @@ fn Site.reserve(edit self, body: Str) -> FakeResponse {
     @serve()
   }
 
+  FakeResponse { status: reply.status, delay_ms: reply.delay.ms() }
+}
+
+fn Site.unreserve(edit self, id: Str) -> FakeResponse {
+  reply = if @next_cancels.is_empty() { Reply {} } else { @next_cancels.remove(0) }
+  if reply.has_effect { @cancels.push((id, @now + reply.delay)) }
+  @end_due_reservations()
   FakeResponse { status: reply.status, delay_ms: reply.delay.ms() }
 }
 

@@ -28,10 +28,6 @@ fn has_no_repeats(queue: [Waiter]) -> Bool {
 
 pub fn Survey.held_by(self, session: Str) -> Licenses { @pool.held.get(session) else Licenses() }
 
-pub fn Survey.reserved_for(self, session: Str) -> Licenses {
-  @pool.reserved.get(session) else Licenses()
-}
-
 pub fn Survey.is_parked(self, session: Str) -> Bool {
   @sessions.get(session)?.state is some(:parked)
 }

@@ -9,9 +9,13 @@ import tasks
 import ./choice { Holder }
 import ./ledger { Job, Ledger, Member, Outdated, Plan, Release, Reserve, Resume, Round }
 import ./notices { Notice, Obstacle }
-import ./services { Services }
+import ./services { Services, is_unanswered }
 import ./store { Store }
 import ./survey { Survey }
+
+// How long after it has ended a cancel with no answer may still be carried out (NOTES.md, question
+// 9).
+const late_cancel_time = 30s
 
 pub type Period = Duration where 100ms <= it <= 8760h, "has to be from 100ms to 8760h"
 
@@ -26,19 +30,43 @@ pub data Timing is cli.Cli {
 
 pub data Watcher { services: Services, store: Store, timing: Timing }
 
-shared port Busy = BusySessions { start, stop_awaiting, finish, snapshot }
+shared port Busy = BusySessions {
+  start,
+  stop_awaiting,
+  doubt_cancel,
+  has_cancel_pending,
+  finish,
+  snapshot,
+}
 
-// The sessions that have a job running, and those of them whose resume call hasn't ended.
-type BusySessions { sessions: Set<Text> = Set(), awaited: Set<Text> = Set() }
+type BusySessions {
+  // The sessions that have a job running, and those of them whose resume call hasn't ended.
+  sessions: Set<Text> = Set(),
+  awaited: Set<Text> = Set(),
+  // The waiters with a cancel under way, and those with an earlier one that got no answer.
+  canceling: Set<Text> = Set(),
+  in_doubt_until: Map<Text, MonotonicTime> = Map(),
+}
 
 fn BusySessions.start(edit self, job: Job) {
   @sessions.extend(job.sessions())
   if job is :resume(resume, _) { @awaited.add(resume.session) }
+  if job is :unreserve(waiter) { @canceling.add(waiter) }
 }
 
 fn BusySessions.stop_awaiting(edit self, session: Str) { @awaited.swap_remove(session) }
 
+fn BusySessions.doubt_cancel(edit self, waiter: Str, now: MonotonicTime) {
+  @in_doubt_until.retain((_, until) => now < until)
+  @in_doubt_until[waiter] = now + late_cancel_time
+}
+
+fn BusySessions.has_cancel_pending(self, waiter: Str, now: MonotonicTime) -> Bool {
+  @canceling.has(waiter) or (@in_doubt_until.get(waiter) is some(until) and now < until)
+}
+
 fn BusySessions.finish(edit self, job: Job) {
+  if job is :unreserve(waiter) { @canceling.swap_remove(waiter) }
   for session in job.sessions() {
     @sessions.swap_remove(session)
     @stop_awaiting(session)
@@ -104,6 +132,8 @@ fn Watcher.poll(self, elapsed: Duration) -> List<Job> {
     patience: @timing.patience,
     busy: busy.sessions,
     awaited: busy.awaited,
+    is_reserving: @timing.reserve,
+    canceling: busy.canceling,
   }))
 }
 
@@ -115,6 +145,7 @@ fn Watcher.work_on(self, job: Job) {
     :resume(resume, some(notice)) =>
       _ = tasks.all(() => @resume(resume), () => @work_on(:deliver(notice)))
     :deliver(notice) => @deliver(notice)
+    :unreserve(waiter) => @unreserve(waiter)
   } catch e {
     log_failure("can't update the ledger: {e}")
   }
@@ -133,6 +164,17 @@ fn Watcher.resume(self, resume: Resume) {
 
   // The job may go on, to deliver a notice.
   Busy.stop_awaiting(resume.session)
+}
+
+// If this fails, the next poll that lists the reservation orders it again.
+fn Watcher.unreserve(self, waiter: Str) {
+  // A plan may have begun to reserve since the poll. One that begins after this waits for the job.
+  if @store.load().reserved_by.has(waiter) { return }
+
+  @services.unreserve(waiter) catch e {
+    log_failure("can't cancel the reservation for {waiter}: {e}")
+    if is_unanswered(e) { Busy.doubt_cancel(waiter, Clock.monotonic()) }
+  }
 }
 
 // A notice that isn't delivered stays in the outbox for the next poll.
