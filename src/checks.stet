@@ -149,6 +149,7 @@ pub fn Ledger.confirm(
   survey: Survey,
   now: Moment,
   awaited: Set<Text> = Set(),
+  is_reserving: Bool = false,
 ) -> List<Holder> {
   claim if succeeds {
     any plan in old @plans {
@@ -202,7 +203,7 @@ pub fn Ledger.confirm(
   }
 
   // This isn't checked at every poll, since someone who's ahead may be gone by the warning's end.
-  if @is_overtaken(needed, waiter, survey) { fail Obstacle.overtaken }
+  if not is_reserving and @is_overtaken(needed, waiter, survey) { fail Obstacle.overtaken }
 
   members = copy @plans[at].members
   @plans[at].members.retain(member => needed.any(holder => holder.session == member.session))

@@ -8,6 +8,7 @@ import unix
 import ./helpers { of }
 import ./ledger { Reserve }
 import ./site { Reply, Restore, Site }
+import ./survey { Waiter }
 
 with scenarios
 with Peers = Site {}
@@ -901,6 +902,71 @@ test "the report counts a license that's set aside as freed, but not as used" {
     _ = reserve_for(5m + 150s)
     row = run_command("report").stdout.lines()[1].words().map(word => "{word}")
     expect row[0] == "sim" and (row[1].to_float() else 0.0) > 120.0 and row[2] == "0.00"
+  })
+}
+
+test "a reservation beats someone ahead in the queue, who would take only part of the plan" {
+  at_site(() => {
+    _ = reserve_for(1m)
+    Peers.enqueue("v", "sim")
+    Peers.pool.queue.reverse()
+    wait(5m)
+    expect Peers.parked() == "a b" and Peers.waiting() == "v"
+  })
+}
+
+// a (sim) and then b (sim + wave) have each had a failed try. Nothing is free, u0 (sim) and u1
+// (wave) are idle, and only b is asked for again. x joins the queue as the first release arrives.
+fn ask_again_behind_failed_session(command: Str) {
+  Peers.is_reserving = command == reserving_watch
+  Peers.add_idle("b", "sim wave")
+  Peers.pool.queue[0].needs = of("sim sim wave")
+  _ = start_command(command)
+  wait(6m)
+  for at, id in ["a", "b"] {
+    Peers.tools[id].botches_resume = (500, 20_000 * at)
+    _ = run_command("resume {id}")
+  }
+
+  Peers.check_in("w")
+  expect becomes_true(20s, () => calls().ends_with("resume resume"))
+  Peers.pool.free.clear()
+  wait(1m)
+
+  Peers.add_idle("u0", "sim")
+  Peers.add_idle("u1", "wave")
+  Peers.calls.clear()
+  Peers.tools["b"].botches_resume = none
+  Peers.queue_after_release = [Waiter { session: "x", user: "x-owner", needs: of("sim") }]
+  expect run_command("resume b").exit_code == 0
+}
+
+test "a session that's asked back gets a reservation, and is resumed whoever is ahead" {
+  at_site(() => {
+    ask_again_behind_failed_session(reserving_watch)
+    wait(7m)
+    expect calls() == "save save reserve release release resume"
+    expect Peers.parked() == "a u0 u1" and Peers.waiting() == "x"
+  })
+}
+
+test "if that resume fails, its reservation is canceled, and isn't used for another try" {
+  at_site(() => {
+    ask_again_behind_failed_session(reserving_watch)
+    status: u16 = each(500, 422)
+    Peers.tools["b"].botches_resume = (status, 0)
+    Peers.next_cancels = [refusal]
+    wait(7m)
+    expect calls() == "save save reserve release release resume unreserve unreserve"
+    expect Peers.parked() == "a b u0 u1" and Peers.waiting() == ""
+  })
+}
+
+test "without --reserve, a failed session that's ahead still keeps that plan from being made" {
+  at_site(() => {
+    ask_again_behind_failed_session("watch")
+    wait(7m)
+    expect Peers.told("u0") == "" and Peers.told("u1") == ""
   })
 }
 

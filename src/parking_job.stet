@@ -82,7 +82,7 @@ fn Watcher.park(self, plan: Plan) {
 
 fn Watcher.confirm(self, plan: Plan, survey: Survey) -> List<Holder> {
   @store.change((edit ledger) => {
-    ledger.confirm(plan, survey, Clock.now(), Busy.snapshot().awaited)
+    ledger.confirm(plan, survey, Clock.now(), Busy.snapshot().awaited, @timing.reserve)
   })
 }
 

@@ -135,7 +135,7 @@ pub fn Ledger.commit(
 
   claim @keeps_objections_of(old self)
 
-  holders = @confirm(warned, survey, now, awaited)
+  holders = @confirm(warned, survey, now, awaited, is_reserving: promised is not none)
   if promised is some(reserve) { @check_reservation(reserve, holders, survey) }
 
   var releases = List<Release>()

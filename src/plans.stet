@@ -74,6 +74,7 @@ fn Ledger.shortfall(self, queue: [Waiter], place: Size, free: Licenses) -> Licen
 
 // Whether one of these sessions would be parked for nothing, because others would be served before
 // the intended waiter and leave it too little. Those ahead who have a plan are left to that.
+// It doesn't apply with `--reserve`, since a reservation beats the queue.
 fn Ledger.is_overtaken(self, holders: [Holder], intended: Str, survey: Survey) -> Bool {
   queue = @queue(survey)
   place = queue.find_where(waiter => waiter.session == intended) else panic("it's waiting")
@@ -180,10 +181,10 @@ fn Ledger.make_plans(edit self, round: Round) -> List<Plan> {
     if is_nothing(short) or is_help_coming { continue }
 
     chosen = choice.choose(idle, short) else continue
-    if @is_overtaken(chosen, waiter.session, survey) { continue }
+    if not round.is_reserving and @is_overtaken(chosen, waiter.session, survey) { continue }
 
     is_worth_waiting = polls_waited < max_polls_put_off
-      and @is_better_with(untold, idle, short, waiter.session, survey)
+      and @is_better_with(untold, idle, short, waiter.session, round)
     surplus = surplus_kinds(chosen, short)
     surplus_coming += surplus
     idle.retain(holder => not chosen.any(member => member.session == holder.session))
@@ -214,12 +215,12 @@ fn Ledger.is_better_with(
   idle: [Holder],
   short: Licenses,
   waiter: Str,
-  survey: Survey,
+  round: Round,
 ) -> Bool {
   not untold.is_empty()
     and choice.choose(idle + untold, short) is some(best)
     and best.any(holder => untold.has(holder))
-    and not @is_overtaken(best, waiter, survey)
+    and (round.is_reserving or not @is_overtaken(best, waiter, round.survey))
 }
 
 fn Ledger.age_call_offs(edit self) {
