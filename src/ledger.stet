@@ -25,6 +25,8 @@ pub data Ledger {
   called_off: Map<Text, Int> = Map(),
   // Waiters whose plan is waiting for such a session, and how many polls in a row it has.
   put_off: Map<Text, Int> = Map(),
+  // The reservations at the last poll, for `status`.
+  reservations: Map<Text, Reservation> = Map(),
   // The number of the plan that each waiter's reservation belongs to. Any other is to be canceled.
   reserved_by: Map<Text, Int> = Map(),
   // Waiters who get no plan for now, since their licenses couldn't be reserved.

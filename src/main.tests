@@ -815,9 +815,11 @@ test "a reservation keeps the first license from someone behind the waiter" {
     expect Peers.reserve_bodies
       == [`{"session":"w","needs":{"sim":1,"wave":1},"from":["a","b"],"seconds":660}`]
     expect Peers.parked() == "a" and Peers.waiting() == "w x"
+    expect run_command("status").stdout.ends_with("\nw  reserved 1 sim of 1 sim + 1 wave\n")
 
     wait(2m)
     expect Peers.parked() == "a b" and Peers.waiting() == "x" and Peers.calls.size == 5
+    expect not run_command("status").stdout.contains("reserved")
   })
 }
 
@@ -875,6 +877,10 @@ test "if reserving fails, nobody lets go, and the waiter is held back even acros
     for id in ["a", "b"] {
       expect Peers.has_heard(id, "the licenses couldn't be reserved")
     }
+
+    shown = run_command("status").stdout
+    expect shown.contains("\nw  no plan until 2027-03-01T09:15:")
+    expect shown.ends_with("Z, as its licenses couldn't be reserved\n")
 
     _ = restart(watcher, reserving_watch)
     wait(535s)

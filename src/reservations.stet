@@ -4,6 +4,9 @@ part of ledger
 // What the service is asked to promise.
 pub data Reserve is Json { session: Text, needs: Licenses, from: List<Text>, seconds: Int }
 
+// A reservation that the service lists. A stray one's needs may not be known.
+pub data Reservation { so_far: Licenses, needs: Licenses? }
+
 // The plan's sessions or its waiter's needs have changed, so it has to reserve again.
 pub data Outdated {}
 
@@ -43,8 +46,15 @@ fn Ledger.check_reservation(self, promised: Reserve, holders: [Holder], survey: 
   if not choice.covers(holders, beyond(waiter.needs, so_far)) { fail Obstacle.not_enough }
 }
 
-// A completed plan's reservation is left for its waiter, for as long as the service lists it.
 fn Ledger.follow_reservations(edit self, survey: Survey) {
+  waiters = @waiters(survey)
+  earlier = replace(edit @reservations, Map())
+  for id, so_far in survey.pool.reserved {
+    needs = waiters.first_where(waiter => waiter.session == id)?.needs else earlier.get(id)?.needs
+    @reservations[id] = Reservation { so_far, needs }
+  }
+
+  // A completed plan's reservation is left for its waiter, for as long as the service lists it.
   under_way = Set.of(@plans.map(plan => plan.number))
   @reserved_by.retain((waiter, number) => under_way.has(number) or survey.pool.reserved.has(waiter))
 }

@@ -1,7 +1,7 @@
 // What the status command prints.
 import time
 import unicode
-import ./ledger { Ledger, Parking, Plan }
+import ./ledger { Ledger, Parking, Plan, Reservation }
 import ./licenses { describe }
 
 pub fn summary(ledger: Ledger, has_watcher: Bool, now: Moment) -> Text {
@@ -24,12 +24,25 @@ pub fn summary(ledger: Ledger, has_watcher: Bool, now: Moment) -> Text {
     if now < until { rows.push([id, "left alone until {time.format(until)}"]) }
   }
 
+  for id, reservation in ledger.reservations { rows.push([id, reserved_state(reservation)]) }
+
+  for id, until in ledger.held_back_until {
+    if now < until {
+      rows.push([id, "no plan until {time.format(until)}, as its licenses couldn't be reserved"])
+    }
+  }
+
   if rows.is_empty() { return "{heading}No session is warned, parked or kept.\n" }
   heading + unicode.format_table(rows.sorted(), [])
 }
 
 fn warned_state(plan: Plan) -> Text {
   "about to be parked, as {plan.waiter.user} needs {describe(plan.waiter.needs)}"
+}
+
+fn reserved_state(reservation: Reservation) -> Text {
+  whole = reservation.needs.map(needs => " of {describe(needs)}") else ""
+  "reserved {describe(reservation.so_far)}{whole}"
 }
 
 fn parked_state(parking: Parking) -> Text {

@@ -1,4 +1,5 @@
 import json
+import ./helpers { of, round_of, start, survey_of }
 
 // A ledger that the built program saved.
 const sample: [u8] = embed "sample_ledger.json"
@@ -24,4 +25,17 @@ expect shown(sample) == """
 test "a failed try in a ledger that has no word of asking again counts as not asked for again" {
   expect shown(sample.replace(`"turn": 0`, `"turn": 3`))
     .contains("waiting to resume, after a failed try; nobody will be parked for it\n")
+}
+
+test "each reservation is shown, even one that has nothing yet or whose session isn't waiting" {
+  var ledger = Ledger {}, survey = survey_of([], [("w", "sim"), ("x", "sim wave")])
+  survey.pool.reserved = Map.of_pairs([("w", of("")), ("x", of("sim")), ("y", of("lint"))])
+  _ = ledger.review(round_of(survey))
+  survey.pool.queue.truncate(1)
+  _ = ledger.review(round_of(survey))
+  expect summary(ledger, true, start).lines()[2..] == [
+    "w  reserved no licenses of 1 sim",
+    "x  reserved 1 sim of 1 sim + 1 wave",
+    "y  reserved 1 lint",
+  ]
 }
