@@ -1173,6 +1173,46 @@ test "whatever fails, the waiter starts in the end, and parked sessions can be h
   })
 }
 
+test "whatever fails around a reservation, nobody stays parked for nothing, and none is left" {
+  set_time_limit(120s)
+  at_site(() => {
+    command = "watch --reserve --idle 1m --warning 1s --poll 20s --patience 1m --save-timeout 20s"
+    Peers.is_reserving = true
+    Peers.warning = 1s
+    Peers.enqueue("x", "sim")
+    Peers.tools["b"].release_time = 5s
+    watcher = start_command(command)
+    wait(900ms)
+    simulate(() => wait(2s))
+
+    _ = restart(watcher, command)
+    wait(4m)
+
+    // If w's plan broke down, x may have had a plan of its own.
+    expect (Peers.parked(), Peers.waiting()) is ("a b", "x") | ("a", "w")
+    expect Peers.pool.reserved.is_empty()
+    expect_all_come_back()
+  })
+}
+
+test "whatever fails once the waiter has left, the sessions are given back" {
+  set_time_limit(120s)
+  at_site(() => {
+    command = "watch --reserve --warning 1s --poll 20s --save-timeout 20s"
+    Peers.is_reserving = true
+    Peers.warning = 1s
+    Peers.queue_after_release = []
+    watcher = start_command(command)
+    wait(15s)
+    simulate(() => wait(10s))
+
+    _ = restart(watcher, command)
+    wait(90s)
+    expect Peers.parked() == "" and Peers.pool.reserved.is_empty()
+    for id in ["a", "b"] { expect Peers.has_heard(id, "no longer waiting") }
+  })
+}
+
 test "whatever fails during the resumes, the session that can come back does" {
   set_time_limit(120s)
   at_site(() => {
@@ -1250,9 +1290,11 @@ type Step =
   | object(Who)
   | ask_back(Who)
   | arrive(Who, Who)
+  | leave
   | finish_work
   | spoil_saves(Who, Bool)
   | spoil_resumes(Who)
+  | slow_releases(Who)
   | be_flaky(Bool)
   | cut_power
 
@@ -1272,11 +1314,13 @@ fn set_all_peers(is_flaky: Bool) {
   }
 }
 
-test "the site's rules hold through any day" (story: Story) {
+test "the site's rules hold through any day" (story: Story, is_reserving: Bool) {
   set_time_limit(120s)
   at_site(() => {
     Peers.warning = 20s
-    var watcher = start_command(quick_watch)
+    Peers.is_reserving = is_reserving
+    command: Text = if is_reserving { "{quick_watch} --reserve" } else { quick_watch }
+    var watcher = start_command(command)
     for at, step in story {
       wait(7s)
       match step {
@@ -1288,6 +1332,8 @@ test "the site's rules hold through any day" (story: Story) {
         }
         :ask_back(who) => _ = run_command("resume {who.name}")
         :arrive(first, second) => Peers.enqueue("x{at}", "{first.kind()} {second.kind()}")
+        :leave => if not Peers.pool.queue.is_empty() { _ = Peers.pool.queue.remove(0) }
+        :slow_releases(who) => Peers.tools[who.name].release_time = 25s
         :finish_work =>
           Peers.check_in(Peers.pool.held.keys().first_where(id => not Peers.tools.has(id)) else "")
         :spoil_saves(who, is_spoiled) => Peers.tools[who.name].cannot_save = is_spoiled
@@ -1295,7 +1341,7 @@ test "the site's rules hold through any day" (story: Story) {
         :be_flaky(is_flaky) => set_all_peers(is_flaky)
         :cut_power => {
           power_loss()
-          watcher = restart(watcher)
+          watcher = restart(watcher, command)
         }
       }
     }

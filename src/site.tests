@@ -17,15 +17,17 @@ pub data Tool {
   is_parked: Bool = false,
   activity: Int = 0,
   last_used: Moment = Moment.epoch(),
-  // Using the session clears these two.
+  // Using the session clears these three.
   warned_at: Moment? = none,
   checkpoint: Text? = none,
+  is_promised: Bool = false,
   has_objection: Bool = false,
   // Ways to misbehave.
   save_ms: Int = 0,
   cannot_save: Bool = false,
   refuses_release: Bool = false,
-  // It answers a release at once, but takes this long to let go.
+  // It answers a release at once, but takes this long to let go, and doesn't if it's used
+  // meanwhile.
   release_time: Duration = 0s,
   lets_go_at: Moment? = none,
   ignores_next_release: Bool = false,
@@ -82,6 +84,8 @@ pub fn Site.touch(edit self, id: Str) {
   tool.last_used = @now
   tool.warned_at = none
   tool.checkpoint = none
+  tool.is_promised = false
+  tool.lets_go_at = none
 }
 
 // The service takes back a session's licenses, and serves the waiters that it now can.
@@ -115,6 +119,14 @@ pub fn Site.begin_reservation(edit self, reserve: Reserve) {
   @pool.reserved[reserve.session] = Map()
   for kind, number in reserve.needs {
     @set_aside(reserve, kind, number - @held_by(reserve.from, kind))
+  }
+
+  is_whole = reserve.needs.all((kind, number) => {
+    number <= count(@pool.reserved[reserve.session], kind) + @held_by(reserve.from, kind)
+  })
+
+  for id in reserve.from {
+    if is_whole { @tools[id].is_promised = true }
   }
 }
 
@@ -265,6 +277,9 @@ fn Site.release(edit self, id: Str, checkpoint: Str, activity: Int) -> FakeRespo
   expect not tool.has_objection
   expect tool.checkpoint == checkpoint
   expect tool.warned_at is some(at) and @now - at >= @warning
+
+  // With `--reserve`, it has also been in a reservation that covered a waiter.
+  expect tool.is_promised == @is_reserving
 
   tool.lets_go_at = @now + tool.release_time
   @end_releases()
