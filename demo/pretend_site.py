@@ -19,6 +19,7 @@ class Site:
         self.free = collections.Counter()
         self.held = {}
         self.queue = []
+        self.reservations = {}
         self.working_until = {}
         self.tools = {}
         self.messages = []
@@ -35,14 +36,44 @@ class Site:
         self.queue.append({"session": session, "user": user, "needs": needs})
 
     def check_out(self, session, needs):
-        if any(self.free[kind] < number for kind, number in needs.items()):
+        usable = self.free + self.reservations.get(session, {}).get("so_far", collections.Counter())
+        if any(usable[kind] < number for kind, number in needs.items()):
             return False
+        self.unreserve(session)
         self.free.subtract(needs)
         self.held[session] = needs
         return True
 
     def check_in(self, session):
-        self.free.update(self.held.pop(session, {}))
+        given_up = collections.Counter(self.held.pop(session, {}))
+        self.free.update(given_up)
+        for reservation in self.reservations.values():
+            if session in reservation["from"]:
+                given_up -= self.set_aside(reservation, given_up)
+        self.serve_queue()
+
+    def set_aside(self, reservation, at_most):
+        taken = at_most & self.free & (reservation["needs"] - reservation["so_far"])
+        self.free.subtract(taken)
+        reservation["so_far"] += taken
+        return taken
+
+    def reserve(self, session, needs, sources, seconds):
+        self.unreserve(session)
+        reservation = self.reservations[session] = {
+            "needs": collections.Counter(needs), "from": sources,
+            "so_far": collections.Counter(), "until": time.monotonic() + seconds,
+        }
+        coming = collections.Counter()
+        for source in sources:
+            coming.update(self.held.get(source, {}))
+        self.set_aside(reservation, reservation["needs"] - coming)
+
+    def unreserve(self, session):
+        if session in self.reservations:
+            self.free.update(self.reservations.pop(session)["so_far"])
+
+    def serve_queue(self):
         for waiter in list(self.queue):
             if self.check_out(waiter["session"], waiter["needs"]):
                 self.queue.remove(waiter)
@@ -53,9 +84,13 @@ class Site:
         for session in [session for session, end in self.working_until.items() if end <= now]:
             del self.working_until[session]
             self.check_in(session)
+        for session in [session for session, it in self.reservations.items() if it["until"] <= now]:
+            self.unreserve(session)
+            self.serve_queue()
 
         if path == "/licenses":
-            return 200, {"free": self.free, "held": self.held, "queue": self.queue}
+            reserved = {session: it["so_far"] for session, it in self.reservations.items()}
+            return 200, {"free": self.free, "held": self.held, "queue": self.queue, "reserved": reserved}
         if path == "/sessions":
             return 200, {"sessions": {
                 session: {
@@ -68,6 +103,15 @@ class Site:
             return 200, {}
 
         session = call.get("session")
+        if path == "/reserve":
+            self.reserve(session, call["needs"], call["from"], call["seconds"])
+            self.serve_queue()
+            return 200, {}
+        if path == "/unreserve":
+            self.unreserve(session)
+            self.serve_queue()
+            return 200, {}
+
         tool = self.tools.get(session)
         if tool and path == "/save":
             return 200, {"checkpoint": f"{session}-{tool['activity']}.chk"}

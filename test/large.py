@@ -1,7 +1,9 @@
 #!/usr/bin/env python3
 # A site far larger than a team: 3,000 idle sessions with 20 kinds of license, and 200 waiters.
+# Any arguments are passed on to `watch`.
 import os
 import random
+import sys
 
 from harness import pretend_site, run, wait_for, watching
 
@@ -22,7 +24,7 @@ for number in range(200):
 site.queue[0]["needs"] = some_licenses(20)
 pretend_site.serve(site, int(os.environ["PORT"]))
 
-with watching("--warning 100ms --poll 200ms"):
+with watching(" ".join(["--warning 100ms --poll 200ms", *sys.argv[1:]])):
     wait_for(lambda: not site.queue, seconds=240)
     assert run("report").returncode == 0
 
