@@ -19,12 +19,48 @@ fn Ledger.begin_handover(edit self, plan: Plan, survey: Survey, now: Moment) {
 }
 
 fn Handover.is_over(self, round: Round) -> Bool {
+  claim result
+    == (round.now - @committed_at > round.patience
+      or any kind: Text { listed(@waiter, kind, round.survey) > count(@held, kind) })
+
   has_started = not is_nothing(beyond(round.survey.held_by(@waiter), @held))
   has_started or round.now - @committed_at > round.patience
 }
 
+// In time, the waiter has gone from the service's queue, with no license that it didn't have
+// before.
+spec fn Handover.is_deserted(self, round: Round) -> Bool {
+  round.now - @committed_at <= round.patience
+    and (every waiter in round.survey.pool.queue { waiter.session != @waiter })
+    and every kind: Text { listed(@waiter, kind, round.survey) <= count(@held, kind) }
+}
+
+// Each session that this plan parked is to be resumed, unless its tool can't restore it.
+spec fn is_given_back(plan: Int, parkings: Map<Text, Parking>) -> Bool {
+  every _, parking in parkings {
+    if parking.plan == plan { parking.is_undone or parking.is_given_up }
+  }
+}
+
 fn Ledger.follow_handovers(edit self, round: Round) {
-  for handover in replace(edit @handovers, []) {
+  claim every handover in old @handovers {
+    if handover.is_deserted(round) { is_given_back(handover.plan, @parkings) }
+  }
+
+  // Nothing is undone while each waiter is still waiting, or has started.
+  claim (any handover in old @handovers { handover.is_deserted(round) })
+    or (identical(@parkings, old @parkings) and identical(@plans, old @plans))
+
+  claim have_same_tries(old @parkings, @parkings)
+  claim are_alike(old @parkings, @parkings)
+  claim @keeps_objections_of(old self)
+
+  earlier = replace(edit @handovers, [])
+  for at, handover in earlier {
+    invariant every done in earlier[..at] {
+      if done.is_deserted(round) { is_given_back(done.plan, @parkings) }
+    }
+
     if handover.is_over(round) { continue }
     if round.survey.is_queued(handover.waiter) {
       @handovers.push(handover)
@@ -36,11 +72,18 @@ fn Ledger.follow_handovers(edit self, round: Round) {
 
 // Undoes a plan, whether or not it has been completed.
 fn Ledger.give_back(edit self, number: Int) {
+  claim is_given_back(number, @parkings)
+  claim have_same_tries(old @parkings, @parkings)
+  claim are_alike(old @parkings, @parkings)
+
   @call_off(number, :waiter_gone)
   @abandon_reservation(number)
-  for id, parking in @parkings.filter((_, parking) => parking.plan == number) {
-    if parking.is_undone or parking.is_given_up { continue }
-    @parkings[id].is_undone = true
-    @tell(notices.undone(parking.owner, id, :waiter_gone))
+  var news = List<Notice>()
+  for id, edit parking in @parkings {
+    if parking.plan != number or parking.is_undone or parking.is_given_up { continue }
+    parking.is_undone = true
+    news.push(notices.undone(parking.owner, id, :waiter_gone))
   }
+
+  for notice in news { @tell(notice) }
 }

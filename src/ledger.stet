@@ -95,6 +95,31 @@ pub fn Ledger.review(edit self, round: Round) -> List<Job> {
     }
   }
 
+  // Nor is anyone warned for a waiter who's held back, and no poll cuts that short.
+  claim every waiter, until in old @held_back_until {
+    if round.now < until {
+      @held_back_until.get(waiter) == until and every job in result {
+        if job is :carry_out(plan) { plan.waiter.session != waiter }
+      }
+    }
+  }
+
+  // With `--reserve`, just those reservations that belong to no plan are canceled.
+  claim every job in result {
+    if job is :unreserve(waiter) { round.is_reserving and not @reserved_by.has(waiter) }
+  }
+
+  claim every id, _ in round.survey.pool.reserved {
+    if round.is_reserving and not @reserved_by.has(id) and not round.canceling.has(id) {
+      any job in result { job is :unreserve(waiter) and waiter == id }
+    }
+  }
+
+  // No session stays parked for a waiter who has left without starting.
+  claim every handover in old @handovers {
+    if handover.is_deserted(round) { is_given_back(handover.plan, @parkings) }
+  }
+
   // Nobody's plan is put off for more than two polls in a row.
   claim is_one_poll_later(old @put_off, @put_off)
 
@@ -120,9 +145,9 @@ pub fn Ledger.review(edit self, round: Round) -> List<Job> {
     if round.awaited.has(id) { @parkings.has(id) }
   }
 
-  // A session that's next for its licenses is resumed.
+  // A session that's next for its licenses is resumed, and so is one that its reservation covers.
   claim every id, _ in @parkings {
-    if is_next(id, @parkings, round) {
+    if is_next(id, @parkings, round) or @is_provided_for(id, round) {
       any job in result { job is :resume(resume, _) and resume.session == id }
     }
   }
@@ -157,8 +182,30 @@ pub fn Ledger.review(edit self, round: Round) -> List<Job> {
   @count_hours(round)
   @follow_parkings(round)
   @follow_handovers(round)
+  prove have_same_tries(old @parkings, @parkings)
+  prove every id, parking in @parkings { parking.agrees_with(id, round.survey) }
+  prove every handover in old @handovers {
+    if handover.is_deserted(round) { is_given_back(handover.plan, @parkings) }
+  }
+
   @follow_resumes(round)
+  prove every handover in old @handovers {
+    if handover.is_deserted(round) { is_given_back(handover.plan, @parkings) }
+  }
+
+  prove every id, was in old @parkings {
+    if was.has_failed_to_resume(id, round) and is_shown_parked(id, round.survey) {
+      @parkings.get(id) is some(parking) and every other, rival in old @parkings {
+        parking.turn > rival.turn or not @parkings.has(other)
+      }
+    }
+  }
+
   @check_plans(round)
+  prove every handover in old @handovers {
+    if handover.is_deserted(round) { is_given_back(handover.plan, @parkings) }
+  }
+
   @follow_reservations(round.survey)
   @kept_until.retain((_, until) => round.now < until)
   @held_back_until.retain((_, until) => round.now < until)
@@ -173,11 +220,5 @@ pub fn Ledger.review(edit self, round: Round) -> List<Job> {
     if not round.busy.has(session) and not is_resuming { jobs.push(:deliver(notice)) }
   }
 
-  for waiter, _ in round.survey.pool.reserved {
-    if @is_to_cancel(waiter, round) and not round.canceling.has(waiter) {
-      jobs.push(:unreserve(waiter))
-    }
-  }
-
-  jobs
+  jobs + @due_cancels(round).map(waiter => Job.unreserve(waiter))
 }

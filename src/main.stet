@@ -12,9 +12,11 @@ import ./status
 import ./store { Store }
 import ./watcher { Period, Timing, Watcher }
 
-// The order of a plan's steps. First come the warning and the wait, and only then the saves.
+// The order of a plan's steps. First come the warning and the wait, then the saves, and then any
+// reservation.
 claim before Watcher.sit_out_warning(_) inside Watcher.park { Watcher.warn_owners returned _ }
 claim before Services.save(_, _, _) inside Watcher.park { Watcher.sit_out_warning returned _ }
+claim before Services.reserve(_, _) inside Watcher.park { Watcher.save_all returned _ }
 
 // The last check uses a poll that began after the saves had ended.
 claim before Ledger.commit(_, _, _, survey, _, _, _) inside Watcher.park {
@@ -22,6 +24,13 @@ claim before Ledger.commit(_, _, _, survey, _, _, _) inside Watcher.park {
     and after Watcher.save_all(_, _) returned _ {
       any Services.survey(_) returned polled { identical(polled, survey) }
     }
+}
+
+// And after the service had answered each call to reserve.
+claim before Ledger.commit(_, _, _, survey, _, _, _) inside Watcher.park {
+  after Services.reserve(_, _) returned _ {
+    any Services.survey(_) returned polled { identical(polled, survey) }
+  }
 }
 
 // A session is asked to let go only if that check cleared it, and its checkpoint is on disk.

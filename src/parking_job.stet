@@ -62,6 +62,18 @@ fn Watcher.park(self, plan: Plan) {
     }
   }
 
+  // With `--reserve`, the last check is given what the service agreed to for this plan's waiter.
+  // Without it, nothing is reserved.
+  claim before Ledger.commit(_, _, _, _, _, _, promised) {
+    if @timing.reserve {
+      promised is some(reserve)
+        and reserve.session == plan.waiter.session
+        and any Services.reserve(_, sent) returned _ { identical(sent, reserve) }
+    }
+  }
+
+  claim before Services.reserve(_, _) { @timing.reserve }
+
   @warn_owners(plan)
   @sit_out_warning()
 

@@ -84,6 +84,11 @@ pub fn Ledger.commit(
     }
   }
 
+  // With a reservation, the service has promised all of that to the waiter.
+  claim if succeeds and promised is some(reserve) {
+    (old self).is_covered(reserve, result.map(release => release.session), survey)
+  }
+
   // Nobody is released for a session whose resume has failed, until it's asked for again.
   claim if succeeds and (old self).plan(warned.number) is some(plan) {
     not has_failed_since_asked(plan.waiter.session, old @parkings, survey, awaited)
@@ -240,6 +245,7 @@ spec fn Parking.agrees_with(self, id: Str, survey: Survey) -> Bool {
 // It has all that it had for the way back, and is still wanted back if it was.
 spec fn Parking.continues(self, was: Parking) -> Bool {
   @owner == was.owner
+    and @plan == was.plan
     and @checkpoint == was.checkpoint
     and identical(@licenses, was.licenses)
     and (was.requested_at is none or @requested_at == was.requested_at)
@@ -268,6 +274,7 @@ spec fn Parking.may_be_forgotten(self, id: Str, round: Round) -> Bool {
 fn Ledger.follow_parkings(edit self, round: Round) {
   claim @keeps_objections_of(old self)
   claim have_same_tries(old @parkings, @parkings)
+  claim identical(@handovers, old @handovers)
   claim every id, parking in @parkings { parking.agrees_with(id, round.survey) }
 
   claim every id, was in old @parkings {

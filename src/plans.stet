@@ -153,6 +153,10 @@ fn Ledger.make_plans(edit self, round: Round) -> List<Plan> {
   }
 
   claim every plan in result { not needs_asking_again(plan.waiter.session, @parkings) }
+  claim every plan in result {
+    if @held_back_until.get(plan.waiter.session) is some(until) { until <= round.now }
+  }
+
   claim is_one_poll_later(old @put_off, @put_off)
 
   survey = round.survey

@@ -33,8 +33,26 @@ pub fn Ledger.begin_reserving(
   }
 }
 
+// The service lists this reservation, which is for all that its waiter needs now. What it has so
+// far covers that, together with these sessions, each of which it names.
+spec fn Ledger.is_covered(self, promised: Reserve, sessions: [Text], survey: Survey) -> Bool {
+  survey.pool.reserved.has(promised.session)
+    and (every session in sessions { promised.from.has(session) })
+    and any waiter in @waiters(survey) {
+      waiter.session == promised.session and every kind: Text {
+        coming = set_aside(waiter.session, kind, survey) + total_listed(sessions, kind, survey)
+        count(waiter.needs, kind) <= min(coming, count(promised.needs, kind))
+      }
+    }
+}
+
 // Fails unless the waiter is sure to have all that it needs, once these sessions let go.
 fn Ledger.check_reservation(self, promised: Reserve, holders: [Holder], survey: Survey) {
+  proved require every holder in holders { identical(holder.holds, survey.held_by(holder.session)) }
+  claim if succeeds {
+    @is_covered(promised, holders.map(holder => holder.session), survey)
+  }
+
   waiter = @waiter(promised.session, survey) else fail Obstacle.waiter_gone
   so_far = survey.pool.reserved.get(promised.session) else fail Obstacle.not_reserved
 
@@ -44,9 +62,30 @@ fn Ledger.check_reservation(self, promised: Reserve, holders: [Holder], survey: 
   sessions = holders.map(holder => copy holder.session).sorted()
   if promised.from != sessions or promised.needs != waiter.needs { fail Outdated {} }
   if not choice.covers(holders, beyond(waiter.needs, so_far)) { fail Obstacle.not_enough }
+  prove every kind: Text {
+    choice.held(holders, kind) == total_listed(holders.map(holder => holder.session), kind, survey)
+  }
+
+  prove every kind: Text { count(waiter.needs, kind) == count(promised.needs, kind) }
+  prove every kind: Text {
+    count(beyond(waiter.needs, so_far), kind) <= choice.held(holders, kind)
+  }
+
+  prove every kind: Text {
+    count(waiter.needs, kind)
+      <= set_aside(waiter.session, kind, survey) + choice.held(holders, kind)
+  }
 }
 
 fn Ledger.follow_reservations(edit self, survey: Survey) {
+  // A plan keeps its reservation while it's under way, and then for as long as the service lists
+  // it.
+  claim every waiter, number in old @reserved_by {
+    if survey.pool.reserved.has(waiter) or any plan in @plans { plan.number == number } {
+      @reserved_by.get(waiter) == number
+    }
+  }
+
   waiters = @waiters(survey)
   earlier = replace(edit @reservations, Map())
   for id, so_far in survey.pool.reserved {
@@ -54,7 +93,6 @@ fn Ledger.follow_reservations(edit self, survey: Survey) {
     @reservations[id] = Reservation { so_far, needs }
   }
 
-  // A completed plan's reservation is left for its waiter, for as long as the service lists it.
   under_way = Set.of(@plans.map(plan => plan.number))
   @reserved_by.retain((waiter, number) => under_way.has(number) or survey.pool.reserved.has(waiter))
 }
@@ -66,6 +104,18 @@ fn Ledger.abandon_reservation(edit self, number: Int) {
 
 fn Ledger.is_to_cancel(self, waiter: Str, round: Round) -> Bool {
   round.is_reserving and not @reserved_by.has(waiter)
+}
+
+fn Ledger.due_cancels(self, round: Round) -> List<Text> {
+  claim every waiter in result { round.is_reserving and not @reserved_by.has(waiter) }
+  claim every id, _ in round.survey.pool.reserved {
+    if round.is_reserving and not @reserved_by.has(id) and not round.canceling.has(id) {
+      result.has(id)
+    }
+  }
+
+  round.survey.pool.reserved.keys()
+    .filter(waiter => @is_to_cancel(waiter, round) and not round.canceling.has(waiter))
 }
 
 // Its licenses couldn't be reserved, and trying again at once would only warn people for nothing.

@@ -38,6 +38,17 @@ spec fn is_next(id: Str, parkings: Map<Text, Parking>, round: Round) -> Bool {
     }
 }
 
+// It has no job, and a plan's reservation has all that it lacks.
+spec fn Ledger.is_provided_for(self, id: Str, round: Round) -> Bool {
+  @parkings.get(id) is some(parking)
+    and parking.is_returning(id, round.survey)
+    and not round.busy.has(id)
+    and @reserved_by.has(id)
+    and every kind: Text {
+      parking.lacks(id, kind, round.survey) <= set_aside(id, kind, round.survey)
+    }
+}
+
 // Someone in the service's queue wants this kind, or another session whose turn is no later does.
 spec fn has_rival(
   id: Str,
@@ -128,6 +139,14 @@ fn Ledger.queue(self, survey: Survey) -> List<Waiter> {
 }
 
 fn less_reserved(waiters: [Waiter], reserved: Map<Text, Licenses>) -> List<Waiter> {
+  claim result.size == waiters.size
+  claim every place, waiter in waiters {
+    result[place].session == waiter.session and every kind: Text {
+      own = if reserved.get(waiter.session) is some(so_far) { count(so_far, kind) } else { 0 }
+      count(result[place].needs, kind) == max(Int(count(waiter.needs, kind)) - own, 0)
+    }
+  }
+
   waiters.map(waiter => Waiter {
     ..waiter,
     needs: beyond(waiter.needs, reserved.get(waiter.session) else Licenses()),
@@ -183,7 +202,7 @@ fn Ledger.due_resumes(self, round: Round) -> List<Resume> {
   }
 
   claim every id, _ in @parkings {
-    if is_next(id, @parkings, round) {
+    if is_next(id, @parkings, round) or @is_provided_for(id, round) {
       any resume in result { resume.session == id }
     }
   }
@@ -191,20 +210,50 @@ fn Ledger.due_resumes(self, round: Round) -> List<Resume> {
   // A reservation that's being canceled could be gone by the time that the tool asks for it.
   standing = round.survey.pool.reserved.filter((waiter, _) => not @is_to_cancel(waiter, round))
   queue = less_reserved(@waiters(round.survey), standing)
+  spec returning = @returning(round.survey)
+  prove every at, waiter in returning {
+    queue[round.survey.pool.queue.size + at].session == waiter.session
+  }
+
   var due = List<Resume>()
   for place in round.survey.pool.queue.size..queue.size {
     invariant every done in round.survey.pool.queue.size..place {
-      if is_next(queue[done].session, @parkings, round) {
+      if is_next(queue[done].session, @parkings, round)
+          or @is_provided_for(queue[done].session, round) {
         any resume in due { resume.session == queue[done].session }
       }
     }
 
+    invariant every resume in due {
+      @parkings.get(resume.session) is some(parking)
+        and parking.has_room(resume.session, round.survey)
+    }
+
     session = queue[place].session
+    prove @parkings.get(session) is some(parking) and every kind: Text {
+      count(queue[place].needs, kind) <= parking.lacks(session, kind, round.survey)
+    }
+
+    prove if is_next(session, @parkings, round) {
+      every kind: Text {
+        count(queue[place].needs, kind) <= count(round.survey.pool.free, kind)
+      }
+    }
+
     prove if is_next(session, @parkings, round) {
       every kind: Text {
         count(queue[place].needs, kind) == 0
           or every ahead in 0..place { count(queue[ahead].needs, kind) == 0 }
       }
+    }
+
+    prove if @is_provided_for(session, round) {
+      every kind: Text { count(queue[place].needs, kind) == 0 }
+    }
+
+    prove @parkings.get(session) is some(parking) and every kind: Text {
+      parking.lacks(session, kind, round.survey)
+        <= count(queue[place].needs, kind) + set_aside(session, kind, round.survey)
     }
 
     if round.busy.has(session) { continue }
@@ -220,12 +269,13 @@ fn Ledger.due_resumes(self, round: Round) -> List<Resume> {
 fn Ledger.start_resumes(edit self, round: Round) -> List<Resume> {
   claim are_alike(old @parkings, @parkings)
   claim every id, was in old @parkings { @parkings.get(id)?.turn == was.turn }
+  claim every id, was in old @parkings { @parkings.get(id)?.is_given_up == was.is_given_up }
   claim every id: Text {
     needs_asking_again(id, @parkings) == needs_asking_again(id, old @parkings)
   }
 
   claim every id, _ in @parkings {
-    if is_next(id, @parkings, round) {
+    if is_next(id, @parkings, round) or @is_provided_for(id, round) {
       any resume in result { resume.session == id }
     }
   }
@@ -282,6 +332,7 @@ spec fn Ledger.reports_trouble(self, id: Str, owner: Str) -> Bool {
 // rest. Its owner is told the first time, and the first time after each new request.
 fn Ledger.follow_resumes(edit self, round: Round) {
   claim are_alike(old @parkings, @parkings)
+  claim every id, was in old @parkings { @parkings.get(id)?.is_given_up == was.is_given_up }
   claim every id, was in old @parkings {
     @parkings.get(id) is some(parking)
       and if was.has_failed_to_resume(id, round) {

@@ -86,6 +86,8 @@ pub fn Services.save(self, session: Str, time_limit: Duration) -> Text {
 }
 
 pub fn Services.reserve(self, reserve: Reserve) {
+  claim if succeeds { web.Client.post returned _ }
+
   status = @licenses.post("/reserve", :json(json.encode(reserve))).status
   if status != 200 {
     fail error.other("the license service answered {status} and not 200")

@@ -113,9 +113,11 @@ fn Watcher.keep_polling(self, start: fn(take Job) -> Bool) {
 
 // Returns the jobs to start.
 fn Watcher.poll(self, elapsed: Duration) -> List<Job> {
-  // The ledger goes by what the services have just said, and by the `--idle` option.
+  // The ledger goes by what the services have just said, and by the options.
   claim before Ledger.review(_, round) {
     round.min_idle == @timing.idle
+      and round.patience == @timing.patience
+      and round.is_reserving == @timing.reserve
       and any Services.survey(_) returned polled { identical(polled, round.survey) }
   }
 
