@@ -13,7 +13,9 @@ pub data Handover {
 // A plan for a parked session has none, even if its tool is in the service's queue.
 fn Ledger.begin_handover(edit self, plan: Plan, survey: Survey, now: Moment) {
   waiter = plan.waiter.session
-  if survey.is_parked(waiter) or @parkings.get(waiter)?.stage is some(:restoring) { return }
+  was_parked = @parkings.get(waiter) is some(parking) and parking.was_seen_parked()
+  if was_parked or survey.is_parked(waiter) { return }
+
   held = survey.held_by(waiter)
   @handovers.push(Handover { plan: plan.number, waiter, held, committed_at: now })
 }

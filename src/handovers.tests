@@ -53,7 +53,12 @@ test "a waiter has started only if it holds more of some kind than at the commit
 
 test "a plan for a parked session isn't undone when its tool leaves the service's queue" {
   var ledger = with_plan(), survey = blocked()
-  survey.sessions["w"] = Session { ..survey.sessions["a"], state: :parked }
+  if each(true, false) {
+    survey.sessions["w"] = Session { ..survey.sessions["a"], state: :parked }
+  } else {
+    ledger.parkings["w"] = Parking { ..committed().parkings["a"], stage: :missing, plan: none }
+  }
+
   _ = ledger.commit(first_plan(), checkpoints(), survey, start)
   expect ledger.undone_by(all_let_go(is_queued: false)) == ""
 }
