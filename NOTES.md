@@ -88,7 +88,7 @@
   it belongs to no plan. A completed plan's is left for its waiter. Each good poll that lists it sends
   the cancel, unless one is under way.
 - A waiter may get a new plan while its old reservation is being canceled. Before it reserves, that plan
-  waits for a cancel that's under way, and for 30 seconds after one that got no answer.
+  waits for a cancel that's under way, and for 30 seconds after one that got no answer, a 502 or a 504.
 - `status` shows the reservations that the last poll listed. It leaves out the needs of a stray one whose
   session wasn't waiting.
 

@@ -9,7 +9,7 @@ for objections, has every one of them save, checks again, and only then asks the
 | `reclaimer watch` | Polls, parks and resumes until it's stopped. Several plans run at once |
 | `reclaimer keep SESSION [--for 2h]` | Objects: calls off the session's plan, and keeps it out of others |
 | `reclaimer resume SESSION` | Has the watcher bring a parked session back. After a failed try, nobody is parked for it until this is run again |
-| `reclaimer status` | Lists the sessions that are warned, parked or kept |
+| `reclaimer status` | Lists the sessions that are warned, parked or kept, the reservations, and the waiters who are held back |
 | `reclaimer report [--since 2027-01-01]` | Shows the license-hours freed, and how many others used |
 
 `watch` takes `--idle 30m`, `--warning 5m`, `--poll 15s`, `--save-timeout 10m` and `--patience 10m`,
@@ -19,6 +19,14 @@ exit with 101 if they did their work but couldn't print.
 
 After a call-off, the next plan may wait up to two polls for the old one's owners to be told, so that
 their sessions can be chosen again.
+
+Sessions let go one by one, so someone else may take the first license. With `watch --reserve`, the
+license service sets them aside for the waiter instead, whoever is ahead. If it can't, nobody lets go,
+and that waiter gets no plan for `--patience`.
+
+With or without that option, if a waiter leaves the service's queue without starting, within
+`--patience` of the commit, the sessions that were parked for it are given back. **A waiter that starts
+and ends between two polls looks as if it left,** so those are given back too.
 
 Every command needs `RECLAIMER_DIR`, a folder that they share. For a team, give it to the team's
 group with mode 2775, and start the watcher with umask 002.
@@ -31,7 +39,7 @@ the licenses of ann and bob:
 export PATH="$PWD/out:$PATH" RECLAIMER_DIR=data
 export LICENSE_URL=http://127.0.0.1:8470 TOOLS_URL=http://127.0.0.1:8470 NOTIFY_URL=http://127.0.0.1:8470
 python3 demo/pretend_site.py 8470 & site=$!
-reclaimer watch --warning 5s --poll 1s & watcher=$!
+reclaimer watch --reserve --warning 5s --poll 1s & watcher=$!
 sleep 10; reclaimer status       # ann-1 and bob-1 are parked
 reclaimer resume ann-1           # it comes back when cy has finished
 sleep 20; reclaimer report
@@ -48,6 +56,16 @@ waiters in order, passing over those that don't fit.
 
     {"free": {"sim": 0}, "held": {"ann-1": {"sim": 1}},
      "queue": [{"session": "cy-1", "user": "cy", "needs": {"sim": 1}}]}
+
+For `--reserve`, it also lists what each reservation has so far, even `{}`, as in
+`"reserved": {"cy-1": {"sim": 1}}`. Those licenses aren't in `free` or `held`, and the queue's `needs`
+are unchanged. These two calls are made only with that option, and nobody else may make reservations,
+since the watcher cancels any that it doesn't know.
+
+| Call | Body | The service has to |
+|-|-|-|
+| `POST /reserve` | `session`, `needs`, `from` (the plan's sessions, sorted), `seconds` (`--patience`, rounded up, plus 60) | Set aside what those sessions give up, up to `needs`. Take any part that they don't hold from the free licenses at once, as far as it can. Answer 200. A repeat replaces the session's reservation |
+| `POST /unreserve` | `session` | Cancel the reservation, if there's one. It also ends when the session starts or resumes, or after `seconds` |
 
 **`TOOLS_URL`**: `GET /sessions`. `state` is `running` or `parked`. `activity` has to change, and
 `idle_seconds` start over, at any use, such as input, a running simulation or a resume, but not a save.
@@ -80,7 +98,7 @@ while the watcher is being stopped, are only tested.
    their plan's waiter lacks, and wouldn't without any one of them. None counts twice. A free license
    counts only if nobody ahead, who can start or has a plan (even one that's put off), needs it.
    The waiter is in the service's queue, or is a parked session that its owner has asked for. It isn't
-   proved that the waiter then gets those licenses, and it may not (NOTES.md, question 2). Calling off a
+   proved that the waiter then gets those licenses, and without `--reserve` it may not. Calling off a
    plan that someone ahead would take part of, and undoing one whose tools don't all let go, are only
    tested.
 2. **The warning comes first.** A session is asked to let go only if it's in the plan that was warned,
@@ -110,7 +128,8 @@ while the watcher is being stopped, are only tested.
    - A poll orders a session's resume, from its own checkpoint, if it's wanted back, it has no job
      running, it isn't in the service's queue, its licenses are free, and none of those kinds is wanted
      by that queue or by a returning session whose turn is as early. Those that haven't failed share
-     the first turn, and one whose try has failed goes behind all the others.
+     the first turn, and one whose try has failed goes behind all the others. If a plan's reservation
+     has all that it lacks, it needs no free license and no turn.
    - Those are single steps. That a session does come back in the end, that the first to ask goes
      first, and that an owner hears of a failed try, are only tested.
 7. **A restore can fail safely.** No poll forgets a session, its checkpoint or a request for it, if its
@@ -123,11 +142,29 @@ while the watcher is being stopped, are only tested.
    plan that's under way, are only tested.
 9. **A call-off holds up nobody for long.** No waiter's plan is put off at more than two polls in a row.
    That it's then made, and that it uses the old plan's members where that's better, are only tested.
+10. **The promise comes first.** With `--reserve`, no session is asked to let go until the service has
+    accepted a reservation that names it, for all that its plan's waiter needs at the last check. That
+    check's poll comes after the answer and lists the reservation. What's set aside, with what the
+    cleared sessions hold, covers those needs. Nothing is reserved before the saves, or without the
+    option. No poll makes a plan for a waiter who's held back, or cuts that time short. That a failed
+    reservation calls the plan off and holds its waiter back is only tested.
+11. **A set-aside license has one owner.** The last check counts only the waiter's own reservation. A
+    session is resumed only if all that it lacks is free, or set aside for it. That making a plan counts
+    in the same way is only tested.
+12. **Only a stray is canceled.** A poll orders a cancel only with `--reserve`, and only for a
+    reservation that the ledger gives to no plan. It does so for each such one that's listed, unless a
+    cancel is under way. Which plan the ledger gives it to, and that a newer plan waits for a cancel, are
+    only tested. A cancel that's carried out very late can still hit (NOTES.md, question 9).
+
+**Giving back.** If a commit is on record as awaiting its waiter, and a poll within `--patience` shows
+that waiter gone with no new license, each session that's still parked by that plan is marked to be
+resumed, unless it was given up. Keeping that record from the commit until the waiter starts, and the
+messages, are only tested.
 
 ## What's only tested
 The proofs say when a session may be parked. That plans do go ahead is only tested.
 
 So are choosing the fewest sessions (against trying every subset), and recovery from kills, power cuts,
-full disks and failing services, during both parking and resuming. The scripts in test/ run the built
-program against the pretend site, with up to 3,000 sessions. It hasn't been run against a real license
-service, or by several users at once.
+full disks and failing services, during parking, reserving, giving back and resuming. The scripts in test/
+run the built program against the pretend site, with up to 3,000 sessions. It hasn't been run against a
+real license service, or by several users at once.

@@ -29,8 +29,7 @@ fn Handover.is_over(self, round: Round) -> Bool {
   has_started or round.now - @committed_at > round.patience
 }
 
-// In time, the waiter has gone from the service's queue, with no license that it didn't have
-// before.
+// Within `--patience`, the waiter has gone from the service's queue, and has gained no license.
 spec fn Handover.is_deserted(self, round: Round) -> Bool {
   round.now - @committed_at <= round.patience
     and (every waiter in round.survey.pool.queue { waiter.session != @waiter })

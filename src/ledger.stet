@@ -115,7 +115,7 @@ pub fn Ledger.review(edit self, round: Round) -> List<Job> {
     }
   }
 
-  // No session stays parked for a waiter who has left without starting.
+  // Sessions that were parked for a waiter who has left without starting are to be resumed.
   claim every handover in old @handovers {
     if handover.is_deserted(round) { is_given_back(handover.plan, @parkings) }
   }

@@ -78,8 +78,7 @@ fn Ledger.check_reservation(self, promised: Reserve, holders: [Holder], survey: 
 }
 
 fn Ledger.follow_reservations(edit self, survey: Survey) {
-  // A plan keeps its reservation while it's under way, and then for as long as the service lists
-  // it.
+  // A plan keeps its reservation while it's under way, and then for as long as it's listed.
   claim every waiter, number in old @reserved_by {
     if survey.pool.reserved.has(waiter) or any plan in @plans { plan.number == number } {
       @reserved_by.get(waiter) == number

@@ -13,8 +13,7 @@ import ./services { Services, is_unanswered }
 import ./store { Store }
 import ./survey { Survey }
 
-// How long after it has ended a cancel with no answer may still be carried out (NOTES.md, question
-// 9).
+// A cancel that got no answer may still be carried out this much later (NOTES.md, question 9).
 const late_cancel_time = 30s
 
 pub type Period = Duration where 100ms <= it <= 8760h, "has to be from 100ms to 8760h"
