@@ -151,7 +151,7 @@ while the watcher is being stopped, are only tested.
 11. **A set-aside license has one owner.** The last check counts only the waiter's own reservation. A
     session is resumed only if all that it lacks is free, or set aside for it. That making a plan counts
     in the same way is only tested.
-12. **Only a stray is canceled.** A poll orders a cancel only with `--reserve`, and only for a
+12. **A cancel spares live plans.** A poll orders a cancel only with `--reserve`, and only for a
     reservation that the ledger gives to no plan. It does so for each such one that's listed, unless a
     cancel is under way. Which plan the ledger gives it to, and that a newer plan waits for a cancel, are
     only tested. A cancel that's carried out very late can still hit (NOTES.md, question 9).
