@@ -1,15 +1,14 @@
 # Notes
 
 ## Open questions
-9. **Could `/unreserve` name the reservation that it means?** It names only the session, so a cancel
-   that the service carries out very late could end a newer reservation. It's assumed that the service
-   is done with a cancel once it has answered, or else 30 seconds after the call has ended. One that a
-   kill cuts off has the next plan's warning time.
+10. **Should `agree` name the warning that it answers?** It names only the session, so it's taken to
+    answer the warning of the plan that the session is in when it's run, even one that's still on its
+    way. An owner who acts on an old message, after a call-off and a new plan, agrees to the new one.
 
 ## Rules that must always hold
 1. My session is parked only as part of a plan that frees everything that some waiter needs, and only
    if that plan couldn't do without it.
-2. I'm always warned first, and get the whole warning time to answer.
+2. I'm always warned first, and get the whole warning time to answer, unless I give it up by `agree`.
 3. If I use my session after the warning, or object, it isn't parked.
 4. A license counts as free only when the license service says so.
 5. My work is never lost. No session lets go until every session in its plan has saved, and nothing
@@ -21,7 +20,9 @@
 10. With `--reserve`, no session is asked to let go unless the service has promised its plan's waiter
     everything that it needs.
 11. A license set aside for one session is never counted for another.
-12. Canceling never hits a newer plan's reservation (but see question 9).
+12. Canceling never hits a newer plan's reservation, within the limit of settled question 9.
+13. An agreement counts only for the warning that it answered.
+14. Agreeing never cancels or shortens an objection.
 
 ## Other rules
 - Among equally small plans, the one that has been idle longest in total wins. If the search is too
@@ -67,6 +68,17 @@
 - Hours count only between two good polls in a row, and go to the UTC day of the later one.
 - A duration in an option is from 100ms to a year.
 
+### Agreeing
+- `agree` is accepted just for a session that `status` shows as "about to be parked", which is one in a
+  plan that isn't committed. Its line then gains "; its owner has agreed". Otherwise nothing is recorded.
+- An agreement is for one session, even if its owner has another in the plan. It ends when the session
+  leaves its plan, so one that's given while no watcher runs is accepted, and ends at the restart.
+- A plan's warning time starts once all its warnings are delivered. It ends early only if every session
+  that was warned has agreed, even one that's no longer needed. The watcher notices within one poll.
+- Agreeing skips only that wait. An undelivered warning, use, `keep` or a failed save still stops the plan.
+- A plan that's agreed to doesn't wait for the plans of those ahead. Without `--reserve`, they may get
+  its licenses, and its own waiter then needs a new plan.
+
 ### Giving back
 - If a poll within `--patience` of the commit shows that the waiter has left the service's queue without
   starting, the plan is undone, even if all its sessions have let go, and even after a restart. If no
@@ -89,6 +101,8 @@
   the cancel, unless one is under way.
 - A waiter may get a new plan while its old reservation is being canceled. Before it reserves, that plan
   waits for a cancel that's under way, and for 30 seconds after one that got no answer, a 502 or a 504.
+- If a cancel was ordered or still waited for at a watcher's last poll, the next watcher reserves nothing
+  for that waiter in its first 30 seconds, or its `--warning` time if that's less, even if owners agree.
 - `status` shows the reservations that the last poll listed. It leaves out the needs of a stray one whose
   session wasn't waiting.
 
@@ -105,3 +119,6 @@
   wave, ann (sim) may be parked for cy and bob (sim + wave) for dee, though bob alone would do.
 - **A resume that's under way keeps its license only against those behind it** (8). Until its tool has
   taken the license, a session that's ahead may be resumed with the same one. The loser has a failed try.
+- **`/unreserve` names only the session** (9), so a cancel that's carried out very late could end a newer
+  reservation. The service is taken to be done with one once it has answered, or else 30 seconds after
+  the call has ended.
