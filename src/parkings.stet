@@ -375,3 +375,8 @@ pub fn Ledger.is_parking(self, session: Str) -> Bool {
   parking.stage is not :asked
     or @plans.any(plan => plan.committed_at is not none and plan.has(session))
 }
+
+// Whether this plan has still to ask the session to let go.
+pub fn Ledger.is_about_to_park(self, plan: Plan, session: Str) -> Bool {
+  plan.committed_at is none and plan.has(session) and not @is_parking(session)
+}

@@ -12,7 +12,9 @@ pub fn summary(ledger: Ledger, has_watcher: Bool, now: Moment) -> Text {
   var rows = List<List<Text>>()
   for plan in ledger.plans {
     for member in plan.members {
-      if not ledger.is_parking(member.session) { rows.push([member.session, warned_state(plan)]) }
+      if ledger.is_about_to_park(plan, member.session) {
+        rows.push([member.session, warned_state(plan)])
+      }
     }
   }
 

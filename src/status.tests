@@ -1,5 +1,5 @@
 import json
-import ./helpers { of, round_of, start, survey_of }
+import ./helpers { committed, of, round_of, start, survey_of }
 
 // A ledger that the built program saved.
 const sample: [u8] = embed "sample_ledger.json"
@@ -37,5 +37,16 @@ test "each reservation is shown, even one that has nothing yet or whose session 
     "w  reserved no licenses of 1 sim",
     "x  reserved 1 sim of 1 sim + 1 wave",
     "y  reserved 1 lint",
+  ]
+}
+
+test "a session that's back in use isn't about to be parked, though its committed plan goes on" {
+  var ledger = committed(), survey = survey_of([("a", ""), ("b", "wave")], [("w", "sim wave")])
+  survey.sessions["a"].activity += 1
+  _ = ledger.review(round_of(survey))
+  expect ledger.plans[0].has("a")
+  expect summary(ledger, true, start).lines()[2..] == [
+    "a  left alone until 1970-01-01T00:30:00.000Z",
+    "b  asked to let go of 1 wave; saved as b.chk",
   ]
 }
