@@ -113,6 +113,7 @@ data Options { command: Command }
 type Command =
   | watch(Timing)              // poll LICENSE_URL and TOOLS_URL, and warn owners through NOTIFY_URL
   | keep(session: Text, Keep)  // object to a session being parked
+  | agree(session: Text)       // give up the rest of a session's warning time
   | resume(session: Text)      // bring a parked session back
   | status                     // list the sessions that are warned, parked or kept
   | report(Report)             // show the license-hours that were recovered
@@ -156,6 +157,11 @@ fn keep(store: Store, session: Str, time: Duration) {
   }
 }
 
+fn agree(store: Store, session: Str) {
+  store.change((edit ledger) => ledger.agree(session))
+  Console.line("Session {session} will be parked as soon as possible.")
+}
+
 fn resume(store: Store, session: Str) {
   store.change((edit ledger) => ledger.request_resume(session, Clock.now()))
   Console.line("Session {session} will be resumed as soon as its licenses are free.")
@@ -172,6 +178,7 @@ fn main() -> u8 {
   match options.command {
     :watch(timing) => return watch(store, timing)
     :keep(session, Keep { time }) => keep(store, session, time)
+    :agree(session) => agree(store, session)
     :resume(session) => resume(store, session)
     :status => io.write_stdout(status.summary(store.load(), store.has_watcher(), Clock.now()))
     :report(Report { since }) => Console.print(store.load().history.report(since))

@@ -752,7 +752,7 @@ test "the status shows what is happening to each session" {
 
 test "a missing or damaged ledger is reported, and never replaced" {
   at_site(() => {
-    expect run_command(each("status", "report", "keep a", "resume a")).exit_code == 1
+    expect run_command(each("status", "report", "keep a", "agree a", "resume a")).exit_code == 1
 
     write_file("data/ledger.json", `{"plans": [`)
     run = run_command(each("watch", "status", "keep a"))
@@ -1131,6 +1131,87 @@ test "a session that has since been parked for someone else isn't given back" {
     Peers.check_in("y")
     wait(1m)
     expect Peers.parked() == "a" and Peers.told("a") == "warning parked resumed warning parked"
+  })
+}
+
+// ## Agreeing
+
+const minute_watch = "watch --warning 60s --poll 1s"
+
+// cy-1 is waiting for the one license of ann-1.
+fn at_small_site(story: fn()) {
+  at_site(() => {
+    Peers.tools.clear()
+    Peers.pool.held.clear()
+    Peers.pool.queue = [Waiter { session: "cy-1", user: "cy", needs: of("sim") }]
+    Peers.add_idle("ann-1", "sim")
+    Peers.warning = 60s
+    story()
+  })
+}
+
+// Starts the watcher, and returns five seconds after ann's warning.
+fn warn_ann(command: Str = minute_watch) -> HostProcess {
+  watcher = start_command(command)
+  expect becomes_true(1s, () => Peers.told("ann-1") == "warning")
+  wait(5s)
+  watcher
+}
+
+fn expect_agrees(id: Str) {
+  expect run_command("agree {id}")
+    == CommandResult { stdout: "Session {id} will be parked as soon as possible.\n" }
+}
+
+fn expect_cannot_agree(id: Str) {
+  expect run_command("agree {id}")
+    == CommandResult { exit_code: 1, stderr: "reclaimer: no such session is about to be parked\n" }
+}
+
+fn status_rows() -> List<Text> {
+  run_command("status").stdout.lines()[2..].map(line => "{line}")
+}
+
+test "the status shows whose owner has agreed, and agreeing twice is the same as once" {
+  at_site(() => {
+    _ = watch_for(65s)
+    expect_agrees("b")
+    saved = read_file("data/ledger.json")
+    expect_agrees("b")
+    expect read_file("data/ledger.json") == saved
+    expect status_rows() == [
+      "a  about to be parked, as w-owner needs 1 sim + 1 wave",
+      "b  about to be parked, as w-owner needs 1 sim + 1 wave; its owner has agreed",
+    ]
+  })
+}
+
+test "agreeing is refused before the warning, for an unknown session and once it's parked" {
+  at_small_site(() => {
+    Peers.pool.queue.clear()
+    _ = start_command(minute_watch)
+    wait(5s)
+    for id in ["ann-1", "nobody-1"] { expect_cannot_agree(id) }
+
+    Peers.enqueue("cy-1", "sim")
+    expect becomes_true(2s, () => Peers.told("ann-1") == "warning")
+    wait(59s)
+    expect Peers.saves == 0
+    wait(5s)
+    expect Peers.parked() == "ann-1"
+    expect_cannot_agree("ann-1")
+  })
+}
+
+test "agreeing after an objection or the commit records nothing" {
+  at_site(() => {
+    Peers.tools["a"].release_time = 5m
+    _ = watch_for(65s)
+    if each(true, false) { expect run_command("keep a").exit_code == 0 } else { wait(5m) }
+
+    saved = read_file("data/ledger.json")
+    for id in ["a", "b", "c", "w"] { expect_cannot_agree(id) }
+    expect read_file("data/ledger.json") == saved
   })
 }
 

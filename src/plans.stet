@@ -13,6 +13,8 @@ pub type Plan {
   pub readonly members: List<Member>,
   // The kinds of which the members hold more than the waiter is short of.
   pub surplus: List<Text>,
+  // The sessions whose owners have given up the rest of this plan's warning time.
+  pub agreed: Set<Text> = Set(),
   // When the members were cleared to let go. From then on it's too late to object.
   pub committed_at: Moment? = none,
 }

@@ -5,6 +5,7 @@ pub table Refusal | message: Str {
   unknown         | "no such session was there at the last poll"
   too_late        | "it has been asked to let go already, so use `reclaimer resume`"
   not_parked      | "no such session is parked"
+  not_warned      | "no such session is about to be parked"
 }
 
 // An owner's objection. It calls off the session's plan, and keeps it out of others for a time.
@@ -30,6 +31,12 @@ pub fn Ledger.keep(edit self, session: Str, until: Moment) {
   @kept_until[session] = until
   if edit @parkings.get(session) is some(asked) { asked.is_undone = true }
   if plan is some(objected) { @call_off(objected.number, :objection) }
+}
+
+// An owner's go-ahead. It's kept in the session's plan, so that it can't count for a later one.
+pub fn Ledger.agree(edit self, session: Str) {
+  at = @plans.find_where(plan => @is_about_to_park(plan, session)) else fail Refusal.not_warned
+  @plans[at].agreed.add(session)
 }
 
 // Asking again doesn't lose the session its place, and after a failed try it's a waiter once more.

@@ -13,7 +13,7 @@ pub fn summary(ledger: Ledger, has_watcher: Bool, now: Moment) -> Text {
   for plan in ledger.plans {
     for member in plan.members {
       if ledger.is_about_to_park(plan, member.session) {
-        rows.push([member.session, warned_state(plan)])
+        rows.push([member.session, warned_state(plan, member.session)])
       }
     }
   }
@@ -38,8 +38,9 @@ pub fn summary(ledger: Ledger, has_watcher: Bool, now: Moment) -> Text {
   heading + unicode.format_table(rows.sorted(), [])
 }
 
-fn warned_state(plan: Plan) -> Text {
-  "about to be parked, as {plan.waiter.user} needs {describe(plan.waiter.needs)}"
+fn warned_state(plan: Plan, session: Str) -> Text {
+  answer = if plan.agreed.has(session) { "; its owner has agreed" } else { "" }
+  "about to be parked, as {plan.waiter.user} needs {describe(plan.waiter.needs)}{answer}"
 }
 
 fn reserved_state(reservation: Reservation) -> Text {

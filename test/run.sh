@@ -3,6 +3,7 @@
 set -eu
 
 "$PROGRAM" --help | grep -q watch
+"$PROGRAM" --help | grep -q agree
 
 code=0
 RECLAIMER_DIR=data "$PROGRAM" watch 2> err || code=$?
