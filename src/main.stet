@@ -14,7 +14,7 @@ import ./watcher { Period, Timing, Watcher }
 
 // The order of a plan's steps. First come the warning and the wait, then the saves, and then any
 // reservation.
-claim before Watcher.sit_out_warning(_) inside Watcher.park { Watcher.warn_owners returned _ }
+claim before Watcher.sit_out_warning(_, _) inside Watcher.park { Watcher.warn_owners returned _ }
 claim before Services.save(_, _, _) inside Watcher.park { Watcher.sit_out_warning returned _ }
 claim before Services.reserve(_, _) inside Watcher.park { Watcher.save_all returned _ }
 

@@ -41,7 +41,8 @@ fn in_words(wait: Duration) -> Text {
 pub fn warning(to: Str, session: Str, waiter: Str, wait: Duration) -> Notice {
   text = "Your session {session} is idle, and {waiter} is waiting for its licenses. "
     + "It will be saved and parked in {in_words(wait)}, "
-    + "unless you use it or run: {command("keep", session)}"
+    + "unless you use it or run: {command("keep", session)} "
+    + "(or, to have it parked sooner: {command("agree", session)})"
   Notice { to, session, event: :warning, text }
 }
 

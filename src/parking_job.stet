@@ -8,7 +8,7 @@ pub const finishing_time = 45s
 data Blame { session: Text, obstacle: Obstacle }
 
 fn Watcher.carry_out(self, plan: Plan) {
-  tasks.cancel_when(() => @park(plan), () => @wait_for_end(plan.number)) catch failure {
+  @park(plan) catch failure {
     match failure {
       Obstacle(obstacle) => @store.change((edit ledger) => {
         if obstacle is :not_reserved {
@@ -47,7 +47,7 @@ fn Watcher.park(self, plan: Plan) {
   require plan.members.all(member => Duration.from_seconds(member.idle_seconds) >= @timing.idle)
 
   // The wait begins only once every owner has been warned.
-  claim before Watcher.sit_out_warning(_) {
+  claim before Watcher.sit_out_warning(_, _) {
     every member in plan.members { was_warned(member) }
   }
 
@@ -74,9 +74,12 @@ fn Watcher.park(self, plan: Plan) {
 
   claim before Services.reserve(_, _) { @timing.reserve }
 
-  @warn_owners(plan)
-  @sit_out_warning()
+  tasks.cancel_when(() => @warn_owners(plan), () => @wait_for_end(plan.number))
+  @sit_out_warning(plan)
+  tasks.cancel_when(() => @save_and_release(plan), () => @wait_for_end(plan.number))
+}
 
+fn Watcher.save_and_release(self, plan: Plan) {
   var survey = @fresh_survey()
   needed = @confirm(plan, survey)
   checkpoints = @save_all(needed.map(holder => copy holder.session))
@@ -117,20 +120,36 @@ fn Watcher.warn_owners(self, plan: Plan) {
   })
 }
 
-// It goes by the monotonic clock, so that setting the date can't shorten a warning.
-fn Watcher.sit_out_warning(self) {
+// It goes by the monotonic clock, so that setting the date can't shorten a warning. Since it reads
+// the ledger for agreements, it also stands in for `wait_for_end`.
+fn Watcher.sit_out_warning(self, plan: Plan) {
   claim if succeeds {
-    any Clock.monotonic() returned first {
+    (any Clock.monotonic() returned first {
       any Clock.monotonic() returned later { later - first >= @timing.warning }
-    }
+    }) or every member in plan.members { has_agreed(member, plan.number) }
   }
 
   start = Clock.monotonic()
   loop {
-    waited = Clock.monotonic() - start
-    if waited >= @timing.warning { return }
-    if tasks.sleep(@timing.warning - waited) is not :woke { fail Obstacle.interrupted }
+    if @have_all_agreed(plan) { return }
+    left = @timing.warning - (Clock.monotonic() - start)
+    if left <= 0s { return }
+    if tasks.sleep(min(left, @timing.poll / 2)) is not :woke { fail Obstacle.interrupted }
   }
+}
+
+// The saved ledger has had this session's agreement in the plan with this number.
+spec fn has_agreed(member: Member, number: Int) -> Bool {
+  any Store.load(_) returned ledger {
+    any plan in ledger.plans { plan.number == number and plan.agreed.has(member.session) }
+  }
+}
+
+// Fails if the plan has left the ledger.
+fn Watcher.have_all_agreed(self, warned: Plan) -> Bool {
+  ledger = @store.load() catch _ { return false }  // The polls report that.
+  plan = ledger.plan(warned.number) else fail Obstacle.ended
+  warned.members.all(member => plan.agreed.has(member.session))
 }
 
 fn Watcher.fresh_survey(self) -> Survey {

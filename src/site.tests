@@ -22,6 +22,8 @@ pub data Tool {
   checkpoint: Text? = none,
   is_promised: Bool = false,
   has_objection: Bool = false,
+  // It's cleared once its owner hears how the plan ended.
+  has_agreed: Bool = false,
   // Ways to misbehave.
   save_ms: Int = 0,
   cannot_save: Bool = false,
@@ -232,6 +234,7 @@ fn Site.message(edit self, notice: Notice) -> FakeResponse {
   }
 
   if notice.event is :warning and tool.warned_at is none { tool.warned_at = @now }
+  if notice.event is not :warning { tool.has_agreed = false }
   @messages.push(notice)
   FakeResponse { delay_ms: tool.message_ms }
 }
@@ -273,10 +276,11 @@ fn Site.release(edit self, id: Str, checkpoint: Str, activity: Int) -> FakeRespo
   if tool.refuses_release or activity != tool.activity { return FakeResponse { status: 409 } }
   if replace(edit tool.ignores_next_release, false) { return FakeResponse { delay_ms: 60_000 } }
 
-  // Since the session was last used, it has saved, and its owner has had a whole warning.
+  // Since the session was last used, it has saved, and its owner has had a whole warning or
+  // has given up the rest of one.
   expect not tool.has_objection
   expect tool.checkpoint == checkpoint
-  expect tool.warned_at is some(at) and @now - at >= @warning
+  expect tool.warned_at is some(at) and (@now - at >= @warning or tool.has_agreed)
 
   // With `--reserve`, it has also been in a reservation that covered a waiter.
   expect tool.is_promised == @is_reserving
