@@ -29,6 +29,9 @@ pub data Ledger {
   reservations: Map<Text, Reservation> = Map(),
   // The number of the plan that each waiter's reservation belongs to. Any other is to be canceled.
   reserved_by: Map<Text, Int> = Map(),
+  // Waiters for whom a cancel could still be carried out, as of the last poll, for the next
+  // watcher.
+  pending_cancels: Set<Text> = Set(),
   // Waiters who get no plan for now, since their licenses couldn't be reserved.
   held_back_until: Map<Text, Moment> = Map(),
   history: History = History {},
@@ -54,6 +57,8 @@ pub data Round {
   is_reserving: Bool = false,
   // The waiters whose reservation was being canceled when the poll began.
   canceling: Set<Text> = Set(),
+  // Those with an earlier cancel that got no answer, and could still be carried out.
+  in_doubt: Set<Text> = Set(),
 }
 
 // Slow work that the watcher does beside its polling.
@@ -220,5 +225,7 @@ pub fn Ledger.review(edit self, round: Round) -> List<Job> {
     if not round.busy.has(session) and not is_resuming { jobs.push(:deliver(notice)) }
   }
 
-  jobs + @due_cancels(round).map(waiter => Job.unreserve(waiter))
+  cancels = @due_cancels(round)
+  @pending_cancels = Set.of(cancels).union(round.canceling).union(round.in_doubt)
+  jobs + cancels.map(waiter => Job.unreserve(waiter))
 }

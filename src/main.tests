@@ -1342,6 +1342,45 @@ test "an agreed plan goes before an earlier waiter's, whose owner keeps the whol
   })
 }
 
+test "a cancel that a kill cut off doesn't hit the reservation of a plan that's agreed to" {
+  at_site(() => {
+    command = "{minute_watch} --reserve"
+    Peers.is_reserving = true
+    Peers.enqueue("x", "sim")
+    Peers.tools["b"].release_time = 1m
+    leave_stray("w", "sim wave")
+    Peers.next_cancels = [Reply { delay: 29s }]
+    var watcher = start_command(command)
+
+    // By the later time, the call has timed out, and a second one has removed the stray.
+    wait(each(500ms, 15s))
+    for _ in 0..each(1, 2) {
+      Peers.messages.clear()
+      watcher = restart(watcher, command)
+      expect becomes_true(5s, () => Peers.told("b") == "called_off warning")
+    }
+
+    for id in ["a", "b"] { expect_agrees(id) }
+    wait(31s)
+    expect Peers.parked() == "a"
+    wait(2m)
+    expect Peers.waiting() == "x"
+  })
+}
+
+test "a cancel that was answered before a restart holds up no plan that's agreed to" {
+  at_small_site(() => {
+    command = "{minute_watch} --reserve"
+    Peers.is_reserving = true
+    leave_stray("cy-1", "sim")
+    _ = restart(warn_ann(command), command)
+    expect becomes_true(5s, () => Peers.told("ann-1") == "warning called_off warning")
+    expect_agrees("ann-1")
+    wait(2s)
+    expect calls() == "unreserve save reserve release"
+  })
+}
+
 test "the status shows whose owner has agreed, and agreeing twice is the same as once" {
   at_site(() => {
     _ = watch_for(65s)

@@ -77,8 +77,14 @@ fn BusySessions.snapshot(self) -> BusySessions { self }
 // Runs until the task is canceled.
 pub fn Watcher.run(self) {
   _lock = @store.become_watcher()
+
+  // An agreed plan could reserve before the last watcher's cancels are done. It waits for them, but
+  // no longer than its warning would have taken.
+  until = Clock.monotonic() + min(late_cancel_time, @timing.warning)
+  in_doubt_until = Map.of(@store.load().pending_cancels.keys(), waiter => (copy waiter, until))
+
   Log.line("watching")
-  with Busy = BusySessions {} {
+  with Busy = BusySessions { in_doubt_until } {
     queue.Queue<Job>.new(64).feed_workers(
       max_tasks: tasks.unlimited,
       start => @keep_polling(start),
@@ -124,6 +130,7 @@ fn Watcher.poll(self, elapsed: Duration) -> List<Job> {
 
   // This comes first, so that a job which ends during the poll isn't judged by an older survey.
   busy = Busy.snapshot()
+  in_doubt = busy.in_doubt_until.filter((_, until) => Clock.monotonic() < until)
   survey = @services.survey()
   @store.change((edit ledger) => ledger.review(Round {
     survey,
@@ -135,6 +142,7 @@ fn Watcher.poll(self, elapsed: Duration) -> List<Job> {
     awaited: busy.awaited,
     is_reserving: @timing.reserve,
     canceling: busy.canceling,
+    in_doubt: Set.of(in_doubt.keys()),
   }))
 }
 
