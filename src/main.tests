@@ -1456,7 +1456,8 @@ test "whatever fails, the waiter starts in the end, and parked sessions can be h
       process
     })
 
-    _ = restart(watcher)
+    // The recovery is most of each run, so fewer polls here leave time to try every fault.
+    _ = restart(watcher, quick_watch.replace("--poll 10s", "--poll 20s"))
     wait(5m)
     expect Peers.parked() == "a b" and Peers.waiting() == ""
     expect_all_come_back()
