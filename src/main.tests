@@ -1226,6 +1226,18 @@ test "an owner who has agreed can still object, and agreeing doesn't take that b
   })
 }
 
+test "an objection stands when it's made at the same moment as an agreement" {
+  at_small_site(() => {
+    Peers.tools["ann-1"].save_ms = 10_000
+    _ = warn_ann()
+    verbs = each(["agree", "keep"], ["keep", "agree"])
+    _ = simulate(only: [], () => tasks.map(verbs, verb => run_command("{verb} ann-1")))
+    wait(15s)
+    expect Peers.told("ann-1") == "warning called_off" and Peers.parked() == ""
+    expect status_rows() is [row] and row.starts_with("ann-1  left alone until 2027-03-01T11:00:")
+  })
+}
+
 test "using a session after agreeing still cancels its plan" {
   at_small_site(() => {
     _ = begin_agreed_save()
@@ -1486,6 +1498,26 @@ test "whatever fails around a reservation, nobody stays parked for nothing, and 
   })
 }
 
+test "whatever fails around an agreement, it doesn't count after a restart" {
+  set_time_limit(120s)
+  at_small_site(() => {
+    command = "watch --idle 10s --warning 1h --poll 20s"
+    Peers.tools["ann-1"].save_ms = 540_000
+    watcher = warn_ann(command)
+    simulate(() => {
+      _ = run_command("agree ann-1")
+      wait(6s)
+    })
+
+    wait(30s)  // The agreed save may reach its tool this late.
+    _ = restart(watcher, command)
+    saves = Peers.saves
+    wait(1m)
+    expect Peers.saves == saves and Peers.told("ann-1").ends_with("called_off warning")
+    expect status_rows() == ["ann-1  about to be parked, as cy needs 1 sim"]
+  })
+}
+
 test "whatever fails once the waiter has left, the sessions are given back" {
   set_time_limit(120s)
   at_site(() => {
@@ -1579,6 +1611,7 @@ type Step =
   | pass(u8)
   | use(Who)
   | object(Who)
+  | agree(Who, Who)
   | ask_back(Who)
   | arrive(Who, Who)
   | leave
@@ -1620,6 +1653,11 @@ test "the site's rules hold through any day" (story: Story, is_reserving: Bool) 
         :object(who) => if run_command("keep {who.name}")
             is CommandResult { exit_code: 0, stderr: "", .. } {
           Peers.tools[who.name].has_objection = true
+        }
+        :agree(first, second) => for who in [first, second] {
+          if run_command("agree {who.name}").exit_code == 0 {
+            Peers.tools[who.name].has_agreed = true
+          }
         }
         :ask_back(who) => _ = run_command("resume {who.name}")
         :arrive(first, second) => Peers.enqueue("x{at}", "{first.kind()} {second.kind()}")

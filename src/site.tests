@@ -233,8 +233,7 @@ fn Site.message(edit self, notice: Notice) -> FakeResponse {
     return FakeResponse { status: 404, delay_ms: tool.message_ms }
   }
 
-  if notice.event is :warning and tool.warned_at is none { tool.warned_at = @now }
-  if notice.event is not :warning { tool.has_agreed = false }
+  if notice.event is :warning { tool.warned_at = @now } else { tool.has_agreed = false }
   @messages.push(notice)
   FakeResponse { delay_ms: tool.message_ms }
 }
