@@ -227,6 +227,7 @@ pub fn Ledger.call_off(edit self, number: Int, obstacle: Obstacle) {
 
   claim have_same_tries(old @parkings, @parkings)
   claim are_alike(old @parkings, @parkings)
+  claim @adds_no_agreement_to(old self)
 
   at = @plans.find_where(plan => plan.number == number) else return
   plan = @plans.remove(at)
@@ -243,6 +244,7 @@ pub fn Ledger.call_off(edit self, number: Int, obstacle: Obstacle) {
 }
 
 fn Ledger.check_plans(edit self, round: Round) {
+  claim @adds_no_agreement_to(old self)
   claim @keeps_objections_of(old self)
   claim have_same_tries(old @parkings, @parkings)
   claim are_alike(old @parkings, @parkings)

@@ -55,6 +55,7 @@ fn Ledger.follow_handovers(edit self, round: Round) {
   claim have_same_tries(old @parkings, @parkings)
   claim are_alike(old @parkings, @parkings)
   claim @keeps_objections_of(old self)
+  claim @adds_no_agreement_to(old self)
 
   earlier = replace(edit @handovers, [])
   for at, handover in earlier {
@@ -74,6 +75,7 @@ fn Ledger.follow_handovers(edit self, round: Round) {
 // Undoes a plan, whether or not it has been completed.
 fn Ledger.give_back(edit self, number: Int) {
   claim is_given_back(number, @parkings)
+  claim @adds_no_agreement_to(old self)
   claim have_same_tries(old @parkings, @parkings)
   claim are_alike(old @parkings, @parkings)
 

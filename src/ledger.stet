@@ -133,6 +133,9 @@ pub fn Ledger.review(edit self, round: Round) -> List<Job> {
     until <= round.now or (@kept_until.get(id) is some(later) and later >= until)
   }
 
+  // No agreement is carried over to a new plan.
+  claim @adds_no_agreement_to(old self)
+
   // Only the service's word makes a license count as freed.
   claim every id, parking in @parkings { parking.agrees_with(id, round.survey) }
 
@@ -186,6 +189,7 @@ pub fn Ledger.review(edit self, round: Round) -> List<Job> {
   @seen = Set.of(round.survey.sessions.keys())
   @count_hours(round)
   @follow_parkings(round)
+  spec followed = @parkings
   @follow_handovers(round)
   prove have_same_tries(old @parkings, @parkings)
   prove every id, parking in @parkings { parking.agrees_with(id, round.survey) }
@@ -207,6 +211,7 @@ pub fn Ledger.review(edit self, round: Round) -> List<Job> {
   }
 
   @check_plans(round)
+  prove @keeps_objections_of(old self)
   prove every handover in old @handovers {
     if handover.is_deserted(round) { is_given_back(handover.plan, @parkings) }
   }
@@ -219,13 +224,16 @@ pub fn Ledger.review(edit self, round: Round) -> List<Job> {
   var jobs = @make_plans(round).map(plan => Job.carry_out(plan))
   @age_call_offs()
   resumes = @start_resumes(round)
+  prove are_alike(followed, @parkings)
   jobs += resumes.map(resume => Job.resume(resume, @outbox.get(resume.session)))
-  for session, notice in @outbox {
-    is_resuming = resumes.any(resume => resume.session == session)
-    if not round.busy.has(session) and not is_resuming { jobs.push(:deliver(notice)) }
-  }
+  jobs += @due_notices(round, resumes).map(notice => Job.deliver(notice))
+  jobs + @start_cancels(round).map(waiter => Job.unreserve(waiter))
+}
 
-  cancels = @due_cancels(round)
-  @pending_cancels = Set.of(cancels).union(round.canceling).union(round.in_doubt)
-  jobs + cancels.map(waiter => Job.unreserve(waiter))
+// A session that's being resumed has its notice delivered by that job.
+fn Ledger.due_notices(self, round: Round, resumes: [Resume]) -> List<Notice> {
+  @outbox.filter_map((session, notice) => {
+    is_resuming = resumes.any(resume => resume.session == session)
+    if round.busy.has(session) or is_resuming { none } else { copy notice }
+  })
 }

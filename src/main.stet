@@ -83,6 +83,14 @@ spec fn is_as_loaded(ledger: Ledger) -> Bool {
   any Store.load(_) returned loaded { identical(loaded, ledger) }
 }
 
+// Only `agree` gives a plan an agreement, so a new plan starts with none.
+claim before Store.save(_, changed) inside Store.change, Store.become_watcher {
+  (any Ledger.agree(ledger, _) returned _ { identical(ledger, changed) })
+    or every Store.load(_) returned loaded { changed.adds_no_agreement_to(loaded) }
+}
+
+claim never uses Ledger.agree except [agree]
+
 // A ledger is only started afresh if there's none, and nothing else writes to the folder.
 claim before Store.save(_, _) inside Store.change, Store.become_watcher {
   Store.load returned _ or last io.exists returned false

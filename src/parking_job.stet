@@ -46,9 +46,9 @@ fn Watcher.park(self, plan: Plan) {
   // `Ledger.review` claims this of each plan, but a proof can't follow one through the job queue.
   require plan.members.all(member => Duration.from_seconds(member.idle_seconds) >= @timing.idle)
 
-  // The wait begins only once every owner has been warned.
-  claim before Watcher.sit_out_warning(_, _) {
-    every member in plan.members { was_warned(member) }
+  // The wait is for this plan's owners, and begins only once every one has been warned.
+  claim before Watcher.sit_out_warning(_, awaited) {
+    identical(awaited, plan) and every member in plan.members { was_warned(member) }
   }
 
   // Only a session that was idle, and was warned, is asked to let go. The tool is given its
@@ -140,9 +140,7 @@ fn Watcher.sit_out_warning(self, plan: Plan) {
 
 // The saved ledger has had this session's agreement in the plan with this number.
 spec fn has_agreed(member: Member, number: Int) -> Bool {
-  any Store.load(_) returned ledger {
-    any plan in ledger.plans { plan.number == number and plan.agreed.has(member.session) }
-  }
+  any Store.load(_) returned ledger { ledger.has_agreement(member.session, number) }
 }
 
 // Fails if the plan has left the ledger.

@@ -160,6 +160,7 @@ fn Ledger.make_plans(edit self, round: Round) -> List<Plan> {
   }
 
   claim is_one_poll_later(old @put_off, @put_off)
+  claim @adds_no_agreement_to(old self)
 
   survey = round.survey
   holders = @idle_holders(round)

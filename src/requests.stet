@@ -33,8 +33,37 @@ pub fn Ledger.keep(edit self, session: Str, until: Moment) {
   if plan is some(objected) { @call_off(objected.number, :objection) }
 }
 
+// This session's agreement is on record in the plan with this number.
+pub spec fn Ledger.has_agreement(self, session: Str, number: Int) -> Bool {
+  any plan in @plans { plan.number == number and plan.agreed.has(session) }
+}
+
+pub spec fn Ledger.adds_no_agreement_to(self, earlier: Ledger) -> Bool {
+  every plan in @plans {
+    every id in plan.agreed { earlier.has_agreement(id, plan.number) }
+  }
+}
+
 // An owner's go-ahead. It's kept in the session's plan, so that it can't count for a later one.
 pub fn Ledger.agree(edit self, session: Str) {
+  // It's accepted just while the session is in a plan that hasn't been committed.
+  spec is_warned = any plan in old @plans { plan.has(session) and plan.committed_at is none }
+  claim succeeds == (is_warned and not (old self).is_parking(session))
+  claim if fails { identical(self, old self) }
+  claim if succeeds {
+    any plan in @plans { plan.has(session) and plan.agreed.has(session) }
+  }
+
+  // It speaks for no other session, and for no other plan.
+  claim every plan in @plans {
+    every id in plan.agreed {
+      (old self).has_agreement(id, plan.number) or (id == session and plan.has(session))
+    }
+  }
+
+  // No objection is canceled or shortened.
+  claim identical(self, Ledger { ..old self, plans: @plans })
+
   at = @plans.find_where(plan => @is_about_to_park(plan, session)) else fail Refusal.not_warned
   @plans[at].agreed.add(session)
 }

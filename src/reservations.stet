@@ -105,7 +105,8 @@ fn Ledger.is_to_cancel(self, waiter: Str, round: Round) -> Bool {
   round.is_reserving and not @reserved_by.has(waiter)
 }
 
-fn Ledger.due_cancels(self, round: Round) -> List<Text> {
+// Returns the waiters whose reservations are to be canceled now.
+fn Ledger.start_cancels(edit self, round: Round) -> List<Text> {
   claim every waiter in result { round.is_reserving and not @reserved_by.has(waiter) }
   claim every id, _ in round.survey.pool.reserved {
     if round.is_reserving and not @reserved_by.has(id) and not round.canceling.has(id) {
@@ -113,8 +114,10 @@ fn Ledger.due_cancels(self, round: Round) -> List<Text> {
     }
   }
 
-  round.survey.pool.reserved.keys()
+  due = round.survey.pool.reserved.keys()
     .filter(waiter => @is_to_cancel(waiter, round) and not round.canceling.has(waiter))
+  @pending_cancels = Set.of(due).union(round.canceling).union(round.in_doubt)
+  due
 }
 
 // Its licenses couldn't be reserved, and trying again at once would only warn people for nothing.
