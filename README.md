@@ -8,14 +8,19 @@ for objections, has every one of them save, checks again, and only then asks the
 |-|-|
 | `reclaimer watch` | Polls, parks and resumes until it's stopped. Several plans run at once |
 | `reclaimer keep SESSION [--for 2h]` | Objects: calls off the session's plan, and keeps it out of others |
+| `reclaimer agree SESSION` | Says "go ahead": gives up the rest of the warning time of a session that's about to be parked |
 | `reclaimer resume SESSION` | Has the watcher bring a parked session back. After a failed try, nobody is parked for it until this is run again |
 | `reclaimer status` | Lists the sessions that are warned, parked or kept, the reservations, and the waiters who are held back |
 | `reclaimer report [--since 2027-01-01]` | Shows the license-hours freed, and how many others used |
 
 `watch` takes `--idle 30m`, `--warning 5m`, `--poll 15s`, `--save-timeout 10m` and `--patience 10m`,
 which is how long the tools and the service may take to show that a session has let go. A command exits
-with 1 if it fails or is refused, and with 2 for a wrong option or setting. `keep`, `resume` and `report`
-exit with 101 if they did their work but couldn't print.
+with 1 if it fails or is refused, and with 2 for a wrong option or setting. `keep`, `agree`, `resume` and
+`report` exit with 101 if they did their work but couldn't print.
+
+A plan goes on within one poll once `agree` has been run for each of its sessions. Until the commit, an
+owner can still change their mind by `keep`. An agreement ends with its plan, even at a restart, so a
+later warning has its whole time.
 
 After a call-off, the next plan may wait up to two polls for the old one's owners to be told, so that
 their sessions can be chosen again.
@@ -67,6 +72,11 @@ since the watcher cancels any that it doesn't know.
 | `POST /reserve` | `session`, `needs`, `from` (the plan's sessions, sorted), `seconds` (`--patience`, rounded up, plus 60) | Set aside what those sessions give up, up to `needs`. Take any part that they don't hold from the free licenses at once, as far as it can. Answer 200. A repeat replaces the session's reservation |
 | `POST /unreserve` | `session` | Cancel the reservation, if there's one. It also ends when the session starts or resumes, or after `seconds` |
 
+`/unreserve` names no reservation, so the service has to be done with a cancel once it has answered, or
+else **within 30 seconds** of the call's end. For one that a restart of the watcher cuts off, the limit
+is the `--warning` time if that's less. A later one could end a newer plan's reservation. A plan waits
+out that time before it reserves, even if its owners have agreed.
+
 **`TOOLS_URL`**: `GET /sessions`. `state` is `running` or `parked`. `activity` has to change, and
 `idle_seconds` start over, at any use, such as input, a running simulation or a resume, but not a save.
 
@@ -102,9 +112,10 @@ while the watcher is being stopped, are only tested.
    plan that someone ahead would take part of, and undoing one whose tools don't all let go, are only
    tested.
 2. **The warning comes first.** A session is asked to let go only if it's in the plan that was warned,
-   the messenger accepted a warning for each owner in that plan, and then the warning time passed. A
-   new plan has only sessions that have been idle for the `--idle` time. The proof can't follow a plan
-   to the task that carries it out, so that task checks the idle times again at run time.
+   the messenger accepted a warning for each owner in that plan, and then the warning time passed, or
+   the ledger showed an agreement in that plan for every session that was warned. A new plan has only
+   sessions that have been idle for the `--idle` time. The proof can't follow a plan to the task that
+   carries it out, so that task checks the idle times again at run time.
 3. **Use or an objection stops it.** The last check uses a poll from after the saves. It passes only
    if each session has the activity and the owner that it had before the warning, and no objection on
    record. The ledger accepts a warned owner's objection unless the plan is committed or the session
@@ -153,8 +164,15 @@ while the watcher is being stopped, are only tested.
     in the same way is only tested.
 12. **A cancel spares live plans.** A poll orders a cancel only with `--reserve`, and only for a
     reservation that the ledger gives to no plan. It does so for each such one that's listed, unless a
-    cancel is under way. Which plan the ledger gives it to, and that a newer plan waits for a cancel, are
-    only tested. A cancel that's carried out very late can still hit (NOTES.md, question 9).
+    cancel is under way. Which plan the ledger gives it to, and that a newer plan waits for a cancel, even
+    across a restart, are only tested. One that's carried out after the 30-second limit above can still hit.
+13. **An agreement stays with its plan.** Only `agree` records one, and only for the session that it
+    names, in the plan that has that session. It's accepted just if the session is in a plan that isn't
+    committed, and isn't parked or on its way. A refusal changes nothing. No other change to the ledger
+    adds one, or moves one to a plan with another number. That each new warning has a new number, that a
+    restart ends the plan, and that the watcher notices within a poll, are only tested.
+14. **Agreeing leaves objections alone.** The ledger that `agree` saves has every objection that it had
+    before, for at least as long. Rule 3 holds whether or not an owner has agreed.
 
 **Giving back.** If a commit is on record as awaiting its waiter, and a poll within `--patience` shows
 that waiter gone with no new license, each session that's still parked by that plan is marked to be
@@ -165,6 +183,6 @@ messages, are only tested.
 The proofs say when a session may be parked. That plans do go ahead is only tested.
 
 So are choosing the fewest sessions (against trying every subset), and recovery from kills, power cuts,
-full disks and failing services, during parking, reserving, giving back and resuming. The scripts in test/
-run the built program against the pretend site, with up to 3,000 sessions. It hasn't been run against a
-real license service, or by several users at once.
+full disks and failing services, during parking, agreeing, reserving, giving back and resuming. The
+scripts in test/ run the built program against the pretend site, with up to 3,000 sessions. It hasn't been
+run against a real license service, or by several users at once.
