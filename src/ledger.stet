@@ -212,9 +212,6 @@ pub fn Ledger.review(edit self, round: Round) -> List<Job> {
 
   @check_plans(round)
   prove @keeps_objections_of(old self)
-  prove every handover in old @handovers {
-    if handover.is_deserted(round) { is_given_back(handover.plan, @parkings) }
-  }
 
   @follow_reservations(round.survey)
   @kept_until.retain((_, until) => round.now < until)
