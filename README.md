@@ -100,17 +100,24 @@ owner has been told. The events are `warning`, `called_off`, `parked`, `resumed`
 The last is sent after a 422, and also at the first failed try since the owner last asked.
 
 ## What's proved
-These follow the numbers of the rules in NOTES.md. They all take the services at their word. What's
-sent to the services, reading their answers, that a saved ledger reads back the same, and what happens
-while the watcher is being stopped, are only tested.
+These follow the numbers of the rules in NOTES.md. The *ledger* is the file in `RECLAIMER_DIR` that holds
+all that the reclaimer remembers. A plan's *last check* comes after its saves. If that passes, the plan is
+*committed*, and its sessions are asked to let go.
+
+The proofs all take the services at their word. They also rely on these, which are only tested:
+- What's sent to the services, and reading their answers.
+- That a command hands the ledger the session that you named, and that the ledger is given the right
+  times, such as the time now and the end of a `keep`.
+- That a saved ledger reads back the same, and that changes made at the same moment take turns.
+- What happens while the watcher is being stopped.
 
 1. **A plan is just enough.** At the last check, the sessions that are cleared to let go hold all that
-   their plan's waiter lacks, and wouldn't without any one of them. None counts twice. A free license
-   counts only if nobody ahead, who can start or has a plan (even one that's put off), needs it.
+   their plan's waiter lacks, and wouldn't without any one of them. None counts twice in the plan. Free
+   licenses count first for those ahead who can start or have a plan, even one that's put off.
    The waiter is in the service's queue, or is a parked session that its owner has asked for. It isn't
-   proved that the waiter then gets those licenses, and without `--reserve` it may not. Calling off a
-   plan that someone ahead would take part of, and undoing one whose tools don't all let go, are only
-   tested.
+   proved that the waiter then gets those licenses, and it may not (for `--reserve`, see rule 10).
+   Keeping a session out of two plans at once, calling off a plan that someone ahead would take part of,
+   and undoing one whose tools don't all let go, are only tested.
 2. **The warning comes first.** A session is asked to let go only if it's in the plan that was warned,
    the messenger accepted a warning for each owner in that plan, and then the warning time passed, or
    the ledger showed an agreement in that plan for every session that was warned. A new plan has only
@@ -133,32 +140,35 @@ while the watcher is being stopped, are only tested.
    session is up to the tools.
 6. **The way back is kept.**
    - No change to the ledger loses a parked session's checkpoint until the tools show it running, or
-     have left it out for a week. Once a poll has shown it parked, the ledger accepts a request for it,
-     and keeps that just as long, unless the resume is given up. That nothing but a 422 gives it up is
-     only tested.
-   - A poll orders a session's resume, from its own checkpoint, if it's wanted back, it has no job
-     running, it isn't in the service's queue, its licenses are free, and none of those kinds is wanted
-     by that queue or by a returning session whose turn is as early. Those that haven't failed share
-     the first turn, and one whose try has failed goes behind all the others. If a plan's reservation
-     has all that it lacks, it needs no free license and no turn.
+     stop listing it. That an unlisted one is kept for a whole week is only tested.
+   - If the last poll showed a session parked, the ledger accepts a request for it. It keeps the request
+     as long as the checkpoint, unless the resume is given up. That only a 422 gives it up is only tested.
+   - A poll orders the resume of a session that's wanted back, from its own checkpoint, once its licenses
+     are free and it's next for them. It's next if nobody wants those kinds who's in the service's queue,
+     or is waiting to resume with a turn as early. A failed try puts it behind all the others. If a plan's
+     reservation has all that it lacks, it needs no free license and no turn. This leaves out a session
+     that's in the service's queue itself, or whose plan, resume or message is still under way.
    - Those are single steps. That a session does come back in the end, that the first to ask goes
      first, and that an owner hears of a failed try, are only tested.
 7. **A restore can fail safely.** No poll forgets a session, its checkpoint or a request for it, if its
    resume call was awaited when the poll began. Keeping track of which calls are awaited is only tested,
    and so are the messages and the count of parkings.
-8. **Nobody is parked for a broken session.** The poll that shows a failed try marks the session, as
-   does giving it up, and no poll lifts that mark while the session is on record. `resume` does, and
+8. **Nobody is parked for a broken session.** A session is marked when a poll shows that its resume has
+   failed, or when it's given up. No poll lifts that mark while it's on record. `resume` does, and
    leaves its turn alone. No plan is made or committed for a marked session, and none is committed for
    one whose try has failed since the last poll. That nothing else lifts the mark, and calling off a
    plan that's under way, are only tested.
-9. **A call-off holds up nobody for long.** No waiter's plan is put off at more than two polls in a row.
-   That it's then made, and that it uses the old plan's members where that's better, are only tested.
+9. **A call-off holds up nobody for long.** The ledger's count of the polls in a row at which a plan was
+   put off never passes two. That each such poll is counted, that the plan is then made, and that it uses
+   the old plan's sessions where that's better, are only tested.
 10. **The promise comes first.** With `--reserve`, no session is asked to let go until the service has
     accepted a reservation that names it, for all that its plan's waiter needs at the last check. That
     check's poll comes after the answer and lists the reservation. What's set aside, with what the
     cleared sessions hold, covers those needs. Nothing is reserved before the saves, or without the
     option. No poll makes a plan for a waiter who's held back, or cuts that time short. That a failed
-    reservation calls the plan off and holds its waiter back is only tested.
+    reservation calls the plan off and holds its waiter back is only tested. **It isn't proved that the
+    promise still stands when the sessions let go:** a called-off plan's slow `/reserve` can replace it
+    (REVIEWS.md, bug 1).
 11. **A set-aside license has one owner.** The last check counts only the waiter's own reservation. A
     session is resumed only if all that it lacks is free, or set aside for it. That making a plan counts
     in the same way is only tested.
@@ -166,17 +176,17 @@ while the watcher is being stopped, are only tested.
     reservation that the ledger gives to no plan. It does so for each such one that's listed, unless a
     cancel is under way. Which plan the ledger gives it to, and that a newer plan waits for a cancel, even
     across a restart, are only tested. One that's carried out after the 30-second limit above can still hit.
-13. **An agreement stays with its plan.** Only `agree` records one, and only for the session that it
-    names, in the plan that has that session. It's accepted just if the session is in a plan that isn't
+13. **An agreement stays with its plan.** Only `agree` records one, and only for one session,
+    in the plan that has that session. It's accepted just if the session is in a plan that isn't
     committed, and isn't parked or on its way. A refusal changes nothing. No other change to the ledger
     adds one, or moves one to a plan with another number. That each new warning has a new number, that a
     restart ends the plan, and that the watcher notices within a poll, are only tested.
 14. **Agreeing leaves objections alone.** The ledger that `agree` saves has every objection that it had
     before, for at least as long. Rule 3 holds whether or not an owner has agreed.
 
-**Giving back.** If a commit is on record as awaiting its waiter, and a poll within `--patience` shows
-that waiter gone with no new license, each session that's still parked by that plan is marked to be
-resumed, unless it was given up. Keeping that record from the commit until the waiter starts, and the
+**Giving back.** If a poll within `--patience` of a commit shows that the waiter has left with no new
+license, each session that the ledger has as parked by that plan is marked to be resumed, unless it was
+given up. Keeping track of which waiters have yet to start and of which plan parked each session, and the
 messages, are only tested.
 
 ## What's only tested
