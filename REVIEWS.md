@@ -70,11 +70,12 @@ I saw each of these. They follow from README.md or NOTES.md, or aren't covered t
 
 ### What's called proved
 In a scratch copy I made these slips all at once, and all 168 claims were still proved. None is in the
-program. README.md's list of what's proved needs to leave them out.
+program. README.md no longer calls those parts proved.
 - `agree` hands the ledger another session, `keep` hands it a time that's past, and the last check is given
   tomorrow's date, so that it overlooks objections.
 - Changes to the ledger no longer take turns.
-- A missing session's week is counted from its parking, and not from when it went missing.
+- A missing session's week is counted from its parking, and not from when it went missing. `stet test`
+  passes with this one too, since its session goes missing at the moment that it's parked.
 - A parked session is recorded under the wrong plan, so that a completed plan isn't given back.
 - A session may be chosen while it's in another plan.
 - A plan is put off without that poll being counted.
