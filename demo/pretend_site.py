@@ -6,6 +6,7 @@ ann and bob have left sessions idle, and cy needs the licenses of both, for 20 s
 It stops by itself after ten minutes.
 """
 import collections
+import contextlib
 import http.server
 import json
 import sys
@@ -132,8 +133,18 @@ class Site:
 
 def serve(site, port):
     class Handler(http.server.BaseHTTPRequestHandler):
+        # A watcher that's killed hangs up in the middle of its calls. That mustn't print a traceback:
+        # Python aborts if one of these threads is writing to stderr when the script ends.
+        def handle(self):
+            with contextlib.suppress(ConnectionError):
+                super().handle()
+
         def do_POST(self):
-            call = json.loads(self.rfile.read(int(self.headers.get("Content-Length", 0))) or "{}")
+            length = int(self.headers.get("Content-Length", 0))
+            sent = self.rfile.read(length)
+            if len(sent) < length:
+                raise ConnectionAbortedError
+            call = json.loads(sent or "{}")
             with site.lock:
                 status, reply = site.respond(self.path, call)
                 body = json.dumps(reply).encode()
