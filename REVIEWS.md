@@ -79,3 +79,73 @@ program. README.md no longer calls those parts proved.
 - A parked session is recorded under the wrong plan, so that a completed plan isn't given back.
 - A session may be chosen while it's in another plan.
 - A plan is put off without that poll being counted.
+
+## 2027-01-08, a second review, at 90e88d6
+I ran the built program in the same way, and looked where the first review didn't. Its findings weren't
+tried again, and src/ hasn't changed since. The numbers go on from its own.
+
+These held up: URLs with a path or a query; a token for each service; answers with no length; a 422 whose
+body has a code of its own; `activity` in nanoseconds or negative; `nohup`; odd values of `--for` and
+`--since`; the report's hours against a known answer; ten years of history; the ledger's mode under umask
+077; 300 saves of 30 s at once; and a queue of 20,000 (a poll took 5 s, and `keep` waited 4 s).
+
+So did 24 random runs of three minutes, half with `--reserve`, which mixed use, `keep`, `agree`, `resume`
+and slow or failing calls. In 757 release calls and 109 restarts, no session was asked to let go unwarned,
+early or against a `keep`. Each one came back at the end, and no reservation was left.
+
+### Bugs
+**3. After a 422, the owner can be told that the session is running, and its checkpoint is forgotten.**
+- **Input.** `watch --warning 1s --poll 1s`. ann-1 (sim) has been parked, a sim is free, and ann runs
+  `resume ann-1`. The tool lists it as `running` while restoring, as README.md allows. After 2 s the restore
+  fails, and the tool answers 422. `/sessions` shows it as `parked` again 2 s after that answer.
+- **Right answer.** Ann gets `not_resumed`, and can ask again. README.md says that this message is sent
+  after a 422, and rule 6 promises the way back. The gaps that README.md names, where "the reclaimer can't
+  tell", are a restart and a restore that fails after the poll. Here there's no restart, and the tool had
+  reported the failure before the poll. Only its list was behind.
+- **What it did.** Ann got "Your session ann-1 is running again", and never `not_resumed`. The session stayed
+  parked, its checkpoint left the ledger, and `resume ann-1` exited with 1: "no such session is parked". No
+  failure was logged. The same happened at the default times, to a session that was being given back, with a
+  restore of 14 s. It needs a poll within the lag: with no lag, the answer was right.
+
+**4. One spare license makes waiters go one at a time, with a whole warning time each.**
+- **Input.** `watch --warning 10s --poll 1s`, with or without `--reserve`. Eight idle sessions each hold
+  sim + wave, and eight waiters each need sim + wave. One wave is free.
+- **Right answer.** All eight start after about 10 s, as they do if that wave isn't there. README.md says
+  that several plans run at once. Every waiter needs a sim of its own, so waiting can spare nobody.
+- **What it did.** One owner was warned at a time. The waiters started at 10, 21, 31 and so on up to 81 s,
+  and the same eight sessions were parked. At the default times, the second of two started after 10
+  minutes, and not 5, so an eighth would wait 40. With mixed holdings (1,000 idle sessions, 150 waiters,
+  four kinds, up to 16 of each), eight waiters started in eight warning times. `status` gives no reason.
+- NOTES.md's rule about another plan's surplus permits this. I count it as a bug because no owner would
+  want an extra free license to make the wait eight times as long, with nothing gained.
+
+### For the owner to decide
+I saw each of these too. They follow from README.md or NOTES.md, or aren't covered there.
+
+10. **An owner can be parked when her latest message says that she won't be.** At the default times, the
+    messenger took 40 s over one `called_off`. Its retry arrived, then a new warning, and 10 s later the
+    first copy: "won't be parked after all". Ann was parked 290 s after that. NOTES.md says that a message
+    may arrive twice, but nothing says which warning it ends, or asks the messenger to keep them in order.
+11. **One stale list loses the way back.** After ann-1 was parked, `/sessions` once repeated its answer from
+    before the release, as a lagging replica might. No resume had been sent, and `activity` was unchanged.
+    Ann was told "is running again", and from then on `resume` said "no such session is parked".
+12. **A one-second outage at the release leaves a plan half done for all of `--patience`.** Ann let go, and
+    bob's three tries, all within 0.3 s, got a 503. He was never asked again, and his `keep` was refused.
+    Ann stayed parked, with her sim unused, until the plan was undone, and cy didn't start. A 500 isn't
+    retried at all.
+13. **The search gives up at a team's size, and can then park many for one.** Cy needed 8 sim + 8 wave +
+    8 lint + 4 cov. One idle session held exactly that, and 60 that had been idle longer held one license
+    each. 28 sessions were parked. With one each of 12 kinds and 41 sessions, 12 were. NOTES.md allows it
+    for a search that's "too large", but README.md says "the fewest", and nothing is logged.
+14. **Without `--reserve`, saves that end out of order cost whole new warnings,** even if nobody agrees. Six
+    waiters each needed a sim, and the six saves took from 6 s for the first plan down to 1 s for the last.
+    One owner was warned three times, and twice told that she wouldn't be parked. With `--warning 10s`, the
+    last waiter started at 47 s, against 16 s with `--reserve`.
+15. **A short outage of the messenger stops parking for half an hour.** It gave 503 for five polls. Each
+    poll tried another of the four idle sessions, until all were left alone for the `--idle` time.
+16. **A checkpoint's name can be changed without a word.** `/save` answered `"caf\udce9.chk"`, which is how
+    Python writes a file name that isn't UTF-8. The session was parked, `/release` and `/resume` were sent
+    the name with U+FFFD in that place, and a tool that checked the name couldn't restore it.
+17. **The empty folder `watcher/` has to stay in `RECLAIMER_DIR`,** which README.md doesn't say. With it
+    removed, `status` failed, and `resume` printed its success but exited with 1. A second watcher could then
+    start. The two called off each other's plans: ann got 39 messages in 20 s, and cy didn't start.
