@@ -1436,6 +1436,93 @@ test "agreeing after an objection or the commit records nothing" {
   })
 }
 
+// ## Sessions that only seem to be running
+
+const second_watch = "watch --warning 1s --poll 1s"
+
+fn watch_each_second(options: Str = "") -> HostProcess {
+  Peers.warning = 1s
+  start_command("{second_watch} {options}")
+}
+
+// ann-1 is parked for cy, who then finishes.
+fn park_ann(options: Str = "") -> HostProcess {
+  watcher = watch_each_second(options)
+  wait(5s)
+  expect Peers.parked() == "ann-1" and Peers.waiting() == ""
+  Peers.check_in("cy-1")
+  watcher
+}
+
+// The site checks that each resume has the session's checkpoint.
+fn expect_ann_comes_back_only_if_asked() {
+  earlier = calls()
+  wait(10s)
+  expect calls() == earlier
+  expect status_rows().has("ann-1  parked, which freed 1 sim; saved as ann-1-0.chk")
+
+  expect run_command("resume ann-1").exit_code == 0
+  wait(3s)
+  expect Peers.parked() == "" and Peers.told("ann-1").ends_with(" resumed")
+  expect run_command("report").stdout.ends_with("Sessions parked: 1\n")
+}
+
+test "a list that lags behind a 422 neither loses the way back nor says that the resume worked" {
+  at_small_site(() => {
+    _ = park_ann()
+    Peers.tools["ann-1"].next_restore = Restore { time: 2s, status: 422, lag: 2s }
+    _ = run_command("resume ann-1")
+    wait(7s)
+    expect calls() == "save release resume"
+    expect_ann_comes_back_only_if_asked()
+    expect Peers.told("ann-1") == "warning parked not_resumed resumed"
+  })
+}
+
+test "a restore that fails after a restarted watcher has seen it running can be asked for again" {
+  at_small_site(() => {
+    var watcher = park_ann()
+    Peers.tools["ann-1"].next_restore = Restore { time: 10s, status: 422, lag: 2s }
+    _ = run_command("resume ann-1")
+    for _ in 0..each(1, 2) {
+      wait(3s)
+      watcher = restart(watcher, second_watch)
+    }
+
+    wait(12s)
+    expect calls() == "save release resume"
+    expect Peers.told("ann-1") == "warning parked resumed not_resumed"
+    expect_ann_comes_back_only_if_asked()
+  })
+}
+
+test "one stale list doesn't lose the way back" {
+  at_small_site(() => {
+    _ = park_ann()
+    Peers.is_next_list_stale = true
+    wait(3s)
+    expect calls() == "save release" and Peers.told("ann-1") == "warning parked resumed not_resumed"
+    expect_ann_comes_back_only_if_asked()
+  })
+}
+
+test "a resumed session counts as running at once, and is forgotten after the --save-timeout" {
+  at_small_site(() => {
+    _ = park_ann("--save-timeout 5s")
+    _ = run_command("resume ann-1")
+    expect becomes_true(2.1s, () => Peers.told("ann-1") == "warning parked resumed")
+    expect not run_command("status").stdout.contains("parked")
+    expect run_command("keep ann-1") is CommandResult { exit_code: 0, stderr: "", .. }
+    expect run_command("resume ann-1").exit_code == 1
+
+    wait(10s)
+    Peers.tools["ann-1"].is_parked = true
+    wait(5s)
+    expect Peers.told("ann-1") == "warning parked resumed"
+    expect run_command("resume ann-1").exit_code == 1
+  })
+}
+
 // ## Failures
 
 const quick_watch = "watch --idle 1m --warning 20s --poll 10s --patience 1m --save-timeout 20s"

@@ -8,9 +8,9 @@ import ./licenses { Licenses, count }
 import ./notices { Notice }
 import ./survey { Pool, Session, Waiter }
 
-// A restore that takes time. The session is listed as running meanwhile, and is parked again just
-// before any answer but 200.
-pub data Restore { time: Duration, status: u16 }
+// A restore that takes time. The session is listed as running meanwhile, and is parked again `lag`
+// after any answer but 200.
+pub data Restore { time: Duration, status: u16, lag: Duration = 0s }
 
 pub data Tool {
   uses: Licenses,
@@ -55,6 +55,9 @@ pub shared type Site {
   pub tools: Map<Text, Tool> = Map(),
   pub messages: List<Notice> = [],
   pub saves: Int = 0,
+  // What `/sessions` answered before the latest release, and whether its next answer repeats that.
+  pub list_before_release: Text = "",
+  pub is_next_list_stale: Bool = false,
   // The queue becomes this as the next release arrives.
   pub queue_after_release: List<Waiter>? = none,
   // It's set if the watcher has `--reserve`.
@@ -192,7 +195,10 @@ pub Site is Peers {
     @end_releases()
     @end_due_reservations()
     if request.route == ["GET", "licenses"] { return FakeResponse { body: json.encode(@pool) } }
-    if request.route == ["GET", "sessions"] { return @list_sessions() }
+    if request.route == ["GET", "sessions"] {
+      is_stale = replace(edit @is_next_list_stale, false)
+      return FakeResponse { body: if is_stale { @list_before_release } else { @list_sessions() } }
+    }
 
     id = request.text_at("session")
     if request.route != ["POST", "messages"] { @calls.push("{request.route[1]} {id}") }
@@ -209,7 +215,7 @@ pub Site is Peers {
   }
 }
 
-fn Site.list_sessions(self) -> FakeResponse {
+fn Site.list_sessions(self) -> Text {
   sessions = Map.of_pairs(
     @tools.map(
       (id, tool) => (
@@ -223,7 +229,7 @@ fn Site.list_sessions(self) -> FakeResponse {
       )
     )
   )
-  FakeResponse { body: "\{\"sessions\": {json.encode(sessions)}\}" }
+  "\{\"sessions\": {json.encode(sessions)}\}"
 }
 
 fn Site.message(edit self, notice: Notice) -> FakeResponse {
@@ -270,6 +276,7 @@ fn Site.unreserve(edit self, id: Str) -> FakeResponse {
 }
 
 fn Site.release(edit self, id: Str, checkpoint: Str, activity: Int) -> FakeResponse {
+  @list_before_release = @list_sessions()
   if @queue_after_release.take() is some(queue) { @pool.queue = queue }
   edit tool = @tools[id]
   if tool.refuses_release or activity != tool.activity { return FakeResponse { status: 409 } }
@@ -312,7 +319,12 @@ fn Site.resume(edit self, id: Str, checkpoint: Str) -> FakeResponse {
 
   restore = @tools[id].next_restore.take() else Restore { time: 0s, status: 200 }
   @tools[id].is_parked = false
-  if restore.status == 200 { @touch(id) } else { @tools[id].falls_back_at = @now + restore.time }
+  if restore.status == 200 {
+    @touch(id)
+  } else {
+    @tools[id].falls_back_at = @now + restore.time + restore.lag
+  }
+
   FakeResponse { status: restore.status, delay_ms: restore.time.ms() }
 }
 
