@@ -1,3 +1,4 @@
+import json
 import ./helpers { awaiting, blocked, committed, handed_over, of, park, round_of, start, survey_of }
 import ./survey { Session }
 
@@ -167,6 +168,60 @@ test "nothing is settled until a resume call has ended, whatever the polls show 
   expect ledger.parkings.has("a") != has_worked
   expect days.sum(day => day.sessions_parked) == 1
   expect days.flat_map(day => day.by_kind.values()).sum(it => it.freed) == hours
+}
+
+table Gap      | time: Duration {
+  one_poll     | 15s
+  half_timeout | 5m
+  half_week    | 84h
+}
+
+data Glimpse { listing: Listing, is_used: Bool, after: Gap }
+type Glimpses = List<Glimpse> where it.size <= 8
+
+// Whether the polls so far prove that a isn't parked. That always takes two of them.
+fn is_surely_gone(glimpses: [Glimpse]) -> Bool {
+  var now = start, has_changed = false
+  var running_since: Moment? = none, unlisted_since: Moment? = none
+  for glimpse in glimpses {
+    now += glimpse.after.time
+    if glimpse.listing is not :unlisted { unlisted_since = none }
+    match glimpse.listing {
+      :as_parked => (has_changed, running_since) = (true, none)
+      :unlisted => unlisted_since = unlisted_since else now
+      // Until it has changed, its release may still be on the way.
+      :as_running => if has_changed or glimpse.is_used { running_since = running_since else now }
+    }
+
+    if now - (running_since else now) >= 10m or now - (unlisted_since else now) >= 168h {
+      return true
+    }
+  }
+
+  false
+}
+
+test "a parked session can be had back unless polls over a long enough time have said otherwise" (
+  glimpses: Glimpses,
+) {
+  var ledger = Ledger { ..handed_over(), plans: [] }, now = start
+  for glimpse in glimpses {
+    now += glimpse.after.time
+    var survey = glimpse.listing.survey()
+    if glimpse.is_used and survey.sessions.has("a") { survey.sessions["a"].activity = 2 }
+    _ = ledger.review(round_of(survey, [], now))
+    ledger = json.decode_saved<Ledger>(json.encode(ledger))
+  }
+
+  parked = round_of(Listing.as_parked.survey(), [], now + 1000h)
+  expect not ledger.review(parked).any(job => job is :resume(_, _))
+  if is_surely_gone(glimpses) {
+    expect ledger.request_resume("a", now) fails :not_parked
+  } else {
+    ledger.request_resume("a", now)
+    expect ledger.review(parked) is [:resume(Resume { session: "a", checkpoint: "a.chk" }, _)]
+    expect ledger.history.report(none).ends_with("Sessions parked: 1")
+  }
 }
 
 test "a poll that began before a 422 doesn't take the session as running" {
