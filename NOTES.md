@@ -23,6 +23,7 @@
 12. Canceling never hits a newer plan's reservation, within the limit of settled question 9.
 13. An agreement counts only for the warning that it answered.
 14. Agreeing never cancels or shortens an objection.
+15. No single poll can cost me the way back to my parked session.
 
 ## Other rules
 - Among equally small plans, the one that has been idle longest in total wins. If the search is too
@@ -49,8 +50,8 @@
   is refused. If it falls back, it isn't counted or announced as parked again.
 - A resume has failed if the session is parked at the first poll after the call, whatever the tool
   answered, unless it has joined the service's queue. It's tried again, behind all the other sessions
-  that are waiting to resume, and those that haven't failed get free licenses first. Only a 422 gives it
-  up.
+  that are waiting to resume, and those that haven't failed get free licenses first. Only a 422, or
+  falling back (below), gives it up.
 - After a failed try, nobody is warned or parked for the session, even if its tool joins the service's
   queue, and a plan for it that isn't committed is called off. Its owner is told once. `status` says so
   while it's waiting to resume, and shows one that was given up like any other parked session.
@@ -67,6 +68,15 @@
   whose resume was given up is listed as parked again, its owner gets `not_resumed`, and not `parked`.
 - Hours count only between two good polls in a row, and go to the UTC day of the later one.
 - A duration in an option is from 100ms to a year.
+
+### Falling back
+- A session *falls back* if it's listed as parked while its checkpoint is still kept after it was taken to
+  be running (README.md). Any request for it is dropped, undoing its plan doesn't resume it, and nobody is
+  parked for it, until `resume` is run again.
+- That includes one that seemed to have been used in place of letting go. It then counts as one parking.
+- After a 422, a session that's listed as running gets `resumed` only if a later poll has shown it parked
+  first, and it has new activity, as after a restore by hand. If it falls back while the owner's latest
+  message is that 422's `not_resumed`, and they haven't asked again, they don't get a second one.
 
 ### Agreeing
 - `agree` is accepted just for a session that `status` shows as "about to be parked", which is one in a

@@ -91,13 +91,17 @@ out that time before it reserves, even if its owners have agreed.
 A release or a resume may arrive twice, and the second should succeed and do nothing.
 
 A resume is judged by the first poll that begins after its call has ended, by an answer or by
-`--save-timeout`. **If a restore fails only after that poll, or after a restarted watcher has seen the
-session running, the reclaimer can't tell.** The owner has been told that it's running again, and
-`resume` no longer knows it.
+`--save-timeout`. A session that's then listed as running is taken to be running, by every command, and
+its owner gets `resumed`, unless the answer was a 422. Its checkpoint is kept, even across restarts, until
+a poll **at least `--save-timeout` later** shows it running, or it has been unlisted for a week. If it's
+listed as parked before that, and no newer plan has asked it to let go, it's parked on record again and
+its owner gets `not_resumed`. They may have worked meanwhile, so only a new `resume` restores it. If a
+restore fails or the list catches up only after that limit, `resume` no longer knows the session.
 
 **`NOTIFY_URL`**: `POST /messages`, with `to`, `session`, `event` and `text`. A 2xx means that the
 owner has been told. The events are `warning`, `called_off`, `parked`, `resumed` and `not_resumed`.
-The last is sent after a 422, and also at the first failed try since the owner last asked.
+The last is sent after a 422, at the first failed try since the owner last asked, and when a session that
+was taken to be running turns out to be parked.
 
 ## What's proved
 These follow the numbers of the rules in NOTES.md. The *ledger* is the file in `RECLAIMER_DIR` that holds

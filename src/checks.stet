@@ -233,6 +233,9 @@ pub fn Ledger.call_off(edit self, number: Int, obstacle: Obstacle) {
   plan = @plans.remove(at)
   @abandon_reservation(number)
   for member in plan.members {
+    // Its owner has been told that it's parked, and only they may have it resumed.
+    if @parkings.get(member.session)?.has_fallen_back == true { continue }
+
     @called_off[member.session] = max_polls_put_off
     if plan.committed_at is none {
       @tell(notices.called_off(member.owner, member.session, obstacle))

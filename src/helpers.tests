@@ -35,7 +35,15 @@ pub fn blocked() -> Survey {
 }
 
 pub fn round_of(survey: Survey, busy: [Text] = ["a", "b"], now: Moment = start) -> Round {
-  Round { survey, now, min_idle: 30m, patience: 10m, busy: Set.of(busy), awaited: Set() }
+  Round {
+    survey,
+    now,
+    min_idle: 30m,
+    patience: 10m,
+    save_timeout: 10m,
+    busy: Set.of(busy),
+    awaited: Set(),
+  }
 }
 
 // A poll that began while this session's resume call was unanswered.

@@ -1,12 +1,12 @@
 // All that the reclaimer remembers, and the rules for changing it. Nothing here does any I/O.
-part plans, checks, reservations, parkings, handovers, resuming, requests
+part plans, checks, reservations, parkings, comebacks, handovers, resuming, requests
 
 import json { Json }
 import ./choice { Holder }
 import ./hours { History }
 import ./licenses { Licenses, beyond, count, is_nothing, totals }
 import ./notices { Notice, Obstacle }
-import ./survey { Survey, Waiter }
+import ./survey { Session, Survey, Waiter }
 
 // The maps' keys are session ids.
 pub data Ledger {
@@ -14,6 +14,7 @@ pub data Ledger {
   last_plan_number: Int = 0,
   plans: List<Plan> = [],
   parkings: Map<Text, Parking> = Map(),
+  comebacks: Map<Text, Comeback> = Map(),
   handovers: List<Handover> = [],
   // The sessions at the last poll, so that an objection with a typo isn't taken as done.
   seen: Set<Text> = Set(),
@@ -49,6 +50,8 @@ pub data Round {
   // How long the tools and the service may take to show that a plan's sessions have let go, and
   // for how long they're given back if its waiter leaves.
   patience: Duration,
+  // How long a session that's listed as running again may still turn out to be parked.
+  save_timeout: Duration,
   // The sessions that had a job running when the poll began. Each has one job at a time.
   busy: Set<Text>,
   // Those of them whose resume call hadn't ended yet, by an answer or a timeout.
@@ -188,6 +191,7 @@ pub fn Ledger.review(edit self, round: Round) -> List<Job> {
   @polled_at = round.now
   @seen = Set.of(round.survey.sessions.keys())
   @count_hours(round)
+  @follow_comebacks(round)
   @follow_parkings(round)
   spec followed = @parkings
   @follow_handovers(round)

@@ -80,5 +80,12 @@ pub fn not_resumed(to: Str, session: Str, checkpoint: Str) -> Notice {
   Notice { to, session, event: :not_resumed, text }
 }
 
+pub fn fell_back(to: Str, session: Str, checkpoint: Str) -> Notice {
+  text = "Your session {session} seemed to be running, but the tools now list it as parked. "
+    + "It was saved as {checkpoint}, which has no work that you've done since. "
+    + "To restore it from that, run: {command("resume", session)}"
+  Notice { to, session, event: :not_resumed, text }
+}
+
 expect command("keep", "s1") == "reclaimer keep s1"
 expect command("keep", "-a; rm b") == "reclaimer keep -- '-a; rm b'"

@@ -14,6 +14,9 @@ pub type Stage =
   | missing             // The tool has let go, but the tools no longer list the session.
   | missing_when_asked  // The tools stopped listing it before any poll showed it parked.
 
+// A resume got a 422. It's confirmed by a poll that begins later and shows the session parked.
+pub type Rejection = unconfirmed | confirmed
+
 pub data Parking {
   owner: Text,
   licenses: Licenses,
@@ -31,8 +34,12 @@ pub data Parking {
   turn: Size = 0,
   // A try has failed, and its owner has asked for it since the latest one did.
   is_asked_again: Bool = false,
-  // Its tool has said that it can't be restored, and its owner hasn't asked for it since.
+  // Its tool has said that it can't be restored, or it has fallen back, and its owner hasn't asked
+  // for it since.
   is_given_up: Bool = false,
+  // It's given up because it was listed as parked after being taken to be running.
+  has_fallen_back: Bool = false,
+  rejection: Rejection? = none,  // of its latest try
 }
 
 // Leave for one session to let go. The tool has to refuse if `activity` has changed.
@@ -178,8 +185,12 @@ spec fn is_shown_parked(id: Str, survey: Survey) -> Bool {
   survey.sessions.get(id) is some(session) and session.state is :parked
 }
 
-// Returns none once the session is running, no release can still take effect, and no restore can
-// still fail.
+fn parked_stage(id: Str, survey: Survey) -> Stage {
+  if is_nothing(survey.held_by(id)) { :freed } else { :lingering }
+}
+
+// Returns none once the session is taken to be running: it's listed so, no release can still take
+// effect, and no resume call is unanswered.
 fn next_stage(id: Str, parking: Parking, round: Round) -> Stage? {
   claim (result is some(:freed)) == is_confirmed_free(id, round.survey)
   claim (result is some(:freed | :lingering)) == is_shown_parked(id, round.survey)
@@ -190,10 +201,10 @@ fn next_stage(id: Str, parking: Parking, round: Round) -> Stage? {
   }
 
   match session.state {
-    :parked => if is_nothing(survey.held_by(id)) { :freed } else { :lingering }
+    :parked => parked_stage(id, survey)
     :running if round.awaited.has(id) => :restoring
     :running => {
-      if parking.has_let_go() or session.activity != parking.activity { none } else { :asked }
+      if parking.was_seen_parked() or session.activity != parking.activity { none } else { :asked }
     }
   }
 }
@@ -305,13 +316,7 @@ fn Ledger.follow_parkings(edit self, round: Round) {
 
     stage = next_stage(id, parking, round) else {
       @parkings.swap_remove(id)
-      @rest(id, round.now + round.min_idle)
-      if parking.was_seen_parked() {
-        @tell(notices.resumed(parking.owner, id))
-      } else if not parking.is_undone {
-        @tell(notices.called_off(parking.owner, id, :activity))
-      }
-
+      @begin_comeback(id, parking, round)
       continue
     }
 
@@ -329,12 +334,18 @@ fn Ledger.follow_parkings(edit self, round: Round) {
         and round.now - parking.since >= remember_missing_for {
       @parkings.swap_remove(id)
     }
+
+    if parking.rejection is not none and round.survey.is_parked(id) and not round.awaited.has(id) {
+      @parkings[id].rejection = :confirmed
+    }
   }
 }
 
 // A notice is dropped while its session is unlisted, so the owner may not have heard of a 422.
 fn Parking.parked_notice(self, id: Str) -> Notice {
-  if @is_given_up {
+  if @has_fallen_back {
+    notices.fell_back(@owner, id, @checkpoint)
+  } else if @is_given_up {
     notices.not_resumed(@owner, id, @checkpoint)
   } else {
     notices.parked(@owner, id, @checkpoint)

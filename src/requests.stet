@@ -81,4 +81,5 @@ pub fn Ledger.request_resume(edit self, session: Str, now: Moment) {
   if parking.requested_at is none { parking.requested_at = now }
   parking.is_asked_again = parking.turn > 0
   parking.is_given_up = false
+  parking.has_fallen_back = false
 }

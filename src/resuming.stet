@@ -291,11 +291,15 @@ fn Ledger.start_resumes(edit self, round: Round) -> List<Resume> {
   for resume in due {
     invariant are_alike(old @parkings, @parkings)
     invariant every id, was in old @parkings {
-      @parkings.get(id) is some(parking)
-        and identical(parking, Parking { ..was, is_resuming: parking.is_resuming })
+      @parkings.get(id) is some(parking) and identical(parking, Parking {
+        ..was,
+        is_resuming: parking.is_resuming,
+        rejection: parking.rejection,
+      })
     }
 
     @parkings[resume.session].is_resuming = true
+    @parkings[resume.session].rejection = none
   }
 
   prove every id, _ in @parkings {
@@ -388,6 +392,15 @@ fn Ledger.follow_resumes(edit self, round: Round) {
   }
 }
 
+fn Parking.give_up(edit self) {
+  @requested_at = none
+  @is_undone = false
+  @is_resuming = false
+  @turn = 0
+  @is_asked_again = false
+  @is_given_up = true
+}
+
 // The tool can't restore the session. It stays parked, and its owner may ask again.
 pub fn Ledger.give_up_resuming(edit self, session: Str) {
   claim if @parkings.has(session) { needs_asking_again(session, @parkings) }
@@ -400,12 +413,8 @@ pub fn Ledger.give_up_resuming(edit self, session: Str) {
   }
 
   edit parking = @parkings.get(session) else return
-  parking.requested_at = none
-  parking.is_undone = false
-  parking.is_resuming = false
-  parking.turn = 0
-  parking.is_asked_again = false
-  parking.is_given_up = true
+  parking.give_up()
+  parking.rejection = :unconfirmed
   notice = notices.not_resumed(parking.owner, session, parking.checkpoint)
   @tell(notice)
   @reserved_by.swap_remove(session)

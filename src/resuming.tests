@@ -193,9 +193,8 @@ fn is_surely_gone(glimpses: [Glimpse]) -> Bool {
       :as_running => if has_changed or glimpse.is_used { running_since = running_since else now }
     }
 
-    if now - (running_since else now) >= 10m or now - (unlisted_since else now) >= 168h {
-      return true
-    }
+    if glimpse.listing is :as_running and now - (running_since else now) >= 10m { return true }
+    if now - (unlisted_since else now) >= 168h { return true }
   }
 
   false
@@ -222,6 +221,90 @@ test "a parked session can be had back unless polls over a long enough time have
     expect ledger.review(parked) is [:resume(Resume { session: "a", checkpoint: "a.chk" }, _)]
     expect ledger.history.report(none).ends_with("Sessions parked: 1")
   }
+}
+
+fn Ledger.sees(edit self, listings: [Listing]) {
+  for listing in listings { _ = @review(round_of(listing.survey(), busy: [])) }
+}
+
+test "a session that has fallen back isn't resumed for an old request, or to undo its plan" {
+  var ledger = committed(), survey = blocked()
+  park(edit survey, "a")
+  if each(true, false) { ledger.request_resume("a", start) }
+  stale = Survey { ..survey, sessions: blocked().sessions }
+  for polled in [survey, stale, survey] { _ = ledger.review(round_of(polled)) }
+  expect ledger.plans.size == 1
+
+  // Either b has taken too long to let go, or w has left.
+  survey.pool.queue.clear()
+  jobs = ledger.review(round_of(survey, [], start + each(11m, 1m)))
+  expect not jobs.any(job => job is :resume(_, _))
+  expect ledger.outbox["a"] == notices.fell_back("a-owner", "a", "a.chk")
+}
+
+test "a session falls back during a newer plan's warning, but not once it's asked to let go" {
+  var ledger = Ledger { ..handed_over(), plans: [] }
+  ledger.sees([:as_parked, :as_running])
+  ledger.outbox.clear()
+  ledger.kept_until.clear()
+  var survey = survey_of([("a", "sim")], [("x", "sim")])
+  [:carry_out(plan)] = ledger.review(round_of(survey, busy: [])) else panic("a is idle")
+
+  is_asked = each(true, false)
+  if is_asked {
+    _ = ledger.commit(plan, Map.of_pairs([("a", "new.chk")]), survey, start)
+  }
+
+  park(edit survey, "a")
+  _ = ledger.review(round_of(survey))
+  expect ledger.outbox["a"]
+    == if is_asked {
+      notices.parked("a-owner", "a", "new.chk")
+    } else {
+      notices.fell_back("a-owner", "a", "a.chk")
+    }
+
+  expect ledger.history.report(none).ends_with(if is_asked { "parked: 2" } else { "parked: 1" })
+}
+
+// a's resume has got a 422, and its owner has been told.
+fn rejected() -> Ledger {
+  var ledger = handed_over()
+  ledger.request_resume("a", start)
+  ledger.plans.clear()
+  ledger.sees([:as_parked])
+  ledger.give_up_resuming("a")
+  ledger.outbox.clear()
+  ledger
+}
+
+test "after a 422, no run of lists tells the owner that the resume worked" (listings: Listings) {
+  var ledger = rejected()
+  for at, listing in listings {
+    ledger.sees([listing])
+    may_have_missed_it = listings[..at].has(:unlisted)
+    if ledger.outbox.get("a") is some(notice) {
+      expect notice.event is :not_resumed and may_have_missed_it
+    }
+  }
+}
+
+test "an owner who asks again before the list has caught up with a 422 hears that it's still parked" {
+  var ledger = rejected()
+  ledger.request_resume("a", start)
+  ledger.sees([:as_running])
+  expect ledger.outbox.is_empty()
+  ledger.sees([:as_parked])
+  expect ledger.outbox["a"].event is :not_resumed
+}
+
+test "new activity after a 422 means a restore by hand only once the list has caught up" {
+  var ledger = rejected(), survey = Listing.as_running.survey()
+  has_caught_up = each(true, false)
+  if has_caught_up { ledger.sees([:as_parked]) }
+  survey.sessions["a"].activity = 2
+  _ = ledger.review(round_of(survey))
+  expect ledger.outbox.get("a")?.event == if has_caught_up { :resumed } else { none }
 }
 
 test "a poll that began before a 422 doesn't take the session as running" {

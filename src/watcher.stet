@@ -122,6 +122,7 @@ fn Watcher.poll(self, elapsed: Duration) -> List<Job> {
   claim before Ledger.review(_, round) {
     round.min_idle == @timing.idle
       and round.patience == @timing.patience
+      and round.save_timeout == @timing.save_timeout
       and round.is_reserving == @timing.reserve
       and any Services.survey(_) returned polled { identical(polled, round.survey) }
   }
@@ -138,6 +139,7 @@ fn Watcher.poll(self, elapsed: Duration) -> List<Job> {
     elapsed,
     min_idle: @timing.idle,
     patience: @timing.patience,
+    save_timeout: @timing.save_timeout,
     busy: busy.sessions,
     awaited: busy.awaited,
     is_reserving: @timing.reserve,

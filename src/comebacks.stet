@@ -1,0 +1,78 @@
+// Sessions that are taken to be running again. The list that showed it may have been behind, or a
+// restore may yet fail, so each one's record is kept aside for a while. No command looks at these.
+part of ledger
+
+pub data Comeback {
+  parking: Parking,
+  since: Moment,
+  unlisted_since: Moment? = none,
+  // Its owner's latest message is that it couldn't be restored, so falling back would be no news.
+  is_known_to_have_failed: Bool = false,
+}
+
+// The tools list it as running only because of a resume that got a 422.
+fn Parking.is_left_over(self, session: Session) -> Bool {
+  match @rejection {
+    none => false
+    some(:unconfirmed) => true
+    some(:confirmed) => session.activity == @activity  // Otherwise it was restored by hand.
+  }
+}
+
+fn Ledger.begin_comeback(edit self, id: Str, parking: Parking, round: Round) {
+  is_left_over = parking.is_left_over(round.survey.sessions[id])
+  @comebacks[id] = Comeback {
+    parking,
+    since: round.now,
+    is_known_to_have_failed: is_left_over and parking.is_given_up and parking.stage is not :missing,
+  }
+
+  @rest(id, round.now + round.min_idle)
+  if is_left_over { return }
+  if parking.was_seen_parked() {
+    @tell(notices.resumed(parking.owner, id))
+  } else if not parking.is_undone {
+    @tell(notices.called_off(parking.owner, id, :activity))
+  }
+}
+
+// It's still running after `--save-timeout`, or the tools have left it out for a week.
+fn Comeback.is_over(self, id: Str, round: Round) -> Bool {
+  if round.survey.sessions.has(id) { return round.now - @since >= round.save_timeout }
+  @unlisted_since is some(since) and round.now - since >= remember_missing_for
+}
+
+fn Ledger.follow_comebacks(edit self, round: Round) {
+  earlier = replace(edit @comebacks, Map())
+  for id, comeback in earlier {
+    if @parkings.has(id) { continue }  // A newer plan has asked it to let go.
+
+    if round.survey.is_parked(id) {
+      @fall_back(id, comeback, round)
+    } else if not comeback.is_over(id, round) {
+      is_listed = round.survey.sessions.has(id)
+      was_warned = @called_off.has(id) or @plans.any(plan => plan.has(id))
+      @comebacks[id] = Comeback {
+        ..comeback,
+        unlisted_since: if is_listed { none } else { comeback.unlisted_since else round.now },
+        is_known_to_have_failed: comeback.is_known_to_have_failed and is_listed and not was_warned,
+      }
+    }
+  }
+}
+
+// It's parked after all. Its owner may have worked since the save, so it waits to be asked for.
+fn Ledger.fall_back(edit self, id: Str, comeback: Comeback, round: Round) {
+  var parking = Parking {
+    ..comeback.parking,
+    stage: parked_stage(id, round.survey),
+    since: round.now,
+    has_fallen_back: true,
+  }
+
+  parking.give_up()
+  if not comeback.parking.was_seen_parked() { @history.count_parking(round.now) }
+  if not comeback.is_known_to_have_failed { @tell(parking.parked_notice(id)) }
+  @parkings[id] = parking
+  @reserved_by.swap_remove(id)
+}
