@@ -38,6 +38,8 @@ pub data Tool {
   message_ms: Int = 0,
   lingers: Bool = false,
   is_listed_as_running: Bool = false,
+  // Its entry in `/sessions` has the second text in place of the first.
+  garbling: (Text, Text)? = none,
   cannot_restore: Bool = false,
   // It answers a resume with this status, after this long, and stays parked.
   botches_resume: (u16, Int)? = none,
@@ -216,20 +218,19 @@ pub Site is Peers {
 }
 
 fn Site.list_sessions(self) -> Text {
-  sessions = Map.of_pairs(
-    @tools.map(
-      (id, tool) => (
-        copy id,
-        Session {
-          owner: "{id}-owner",
-          state: if tool.is_parked and not tool.is_listed_as_running { :parked } else { :running },
-          idle_seconds: u32((@now - tool.last_used).seconds()),
-          activity: tool.activity,
-        },
-      )
-    )
-  )
-  "\{\"sessions\": {json.encode(sessions)}\}"
+  entries = @tools.map((id, tool) => {
+    var entry = json.encode(Session {
+      owner: "{id}-owner",
+      state: if tool.is_parked and not tool.is_listed_as_running { :parked } else { :running },
+      idle_seconds: u32((@now - tool.last_used).seconds()),
+      activity: tool.activity,
+    })
+
+    if tool.garbling is some((right, wrong)) { entry = entry.replace(right, wrong) }
+    "{json.quote(id)}: {entry}"
+  })
+
+  "\{\"sessions\": \{{entries.join(", ")}\}\}"
 }
 
 fn Site.message(edit self, notice: Notice) -> FakeResponse {
