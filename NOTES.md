@@ -24,6 +24,8 @@
 13. An agreement counts only for the warning that it answered.
 14. Agreeing never cancels or shortens an objection.
 15. No single poll can cost me the way back to my parked session.
+16. A session whose entry can't be read is never chosen or cleared to let go, and stops no plan or resume
+    that doesn't need it.
 
 ## Other rules
 - Among equally small plans, the one that has been idle longest in total wins. If the search is too
@@ -66,6 +68,9 @@
   is dropped when there's a newer one about the session, or the tools no longer list it.
 - A parked session that the tools stop listing earns no hours, and is forgotten after a week. If one
   whose resume was given up is listed as parked again, its owner gets `not_resumed`, and not `parked`.
+- A session whose entry can't be read counts as unlisted, so `keep` refuses it. If it's in a plan that can
+  do without it, it's let off, and otherwise the plan is called off. The log names it each time that it
+  becomes unreadable, and once after a restart.
 - Hours count only between two good polls in a row, and go to the UTC day of the later one.
 - A duration in an option is from 100ms to a year.
 

@@ -82,6 +82,11 @@ out that time before it reserves, even if its owners have agreed.
 
     {"sessions": {"ann-1": {"owner": "ann", "state": "running", "idle_seconds": 2400, "activity": 17}}}
 
+An entry that can't be read, such as one with another state or a null owner, affects only its own session.
+That counts as unlisted, but keeps its checkpoint, its request and any undelivered message for as long as
+this lasts. The log and `status` name it. An answer that's wrong as a whole, such as one that isn't JSON or
+has an id twice, fails the poll.
+
 | Call | Body | The tool has to |
 |-|-|-|
 | `POST /save` | `session` | Keep running. Answer 200 and `{"checkpoint": "…"}` only once the save is complete |

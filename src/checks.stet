@@ -71,16 +71,28 @@ spec fn Ledger.is_just_enough(self, sessions: [Text], waiter: Str, survey: Surve
     }
 }
 
-// Returns the members that the waiter still needs, with what they hold now.
+fn check_untouched(member: Member, survey: Survey) {
+  session = survey.sessions.get(member.session) else fail Obstacle.session_gone
+  if session.state is not :running or session.owner != member.owner { fail Obstacle.session_gone }
+
+  was_used = session.activity != member.activity or session.idle_seconds < member.idle_seconds
+  if was_used or survey.is_queued(member.session) { fail Obstacle.activity }
+}
+
+// Returns the members that the waiter still needs, with what they hold now. The plan has to do
+// without one whose entry can't be read.
 fn Ledger.still_needed(self, plan: Plan, survey: Survey, now: Moment) -> List<Holder> {
   claim if succeeds {
     every member in plan.members {
-      is_untouched(member, survey) and not @has_objection(member.session, now)
+      (is_untouched(member, survey) or survey.unreadable.has(member.session))
+        and not @has_objection(member.session, now)
     }
   }
 
   claim if succeeds {
-    every holder in result { plan.has(holder.session) }
+    every holder in result {
+      plan.has(holder.session) and not survey.unreadable.has(holder.session)
+    }
   }
 
   claim if succeeds {
@@ -94,11 +106,7 @@ fn Ledger.still_needed(self, plan: Plan, survey: Survey, now: Moment) -> List<Ho
   }
 
   for member in plan.members {
-    session = survey.sessions.get(member.session) else fail Obstacle.session_gone
-    if session.state is not :running or session.owner != member.owner { fail Obstacle.session_gone }
-
-    was_used = session.activity != member.activity or session.idle_seconds < member.idle_seconds
-    if was_used or survey.is_queued(member.session) { fail Obstacle.activity }
+    if not survey.unreadable.has(member.session) { check_untouched(member, survey) }
     if @is_kept(member.session, now) { fail Obstacle.objection }
   }
 
@@ -109,13 +117,17 @@ fn Ledger.still_needed(self, plan: Plan, survey: Survey, now: Moment) -> List<Ho
   short = @shortfall(queue, place, survey.pool.free)
   if is_nothing(short) { fail Obstacle.not_needed }
 
-  holders = plan.members.map(member => Holder {
+  readable = plan.members.filter(member => not survey.unreadable.has(member.session))
+  holders = readable.map(member => Holder {
     session: member.session,
     holds: survey.held_by(member.session),
     idle_seconds: member.idle_seconds,
   })
 
-  if not choice.covers(holders, short) { fail Obstacle.not_enough }
+  if not choice.covers(holders, short) {
+    fail if readable.size < plan.members.size { Obstacle.session_gone } else { Obstacle.not_enough }
+  }
+
   needed = choice.trim(holders, short)
   prove every holder in needed { identical(holder.holds, survey.held_by(holder.session)) }
   spec sessions = needed.map(holder => holder.session)
@@ -157,7 +169,7 @@ pub fn Ledger.confirm(
         and (every holder in result { plan.has(holder.session) })
         and every member in plan.members {
           warned.members.has(member)
-            and is_untouched(member, survey)
+            and (is_untouched(member, survey) or survey.unreadable.has(member.session))
             and not (old self).has_objection(member.session, now)
         }
     }
@@ -177,6 +189,10 @@ pub fn Ledger.confirm(
   claim if succeeds { choice.are_distinct(result) }
   claim if succeeds {
     every holder in result { identical(holder.holds, survey.held_by(holder.session)) }
+  }
+
+  claim if succeeds {
+    every holder in result { not survey.unreadable.has(holder.session) }
   }
 
   claim if succeeds {

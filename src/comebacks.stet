@@ -24,7 +24,9 @@ fn Ledger.begin_comeback(edit self, id: Str, parking: Parking, round: Round) {
   @comebacks[id] = Comeback {
     parking,
     since: round.now,
-    is_known_to_have_failed: is_left_over and parking.is_given_up and parking.stage is not :missing,
+    is_known_to_have_failed: is_left_over
+      and parking.is_given_up
+      and not parking.may_have_missed_notice(),
   }
 
   @rest(id, round.now + round.min_idle)
@@ -39,7 +41,9 @@ fn Ledger.begin_comeback(edit self, id: Str, parking: Parking, round: Round) {
 // It's still running after `--save-timeout`, or the tools have left it out for a week.
 fn Comeback.is_over(self, id: Str, round: Round) -> Bool {
   if round.survey.sessions.has(id) { return round.now - @since >= round.save_timeout }
-  @unlisted_since is some(since) and round.now - since >= remember_missing_for
+  not round.survey.has_entry(id)
+    and @unlisted_since is some(since)
+    and round.now - since >= remember_missing_for
 }
 
 fn Ledger.follow_comebacks(edit self, round: Round) {
@@ -50,7 +54,7 @@ fn Ledger.follow_comebacks(edit self, round: Round) {
     if round.survey.is_parked(id) {
       @fall_back(id, comeback, round)
     } else if not comeback.is_over(id, round) {
-      is_listed = round.survey.sessions.has(id)
+      is_listed = round.survey.has_entry(id)
       was_warned = @called_off.has(id) or @plans.any(plan => plan.has(id))
       @comebacks[id] = Comeback {
         ..comeback,

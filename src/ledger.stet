@@ -18,6 +18,8 @@ pub data Ledger {
   handovers: List<Handover> = [],
   // The sessions at the last poll, so that an objection with a typo isn't taken as done.
   seen: Set<Text> = Set(),
+  // The sessions whose entries couldn't be read at the last poll, for `status`.
+  unreadable: Set<Text> = Set(),
   // Sessions to leave alone, after an objection or a failure.
   kept_until: Map<Text, Moment> = Map(),
   // Notices that haven't been delivered yet. A session's latest replaces any earlier one.
@@ -190,6 +192,7 @@ pub fn Ledger.review(edit self, round: Round) -> List<Job> {
 
   @polled_at = round.now
   @seen = Set.of(round.survey.sessions.keys())
+  @unreadable = Set.of(round.survey.unreadable.keys())
   @count_hours(round)
   @follow_comebacks(round)
   @follow_parkings(round)
@@ -220,7 +223,7 @@ pub fn Ledger.review(edit self, round: Round) -> List<Job> {
   @follow_reservations(round.survey)
   @kept_until.retain((_, until) => round.now < until)
   @held_back_until.retain((_, until) => round.now < until)
-  @outbox.retain((session, _) => round.survey.sessions.has(session))
+  @outbox.retain((session, _) => round.survey.has_entry(session))
 
   var jobs = @make_plans(round).map(plan => Job.carry_out(plan))
   @age_call_offs()

@@ -11,8 +11,8 @@ pub type Stage =
   | lingering  // The tool has let go, but the license service still counts its licenses as held.
   | freed
   | restoring           // The tools list it as running, but its resume call is unanswered.
-  | missing             // The tool has let go, but the tools no longer list the session.
-  | missing_when_asked  // The tools stopped listing it before any poll showed it parked.
+  | missing             // The tool has let go, but the session's entry is gone or can't be read.
+  | missing_when_asked  // That happened before any poll showed it parked.
 
 // A resume got a 422. It's confirmed by a poll that begins later and shows the session parked.
 pub type Rejection = unconfirmed | confirmed
@@ -25,6 +25,8 @@ pub data Parking {
   stage: Stage,
   since: Moment,      // when it reached this stage
   plan: Int? = none,  // the number of the plan that parked it, which older ledgers don't have
+  // It's missing only in that its entry can't be read. A change in this counts as a new stage.
+  is_unreadable: Bool = false,
   // Its plan failed after all, so it's to be resumed without being asked for.
   is_undone: Bool = false,
   requested_at: Moment? = none,  // when its owner asked for it back
@@ -73,10 +75,15 @@ pub fn Ledger.commit(
         and (every release in result { plan.has(release.session) })
         and every member in plan.members {
           warned.members.has(member)
-            and is_untouched(member, survey)
+            and (is_untouched(member, survey) or survey.unreadable.has(member.session))
             and not (old self).has_objection(member.session, now)
         }
     }
+  }
+
+  // A session whose entry can't be read is never among them.
+  claim if succeeds {
+    every release in result { not survey.unreadable.has(release.session) }
   }
 
   // Those that are released free all that this plan's waiter needs, and each of them is needed.
@@ -320,16 +327,21 @@ fn Ledger.follow_parkings(edit self, round: Round) {
       continue
     }
 
-    if stage != parking.stage {
-      @parkings[id] = Parking { ..parking, stage, since: round.now }
+    is_unreadable = round.survey.unreadable.has(id)
+    if stage != parking.stage or is_unreadable != parking.is_unreadable {
+      @parkings[id] = Parking { ..parking, stage, is_unreadable, since: round.now }
       if not parking.was_seen_parked() and @parkings[id].has_let_go() {
         @history.count_parking(round.now)
       }
 
-      is_news =
-        round.survey.is_parked(id) and not parking.has_let_go() and not parking.is_wanted_back()
-      if is_news { @tell(parking.parked_notice(id)) }
-    } else if not round.survey.sessions.has(id)
+      is_news = if parking.may_have_missed_notice() {
+        round.survey.is_parked(id) or is_unreadable
+      } else {
+        round.survey.is_parked(id) and not parking.was_seen_parked()
+      }
+
+      if is_news and not parking.is_wanted_back() { @tell(parking.parked_notice(id)) }
+    } else if not round.survey.has_entry(id)
         and not round.awaited.has(id)
         and round.now - parking.since >= remember_missing_for {
       @parkings.swap_remove(id)
@@ -341,7 +353,9 @@ fn Ledger.follow_parkings(edit self, round: Round) {
   }
 }
 
-// A notice is dropped while its session is unlisted, so the owner may not have heard of a 422.
+// A notice is dropped while its session is unlisted.
+fn Parking.may_have_missed_notice(self) -> Bool { @stage is :missing and not @is_unreadable }
+
 fn Parking.parked_notice(self, id: Str) -> Notice {
   if @has_fallen_back {
     notices.fell_back(@owner, id, @checkpoint)

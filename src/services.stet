@@ -10,7 +10,7 @@ import ./survey { Pool, Session, Survey }
 
 pub type Services { licenses: web.Client, tools: web.Client, messenger: web.Client }
 
-data SessionList is Json { sessions: Map<Text, Session> }
+data SessionList is Json { sessions: Map<Text, json.RawJson> }
 data SaveRequest is Json { session: Text }
 data Unreserve is Json { session: Text }
 
@@ -57,7 +57,18 @@ pub fn Services.survey(self) -> Survey {
     },
     () => @tools.get_json<SessionList>("/sessions") catch e { fail error.other("the tools: {e}") },
   )
-  Survey { pool, sessions: list.sessions }
+
+  var survey = Survey { pool, sessions: Map() }
+  for id, entry in list.sessions {
+    session = entry.decode<Session>() catch e {
+      survey.unreadable[id] = "{e}"
+      continue
+    }
+
+    survey.sessions[id] = session
+  }
+
+  survey
 }
 
 pub fn Services.notify(self, notice: Notice) {

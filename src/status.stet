@@ -4,6 +4,8 @@ import unicode
 import ./ledger { Ledger, Parking, Plan, Reservation }
 import ./licenses { describe }
 
+const unreadable_state = "the tools' entry can't be read"
+
 pub fn summary(ledger: Ledger, has_watcher: Bool, now: Moment) -> Text {
   watcher = if has_watcher { "is running" } else { "ISN'T RUNNING" }
   polled = ledger.polled_at.map(at => time.format(at)) else "never"
@@ -20,6 +22,10 @@ pub fn summary(ledger: Ledger, has_watcher: Bool, now: Moment) -> Text {
 
   for id, parking in ledger.parkings {
     if ledger.is_parking(id) { rows.push([id, parked_state(parking)]) }
+  }
+
+  for id in ledger.unreadable {
+    if not ledger.is_parking(id) { rows.push([id, unreadable_state]) }
   }
 
   for id, until in ledger.kept_until {
@@ -55,6 +61,7 @@ fn parked_state(parking: Parking) -> Text {
     :lingering => "parked, but the service hasn't freed {licenses}"
     :freed => "parked, which freed {licenses}"
     :restoring => "being restored"
+    :missing | :missing_when_asked if parking.is_unreadable => unreadable_state
     :missing | :missing_when_asked => "no longer listed by the tools"
   }
 

@@ -20,13 +20,23 @@ pub type State = running | parked
 // between two polls exactly, whatever the clocks say.
 pub data Session is Json { owner: Text, state: State, idle_seconds: u32, activity: Int }
 
-pub data Survey { pool: Pool, sessions: Map<Text, Session> }
+pub data Survey {
+  pool: Pool,
+  sessions: Map<Text, Session>,
+  // The sessions whose entries can't be read, and why. They aren't in `sessions`.
+  unreadable: Map<Text, Text> = Map(),
+}
 
 fn has_no_repeats(queue: [Waiter]) -> Bool {
   Set.of(queue.map(waiter => waiter.session)).size == queue.size
 }
 
 pub fn Survey.held_by(self, session: Str) -> Licenses { @pool.held.get(session) else Licenses() }
+
+// The tools have an entry for it, even if that can't be read.
+pub fn Survey.has_entry(self, session: Str) -> Bool {
+  @sessions.has(session) or @unreadable.has(session)
+}
 
 pub fn Survey.is_parked(self, session: Str) -> Bool {
   @sessions.get(session)?.state is some(:parked)

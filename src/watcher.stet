@@ -98,10 +98,10 @@ pub fn Watcher.run(self) {
 
 // A poll that fails changes nothing, and the next one tries again.
 fn Watcher.keep_polling(self, start: fn(take Job) -> Bool) {
-  var previous: MonotonicTime? = none
+  var previous: MonotonicTime? = none, named = Set<Text>()
   loop {
     began = Clock.monotonic()
-    jobs = @poll(elapsed: began - (previous else began)) catch e {
+    jobs = @poll(edit named, elapsed: began - (previous else began)) catch e {
       log_failure("can't poll: {e}")
       none
     }
@@ -116,8 +116,8 @@ fn Watcher.keep_polling(self, start: fn(take Job) -> Bool) {
   }
 }
 
-// Returns the jobs to start.
-fn Watcher.poll(self, elapsed: Duration) -> List<Job> {
+// Returns the jobs to start. `named` has the unreadable entries that the log has named already.
+fn Watcher.poll(self, edit named: Set<Text>, elapsed: Duration) -> List<Job> {
   // The ledger goes by what the services have just said, and by the options.
   claim before Ledger.review(_, round) {
     round.min_idle == @timing.idle
@@ -133,6 +133,13 @@ fn Watcher.poll(self, elapsed: Duration) -> List<Job> {
   busy = Busy.snapshot()
   in_doubt = busy.in_doubt_until.filter((_, until) => Clock.monotonic() < until)
   survey = @services.survey()
+  for id, reason in survey.unreadable {
+    if not named.has(id) {
+      Log.line("the tools' entry for {id} can't be read: {unquoted_line(reason)}")
+    }
+  }
+
+  named = Set.of(survey.unreadable.keys())
   @store.change((edit ledger) => ledger.review(Round {
     survey,
     now: Clock.now(),
