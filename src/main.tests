@@ -1569,6 +1569,36 @@ test "a parked session whose entry is odd for five polls can still be resumed" {
   })
 }
 
+// ## Calls that are carried out late
+
+test "a called-off plan's slow reserve call doesn't replace the next plan's reservation" {
+  at_small_site(() => {
+    Peers.is_reserving = true
+    Peers.pool.queue[0].needs = of("sim wave")
+    for (id, holds) in [("ann-1", "sim wave"), ("bob-1", "sim"), ("eve-1", "wave")] {
+      Peers.add_idle(id, holds)
+    }
+
+    Peers.tools["bob-1"].release_time = 7s
+    Peers.tools["eve-1"].release_time = 8s
+    delay = each(6s, 20s)
+    Peers.next_reserves = [Reply { delay, done_after: delay }]
+    _ = warn_ann("{minute_watch} --reserve")
+    expect_agrees("ann-1")
+    expect becomes_true(1s, () => calls() == "save reserve")
+    expect run_command("keep ann-1").exit_code == 0
+
+    expect becomes_true(
+      2s,
+      () => Peers.told("bob-1") == "warning" and Peers.told("eve-1") == "warning",
+    )
+    Peers.enqueue("dee-1", "sim")
+    for id in ["bob-1", "eve-1"] { expect_agrees(id) }
+    wait(47s)
+    expect Peers.parked() == "bob-1 eve-1" and Peers.waiting() == "dee-1"
+  })
+}
+
 // ## Failures
 
 const quick_watch = "watch --idle 1m --warning 20s --poll 10s --patience 1m --save-timeout 20s"

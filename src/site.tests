@@ -48,7 +48,13 @@ pub data Tool {
 }
 
 // How the service answers a call about a reservation, and whether it carries the call out.
-pub data Reply { status: u16 = 200, delay: Duration = 0s, has_effect: Bool = true }
+pub data Reply {
+  status: u16 = 200,
+  delay: Duration = 0s,
+  has_effect: Bool = true,
+  // Without this, a reserve is carried out at once, and a cancel as it's answered.
+  done_after: Duration? = none,
+}
 
 // Session "a" belongs to "a-owner".
 pub shared type Site {
@@ -67,7 +73,8 @@ pub shared type Site {
   pub promises: Map<Text, (Reserve, Moment)> = Map(),
   pub next_reserves: List<Reply> = [],
   pub next_cancels: List<Reply> = [],
-  // Cancels that have arrived, and when each is to be carried out, which is as it's answered.
+  // Calls that have arrived, and when each is to be carried out.
+  pub reserves: List<(Reserve, Moment)> = [],
   pub cancels: List<(Text, Moment)> = [],
   pub reserve_bodies: List<Text> = [],
   // Every call but the polls and the messages, as in "save a".
@@ -144,6 +151,15 @@ fn Site.end_reservation(edit self, id: Str) {
   }
 }
 
+fn Site.begin_due_reservations(edit self) {
+  for (reserve, _) in @reserves.filter(((_, at)) => at <= @now) {
+    @begin_reservation(reserve)
+    @serve()
+  }
+
+  @reserves = @reserves.filter(((_, at)) => at > @now)
+}
+
 fn Site.end_due_reservations(edit self) {
   for (reserve, until) in @promises.values() {
     if until > @now and not @cancels.any(((id, at)) => id == reserve.session and at <= @now) {
@@ -196,6 +212,7 @@ pub Site is Peers {
     @end_failed_restores()
     @end_releases()
     @end_due_reservations()
+    @begin_due_reservations()
     if request.route == ["GET", "licenses"] { return FakeResponse { body: json.encode(@pool) } }
     if request.route == ["GET", "sessions"] {
       is_stale = replace(edit @is_next_list_stale, false)
@@ -262,8 +279,9 @@ fn Site.reserve(edit self, body: Str) -> FakeResponse {
   @reserve_bodies.push(body)
   reply = if @next_reserves.is_empty() { Reply {} } else { @next_reserves.remove(0) }
   if reply.has_effect {
-    @begin_reservation(json.try_decode<Reserve>(body) else panic("not a reservation"))
-    @serve()
+    reserve = json.try_decode<Reserve>(body) else panic("not a reservation")
+    @reserves.push((reserve, @now + (reply.done_after else 0s)))
+    @begin_due_reservations()
   }
 
   FakeResponse { status: reply.status, delay_ms: reply.delay.ms() }
@@ -271,7 +289,10 @@ fn Site.reserve(edit self, body: Str) -> FakeResponse {
 
 fn Site.unreserve(edit self, id: Str) -> FakeResponse {
   reply = if @next_cancels.is_empty() { Reply {} } else { @next_cancels.remove(0) }
-  if reply.has_effect { @cancels.push((id, @now + reply.delay)) }
+  if reply.has_effect {
+    @cancels.push((id, @now + (reply.done_after else reply.delay)))
+  }
+
   @end_due_reservations()
   FakeResponse { status: reply.status, delay_ms: reply.delay.ms() }
 }
