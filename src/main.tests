@@ -1599,6 +1599,63 @@ test "a called-off plan's slow reserve call doesn't replace the next plan's rese
   })
 }
 
+type CallEnd = gateway_error | hang_up | timeout | call_off | kill | term | two_kills | power_cut
+type Lateness = Int where 0 <= it <= 29
+
+// The first cancel or reserve for w ends in this way, and is carried out that many seconds later.
+// The site checks that it hits no newer reservation.
+fn expect_late_call_is_harmless(is_cancel: Bool, end: CallEnd, seconds: Lateness) {
+  at_site(() => {
+    command = "watch --reserve --warning 1s --poll 2s --patience 8s"
+    Peers.is_reserving = true
+    Peers.warning = 1s
+    done_after = 1s * seconds + if end is :timeout { 10s } else { 0s }
+    reply = match end {
+      :gateway_error => Reply { status: 504, done_after }
+      :hang_up => Reply { status: 0, done_after }
+      else => Reply { delay: 1h, done_after }
+    }
+
+    if is_cancel {
+      leave_stray("w", "sim wave")
+      Peers.next_cancels = [reply]
+    } else {
+      Peers.next_reserves = [reply]
+    }
+
+    var watcher = start_command(command)
+    expect becomes_true(2s, () => calls().ends_with("reserve"))
+    if end is :call_off { _ = run_command("keep a --for 100ms") }
+    if end is :power_cut { power_loss() }
+    if end is :term {
+      watcher.signal(:term)
+      _ = watcher.wait_for_exit(1s)
+    }
+
+    if end is :two_kills {
+      watcher = restart(watcher, command)
+      wait(3s)
+    }
+
+    if end is :kill | :term | :two_kills | :power_cut { _ = restart(watcher, command) }
+    wait(45s)
+    expect Peers.parked() == "a b" and Peers.waiting() == ""
+  })
+}
+
+test "however a call ends, it can be carried out within the limit and do no harm" (
+  is_cancel: Bool,
+  end: CallEnd,
+  seconds: Lateness,
+) {
+  set_time_limit(120s)
+  expect_late_call_is_harmless(is_cancel, end, seconds)
+}
+
+test "a call that's carried out at the end of the limit does no harm" {
+  expect_late_call_is_harmless(each(true, false), each(CallEnd.all), 29)
+}
+
 // ## Failures
 
 const quick_watch = "watch --idle 1m --warning 20s --poll 10s --patience 1m --save-timeout 20s"

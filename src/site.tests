@@ -276,10 +276,15 @@ fn Site.save(edit self, id: Str) -> FakeResponse {
 }
 
 fn Site.reserve(edit self, body: Str) -> FakeResponse {
+  reserve = json.try_decode<Reserve>(body) else panic("not a reservation")
+
+  // No earlier call is still to come that would end or replace this reservation.
+  expect not @cancels.any(((id, _)) => id == reserve.session)
+  expect not @reserves.any(((earlier, _)) => earlier.session == reserve.session)
+
   @reserve_bodies.push(body)
   reply = if @next_reserves.is_empty() { Reply {} } else { @next_reserves.remove(0) }
   if reply.has_effect {
-    reserve = json.try_decode<Reserve>(body) else panic("not a reservation")
     @reserves.push((reserve, @now + (reply.done_after else 0s)))
     @begin_due_reservations()
   }
