@@ -20,7 +20,7 @@
 10. With `--reserve`, no session is asked to let go unless the service has promised its plan's waiter
     everything that it needs.
 11. A license set aside for one session is never counted for another.
-12. Canceling never hits a newer plan's reservation, within the limit of settled question 9.
+12. Within the 30-second limit, no call for an older plan changes a newer plan's reservation.
 13. An agreement counts only for the warning that it answered.
 14. Agreeing never cancels or shortens an objection.
 15. No single poll can cost me the way back to my parked session.
@@ -115,9 +115,10 @@
   it belongs to no plan. A completed plan's is left for its waiter. Each good poll that lists it sends
   the cancel, unless one is under way.
 - A waiter may get a new plan while its old reservation is being canceled. Before it reserves, that plan
-  waits for a cancel that's under way, and for 30 seconds after one that got no answer, a 502 or a 504.
-- If a cancel was ordered or still waited for at a watcher's last poll, the next watcher reserves nothing
-  for that waiter in its first 30 seconds, or its `--warning` time if that's less, even if owners agree.
+  waits for a reserve or a cancel that's under way for its waiter, and for 30 seconds after one that got no
+  answer, a 502 or a 504. A call-off ends its plan's reserve call, which then has no answer.
+- If such a call was ordered, under way or still waited for when a watcher stopped, the next one reserves
+  nothing for that waiter in its first 30 seconds, even if owners agree.
 - `status` shows the reservations that the last poll listed. It leaves out the needs of a stray one whose
   session wasn't waiting.
 
@@ -134,6 +135,6 @@
   wave, ann (sim) may be parked for cy and bob (sim + wave) for dee, though bob alone would do.
 - **A resume that's under way keeps its license only against those behind it** (8). Until its tool has
   taken the license, a session that's ahead may be resumed with the same one. The loser has a failed try.
-- **`/unreserve` names only the session** (9), so a cancel that's carried out very late could end a newer
-  reservation. The service is taken to be done with one once it has answered, or else 30 seconds after
-  the call has ended.
+- **`/reserve` and `/unreserve` name no reservation** (9), so one that's carried out very late could replace
+  or end a newer one. The service is taken to be done with a call once it has answered, or else 30 seconds
+  after the call has ended.

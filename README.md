@@ -72,10 +72,10 @@ since the watcher cancels any that it doesn't know.
 | `POST /reserve` | `session`, `needs`, `from` (the plan's sessions, sorted), `seconds` (`--patience`, rounded up, plus 60) | Set aside what those sessions give up, up to `needs`. Take any part that they don't hold from the free licenses at once, as far as it can. Answer 200. A repeat replaces the session's reservation |
 | `POST /unreserve` | `session` | Cancel the reservation, if there's one. It also ends when the session starts or resumes, or after `seconds` |
 
-`/unreserve` names no reservation, so the service has to be done with a cancel once it has answered, or
-else **within 30 seconds** of the call's end. For one that a restart of the watcher cuts off, the limit
-is the `--warning` time if that's less. A later one could end a newer plan's reservation. A plan waits
-out that time before it reserves, even if its owners have agreed.
+Neither call names a reservation, so the service has to be done with each once it has answered, or else
+**within 30 seconds** of the call's end, even if a call-off or a restart of the watcher cut it off. A later
+one could replace or end a newer plan's reservation. The waiter's next plan waits out that time before it
+reserves, even if its owners have agreed.
 
 **`TOOLS_URL`**: `GET /sessions`. `state` is `running` or `parked`. `activity` has to change, and
 `idle_seconds` start over, at any use, such as input, a running simulation or a resume, but not a save.
@@ -175,9 +175,8 @@ The proofs all take the services at their word. They also rely on these, which a
     check's poll comes after the answer and lists the reservation. What's set aside, with what the
     cleared sessions hold, covers those needs. Nothing is reserved before the saves, or without the
     option. No poll makes a plan for a waiter who's held back, or cuts that time short. That a failed
-    reservation calls the plan off and holds its waiter back is only tested. **It isn't proved that the
-    promise still stands when the sessions let go:** a called-off plan's slow `/reserve` can replace it
-    (REVIEWS.md, bug 1).
+    reservation calls the plan off and holds its waiter back is only tested. So is that the promise
+    still stands when the sessions let go (rule 12).
 11. **A set-aside license has one owner.** The last check counts only the waiter's own reservation. A
     session is resumed only if all that it lacks is free, or set aside for it. That making a plan counts
     in the same way is only tested.

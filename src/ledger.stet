@@ -32,15 +32,17 @@ pub data Ledger {
   reservations: Map<Text, Reservation> = Map(),
   // The number of the plan that each waiter's reservation belongs to. Any other is to be canceled.
   reserved_by: Map<Text, Int> = Map(),
-  // Waiters for whom a cancel could still be carried out, as of the last poll, for the next
-  // watcher.
-  pending_cancels: Set<Text> = Set(),
+  // Waiters for whom a reserve or a cancel could still be carried out, for the next watcher.
+  pending_calls: Set<Text> = Set(),
   // Waiters who get no plan for now, since their licenses couldn't be reserved.
   held_back_until: Map<Text, Moment> = Map(),
   history: History = History {},
 }
 
-pub Ledger is Json { is_saved = true }
+pub Ledger is Json {
+  is_saved = true
+  pending_calls as "pending_cancels"
+}
 
 // What the watcher knows at one poll.
 pub data Round {
@@ -62,8 +64,8 @@ pub data Round {
   is_reserving: Bool = false,
   // The waiters whose reservation was being canceled when the poll began.
   canceling: Set<Text> = Set(),
-  // Those with an earlier cancel that got no answer, and could still be carried out.
-  in_doubt: Set<Text> = Set(),
+  // Those for whom a reserve or a cancel could still be carried out, as of now.
+  pending_calls: Set<Text> = Set(),
 }
 
 // Slow work that the watcher does beside its polling.

@@ -1656,6 +1656,26 @@ test "a call that's carried out at the end of the limit does no harm" {
   expect_late_call_is_harmless(each(true, false), each(CallEnd.all), 29)
 }
 
+test "a call that was answered holds up no plan, even if a kill comes before the next poll" {
+  at_site(() => {
+    command = "watch --reserve --warning 1s --poll 5s --patience 1s"
+    Peers.is_reserving = true
+    Peers.warning = 1s
+    match each(0..3) {
+      0 => leave_stray("w", "sim wave")
+      1 => Peers.next_reserves = [refusal]
+      else => Peers.next_reserves = [Reply { has_effect: false }]
+    }
+
+    watcher = start_command(command)
+    expect becomes_true(2s, () => calls().ends_with("reserve"))
+    wait(500ms)
+    _ = restart(watcher, command)
+    wait(12s)
+    expect Peers.waiting() == ""
+  })
+}
+
 // ## Failures
 
 const quick_watch = "watch --idle 1m --warning 20s --poll 10s --patience 1m --save-timeout 20s"

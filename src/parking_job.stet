@@ -182,20 +182,31 @@ fn Watcher.save(self, session: Str) -> Text {
 
 // Returns what the service has promised.
 fn Watcher.reserve(self, plan: Plan, survey: Survey) -> Reserve {
-  reserve = @store.change((edit ledger) => ledger.begin_reserving(plan, survey, @timing.patience))
-
-  // A cancel names only the session, so one that's meant for an older reservation would end this.
-  while Busy.has_cancel_pending(reserve.session, Clock.monotonic()) {
-    if tasks.sleep(@timing.poll / 2) is not :woke { fail Obstacle.interrupted }
-  }
-
+  reserve = @wait_to_reserve(plan, survey)
+  var is_promised = true
   @services.reserve(reserve) catch e {
-    if tasks.is_canceled() { fail Obstacle.interrupted }
     log_failure("plan {plan.number}: can't reserve for {reserve.session}: {e}")
-    fail Obstacle.not_reserved
+    if is_unanswered(e) { Busy.doubt_call(reserve.session, Clock.monotonic()) }
+    is_promised = false
   }
 
-  reserve
+  Busy.stop_reserving(reserve.session)
+  @record_answer(reserve.session)
+  if is_promised { return reserve }
+  fail if tasks.is_canceled() { Obstacle.interrupted } else { Obstacle.not_reserved }
+}
+
+// A call names only the session, so one that's meant for an older reservation would end or replace
+// this one. The plan is looked up again after each wait, since it may have become the older one.
+fn Watcher.wait_to_reserve(self, plan: Plan, survey: Survey) -> Reserve {
+  loop {
+    reserve = @store.change((edit ledger) => ledger.begin_reserving(plan, survey, @timing.patience))
+    if Busy.start_reserving(reserve.session, Clock.monotonic()) { return reserve }
+
+    while Busy.has_call_pending(reserve.session, Clock.monotonic()) {
+      if tasks.sleep(@timing.poll / 2) is not :woke { fail Obstacle.interrupted }
+    }
+  }
 }
 
 fn Watcher.commit_and_release(

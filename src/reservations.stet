@@ -25,6 +25,7 @@ pub fn Ledger.begin_reserving(
   plan = @plan(warned.number) else fail Obstacle.ended
   waiter = @waiter(warned.waiter.session, survey) else fail Obstacle.waiter_gone
   @reserved_by[waiter.session] = warned.number
+  @pending_calls.add(waiter.session)
   Reserve {
     session: waiter.session,
     needs: waiter.needs,
@@ -116,7 +117,7 @@ fn Ledger.start_cancels(edit self, round: Round) -> List<Text> {
 
   due = round.survey.pool.reserved.keys()
     .filter(waiter => @is_to_cancel(waiter, round) and not round.canceling.has(waiter))
-  @pending_cancels = Set.of(due).union(round.canceling).union(round.in_doubt)
+  @pending_calls = Set.of(due).union(round.pending_calls)
   due
 }
 

@@ -13,8 +13,8 @@ import ./services { Services, is_unanswered }
 import ./store { Store }
 import ./survey { Survey }
 
-// A cancel that got no answer may still be carried out this much later (NOTES.md, question 9).
-const late_cancel_time = 30s
+// A reserve or a cancel that got no answer may still be carried out this much later.
+const late_call_time = 30s
 
 pub type Period = Duration where 100ms <= it <= 8760h, "has to be from 100ms to 8760h"
 
@@ -32,8 +32,11 @@ pub data Watcher { services: Services, store: Store, timing: Timing }
 shared port Busy = BusySessions {
   start,
   stop_awaiting,
-  doubt_cancel,
-  has_cancel_pending,
+  start_reserving,
+  stop_reserving,
+  doubt_call,
+  has_call_pending,
+  pending_calls,
   finish,
   snapshot,
 }
@@ -42,7 +45,8 @@ type BusySessions {
   // The sessions that have a job running, and those of them whose resume call hasn't ended.
   sessions: Set<Text> = Set(),
   awaited: Set<Text> = Set(),
-  // The waiters with a cancel under way, and those with an earlier one that got no answer.
+  // The waiters with a reserve or a cancel under way, and those with one that got no answer.
+  reserving: Set<Text> = Set(),
   canceling: Set<Text> = Set(),
   in_doubt_until: Map<Text, MonotonicTime> = Map(),
 }
@@ -55,13 +59,28 @@ fn BusySessions.start(edit self, job: Job) {
 
 fn BusySessions.stop_awaiting(edit self, session: Str) { @awaited.swap_remove(session) }
 
-fn BusySessions.doubt_cancel(edit self, waiter: Str, now: MonotonicTime) {
-  @in_doubt_until.retain((_, until) => now < until)
-  @in_doubt_until[waiter] = now + late_cancel_time
+// Returns false if an earlier call could still end or replace the reservation.
+fn BusySessions.start_reserving(edit self, waiter: Str, now: MonotonicTime) -> Bool {
+  if @has_call_pending(waiter, now) { return false }
+  @reserving.add(waiter)
+  true
 }
 
-fn BusySessions.has_cancel_pending(self, waiter: Str, now: MonotonicTime) -> Bool {
-  @canceling.has(waiter) or (@in_doubt_until.get(waiter) is some(until) and now < until)
+fn BusySessions.stop_reserving(edit self, waiter: Str) { @reserving.swap_remove(waiter) }
+
+fn BusySessions.doubt_call(edit self, waiter: Str, now: MonotonicTime) {
+  @in_doubt_until.retain((_, until) => now < until)
+  @in_doubt_until[waiter] = now + late_call_time
+}
+
+fn BusySessions.has_call_pending(self, waiter: Str, now: MonotonicTime) -> Bool {
+  @pending_calls(now).has(waiter)
+}
+
+// The waiters for whom a reserve or a cancel could still be carried out.
+fn BusySessions.pending_calls(self, now: MonotonicTime) -> Set<Text> {
+  in_doubt = @in_doubt_until.filter((_, until) => now < until)
+  Set.of(in_doubt.keys()).union(@reserving).union(@canceling)
 }
 
 fn BusySessions.finish(edit self, job: Job) {
@@ -78,10 +97,9 @@ fn BusySessions.snapshot(self) -> BusySessions { self }
 pub fn Watcher.run(self) {
   _lock = @store.become_watcher()
 
-  // An agreed plan could reserve before the last watcher's cancels are done. It waits for them, but
-  // no longer than its warning would have taken.
-  until = Clock.monotonic() + min(late_cancel_time, @timing.warning)
-  in_doubt_until = Map.of(@store.load().pending_cancels.keys(), waiter => (copy waiter, until))
+  // The last watcher's calls have ended by now, but may not have been carried out.
+  until = Clock.monotonic() + late_call_time
+  in_doubt_until = Map.of(@store.load().pending_calls.keys(), waiter => (copy waiter, until))
 
   Log.line("watching")
   with Busy = BusySessions { in_doubt_until } {
@@ -91,6 +109,7 @@ pub fn Watcher.run(self) {
       job => {
         @work_on(job)
         Busy.finish(job)
+        if job is :unreserve(waiter) { @record_answer(waiter) }
       },
     ) catch queue.Unfinished(_) {}  // The next run picks up from the ledger.
   }
@@ -107,8 +126,10 @@ fn Watcher.keep_polling(self, start: fn(take Job) -> Bool) {
     }
 
     previous = if jobs is none { none } else { began }
+
+    // Starting a job may wait, and the rest have to count as under way meanwhile.
+    for job in jobs else [] { Busy.start(job) }
     for job in jobs else [] {
-      Busy.start(job)
       if not start(job) { return }
     }
 
@@ -131,7 +152,6 @@ fn Watcher.poll(self, edit named: Set<Text>, elapsed: Duration) -> List<Job> {
 
   // This comes first, so that a job which ends during the poll isn't judged by an older survey.
   busy = Busy.snapshot()
-  in_doubt = busy.in_doubt_until.filter((_, until) => Clock.monotonic() < until)
   survey = @services.survey()
   for id, reason in survey.unreadable {
     if not named.has(id) {
@@ -151,7 +171,7 @@ fn Watcher.poll(self, edit named: Set<Text>, elapsed: Duration) -> List<Job> {
     awaited: busy.awaited,
     is_reserving: @timing.reserve,
     canceling: busy.canceling,
-    in_doubt: Set.of(in_doubt.keys()),
+    pending_calls: Busy.pending_calls(Clock.monotonic()),
   }))
 }
 
@@ -191,7 +211,18 @@ fn Watcher.unreserve(self, waiter: Str) {
 
   @services.unreserve(waiter) catch e {
     log_failure("can't cancel the reservation for {waiter}: {e}")
-    if is_unanswered(e) { Busy.doubt_cancel(waiter, Clock.monotonic()) }
+    if is_unanswered(e) { Busy.doubt_call(waiter, Clock.monotonic()) }
+  }
+}
+
+// Spares the next watcher a wait for a call that's done. If this fails, the next poll does it.
+fn Watcher.record_answer(self, waiter: Str) {
+  @store.change((edit ledger) => {
+    if not Busy.has_call_pending(waiter, Clock.monotonic()) {
+      ledger.pending_calls.swap_remove(waiter)
+    }
+  }) catch e {
+    log_failure("can't update the ledger: {e}")
   }
 }
 
