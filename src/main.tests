@@ -1676,6 +1676,49 @@ test "a call that was answered holds up no plan, even if a kill comes before the
   })
 }
 
+// ## Needless waits
+
+fn watch_with_short_warning(is_reserving: Bool) {
+  Peers.is_reserving = is_reserving
+  Peers.warning = 10s
+  _ = start_command("watch --warning 10s --poll 1s {if is_reserving { "--reserve" } else { "" }}")
+}
+
+test "one free license doesn't make waiters go one at a time" {
+  at_small_site(() => {
+    Peers.pool.queue.clear()
+    Peers.pool.free = of("wave")
+    for at in 1..=8 {
+      Peers.add_idle("ann-{at}", "sim wave")
+      Peers.enqueue("cy-{at}", "sim wave")
+    }
+
+    is_reserving = each(true, false)
+    watch_with_short_warning(is_reserving)
+    wait(2s)
+    expect Peers.messages.count(notice => notice.event is :warning) == 8
+    wait(13s)
+    if is_reserving { expect Peers.waiting() == "" }
+  })
+}
+
+test "one surplus license holds up just one waiter" {
+  at_small_site(() => {
+    for at, (id, holds) in [("ann-1", "sim sim"), ("bob-1", "sim"), ("eve-1", "sim")] {
+      Peers.add_idle(id, holds)
+      Peers.tools[id].last_used += 1h * at
+    }
+
+    for id in ["dee-1", "fay-1"] { Peers.enqueue(id, "sim") }
+    watch_with_short_warning(is_reserving: true)
+    wait(2s)
+    expect Peers.has_heard("ann-1", "cy is waiting")
+    expect Peers.has_heard("bob-1", "fay-1-owner is waiting")
+    wait(13s)
+    expect Peers.waiting() == "" and Peers.told("eve-1") == ""
+  })
+}
+
 // ## Failures
 
 const quick_watch = "watch --idle 1m --warning 20s --poll 10s --patience 1m --save-timeout 20s"
