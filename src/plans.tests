@@ -1,4 +1,4 @@
-import ./helpers { committed, of, park, round_of, survey_of }
+import ./helpers { blocked, committed, of, park, round_of, survey_of }
 
 // As in "w: a b, x: c".
 fn in_words(plans: [Plan]) -> Text {
@@ -201,5 +201,77 @@ test "if no owner can be reached, everyone has the same plan two polls later as 
   for _ in 0..3 { _ = ledger.polled(survey) }
   for plan in hasty.plans {
     expect ledger.plans.any(same => same.waiter == plan.waiter and same.members == plan.members)
+  }
+}
+
+// ## Waiting for a surplus
+
+// The fewest of these that together have all that's wanted, by trying every subset.
+fn fewest(lots: [Licenses], wanted: Licenses) -> Int? {
+  if is_nothing(wanted) { return 0 }
+  first = try lots.first()
+  with_first = fewest(lots[1..], beyond(wanted, first)).map(number => number + 1)
+  [with_first, fewest(lots[1..], wanted)].filter_map(number => number).min()
+}
+
+fn is_helped(lots: [Licenses], short: Licenses, surplus: Licenses) -> Bool {
+  number = fewest(lots, beyond(short, surplus)) else return false
+  number == 0 or (fewest(lots, short) is some(alone) and number < alone)
+}
+
+fn together(lots: [Licenses]) -> Licenses {
+  Map.of_pairs(totals(lots).map((kind, number) => (copy kind, u32(number))))
+}
+
+// Each part of this surplus that spares as many sessions as the whole, with no license to spare.
+fn least_helps(lots: [Licenses], short: Licenses, surplus: Licenses) -> List<Licenses> {
+  number = fewest(lots, beyond(short, surplus))
+  smaller = surplus.keys().map(kind => beyond(surplus, of(kind)))
+  as_good = smaller.filter(part => fewest(lots, beyond(short, part)) == number)
+  if as_good.is_empty() { return [copy surplus] }
+  as_good.flat_map(part => least_helps(lots, short, part))
+}
+
+type Pairs = List<(Lot, Lot?)> where it.size <= 5
+
+fn paired(lot: Lot, other: Lot?) -> Licenses { of("{lot.words} {other?.words else ""}") }
+
+test "a waiter waits just if surplus licenses that nobody ahead waits for would spare a session" (
+  idle: Pairs,
+  queue: Pairs,
+  free: Lot?,
+) {
+  var ledger = Ledger {}, survey = survey_of([], [], free?.words else "")
+  for at, (lot, other) in idle {
+    survey.sessions["idle{at}"] = blocked().sessions["a"]
+    survey.pool.held["idle{at}"] = paired(lot, other)
+  }
+
+  for at, (lot, other) in queue {
+    survey.pool.queue.push(Waiter { session: "x{at}", user: "someone", needs: paired(lot, other) })
+  }
+
+  _ = ledger.make_plans(Round { ..round_of(survey), is_reserving: true })
+
+  // Different licenses may help a waiter equally, so this follows every way to share them out.
+  var unchosen = copy survey.pool.held, ways: List<Licenses> = [of("")]
+  for place, waiter in survey.pool.queue {
+    short = ledger.shortfall(survey.pool.queue, place, survey.pool.free)
+    lots = unchosen.values()
+    if ledger.plans.first_where(it => it.waiter == waiter) is some(plan) {
+      surplus = beyond(together(plan.members.map(it => survey.held_by(it.session))), short)
+      ways =
+        ways.filter(way => not is_helped(lots, short, way)).map(way => together([way, surplus]))
+      unchosen.retain((id, _) => not plan.has(id))
+    } else {
+      ways.retain(way => is_helped(lots, short, way) or fewest(lots, short) is none)
+      ways = ways.flat_map(way => {
+        if not is_helped(lots, short, way) { return [copy way] }
+        offered = beyond(short, beyond(short, way))
+        least_helps(lots, short, offered).map(part => beyond(way, part))
+      })
+    }
+
+    expect not ways.is_empty()
   }
 }
