@@ -39,8 +39,10 @@
 - Without `--reserve`, no plan is made, saved or released if someone ahead of its waiter, with no plan
   of their own, would be served first and leave one of its sessions parked for nothing. If all would
   still be of use, it goes on. With `--reserve` it always does, since a reservation beats the queue.
-- A waiter gets no plan while another plan is about to free a surplus of a kind that it's short of,
-  unless its own has already been put off.
+- A waiter gets no plan while other plans are about to free a surplus with which it would need fewer
+  sessions parked, or none, unless its own has already been put off. Each surplus license holds up only the
+  first such waiter in the queue, and doesn't count as free. A waiter for whom no plan could be made takes
+  a share only if that's all that it's short of.
 - A session is left alone for the `--idle` time after it's resumed, fails to save, fails to let go or
   its owner can't be warned. It isn't warned while an earlier message about it is undelivered.
 - If a session refuses to let go, or after `--patience` still holds a license or hasn't been listed as

@@ -117,15 +117,9 @@ fn Ledger.still_needed(self, plan: Plan, survey: Survey, now: Moment) -> List<Ho
   short = @shortfall(queue, place, survey.pool.free)
   if is_nothing(short) { fail Obstacle.not_needed }
 
-  readable = plan.members.filter(member => not survey.unreadable.has(member.session))
-  holders = readable.map(member => Holder {
-    session: member.session,
-    holds: survey.held_by(member.session),
-    idle_seconds: member.idle_seconds,
-  })
-
+  holders = plan.holders(survey)
   if not choice.covers(holders, short) {
-    fail if readable.size < plan.members.size { Obstacle.session_gone } else { Obstacle.not_enough }
+    fail if holders.size < plan.members.size { Obstacle.session_gone } else { Obstacle.not_enough }
   }
 
   needed = choice.trim(holders, short)

@@ -1,5 +1,5 @@
 // Chooses which idle sessions to park, so that together they give up all that a waiter is short of.
-import ./licenses { Licenses, beyond, count, is_nothing }
+import ./licenses { Licenses, beyond, count, is_nothing, part_in, totals }
 
 pub data Holder { session: Text, holds: Licenses, idle_seconds: u32 }
 
@@ -62,6 +62,45 @@ pub fn choose(idle: [Holder], short: Licenses, max_steps: Int = max_search_steps
   prove if are_distinct(idle) { are_distinct(idlest_first) }
   proposal = search(idlest_first, short, max_steps) else idlest_first
   trim(proposal.reversed(), short)
+}
+
+pub fn holdings(holders: [Holder]) -> Map<Text, Int> {
+  totals(holders.map(holder => copy holder.holds))
+}
+
+// Returns the licenses among those `offered` that would save parking sessions for a waiter, with
+// none to spare. `chosen` is what it takes without them, if any sessions will do.
+pub fn helpful_part(
+  idle: [Holder],
+  short: Licenses,
+  chosen: List<Holder>?,
+  offered: Licenses,
+) -> Licenses? {
+  if is_nothing(offered) { return none }
+  rest = beyond(short, offered)
+  if is_nothing(rest) { return short }
+
+  size_alone = try chosen?.size
+  if size_alone == 1 { return none }
+  fewest = try choose(idle, rest)
+  if fewest.size >= size_alone { return none }
+
+  // As few other sessions may need less help, which leaves more for the next waiter.
+  var help = not_held(fewest, short)
+  for kind in help.keys() {
+    while help.has(kind) {
+      less = beyond(help, Map.of_pairs([(kind, 1)]))
+      others = choose(idle, beyond(short, less)) else panic("they're enough with no help")
+      if others.size > fewest.size { break }
+      help = not_held(others, short)
+    }
+  }
+
+  help
+}
+
+fn not_held(holders: [Holder], short: Licenses) -> Licenses {
+  beyond(short, part_in(short, holdings(holders)))
 }
 
 // Leaves out each session that the rest can do without. Earlier ones are left out first.

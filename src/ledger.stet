@@ -4,7 +4,7 @@ part plans, checks, reservations, parkings, comebacks, handovers, resuming, requ
 import json { Json }
 import ./choice { Holder }
 import ./hours { History }
-import ./licenses { Licenses, beyond, count, is_nothing, totals }
+import ./licenses { Licenses, beyond, count, is_nothing, part_in }
 import ./notices { Notice, Obstacle }
 import ./survey { Session, Survey, Waiter }
 

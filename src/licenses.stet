@@ -25,6 +25,16 @@ pub fn beyond(wanted: Licenses, taken: Licenses) -> Licenses {
   rest
 }
 
+// Returns as much of `wanted` as these totals have.
+pub fn part_in(wanted: Licenses, sums: Map<Text, Int>) -> Licenses {
+  var part = Licenses()
+  for kind, number in wanted {
+    if sums.get(kind) is some(sum) and sum > 0 { part[kind] = u32(min(Int(number), sum)) }
+  }
+
+  part
+}
+
 pub fn totals(lots: [Licenses]) -> Map<Text, Int> {
   var sums = Map<Text, Int>()
   for lot in lots {

@@ -11,8 +11,6 @@ pub type Plan {
   pub number: Int,
   pub waiter: Waiter,
   pub readonly members: List<Member>,
-  // The kinds of which the members hold more than the waiter is short of.
-  pub surplus: List<Text>,
   // The sessions whose owners have given up the rest of this plan's warning time.
   pub agreed: Set<Text> = Set(),
   // When the members were cleared to let go. From then on it's too late to object.
@@ -24,7 +22,7 @@ pub type Plan {
     every i in 0..j { @members[i].session != @members[j].session }
   }
 
-pub Plan is Json
+pub Plan is Json { removed = ["surplus"] }
 
 pub fn Plan.has(self, session: Str) -> Bool { @members.any(member => member.session == session) }
 
@@ -81,7 +79,7 @@ fn Ledger.is_overtaken(self, holders: [Holder], intended: Str, survey: Survey) -
   queue = @queue(survey)
   place = queue.find_where(waiter => waiter.session == intended) else panic("it's waiting")
   var free = copy survey.pool.free
-  var released = totals(holders.map(holder => copy holder.holds))
+  var released = choice.holdings(holders)
   var wasted = copy released
   for at, waiter in queue {
     short = beyond(waiter.needs, free)
@@ -168,11 +166,11 @@ fn Ledger.make_plans(edit self, round: Round) -> List<Plan> {
   untold = holders.filter(
     holder => @called_off.has(holder.session) and not @can_warn(holder.session, round)
   )
-  was_put_off = replace(edit @put_off, Map())
-  var surplus_coming = @plans.flat_map(plan => plan.surplus)
-  var made = List<Plan>()
   waiters = @waiters(survey)
   queue = @queue(survey)
+  var surplus = @surplus_coming(queue, survey)
+  was_put_off = replace(edit @put_off, Map())
+  var made = List<Plan>()
   for place, waiter in queue {
     invariant choice.are_distinct(idle)
     invariant every holder in idle { is_long_idle(holder.session, round) }
@@ -180,20 +178,24 @@ fn Ledger.make_plans(edit self, round: Round) -> List<Plan> {
     if @has_plan_for(waiter.session) or not @may_have_plan(waiter.session, survey) { continue }
     if @is_held_back(waiter.session, round.now) { continue }
     short = @shortfall(queue, place, survey.pool.free)
+    if is_nothing(short) { continue }
+    best = choice.choose(idle, short)
 
     // Another plan's surplus can't be counted on, but it may save parking someone, so wait for it.
     // A plan that was put off is past that point.
     polls_waited = was_put_off.get(waiter.session) else 0
-    is_help_coming = polls_waited == 0 and surplus_coming.any(kind => short.has(kind))
-    if is_nothing(short) or is_help_coming { continue }
+    if polls_waited == 0
+        and choice.helpful_part(idle, short, best, part_in(short, surplus)) is some(help) {
+      for kind, number in help { surplus[kind] -= number }
+      continue
+    }
 
-    chosen = choice.choose(idle, short) else continue
+    chosen = best else continue
     if not round.is_reserving and @is_overtaken(chosen, waiter.session, survey) { continue }
 
     is_worth_waiting = polls_waited < max_polls_put_off
       and @is_better_with(untold, idle, short, waiter.session, round)
-    surplus = surplus_kinds(chosen, short)
-    surplus_coming += surplus
+    add_surplus(edit surplus, chosen, short)
     idle.retain(holder => not chosen.any(member => member.session == holder.session))
     if is_worth_waiting {
       @put_off[waiter.session] = polls_waited + 1
@@ -205,7 +207,6 @@ fn Ledger.make_plans(edit self, round: Round) -> List<Plan> {
       number: @last_plan_number,
       waiter: waiters[place],
       members: chosen.map(holder => as_member(holder, survey)),
-      surplus,
     }
 
     @plans.push(plan)
@@ -245,7 +246,32 @@ fn as_member(holder: Holder, survey: Survey) -> Member {
   }
 }
 
-fn surplus_kinds(holders: [Holder], short: Licenses) -> List<Text> {
-  kinds = Set.of(holders.flat_map(holder => holder.holds.keys())).keys()
-  kinds.filter(kind => choice.total(holders, kind) > count(short, kind))
+// The members whose entries can be read, with what they hold now.
+fn Plan.holders(self, survey: Survey) -> List<Holder> {
+  @members.filter(member => not survey.unreadable.has(member.session)).map(member => Holder {
+    session: member.session,
+    holds: survey.held_by(member.session),
+    idle_seconds: member.idle_seconds,
+  })
+}
+
+// What the plans have still to free beyond their waiters' needs. It's worked out at each poll,
+// since a member may have let go already, or no longer be needed.
+fn Ledger.surplus_coming(self, queue: [Waiter], survey: Survey) -> Map<Text, Int> {
+  var surplus = Map<Text, Int>()
+  for plan in @plans {
+    place = queue.find_where(waiter => waiter.session == plan.waiter.session)
+    short = place.map(at => @shortfall(queue, at, survey.pool.free)) else Licenses()
+    holders = plan.holders(survey)
+    leaving = if plan.committed_at is none { choice.trim(holders, short) } else { holders }
+    add_surplus(edit surplus, leaving, short)
+  }
+
+  surplus
+}
+
+fn add_surplus(edit surplus: Map<Text, Int>, holders: [Holder], short: Licenses) {
+  for kind, number in choice.holdings(holders) {
+    surplus.get_or_insert(kind, 0) += max(number - count(short, kind), 0)
+  }
 }

@@ -1,4 +1,5 @@
-import ./helpers { blocked, committed, of, park, round_of, survey_of }
+import ./helpers { blocked, checkpoints, committed, of, park, round_of, start, survey_of }
+import ./licenses { totals }
 
 // As in "w: a b, x: c".
 fn in_words(plans: [Plan]) -> Text {
@@ -155,10 +156,10 @@ test "a plan that's put off keeps its free licenses from a session that's waitin
 }
 
 test "one call-off after another doesn't put a plan off for longer" {
-  survey = survey_of(big_and_small + [("other", "sim sim lint")], [("w", "sim sim"), ("x", "lint")])
+  queue = [("w", "sim sim"), ("x", "sim sim lint")]
+  survey = survey_of(big_and_small + [("other", "sim sim lint")], queue)
   var ledger = Ledger {}
   expect ledger.polled(survey) == "w: big, x: other"
-  ledger.plans[1].surplus.clear()
   ledger.call_off(1, :interrupted)
   for _ in 0..2 { expect ledger.polled(survey) == "" }
 
@@ -205,6 +206,32 @@ test "if no owner can be reached, everyone has the same plan two polls later as 
 }
 
 // ## Waiting for a surplus
+
+test "a surplus license that has come and gone holds up nobody else" {
+  var survey = survey_of([("a", "sim sim"), ("b", "wave")], [("w", "sim wave"), ("x", "sim")])
+  var ledger = Ledger {}
+  expect ledger.polled(survey) == "w: a b"
+  _ = ledger.commit(ledger.plans[0], checkpoints(), survey, start)
+
+  // a has let go, and x has started. b is still on its way.
+  survey = survey_of([("a", "sim"), ("b", "wave"), ("c", "sim")], [("w", "sim wave"), ("y", "sim")])
+  park(edit survey, "a")
+  expect ledger.polled(survey) == "y: c"
+}
+
+test "nobody waits for the licenses of a member that its plan no longer needs" {
+  var ledger = Ledger {}
+  idle = [("a", "sim"), ("b", "wave lint"), ("c", "lint")]
+  expect ledger.polled(survey_of(idle, [("w", "sim wave"), ("x", "lint")])) == "w: a b"
+  expect ledger.polled(survey_of(idle, [("w", "sim wave"), ("x", "lint")], free: "wave")) == "x: c"
+}
+
+test "a waiter takes no more of a surplus than it needs for the fewest sessions" {
+  idle = [("a", "rare wave lint"), ("b", "sim"), ("c", "sim wave"), ("d", "lint")]
+  var survey = survey_of(idle, [("w", "rare"), ("x", "sim wave lint"), ("y", "wave")])
+  survey.sessions["b"].idle_seconds = 7200
+  expect first_plans(survey) == "w: a"
+}
 
 // The fewest of these that together have all that's wanted, by trying every subset.
 fn fewest(lots: [Licenses], wanted: Licenses) -> Int? {
