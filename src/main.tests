@@ -1678,10 +1678,11 @@ test "a call that was answered holds up no plan, even if a kill comes before the
 
 // ## Needless waits
 
-fn watch_with_short_warning(is_reserving: Bool) {
+fn watch_with_short_warning(is_reserving: Bool, warning: Duration = 10s) {
   Peers.is_reserving = is_reserving
-  Peers.warning = 10s
-  _ = start_command("watch --warning 10s --poll 1s {if is_reserving { "--reserve" } else { "" }}")
+  Peers.warning = warning
+  option = if is_reserving { "--reserve" } else { "" }
+  _ = start_command("watch --warning {warning} --poll 1s {option}")
 }
 
 test "one free license doesn't make waiters go one at a time" {
@@ -1716,6 +1717,30 @@ test "one surplus license holds up just one waiter" {
     expect Peers.has_heard("bob-1", "fay-1-owner is waiting")
     wait(13s)
     expect Peers.waiting() == "" and Peers.told("eve-1") == ""
+  })
+}
+
+// ann-1 and bob-1 are warned for cy-1, who needs only the wave of bob's wave + lint.
+fn warn_ann_and_bob(is_reserving: Bool = false) {
+  Peers.add_idle("bob-1", "wave lint")
+  Peers.pool.queue[0].needs = of("sim wave")
+  watch_with_short_warning(is_reserving, 3s)
+  wait(1s)
+}
+
+test "a session that's let off its plan doesn't wait for the others' saves" {
+  at_small_site(() => {
+    Peers.tools["ann-1"].save_ms = 25_000
+    warn_ann_and_bob()
+    Peers.pool.free = of("wave")
+    expect becomes_true(3s, () => calls() == "save")
+    Peers.enqueue("dee-1", "lint")
+    wait(3s)
+    expect Peers.told("bob-1") == "warning called_off warning"
+    wait(7s)
+    expect Peers.waiting() == "cy-1"
+    wait(16s)
+    expect Peers.waiting() == "" and Peers.told("bob-1") == "warning called_off warning parked"
   })
 }
 
