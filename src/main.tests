@@ -1744,6 +1744,39 @@ test "a session that's let off its plan doesn't wait for the others' saves" {
   })
 }
 
+type Holdup = save | release | reserve
+type Tenths = Int where 1 <= it <= 90
+
+// The old plan may end at any point of the new one.
+test "whatever its old plan still waits for, a session that's let off goes its own way" (
+  holdup: Holdup,
+  tenths: Tenths,
+  is_reserving: Bool,
+) {
+  set_time_limit(120s)
+  at_small_site(() => {
+    // The wave comes free before the first check if the save is slow, and otherwise before the
+    // last.
+    Peers.tools["ann-1"].save_ms = if holdup is :save { 100 * tenths } else { 1000 }
+    Peers.tools["ann-1"].ignores_next_release = holdup is :release
+    if holdup is :reserve {
+      Peers.next_reserves = [Reply {}, Reply { delay: 100ms * tenths }]
+    }
+
+    warn_ann_and_bob(is_reserving or holdup is :reserve)
+    if holdup is not :save { wait(2.5s) }
+    Peers.pool.free = of("wave")
+    wait(if holdup is :save { 2.2s } else { 700ms })
+    Peers.enqueue("dee-1", "lint")
+
+    wait(2.8s)
+    expect Peers.told("bob-1") == "warning called_off warning"
+    wait(10s)
+    expect Peers.waiting() == "" and Peers.told("bob-1") == "warning called_off warning parked"
+    expect Peers.told("ann-1") == "warning parked"
+  })
+}
+
 // ## Failures
 
 const quick_watch = "watch --idle 1m --warning 20s --poll 10s --patience 1m --save-timeout 20s"
