@@ -32,7 +32,8 @@
   large to finish, a plan may not be the smallest, but it still has no session to spare.
 - A session that's itself queued for a license is never parked. A waiter's own idle sessions may be.
 - One session's use, objection or failed save calls off its whole plan. A session that the plan no
-  longer needs is let off before the save or before the release, and the rest go on.
+  longer needs is let off before the save or before the release, and the rest go on. For that session it's
+  a call-off: its owner is told at the next poll, and it may then serve another waiter.
 - After a call-off, any waiter's plan that would be better with one of the old members is put off for
   up to two good polls, while that owner is told. Meanwhile those behind can't take the sessions or
   free licenses that it would otherwise use. A warning or a save that's still under way isn't waited for.

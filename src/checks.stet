@@ -219,6 +219,7 @@ pub fn Ledger.confirm(
   @plans[at].members.retain(member => needed.any(holder => holder.session == member.session))
   for member in members {
     if not @plans[at].has(member.session) {
+      @called_off[member.session] = max_polls_put_off
       @tell(notices.called_off(member.owner, member.session, :not_needed))
     }
   }

@@ -96,9 +96,12 @@ fn Watcher.save_and_release(self, plan: Plan) {
 }
 
 fn Watcher.confirm(self, plan: Plan, survey: Survey) -> List<Holder> {
-  @store.change((edit ledger) => {
+  needed = @store.change((edit ledger) => {
     ledger.confirm(plan, survey, Clock.now(), Busy.snapshot().awaited, @timing.reserve)
   })
+
+  Busy.narrow_plan(plan.number, needed.map(holder => copy holder.session))
+  needed
 }
 
 fn Watcher.warn_owners(self, plan: Plan) {
@@ -222,6 +225,7 @@ fn Watcher.commit_and_release(
       ledger.commit(plan, checkpoints, survey, Clock.now(), Busy.snapshot().awaited, promised)
     })
 
+    Busy.narrow_plan(plan.number, releases.map(release => copy release.session))
     tasks.map(releases, release => @release(release))
   })
 

@@ -134,6 +134,18 @@ test "a plan waits for a called-off member until it's told, or for two polls" {
   expect ledger.polled(survey) == if is_told { "w: big" } else { "w: s1 s2" }
 }
 
+test "a plan waits in the same way for a member that was let off" {
+  var ledger = Ledger {}
+  idle = [("a", "lint"), ("big", "sim sim wave"), ("s1", "sim"), ("s2", "sim")]
+  expect ledger.polled(survey_of(idle, [("w", "lint wave")])) == "w: a big"
+
+  survey = survey_of(idle, [("w", "lint wave"), ("x", "sim sim")], free: "wave")
+  _ = ledger.confirm(ledger.plans[0], survey, start)
+  expect ledger.polled(survey) == ""
+  ledger.mark_delivered(ledger.outbox["big"])
+  expect ledger.polled(survey) == "x: big"
+}
+
 test "nobody waits for a member that's used, kept, no better, or was called off too long ago" {
   var survey = survey_of(big_and_small, [("w", "sim sim")])
   var ledger = after_call_off(survey)

@@ -31,6 +31,7 @@ pub data Watcher { services: Services, store: Store, timing: Timing }
 
 shared port Busy = BusySessions {
   start,
+  narrow_plan,
   stop_awaiting,
   start_reserving,
   stop_reserving,
@@ -42,7 +43,9 @@ shared port Busy = BusySessions {
 }
 
 type BusySessions {
-  // The sessions that have a job running, and those of them whose resume call hasn't ended.
+  // The sessions that each plan's job still works on, by the plan's number.
+  members: Map<Int, List<Text>> = Map(),
+  // The sessions that have another job running, and those of them whose resume call hasn't ended.
   sessions: Set<Text> = Set(),
   awaited: Set<Text> = Set(),
   // The waiters with a reserve or a cancel under way, and those with one that got no answer.
@@ -52,9 +55,23 @@ type BusySessions {
 }
 
 fn BusySessions.start(edit self, job: Job) {
-  @sessions.extend(job.sessions())
+  if job is :carry_out(plan) {
+    @members[plan.number] = job.sessions()
+  } else {
+    @sessions.extend(job.sessions())
+  }
+
   if job is :resume(resume, _) { @awaited.add(resume.session) }
   if job is :unreserve(waiter) { @canceling.add(waiter) }
+}
+
+// The plan's other sessions have been let off, and may have jobs of their own.
+fn BusySessions.narrow_plan(edit self, number: Int, sessions: [Text]) {
+  @members[number] = sessions
+}
+
+fn BusySessions.with_job(self) -> Set<Text> {
+  @sessions.union(Set.of(@members.values().flat_map(sessions => sessions)))
 }
 
 fn BusySessions.stop_awaiting(edit self, session: Str) { @awaited.swap_remove(session) }
@@ -84,6 +101,11 @@ fn BusySessions.pending_calls(self, now: MonotonicTime) -> Set<Text> {
 }
 
 fn BusySessions.finish(edit self, job: Job) {
+  if job is :carry_out(plan) {
+    @members.swap_remove(plan.number)
+    return
+  }
+
   if job is :unreserve(waiter) { @canceling.swap_remove(waiter) }
   for session in job.sessions() {
     @sessions.swap_remove(session)
@@ -167,7 +189,7 @@ fn Watcher.poll(self, edit named: Set<Text>, elapsed: Duration) -> List<Job> {
     min_idle: @timing.idle,
     patience: @timing.patience,
     save_timeout: @timing.save_timeout,
-    busy: busy.sessions,
+    busy: busy.with_job(),
     awaited: busy.awaited,
     is_reserving: @timing.reserve,
     canceling: busy.canceling,
