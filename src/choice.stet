@@ -140,8 +140,9 @@ fn Pick.is_better_than(self, other: Pick) -> Bool {
   (@positions.size, -@idle_seconds) < (other.positions.size, -other.idle_seconds)
 }
 
-// Adds one session at a time, and keeps the best pick for each amount that could still be missing.
-// If that takes too many steps, it returns the best whole pick so far, if there's one.
+// Adds one session at a time, idlest first, and keeps the best pick for each amount that could
+// still be missing. If that takes too many steps, it returns the best whole pick so far, if there's
+// one.
 fn search(holders: [Holder], short: Licenses, max_steps: Int) -> List<Holder>? {
   claim if result is some(found) { are_among(found, holders) }
   claim if result is some(found) and are_distinct(holders) { are_distinct(found) }
@@ -149,6 +150,9 @@ fn search(holders: [Holder], short: Licenses, max_steps: Int) -> List<Holder>? {
   kinds = short.keys()
   var best = Map<List<u32>, Pick>(), steps = 0
   best[short.values()] = Pick { positions: [], idle_seconds: 0, missing: short }
+
+  // Once a session has improved no pick, a less idle one with the same to give never will.
+  var exhausted = Set<List<u32>>()
 
   for at, holder in holders {
     invariant every _, pick in best {
@@ -158,6 +162,10 @@ fn search(holders: [Holder], short: Licenses, max_steps: Int) -> List<Holder>? {
     steps += best.size
     if steps > max_steps { break }
 
+    share = kinds.map(kind => min(count(holder.holds, kind), count(short, kind)))
+    if exhausted.has(share) { continue }
+
+    var has_improved = false
     for before in best.values() {
       pick = Pick {
         positions: before.positions + [at],
@@ -168,7 +176,10 @@ fn search(holders: [Holder], short: Licenses, max_steps: Int) -> List<Holder>? {
       key = kinds.map(kind => count(pick.missing, kind))
       if best.get(key) is some(rival) and not pick.is_better_than(rival) { continue }
       best[key] = pick
+      has_improved = true
     }
+
+    if not has_improved { exhausted.add(share) }
   }
 
   winner = try best.values().first_where(pick => is_nothing(pick.missing))
