@@ -232,7 +232,9 @@ pub fn Ledger.confirm(
 pub fn Ledger.call_off(edit self, number: Int, obstacle: Obstacle) {
   claim if (old self).plan(number) is some(ended) and ended.committed_at is not none {
     every member in ended.members {
-      if @parkings.get(member.session) is some(parking) { parking.is_undone }
+      if @parkings.get(member.session) is some(parking) {
+        parking.is_undone or parking.has_fallen_back
+      }
     }
   }
 

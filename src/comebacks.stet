@@ -46,9 +46,68 @@ fn Comeback.is_over(self, id: Str, round: Round) -> Bool {
     and round.now - since >= remember_missing_for
 }
 
+// The session has been taken to be running since then, and its checkpoint is still there.
+spec fn is_kept_aside(
+  id: Str,
+  was: Parking,
+  since: Moment,
+  comebacks: Map<Text, Comeback>,
+) -> Bool {
+  comebacks.get(id) is some(comeback)
+    and comeback.since == since
+    and comeback.parking.checkpoint == was.checkpoint
+}
+
+// This poll bears out one from long enough before.
+spec fn Comeback.may_be_forgotten(self, id: Str, round: Round) -> Bool {
+  if round.survey.sessions.get(id) is some(session) {
+    return session.state is :running and round.now - @since >= round.save_timeout
+  }
+
+  not round.survey.unreadable.has(id)
+    and @unlisted_since is some(since)
+    and round.now - since >= 168h
+}
+
+// It's parked on record if the poll shows it parked, and otherwise it's kept aside for its whole
+// time.
+spec fn Comeback.is_followed_in(self, id: Str, ledger: Ledger, round: Round) -> Bool {
+  if is_shown_parked(id, round.survey) {
+    ledger.parkings.get(id)?.checkpoint == @parking.checkpoint
+  } else {
+    is_kept_aside(id, @parking, @since, ledger.comebacks) or @may_be_forgotten(id, round)
+  }
+}
+
 fn Ledger.follow_comebacks(edit self, round: Round) {
+  claim every id, was in old @parkings { @parkings.get(id) is some(same) and identical(same, was) }
+  claim every id, was in old @comebacks {
+    (old @parkings).has(id) or was.is_followed_in(id, self, round)
+  }
+
+  // One that's on record again isn't wanted back, whatever it was before.
+  claim every id, parking in @parkings {
+    (old @parkings).has(id)
+      or (is_shown_parked(id, round.survey)
+        and parking.is_given_up
+        and not parking.is_wanted_back())
+  }
+
   earlier = replace(edit @comebacks, Map())
   for id, comeback in earlier {
+    invariant every other, was in old @parkings {
+      @parkings.get(other) is some(same) and identical(same, was)
+    }
+
+    invariant every other, was in earlier {
+      (old @parkings).has(other)
+        or if _rest.has(other) {
+          not @parkings.has(other)
+        } else {
+          was.is_followed_in(other, self, round)
+        }
+    }
+
     if @parkings.has(id) { continue }  // A newer plan has asked it to let go.
 
     if round.survey.is_parked(id) {

@@ -151,8 +151,21 @@ pub fn Ledger.review(edit self, round: Round) -> List<Job> {
     if @parkings.get(id) is some(parking) {
       parking.continues(was)
     } else {
-      was.may_be_forgotten(id, round)
+      was.may_leave_record(id, round)
     }
+  }
+
+  // One that's taken to be running still has its checkpoint kept aside.
+  claim every id, was in old @parkings {
+    if not @parkings.has(id) and round.survey.sessions.has(id) {
+      is_kept_aside(id, was, round.now, @comebacks)
+    }
+  }
+
+  // That lasts until it's parked again or a much later poll agrees, or a newer plan has a
+  // checkpoint.
+  claim every id, was in old @comebacks {
+    (old @parkings).has(id) or was.is_followed_in(id, self, round)
   }
 
   // No poll loses the way back while the answer to a resume is awaited, whatever it shows.
@@ -197,10 +210,23 @@ pub fn Ledger.review(edit self, round: Round) -> List<Job> {
   @unreadable = Set.of(round.survey.unreadable.keys())
   @count_hours(round)
   @follow_comebacks(round)
+  spec on_record = @parkings
   @follow_parkings(round)
   spec followed = @parkings
+  prove every id, was in old @parkings {
+    if followed.get(id) is some(parking) {
+      parking.continues(was)
+    } else {
+      was.may_leave_record(id, round)
+    }
+  }
+
+  prove every id, was in old @comebacks {
+    (old @parkings).has(id) or was.is_followed_in(id, self, round)
+  }
+
   @follow_handovers(round)
-  prove have_same_tries(old @parkings, @parkings)
+  prove have_same_tries(on_record, @parkings)
   prove every id, parking in @parkings { parking.agrees_with(id, round.survey) }
   prove every handover in old @handovers {
     if handover.is_deserted(round) { is_given_back(handover.plan, @parkings) }

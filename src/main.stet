@@ -83,6 +83,12 @@ spec fn is_as_loaded(ledger: Ledger) -> Bool {
   any Store.load(_) returned loaded { identical(loaded, ledger) }
 }
 
+// Only a poll touches the checkpoints of sessions that are taken to be running.
+claim before Store.save(_, changed) inside Store.change, Store.become_watcher {
+  (any Ledger.review(ledger, _) returned _ { identical(ledger, changed) })
+    or every Store.load(_) returned loaded { identical(loaded.comebacks, changed.comebacks) }
+}
+
 // Only `agree` gives a plan an agreement, so a new plan starts with none.
 claim before Store.save(_, changed) inside Store.change, Store.become_watcher {
   (any Ledger.agree(ledger, _) returned _ { identical(ledger, changed) })

@@ -202,6 +202,8 @@ fn Watcher.reserve(self, plan: Plan, survey: Survey) -> Reserve {
 // A call names only the session, so one that's meant for an older reservation would end or replace
 // this one. The plan is looked up again after each wait, since it may have become the older one.
 fn Watcher.wait_to_reserve(self, plan: Plan, survey: Survey) -> Reserve {
+  claim if succeeds { result.session == plan.waiter.session }
+
   loop {
     reserve = @store.change((edit ledger) => ledger.begin_reserving(plan, survey, @timing.patience))
     if Busy.start_reserving(reserve.session, Clock.monotonic()) { return reserve }

@@ -279,14 +279,17 @@ pub spec fn are_alike(before: Map<Text, Parking>, after: Map<Text, Parking>) -> 
 
 // It's running after being parked or used, or the tools have left it out for a week. Neither counts
 // while its resume call is unanswered.
-spec fn Parking.may_be_forgotten(self, id: Str, round: Round) -> Bool {
+spec fn Parking.may_leave_record(self, id: Str, round: Round) -> Bool {
   if round.awaited.has(id) { return false }
 
   session = round.survey.sessions.get(id)
-    else return (@stage is :missing | :missing_when_asked) and round.now - @since >= 168h
+    else return (@stage is :missing | :missing_when_asked)
+      and not @is_unreadable
+      and not round.survey.unreadable.has(id)
+      and round.now - @since >= 168h
 
   session.state is :running
-    and (@stage is :lingering | :freed | :restoring or session.activity != @activity)
+    and (@stage is :lingering | :freed | :restoring | :missing or session.activity != @activity)
 }
 
 fn Ledger.follow_parkings(edit self, round: Round) {
@@ -299,12 +302,32 @@ fn Ledger.follow_parkings(edit self, round: Round) {
     if @parkings.get(id) is some(parking) {
       parking.continues(was)
     } else {
-      was.may_be_forgotten(id, round)
+      was.may_leave_record(id, round)
     }
+  }
+
+  claim every id, was in old @parkings {
+    if not @parkings.has(id) and round.survey.sessions.has(id) {
+      is_kept_aside(id, was, round.now, @comebacks)
+    }
+  }
+
+  claim every id, was in old @comebacks {
+    (old @parkings).has(id) or is_kept_aside(id, was.parking, was.since, @comebacks)
   }
 
   earlier = copy @parkings
   for id, parking in earlier {
+    invariant every other, was in earlier {
+      if not @parkings.has(other) and round.survey.sessions.has(other) {
+        is_kept_aside(other, was, round.now, @comebacks)
+      }
+    }
+
+    invariant every other, was in old @comebacks {
+      earlier.has(other) or is_kept_aside(other, was.parking, was.since, @comebacks)
+    }
+
     invariant every other, was in earlier {
       if _rest.has(other) { @parkings.get(other) is some(same) and identical(same, was) }
     }
@@ -317,7 +340,7 @@ fn Ledger.follow_parkings(edit self, round: Round) {
       if @parkings.get(other) is some(kept) {
         kept.continues(was)
       } else {
-        was.may_be_forgotten(other, round)
+        was.may_leave_record(other, round)
       }
     }
 
@@ -375,7 +398,7 @@ fn Ledger.settle(edit self, plan: Plan, committed_at: Moment, round: Round) {
         and plan.committed_at is not none
         and @parkings.get(member.session) is some(parking)
         and (parking.stage is :asked | :missing_when_asked) {
-      parking.is_undone or identical(@plans, old @plans)
+      parking.is_undone or parking.has_fallen_back or identical(@plans, old @plans)
     }
   }
 

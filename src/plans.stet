@@ -248,6 +248,8 @@ fn as_member(holder: Holder, survey: Survey) -> Member {
 
 // The members whose entries can be read, with what they hold now.
 fn Plan.holders(self, survey: Survey) -> List<Holder> {
+  claim choice.are_distinct(result)
+
   @members.filter(member => not survey.unreadable.has(member.session)).map(member => Holder {
     session: member.session,
     holds: survey.held_by(member.session),

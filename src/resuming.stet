@@ -288,7 +288,8 @@ fn Ledger.start_resumes(edit self, round: Round) -> List<Resume> {
   }
 
   due = @due_resumes(round)
-  for resume in due {
+  for at, resume in due {
+    invariant every done in due[..at] { @parkings.get(done.session)?.is_resuming == true }
     invariant are_alike(old @parkings, @parkings)
     invariant every id, was in old @parkings {
       @parkings.get(id) is some(parking) and identical(parking, Parking {
@@ -298,8 +299,9 @@ fn Ledger.start_resumes(edit self, round: Round) -> List<Resume> {
       })
     }
 
-    @parkings[resume.session].is_resuming = true
-    @parkings[resume.session].rejection = none
+    edit tried = @parkings[resume.session]
+    tried.is_resuming = true
+    tried.rejection = none
   }
 
   prove every id, _ in @parkings {
