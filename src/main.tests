@@ -1960,6 +1960,8 @@ type Step =
   | spoil_saves(Who, Bool)
   | spoil_resumes(Who)
   | slow_releases(Who)
+  | garble(Who, Bool)
+  | repeat_old_list
   | be_flaky(Bool)
   | cut_power
 
@@ -1985,7 +1987,7 @@ test "the site's rules hold through any day" (story: Story, is_reserving: Bool) 
     Peers.warning = 20s
     Peers.is_reserving = is_reserving
     command: Text = if is_reserving { "{quick_watch} --reserve" } else { quick_watch }
-    var watcher = start_command(command)
+    var watcher = start_command(command), has_repeated = false
     for at, step in story {
       wait(7s)
       match step {
@@ -2008,6 +2010,13 @@ test "the site's rules hold through any day" (story: Story, is_reserving: Bool) 
           Peers.check_in(Peers.pool.held.keys().first_where(id => not Peers.tools.has(id)) else "")
         :spoil_saves(who, is_spoiled) => Peers.tools[who.name].cannot_save = is_spoiled
         :spoil_resumes(who) => Peers.tools[who.name].botches_resume = (500, 0)
+        :garble(who, true) => Peers.tools[who.name].garbling = ("state", "mood")
+        :garble(who, false) => Peers.tools[who.name].garbling = none
+        // Just once, since two that are --save-timeout apart are past README.md's limit.
+        :repeat_old_list => if not has_repeated and Peers.list_before_release != "" {
+          Peers.is_next_list_stale = true
+          has_repeated = true
+        }
         :be_flaky(is_flaky) => set_all_peers(is_flaky)
         :cut_power => {
           power_loss()
@@ -2017,7 +2026,11 @@ test "the site's rules hold through any day" (story: Story, is_reserving: Bool) 
     }
 
     set_all_peers(false)
-    for who in Who.all { Peers.tools[who.name].botches_resume = none }
+    for who in Who.all {
+      Peers.tools[who.name].botches_resume = none
+      Peers.tools[who.name].garbling = none
+    }
+
     wait(1m)
     Peers.pool.queue.clear()
     wait(2m)

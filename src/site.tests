@@ -257,7 +257,14 @@ fn Site.message(edit self, notice: Notice) -> FakeResponse {
     return FakeResponse { status: 404, delay_ms: tool.message_ms }
   }
 
-  if notice.event is :warning { tool.warned_at = @now } else { tool.has_agreed = false }
+  // A second warning with no word of how the first ended is a late one, from an earlier plan.
+  is_warned = @messages.last_where(sent => sent.session == notice.session)?.event == :warning
+  if notice.event is not :warning {
+    tool.has_agreed = false
+  } else if not is_warned or tool.warned_at is none {
+    tool.warned_at = @now
+  }
+
   @messages.push(notice)
   FakeResponse { delay_ms: tool.message_ms }
 }
