@@ -232,8 +232,8 @@ fn Ledger.is_better_with(
 }
 
 fn Ledger.age_call_offs(edit self) {
+  @called_off.retain((_, polls_left) => polls_left > 1)
   for _, edit polls_left in @called_off { polls_left -= 1 }
-  @called_off.retain((_, polls_left) => polls_left > 0)
 }
 
 fn as_member(holder: Holder, survey: Survey) -> Member {

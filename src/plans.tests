@@ -167,6 +167,11 @@ test "a plan that's put off keeps its free licenses from a session that's waitin
   for plans in ["", "", "w: s1 s2"] { expect ledger.polled(survey) == plans }
 }
 
+test "a damaged count of polls is dropped like one that has run out" {
+  var ledger = Ledger { called_off: Map.of_pairs([("a", Int.min_value())]) }
+  expect ledger.polled(blocked()) == "w: a b" and ledger.called_off.is_empty()
+}
+
 test "one call-off after another doesn't put a plan off for longer" {
   queue = [("w", "sim sim"), ("x", "sim sim lint")]
   survey = survey_of(big_and_small + [("other", "sim sim lint")], queue)
