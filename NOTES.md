@@ -1,9 +1,10 @@
 # Notes
 
 ## Open questions
-10. **Should `agree` name the warning that it answers?** It names only the session, so it's taken to
-    answer the warning of the plan that the session is in when it's run, even one that's still on its
-    way. An owner who acts on an old message, after a call-off and a new plan, agrees to the new one.
+11. **Should a plan also wait for another waiter's late `/reserve`?** It waits only for calls about its own
+    waiter, since only those can replace or end its reservation. But a called-off plan's late call may name
+    a session that's now letting go for someone else, and the service could then set its licenses aside
+    for the old waiter, until the next poll cancels that. Waiting would cost those plans up to 30 seconds.
 
 ## Rules that must always hold
 1. My session is parked only as part of a plan that frees everything that some waiter needs, and only
@@ -141,3 +142,5 @@
 - **`/reserve` and `/unreserve` name no reservation** (9), so one that's carried out very late could replace
   or end a newer one. The service is taken to be done with a call once it has answered, or else 30 seconds
   after the call has ended.
+- **`agree` names only the session** (10). It answers the warning of the plan that the session is in when
+  it's run, even one that's still on its way.

@@ -10,7 +10,7 @@ for objections, has every one of them save, checks again, and only then asks the
 | `reclaimer keep SESSION [--for 2h]` | Objects: calls off the session's plan, and keeps it out of others |
 | `reclaimer agree SESSION` | Says "go ahead": gives up the rest of the warning time of a session that's about to be parked |
 | `reclaimer resume SESSION` | Has the watcher bring a parked session back. After a failed try, nobody is parked for it until this is run again |
-| `reclaimer status` | Lists the sessions that are warned, parked or kept, the reservations, and the waiters who are held back |
+| `reclaimer status` | Lists the sessions that are warned, parked, kept or unreadable, the reservations, and the waiters who are held back |
 | `reclaimer report [--since 2027-01-01]` | Shows the license-hours freed, and how many others used |
 
 `watch` takes `--idle 30m`, `--warning 5m`, `--poll 15s`, `--save-timeout 10m` and `--patience 10m`,
@@ -24,6 +24,9 @@ later warning has its whole time.
 
 After a call-off, the next plan may wait up to two polls for the old one's owners to be told, so that
 their sessions can be chosen again.
+
+If other plans will free more than their own waiters need, a waiter waits for that surplus only if it would
+then need fewer sessions parked, or none. Each such license holds up one waiter at most.
 
 Sessions let go one by one, so someone else may take the first license. With `watch --reserve`, the
 license service sets them aside for the waiter instead, whoever is ahead. If it can't, nobody lets go,
@@ -108,6 +111,35 @@ owner has been told. The events are `warning`, `called_off`, `parked`, `resumed`
 The last is sent after a 422, at the first failed try since the owner last asked, and when a session that
 was taken to be running turns out to be parked.
 
+## Limits
+The numbers are those of the points in REVIEWS.md, which has an example of each.
+
+`--reserve` avoids these three:
+- A session that's asked for again after a failed try can wait without end behind one that's being given
+  back, though idle sessions hold its licenses. Running `resume` for the one ahead ends that (2).
+- A plan that's agreed to may lose a license to someone ahead, and leave a session parked for nothing (3).
+- If several plans' saves end out of order, owners may be warned again, for a whole new warning time (14).
+
+It doesn't avoid these:
+- An agreement counts for the plan that the session is in, even if that plan's warning hasn't arrived (4).
+- `resume` sends the checkpoint on record, even if the session has since been restored, used and parked
+  by hand (5).
+- A `/reserve` or an `/unreserve` that's later than the 30 seconds can hit the next plan's reservation (6).
+- A session that's parked for another's return isn't given back if that one is closed (7).
+- With no watcher running, `agree` says that the session will be parked, though the agreement won't count.
+  And if a waiter starts and ends between two polls, owners are told that the parking was called off (9).
+- Unless the messenger keeps messages in order, a late `called_off` can follow a newer warning, and the
+  session is still parked (10).
+- A release is tried three times at most, and not again after a 500. So a short outage can leave a plan
+  half done until `--patience` is up (12).
+- If a waiter needs many licenses, the search for the fewest sessions can give up at a few dozen, and then
+  park many where one would do. Nothing is logged (13).
+- A session whose owner can't be warned is left alone for the `--idle` time, so a short outage of the
+  messenger can stop parking for that long (15).
+- A checkpoint's name has to be valid Unicode. Half a surrogate pair is sent back as U+FFFD (16).
+- The empty folder `watcher/` has to stay in `RECLAIMER_DIR`. Without it, `status` and `resume` fail, and a
+  second watcher can start (17).
+
 ## What's proved
 These follow the numbers of the rules in NOTES.md. The *ledger* is the file in `RECLAIMER_DIR` that holds
 all that the reclaimer remembers. A plan's *last check* comes after its saves. If that passes, the plan is
@@ -132,13 +164,13 @@ The proofs all take the services at their word. They also rely on these, which a
    the ledger showed an agreement in that plan for every session that was warned. A new plan has only
    sessions that have been idle for the `--idle` time. The proof can't follow a plan to the task that
    carries it out, so that task checks the idle times again at run time.
-3. **Use or an objection stops it.** The last check uses a poll from after the saves. It passes only
-   if each session has the activity and the owner that it had before the warning, and no objection on
-   record. The ledger accepts a warned owner's objection unless the plan is committed or the session
-   is parked, and keeps it until its time is up or a later `keep` replaces it. If an earlier plan had
-   asked the session to let go, it's marked to be brought back. That `keep` calls the plan off at once,
-   and objections that race with a commit, are only tested. Refusing after use in the last instant is
-   up to the tool.
+3. **Use or an objection stops it.** The last check uses a poll from after the saves. It passes only if
+   no session has an objection on record, and each one whose entry can be read has the activity and the
+   owner that it had before the warning (for the others, see rule 16). The ledger accepts a warned
+   owner's objection unless the plan is committed or the session is parked, and keeps it until its time
+   is up or a later `keep` replaces it. If an earlier plan had asked the session to let go, it's marked
+   to be brought back. That `keep` calls the plan off at once, and objections that race with a commit,
+   are only tested. Refusing after use in the last instant is up to the tool.
 4. **Only the service frees a license.** After each poll, the licenses of a session that was asked to
    let go count as freed exactly when the tools say that it's parked and the service lists none as held
    by it. They earn hours only if the poll before showed that too. Measuring the time, adding up the
@@ -149,9 +181,10 @@ The proofs all take the services at their word. They also rely on these, which a
    session is up to the tools.
 6. **The way back is kept.**
    - No change to the ledger loses a parked session's checkpoint until the tools show it running, or
-     stop listing it. That an unlisted one is kept for a whole week is only tested.
+     stop listing it. Rule 15 says for how long they have to.
    - If the last poll showed a session parked, the ledger accepts a request for it. It keeps the request
-     as long as the checkpoint, unless the resume is given up. That only a 422 gives it up is only tested.
+     until the session is taken to be running or is forgotten, unless the resume is given up. That only a
+     422 gives it up is only tested.
    - A poll orders the resume of a session that's wanted back, from its own checkpoint, once its licenses
      are free and it's next for them. It's next if nobody wants those kinds who's in the service's queue,
      or is waiting to resume with a turn as early. A failed try puts it behind all the others. If a plan's
@@ -182,8 +215,8 @@ The proofs all take the services at their word. They also rely on these, which a
     in the same way is only tested.
 12. **A cancel spares live plans.** A poll orders a cancel only with `--reserve`, and only for a
     reservation that the ledger gives to no plan. It does so for each such one that's listed, unless a
-    cancel is under way. Which plan the ledger gives it to, and that a newer plan waits for a cancel, even
-    across a restart, are only tested. One that's carried out after the 30-second limit above can still hit.
+    cancel is under way. Which plan the ledger gives it to, and that a newer plan waits for an earlier
+    reserve or cancel, even across a restart, are only tested.
 13. **An agreement stays with its plan.** Only `agree` records one, and only for one session,
     in the plan that has that session. It's accepted just if the session is in a plan that isn't
     committed, and isn't parked or on its way. A refusal changes nothing. No other change to the ledger
@@ -191,6 +224,15 @@ The proofs all take the services at their word. They also rely on these, which a
     restart ends the plan, and that the watcher notices within a poll, are only tested.
 14. **Agreeing leaves objections alone.** The ledger that `agree` saves has every objection that it had
     before, for at least as long. Rule 3 holds whether or not an owner has agreed.
+15. **One poll can't lose the way back.** The poll that takes a session to be running keeps its checkpoint.
+    That's lost only to a newer plan's, or at a poll that shows the session running at least
+    `--save-timeout` later. If a poll shows it parked first, it's on record again with that checkpoint.
+    The one other way to lose a checkpoint is a poll with no entry for the session, when the ledger has had
+    it as unlisted for a week. When that week starts, that only a new `resume` restores a session that
+    turned out to be parked, and the messages and the count of parkings, are only tested.
+16. **An odd entry parks nobody.** A new plan has only sessions whose entries were read. The last check
+    clears none whose entry can't be read, and no poll that finds it so loses its checkpoint or its request.
+    That its message is kept, and that it stops no other plan or resume, are only tested.
 
 **Giving back.** If a poll within `--patience` of a commit shows that the waiter has left with no new
 license, each session that the ledger has as parked by that plan is marked to be resumed, unless it was
@@ -200,7 +242,8 @@ messages, are only tested.
 ## What's only tested
 The proofs say when a session may be parked. That plans do go ahead is only tested.
 
-So are choosing the fewest sessions (against trying every subset), and recovery from kills, power cuts,
-full disks and failing services, during parking, agreeing, reserving, giving back and resuming. The
-scripts in test/ run the built program against the pretend site, with up to 3,000 sessions. It hasn't been
-run against a real license service, or by several users at once.
+So are choosing the fewest sessions and who waits for a surplus (both against trying every subset), that
+a session which is let off is soon free for others, and recovery from kills, power cuts, full disks and
+failing services, during parking, agreeing, reserving, giving back and resuming. The scripts in test/ run
+the built program against the pretend site, with up to 3,000 sessions. It hasn't been run against a real
+license service, or by several users at once.

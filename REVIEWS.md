@@ -1,5 +1,8 @@
 # Reviews
 
+Bugs 1 to 4, and points 1, 8 and 11, have since been fixed. The other points stand, and README.md lists
+them as limits.
+
 ## 2027-01-08, at 0e872ba
 I ran the built program against demo/pretend_site.py, with delays and failures added to its calls.
 
