@@ -112,36 +112,39 @@ The last is sent after a 422, at the first failed try since the owner last asked
 was taken to be running turns out to be parked.
 
 ## Limits
-The numbers are those of the points in REVIEWS.md, which has an example of each.
-
 `--reserve` avoids these three:
 - A session that's asked for again after a failed try can wait without end behind one that's being given
-  back, though idle sessions hold its licenses. Running `resume` for the one ahead ends that (2).
-- A plan that's agreed to may lose a license to someone ahead, and leave a session parked for nothing (3).
-- If several plans' saves end out of order, owners may be warned again, for a whole new warning time (14).
+  back, though idle sessions hold its licenses. Running `resume` for the one ahead ends that.
+- A plan that's agreed to may lose a license to someone ahead, and leave a session parked for nothing.
+- If several plans' saves end out of order, owners may be warned again, for a whole new warning time.
 
 It doesn't avoid these:
-- An agreement counts for the plan that the session is in, even if that plan's warning hasn't arrived (4).
+- An agreement counts for the plan that the session is in, even if that plan's warning hasn't arrived.
 - `resume` sends the checkpoint on record, even if the session has since been restored, used and parked
-  by hand (5).
-- A `/reserve` or an `/unreserve` that's later than the 30 seconds can hit the next plan's reservation (6).
-- A session that's parked for another's return isn't given back if that one is closed (7).
+  by hand.
+- A `/reserve` or an `/unreserve` that's later than the 30 seconds can hit the next plan's reservation.
+- A session that's parked for another's return isn't given back if that one is closed.
 - With no watcher running, `agree` says that the session will be parked, though the agreement won't count.
-  And if a waiter starts and ends between two polls, owners are told that the parking was called off (9).
+  And if a waiter starts and ends between two polls, owners are told that the parking was called off.
 - Unless the messenger keeps messages in order, a late `called_off` can follow a newer warning, and the
-  session is still parked (10).
+  session is still parked.
 - A release is tried three times at most, and not again after a 500. So a short outage can leave a plan
-  half done until `--patience` is up (12).
+  half done until `--patience` is up.
 - If a waiter needs many licenses, the search for the fewest sessions can give up at a few dozen, and then
-  park many where one would do. Nothing is logged (13).
+  park many where one would do. Nothing is logged.
 - A session whose owner can't be warned is left alone for the `--idle` time, so a short outage of the
-  messenger can stop parking for that long (15).
-- A checkpoint's name has to be valid Unicode. Half a surrogate pair is sent back as U+FFFD (16).
+  messenger can stop parking for that long.
+- A checkpoint's name has to be valid Unicode. Half a surrogate pair is sent back as U+FFFD.
 - The empty folder `watcher/` has to stay in `RECLAIMER_DIR`. Without it, `status` and `resume` fail, and a
-  second watcher can start (17).
+  second watcher can start.
+- A plan waits only for late calls about its own waiter. Another waiter's late `/reserve` can set aside what
+  that plan frees, until a poll cancels it.
+- On a site far larger than a team's, a poll keeps `keep`, `agree` and `resume` waiting, and they give up
+  after 10 s. With 1,000 idle sessions, 150 waiters and four kinds, up to 16 of each, `keep` waited 4 s. With
+  twice as many sessions and waiters, it waited 9 s.
 
 ## What's proved
-These follow the numbers of the rules in NOTES.md. The *ledger* is the file in `RECLAIMER_DIR` that holds
+The *ledger* is the file in `RECLAIMER_DIR` that holds
 all that the reclaimer remembers. A plan's *last check* comes after its saves. If that passes, the plan is
 *committed*, and its sessions are asked to let go.
 
