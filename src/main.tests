@@ -4,6 +4,7 @@ import server/scenarios {
   set_disk_fault, read_file, write_file, run_command, set_peer, start_command, wait,
 }
 import tasks
+import time
 import unix
 import ./helpers { of }
 import ./ledger { Reserve }
@@ -28,16 +29,34 @@ fn at_site(story: fn()) {
   scenarios.run(main, autostart: false, settings: variables, story)
 }
 
-// Starts the watcher, and lets this much time pass.
-fn watch_for(time: Duration) -> HostProcess {
-  process = start_command("watch")
-  wait(time)
-  process
+// Runs `watch` with these options, and tells the site which rules it's to be held to.
+fn start_watcher(options: Str = "") -> ignorable HostProcess {
+  words = options.words().list()
+  warning = words.find("--warning").map(at => words[at + 1]) else "5m"
+  Peers.warning = time.parse_duration(warning) else panic("not a duration")
+  Peers.is_reserving = words.has("--reserve")
+  start_command("watch {options}")
+}
+
+fn reserve_if(is_reserving: Bool) -> Str {
+  if is_reserving { "--reserve" } else { "" }
+}
+
+fn kill(watcher: HostProcess) {
+  watcher.signal(:kill)
+  _ = watcher.wait_for_exit(1s)
+}
+
+// Kills the watcher, and starts another with the same options.
+fn restart(watcher: HostProcess) -> ignorable HostProcess {
+  kill(watcher)
+  start_watcher(watcher.words()[2..].join(" "))  // The first two words are "main watch".
 }
 
 test "idle sessions are warned, saved and parked, and the waiter starts" {
   at_site(() => {
-    _ = watch_for(295s)
+    start_watcher()
+    wait(295s)
     expect Peers.told("a") == "warning" and Peers.saves == 0
     expect Peers.messages.first_where(notice => notice.session == "a")?.text
       == "Your session a is idle, and w-owner is waiting for its licenses. It will be saved and parked in 5 minutes, unless you use it or run: reclaimer keep a (or, to have it parked sooner: reclaimer agree a)"
@@ -51,7 +70,7 @@ test "idle sessions are warned, saved and parked, and the waiter starts" {
 test "nobody is warned before the --idle time has passed" {
   at_site(() => {
     Peers.tools["b"].last_used = Moment.epoch() + 24h
-    _ = start_command("watch --idle 4m")
+    start_watcher("--idle 4m")
     wait(235s)
     expect Peers.messages.is_empty()
     wait(25s)
@@ -62,7 +81,8 @@ test "nobody is warned before the --idle time has passed" {
 test "activity cancels the whole plan, even after the last poll or during the save" {
   at_site(() => {
     Peers.tools["a"].save_ms = 60_000
-    _ = watch_for(each(1m, 299s, 330s))
+    start_watcher()
+    wait(each(1m, 299s, 330s))
     Peers.touch("b")
     wait(8m)
     expect Peers.parked() == ""
@@ -78,7 +98,7 @@ test "if one session fails to save or takes too long, none lets go, and another 
       Peers.tools["b"].save_ms = 90_000
     }
 
-    _ = start_command("watch --save-timeout 1m")
+    start_watcher("--save-timeout 1m")
     wait(9m)
     expect Peers.saves == 2 and Peers.parked() == "" and Peers.told("a") == "warning called_off"
 
@@ -91,7 +111,8 @@ test "if one session fails to save or takes too long, none lets go, and another 
 test "owners hear of a call-off without waiting for a slow save, which isn't held against them" {
   at_site(() => {
     Peers.tools["a"].save_ms = 540_000
-    _ = watch_for(6m)
+    start_watcher()
+    wait(6m)
     _ = run_command("keep b")
     wait(31s)
     expect Peers.told("a") == "warning called_off"
@@ -118,9 +139,11 @@ test "after a call-off, the next plan may have the same members, who get a whole
   at_larger_site(() => {
     if each(true, false) {
       Peers.tools["bob"].cannot_save = true
-      _ = watch_for(5m)
+      start_watcher()
+      wait(5m)
     } else {
-      _ = watch_for(1m)
+      start_watcher()
+      wait(1m)
       expect run_command("keep bob").exit_code == 0
     }
 
@@ -139,10 +162,9 @@ type Milliseconds = Int where 1000 <= it <= 55_000
 // bob's warning takes 9 s, the wait 20 s and ann's save 30 s.
 fn expect_fewest_after(upset: Upset, at: Milliseconds) {
   at_larger_site(() => {
-    command = "watch --warning 20s --poll 2s"
     Peers.tools["bob"].message_ms = 9000
     Peers.tools["ann"].save_ms = 30_000
-    watcher = start_command(command)
+    watcher = start_watcher("--warning 20s --poll 2s")
     wait(1ms * at)
 
     match upset {
@@ -154,11 +176,7 @@ fn expect_fewest_after(upset: Upset, at: Milliseconds) {
       }
     }
 
-    if upset is :objection_and_restart {
-      watcher.signal(:kill)
-      _ = watcher.wait_for_exit(1s)
-      _ = start_command(command)
-    }
+    if upset is :objection_and_restart { restart(watcher) }
 
     // One poll finds the plan called off, and the next plan may take two more.
     wait(6.5s)
@@ -180,7 +198,8 @@ test "a slow warning or save in a called-off plan doesn't keep its members out o
 
 test "an owner who can't be told of a call-off holds up the next plan for just two polls" {
   at_larger_site(() => {
-    _ = watch_for(65s)
+    start_watcher()
+    wait(65s)
     delay_ms = each(0, 600_000)
     Peers.tools["ann"].is_unreachable = true
     Peers.tools["ann"].message_ms = delay_ms
@@ -197,7 +216,8 @@ test "an owner who can't be told of a call-off holds up the next plan for just t
 test "an owner who can't be warned isn't parked" {
   at_site(() => {
     Peers.tools["b"].is_unreachable = true
-    _ = watch_for(9m)
+    start_watcher()
+    wait(9m)
     expect Peers.saves == 0 and Peers.told("a").ends_with("called_off")
   })
 }
@@ -205,7 +225,8 @@ test "an owner who can't be warned isn't parked" {
 test "nobody is parked while a service can't be asked, and work goes on afterward" {
   at_site(() => {
     service = each("licenses", "tools")
-    watcher = watch_for(4m)
+    watcher = start_watcher()
+    wait(4m)
     set_peer(service, each(:down, :stall, :status(500)))
     wait(5m)
     expect Peers.saves == 0
@@ -221,7 +242,8 @@ test "nobody is parked while a service can't be asked, and work goes on afterwar
 test "a slow save holds up no other plan" {
   at_site(() => {
     Peers.tools["a"].save_ms = 540_000
-    _ = watch_for(6m)
+    start_watcher()
+    wait(6m)
     Peers.enqueue("x", "lint")
     wait(6m)
     expect Peers.parked() == "c" and Peers.waiting() == "w"
@@ -232,7 +254,8 @@ test "a slow save holds up no other plan" {
 
 test "only one watcher runs at a time" {
   at_site(() => {
-    _ = watch_for(1s)
+    start_watcher()
+    wait(1s)
     expect run_command("watch")
       == CommandResult { exit_code: 1, stderr: "reclaimer: another reclaimer is watching data\n" }
   })
@@ -241,7 +264,8 @@ test "only one watcher runs at a time" {
 test "an objection cancels the plan, even during the save, and lasts for its time" {
   at_site(() => {
     Peers.tools["a"].save_ms = 60_000
-    _ = watch_for(each(1m, 330s))
+    start_watcher()
+    wait(each(1m, 330s))
     expect run_command("keep b --for 20m").stdout
       .starts_with("Session b won't be parked before 2027")
     wait(9m)
@@ -255,7 +279,8 @@ test "an objection cancels the plan, even during the save, and lasts for its tim
 
 test "an objection that runs out before the next poll still cancels the plan" {
   at_site(() => {
-    _ = watch_for(245s)
+    start_watcher()
+    wait(245s)
     expect run_command("keep b --for 1s").exit_code == 0
     wait(5m)
     expect Peers.saves == 0 and Peers.told("b") == "warning called_off warning"
@@ -264,7 +289,8 @@ test "an objection that runs out before the next poll still cancels the plan" {
 
 test "an objection that can't be honored says so" {
   at_site(() => {
-    _ = watch_for(6m)
+    start_watcher()
+    wait(6m)
     expect run_command("keep a") == CommandResult {
       exit_code: 1,
       stderr: "reclaimer: it has been asked to let go already, so use `reclaimer resume`\n",
@@ -280,7 +306,7 @@ test "an objection that can't be honored says so" {
 test "an objection just after a plan broke down says that the session may have let go" {
   at_site(() => {
     Peers.tools["b"].refuses_release = true
-    _ = start_command("watch --poll 2m")
+    start_watcher("--poll 2m")
     wait(305s)
     expect Peers.parked() == "a"
     expect run_command("keep a").stderr.contains("If it did, it will be resumed")
@@ -292,7 +318,8 @@ test "an objection just after a plan broke down says that the session may have l
 test "a session whose licenses are freed before the tools list it as parked is still on its way" {
   at_site(() => {
     Peers.tools["a"].is_listed_as_running = true
-    _ = watch_for(6m)
+    start_watcher()
+    wait(6m)
     expect Peers.parked() == "a b" and Peers.waiting() == ""
     expect run_command("keep a").exit_code == 1
     expect run_command("status").stdout.contains("a  asked to let go of 1 sim")
@@ -307,8 +334,7 @@ test "a session whose licenses are freed before the tools list it as parked is s
 
 test "objections at the last moment either stop the plan or are refused" {
   at_site(() => {
-    Peers.warning = 2s
-    _ = start_command("watch --warning 2s --poll 1s")
+    start_watcher("--warning 2s --poll 1s")
     wait(2s + 10ms * each(0..30))
     codes = tasks.map(["a", "b"], session => run_command("keep {session}").exit_code)
     wait(5s)
@@ -318,7 +344,8 @@ test "objections at the last moment either stop the plan or are refused" {
 
 test "a parked session is resumed on request, once its licenses are free" {
   at_site(() => {
-    _ = watch_for(6m)
+    start_watcher()
+    wait(6m)
     expect run_command("resume a")
       == CommandResult { stdout: "Session a will be resumed as soon as its licenses are free.\n" }
     wait(5m)
@@ -335,7 +362,8 @@ test "a parked session is resumed on request, once its licenses are free" {
 test "an owner who resumes before the service has freed anything hears that it's running again" {
   at_site(() => {
     Peers.tools["b"].lingers = true
-    _ = watch_for(6m)
+    start_watcher()
+    wait(6m)
     _ = run_command("resume b")
     wait(1m)
     expect Peers.told("b") == "warning parked resumed"
@@ -344,7 +372,8 @@ test "an owner who resumes before the service has freed anything hears that it's
 
 test "an owner who wants a session back is a waiter too" {
   at_site(() => {
-    _ = watch_for(6m)
+    start_watcher()
+    wait(6m)
     Peers.add_idle("d", "sim")
     _ = run_command("resume a")
     wait(6m)
@@ -354,7 +383,8 @@ test "an owner who wants a session back is a waiter too" {
 
 test "a plan is called off if someone ahead of its waiter would take only part of it" {
   at_site(() => {
-    _ = watch_for(1m)
+    start_watcher()
+    wait(1m)
     Peers.enqueue("v", "sim")
     Peers.pool.queue.reverse()
     wait(5m)
@@ -367,7 +397,7 @@ test "a plan is called off if someone ahead of its waiter would take only part o
 
 test "nobody is parked for a session that was asked back, and has been closed since the last poll" {
   at_site(() => {
-    _ = start_command("watch --poll 2m")
+    start_watcher("--poll 2m")
     wait(7m)
     Peers.add_idle("d", "sim")
     _ = run_command("resume a")
@@ -383,7 +413,8 @@ test "nobody is parked for a session that was asked back, and has been closed si
 test "if one tool refuses to let go, the others are put back" {
   at_site(() => {
     Peers.tools["b"].refuses_release = true
-    _ = watch_for(7m)
+    start_watcher()
+    wait(7m)
     expect Peers.parked() == "" and Peers.told("a").ends_with("resumed")
     expect Peers.told("b") == "warning called_off"
   })
@@ -397,7 +428,8 @@ test "a release that's lost is sent again, and one that only seems to fail undoe
       Peers.tools["b"].status_after_release = 500
     }
 
-    _ = watch_for(6m)
+    start_watcher()
+    wait(6m)
     expect Peers.waiting() == ""
     expect Peers.told("a") == "warning parked" and Peers.told("b") == "warning parked"
   })
@@ -406,7 +438,7 @@ test "a release that's lost is sent again, and one that only seems to fail undoe
 test "the service has the --patience time to confirm" {
   at_site(() => {
     Peers.tools["b"].lingers = true
-    _ = start_command("watch --patience 2m")
+    start_watcher("--patience 2m")
     wait(415s)
     expect Peers.parked() == "a b"
     wait(30s)
@@ -417,7 +449,8 @@ test "the service has the --patience time to confirm" {
 test "licenses that the service never frees get nobody else parked meanwhile, and the plan is undone" {
   at_site(() => {
     Peers.tools["b"].lingers = true
-    _ = watch_for(6m)
+    start_watcher()
+    wait(6m)
     Peers.add_idle("d", "wave")
     wait(9m)
     expect Peers.parked() == "a b" and Peers.told("d") == ""
@@ -430,7 +463,8 @@ test "licenses that the service never frees get nobody else parked meanwhile, an
 
 test "the owner hears of a session that can't be restored, and may ask again after a restart" {
   at_site(() => {
-    watcher = watch_for(6m)
+    watcher = start_watcher()
+    wait(6m)
     Peers.check_in("w")
     Peers.tools["a"].cannot_restore = true
     _ = run_command("resume a")
@@ -442,16 +476,17 @@ test "the owner hears of a session that can't be restored, and may ask again aft
     Peers.tools["a"].cannot_restore = false
     expect run_command("resume a").stderr
       == "reclaimer: that needs the watcher, which isn't running\n"
-    _ = watch_for(1m)
+    start_watcher()
+    wait(1m)
     expect Peers.parked() == "b"
   })
 }
 
 // a and d, with one sim each, are parked and asked back in that order. One sim comes free.
-fn compete_for_one_license() -> HostProcess {
+fn compete_for_one_license() -> ignorable HostProcess {
   Peers.add_idle("d", "sim")
   Peers.enqueue("x", "sim")
-  watcher = start_command("watch --save-timeout 1m")
+  watcher = start_watcher("--save-timeout 1m")
   wait(6m)
   expect Peers.parked() == "a b d"
 
@@ -464,7 +499,7 @@ test "a resume that fails, hangs or does nothing holds up nobody, and its owner 
   at_site(() => {
     botch: (u16, Int) = each((500, 0), (409, 0), (200, 90_000), (200, 0))
     Peers.tools["a"].botches_resume = botch
-    _ = compete_for_one_license()
+    compete_for_one_license()
     wait(3m)
     expect Peers.parked() == "a b" and Peers.told("d") == "warning parked resumed"
     expect Peers.told("a") == "warning parked not_resumed"
@@ -487,7 +522,8 @@ test "a resume that a kill cuts off counts as a failed try" {
     wait(30s)
     expect Peers.parked() == "a b d"
 
-    _ = restart(watcher)
+    kill(watcher)
+    start_watcher(quick_options)
     wait(5s)
     expect Peers.parked() == "a b" and Peers.told("a") == "warning parked not_resumed"
   })
@@ -496,7 +532,8 @@ test "a resume that a kill cuts off counts as a failed try" {
 test "a session's resumes and its messages don't hold each other up" {
   at_site(() => {
     Peers.tools["a"].botches_resume = (500, 0)
-    _ = watch_for(6m)
+    start_watcher()
+    wait(6m)
     Peers.check_in("w")
     Peers.tools["a"].is_unreachable = true
     _ = run_command("resume a")
@@ -519,7 +556,8 @@ test "a session's resumes and its messages don't hold each other up" {
 // a is parked and asked back, and its tool has listed it as running for all but the last 20 s or so
 // of a restore that will end with this status.
 fn begin_restore(status: u16) {
-  _ = watch_for(6m)
+  start_watcher()
+  wait(6m)
   Peers.tools["a"].next_restore = Restore { time: 155s, status }
   _ = run_command("resume a")
   Peers.check_in("w")
@@ -556,7 +594,7 @@ test "a restore is judged after its answer, and tried again if it failed" {
 
 test "a restore that outlasts its call's timeout, or the watcher, is taken to have worked" {
   at_site(() => {
-    watcher = start_command("watch --save-timeout 1m")
+    watcher = start_watcher("--save-timeout 1m")
     wait(6m)
     Peers.tools["a"].next_restore = Restore { time: 9m, status: 200 }
     _ = run_command("resume a")
@@ -564,7 +602,11 @@ test "a restore that outlasts its call's timeout, or the watcher, is taken to ha
     wait(50s)
     expect Peers.told("a") == "warning parked"
 
-    if each(true, false) { _ = restart(watcher) }
+    if each(true, false) {
+      kill(watcher)
+      start_watcher(quick_options)
+    }
+
     wait(45s)
     expect Peers.told("a") == "warning parked resumed"
   })
@@ -572,7 +614,8 @@ test "a restore that outlasts its call's timeout, or the watcher, is taken to ha
 
 test "a full disk during a message doesn't end the wait for a restore" {
   at_site(() => {
-    _ = watch_for(1m)
+    start_watcher()
+    wait(1m)
     Peers.tools["a"].is_unreachable = true
     wait(305s)
 
@@ -600,9 +643,8 @@ fn newcomer_takes_sim(id: Str) {
 
 // Every resume of a gets a 500. u0 has been parked for it, and a newcomer has taken that license.
 // u1 and u2 are idle too.
-fn ask_back_broken_session() -> HostProcess {
-  Peers.warning = 20s
-  watcher = start_command(quick_watch)
+fn ask_back_broken_session() -> ignorable HostProcess {
+  watcher = start_watcher(quick_options)
   wait(1m)
   for at in 0..3 {
     Peers.add_idle("u{at}", "sim")
@@ -620,7 +662,7 @@ fn ask_back_broken_session() -> HostProcess {
 
 test "nobody else is parked for a session whose resume has failed, but it's still tried" {
   at_site(() => {
-    _ = restart(ask_back_broken_session())
+    restart(ask_back_broken_session())
     wait(2m)
     expect Peers.told("u1") == "" and Peers.told("u2") == ""
     expect run_command("status").stdout
@@ -638,7 +680,7 @@ test "asking again makes a session a waiter until its next failed try" {
     watcher = ask_back_broken_session()
     expect run_command("resume a").exit_code == 0
     expect run_command("status").stdout.contains("a-0.chk; waiting to resume, after a failed try\n")
-    if each(true, false) { _ = restart(watcher) }
+    if each(true, false) { restart(watcher) }
     wait(2m)
     newcomer_takes_sim("n1")
     wait(2m)
@@ -649,8 +691,7 @@ test "asking again makes a session a waiter until its next failed try" {
 
 test "a failed try calls off the plan for its session, even if no poll comes before the last check" {
   at_site(() => {
-    Peers.warning = 20s
-    _ = start_command("watch --warning 20s --poll 2m")
+    start_watcher("--warning 20s --poll 2m")
     wait(3m)
     Peers.add_idle("d", "sim")
     Peers.tools["d"].save_ms = 20_000
@@ -671,7 +712,8 @@ test "a failed try calls off the plan for its session, even if no poll comes bef
 
 test "a session whose first resume call is still unanswered may have someone parked for it" {
   at_site(() => {
-    _ = watch_for(6m)
+    start_watcher()
+    wait(6m)
     Peers.add_idle("d", "sim")
     Peers.tools["a"].botches_resume = (500, 540_000)
     _ = run_command("resume a")
@@ -686,7 +728,7 @@ test "a session whose first resume call is still unanswered may have someone par
 test "the report counts only the hours that the service confirmed" {
   at_site(() => {
     Peers.tools["b"].lingers = true
-    _ = start_command("watch --poll 5s --patience 1h")
+    start_watcher("--poll 5s --patience 1h")
     wait(305s)
 
     // a's license lies unused for six minutes, and then both are used for nine.
@@ -714,7 +756,7 @@ test "a license that one session after another gives up is counted once" {
   at_site(() => {
     Peers.pool.queue.clear()
     Peers.enqueue("w", "sim")
-    _ = start_command("watch --poll 5s")
+    start_watcher("--poll 5s")
     wait(6m)
 
     // w has had the site's only sim license for a minute, and now it's idle too.
@@ -730,7 +772,8 @@ test "a license that one session after another gives up is counted once" {
 test "the status shows what is happening to each session" {
   at_site(() => {
     Peers.tools["b"].lingers = true
-    watcher = watch_for(6m)
+    watcher = start_watcher()
+    wait(6m)
     Peers.enqueue("x", "lint")
     wait(20s)
     _ = run_command("resume a")
@@ -772,7 +815,8 @@ fn replace_member_b(id: Str) {
 
 test "a saved plan that lists a session twice counts as damage" {
   at_site(() => {
-    _ = watch_for(1m)
+    start_watcher()
+    wait(1m)
     replace_member_b("a")
     wait(6m)
     expect Peers.saves == 0 and run_command("status").stderr.contains("is damaged")
@@ -782,7 +826,7 @@ test "a saved plan that lists a session twice counts as damage" {
 test "a session that turns up in a saved plan isn't parked on another's warning" {
   at_site(() => {
     Peers.add_idle("d", "wave")
-    _ = start_command("watch --poll 9m")
+    start_watcher("--poll 9m")
     wait(1m)
     expect Peers.told("b") == "warning" and Peers.told("d") == ""
     replace_member_b("d")
@@ -793,15 +837,7 @@ test "a session that turns up in a saved plan isn't parked on another's warning"
 
 // ## Reserving
 
-const reserving_watch = "watch --reserve"
 const refusal = Reply { status: 500, has_effect: false }
-
-fn reserve_for(time: Duration) -> HostProcess {
-  Peers.is_reserving = true
-  process = start_command(reserving_watch)
-  wait(time)
-  process
-}
 
 // The kinds of call that the license service and the tools have had, in order.
 fn calls() -> Text { Peers.calls.map(call => "{call.cut(' ').0}").join(" ") }
@@ -810,7 +846,8 @@ test "a reservation keeps the first license from someone behind the waiter" {
   at_site(() => {
     Peers.enqueue("x", "sim")
     Peers.tools["b"].release_time = 75s
-    _ = reserve_for(330s)
+    start_watcher("--reserve")
+    wait(330s)
     expect calls() == "save save reserve release release"
     expect Peers.reserve_bodies
       == [`{"session":"w","needs":{"sim":1,"wave":1},"from":["a","b"],"seconds":660}`]
@@ -829,7 +866,8 @@ test "a free license is set aside at once, for the plan that counted on it" {
     Peers.enqueue("x", "sim lint")
     Peers.tools["b"].save_ms = 150_000
     Peers.tools["b"].release_time = 1m
-    _ = reserve_for(6m)
+    start_watcher("--reserve")
+    wait(6m)
     expect Peers.waiting() == "w" and Peers.reserve_bodies[0].contains(`"from":["a","c"]`)
 
     wait(2m)
@@ -843,7 +881,8 @@ test "a free license is set aside at once, for the plan that counted on it" {
 test "if the last check lets a session off, the plan reserves again for the rest" {
   at_site(() => {
     Peers.tools["b"].save_ms = 60_000
-    _ = reserve_for(330s)
+    start_watcher("--reserve")
+    wait(330s)
     Peers.pool.free = of("sim")
     wait(1m)
     expect calls() == "save save reserve reserve release"
@@ -858,7 +897,8 @@ test "if the waiter needs more by the last check, the plan reserves that too" {
     Peers.tools["b"].save_ms = 60_000
     Peers.tools["b"].release_time = 30s
     Peers.enqueue("x", "sim")
-    _ = reserve_for(330s)
+    start_watcher("--reserve")
+    wait(330s)
     Peers.pool.queue[0].needs = of("sim sim wave")
     wait(2m)
     expect calls() == "save save reserve reserve release release" and Peers.waiting() == "x"
@@ -872,7 +912,8 @@ fn each_failed_reserve() -> Reply {
 test "if reserving fails, nobody lets go, and the waiter is held back even across a restart" {
   at_site(() => {
     Peers.next_reserves = [each_failed_reserve()]
-    watcher = reserve_for(6m)
+    watcher = start_watcher("--reserve")
+    wait(6m)
     expect calls() == "save save reserve"
     for id in ["a", "b"] {
       expect Peers.has_heard(id, "the licenses couldn't be reserved")
@@ -882,7 +923,7 @@ test "if reserving fails, nobody lets go, and the waiter is held back even acros
     expect shown.contains("\nw  no plan until 2027-03-01T09:15:")
     expect shown.ends_with("Z, as its licenses couldn't be reserved\n")
 
-    _ = restart(watcher, reserving_watch)
+    restart(watcher)
     wait(535s)
     expect Peers.told("a") == "warning called_off" and Peers.told("b") == "warning called_off"
     wait(35s)
@@ -893,7 +934,8 @@ test "if reserving fails, nobody lets go, and the waiter is held back even acros
 test "the sessions of a waiter who's held back may serve another" {
   at_site(() => {
     Peers.next_reserves = [each_failed_reserve()]
-    _ = reserve_for(6m)
+    start_watcher("--reserve")
+    wait(6m)
     Peers.enqueue("x", "sim")
     wait(6m)
     expect Peers.parked() == "a" and Peers.waiting() == "w"
@@ -905,7 +947,8 @@ test "the report counts a license that's set aside as freed, but not as used" {
     Peers.pool.held["a"]["sim"] = 3600
     Peers.pool.queue[0].needs["sim"] = 3600
     Peers.tools["b"].release_time = 5m
-    _ = reserve_for(5m + 150s)
+    start_watcher("--reserve")
+    wait(5m + 150s)
     row = run_command("report").stdout.lines()[1].words().map(word => "{word}")
     expect row[0] == "sim" and (row[1].to_float() else 0.0) > 120.0 and row[2] == "0.00"
   })
@@ -913,7 +956,8 @@ test "the report counts a license that's set aside as freed, but not as used" {
 
 test "a reservation beats someone ahead in the queue, who would take only part of the plan" {
   at_site(() => {
-    _ = reserve_for(1m)
+    start_watcher("--reserve")
+    wait(1m)
     Peers.enqueue("v", "sim")
     Peers.pool.queue.reverse()
     wait(5m)
@@ -923,11 +967,10 @@ test "a reservation beats someone ahead in the queue, who would take only part o
 
 // a (sim) and then b (sim + wave) have each had a failed try. Nothing is free, u0 (sim) and u1
 // (wave) are idle, and only b is asked for again. x joins the queue as the first release arrives.
-fn ask_again_behind_failed_session(command: Str) {
-  Peers.is_reserving = command == reserving_watch
+fn ask_again_behind_failed_session(options: Str) {
   Peers.add_idle("b", "sim wave")
   Peers.pool.queue[0].needs = of("sim sim wave")
-  _ = start_command(command)
+  start_watcher(options)
   wait(6m)
   for at, id in ["a", "b"] {
     Peers.tools[id].botches_resume = (500, 20_000 * at)
@@ -949,7 +992,7 @@ fn ask_again_behind_failed_session(command: Str) {
 
 test "a session that's asked back gets a reservation, and is resumed whoever is ahead" {
   at_site(() => {
-    ask_again_behind_failed_session(reserving_watch)
+    ask_again_behind_failed_session("--reserve")
     wait(7m)
     expect calls() == "save save reserve release release resume"
     expect Peers.parked() == "a u0 u1" and Peers.waiting() == "x"
@@ -958,7 +1001,7 @@ test "a session that's asked back gets a reservation, and is resumed whoever is 
 
 test "if that resume fails, its reservation is canceled, and isn't used for another try" {
   at_site(() => {
-    ask_again_behind_failed_session(reserving_watch)
+    ask_again_behind_failed_session("--reserve")
     status: u16 = each(500, 422)
     Peers.tools["b"].botches_resume = (status, 0)
     Peers.next_cancels = [refusal]
@@ -970,7 +1013,7 @@ test "if that resume fails, its reservation is canceled, and isn't used for anot
 
 test "without --reserve, a failed session that's ahead still keeps that plan from being made" {
   at_site(() => {
-    ask_again_behind_failed_session("watch")
+    ask_again_behind_failed_session("")
     wait(7m)
     expect Peers.told("u0") == "" and Peers.told("u1") == ""
   })
@@ -982,9 +1025,10 @@ test "an undone plan's reservation is canceled in the end, and only then is its 
   at_site(() => {
     Peers.tools["b"].refuses_release = true
     Peers.next_cancels = List.filled(3, refusal)
-    watcher = reserve_for(5m)
+    watcher = start_watcher("--reserve")
+    wait(5m)
     expect becomes_true(1m, () => Peers.next_cancels.size == 1)
-    _ = restart(watcher, reserving_watch)
+    restart(watcher)
     wait(2m)
     expect calls().ends_with("release unreserve unreserve unreserve unreserve resume")
     expect Peers.parked() == ""
@@ -994,9 +1038,10 @@ test "an undone plan's reservation is canceled in the end, and only then is its 
 test "a reservation that a kill leaves behind is canceled, and the plan starts over" {
   at_site(() => {
     Peers.next_reserves = [Reply { delay: 9s }]
-    watcher = reserve_for(305s)
+    watcher = start_watcher("--reserve")
+    wait(305s)
     expect Peers.pool.reserved.has("w")
-    _ = restart(watcher, reserving_watch)
+    restart(watcher)
     wait(310s)
     expect calls() == "save save reserve unreserve"
 
@@ -1011,7 +1056,8 @@ test "an objection or a timeout during the reserve call has the reservation canc
   at_site(() => {
     is_objection = each(true, false)
     Peers.next_reserves = [Reply { delay: if is_objection { 6s } else { 1h } }]
-    _ = reserve_for(305s)
+    start_watcher("--reserve")
+    wait(305s)
     if is_objection { expect run_command("keep b").exit_code == 0 }
     wait(1m)
     expect calls() == "save save reserve unreserve" and Peers.pool.reserved.is_empty()
@@ -1025,15 +1071,14 @@ fn leave_stray(session: Str, needs: Str) {
 test "without --reserve, not even a stray reservation is canceled" {
   at_site(() => {
     leave_stray("x", "sim")
-    _ = watch_for(6m)
+    start_watcher()
+    wait(6m)
     expect calls() == "save save release release"
   })
 }
 
 test "a slow cancel holds up no other waiter, and doesn't hit the next plan's reservation" {
   at_site(() => {
-    Peers.is_reserving = true
-    Peers.warning = 2s
     Peers.enqueue("x", "lint")
     Peers.enqueue("y", "sim")
     Peers.tools["b"].release_time = 1m
@@ -1041,7 +1086,7 @@ test "a slow cancel holds up no other waiter, and doesn't hit the next plan's re
 
     // The longer one is carried out well after its call has timed out.
     Peers.next_cancels = [Reply { delay: each(8s, 35s) }]
-    _ = start_command("watch --reserve --warning 2s --poll 1s")
+    start_watcher("--reserve --warning 2s --poll 1s")
     wait(5s)
     expect Peers.waiting() == "w y"
     wait(2m)
@@ -1053,7 +1098,8 @@ test "a cancel that gets no answer is sent again" {
   at_site(() => {
     leave_stray("x", "sim")
     Peers.next_cancels = [Reply { status: 0, has_effect: false }, Reply { delay: 1h }]
-    _ = reserve_for(35s)
+    start_watcher("--reserve")
+    wait(35s)
     expect calls() == "unreserve unreserve unreserve" and Peers.pool.reserved.is_empty()
   })
 }
@@ -1064,7 +1110,8 @@ test "a reservation that can't be canceled is replaced by its waiter's next plan
     leave_stray("w", "sim wave")
     Peers.next_cancels = List.filled(99, refusal)
     Peers.tools["b"].release_time = 40s
-    _ = reserve_for(6m)
+    start_watcher("--reserve")
+    wait(6m)
     expect calls().ends_with(" reserve release") and Peers.waiting() == "" and Peers.told("a") == ""
   })
 }
@@ -1076,7 +1123,8 @@ test "if the waiter leaves as the first release arrives, both sessions are given
     Peers.queue_after_release = []
     release_time = each(0s, 20s)
     Peers.tools["b"].release_time = release_time
-    _ = if each(true, false) { reserve_for(6m) } else { watch_for(6m) }
+    start_watcher(each("--reserve", ""))
+    wait(6m)
     expect Peers.pool.reserved.is_empty()
     expect Peers.parked() == ""
     for id in ["a", "b"] {
@@ -1088,7 +1136,8 @@ test "if the waiter leaves as the first release arrives, both sessions are given
 
 test "sessions stay parked if their waiter starts, and finishes five polls later" {
   at_site(() => {
-    _ = if each(true, false) { reserve_for(380s) } else { watch_for(380s) }
+    start_watcher(each("--reserve", ""))
+    wait(380s)
     Peers.check_in("w")
     wait(2m)
     expect Peers.parked() == "a b" and Peers.told("a") == "warning parked"
@@ -1096,10 +1145,10 @@ test "sessions stay parked if their waiter starts, and finishes five polls later
 }
 
 // a and b are parked for w, but x has taken a's license while b was letting go.
-fn lose_first_license(command: Str) -> HostProcess {
+fn lose_first_license(options: Str) -> ignorable HostProcess {
   Peers.enqueue("x", "sim")
   Peers.tools["b"].release_time = 75s
-  watcher = start_command(command)
+  watcher = start_watcher(options)
   wait(7m)
   expect Peers.parked() == "a b" and Peers.waiting() == "w"
   watcher
@@ -1107,12 +1156,12 @@ fn lose_first_license(command: Str) -> HostProcess {
 
 test "a completed plan is undone if its waiter leaves in time, even across a restart" {
   at_site(() => {
-    watcher = lose_first_license("watch")
+    watcher = lose_first_license("")
     (time, news): (Duration, Str) = each((7m, " called_off resumed"), (9m, ""))
     wait(time)
     Peers.pool.queue.clear()
     Peers.check_in("x")
-    _ = restart(watcher, "watch")
+    restart(watcher)
     wait(1m)
     for id in ["a", "b"] { expect Peers.told(id) == "warning parked{news}" }
   })
@@ -1120,7 +1169,7 @@ test "a completed plan is undone if its waiter leaves in time, even across a res
 
 test "a session that has since been parked for someone else isn't given back" {
   at_site(() => {
-    _ = lose_first_license("watch --idle 1m --patience 1h")
+    lose_first_license("--idle 1m --patience 1h")
     Peers.pool.queue[0].needs["rare"] = 1
     Peers.check_in("x")
     _ = run_command("resume a")
@@ -1136,8 +1185,6 @@ test "a session that has since been parked for someone else isn't given back" {
 
 // ## Agreeing
 
-const minute_watch = "watch --warning 60s --poll 1s"
-
 // cy-1 is waiting for the one license of ann-1.
 fn at_small_site(story: fn()) {
   at_site(() => {
@@ -1145,14 +1192,13 @@ fn at_small_site(story: fn()) {
     Peers.pool.held.clear()
     Peers.pool.queue = [Waiter { session: "cy-1", user: "cy", needs: of("sim") }]
     Peers.add_idle("ann-1", "sim")
-    Peers.warning = 60s
     story()
   })
 }
 
 // Starts the watcher, and returns five seconds after ann's warning.
-fn warn_ann(command: Str = minute_watch) -> HostProcess {
-  watcher = start_command(command)
+fn warn_ann(options: Str = "--warning 60s --poll 1s") -> ignorable HostProcess {
+  watcher = start_watcher(options)
   expect becomes_true(1s, () => Peers.told("ann-1") == "warning")
   wait(5s)
   watcher
@@ -1176,8 +1222,7 @@ fn status_rows() -> List<Text> {
 test "an owner who agrees is parked without the rest of the warning time" {
   at_small_site(() => {
     is_reserving = each(false, true)
-    Peers.is_reserving = is_reserving
-    _ = if is_reserving { warn_ann("{minute_watch} --reserve") } else { warn_ann() }
+    warn_ann("--warning 60s --poll 1s {reserve_if(is_reserving)}")
     expect Peers.messages[0].text.ends_with(
       "unless you use it or run: reclaimer keep ann-1 (or, to have it parked sooner: reclaimer agree ann-1)"
     )
@@ -1192,7 +1237,7 @@ test "an owner who agrees is parked without the rest of the warning time" {
 }
 
 // Returns two seconds after ann has agreed. Her save takes ten.
-fn begin_agreed_save() -> HostProcess {
+fn begin_agreed_save() -> ignorable HostProcess {
   Peers.tools["ann-1"].save_ms = 10_000
   watcher = warn_ann()
   expect_agrees("ann-1")
@@ -1203,7 +1248,7 @@ fn begin_agreed_save() -> HostProcess {
 
 test "agreeing again during the save changes nothing" {
   at_small_site(() => {
-    _ = begin_agreed_save()
+    begin_agreed_save()
     expect status_rows() == ["ann-1  about to be parked, as cy needs 1 sim; its owner has agreed"]
     expect_agrees("ann-1")
     wait(2m)
@@ -1213,7 +1258,7 @@ test "agreeing again during the save changes nothing" {
 
 test "an owner who has agreed can still object, and agreeing doesn't take that back" {
   at_small_site(() => {
-    _ = begin_agreed_save()
+    begin_agreed_save()
     expect run_command("keep ann-1").exit_code == 0
     rows = status_rows()
     expect rows is [row] and row.starts_with("ann-1  left alone until 2027-03-01T11:00:")
@@ -1229,7 +1274,7 @@ test "an owner who has agreed can still object, and agreeing doesn't take that b
 test "an objection stands when it's made at the same moment as an agreement" {
   at_small_site(() => {
     Peers.tools["ann-1"].save_ms = 10_000
-    _ = warn_ann()
+    warn_ann()
     verbs = each(["agree", "keep"], ["keep", "agree"])
     _ = simulate(only: [], () => tasks.map(verbs, verb => run_command("{verb} ann-1")))
     wait(15s)
@@ -1240,7 +1285,7 @@ test "an objection stands when it's made at the same moment as an agreement" {
 
 test "using a session after agreeing still cancels its plan" {
   at_small_site(() => {
-    _ = begin_agreed_save()
+    begin_agreed_save()
     Peers.touch("ann-1")
     wait(2m)
     expect Peers.told("ann-1") == "warning called_off" and calls() == "save"
@@ -1250,11 +1295,10 @@ test "using a session after agreeing still cancels its plan" {
 test "a restart ends an agreement, even one that's given while no watcher runs" {
   at_small_site(() => {
     watcher = begin_agreed_save()
-    watcher.signal(:kill)
-    _ = watcher.wait_for_exit(1s)
+    kill(watcher)
     if each(false, true) { expect_agrees("ann-1") }
 
-    _ = start_command(minute_watch)
+    start_watcher("--warning 60s --poll 1s")
     expect becomes_true(5s, () => Peers.told("ann-1") == "warning called_off warning")
     expect status_rows() == ["ann-1  about to be parked, as cy needs 1 sim"]
     wait(59s)
@@ -1266,7 +1310,7 @@ test "a restart ends an agreement, even one that's given while no watcher runs" 
 
 test "an agreement doesn't count for another waiter's warning" {
   at_small_site(() => {
-    _ = begin_agreed_save()
+    begin_agreed_save()
     Peers.pool.queue.clear()
     expect becomes_true(5s, () => Peers.told("ann-1") == "warning called_off")
     Peers.enqueue("dee-1", "sim")
@@ -1283,7 +1327,7 @@ test "an agreement doesn't count for another waiter's warning" {
 test "a session that fails to save after its owner agreed is left alone for the --idle time" {
   at_small_site(() => {
     Peers.tools["ann-1"].cannot_save = true
-    _ = warn_ann()
+    warn_ann()
     expect_agrees("ann-1")
     wait(2m)
     expect Peers.told("ann-1") == "warning called_off" and calls() == "save"
@@ -1293,7 +1337,8 @@ test "a session that fails to save after its owner agreed is left alone for the 
 
 test "one owner's agreement takes none of another's time" {
   at_site(() => {
-    _ = watch_for(5s)
+    start_watcher()
+    wait(5s)
     expect_agrees(each("a", "b"))
     wait(294s)
     expect Peers.saves == 0
@@ -1304,7 +1349,8 @@ test "one owner's agreement takes none of another's time" {
 
 test "a plan goes on within a poll once all its owners have agreed, even at the same moment" {
   at_site(() => {
-    _ = watch_for(each(1s, 8s, 16s))
+    start_watcher()
+    wait(each(1s, 8s, 16s))
     _ = tasks.map(["a", "b"], id => expect_agrees(id))
     wait(15s)
     expect Peers.parked() == "a b" and Peers.waiting() == ""
@@ -1313,7 +1359,8 @@ test "a plan goes on within a poll once all its owners have agreed, even at the 
 
 test "an agreement doesn't follow a session into the next plan for the same waiter" {
   at_larger_site(() => {
-    _ = watch_for(5s)
+    start_watcher()
+    wait(5s)
     expect_agrees("ann")
     expect run_command("keep bob").exit_code == 0
     expect becomes_true(46s, () => Peers.told("eve") == "warning")
@@ -1328,7 +1375,7 @@ test "agreeing doesn't stand in for a warning that the messenger hasn't accepted
     is_unreachable = each(false, true)
     Peers.tools["ann-1"].is_unreachable = is_unreachable
     Peers.tools["ann-1"].message_ms = 8000
-    _ = start_command(minute_watch)
+    start_watcher("--warning 60s --poll 1s")
     wait(1s)
     expect_agrees("ann-1")
     wait(6s)
@@ -1341,7 +1388,8 @@ test "agreeing doesn't stand in for a warning that the messenger hasn't accepted
 test "an agreed plan goes before an earlier waiter's, whose owner keeps the whole time" {
   at_small_site(() => {
     is_reserving = each(false, true)
-    _ = if is_reserving { reserve_for(5s) } else { watch_for(5s) }
+    start_watcher(reserve_if(is_reserving))
+    wait(5s)
     Peers.add_idle("bob-1", "sim")
     Peers.enqueue("dee-1", "sim")
     wait(15s)
@@ -1356,19 +1404,17 @@ test "an agreed plan goes before an earlier waiter's, whose owner keeps the whol
 
 test "a cancel that a kill cut off doesn't hit the reservation of a plan that's agreed to" {
   at_site(() => {
-    command = "{minute_watch} --reserve"
-    Peers.is_reserving = true
     Peers.enqueue("x", "sim")
     Peers.tools["b"].release_time = 1m
     leave_stray("w", "sim wave")
     Peers.next_cancels = [Reply { delay: 29s }]
-    var watcher = start_command(command)
+    var watcher = start_watcher("--warning 60s --poll 1s --reserve")
 
     // By the later time, the call has timed out, and a second one has removed the stray.
     wait(each(500ms, 15s))
     for _ in 0..each(1, 2) {
       Peers.messages.clear()
-      watcher = restart(watcher, command)
+      watcher = restart(watcher)
       expect becomes_true(5s, () => Peers.told("b") == "called_off warning")
     }
 
@@ -1382,10 +1428,8 @@ test "a cancel that a kill cut off doesn't hit the reservation of a plan that's 
 
 test "a cancel that was answered before a restart holds up no plan that's agreed to" {
   at_small_site(() => {
-    command = "{minute_watch} --reserve"
-    Peers.is_reserving = true
     leave_stray("cy-1", "sim")
-    _ = restart(warn_ann(command), command)
+    restart(warn_ann("--warning 60s --poll 1s --reserve"))
     expect becomes_true(5s, () => Peers.told("ann-1") == "warning called_off warning")
     expect_agrees("ann-1")
     wait(2s)
@@ -1395,7 +1439,8 @@ test "a cancel that was answered before a restart holds up no plan that's agreed
 
 test "the status shows whose owner has agreed, and agreeing twice is the same as once" {
   at_site(() => {
-    _ = watch_for(65s)
+    start_watcher()
+    wait(65s)
     expect_agrees("b")
     saved = read_file("data/ledger.json")
     expect_agrees("b")
@@ -1410,7 +1455,7 @@ test "the status shows whose owner has agreed, and agreeing twice is the same as
 test "agreeing is refused before the warning, for an unknown session and once it's parked" {
   at_small_site(() => {
     Peers.pool.queue.clear()
-    _ = start_command(minute_watch)
+    start_watcher("--warning 60s --poll 1s")
     wait(5s)
     for id in ["ann-1", "nobody-1"] { expect_cannot_agree(id) }
 
@@ -1427,7 +1472,8 @@ test "agreeing is refused before the warning, for an unknown session and once it
 test "agreeing after an objection or the commit records nothing" {
   at_site(() => {
     Peers.tools["a"].release_time = 5m
-    _ = watch_for(65s)
+    start_watcher()
+    wait(65s)
     if each(true, false) { expect run_command("keep a").exit_code == 0 } else { wait(5m) }
 
     saved = read_file("data/ledger.json")
@@ -1438,16 +1484,9 @@ test "agreeing after an objection or the commit records nothing" {
 
 // ## Sessions that only seem to be running
 
-const second_watch = "watch --warning 1s --poll 1s"
-
-fn watch_each_second(options: Str = "") -> HostProcess {
-  Peers.warning = 1s
-  start_command("{second_watch} {options}")
-}
-
 // ann-1 is parked for cy, who then finishes.
-fn park_ann(options: Str = "") -> HostProcess {
-  watcher = watch_each_second(options)
+fn park_ann(options: Str = "") -> ignorable HostProcess {
+  watcher = start_watcher("--warning 1s --poll 1s {options}")
   wait(5s)
   expect Peers.parked() == "ann-1" and Peers.waiting() == ""
   Peers.check_in("cy-1")
@@ -1469,7 +1508,7 @@ fn expect_ann_comes_back_only_if_asked() {
 
 test "a list that lags behind a 422 neither loses the way back nor says that the resume worked" {
   at_small_site(() => {
-    _ = park_ann()
+    park_ann()
     Peers.tools["ann-1"].next_restore = Restore { time: 2s, status: 422, lag: 2s }
     _ = run_command("resume ann-1")
     wait(7s)
@@ -1486,7 +1525,7 @@ test "a restore that fails after a restarted watcher has seen it running can be 
     _ = run_command("resume ann-1")
     for _ in 0..each(1, 2) {
       wait(3s)
-      watcher = restart(watcher, second_watch)
+      watcher = restart(watcher)
     }
 
     wait(12s)
@@ -1498,7 +1537,7 @@ test "a restore that fails after a restarted watcher has seen it running can be 
 
 test "one stale list doesn't lose the way back" {
   at_small_site(() => {
-    _ = park_ann()
+    park_ann()
     Peers.is_next_list_stale = true
     wait(3s)
     expect calls() == "save release" and Peers.told("ann-1") == "warning parked resumed not_resumed"
@@ -1508,7 +1547,7 @@ test "one stale list doesn't lose the way back" {
 
 test "a resumed session counts as running at once, and is forgotten after the --save-timeout" {
   at_small_site(() => {
-    _ = park_ann("--save-timeout 5s")
+    park_ann("--save-timeout 5s")
     _ = run_command("resume ann-1")
     expect becomes_true(2.1s, () => Peers.told("ann-1") == "warning parked resumed")
     expect not run_command("status").stdout.contains("parked")
@@ -1552,13 +1591,13 @@ test "a waiter starts even if its own entry is odd" {
   at_small_site(() => {
     Peers.add_idle("cy-1", "")
     garble_each_way("cy-1")
-    _ = park_ann()
+    park_ann()
   })
 }
 
 test "a parked session whose entry is odd for five polls can still be resumed" {
   at_small_site(() => {
-    _ = park_ann()
+    park_ann()
     garble_each_way("ann-1")
     wait(5s)
     expect status_rows() == ["ann-1  the tools' entry can't be read; saved as ann-1-0.chk"]
@@ -1573,7 +1612,6 @@ test "a parked session whose entry is odd for five polls can still be resumed" {
 
 test "a called-off plan's slow reserve call doesn't replace the next plan's reservation" {
   at_small_site(() => {
-    Peers.is_reserving = true
     Peers.pool.queue[0].needs = of("sim wave")
     for (id, holds) in [("ann-1", "sim wave"), ("bob-1", "sim"), ("eve-1", "wave")] {
       Peers.add_idle(id, holds)
@@ -1583,7 +1621,7 @@ test "a called-off plan's slow reserve call doesn't replace the next plan's rese
     Peers.tools["eve-1"].release_time = 8s
     delay = each(6s, 20s)
     Peers.next_reserves = [Reply { delay, done_after: delay }]
-    _ = warn_ann("{minute_watch} --reserve")
+    warn_ann("--warning 60s --poll 1s --reserve")
     expect_agrees("ann-1")
     expect becomes_true(1s, () => calls() == "save reserve")
     expect run_command("keep ann-1").exit_code == 0
@@ -1606,9 +1644,6 @@ type Lateness = Int where 0 <= it <= 29
 // The site checks that it hits no newer reservation.
 fn expect_late_call_is_harmless(is_cancel: Bool, end: CallEnd, seconds: Lateness) {
   at_site(() => {
-    command = "watch --reserve --warning 1s --poll 2s --patience 8s"
-    Peers.is_reserving = true
-    Peers.warning = 1s
     done_after = 1s * seconds + if end is :timeout { 10s } else { 0s }
     reply = match end {
       :gateway_error => Reply { status: 504, done_after }
@@ -1623,7 +1658,7 @@ fn expect_late_call_is_harmless(is_cancel: Bool, end: CallEnd, seconds: Lateness
       Peers.next_reserves = [reply]
     }
 
-    var watcher = start_command(command)
+    var watcher = start_watcher("--reserve --warning 1s --poll 2s --patience 8s")
     expect becomes_true(2s, () => calls().ends_with("reserve"))
     if end is :call_off { _ = run_command("keep a --for 100ms") }
     if end is :power_cut { power_loss() }
@@ -1633,11 +1668,11 @@ fn expect_late_call_is_harmless(is_cancel: Bool, end: CallEnd, seconds: Lateness
     }
 
     if end is :two_kills {
-      watcher = restart(watcher, command)
+      watcher = restart(watcher)
       wait(3s)
     }
 
-    if end is :kill | :term | :two_kills | :power_cut { _ = restart(watcher, command) }
+    if end is :kill | :term | :two_kills | :power_cut { restart(watcher) }
     wait(45s)
     expect Peers.parked() == "a b" and Peers.waiting() == ""
   })
@@ -1658,32 +1693,22 @@ test "a call that's carried out at the end of the limit does no harm" {
 
 test "a call that was answered holds up no plan, even if a kill comes before the next poll" {
   at_site(() => {
-    command = "watch --reserve --warning 1s --poll 5s --patience 1s"
-    Peers.is_reserving = true
-    Peers.warning = 1s
     match each(0..3) {
       0 => leave_stray("w", "sim wave")
       1 => Peers.next_reserves = [refusal]
       else => Peers.next_reserves = [Reply { has_effect: false }]
     }
 
-    watcher = start_command(command)
+    watcher = start_watcher("--reserve --warning 1s --poll 5s --patience 1s")
     expect becomes_true(2s, () => calls().ends_with("reserve"))
     wait(500ms)
-    _ = restart(watcher, command)
+    restart(watcher)
     wait(12s)
     expect Peers.waiting() == ""
   })
 }
 
 // ## Needless waits
-
-fn watch_with_short_warning(is_reserving: Bool, warning: Duration = 10s) {
-  Peers.is_reserving = is_reserving
-  Peers.warning = warning
-  option = if is_reserving { "--reserve" } else { "" }
-  _ = start_command("watch --warning {warning} --poll 1s {option}")
-}
 
 test "one free license doesn't make waiters go one at a time" {
   at_small_site(() => {
@@ -1695,7 +1720,7 @@ test "one free license doesn't make waiters go one at a time" {
     }
 
     is_reserving = each(true, false)
-    watch_with_short_warning(is_reserving)
+    start_watcher("--warning 10s --poll 1s {reserve_if(is_reserving)}")
     wait(2s)
     expect Peers.messages.count(notice => notice.event is :warning) == 8
     wait(13s)
@@ -1711,7 +1736,7 @@ test "one surplus license holds up just one waiter" {
     }
 
     for id in ["dee-1", "fay-1"] { Peers.enqueue(id, "sim") }
-    watch_with_short_warning(is_reserving: true)
+    start_watcher("--warning 10s --poll 1s --reserve")
     wait(2s)
     expect Peers.has_heard("ann-1", "cy is waiting")
     expect Peers.has_heard("bob-1", "fay-1-owner is waiting")
@@ -1724,7 +1749,7 @@ test "one surplus license holds up just one waiter" {
 fn warn_ann_and_bob(is_reserving: Bool = false) {
   Peers.add_idle("bob-1", "wave lint")
   Peers.pool.queue[0].needs = of("sim wave")
-  watch_with_short_warning(is_reserving, 3s)
+  start_watcher("--warning 3s --poll 1s {reserve_if(is_reserving)}")
   wait(1s)
 }
 
@@ -1779,13 +1804,7 @@ test "whatever its old plan still waits for, a session that's let off goes its o
 
 // ## Failures
 
-const quick_watch = "watch --idle 1m --warning 20s --poll 10s --patience 1m --save-timeout 20s"
-
-fn restart(watcher: HostProcess, command: Str = quick_watch) -> HostProcess {
-  watcher.signal(:kill)
-  _ = watcher.wait_for_exit(1s)
-  start_command(command)
-}
+const quick_options = "--idle 1m --warning 20s --poll 10s --patience 1m --save-timeout 20s"
 
 // Everyone else goes home, and each parked session's owner asks for it back.
 fn expect_all_come_back() {
@@ -1802,15 +1821,15 @@ fn expect_all_come_back() {
 test "whatever fails, the waiter starts in the end, and parked sessions can be had back" {
   set_time_limit(120s)
   at_site(() => {
-    Peers.warning = 20s
     watcher = simulate(() => {
-      process = start_command(quick_watch)
+      process = start_watcher(quick_options)
       wait(35s)
       process
     })
 
     // The recovery is most of each run, so fewer polls here leave time to try every fault.
-    _ = restart(watcher, quick_watch.replace("--poll 10s", "--poll 20s"))
+    kill(watcher)
+    start_watcher(quick_options.replace("--poll 10s", "--poll 20s"))
     wait(5m)
     expect Peers.parked() == "a b" and Peers.waiting() == ""
     expect_all_come_back()
@@ -1820,16 +1839,14 @@ test "whatever fails, the waiter starts in the end, and parked sessions can be h
 test "whatever fails around a reservation, nobody stays parked for nothing, and none is left" {
   set_time_limit(120s)
   at_site(() => {
-    command = "watch --reserve --idle 1m --warning 1s --poll 20s --patience 1m --save-timeout 20s"
-    Peers.is_reserving = true
-    Peers.warning = 1s
     Peers.enqueue("x", "sim")
     Peers.tools["b"].release_time = 5s
-    watcher = start_command(command)
+    watcher =
+      start_watcher("--reserve --idle 1m --warning 1s --poll 20s --patience 1m --save-timeout 20s")
     wait(900ms)
     simulate(() => wait(2s))
 
-    _ = restart(watcher, command)
+    restart(watcher)
     wait(4m)
 
     // If w's plan broke down, x may have had a plan of its own.
@@ -1842,16 +1859,15 @@ test "whatever fails around a reservation, nobody stays parked for nothing, and 
 test "whatever fails around an agreement, it doesn't count after a restart" {
   set_time_limit(120s)
   at_small_site(() => {
-    command = "watch --idle 10s --warning 1h --poll 20s"
     Peers.tools["ann-1"].save_ms = 540_000
-    watcher = warn_ann(command)
+    watcher = warn_ann("--idle 10s --warning 1h --poll 20s")
     simulate(() => {
       _ = run_command("agree ann-1")
       wait(6s)
     })
 
     wait(30s)  // The agreed save may reach its tool this late.
-    _ = restart(watcher, command)
+    restart(watcher)
     saves = Peers.saves
     wait(1m)
     expect Peers.saves == saves and Peers.told("ann-1").ends_with("called_off warning")
@@ -1862,15 +1878,12 @@ test "whatever fails around an agreement, it doesn't count after a restart" {
 test "whatever fails once the waiter has left, the sessions are given back" {
   set_time_limit(120s)
   at_site(() => {
-    command = "watch --reserve --warning 1s --poll 20s --save-timeout 20s"
-    Peers.is_reserving = true
-    Peers.warning = 1s
     Peers.queue_after_release = []
-    watcher = start_command(command)
+    watcher = start_watcher("--reserve --warning 1s --poll 20s --save-timeout 20s")
     wait(15s)
     simulate(() => wait(10s))
 
-    _ = restart(watcher, command)
+    restart(watcher)
     wait(90s)
     expect Peers.parked() == "" and Peers.pool.reserved.is_empty()
     for id in ["a", "b"] { expect Peers.has_heard(id, "no longer waiting") }
@@ -1880,19 +1893,19 @@ test "whatever fails once the waiter has left, the sessions are given back" {
 test "whatever fails during the resumes, the session that can come back does" {
   set_time_limit(120s)
   at_site(() => {
-    Peers.warning = 1s
     Peers.pool.queue.clear()
     Peers.add_idle("d", "sim")
     Peers.enqueue("x", "sim")
     Peers.enqueue("y", "sim")
     Peers.tools["a"].botches_resume = (500, 0)
-    watcher = start_command("watch --warning 1s --poll 10s --save-timeout 20s")
+    watcher = start_watcher("--warning 1s --poll 10s --save-timeout 20s")
     wait(15s)
     for id in ["a", "d"] { expect run_command("resume {id}").exit_code == 0 }
     Peers.check_in("x")
     simulate(() => wait(20s))
 
-    _ = restart(watcher)
+    kill(watcher)
+    start_watcher(quick_options)
     wait(1m)
     expect Peers.parked() == "a" and Peers.told("a").ends_with("not_resumed")
     expect Peers.told("d").ends_with(" resumed")
@@ -1901,16 +1914,15 @@ test "whatever fails during the resumes, the session that can come back does" {
 
 test "a signal or a kill at any moment of the release leaves no plan half done" {
   at_site(() => {
-    Peers.warning = 20s
     signal = each(unix.SignalKind.term, :kill)
-    watcher = start_command(quick_watch)
+    watcher = start_watcher(quick_options)
     wait(20s + 10ms * each(0..30))
     watcher.signal(signal)
     _ = watcher.wait_for_exit(1m)
     if signal is :term { expect Peers.parked() is "" | "a b" }
 
     Peers.pool.queue.clear()
-    _ = start_command(quick_watch)
+    start_watcher(quick_options)
     wait(2m)
     expect Peers.parked() is "" | "a b"
     expect_all_come_back()
@@ -1920,7 +1932,8 @@ test "a signal or a kill at any moment of the release leaves no plan half done" 
 test "nothing lets go unless that's on record, and the watcher outlasts a full disk" {
   at_site(() => {
     Peers.tools["a"].save_ms = 60_000
-    _ = watch_for(330s)
+    start_watcher()
+    wait(330s)
     set_disk_fault(:full)
     wait(2m)
     expect Peers.parked() == ""
@@ -1933,7 +1946,8 @@ test "nothing lets go unless that's on record, and the watcher outlasts a full d
 
 test "setting the date doesn't shorten a warning" {
   at_site(() => {
-    _ = watch_for(1m)
+    start_watcher()
+    wait(1m)
     move_clock(each(24h, -24h))
     wait(230s)
     expect Peers.saves == 0
@@ -1984,10 +1998,7 @@ fn set_all_peers(is_flaky: Bool) {
 test "the site's rules hold through any day" (story: Story, is_reserving: Bool) {
   set_time_limit(120s)
   at_site(() => {
-    Peers.warning = 20s
-    Peers.is_reserving = is_reserving
-    command: Text = if is_reserving { "{quick_watch} --reserve" } else { quick_watch }
-    var watcher = start_command(command), has_repeated = false
+    var watcher = start_watcher("{quick_options} {reserve_if(is_reserving)}"), has_repeated = false
     for at, step in story {
       wait(7s)
       match step {
@@ -2020,7 +2031,7 @@ test "the site's rules hold through any day" (story: Story, is_reserving: Bool) 
         :be_flaky(is_flaky) => set_all_peers(is_flaky)
         :cut_power => {
           power_loss()
-          watcher = restart(watcher, command)
+          watcher = restart(watcher)
         }
       }
     }
