@@ -1,57 +1,21 @@
-// These tests run the real main against the fake site, on a simulated disk, network and clock.
-import server/scenarios {
-  CommandResult, HostProcess, Peers, becomes_true, move_clock, peer_address, power_loss,
-  set_disk_fault, read_file, write_file, run_command, set_peer, start_command, wait,
-}
+// What all the commands share. The other tests of the whole program are in scenarios/, by subject.
 import tasks
-import time
 import unix
+import server/scenarios {
+  CommandResult, HostProcess, Peers, becomes_true, move_clock, power_loss, read_file, run_command,
+  set_disk_fault, set_peer, wait, write_file,
+}
 import ./helpers { of }
-import ./ledger { Reserve }
-import ./site { Reply, Restore, Site }
 import ./survey { Waiter }
+import ./scenarios/setup {
+  at_larger_site, at_site, at_small_site, calls, expect_agrees, expect_ann_comes_back_only_if_asked,
+  kill, leave_stray, park_ann, quick_options, refusal, reserve_if, restart, start_watcher,
+  status_rows, warn_ann,
+}
+import ./scenarios/site { Reply, Restore, Site }
 
 with scenarios
 with Peers = Site {}
-
-// w is waiting for the licenses of a and b. c's is no use to it.
-fn at_site(story: fn()) {
-  variables: [Str] = [
-    "RECLAIMER_DIR=data",
-    "LICENSE_URL={peer_address("licenses")}",
-    "TOOLS_URL={peer_address("tools")}",
-    "NOTIFY_URL={peer_address("messenger")}",
-  ]
-  Peers.add_idle("a", "sim")
-  Peers.add_idle("b", "wave")
-  Peers.add_idle("c", "lint")
-  Peers.enqueue("w", "sim wave")
-  scenarios.run(main, autostart: false, settings: variables, story)
-}
-
-// Runs `watch` with these options, and tells the site which rules it's to be held to.
-fn start_watcher(options: Str = "") -> ignorable HostProcess {
-  words = options.words().list()
-  warning = words.find("--warning").map(at => words[at + 1]) else "5m"
-  Peers.warning = time.parse_duration(warning) else panic("not a duration")
-  Peers.is_reserving = words.has("--reserve")
-  start_command("watch {options}")
-}
-
-fn reserve_if(is_reserving: Bool) -> Str {
-  if is_reserving { "--reserve" } else { "" }
-}
-
-fn kill(watcher: HostProcess) {
-  watcher.signal(:kill)
-  _ = watcher.wait_for_exit(1s)
-}
-
-// Kills the watcher, and starts another with the same options.
-fn restart(watcher: HostProcess) -> ignorable HostProcess {
-  kill(watcher)
-  start_watcher(watcher.words()[2..].join(" "))  // The first two words are "main watch".
-}
 
 test "idle sessions are warned, saved and parked, and the waiter starts" {
   at_site(() => {
@@ -120,21 +84,6 @@ test "owners hear of a call-off without waiting for a slow save, which isn't hel
   })
 }
 
-// cy needs 3 sim + 1 wave. The best plan is ann and bob, and the next best is ann and eve.
-fn at_larger_site(story: fn()) {
-  at_site(() => {
-    Peers.tools.clear()
-    Peers.pool.held.clear()
-    Peers.pool.queue.clear()
-    Peers.add_idle("ann", "sim sim sim")
-    for id in ["bob", "eve"] { Peers.add_idle(id, "wave") }
-    for id in ["s1", "s2", "s3"] { Peers.add_idle(id, "sim") }
-    Peers.tools["eve"].last_used += 1h
-    Peers.enqueue("cy", "sim sim sim wave")
-    story()
-  })
-}
-
 test "after a call-off, the next plan may have the same members, who get a whole new warning" {
   at_larger_site(() => {
     if each(true, false) {
@@ -157,6 +106,7 @@ test "after a call-off, the next plan may have the same members, who get a whole
 }
 
 type Upset = objection | use | objection_and_restart | other_waiter
+
 type Milliseconds = Int where 1000 <= it <= 55_000
 
 // bob's warning takes 9 s, the wait 20 s and ann's save 30 s.
@@ -835,13 +785,6 @@ test "a session that turns up in a saved plan isn't parked on another's warning"
   })
 }
 
-// ## Reserving
-
-const refusal = Reply { status: 500, has_effect: false }
-
-// The kinds of call that the license service and the tools have had, in order.
-fn calls() -> Text { Peers.calls.map(call => "{call.cut(' ').0}").join(" ") }
-
 test "a reservation keeps the first license from someone behind the waiter" {
   at_site(() => {
     Peers.enqueue("x", "sim")
@@ -1019,8 +962,6 @@ test "without --reserve, a failed session that's ahead still keeps that plan fro
   })
 }
 
-// ## Canceling
-
 test "an undone plan's reservation is canceled in the end, and only then is its session resumed" {
   at_site(() => {
     Peers.tools["b"].refuses_release = true
@@ -1062,10 +1003,6 @@ test "an objection or a timeout during the reserve call has the reservation canc
     wait(1m)
     expect calls() == "save save reserve unreserve" and Peers.pool.reserved.is_empty()
   })
-}
-
-fn leave_stray(session: Str, needs: Str) {
-  Peers.begin_reservation(Reserve { session, needs: of(needs), from: [], seconds: 1_000_000 })
 }
 
 test "without --reserve, not even a stray reservation is canceled" {
@@ -1115,8 +1052,6 @@ test "a reservation that can't be canceled is replaced by its waiter's next plan
     expect calls().ends_with(" reserve release") and Peers.waiting() == "" and Peers.told("a") == ""
   })
 }
-
-// ## Giving back
 
 test "if the waiter leaves as the first release arrives, both sessions are given back" {
   at_site(() => {
@@ -1183,40 +1118,9 @@ test "a session that has since been parked for someone else isn't given back" {
   })
 }
 
-// ## Agreeing
-
-// cy-1 is waiting for the one license of ann-1.
-fn at_small_site(story: fn()) {
-  at_site(() => {
-    Peers.tools.clear()
-    Peers.pool.held.clear()
-    Peers.pool.queue = [Waiter { session: "cy-1", user: "cy", needs: of("sim") }]
-    Peers.add_idle("ann-1", "sim")
-    story()
-  })
-}
-
-// Starts the watcher, and returns five seconds after ann's warning.
-fn warn_ann(options: Str = "--warning 60s --poll 1s") -> ignorable HostProcess {
-  watcher = start_watcher(options)
-  expect becomes_true(1s, () => Peers.told("ann-1") == "warning")
-  wait(5s)
-  watcher
-}
-
-fn expect_agrees(id: Str) {
-  Peers.tools[id].has_agreed = true
-  expect run_command("agree {id}")
-    == CommandResult { stdout: "Session {id} will be parked as soon as possible.\n" }
-}
-
 fn expect_cannot_agree(id: Str) {
   expect run_command("agree {id}")
     == CommandResult { exit_code: 1, stderr: "reclaimer: no such session is about to be parked\n" }
-}
-
-fn status_rows() -> List<Text> {
-  run_command("status").stdout.lines()[2..].map(line => "{line}")
 }
 
 test "an owner who agrees is parked without the rest of the warning time" {
@@ -1482,30 +1386,6 @@ test "agreeing after an objection or the commit records nothing" {
   })
 }
 
-// ## Sessions that only seem to be running
-
-// ann-1 is parked for cy, who then finishes.
-fn park_ann(options: Str = "") -> ignorable HostProcess {
-  watcher = start_watcher("--warning 1s --poll 1s {options}")
-  wait(5s)
-  expect Peers.parked() == "ann-1" and Peers.waiting() == ""
-  Peers.check_in("cy-1")
-  watcher
-}
-
-// The site checks that each resume has the session's checkpoint.
-fn expect_ann_comes_back_only_if_asked() {
-  earlier = calls()
-  wait(10s)
-  expect calls() == earlier
-  expect status_rows().has("ann-1  parked, which freed 1 sim; saved as ann-1-0.chk")
-
-  expect run_command("resume ann-1").exit_code == 0
-  wait(3s)
-  expect Peers.parked() == "" and Peers.told("ann-1").ends_with(" resumed")
-  expect run_command("report").stdout.ends_with("Sessions parked: 1\n")
-}
-
 test "a list that lags behind a 422 neither loses the way back nor says that the resume worked" {
   at_small_site(() => {
     park_ann()
@@ -1562,8 +1442,6 @@ test "a resumed session counts as running at once, and is forgotten after the --
   })
 }
 
-// ## Entries that can't be read
-
 fn garble_each_way(id: Str) {
   state = if Peers.tools[id].is_parked { "parked" } else { "running" }
   garbling: (Text, Text) = each(("{state}", "starting"), ("\"{id}-owner\"", "null"))
@@ -1608,8 +1486,6 @@ test "a parked session whose entry is odd for five polls can still be resumed" {
   })
 }
 
-// ## Calls that are carried out late
-
 test "a called-off plan's slow reserve call doesn't replace the next plan's reservation" {
   at_small_site(() => {
     Peers.pool.queue[0].needs = of("sim wave")
@@ -1638,6 +1514,7 @@ test "a called-off plan's slow reserve call doesn't replace the next plan's rese
 }
 
 type CallEnd = gateway_error | hang_up | timeout | call_off | kill | term | two_kills | power_cut
+
 type Lateness = Int where 0 <= it <= 29
 
 // The first cancel or reserve for w ends in this way, and is carried out that many seconds later.
@@ -1708,8 +1585,6 @@ test "a call that was answered holds up no plan, even if a kill comes before the
   })
 }
 
-// ## Needless waits
-
 test "one free license doesn't make waiters go one at a time" {
   at_small_site(() => {
     Peers.pool.queue.clear()
@@ -1770,6 +1645,7 @@ test "a session that's let off its plan doesn't wait for the others' saves" {
 }
 
 type Holdup = save | release | reserve
+
 type Tenths = Int where 1 <= it <= 90
 
 // The old plan may end at any point of the new one.
@@ -1801,10 +1677,6 @@ test "whatever its old plan still waits for, a session that's let off goes its o
     expect Peers.told("ann-1") == "warning parked"
   })
 }
-
-// ## Failures
-
-const quick_options = "--idle 1m --warning 20s --poll 10s --patience 1m --save-timeout 20s"
 
 // Everyone else goes home, and each parked session's owner asks for it back.
 fn expect_all_come_back() {

@@ -2,11 +2,11 @@
 // are checked here, at every call, from what the services themselves have seen.
 import json
 import server/scenarios { FakeResponse, PeerRequest, Peers }
-import ./helpers { of }
-import ./ledger { Reserve }
-import ./licenses { Licenses, count }
-import ./notices { Notice }
-import ./survey { Pool, Session, Waiter }
+import ../helpers { of }
+import ../ledger { Reserve }
+import ../licenses { Licenses, count }
+import ../notices { Notice }
+import ../survey { Pool, Session, Waiter }
 
 // A restore that takes time. The session is listed as running meanwhile, and is parked again `lag`
 // after any answer but 200.
