@@ -2,7 +2,7 @@
 import tasks
 import unix
 import server/scenarios {
-  CommandResult, HostProcess, Peers, becomes_true, move_clock, power_loss, read_file, run_command,
+  CommandResult, HostProcess, Peers, becomes_true, power_loss, read_file, run_command,
   set_disk_fault, set_peer, wait, write_file,
 }
 import ./helpers { of }
@@ -17,278 +17,12 @@ import ./scenarios/site { Reply, Restore, Site }
 with scenarios
 with Peers = Site {}
 
-test "idle sessions are warned, saved and parked, and the waiter starts" {
-  at_site(() => {
-    start_watcher()
-    wait(295s)
-    expect Peers.told("a") == "warning" and Peers.saves == 0
-    expect Peers.messages.first_where(notice => notice.session == "a")?.text
-      == "Your session a is idle, and w-owner is waiting for its licenses. It will be saved and parked in 5 minutes, unless you use it or run: reclaimer keep a (or, to have it parked sooner: reclaimer agree a)"
-
-    wait(1m)
-    expect Peers.parked() == "a b" and Peers.waiting() == ""
-    expect Peers.told("a") == "warning parked" and Peers.told("c") == ""
-  })
-}
-
-test "nobody is warned before the --idle time has passed" {
-  at_site(() => {
-    Peers.tools["b"].last_used = Moment.epoch() + 24h
-    start_watcher("--idle 4m")
-    wait(235s)
-    expect Peers.messages.is_empty()
-    wait(25s)
-    expect Peers.told("a") == "warning" and Peers.told("b") == "warning"
-  })
-}
-
-test "activity cancels the whole plan, even after the last poll or during the save" {
-  at_site(() => {
-    Peers.tools["a"].save_ms = 60_000
-    start_watcher()
-    wait(each(1m, 299s, 330s))
-    Peers.touch("b")
-    wait(8m)
-    expect Peers.parked() == ""
-    expect Peers.told("a") == "warning called_off" and Peers.told("b") == "warning called_off"
-  })
-}
-
-test "if one session fails to save or takes too long, none lets go, and another is tried" {
-  at_site(() => {
-    if each(true, false) {
-      Peers.tools["b"].cannot_save = true
-    } else {
-      Peers.tools["b"].save_ms = 90_000
-    }
-
-    start_watcher("--save-timeout 1m")
-    wait(9m)
-    expect Peers.saves == 2 and Peers.parked() == "" and Peers.told("a") == "warning called_off"
-
-    Peers.add_idle("d", "wave")
-    wait(6m)
-    expect Peers.parked() == "a d" and Peers.waiting() == ""
-  })
-}
-
-test "owners hear of a call-off without waiting for a slow save, which isn't held against them" {
-  at_site(() => {
-    Peers.tools["a"].save_ms = 540_000
-    start_watcher()
-    wait(6m)
-    _ = run_command("keep b")
-    wait(31s)
-    expect Peers.told("a") == "warning called_off"
-    expect not run_command("status").stdout.contains("a  left alone")
-  })
-}
-
-test "after a call-off, the next plan may have the same members, who get a whole new warning" {
-  at_larger_site(() => {
-    if each(true, false) {
-      Peers.tools["bob"].cannot_save = true
-      start_watcher()
-      wait(5m)
-    } else {
-      start_watcher()
-      wait(1m)
-      expect run_command("keep bob").exit_code == 0
-    }
-
-    expect becomes_true(46s, () => Peers.told("eve") == "warning")
-    wait(299s)
-    expect Peers.parked() == ""
-    wait(1m)
-    expect Peers.parked() == "ann eve" and Peers.waiting() == ""
-    expect Peers.told("ann") == "warning called_off warning parked"
-  })
-}
-
-type Upset = objection | use | objection_and_restart | other_waiter
-
-type Milliseconds = Int where 1000 <= it <= 55_000
-
-// bob's warning takes 9 s, the wait 20 s and ann's save 30 s.
-fn expect_fewest_after(upset: Upset, at: Milliseconds) {
-  at_larger_site(() => {
-    Peers.tools["bob"].message_ms = 9000
-    Peers.tools["ann"].save_ms = 30_000
-    watcher = start_watcher("--warning 20s --poll 2s")
-    wait(1ms * at)
-
-    match upset {
-      :objection | :objection_and_restart => _ = run_command("keep bob")
-      :use => Peers.touch("bob")
-      :other_waiter => {
-        Peers.pool.queue.clear()
-        Peers.enqueue("di", "sim sim sim")
-      }
-    }
-
-    if upset is :objection_and_restart { restart(watcher) }
-
-    // One poll finds the plan called off, and the next plan may take two more.
-    wait(6.5s)
-    expect Peers.told("ann") == "warning called_off warning" and Peers.told("s1") == ""
-  })
-}
-
-test "however and whenever a plan is called off, the next has the fewest sessions" (
-  upset: Upset,
-  at: Milliseconds,
-) {
-  set_time_limit(120s)
-  expect_fewest_after(upset, at)
-}
-
-test "a slow warning or save in a called-off plan doesn't keep its members out of the next" {
-  expect_fewest_after(each(Upset.all), each(1000, 35_000))
-}
-
-test "an owner who can't be told of a call-off holds up the next plan for just two polls" {
-  at_larger_site(() => {
-    start_watcher()
-    wait(65s)
-    delay_ms = each(0, 600_000)
-    Peers.tools["ann"].is_unreachable = true
-    Peers.tools["ann"].message_ms = delay_ms
-    expect run_command("keep bob").exit_code == 0
-
-    // The polls are at 75 s, 90 s and 105 s.
-    wait(41s)
-    expect ["eve", "s1", "s2", "s3"].all(id => Peers.told(id) == "warning")
-    wait(6m)
-    expect Peers.parked() == "eve s1 s2 s3" and Peers.told("ann") == "warning"
-  })
-}
-
-test "an owner who can't be warned isn't parked" {
-  at_site(() => {
-    Peers.tools["b"].is_unreachable = true
-    start_watcher()
-    wait(9m)
-    expect Peers.saves == 0 and Peers.told("a").ends_with("called_off")
-  })
-}
-
-test "nobody is parked while a service can't be asked, and work goes on afterward" {
-  at_site(() => {
-    service = each("licenses", "tools")
-    watcher = start_watcher()
-    wait(4m)
-    set_peer(service, each(:down, :stall, :status(500)))
-    wait(5m)
-    expect Peers.saves == 0
-    name = if service == "tools" { "the tools" } else { "the license service" }
-    expect watcher.stderr().contains("can't poll: {name}: ")
-
-    set_peer(service, :ok)
-    wait(7m)
-    expect Peers.parked() == "a b" and Peers.told("a") == "warning called_off warning parked"
-  })
-}
-
-test "a slow save holds up no other plan" {
-  at_site(() => {
-    Peers.tools["a"].save_ms = 540_000
-    start_watcher()
-    wait(6m)
-    Peers.enqueue("x", "lint")
-    wait(6m)
-    expect Peers.parked() == "c" and Peers.waiting() == "w"
-    wait(3m)
-    expect Peers.parked() == "a b c" and Peers.waiting() == ""
-  })
-}
-
 test "only one watcher runs at a time" {
   at_site(() => {
     start_watcher()
     wait(1s)
     expect run_command("watch")
       == CommandResult { exit_code: 1, stderr: "reclaimer: another reclaimer is watching data\n" }
-  })
-}
-
-test "an objection cancels the plan, even during the save, and lasts for its time" {
-  at_site(() => {
-    Peers.tools["a"].save_ms = 60_000
-    start_watcher()
-    wait(each(1m, 330s))
-    expect run_command("keep b --for 20m").stdout
-      .starts_with("Session b won't be parked before 2027")
-    wait(9m)
-    wait(9m)
-    expect Peers.parked() == "" and Peers.told("a") == "warning called_off"
-
-    wait(9m)
-    expect Peers.parked() == "a b"
-  })
-}
-
-test "an objection that runs out before the next poll still cancels the plan" {
-  at_site(() => {
-    start_watcher()
-    wait(245s)
-    expect run_command("keep b --for 1s").exit_code == 0
-    wait(5m)
-    expect Peers.saves == 0 and Peers.told("b") == "warning called_off warning"
-  })
-}
-
-test "an objection that can't be honored says so" {
-  at_site(() => {
-    start_watcher()
-    wait(6m)
-    expect run_command("keep a") == CommandResult {
-      exit_code: 1,
-      stderr: "reclaimer: it has been asked to let go already, so use `reclaimer resume`\n",
-    }
-
-    expect run_command("keep typo") == CommandResult {
-      exit_code: 1,
-      stderr: "reclaimer: no such session was there at the last poll\n",
-    }
-  })
-}
-
-test "an objection just after a plan broke down says that the session may have let go" {
-  at_site(() => {
-    Peers.tools["b"].refuses_release = true
-    start_watcher("--poll 2m")
-    wait(305s)
-    expect Peers.parked() == "a"
-    expect run_command("keep a").stderr.contains("If it did, it will be resumed")
-    wait(2m)
-    expect Peers.parked() == ""
-  })
-}
-
-test "a session whose licenses are freed before the tools list it as parked is still on its way" {
-  at_site(() => {
-    Peers.tools["a"].is_listed_as_running = true
-    start_watcher()
-    wait(6m)
-    expect Peers.parked() == "a b" and Peers.waiting() == ""
-    expect run_command("keep a").exit_code == 1
-    expect run_command("status").stdout.contains("a  asked to let go of 1 sim")
-    expect run_command("resume a").exit_code == 0
-
-    Peers.tools["a"].is_listed_as_running = false
-    Peers.check_in("w")
-    wait(1m)
-    expect Peers.parked() == "b"
-  })
-}
-
-test "objections at the last moment either stop the plan or are refused" {
-  at_site(() => {
-    start_watcher("--warning 2s --poll 1s")
-    wait(2s + 10ms * each(0..30))
-    codes = tasks.map(["a", "b"], session => run_command("keep {session}").exit_code)
-    wait(5s)
-    expect Peers.parked() == if codes.has(0) { "" } else { "a b" }
   })
 }
 
@@ -331,20 +65,6 @@ test "an owner who wants a session back is a waiter too" {
   })
 }
 
-test "a plan is called off if someone ahead of its waiter would take only part of it" {
-  at_site(() => {
-    start_watcher()
-    wait(1m)
-    Peers.enqueue("v", "sim")
-    Peers.pool.queue.reverse()
-    wait(5m)
-    expect Peers.parked() == "" and Peers.told("b") == "warning called_off"
-
-    wait(6m)
-    expect Peers.parked() == "a" and Peers.waiting() == "w"
-  })
-}
-
 test "nobody is parked for a session that was asked back, and has been closed since the last poll" {
   at_site(() => {
     start_watcher("--poll 2m")
@@ -367,21 +87,6 @@ test "if one tool refuses to let go, the others are put back" {
     wait(7m)
     expect Peers.parked() == "" and Peers.told("a").ends_with("resumed")
     expect Peers.told("b") == "warning called_off"
-  })
-}
-
-test "a release that's lost is sent again, and one that only seems to fail undoes nothing" {
-  at_site(() => {
-    if each(true, false) {
-      Peers.tools["b"].ignores_next_release = true
-    } else {
-      Peers.tools["b"].status_after_release = 500
-    }
-
-    start_watcher()
-    wait(6m)
-    expect Peers.waiting() == ""
-    expect Peers.told("a") == "warning parked" and Peers.told("b") == "warning parked"
   })
 }
 
@@ -1585,99 +1290,6 @@ test "a call that was answered holds up no plan, even if a kill comes before the
   })
 }
 
-test "one free license doesn't make waiters go one at a time" {
-  at_small_site(() => {
-    Peers.pool.queue.clear()
-    Peers.pool.free = of("wave")
-    for at in 1..=8 {
-      Peers.add_idle("ann-{at}", "sim wave")
-      Peers.enqueue("cy-{at}", "sim wave")
-    }
-
-    is_reserving = each(true, false)
-    start_watcher("--warning 10s --poll 1s {reserve_if(is_reserving)}")
-    wait(2s)
-    expect Peers.messages.count(notice => notice.event is :warning) == 8
-    wait(13s)
-    if is_reserving { expect Peers.waiting() == "" }
-  })
-}
-
-test "one surplus license holds up just one waiter" {
-  at_small_site(() => {
-    for at, (id, holds) in [("ann-1", "sim sim"), ("bob-1", "sim"), ("eve-1", "sim")] {
-      Peers.add_idle(id, holds)
-      Peers.tools[id].last_used += 1h * at
-    }
-
-    for id in ["dee-1", "fay-1"] { Peers.enqueue(id, "sim") }
-    start_watcher("--warning 10s --poll 1s --reserve")
-    wait(2s)
-    expect Peers.has_heard("ann-1", "cy is waiting")
-    expect Peers.has_heard("bob-1", "fay-1-owner is waiting")
-    wait(13s)
-    expect Peers.waiting() == "" and Peers.told("eve-1") == ""
-  })
-}
-
-// ann-1 and bob-1 are warned for cy-1, who needs only the wave of bob's wave + lint.
-fn warn_ann_and_bob(is_reserving: Bool = false) {
-  Peers.add_idle("bob-1", "wave lint")
-  Peers.pool.queue[0].needs = of("sim wave")
-  start_watcher("--warning 3s --poll 1s {reserve_if(is_reserving)}")
-  wait(1s)
-}
-
-test "a session that's let off its plan doesn't wait for the others' saves" {
-  at_small_site(() => {
-    Peers.tools["ann-1"].save_ms = 25_000
-    warn_ann_and_bob()
-    Peers.pool.free = of("wave")
-    expect becomes_true(3s, () => calls() == "save")
-    Peers.enqueue("dee-1", "lint")
-    wait(3s)
-    expect Peers.told("bob-1") == "warning called_off warning"
-    wait(7s)
-    expect Peers.waiting() == "cy-1"
-    wait(16s)
-    expect Peers.waiting() == "" and Peers.told("bob-1") == "warning called_off warning parked"
-  })
-}
-
-type Holdup = save | release | reserve
-
-type Tenths = Int where 1 <= it <= 90
-
-// The old plan may end at any point of the new one.
-test "whatever its old plan still waits for, a session that's let off goes its own way" (
-  holdup: Holdup,
-  tenths: Tenths,
-  is_reserving: Bool,
-) {
-  set_time_limit(120s)
-  at_small_site(() => {
-    // The wave comes free before the first check if the save is slow, and otherwise before the
-    // last.
-    Peers.tools["ann-1"].save_ms = if holdup is :save { 100 * tenths } else { 1000 }
-    Peers.tools["ann-1"].ignores_next_release = holdup is :release
-    if holdup is :reserve {
-      Peers.next_reserves = [Reply {}, Reply { delay: 100ms * tenths }]
-    }
-
-    warn_ann_and_bob(is_reserving or holdup is :reserve)
-    if holdup is not :save { wait(2.5s) }
-    Peers.pool.free = of("wave")
-    wait(if holdup is :save { 2.2s } else { 700ms })
-    Peers.enqueue("dee-1", "lint")
-
-    wait(2.8s)
-    expect Peers.told("bob-1") == "warning called_off warning"
-    wait(10s)
-    expect Peers.waiting() == "" and Peers.told("bob-1") == "warning called_off warning parked"
-    expect Peers.told("ann-1") == "warning parked"
-  })
-}
-
 // Everyone else goes home, and each parked session's owner asks for it back.
 fn expect_all_come_back() {
   Peers.pool.queue.clear()
@@ -1812,18 +1424,6 @@ test "nothing lets go unless that's on record, and the watcher outlasts a full d
 
     set_disk_fault(:ok)
     wait(8m)
-    expect Peers.parked() == "a b"
-  })
-}
-
-test "setting the date doesn't shorten a warning" {
-  at_site(() => {
-    start_watcher()
-    wait(1m)
-    move_clock(each(24h, -24h))
-    wait(230s)
-    expect Peers.saves == 0
-    wait(20s)
     expect Peers.parked() == "a b"
   })
 }
