@@ -1,8 +1,8 @@
 // What all the commands share. The other tests of the whole program are in scenarios/, by subject.
 import unix
 import server/scenarios {
-  CommandResult, HostProcess, Peers, becomes_true, power_loss, read_file, run_command,
-  set_disk_fault, set_peer, wait, write_file,
+  CommandResult, Peers, becomes_true, power_loss, read_file, run_command, set_disk_fault, set_peer,
+  wait, write_file,
 }
 import ./helpers { of }
 import ./survey { Waiter }
@@ -11,7 +11,7 @@ import ./scenarios/setup {
   leave_stray, park_ann, quick_options, refusal, reserve_if, restart, start_watcher, status_rows,
   warn_ann,
 }
-import ./scenarios/site { Reply, Restore, Site }
+import ./scenarios/site { Reply, Site }
 
 with scenarios
 with Peers = Site {}
@@ -22,324 +22,6 @@ test "only one watcher runs at a time" {
     wait(1s)
     expect run_command("watch")
       == CommandResult { exit_code: 1, stderr: "reclaimer: another reclaimer is watching data\n" }
-  })
-}
-
-test "a parked session is resumed on request, once its licenses are free" {
-  at_site(() => {
-    start_watcher()
-    wait(6m)
-    expect run_command("resume a")
-      == CommandResult { stdout: "Session a will be resumed as soon as its licenses are free.\n" }
-    wait(5m)
-    expect Peers.parked() == "a b"
-
-    Peers.check_in("w")
-    wait(1m)
-    expect Peers.parked() == "b" and Peers.told("a") == "warning parked resumed"
-    expect run_command("resume a")
-      == CommandResult { exit_code: 1, stderr: "reclaimer: no such session is parked\n" }
-  })
-}
-
-test "an owner who resumes before the service has freed anything hears that it's running again" {
-  at_site(() => {
-    Peers.tools["b"].lingers = true
-    start_watcher()
-    wait(6m)
-    _ = run_command("resume b")
-    wait(1m)
-    expect Peers.told("b") == "warning parked resumed"
-  })
-}
-
-test "an owner who wants a session back is a waiter too" {
-  at_site(() => {
-    start_watcher()
-    wait(6m)
-    Peers.add_idle("d", "sim")
-    _ = run_command("resume a")
-    wait(6m)
-    expect Peers.parked() == "b d" and Peers.told("d") == "warning parked"
-  })
-}
-
-test "nobody is parked for a session that was asked back, and has been closed since the last poll" {
-  at_site(() => {
-    start_watcher("--poll 2m")
-    wait(7m)
-    Peers.add_idle("d", "sim")
-    _ = run_command("resume a")
-    wait(330s)
-    expect Peers.told("d") == "warning" and Peers.parked() == "a b"
-
-    Peers.tools.swap_remove("a")
-    wait(2m)
-    expect Peers.parked() == "b" and Peers.told("d") == "warning called_off"
-  })
-}
-
-test "the owner hears of a session that can't be restored, and may ask again after a restart" {
-  at_site(() => {
-    watcher = start_watcher()
-    wait(6m)
-    Peers.check_in("w")
-    Peers.tools["a"].cannot_restore = true
-    _ = run_command("resume a")
-    wait(2m)
-    expect Peers.told("a") == "warning parked not_resumed"
-
-    watcher.signal(:term)
-    expect watcher.wait_for_exit(1s) == 143
-    Peers.tools["a"].cannot_restore = false
-    expect run_command("resume a").stderr
-      == "reclaimer: that needs the watcher, which isn't running\n"
-    start_watcher()
-    wait(1m)
-    expect Peers.parked() == "b"
-  })
-}
-
-// a and d, with one sim each, are parked and asked back in that order. One sim comes free.
-fn compete_for_one_license() -> ignorable HostProcess {
-  Peers.add_idle("d", "sim")
-  Peers.enqueue("x", "sim")
-  watcher = start_watcher("--save-timeout 1m")
-  wait(6m)
-  expect Peers.parked() == "a b d"
-
-  for id in ["a", "d"] { expect run_command("resume {id}").exit_code == 0 }
-  Peers.check_in("x")
-  watcher
-}
-
-test "a resume that fails, hangs or does nothing holds up nobody, and its owner is told once" {
-  at_site(() => {
-    botch: (u16, Int) = each((500, 0), (409, 0), (200, 90_000), (200, 0))
-    Peers.tools["a"].botches_resume = botch
-    compete_for_one_license()
-    wait(3m)
-    expect Peers.parked() == "a b" and Peers.told("d") == "warning parked resumed"
-    expect Peers.told("a") == "warning parked not_resumed"
-    expect run_command("status").stdout
-      .contains("a-0.chk; waiting to resume, after a failed try; nobody will be parked for it\n")
-
-    // The request stands, however often it fails.
-    Peers.check_in("w")
-    wait(5m)
-    Peers.tools["a"].botches_resume = none
-    wait(2m)
-    expect Peers.parked() == "b" and Peers.told("a") == "warning parked not_resumed resumed"
-  })
-}
-
-test "a resume that a kill cuts off counts as a failed try" {
-  at_site(() => {
-    Peers.tools["a"].botches_resume = (200, 90_000)
-    watcher = compete_for_one_license()
-    wait(30s)
-    expect Peers.parked() == "a b d"
-
-    kill(watcher)
-    start_watcher(quick_options)
-    wait(5s)
-    expect Peers.parked() == "a b" and Peers.told("a") == "warning parked not_resumed"
-  })
-}
-
-test "a session's resumes and its messages don't hold each other up" {
-  at_site(() => {
-    Peers.tools["a"].botches_resume = (500, 0)
-    start_watcher()
-    wait(6m)
-    Peers.check_in("w")
-    Peers.tools["a"].is_unreachable = true
-    _ = run_command("resume a")
-    wait(2m)
-
-    if each(true, false) {
-      Peers.tools["a"].is_unreachable = false
-      wait(1m)
-      expect Peers.parked() == "a b"
-        and Peers.messages.last()?.text
-          == "The tool was asked to restore your session a, which was saved as a-0.chk, but hasn't done so. It will be asked again, though other sessions may go first, and nobody will be parked for it. To ask again, run: reclaimer resume a"
-    } else {
-      Peers.tools["a"].botches_resume = none
-      wait(1m)
-      expect Peers.parked() == "b" and Peers.told("a") == "warning parked"
-    }
-  })
-}
-
-// a is parked and asked back, and its tool has listed it as running for all but the last 20 s or so
-// of a restore that will end with this status.
-fn begin_restore(status: u16) {
-  start_watcher()
-  wait(6m)
-  Peers.tools["a"].next_restore = Restore { time: 155s, status }
-  _ = run_command("resume a")
-  Peers.check_in("w")
-  wait(140s)
-  expect Peers.parked() == "b" and Peers.told("a") == "warning parked"
-}
-
-test "a session whose restore ends in a 422 can be asked for again" {
-  at_site(() => {
-    begin_restore(422)
-    expect run_command("status").stdout
-      .contains("a  being restored; saved as a-0.chk; waiting to resume\n")
-    expect run_command("keep a").exit_code == 1
-
-    wait(2m)
-    expect Peers.parked() == "a b" and Peers.told("a") == "warning parked not_resumed"
-    expect run_command("resume a").exit_code == 0
-
-    wait(1m)
-    expect Peers.parked() == "b" and Peers.told("a") == "warning parked not_resumed resumed"
-    expect run_command("report").stdout.ends_with("Sessions parked: 2\n")
-  })
-}
-
-test "a restore is judged after its answer, and tried again if it failed" {
-  at_site(() => {
-    (status, news): (u16, Str) = each((200, "resumed"), (500, "not_resumed resumed"))
-    begin_restore(status)
-    wait(2m)
-    expect Peers.parked() == "b" and Peers.told("a") == "warning parked {news}"
-    expect run_command("report").stdout.ends_with("Sessions parked: 2\n")
-  })
-}
-
-test "a restore that outlasts its call's timeout, or the watcher, is taken to have worked" {
-  at_site(() => {
-    watcher = start_watcher("--save-timeout 1m")
-    wait(6m)
-    Peers.tools["a"].next_restore = Restore { time: 9m, status: 200 }
-    _ = run_command("resume a")
-    Peers.check_in("w")
-    wait(50s)
-    expect Peers.told("a") == "warning parked"
-
-    if each(true, false) {
-      kill(watcher)
-      start_watcher(quick_options)
-    }
-
-    wait(45s)
-    expect Peers.told("a") == "warning parked resumed"
-  })
-}
-
-test "a full disk during a message doesn't end the wait for a restore" {
-  at_site(() => {
-    start_watcher()
-    wait(1m)
-    Peers.tools["a"].is_unreachable = true
-    wait(305s)
-
-    // The `parked` message goes out beside the resume, and its delivery can't be recorded.
-    Peers.tools["a"].is_unreachable = false
-    Peers.tools["a"].message_ms = 5000
-    Peers.tools["a"].next_restore = Restore { time: 1m, status: 422 }
-    _ = run_command("resume a")
-    Peers.check_in("w")
-    expect becomes_true(20s, () => Peers.parked() == "b")
-    set_disk_fault(:full)
-    wait(7s)
-    set_disk_fault(:ok)
-    wait(2m)
-    expect Peers.told("a").ends_with("parked not_resumed")
-    expect run_command("resume a").exit_code == 0
-  })
-}
-
-fn newcomer_takes_sim(id: Str) {
-  Peers.enqueue(id, "sim")
-  Peers.serve()
-  expect Peers.waiting() == ""
-}
-
-// Every resume of a gets a 500. u0 has been parked for it, and a newcomer has taken that license.
-// u1 and u2 are idle too.
-fn ask_back_broken_session() -> ignorable HostProcess {
-  watcher = start_watcher(quick_options)
-  wait(1m)
-  for at in 0..3 {
-    Peers.add_idle("u{at}", "sim")
-    Peers.tools["u{at}"].last_used += 1h * at
-  }
-
-  Peers.tools["a"].botches_resume = (500, 0)
-  _ = run_command("resume a")
-  wait(2m)
-  newcomer_takes_sim("n0")
-  wait(2m)
-  expect Peers.parked() == "a b u0" and Peers.told("a") == "warning parked not_resumed"
-  watcher
-}
-
-test "nobody else is parked for a session whose resume has failed, but it's still tried" {
-  at_site(() => {
-    restart(ask_back_broken_session())
-    wait(2m)
-    expect Peers.told("u1") == "" and Peers.told("u2") == ""
-    expect run_command("status").stdout
-      .contains("a-0.chk; waiting to resume, after a failed try; nobody will be parked for it\n")
-
-    Peers.tools["a"].botches_resume = none
-    Peers.check_in("w")
-    wait(1m)
-    expect Peers.parked() == "b u0" and Peers.told("a") == "warning parked not_resumed resumed"
-  })
-}
-
-test "asking again makes a session a waiter until its next failed try" {
-  at_site(() => {
-    watcher = ask_back_broken_session()
-    expect run_command("resume a").exit_code == 0
-    expect run_command("status").stdout.contains("a-0.chk; waiting to resume, after a failed try\n")
-    if each(true, false) { restart(watcher) }
-    wait(2m)
-    newcomer_takes_sim("n1")
-    wait(2m)
-    expect Peers.parked() == "a b u0 u1" and Peers.told("u2") == ""
-    expect Peers.told("a") == "warning parked not_resumed not_resumed"
-  })
-}
-
-test "a failed try calls off the plan for its session, even if no poll comes before the last check" {
-  at_site(() => {
-    start_watcher("--warning 20s --poll 2m")
-    wait(3m)
-    Peers.add_idle("d", "sim")
-    Peers.tools["d"].save_ms = 20_000
-
-    // The call is made at the next poll, and d is warned at the one after. It fails during d's
-    // warning, or during its save.
-    delay_ms = each(130_000, 150_000)
-    Peers.tools["a"].botches_resume = (500, delay_ms)
-    _ = run_command("resume a")
-    Peers.check_in("w")
-    wait(2m)
-    newcomer_takes_sim("n0")
-    wait(8m)
-    expect Peers.parked() == "a b" and Peers.told("d") == "warning called_off"
-    expect Peers.saves == if delay_ms < 140_000 { 2 } else { 3 }
-  })
-}
-
-test "a session whose first resume call is still unanswered may have someone parked for it" {
-  at_site(() => {
-    start_watcher()
-    wait(6m)
-    Peers.add_idle("d", "sim")
-    Peers.tools["a"].botches_resume = (500, 540_000)
-    _ = run_command("resume a")
-    Peers.check_in("w")
-    wait(20s)
-    newcomer_takes_sim("n0")
-    wait(6m)
-    expect Peers.parked() == "a b d"
   })
 }
 
@@ -753,62 +435,6 @@ test "a cancel that was answered before a restart holds up no plan that's agreed
     expect_agrees("ann-1")
     wait(2s)
     expect calls() == "unreserve save reserve release"
-  })
-}
-
-test "a list that lags behind a 422 neither loses the way back nor says that the resume worked" {
-  at_small_site(() => {
-    park_ann()
-    Peers.tools["ann-1"].next_restore = Restore { time: 2s, status: 422, lag: 2s }
-    _ = run_command("resume ann-1")
-    wait(7s)
-    expect calls() == "save release resume"
-    expect_ann_comes_back_only_if_asked()
-    expect Peers.told("ann-1") == "warning parked not_resumed resumed"
-  })
-}
-
-test "a restore that fails after a restarted watcher has seen it running can be asked for again" {
-  at_small_site(() => {
-    var watcher = park_ann()
-    Peers.tools["ann-1"].next_restore = Restore { time: 10s, status: 422, lag: 2s }
-    _ = run_command("resume ann-1")
-    for _ in 0..each(1, 2) {
-      wait(3s)
-      watcher = restart(watcher)
-    }
-
-    wait(12s)
-    expect calls() == "save release resume"
-    expect Peers.told("ann-1") == "warning parked resumed not_resumed"
-    expect_ann_comes_back_only_if_asked()
-  })
-}
-
-test "one stale list doesn't lose the way back" {
-  at_small_site(() => {
-    park_ann()
-    Peers.is_next_list_stale = true
-    wait(3s)
-    expect calls() == "save release" and Peers.told("ann-1") == "warning parked resumed not_resumed"
-    expect_ann_comes_back_only_if_asked()
-  })
-}
-
-test "a resumed session counts as running at once, and is forgotten after the --save-timeout" {
-  at_small_site(() => {
-    park_ann("--save-timeout 5s")
-    _ = run_command("resume ann-1")
-    expect becomes_true(2.1s, () => Peers.told("ann-1") == "warning parked resumed")
-    expect not run_command("status").stdout.contains("parked")
-    expect run_command("keep ann-1") is CommandResult { exit_code: 0, stderr: "", .. }
-    expect run_command("resume ann-1").exit_code == 1
-
-    wait(10s)
-    Peers.tools["ann-1"].is_parked = true
-    wait(5s)
-    expect Peers.told("ann-1") == "warning parked resumed"
-    expect run_command("resume ann-1").exit_code == 1
   })
 }
 
