@@ -15,6 +15,16 @@ test "only one watcher runs at a time" {
   })
 }
 
+test "a duration in an option is from 100ms to a year" {
+  at_site(() => {
+    start_watcher()
+    wait(1s)
+    (time, exit_code): (Str, Int) = each(("100ms", 0), ("8760h", 0), ("99ms", 2), ("8761h", 2))
+    expect run_command("keep a --for {time}").exit_code == exit_code
+    expect run_command("watch --poll 99ms").exit_code == 2
+  })
+}
+
 test "a missing or damaged ledger is reported, and never replaced" {
   at_site(() => {
     expect run_command(each("status", "report", "keep a", "agree a", "resume a")).exit_code == 1

@@ -3,6 +3,7 @@ import tasks
 import server/scenarios {
   CommandResult, HostProcess, Peers, becomes_true, read_file, run_command, wait,
 }
+import ../helpers { of }
 import ./setup {
   at_larger_site, at_site, at_small_site, calls, expect_agrees, kill, reserve_if, start_watcher,
   status_rows, warn_ann,
@@ -142,6 +143,20 @@ test "one owner's agreement takes none of another's time" {
     expect Peers.saves == 0
     wait(5s)
     expect Peers.parked() == "a b"
+  })
+}
+
+test "an owner with two sessions in a plan has to agree for each" {
+  at_small_site(() => {
+    Peers.add_idle("ann-2", "wave")
+    for id in ["ann-1", "ann-2"] { Peers.tools[id].owner = "ann" }
+    Peers.pool.queue[0].needs = of("sim wave")
+    warn_ann()
+    expect_agrees("ann-1")
+    wait(3s)
+    expect Peers.saves == 0
+    expect_agrees("ann-2")
+    expect becomes_true(2s, () => Peers.waiting() == "")
   })
 }
 

@@ -1,7 +1,7 @@
 // The `keep` command.
 import tasks
 import server/scenarios { CommandResult, Peers, run_command, wait }
-import ./setup { at_site, start_watcher }
+import ./setup { at_site, at_small_site, start_watcher }
 import ./site { Site }
 
 with scenarios
@@ -30,6 +30,22 @@ test "an objection that runs out before the next poll still cancels the plan" {
     expect run_command("keep b --for 1s").exit_code == 0
     wait(5m)
     expect Peers.saves == 0 and Peers.told("b") == "warning called_off warning"
+  })
+}
+
+test "a later objection replaces an earlier one's time, even with a shorter one" {
+  at_small_site(() => {
+    Peers.pool.queue.clear()
+    start_watcher("--warning 3s --poll 1s")
+    wait(500ms)
+    for time in ["2h", "2s"] { expect run_command("keep ann-1 --for {time}").exit_code == 0 }
+    Peers.enqueue("cy-1", "sim")
+    wait(2s)
+    expect Peers.messages.is_empty()
+    wait(1s)
+    expect Peers.told("ann-1") == "warning" and Peers.waiting() == "cy-1"
+    wait(3s)
+    expect Peers.waiting() == ""
   })
 }
 

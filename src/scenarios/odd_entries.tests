@@ -1,6 +1,8 @@
 // Sessions whose entries in the tools' list can't be read.
-import server/scenarios { Peers, run_command, wait }
-import ./setup { at_small_site, expect_ann_comes_back_only_if_asked, park_ann, status_rows }
+import server/scenarios { CommandResult, HostProcess, Peers, run_command, wait }
+import ./setup {
+  at_small_site, expect_ann_comes_back_only_if_asked, park_ann, restart, status_rows,
+}
 import ./site { Site }
 
 with scenarios
@@ -12,6 +14,10 @@ fn garble_each_way(id: Str) {
   Peers.tools[id].garbling = garbling
 }
 
+fn times_named(watcher: HostProcess, id: Str) -> Int {
+  watcher.stderr().lines().count(line => line.contains(id))
+}
+
 test "an odd entry affects only its own session, which the status and the log name" {
   at_small_site(() => {
     Peers.add_idle("odd-1", "sim")
@@ -21,11 +27,35 @@ test "an odd entry affects only its own session, which the status and the log na
     expect status_rows().has("odd-1  the tools' entry can't be read")
     expect_ann_comes_back_only_if_asked()
     expect Peers.told("odd-1") == ""
-    expect watcher.stderr().lines().count(line => line.contains("odd-1")) == 1
+    expect times_named(watcher, "odd-1") == 1
 
     Peers.tools["odd-1"].garbling = none
     wait(2s)
     expect not run_command("status").stdout.contains("odd-1")
+  })
+}
+
+test "an odd session can't be kept, and is logged each time that it turns odd and after a restart" {
+  at_small_site(() => {
+    Peers.add_idle("odd-1", "lint")
+    garble_each_way("odd-1")
+    watcher = park_ann()
+    expect run_command("keep odd-1") == CommandResult {
+      exit_code: 1,
+      stderr: "reclaimer: no such session was there at the last poll\n",
+    }
+
+    expect times_named(watcher, "odd-1") == 1
+
+    garbling = Peers.tools["odd-1"].garbling.take()
+    wait(3s)
+    Peers.tools["odd-1"].garbling = garbling
+    wait(3s)
+    expect times_named(watcher, "odd-1") == 2
+
+    next_watcher = restart(watcher)
+    wait(3s)
+    expect times_named(next_watcher, "odd-1") == 1
   })
 }
 

@@ -32,6 +32,17 @@ test "nobody is warned before the --idle time has passed" {
   })
 }
 
+test "a waiter's own idle session may be parked for it" {
+  at_small_site(() => {
+    Peers.add_idle("ann-1", "wave")
+    Peers.add_idle("cy-old", "sim")
+    Peers.tools["cy-old"].owner = "cy"
+    start_watcher()
+    wait(6m)
+    expect Peers.told("cy-old") == "warning parked" and Peers.waiting() == ""
+  })
+}
+
 test "setting the date doesn't shorten a warning" {
   at_site(() => {
     start_watcher()

@@ -1,8 +1,10 @@
 // The `resume` command, and restores that take time.
-import server/scenarios { CommandResult, Peers, becomes_true, run_command, set_disk_fault, wait }
+import server/scenarios {
+  CommandResult, Peers, becomes_true, move_clock, run_command, set_disk_fault, wait,
+}
 import ./setup {
   at_site, at_small_site, calls, expect_ann_comes_back_only_if_asked, kill, park_ann, quick_options,
-  restart, start_watcher,
+  restart, start_watcher, status_rows,
 }
 import ./site { Restore, Site }
 
@@ -60,6 +62,31 @@ test "nobody is parked for a session that was asked back, and has been closed si
     Peers.tools.swap_remove("a")
     wait(2m)
     expect Peers.parked() == "b" and Peers.told("d") == "warning called_off"
+  })
+}
+
+test "a parked session is forgotten a week after the tools stop listing it, and not before" {
+  at_small_site(() => {
+    park_ann()
+    move_clock(24h * 5)
+    tool = Peers.tools.swap_remove("ann-1") else panic("it's listed")
+    wait(2s)
+
+    is_remembered = each(true, false)
+    move_clock(24h * if is_remembered { 6 } else { 8 })
+    wait(2s)
+    expect status_rows()
+      == if is_remembered {
+        ["ann-1  no longer listed by the tools; saved as ann-1-0.chk"]
+      } else {
+        ["No session is warned, parked or kept."]
+      }
+
+    Peers.tools["ann-1"] = tool
+    wait(2s)
+    expect run_command("resume ann-1").exit_code == if is_remembered { 0 } else { 1 }
+    wait(2s)
+    expect Peers.parked() == if is_remembered { "" } else { "ann-1" }
   })
 }
 

@@ -13,6 +13,7 @@ import ../survey { Pool, Session, Waiter }
 pub data Restore { time: Duration, status: u16, lag: Duration = 0s }
 
 pub data Tool {
+  owner: Text,
   uses: Licenses,
   is_parked: Bool = false,
   activity: Int = 0,
@@ -56,7 +57,6 @@ pub data Reply {
   done_after: Duration? = none,
 }
 
-// Session "a" belongs to "a-owner".
 pub shared type Site {
   pub warning: Duration = 5m,
   pub pool: Pool = Pool { free: Map(), held: Map(), queue: [] },
@@ -82,9 +82,10 @@ pub shared type Site {
   pub now: Moment = Moment.epoch(),
 }
 
-// Adds a session that has been idle for a day, and the licenses that it holds.
+// Adds a session that has been idle for a day, and the licenses that it holds. Session "a" belongs
+// to "a-owner".
 pub fn Site.add_idle(edit self, id: Str, holds: Str) {
-  @tools[id] = Tool { uses: of(holds) }
+  @tools[id] = Tool { owner: "{id}-owner", uses: of(holds) }
   @pool.held[id] = of(holds)
 }
 
@@ -237,7 +238,7 @@ pub Site is Peers {
 fn Site.list_sessions(self) -> Text {
   entries = @tools.map((id, tool) => {
     var entry = json.encode(Session {
-      owner: "{id}-owner",
+      owner: tool.owner,
       state: if tool.is_parked and not tool.is_listed_as_running { :parked } else { :running },
       idle_seconds: u32((@now - tool.last_used).seconds()),
       activity: tool.activity,
@@ -251,8 +252,8 @@ fn Site.list_sessions(self) -> Text {
 }
 
 fn Site.message(edit self, notice: Notice) -> FakeResponse {
-  expect notice.to == "{notice.session}-owner"
   edit tool = @tools[notice.session]
+  expect notice.to == tool.owner
   if tool.is_unreachable {
     return FakeResponse { status: 404, delay_ms: tool.message_ms }
   }
