@@ -1,4 +1,6 @@
-import ./helpers { blocked, first_plan, of, park, round_of, start, survey_of, with_plan }
+import ./helpers {
+  Lot, blocked, checkpoints, first_plan, of, park, round_of, start, survey_of, with_plan,
+}
 import ./survey { Pool }
 
 fn expect_called_off(survey: Survey, obstacle: Obstacle) {
@@ -66,16 +68,7 @@ test "a newcomer who's ahead for only part of the warning doesn't stop a plan" {
   expect ledger.confirm(first_plan(), blocked(), start).size == 2
 
   // But one who arrives during the saves does.
-  checkpoints: Map<Text, Text> = Map.of_pairs([("a", "a.chk"), ("b", "b.chk")])
-  expect ledger.commit(first_plan(), checkpoints, overtaken, start) fails :overtaken
-}
-
-table Lot | words: Str {
-  sim     | "sim"
-  wave    | "wave"
-  two     | "sim sim"
-  both    | "sim wave"
-  all_of  | "sim wave lint"
+  expect ledger.commit(first_plan(), checkpoints(), overtaken, start) fails :overtaken
 }
 
 type Lots = List<Lot> where it.size <= 4

@@ -9,6 +9,17 @@ pub fn of(words: Str) -> Licenses {
   counts
 }
 
+// What a session holds or needs in a drawn test. There are few, so that sessions often compete.
+pub table Lot       | words: Str {
+  sim               | "sim"
+  wave              | "wave"
+  two_sims          | "sim sim"
+  sim_and_wave      | "sim wave"
+  sim_and_lint      | "sim lint"
+  two_sims_and_wave | "sim sim wave"
+  one_of_each       | "sim wave lint"
+}
+
 // Each of `idle` and `queue` is a session's id and its licenses. Session "a" belongs to "a-owner",
 // and has been idle for an hour.
 pub fn survey_of(idle: [(Str, Str)], queue: [(Str, Str)], free: Str = "") -> Survey {

@@ -1,10 +1,12 @@
-import ./helpers { blocked, committed, first_plan, of, park, round_of, start, survey_of, with_plan }
+import ./helpers {
+  blocked, checkpoints, committed, first_plan, of, park, round_of, start, survey_of, with_plan,
+}
 import ./survey { Session }
 
 test "a commit releases only the members that are still needed" {
   var ledger = with_plan(), survey = blocked()
   survey.pool.free = of("sim")
-  expect ledger.commit(first_plan(), Map.of_pairs([("a", "a.chk"), ("b", "b.chk")]), survey, start)
+  expect ledger.commit(first_plan(), checkpoints(), survey, start)
     == [Release { session: "b", checkpoint: "b.chk", activity: 1 }]
   expect ledger.parkings.keys() == ["b"]
 }
@@ -12,12 +14,7 @@ test "a commit releases only the members that are still needed" {
 test "use during the save stops the commit" {
   var ledger = with_plan(), survey = blocked()
   survey.sessions["a"].activity = 2
-  expect ledger.commit(
-    first_plan(),
-    Map.of_pairs([("a", "a.chk"), ("b", "b.chk")]),
-    survey,
-    start,
-  ) fails :activity
+  expect ledger.commit(first_plan(), checkpoints(), survey, start) fails :activity
   expect ledger.parkings.is_empty()
 }
 

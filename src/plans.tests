@@ -1,4 +1,4 @@
-import ./helpers { blocked, checkpoints, committed, of, park, round_of, start, survey_of }
+import ./helpers { Lot, blocked, checkpoints, committed, of, park, round_of, start, survey_of }
 import ./licenses { totals }
 
 // As in "w: a b, x: c".
@@ -182,14 +182,6 @@ test "one call-off after another doesn't put a plan off for longer" {
 
   ledger.call_off(2, :interrupted)
   expect ledger.polled(survey) == "w: s1 s2"
-}
-
-table Lot | words: Str {
-  sim     | "sim"
-  wave    | "wave"
-  two     | "sim sim"
-  both    | "sim wave"
-  other   | "sim lint"
 }
 
 type Lots = List<Lot> where it.size <= 5

@@ -1,5 +1,7 @@
 import json
-import ./helpers { awaiting, blocked, committed, handed_over, of, park, round_of, start, survey_of }
+import ./helpers {
+  Lot, awaiting, blocked, committed, handed_over, of, park, round_of, start, survey_of,
+}
 import ./survey { Session }
 
 // a and b have been asked to give up one sim license each.
@@ -398,17 +400,10 @@ test "a session has a plan only if it was asked for since its last failed try" (
   }
 }
 
-table Bundle | words: Str {
-  sim        | "sim"
-  wave       | "wave"
-  both       | "sim wave"
-  large      | "sim sim wave"
-}
-
-data Returner { needs: Bundle, can_resume: Bool, asked_at_second: u8? }
+data Returner { needs: Lot, can_resume: Bool, asked_at_second: u8? }
 type Returners = List<Returner> where it.size <= 5
 
-test "no license stays free that a session could come back with" (team: Returners, free: Bundle) {
+test "no license stays free that a session could come back with" (team: Returners, free: Lot) {
   var ledger = Ledger {}, survey = survey_of([], [], free.words)
   for at, one in team {
     survey.sessions["{at}"] = Session {

@@ -1,7 +1,4 @@
-import ./helpers {
-  blocked, checkpoints, first_plan, handed_over, of, park, round_of, start, survey_of, with_plan,
-}
-import ./ledger { Ledger }
+import ./helpers { blocked, of }
 
 fn client() -> web.Client { web.Client { site: web.site("https://site.example") } }
 
@@ -62,24 +59,24 @@ fn read_back(pool: Pool, sessions: Str) -> Survey {
   with Http = edit http { services().survey() }
 }
 
-table Field    | value: Str {
-  owner        | `"ann"`
-  state        | `"running"`
-  idle_seconds | "86400"
-  activity     | "1"
+pub table Field | value: Str {
+  owner         | `"ann"`
+  state         | `"running"`
+  idle_seconds  | "86400"
+  activity      | "1"
 }
 
 // No field may have any of these values.
-table Junk | value: Str {
-  null     | "null"
-  flag     | "true"
-  fraction | "-1.5"
-  huge     | "1e999"
-  list     | "[[]]"
-  repeat   | `{"a": 1, "a": 2}`
+pub table Junk | value: Str {
+  null         | "null"
+  flag         | "true"
+  fraction     | "-1.5"
+  huge         | "1e999"
+  list         | "[[]]"
+  repeat       | `{"a": 1, "a": 2}`
 }
 
-type Flaw = wrong(Field, Junk) | left_out(Field) | repeated(Field) | replaced(Junk)
+pub type Flaw = wrong(Field, Junk) | left_out(Field) | repeated(Field) | replaced(Junk)
 
 fn Flaw.entry(self) -> Text {
   var fields = Field.all.map(field => "\"{field.name}\": {field.value}")
@@ -94,7 +91,7 @@ fn Flaw.entry(self) -> Text {
 }
 
 // What's read from services that answer as in this survey, but for a flaw in one entry.
-fn with_flaw(survey: Survey, odd: Str, flaw: Flaw) -> Survey {
+pub fn with_flaw(survey: Survey, odd: Str, flaw: Flaw) -> Survey {
   entries = survey.sessions.map((id, session) => {
     "\"{id}\": {if id == odd { flaw.entry() } else { json.encode(session) }}"
   })
@@ -104,58 +101,4 @@ fn with_flaw(survey: Survey, odd: Str, flaw: Flaw) -> Survey {
 
 test "a list that's wrong as a whole is refused" {
   expect read_back(blocked().pool, each("[]", "null", `"none"`, `{"a": {"owner": }}`)) fails _
-}
-
-test "whatever is wrong with an entry, its session isn't chosen or cleared" (flaw: Flaw) {
-  var ledger = Ledger {}
-  survey = with_flaw(survey_of([("a", "sim"), ("b", "sim")], [("w", "sim")]), "a", flaw)
-  expect ledger.review(round_of(survey, busy: [])) is [job] and job.sessions() == ["b"]
-
-  ledger = with_plan()
-  expect ledger.commit(
-    first_plan(),
-    checkpoints(),
-    with_flaw(blocked(), "a", flaw),
-    start,
-  ) fails :session_gone
-}
-
-test "a plan goes on without an odd member that it no longer needs" (flaw: Flaw) {
-  var ledger = with_plan(), survey = with_flaw(blocked(), "a", flaw)
-  survey.pool.free = of("sim")
-  _ = ledger.review(round_of(survey))
-  expect ledger.commit(first_plan(), checkpoints(), survey, start) is [Release { session: "b", .. }]
-  expect ledger.outbox["a"].event is :called_off
-}
-
-test "an odd session keeps its checkpoint, request and message, and holds up no resume" (
-  flaw: Flaw,
-) {
-  var ledger = handed_over(), survey = survey_of([("a", ""), ("b", "")], [])
-  ledger.parkings["b"].licenses = of("sim")
-  for id in ["a", "b"] { park(edit survey, id) }
-  _ = ledger.review(round_of(survey))
-  for at, id in ["a", "b"] { ledger.request_resume(id, start + 1s * at) }
-
-  survey.pool.free = of("sim")
-  for time in [1m, 1000h] {
-    jobs = ledger.review(round_of(with_flaw(survey, "a", flaw), [], start + time))
-    expect jobs is [:resume(Resume { session: "b", .. }, _), :deliver(Notice { session: "a", .. })]
-  }
-
-  // Its week of being unlisted starts only now.
-  _ = ledger.review(round_of(survey_of([], []), [], start + 2000h))
-  expect ledger.review(round_of(survey, [], start + 2001h))[0]
-    is :resume(Resume { session: "a", checkpoint: "a.chk" }, _)
-}
-
-test "an odd session that was taken to be running keeps its checkpoint too" (flaw: Flaw) {
-  var ledger = handed_over(), parked = blocked()
-  park(edit parked, "a")
-  (odd, unlisted) = (with_flaw(parked, "a", flaw), survey_of([], []))
-  for at, survey in [parked, blocked(), unlisted, odd, odd, unlisted, parked] {
-    _ = ledger.review(round_of(survey, now: start + 1000h * at))
-  }
-
-  expect ledger.parkings["a"].checkpoint == "a.chk"
 }
