@@ -60,8 +60,8 @@ spec fn Ledger.margin(
 spec fn Ledger.is_just_enough(self, sessions: [Text], waiter: Str, survey: Survey) -> Bool {
   queue = @queue(survey)
   place = queue.find_where(other => other.session == waiter) else return false
-  is_asked_back =
-    is_shown_parked(waiter, survey) and @parkings.get(waiter)?.requested_at is not none
+  is_asked_back = is_shown_parked(waiter, survey)
+    and @parkings.get(waiter)?.return_state.request is some(:asked(_))
   (place < survey.pool.queue.size or is_asked_back)
     and (every kind: Text { @margin(sessions, queue, place, kind, survey) >= 0 })
     and every session in sessions {
@@ -232,9 +232,7 @@ pub fn Ledger.confirm(
 pub fn Ledger.call_off(edit self, number: Int, obstacle: Obstacle) {
   claim if (old self).plan(number) is some(ended) and ended.committed_at is not none {
     every member in ended.members {
-      if @parkings.get(member.session) is some(parking) {
-        parking.is_undone or parking.has_fallen_back
-      }
+      if @parkings.get(member.session) is some(parking) { parking.is_undone_or_fell_back() }
     }
   }
 
@@ -247,13 +245,13 @@ pub fn Ledger.call_off(edit self, number: Int, obstacle: Obstacle) {
   @abandon_reservation(number)
   for member in plan.members {
     // Its owner has been told that it's parked, and only they may have it resumed.
-    if @parkings.get(member.session)?.has_fallen_back == true { continue }
+    if @parkings.get(member.session)?.return_state.has_fallen_back() == true { continue }
 
     @called_off[member.session] = max_polls_put_off
     if plan.committed_at is none {
       @tell(notices.called_off(member.owner, member.session, obstacle))
     } else if @parkings.has(member.session) {  // Otherwise it's back in use, and its owner was told.
-      @parkings[member.session].is_undone = true
+      @parkings[member.session].return_state.undo()
       @tell(notices.undone(member.owner, member.session, obstacle))
     }
   }

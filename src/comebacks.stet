@@ -12,10 +12,10 @@ pub data Comeback {
 
 // The tools list it as running only because of a resume that got a 422.
 fn Parking.is_left_over(self, session: Session) -> Bool {
-  match @rejection {
-    none => false
-    some(:unconfirmed) => true
-    some(:confirmed) => session.activity == @activity  // Otherwise it was restored by hand.
+  match @return_state.latest_try {
+    :settled | :unjudged => false
+    :rejected => true
+    :rejection_confirmed => session.activity == @activity  // Otherwise it was restored by hand.
   }
 }
 
@@ -25,7 +25,7 @@ fn Ledger.begin_comeback(edit self, id: Str, parking: Parking, round: Round) {
     parking,
     since: round.now,
     is_known_to_have_failed: is_left_over
-      and parking.is_given_up
+      and parking.return_state.is_given_up()
       and not parking.may_have_missed_notice(),
   }
 
@@ -33,7 +33,7 @@ fn Ledger.begin_comeback(edit self, id: Str, parking: Parking, round: Round) {
   if is_left_over { return }
   if parking.was_seen_parked() {
     @tell(notices.resumed(parking.owner, id))
-  } else if not parking.is_undone {
+  } else if not parking.return_state.is_undone {
     @tell(notices.called_off(parking.owner, id, :activity))
   }
 }
@@ -89,8 +89,8 @@ fn Ledger.follow_comebacks(edit self, round: Round) {
   claim every id, parking in @parkings {
     (old @parkings).has(id)
       or (is_shown_parked(id, round.survey)
-        and parking.is_given_up
-        and not parking.is_wanted_back())
+        and parking.return_state.request is :given_up(_)
+        and not parking.return_state.is_undone)
   }
 
   earlier = replace(edit @comebacks, Map())
@@ -130,10 +130,9 @@ fn Ledger.fall_back(edit self, id: Str, comeback: Comeback, round: Round) {
     ..comeback.parking,
     stage: parked_stage(id, round.survey),
     since: round.now,
-    has_fallen_back: true,
   }
 
-  parking.give_up()
+  parking.return_state.fall_back()
   if not comeback.parking.was_seen_parked() { @history.count_parking(round.now) }
   if not comeback.is_known_to_have_failed { @tell(parking.parked_notice(id)) }
   @parkings[id] = parking

@@ -39,7 +39,9 @@ spec fn Handover.is_deserted(self, round: Round) -> Bool {
 // Each session that this plan parked is to be resumed, unless its tool can't restore it.
 spec fn is_given_back(plan: Int, parkings: Map<Text, Parking>) -> Bool {
   every _, parking in parkings {
-    if parking.plan == plan { parking.is_undone or parking.is_given_up }
+    if parking.plan == plan {
+      parking.return_state.is_undone or parking.return_state.request is :given_up(_)
+    }
   }
 }
 
@@ -83,8 +85,9 @@ fn Ledger.give_back(edit self, number: Int) {
   @abandon_reservation(number)
   var news = List<Notice>()
   for id, edit parking in @parkings {
-    if parking.plan != number or parking.is_undone or parking.is_given_up { continue }
-    parking.is_undone = true
+    state = parking.return_state
+    if parking.plan != number or state.is_undone or state.is_given_up() { continue }
+    parking.return_state.undo()
     news.push(notices.undone(parking.owner, id, :waiter_gone))
   }
 

@@ -23,7 +23,7 @@ fn completed() -> Ledger {
 // Reviews a poll, and returns the sessions that are to come back unasked.
 fn Ledger.undone_by(edit self, survey: Survey, now: Moment = start) -> Text {
   _ = @review(round_of(survey, now: now))
-  @parkings.filter((_, parking) => parking.is_undone).keys().sorted().join(" ")
+  @parkings.filter((_, parking) => parking.return_state.is_undone).keys().sorted().join(" ")
 }
 
 test "a plan is undone if its waiter leaves, whether or not it has been completed" {
@@ -56,7 +56,11 @@ test "a plan for a parked session isn't undone when its tool leaves the service'
   if each(true, false) {
     survey.sessions["w"] = Session { ..survey.sessions["a"], state: :parked }
   } else {
-    ledger.parkings["w"] = Parking { ..committed().parkings["a"], stage: :missing, plan: none }
+    ledger.parkings["w"] = Parking {
+      ..committed().parkings["a"],
+      stage: :missing(:unlisted),
+      plan: none,
+    }
   }
 
   _ = ledger.commit(first_plan(), checkpoints(), survey, start)

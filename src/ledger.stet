@@ -1,11 +1,12 @@
 // All that the reclaimer remembers, and the rules for changing it. Nothing here does any I/O.
-part plans, checks, reservations, parkings, comebacks, handovers, resuming, requests
+part plans, checks, reservations, parkings, saved_parking, comebacks, handovers, resuming, requests
 
 import json { Json }
 import ./choice { Holder }
 import ./hours { History }
 import ./licenses { Licenses, beyond, count, is_nothing, part_in }
 import ./notices { Notice, Obstacle }
+import ./return_state { LatestTry, Request, ReturnState, Setback, Turn }
 import ./survey { Session, Survey, Waiter }
 
 // The maps' keys are session ids.
@@ -184,7 +185,7 @@ pub fn Ledger.review(edit self, round: Round) -> List<Job> {
   claim every job in result {
     if job is :resume(resume, _) {
       @parkings.get(resume.session) is some(parking)
-        and parking.is_resuming
+        and parking.return_state.latest_try is :unjudged
         and parking.has_room(resume.session, round.survey)
         and parking.checkpoint == resume.checkpoint
     }
@@ -194,7 +195,7 @@ pub fn Ledger.review(edit self, round: Round) -> List<Job> {
   claim every id, was in old @parkings {
     if was.has_failed_to_resume(id, round) and is_shown_parked(id, round.survey) {
       @parkings.get(id) is some(parking) and every other, rival in old @parkings {
-        parking.turn > rival.turn or not @parkings.has(other)
+        parking.is_behind(rival) or not @parkings.has(other)
       }
     }
   }
@@ -240,7 +241,7 @@ pub fn Ledger.review(edit self, round: Round) -> List<Job> {
   prove every id, was in old @parkings {
     if was.has_failed_to_resume(id, round) and is_shown_parked(id, round.survey) {
       @parkings.get(id) is some(parking) and every other, rival in old @parkings {
-        parking.turn > rival.turn or not @parkings.has(other)
+        parking.is_behind(rival) or not @parkings.has(other)
       }
     }
   }

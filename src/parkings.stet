@@ -10,12 +10,12 @@ pub type Stage =
   | asked      // The tool hasn't let go, as far as we know.
   | lingering  // The tool has let go, but the license service still counts its licenses as held.
   | freed
-  | restoring           // The tools list it as running, but its resume call is unanswered.
-  | missing             // The tool has let go, but the session's entry is gone or can't be read.
-  | missing_when_asked  // That happened before any poll showed it parked.
+  | restoring                    // The tools list it as running, but its resume call is unanswered.
+  | missing(Absence)             // The tool has let go, but the poll doesn't show the session.
+  | missing_when_asked(Absence)  // That happened before any poll showed it parked.
 
-// A resume got a 422. It's confirmed by a poll that begins later and shows the session parked.
-pub type Rejection = unconfirmed | confirmed
+// A session's entry is gone from the tools' list, or is there but can't be read.
+pub type Absence = unlisted | unreadable
 
 pub data Parking {
   owner: Text,
@@ -25,23 +25,7 @@ pub data Parking {
   stage: Stage,
   since: Moment,      // when it reached this stage
   plan: Int? = none,  // the number of the plan that parked it, which older ledgers don't have
-  // It's missing only in that its entry can't be read. A change in this counts as a new stage.
-  is_unreadable: Bool = false,
-  // Its plan failed after all, so it's to be resumed without being asked for.
-  is_undone: Bool = false,
-  requested_at: Moment? = none,  // when its owner asked for it back
-  // Its tool has been asked to resume it, and no poll has shown yet how that ended.
-  is_resuming: Bool = false,
-  // Lower turns are resumed first. It's 0 until a resume fails, and then behind all the others.
-  turn: Size = 0,
-  // A try has failed, and its owner has asked for it since the latest one did.
-  is_asked_again: Bool = false,
-  // Its tool has said that it can't be restored, or it has fallen back, and its owner hasn't asked
-  // for it since.
-  is_given_up: Bool = false,
-  // It's given up because it was listed as parked after being taken to be running.
-  has_fallen_back: Bool = false,
-  rejection: Rejection? = none,  // of its latest try
+  return_state: ReturnState = ReturnState(),
 }
 
 // Leave for one session to let go. The tool has to refuse if `activity` has changed.
@@ -204,7 +188,8 @@ fn next_stage(id: Str, parking: Parking, round: Round) -> Stage? {
 
   survey = round.survey
   session = survey.sessions.get(id) else {
-    return if parking.was_seen_parked() { :missing } else { :missing_when_asked }
+    absence: Absence = if survey.unreadable.has(id) { :unreadable } else { :unlisted }
+    return if parking.was_seen_parked() { :missing(absence) } else { :missing_when_asked(absence) }
   }
 
   match session.state {
@@ -218,7 +203,7 @@ fn next_stage(id: Str, parking: Parking, round: Round) -> Stage? {
 
 pub fn Parking.has_let_go(self) -> Bool { @stage is :lingering | :freed | :restoring }
 
-fn Parking.was_seen_parked(self) -> Bool { @has_let_go() or @stage is :missing }
+fn Parking.was_seen_parked(self) -> Bool { @has_let_go() or @stage is :missing(_) }
 
 // How many of a parked session's licenses of a kind earn hours, for the time up to this poll.
 spec fn earning(id: Str, parking: Parking, kind: Str, survey: Survey) -> Int {
@@ -260,14 +245,20 @@ spec fn Parking.agrees_with(self, id: Str, survey: Survey) -> Bool {
     and (@stage is :freed | :lingering) == is_shown_parked(id, survey)
 }
 
+// Undoing its plan has marked it to be resumed, unless only its owner may have that done.
+spec fn Parking.is_undone_or_fell_back(self) -> Bool {
+  @return_state.is_undone or @return_state.request is :given_up(:fell_back)
+}
+
 // It has all that it had for the way back, and is still wanted back if it was.
 spec fn Parking.continues(self, was: Parking) -> Bool {
   @owner == was.owner
     and @plan == was.plan
     and @checkpoint == was.checkpoint
     and identical(@licenses, was.licenses)
-    and (was.requested_at is none or @requested_at == was.requested_at)
-    and (@is_undone or not was.is_undone)
+    and (was.return_state.request is not :asked(_)
+      or @return_state.request == was.return_state.request)
+    and (@return_state.is_undone or not was.return_state.is_undone)
 }
 
 // The same sessions are on record, at the same stages, and none has lost anything.
@@ -283,13 +274,12 @@ spec fn Parking.may_leave_record(self, id: Str, round: Round) -> Bool {
   if round.awaited.has(id) { return false }
 
   session = round.survey.sessions.get(id)
-    else return (@stage is :missing | :missing_when_asked)
-      and not @is_unreadable
+    else return (@stage is :missing(:unlisted) | :missing_when_asked(:unlisted))
       and not round.survey.unreadable.has(id)
       and round.now - @since >= 168h
 
   session.state is :running
-    and (@stage is :lingering | :freed | :restoring | :missing or session.activity != @activity)
+    and (@stage is :lingering | :freed | :restoring | :missing(_) or session.activity != @activity)
 }
 
 fn Ledger.follow_parkings(edit self, round: Round) {
@@ -351,8 +341,8 @@ fn Ledger.follow_parkings(edit self, round: Round) {
     }
 
     is_unreadable = round.survey.unreadable.has(id)
-    if stage != parking.stage or is_unreadable != parking.is_unreadable {
-      @parkings[id] = Parking { ..parking, stage, is_unreadable, since: round.now }
+    if stage != parking.stage {
+      @parkings[id] = Parking { ..parking, stage, since: round.now }
       if not parking.was_seen_parked() and @parkings[id].has_let_go() {
         @history.count_parking(round.now)
       }
@@ -363,29 +353,27 @@ fn Ledger.follow_parkings(edit self, round: Round) {
         round.survey.is_parked(id) and not parking.was_seen_parked()
       }
 
-      if is_news and not parking.is_wanted_back() { @tell(parking.parked_notice(id)) }
+      if is_news and not parking.return_state.is_wanted() { @tell(parking.parked_notice(id)) }
     } else if not round.survey.has_entry(id)
         and not round.awaited.has(id)
         and round.now - parking.since >= remember_missing_for {
       @parkings.swap_remove(id)
     }
 
-    if parking.rejection is not none and round.survey.is_parked(id) and not round.awaited.has(id) {
-      @parkings[id].rejection = :confirmed
+    if round.survey.is_parked(id) and not round.awaited.has(id) {
+      @parkings[id].return_state.confirm_rejection()
     }
   }
 }
 
 // A notice is dropped while its session is unlisted.
-fn Parking.may_have_missed_notice(self) -> Bool { @stage is :missing and not @is_unreadable }
+fn Parking.may_have_missed_notice(self) -> Bool { @stage is :missing(:unlisted) }
 
 fn Parking.parked_notice(self, id: Str) -> Notice {
-  if @has_fallen_back {
-    notices.fell_back(@owner, id, @checkpoint)
-  } else if @is_given_up {
-    notices.not_resumed(@owner, id, @checkpoint)
-  } else {
-    notices.parked(@owner, id, @checkpoint)
+  match @return_state.request {
+    :given_up(:fell_back) => notices.fell_back(@owner, id, @checkpoint)
+    :given_up(:cannot_restore) => notices.not_resumed(@owner, id, @checkpoint)
+    :not_asked | :asked(_) => notices.parked(@owner, id, @checkpoint)
   }
 }
 
@@ -397,8 +385,8 @@ fn Ledger.settle(edit self, plan: Plan, committed_at: Moment, round: Round) {
     if (old self).plan(plan.number) == plan
         and plan.committed_at is not none
         and @parkings.get(member.session) is some(parking)
-        and (parking.stage is :asked | :missing_when_asked) {
-      parking.is_undone or parking.has_fallen_back or identical(@plans, old @plans)
+        and (parking.stage is :asked | :missing_when_asked(_)) {
+      parking.is_undone_or_fell_back() or identical(@plans, old @plans)
     }
   }
 

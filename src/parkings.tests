@@ -98,7 +98,7 @@ test "if one member is used instead of letting go, the rest are undone" {
   _ = ledger.review(round_of(survey))
   expect ledger.plans.is_empty()
     and ledger.parkings.keys() == ["a"]
-    and ledger.parkings["a"].is_undone
+    and ledger.parkings["a"].return_state.is_undone
 }
 
 test "a release that takes effect after its plan was given up is still noticed" {
@@ -110,7 +110,7 @@ test "a release that takes effect after its plan was given up is still noticed" 
 
   park(edit survey, "a")
   _ = ledger.review(round_of(survey, now: start + 1h))
-  expect ledger.parkings["a"].stage is :freed and ledger.parkings["a"].is_undone
+  expect ledger.parkings["a"].stage is :freed and ledger.parkings["a"].return_state.is_undone
 }
 
 test "a parked session that the tools leave out is remembered for a week" {
@@ -161,14 +161,15 @@ test "each owner's latest message, and the count of parkings, are true to the po
 
     // A message about a session that isn't listed is dropped, so this takes it as sent.
     for id, parking in ledger.parkings {
-      if parking.is_undone and not polled.sessions.has(id) { latest[id] = :called_off }
+      if parking.return_state.is_undone and not polled.sessions.has(id) { latest[id] = :called_off }
     }
 
     for id, session in polled.sessions {
       event = latest.get(id)
       if session.state is :parked {
         ever_parked.add(id)
-        expect event == if ledger.parkings[id].is_undone { :called_off } else { :parked }
+        expect event
+          == if ledger.parkings[id].return_state.is_undone { :called_off } else { :parked }
       } else if session.activity == 2 {
         expect event == if ever_parked.has(id) { :resumed } else { :called_off }
       } else {

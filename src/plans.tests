@@ -163,7 +163,11 @@ test "a plan that's put off keeps its free licenses from a session that's waitin
   var survey = survey_of(big_and_small + [("b", "wave")], [("w", "sim sim wave")])
   park(edit survey, "b")
   var ledger = after_call_off(survey)
-  ledger.parkings["b"] = Parking { ..committed().parkings["b"], is_undone: true }
+  ledger.parkings["b"] = Parking {
+    ..committed().parkings["b"],
+    return_state: ReturnState(is_undone: true),
+  }
+
   for plans in ["", "", "w: s1 s2"] { expect ledger.polled(survey) == plans }
 }
 

@@ -15,7 +15,7 @@ pub fn Ledger.keep(edit self, session: Str, until: Moment) {
   claim are_alike(old @parkings, @parkings)
 
   // If it may yet let go for an earlier plan, it will be brought back.
-  claim if succeeds and @parkings.get(session) is some(parking) { parking.is_undone }
+  claim if succeeds and @parkings.get(session) is some(parking) { parking.return_state.is_undone }
 
   // A warned owner can always object, until the plan is committed.
   spec is_warned = any plan in old @plans { plan.has(session) }
@@ -29,7 +29,7 @@ pub fn Ledger.keep(edit self, session: Str, until: Moment) {
   if plan is none and not @seen.has(session) { fail Refusal.unknown }
 
   @kept_until[session] = until
-  if edit @parkings.get(session) is some(asked) { asked.is_undone = true }
+  if edit @parkings.get(session) is some(asked) { asked.return_state.undo() }
   if plan is some(objected) { @call_off(objected.number, :objection) }
 }
 
@@ -68,18 +68,17 @@ pub fn Ledger.agree(edit self, session: Str) {
   @plans[at].agreed.add(session)
 }
 
-// Asking again doesn't lose the session its place, and after a failed try it's a waiter once more.
+// An owner's request to have a session back.
 pub fn Ledger.request_resume(edit self, session: Str, now: Moment) {
   claim if (old @parkings).get(session) is some(was) and was.stage is not :asked { succeeds }
-  claim if succeeds { @parkings.get(session)?.requested_at is not none }
+  claim if succeeds {
+    @parkings.get(session)?.return_state.request is some(:asked(_))
+  }
+
   claim if succeeds { not needs_asking_again(session, @parkings) }
-  claim every id, was in old @parkings { @parkings.get(id)?.turn == was.turn }
+  claim every id, was in old @parkings { @parkings.get(id)?.turn() == was.turn() }
   claim are_alike(old @parkings, @parkings)
 
   if not @is_parking(session) { fail Refusal.not_parked }
-  edit parking = @parkings[session]
-  if parking.requested_at is none { parking.requested_at = now }
-  parking.is_asked_again = parking.turn > 0
-  parking.is_given_up = false
-  parking.has_fallen_back = false
+  @parkings[session].return_state.ask(now)
 }

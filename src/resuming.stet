@@ -7,9 +7,22 @@ pub data Resume is Json { session: Text, checkpoint: Text }
 // It's parked or being restored, it's wanted back, and its tool isn't in the service's queue.
 spec fn Parking.is_returning(self, id: Str, survey: Survey) -> Bool {
   (is_shown_parked(id, survey) or @stage is :restoring)
-    and (@requested_at is not none or @is_undone)
+    and (@return_state.request is :asked(_) or @return_state.is_undone)
     and every waiter in survey.pool.queue { waiter.session != id }
 }
+
+// Lower turns are resumed first.
+spec fn Parking.turn(self) -> Int {
+  if @return_state.setback is some(setback) { setback.turn } else { 0 }
+}
+
+spec fn Parking.is_behind(self, other: Parking) -> Bool { @turn() > other.turn() }
+
+spec fn Parking.is_asked_again(self) -> Bool {
+  @return_state.setback is some(setback) and setback.is_asked_again
+}
+
+spec fn Parking.is_given_up(self) -> Bool { @return_state.request is :given_up(_) }
 
 // How many of its licenses of a kind it no longer holds.
 spec fn Parking.lacks(self, id: Str, kind: Str, survey: Survey) -> Int {
@@ -34,7 +47,7 @@ spec fn is_next(id: Str, parkings: Map<Text, Parking>, round: Round) -> Bool {
     and not round.busy.has(id)
     and every kind: Text {
       parking.lacks(id, kind, survey) == 0
-        or not has_rival(id, parking.turn, kind, parkings, survey)
+        or not has_rival(id, parking.turn(), kind, parkings, survey)
     }
 }
 
@@ -60,7 +73,7 @@ spec fn has_rival(
   (any waiter in survey.pool.queue { count(waiter.needs, kind) > 0 })
     or any other, rival in parkings {
       other != id
-        and rival.turn <= turn
+        and rival.turn() <= turn
         and rival.is_returning(other, survey)
         and rival.lacks(other, kind, survey) > 0
     }
@@ -90,14 +103,14 @@ fn Ledger.returning(self, survey: Survey) -> List<Waiter> {
       result[i].session != result[j].session
         and @parkings.get(result[i].session) is some(ahead)
         and @parkings.get(result[j].session) is some(behind)
-        and ahead.turn <= behind.turn
+        and ahead.turn() <= behind.turn()
     }
   }
 
   wanted = @parkings
     .filter(
       (id, parking) => (survey.is_parked(id) or parking.stage is :restoring)
-        and parking.is_wanted_back()
+        and parking.return_state.is_wanted()
         and not survey.is_queued(id)
     )
     .into_list()
@@ -110,10 +123,10 @@ fn Ledger.returning(self, survey: Survey) -> List<Waiter> {
   })
 }
 
-pub fn Parking.is_wanted_back(self) -> Bool { @is_undone or @requested_at is not none }
-
 fn Parking.place_in_line(self) -> (Int, Bool, Moment) {
-  (@turn, @requested_at is none, @requested_at else @since)
+  turn = if @return_state.setback is some(setback) { Int(setback.turn) } else { 0 }
+  requested_at = @return_state.requested_at()
+  (turn, requested_at is none, requested_at else @since)
 }
 
 // Everyone who wants licenses. The service serves its own queue first, so that comes first here.
@@ -156,7 +169,7 @@ fn less_reserved(waiters: [Waiter], reserved: Map<Text, Licenses>) -> List<Waite
 // A resume of this session has failed or been given up, and nobody has asked for it since.
 spec fn needs_asking_again(id: Str, parkings: Map<Text, Parking>) -> Bool {
   parkings.get(id) is some(parking)
-    and (parking.is_given_up or (parking.turn > 0 and not parking.is_asked_again))
+    and (parking.is_given_up() or (parking.turn() > 0 and not parking.is_asked_again()))
 }
 
 // The same, but it also counts a failure that no poll has recorded yet.
@@ -166,7 +179,7 @@ spec fn has_failed_since_asked(
   survey: Survey,
   awaited: Set<Text>,
 ) -> Bool {
-  has_just_failed = parkings.get(id)?.is_resuming == true
+  has_just_failed = parkings.get(id)?.return_state.latest_try == :unjudged
     and not awaited.has(id)
     and is_shown_parked(id, survey)
     and every waiter in survey.pool.queue { waiter.session != id }
@@ -175,21 +188,18 @@ spec fn has_failed_since_asked(
 
 // Nobody is parked to make room for a session that no one has asked for.
 fn Ledger.is_waiting(self, session: Str, survey: Survey) -> Bool {
-  survey.is_queued(session) or @parkings.get(session)?.requested_at is not none
+  survey.is_queued(session) or @parkings.get(session)?.return_state.request is some(:asked(_))
 }
-
-// A try has failed since its owner last asked, so nobody is parked for it.
-pub fn Parking.is_stalled(self) -> Bool { @is_given_up or (@turn > 0 and not @is_asked_again) }
 
 // A stalled session gets no plan even if its tool has joined the service's queue.
 fn Ledger.may_have_plan(self, session: Str, survey: Survey) -> Bool {
-  if @parkings.get(session) is some(parking) and parking.is_stalled() { return false }
+  if @parkings.get(session) is some(parking) and parking.return_state.is_stalled() { return false }
   survey.is_queued(session) or (survey.is_parked(session) and @is_waiting(session, survey))
 }
 
 // Its resume call has ended, and no license is still to come from the service's queue.
 fn Parking.is_try_over(self, id: Str, survey: Survey, awaited: Set<Text>) -> Bool {
-  @is_resuming and not awaited.has(id) and not survey.is_queued(id)
+  @return_state.latest_try is :unjudged and not awaited.has(id) and not survey.is_queued(id)
 }
 
 fn Ledger.due_resumes(self, round: Round) -> List<Resume> {
@@ -268,8 +278,8 @@ fn Ledger.due_resumes(self, round: Round) -> List<Resume> {
 // Records a try for each session that's due.
 fn Ledger.start_resumes(edit self, round: Round) -> List<Resume> {
   claim are_alike(old @parkings, @parkings)
-  claim every id, was in old @parkings { @parkings.get(id)?.turn == was.turn }
-  claim every id, was in old @parkings { @parkings.get(id)?.is_given_up == was.is_given_up }
+  claim every id, was in old @parkings { @parkings.get(id)?.turn() == was.turn() }
+  claim every id, was in old @parkings { @parkings.get(id)?.is_given_up() == was.is_given_up() }
   claim every id: Text {
     needs_asking_again(id, @parkings) == needs_asking_again(id, old @parkings)
   }
@@ -282,26 +292,27 @@ fn Ledger.start_resumes(edit self, round: Round) -> List<Resume> {
 
   claim every resume in result {
     @parkings.get(resume.session) is some(parking)
-      and parking.is_resuming
+      and parking.return_state.latest_try is :unjudged
       and parking.has_room(resume.session, round.survey)
       and parking.checkpoint == resume.checkpoint
   }
 
   due = @due_resumes(round)
   for at, resume in due {
-    invariant every done in due[..at] { @parkings.get(done.session)?.is_resuming == true }
-    invariant are_alike(old @parkings, @parkings)
-    invariant every id, was in old @parkings {
-      @parkings.get(id) is some(parking) and identical(parking, Parking {
-        ..was,
-        is_resuming: parking.is_resuming,
-        rejection: parking.rejection,
-      })
+    invariant every done in due[..at] {
+      @parkings.get(done.session)?.return_state.latest_try == :unjudged
     }
 
-    edit tried = @parkings[resume.session]
-    tried.is_resuming = true
-    tried.rejection = none
+    invariant are_alike(old @parkings, @parkings)
+    invariant every id, was in old @parkings {
+      @parkings.get(id) is some(parking)
+        and identical(parking, Parking { ..was, return_state: parking.return_state })
+        and parking.return_state.request == was.return_state.request
+        and parking.return_state.is_undone == was.return_state.is_undone
+        and parking.return_state.setback == was.return_state.setback
+    }
+
+    @parkings[resume.session].return_state.begin_try()
   }
 
   prove every id, _ in @parkings {
@@ -315,16 +326,17 @@ fn Ledger.start_resumes(edit self, round: Round) -> List<Resume> {
 spec fn have_same_tries(before: Map<Text, Parking>, after: Map<Text, Parking>) -> Bool {
   every id, parking in after {
     before.get(id) is some(was)
-      and parking.turn == was.turn
-      and parking.is_resuming == was.is_resuming
-      and parking.is_asked_again == was.is_asked_again
-      and parking.is_given_up == was.is_given_up
+      and parking.turn() == was.turn()
+      and (parking.return_state.latest_try is :unjudged)
+        == (was.return_state.latest_try is :unjudged)
+      and parking.is_asked_again() == was.is_asked_again()
+      and parking.is_given_up() == was.is_given_up()
   }
 }
 
 // Its resume call has ended and it's still parked, whatever the tool answered.
 spec fn Parking.has_failed_to_resume(self, id: Str, round: Round) -> Bool {
-  @is_resuming
+  @return_state.latest_try is :unjudged
     and (@stage is :lingering | :freed)
     and not round.awaited.has(id)
     and every waiter in round.survey.pool.queue { waiter.session != id }
@@ -338,18 +350,19 @@ spec fn Ledger.reports_trouble(self, id: Str, owner: Str) -> Bool {
 // rest. Its owner is told the first time, and the first time after each new request.
 fn Ledger.follow_resumes(edit self, round: Round) {
   claim are_alike(old @parkings, @parkings)
-  claim every id, was in old @parkings { @parkings.get(id)?.is_given_up == was.is_given_up }
+  claim every id, was in old @parkings { @parkings.get(id)?.is_given_up() == was.is_given_up() }
   claim every id, was in old @parkings {
     @parkings.get(id) is some(parking)
       and if was.has_failed_to_resume(id, round) {
-        not parking.is_asked_again and every _, other in old @parkings { parking.turn > other.turn }
+        not parking.is_asked_again()
+          and every _, other in old @parkings { parking.turn() > other.turn() }
       } else {
         identical(parking, was)
       }
   }
 
   claim every id, was in old @parkings {
-    if was.has_failed_to_resume(id, round) and (was.turn == 0 or was.is_asked_again) {
+    if was.has_failed_to_resume(id, round) and (was.turn() == 0 or was.is_asked_again()) {
       @reports_trouble(id, was.owner)
     }
   }
@@ -358,9 +371,9 @@ fn Ledger.follow_resumes(edit self, round: Round) {
   for id, parking in earlier {
     invariant every done, was in earlier {
       @parkings.get(done) is some(now)
-        and now.turn >= was.turn
+        and now.turn() >= was.turn()
         and if not _rest.has(done) and was.has_failed_to_resume(done, round) {
-          not now.is_asked_again and every _, other in earlier { now.turn > other.turn }
+          not now.is_asked_again() and every _, other in earlier { now.turn() > other.turn() }
         } else {
           identical(now, was)
         }
@@ -369,7 +382,7 @@ fn Ledger.follow_resumes(edit self, round: Round) {
     invariant every done, was in earlier {
       if not _rest.has(done)
           and was.has_failed_to_resume(done, round)
-          and (was.turn == 0 or was.is_asked_again) {
+          and (was.turn() == 0 or was.is_asked_again()) {
         @reports_trouble(done, was.owner)
       }
     }
@@ -379,28 +392,13 @@ fn Ledger.follow_resumes(edit self, round: Round) {
     is_over = parking.is_try_over(id, round.survey, round.awaited)
     if not is_over or (parking.stage is not :lingering | :freed) { continue }
 
-    last_turn = @parkings.map((_, other) => other.turn).max() else 0
-    @parkings[id] = Parking {
-      ..parking,
-      is_resuming: false,
-      turn: last_turn + 1,
-      is_asked_again: false,
-    }
-
+    last_turn = @parkings.filter_map((_, other) => other.return_state.setback?.turn).max()
+    @parkings[id].return_state.fail_try(if last_turn is some(last) { last + 1 } else { 1 })
     @reserved_by.swap_remove(id)
-    if parking.turn == 0 or parking.is_asked_again {
+    if not parking.return_state.has_failed_since_asked() {
       @tell(notices.resume_failed(parking.owner, id, parking.checkpoint))
     }
   }
-}
-
-fn Parking.give_up(edit self) {
-  @requested_at = none
-  @is_undone = false
-  @is_resuming = false
-  @turn = 0
-  @is_asked_again = false
-  @is_given_up = true
 }
 
 // The tool can't restore the session. It stays parked, and its owner may ask again.
@@ -415,8 +413,7 @@ pub fn Ledger.give_up_resuming(edit self, session: Str) {
   }
 
   edit parking = @parkings.get(session) else return
-  parking.give_up()
-  parking.rejection = :unconfirmed
+  parking.return_state.reject_try()
   notice = notices.not_resumed(parking.owner, session, parking.checkpoint)
   @tell(notice)
   @reserved_by.swap_remove(session)

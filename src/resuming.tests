@@ -94,7 +94,7 @@ test "a resume hasn't failed while it runs, or its tool is queued for a license 
   ]
   for round in rounds {
     _ = ledger.review(round)
-    expect ledger.parkings["a"].turn == 0
+    expect ledger.parkings["a"].return_state.setback is none
   }
 
   expect ledger.resumed([], free: "sim") == ["a"] and ledger.outbox["a"].event is :not_resumed
@@ -118,7 +118,7 @@ test "a session that was asked for goes before one whose plan was only undone" {
 
 test "a session that was given up isn't tried until its owner asks, and then starts afresh" {
   var ledger = two_asked()
-  ledger.parkings["a"].is_undone = true
+  ledger.parkings["a"].return_state.undo()
   for _ in 0..2 { expect ledger.resumed([], free: "sim") == ["a"] }
   ledger.give_up_resuming("a")
   expect ledger.resumed([], free: "sim").is_empty()
@@ -153,7 +153,8 @@ test "nothing is settled until a resume call has ended, whatever the polls show 
   for at, listing in meanwhile {
     round = Round { ..awaiting("a", listing.survey()), now: start + 100h * at, elapsed: 1h }
     expect ledger.review(round).is_empty() and ledger.outbox.is_empty()
-    expect ledger.parkings["a"].checkpoint == "a.chk" and ledger.parkings["a"].requested_at == start
+    expect ledger.parkings["a"].checkpoint == "a.chk"
+      and ledger.parkings["a"].return_state.request == :asked(start)
     if previous is :as_parked and listing is :as_parked { hours += 1.0 }
     previous = listing
   }
@@ -324,7 +325,7 @@ test "a poll that began before a 422 doesn't take the session as running" {
 test "a session that's listed as running in mid-restore keeps its license, but gets no plan" {
   var ledger = two_asked()
   ledger.request_resume("a", start)
-  ledger.parkings["b"].is_undone = true
+  ledger.parkings["b"].return_state.undo()
   expect ledger.resumed([], free: "sim") == ["a"]
 
   var survey = survey_of([("a", ""), ("b", ""), ("c", "sim")], [], free: each("sim", ""))
@@ -416,8 +417,10 @@ test "no license stays free that a session could come back with" (team: Returner
     ledger.parkings["{at}"] = Parking {
       ..committed().parkings["a"],
       licenses: of(one.needs.words),
-      is_undone: one.asked_at_second is none,
-      requested_at: one.asked_at_second.map(second => start + 1s * Int(second)),
+      return_state: match one.asked_at_second {
+        some(second) => ReturnState(:asked(start + 1s * Int(second)))
+        none => ReturnState(is_undone: true)
+      },
     }
   }
 

@@ -3,6 +3,7 @@ import time
 import unicode
 import ./ledger { Ledger, Parking, Plan, Reservation }
 import ./licenses { describe }
+import ./return_state { ReturnState }
 
 const unreadable_state = "the tools' entry can't be read"
 
@@ -61,13 +62,16 @@ fn parked_state(parking: Parking) -> Text {
     :lingering => "parked, but the service hasn't freed {licenses}"
     :freed => "parked, which freed {licenses}"
     :restoring => "being restored"
-    :missing | :missing_when_asked if parking.is_unreadable => unreadable_state
-    :missing | :missing_when_asked => "no longer listed by the tools"
+    :missing(:unreadable) | :missing_when_asked(:unreadable) => unreadable_state
+    :missing(:unlisted) | :missing_when_asked(:unlisted) => "no longer listed by the tools"
   }
 
-  resuming = if parking.is_wanted_back() { "; waiting to resume" } else { "" }
-  trouble = if parking.turn > 0 { ", after a failed try" } else { "" }
-  is_on_its_own = parking.is_wanted_back() and parking.is_stalled()
-  outlook = if is_on_its_own { "; nobody will be parked for it" } else { "" }
-  "{state}; saved as {parking.checkpoint}{resuming}{trouble}{outlook}"
+  "{state}; saved as {parking.checkpoint}{outlook(parking.return_state)}"
+}
+
+fn outlook(state: ReturnState) -> Text {
+  if not state.is_wanted() { return "" }
+  trouble = if state.setback is none { "" } else { ", after a failed try" }
+  help = if state.is_stalled() { "; nobody will be parked for it" } else { "" }
+  "; waiting to resume{trouble}{help}"
 }
