@@ -21,6 +21,7 @@ fn Parking.is_left_over(self, session: Session) -> Bool {
 
 fn Ledger.begin_comeback(edit self, id: Str, parking: Parking, round: Round) {
   is_left_over = parking.is_left_over(round.survey.sessions[id])
+  @parkings.swap_remove(id)
   @comebacks[id] = Comeback {
     parking,
     since: round.now,

@@ -226,6 +226,7 @@ pub fn Ledger.review(edit self, round: Round) -> List<Job> {
     (old @parkings).has(id) or was.is_followed_in(id, self, round)
   }
 
+  @confirm_rejections(round)
   @follow_handovers(round)
   prove have_same_tries(on_record, @parkings)
   prove every id, parking in @parkings { parking.agrees_with(id, round.survey) }

@@ -334,36 +334,35 @@ fn Ledger.follow_parkings(edit self, round: Round) {
       }
     }
 
-    stage = next_stage(id, parking, round) else {
-      @parkings.swap_remove(id)
-      @begin_comeback(id, parking, round)
-      continue
-    }
-
-    is_unreadable = round.survey.unreadable.has(id)
-    if stage != parking.stage {
-      @parkings[id] = Parking { ..parking, stage, since: round.now }
-      if not parking.was_seen_parked() and @parkings[id].has_let_go() {
-        @history.count_parking(round.now)
-      }
-
-      is_news = if parking.may_have_missed_notice() {
-        round.survey.is_parked(id) or is_unreadable
-      } else {
-        round.survey.is_parked(id) and not parking.was_seen_parked()
-      }
-
-      if is_news and not parking.return_state.is_wanted() { @tell(parking.parked_notice(id)) }
-    } else if not round.survey.has_entry(id)
-        and not round.awaited.has(id)
-        and round.now - parking.since >= remember_missing_for {
-      @parkings.swap_remove(id)
-    }
-
-    if round.survey.is_parked(id) and not round.awaited.has(id) {
-      @parkings[id].return_state.confirm_rejection()
+    match next_stage(id, parking, round) {
+      none => @begin_comeback(id, parking, round)
+      some(stage) if stage != parking.stage => @enter_stage(id, parking, stage, round.now)
+      some(_) => if parking.is_long_gone(id, round) { @parkings.swap_remove(id) }
     }
   }
+}
+
+fn Ledger.enter_stage(edit self, id: Str, was: Parking, stage: Stage, now: Moment) {
+  @parkings[id] = Parking { ..was, stage, since: now }
+  if not was.was_seen_parked() and @parkings[id].has_let_go() { @history.count_parking(now) }
+  if was.is_to_announce(stage) { @tell(was.parked_notice(id)) }
+}
+
+// Its owner is told that it's parked when a poll first shows that, or when it's listed again.
+fn Parking.is_to_announce(self, next: Stage) -> Bool {
+  if @return_state.is_wanted() { return false }
+
+  match next {
+    :lingering | :freed => not @was_seen_parked() or @may_have_missed_notice()
+    :missing(:unreadable) => @may_have_missed_notice()
+    :asked | :restoring | :missing(:unlisted) | :missing_when_asked(_) => false
+  }
+}
+
+fn Parking.is_long_gone(self, id: Str, round: Round) -> Bool {
+  not round.survey.has_entry(id)
+    and not round.awaited.has(id)
+    and round.now - @since >= remember_missing_for
 }
 
 // A notice is dropped while its session is unlisted.

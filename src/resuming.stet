@@ -418,3 +418,16 @@ pub fn Ledger.give_up_resuming(edit self, session: Str) {
   @tell(notice)
   @reserved_by.swap_remove(session)
 }
+
+// The tools' list has caught up with a 422 once a poll that began after it shows the session
+// parked.
+fn Ledger.confirm_rejections(edit self, round: Round) {
+  claim are_alike(old @parkings, @parkings)
+  claim have_same_tries(old @parkings, @parkings)
+
+  for id, edit parking in @parkings {
+    if round.survey.is_parked(id) and not round.awaited.has(id) {
+      parking.return_state.confirm_rejection()
+    }
+  }
+}
