@@ -44,13 +44,13 @@ spec fn total_listed(sessions: [Text], kind: Str, survey: Survey) -> Int {
 spec fn Ledger.margin(
   self,
   sessions: [Text],
-  queue: [Waiter],
+  line: [Waiter],
   place: Int,
   kind: Str,
   survey: Survey,
 ) -> Int {
-  waiter = queue.get(place) else return 0
-  @free_after(queue[..place], survey.pool.free, kind)
+  waiter = line.get(place) else return 0
+  @free_after(line[..place], survey.pool.free, kind)
     + total_listed(sessions, kind, survey)
     - count(waiter.needs, kind)
 }
@@ -58,15 +58,15 @@ spec fn Ledger.margin(
 // This waiter is in the service's queue, or is parked and has been asked back. These sessions free
 // all that it needs, and wouldn't without any one of them.
 spec fn Ledger.is_just_enough(self, sessions: [Text], waiter: Str, survey: Survey) -> Bool {
-  queue = @queue(survey)
-  place = queue.find_where(other => other.session == waiter) else return false
+  line = @line_less_reserved(survey)
+  place = line.find_where(other => other.session == waiter) else return false
   is_asked_back = is_shown_parked(waiter, survey)
     and @parkings.get(waiter)?.return_state.request is some(:asked(_))
   (place < survey.pool.queue.size or is_asked_back)
-    and (every kind: Text { @margin(sessions, queue, place, kind, survey) >= 0 })
+    and (every kind: Text { @margin(sessions, line, place, kind, survey) >= 0 })
     and every session in sessions {
       any kind: Text {
-        listed(session, kind, survey) > @margin(sessions, queue, place, kind, survey)
+        listed(session, kind, survey) > @margin(sessions, line, place, kind, survey)
       }
     }
 }
@@ -111,10 +111,10 @@ fn Ledger.still_needed(self, plan: Plan, survey: Survey, now: Moment) -> List<Ho
   }
 
   if not @may_have_plan(plan.waiter.session, survey) { fail Obstacle.waiter_gone }
-  queue = @queue(survey)
+  line = @line_less_reserved(survey)
   place =
-    queue.find_where(waiter => waiter.session == plan.waiter.session) else fail Obstacle.waiter_gone
-  short = @shortfall(queue, place, survey.pool.free)
+    line.find_where(waiter => waiter.session == plan.waiter.session) else fail Obstacle.waiter_gone
+  short = @shortfall(line, place, survey.pool.free)
   if is_nothing(short) { fail Obstacle.not_needed }
 
   holders = plan.holders(survey)
@@ -129,7 +129,7 @@ fn Ledger.still_needed(self, plan: Plan, survey: Survey, now: Moment) -> List<Ho
     choice.held(needed, kind) == total_listed(sessions, kind, survey)
   }
 
-  prove every kind: Text { @margin(sessions, queue, place, kind, survey) >= 0 }
+  prove every kind: Text { @margin(sessions, line, place, kind, survey) >= 0 }
   prove every holder in needed {
     every kind: Text {
       listed(holder.session, kind, survey) == count(holder.holds, kind)
@@ -139,7 +139,7 @@ fn Ledger.still_needed(self, plan: Plan, survey: Survey, now: Moment) -> List<Ho
 
   prove every holder in needed {
     any kind: Text {
-      listed(holder.session, kind, survey) > @margin(sessions, queue, place, kind, survey)
+      listed(holder.session, kind, survey) > @margin(sessions, line, place, kind, survey)
     }
   }
 

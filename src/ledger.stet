@@ -42,6 +42,8 @@ pub data Ledger {
 
 pub Ledger is Json {
   is_saved = true
+
+  // It once had only cancels, and saved ledgers still have it under that name.
   pending_calls as "pending_cancels"
 }
 

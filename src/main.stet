@@ -10,7 +10,7 @@ import ./ledger { Ledger, Refusal, are_alike }
 import ./services { Services }
 import ./status
 import ./store { Store }
-import ./watcher { Period, Timing, Watcher }
+import ./watcher { Period, WatchOptions, Watcher }
 
 // The order of a plan's steps. First come the warning and the wait, then the saves, and then any
 // reservation.
@@ -125,7 +125,7 @@ claim never uses network except [
 data Options { command: Command }
 
 type Command =
-  | watch(Timing)              // poll LICENSE_URL and TOOLS_URL, and warn owners through NOTIFY_URL
+  | watch(WatchOptions)        // poll LICENSE_URL and TOOLS_URL, and warn owners through NOTIFY_URL
   | keep(session: Text, Keep)  // object to a session being parked
   | agree(session: Text)       // give up the rest of a session's warning time
   | resume(session: Text)      // bring a parked session back
@@ -143,13 +143,14 @@ data Report is cli.Cli {
 Options is cli.Cli { command as "COMMAND" }
 Keep is cli.Cli { time as "--for DURATION" }
 
-fn watch(store: Store, timing: Timing) -> u8 {
+fn watch(store: Store, options: WatchOptions) -> u8 {
   services = Services.from_settings() catch e { return io.report(2, "reclaimer: {e}") }
   (exit_code, received) = sockets.until_signal(
     [:int, :term, :hup],
     watcher.finishing_time + 5s,
     () => {
-      Watcher { services, store, timing }.run() catch e { return io.report(1, "reclaimer: {e}") }
+      Watcher { services, store, options }.run() catch e { return io.report(1, "reclaimer: {e}") }
+
       0
     },
   )
@@ -190,7 +191,7 @@ fn main() -> u8 {
     settings.path("RECLAIMER_DIR") else return io.report(2, "reclaimer: RECLAIMER_DIR isn't set")
   store = Store.at(folder)
   match options.command {
-    :watch(timing) => return watch(store, timing)
+    :watch(chosen) => return watch(store, chosen)
     :keep(session, Keep { time }) => keep(store, session, time)
     :agree(session) => agree(store, session)
     :resume(session) => resume(store, session)

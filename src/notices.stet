@@ -67,14 +67,15 @@ pub fn resumed(to: Str, session: Str) -> Notice {
   Notice { to, session, event: :resumed, text: "Your session {session} is running again." }
 }
 
-pub fn resume_failed(to: Str, session: Str, checkpoint: Str) -> Notice {
+// The next three messages all have the event `not_resumed`.
+pub fn try_failed(to: Str, session: Str, checkpoint: Str) -> Notice {
   text = "The tool was asked to restore your session {session}, which was saved as {checkpoint}, "
     + "but hasn't done so. It will be asked again, though other sessions may go first, "
     + "and nobody will be parked for it. To ask again, run: {command("resume", session)}"
   Notice { to, session, event: :not_resumed, text }
 }
 
-pub fn not_resumed(to: Str, session: Str, checkpoint: Str) -> Notice {
+pub fn cannot_restore(to: Str, session: Str, checkpoint: Str) -> Notice {
   text = "The tool couldn't restore your session {session}, which was saved as {checkpoint}, "
     + "and nobody will be parked for it. To try again, run: {command("resume", session)}"
   Notice { to, session, event: :not_resumed, text }

@@ -12,14 +12,14 @@ fn Watcher.carry_out(self, plan: Plan) {
     match failure {
       Obstacle(obstacle) => @store.change((edit ledger) => {
         if obstacle is :not_reserved {
-          ledger.held_back_until[plan.waiter.session] = Clock.now() + @timing.patience
+          ledger.held_back_until[plan.waiter.session] = Clock.now() + @options.patience
         }
 
         ledger.call_off(plan.number, obstacle)
       })
       // Resting it lets the waiter's next plan try other sessions.
       Blame(blame) => @store.change((edit ledger) => {
-        ledger.rest(blame.session, Clock.now() + @timing.idle)
+        ledger.rest(blame.session, Clock.now() + @options.idle)
         ledger.call_off(plan.number, blame.obstacle)
       })
       else => fail failure  // The next poll finds that the plan has no task.
@@ -30,7 +30,7 @@ fn Watcher.carry_out(self, plan: Plan) {
 // Returns once the plan has left the ledger. Its owners aren't told of a call-off until its job is
 // over, so this looks often enough for that to be before the next poll.
 fn Watcher.wait_for_end(self, number: Int) {
-  while tasks.sleep(@timing.poll / 2) is :woke {
+  while tasks.sleep(@options.poll / 2) is :woke {
     ledger = @store.load() catch _ { continue }  // The polls report that.
     if ledger.plan(number) is none { return }
   }
@@ -44,7 +44,7 @@ spec fn was_warned(member: Member) -> Bool {
 
 fn Watcher.park(self, plan: Plan) {
   // `Ledger.review` claims this of each plan, but a proof can't follow one through the job queue.
-  require plan.members.all(member => Duration.from_seconds(member.idle_seconds) >= @timing.idle)
+  require plan.members.all(member => Duration.from_seconds(member.idle_seconds) >= @options.idle)
 
   // The wait is for this plan's owners, and begins only once every one has been warned.
   claim before Watcher.sit_out_warning(_, awaited) {
@@ -57,7 +57,7 @@ fn Watcher.park(self, plan: Plan) {
     any member in plan.members {
       member.session == release.session
         and member.activity == release.activity
-        and Duration.from_seconds(member.idle_seconds) >= @timing.idle
+        and Duration.from_seconds(member.idle_seconds) >= @options.idle
         and was_warned(member)
     }
   }
@@ -65,14 +65,14 @@ fn Watcher.park(self, plan: Plan) {
   // With `--reserve`, the last check is given what the service agreed to for this plan's waiter.
   // Without it, nothing is reserved.
   claim before Ledger.commit(_, _, _, _, _, _, promised) {
-    if @timing.reserve {
+    if @options.reserve {
       promised is some(reserve)
         and reserve.session == plan.waiter.session
         and any Services.reserve(_, sent) returned _ { identical(sent, reserve) }
     }
   }
 
-  claim before Services.reserve(_, _) { @timing.reserve }
+  claim before Services.reserve(_, _) { @options.reserve }
 
   tasks.cancel_when(() => @warn_owners(plan), () => @wait_for_end(plan.number))
   @sit_out_warning(plan)
@@ -84,7 +84,7 @@ fn Watcher.save_and_release(self, plan: Plan) {
   needed = @confirm(plan, survey)
   checkpoints = @save_all(needed.map(holder => copy holder.session))
   loop {
-    promised = if @timing.reserve { @reserve(plan, survey) } else { none }
+    promised = if @options.reserve { @reserve(plan, survey) } else { none }
     survey = @fresh_survey()
     @commit_and_release(plan, checkpoints, survey, promised) catch Outdated(_) {
       _ = @confirm(plan, survey)  // A commit that fails isn't saved, so it has let nobody off.
@@ -97,7 +97,7 @@ fn Watcher.save_and_release(self, plan: Plan) {
 
 fn Watcher.confirm(self, plan: Plan, survey: Survey) -> List<Holder> {
   needed = @store.change((edit ledger) => {
-    ledger.confirm(plan, survey, Clock.now(), Busy.snapshot().awaited, @timing.reserve)
+    ledger.confirm(plan, survey, Clock.now(), Busy.snapshot().awaited, @options.reserve)
   })
 
   Busy.narrow_plan(plan.number, needed.map(holder => copy holder.session))
@@ -110,7 +110,7 @@ fn Watcher.warn_owners(self, plan: Plan) {
   }
 
   _ = tasks.map(plan.members, member => {
-    notice = notices.warning(member.owner, member.session, plan.waiter.user, @timing.warning)
+    notice = notices.warning(member.owner, member.session, plan.waiter.user, @options.warning)
     @services.notify(notice) catch e {
       if tasks.is_canceled() { fail Obstacle.interrupted }
       log_failure("plan {plan.number}: can't warn {member.owner}: {e}")
@@ -128,16 +128,16 @@ fn Watcher.warn_owners(self, plan: Plan) {
 fn Watcher.sit_out_warning(self, plan: Plan) {
   claim if succeeds {
     (any Clock.monotonic() returned first {
-      any Clock.monotonic() returned later { later - first >= @timing.warning }
+      any Clock.monotonic() returned later { later - first >= @options.warning }
     }) or every member in plan.members { has_agreed(member, plan.number) }
   }
 
   start = Clock.monotonic()
   loop {
     if @have_all_agreed(plan) { return }
-    left = @timing.warning - (Clock.monotonic() - start)
+    left = @options.warning - (Clock.monotonic() - start)
     if left <= 0s { return }
-    if tasks.sleep(min(left, @timing.poll / 2)) is not :woke { fail Obstacle.interrupted }
+    if tasks.sleep(min(left, @options.poll / 2)) is not :woke { fail Obstacle.interrupted }
   }
 }
 
@@ -176,7 +176,7 @@ fn Watcher.save_all(self, sessions: [Text]) -> Map<Text, Text> {
 }
 
 fn Watcher.save(self, session: Str) -> Text {
-  @services.save(session, @timing.save_timeout) catch e {
+  @services.save(session, @options.save_timeout) catch e {
     if tasks.is_canceled() { fail Obstacle.interrupted }
     log_failure("{session} didn't save, and is left running: {e}")
     fail Blame { session, obstacle: :not_saved }
@@ -205,11 +205,12 @@ fn Watcher.wait_to_reserve(self, plan: Plan, survey: Survey) -> Reserve {
   claim if succeeds { result.session == plan.waiter.session }
 
   loop {
-    reserve = @store.change((edit ledger) => ledger.begin_reserving(plan, survey, @timing.patience))
+    reserve =
+      @store.change((edit ledger) => ledger.begin_reserving(plan, survey, @options.patience))
     if Busy.start_reserving(reserve.session, Clock.monotonic()) { return reserve }
 
     while Busy.has_call_pending(reserve.session, Clock.monotonic()) {
-      if tasks.sleep(@timing.poll / 2) is not :woke { fail Obstacle.interrupted }
+      if tasks.sleep(@options.poll / 2) is not :woke { fail Obstacle.interrupted }
     }
   }
 }

@@ -371,7 +371,7 @@ fn Parking.may_have_missed_notice(self) -> Bool { @stage is :missing(:unlisted) 
 fn Parking.parked_notice(self, id: Str) -> Notice {
   match @return_state.request {
     :given_up(:fell_back) => notices.fell_back(@owner, id, @checkpoint)
-    :given_up(:cannot_restore) => notices.not_resumed(@owner, id, @checkpoint)
+    :given_up(:cannot_restore) => notices.cannot_restore(@owner, id, @checkpoint)
     :not_asked | :asked(_) => notices.parked(@owner, id, @checkpoint)
   }
 }

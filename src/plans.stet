@@ -22,6 +22,7 @@ pub type Plan {
     every i in 0..j { @members[i].session != @members[j].session }
   }
 
+// Older ledgers have each plan's surplus. It's skipped, since it's now worked out at each poll.
 pub Plan is Json { removed = ["surplus"] }
 
 pub fn Plan.has(self, session: Str) -> Bool { @members.any(member => member.session == session) }
@@ -46,42 +47,42 @@ spec fn Ledger.free_after(self, waiters: [Waiter], free: Licenses, kind: Str) ->
   if can_start or has_plan { max(left - count(last.needs, kind), 0) } else { left }
 }
 
-// Returns what the waiter at this place in the queue needs beyond the free licenses. Those ahead of
+// Returns what the waiter at this place in the line needs beyond the free licenses. Those ahead of
 // it come first if they can start already or have a plan, so no free license is counted twice.
-fn Ledger.shortfall(self, queue: [Waiter], place: Size, free: Licenses) -> Licenses {
+fn Ledger.shortfall(self, line: [Waiter], place: Size, free: Licenses) -> Licenses {
   // It never counts on more than the service calls free.
   claim every kind: Text {
-    count(queue[place].needs, kind) <= Int(count(free, kind)) + count(result, kind)
+    count(line[place].needs, kind) <= Int(count(free, kind)) + count(result, kind)
   }
 
   // Nor on less than those ahead leave.
   claim every kind: Text {
     count(result, kind)
-      == max(count(queue[place].needs, kind) - @free_after(queue[..place], free, kind), 0)
+      == max(count(line[place].needs, kind) - @free_after(line[..place], free, kind), 0)
   }
 
   var spare = copy free
-  for at, ahead in queue[..place] {
-    invariant every kind: Text { count(spare, kind) == @free_after(queue[..at], free, kind) }
+  for at, ahead in line[..place] {
+    invariant every kind: Text { count(spare, kind) == @free_after(line[..at], free, kind) }
 
     if is_nothing(beyond(ahead.needs, spare)) or @has_plan_for(ahead.session) {
       spare = beyond(spare, ahead.needs)
     }
   }
 
-  beyond(queue[place].needs, spare)
+  beyond(line[place].needs, spare)
 }
 
 // Whether one of these sessions would be parked for nothing, because others would be served before
 // the intended waiter and leave it too little. Those ahead who have a plan are left to that.
 // It doesn't apply with `--reserve`, since a reservation beats the queue.
 fn Ledger.is_overtaken(self, holders: [Holder], intended: Str, survey: Survey) -> Bool {
-  queue = @queue(survey)
-  place = queue.find_where(waiter => waiter.session == intended) else panic("it's waiting")
+  line = @line_less_reserved(survey)
+  place = line.find_where(waiter => waiter.session == intended) else panic("it's waiting")
   var free = copy survey.pool.free
   var released = choice.holdings(holders)
   var wasted = copy released
-  for at, waiter in queue {
+  for at, waiter in line {
     short = beyond(waiter.needs, free)
     if at < place and @has_plan_for(waiter.session) {
       free = beyond(free, waiter.needs)
@@ -144,7 +145,7 @@ spec fn is_one_poll_later(before: Map<Text, Int>, after: Map<Text, Int>) -> Bool
   every waiter, polls in after { polls == (before.get(waiter) else 0) + 1 and polls <= 2 }
 }
 
-// Makes a plan for each waiter whom idle sessions could unblock, in the queue's order, and returns
+// Makes a plan for each waiter whom idle sessions could unblock, in the line's order, and returns
 // the new plans. One is put off if a better one needs an owner who's still to hear of a call-off.
 // Those behind then go on as if it had been made, so that it can still be made later.
 fn Ledger.make_plans(edit self, round: Round) -> List<Plan> {
@@ -166,18 +167,18 @@ fn Ledger.make_plans(edit self, round: Round) -> List<Plan> {
   untold = holders.filter(
     holder => @called_off.has(holder.session) and not @can_warn(holder.session, round)
   )
-  waiters = @waiters(survey)
-  queue = @queue(survey)
-  var surplus = @surplus_coming(queue, survey)
+  waiters = @line(survey)
+  line = @line_less_reserved(survey)
+  var surplus = @surplus_coming(line, survey)
   was_put_off = replace(edit @put_off, Map())
   var made = List<Plan>()
-  for place, waiter in queue {
+  for place, waiter in line {
     invariant choice.are_distinct(idle)
     invariant every holder in idle { is_long_idle(holder.session, round) }
 
     if @has_plan_for(waiter.session) or not @may_have_plan(waiter.session, survey) { continue }
     if @is_held_back(waiter.session, round.now) { continue }
-    short = @shortfall(queue, place, survey.pool.free)
+    short = @shortfall(line, place, survey.pool.free)
     if is_nothing(short) { continue }
     best = choice.choose(idle, short)
 
@@ -259,11 +260,11 @@ fn Plan.holders(self, survey: Survey) -> List<Holder> {
 
 // What the plans have still to free beyond their waiters' needs. It's worked out at each poll,
 // since a member may have let go already, or no longer be needed.
-fn Ledger.surplus_coming(self, queue: [Waiter], survey: Survey) -> Map<Text, Int> {
+fn Ledger.surplus_coming(self, line: [Waiter], survey: Survey) -> Map<Text, Int> {
   var surplus = Map<Text, Int>()
   for plan in @plans {
-    place = queue.find_where(waiter => waiter.session == plan.waiter.session)
-    short = place.map(at => @shortfall(queue, at, survey.pool.free)) else Licenses()
+    place = line.find_where(waiter => waiter.session == plan.waiter.session)
+    short = place.map(at => @shortfall(line, at, survey.pool.free)) else Licenses()
     holders = plan.holders(survey)
     leaving = if plan.committed_at is none { choice.trim(holders, short) } else { holders }
     add_surplus(edit surplus, leaving, short)

@@ -11,7 +11,7 @@ pub data Reservation { so_far: Licenses, needs: Licenses? }
 pub data Outdated {}
 
 fn Ledger.waiter(self, session: Str, survey: Survey) -> Waiter? {
-  @waiters(survey).first_where(waiter => waiter.session == session)
+  @line(survey).first_where(waiter => waiter.session == session)
 }
 
 // Returns what to reserve for the sessions that are still in a plan. From now on the waiter's
@@ -39,7 +39,7 @@ pub fn Ledger.begin_reserving(
 spec fn Ledger.is_covered(self, promised: Reserve, sessions: [Text], survey: Survey) -> Bool {
   survey.pool.reserved.has(promised.session)
     and (every session in sessions { promised.from.has(session) })
-    and any waiter in @waiters(survey) {
+    and any waiter in @line(survey) {
       waiter.session == promised.session and every kind: Text {
         coming = set_aside(waiter.session, kind, survey) + total_listed(sessions, kind, survey)
         count(waiter.needs, kind) <= min(coming, count(promised.needs, kind))
@@ -86,7 +86,7 @@ fn Ledger.follow_reservations(edit self, survey: Survey) {
     }
   }
 
-  waiters = @waiters(survey)
+  waiters = @line(survey)
   earlier = replace(edit @reservations, Map())
   for id, so_far in survey.pool.reserved {
     needs = waiters.first_where(waiter => waiter.session == id)?.needs else earlier.get(id)?.needs

@@ -130,16 +130,16 @@ fn Parking.place_in_line(self) -> (Int, Bool, Moment) {
 }
 
 // Everyone who wants licenses. The service serves its own queue first, so that comes first here.
-fn Ledger.waiters(self, survey: Survey) -> List<Waiter> {
+fn Ledger.line(self, survey: Survey) -> List<Waiter> {
   claim identical(result, survey.pool.queue + @returning(survey))
 
   survey.pool.queue + @returning(survey)
 }
 
 // The same, with only what each needs beyond its reservation.
-fn Ledger.queue(self, survey: Survey) -> List<Waiter> {
+fn Ledger.line_less_reserved(self, survey: Survey) -> List<Waiter> {
   // A license that's set aside counts for its own waiter, and for nobody else.
-  spec waiters = @waiters(survey)
+  spec waiters = @line(survey)
   claim result.size == waiters.size
   claim every place, waiter in waiters {
     result[place].session == waiter.session and every kind: Text {
@@ -148,7 +148,7 @@ fn Ledger.queue(self, survey: Survey) -> List<Waiter> {
     }
   }
 
-  less_reserved(@waiters(survey), survey.pool.reserved)
+  less_reserved(@line(survey), survey.pool.reserved)
 }
 
 fn less_reserved(waiters: [Waiter], reserved: Map<Text, Licenses>) -> List<Waiter> {
@@ -219,18 +219,18 @@ fn Ledger.due_resumes(self, round: Round) -> List<Resume> {
 
   // A reservation that's being canceled could be gone by the time that the tool asks for it.
   standing = round.survey.pool.reserved.filter((waiter, _) => not @is_to_cancel(waiter, round))
-  queue = less_reserved(@waiters(round.survey), standing)
+  line = less_reserved(@line(round.survey), standing)
   spec returning = @returning(round.survey)
   prove every at, waiter in returning {
-    queue[round.survey.pool.queue.size + at].session == waiter.session
+    line[round.survey.pool.queue.size + at].session == waiter.session
   }
 
   var due = List<Resume>()
-  for place in round.survey.pool.queue.size..queue.size {
+  for place in round.survey.pool.queue.size..line.size {
     invariant every done in round.survey.pool.queue.size..place {
-      if is_next(queue[done].session, @parkings, round)
-          or @is_provided_for(queue[done].session, round) {
-        any resume in due { resume.session == queue[done].session }
+      if is_next(line[done].session, @parkings, round)
+          or @is_provided_for(line[done].session, round) {
+        any resume in due { resume.session == line[done].session }
       }
     }
 
@@ -239,35 +239,35 @@ fn Ledger.due_resumes(self, round: Round) -> List<Resume> {
         and parking.has_room(resume.session, round.survey)
     }
 
-    session = queue[place].session
+    session = line[place].session
     prove @parkings.get(session) is some(parking) and every kind: Text {
-      count(queue[place].needs, kind) <= parking.lacks(session, kind, round.survey)
+      count(line[place].needs, kind) <= parking.lacks(session, kind, round.survey)
     }
 
     prove if is_next(session, @parkings, round) {
       every kind: Text {
-        count(queue[place].needs, kind) <= count(round.survey.pool.free, kind)
+        count(line[place].needs, kind) <= count(round.survey.pool.free, kind)
       }
     }
 
     prove if is_next(session, @parkings, round) {
       every kind: Text {
-        count(queue[place].needs, kind) == 0
-          or every ahead in 0..place { count(queue[ahead].needs, kind) == 0 }
+        count(line[place].needs, kind) == 0
+          or every ahead in 0..place { count(line[ahead].needs, kind) == 0 }
       }
     }
 
     prove if @is_provided_for(session, round) {
-      every kind: Text { count(queue[place].needs, kind) == 0 }
+      every kind: Text { count(line[place].needs, kind) == 0 }
     }
 
     prove @parkings.get(session) is some(parking) and every kind: Text {
       parking.lacks(session, kind, round.survey)
-        <= count(queue[place].needs, kind) + set_aside(session, kind, round.survey)
+        <= count(line[place].needs, kind) + set_aside(session, kind, round.survey)
     }
 
     if round.busy.has(session) { continue }
-    if is_nothing(@shortfall(queue, place, round.survey.pool.free)) {
+    if is_nothing(@shortfall(line, place, round.survey.pool.free)) {
       due.push(Resume { session, checkpoint: @parkings[session].checkpoint })
     }
   }
@@ -396,7 +396,7 @@ fn Ledger.follow_resumes(edit self, round: Round) {
     @parkings[id].return_state.fail_try(if last_turn is some(last) { last + 1 } else { 1 })
     @reserved_by.swap_remove(id)
     if not parking.return_state.has_failed_since_asked() {
-      @tell(notices.resume_failed(parking.owner, id, parking.checkpoint))
+      @tell(notices.try_failed(parking.owner, id, parking.checkpoint))
     }
   }
 }
@@ -414,7 +414,7 @@ pub fn Ledger.give_up_resuming(edit self, session: Str) {
 
   edit parking = @parkings.get(session) else return
   parking.return_state.reject_try()
-  notice = notices.not_resumed(parking.owner, session, parking.checkpoint)
+  notice = notices.cannot_restore(parking.owner, session, parking.checkpoint)
   @tell(notice)
   @reserved_by.swap_remove(session)
 }

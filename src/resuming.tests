@@ -122,11 +122,11 @@ test "a session that was given up isn't tried until its owner asks, and then sta
   for _ in 0..2 { expect ledger.resumed([], free: "sim") == ["a"] }
   ledger.give_up_resuming("a")
   expect ledger.resumed([], free: "sim").is_empty()
-  expect ledger.outbox["a"] == notices.not_resumed("a-owner", "a", "a.chk")
+  expect ledger.outbox["a"] == notices.cannot_restore("a-owner", "a", "a.chk")
 
   ledger.request_resume("a", start)
   for _ in 0..2 { expect ledger.resumed([], free: "sim") == ["a"] }
-  expect ledger.outbox["a"] == notices.resume_failed("a-owner", "a", "a.chk")
+  expect ledger.outbox["a"] == notices.try_failed("a-owner", "a", "a.chk")
 }
 
 type Listing = as_parked | as_running | unlisted

@@ -18,7 +18,7 @@ const late_call_time = 30s
 
 pub type Period = Duration where 100ms <= it <= 8760h, "has to be from 100ms to 8760h"
 
-pub data Timing is cli.Cli {
+pub data WatchOptions is cli.Cli {
   idle: Period = 30m,          // how long a session has to be unused before it may be parked
   warning: Period = 5m,        // how long its owner has to object
   poll: Period = 15s,          // the time between polls
@@ -27,7 +27,7 @@ pub data Timing is cli.Cli {
   reserve: Bool,               // have the license service set aside what's freed for each waiter
 }
 
-pub data Watcher { services: Services, store: Store, timing: Timing }
+pub data Watcher { services: Services, store: Store, options: WatchOptions }
 
 shared port Busy = BusySessions {
   start,
@@ -155,7 +155,7 @@ fn Watcher.keep_polling(self, start: fn(take Job) -> Bool) {
       if not start(job) { return }
     }
 
-    if tasks.sleep(@timing.poll) is not :woke { return }
+    if tasks.sleep(@options.poll) is not :woke { return }
   }
 }
 
@@ -163,10 +163,10 @@ fn Watcher.keep_polling(self, start: fn(take Job) -> Bool) {
 fn Watcher.poll(self, edit named: Set<Text>, elapsed: Duration) -> List<Job> {
   // The ledger goes by what the services have just said, and by the options.
   claim before Ledger.review(_, round) {
-    round.min_idle == @timing.idle
-      and round.patience == @timing.patience
-      and round.save_timeout == @timing.save_timeout
-      and round.is_reserving == @timing.reserve
+    round.min_idle == @options.idle
+      and round.patience == @options.patience
+      and round.save_timeout == @options.save_timeout
+      and round.is_reserving == @options.reserve
       and any Services.survey(_) returned polled { identical(polled, round.survey) }
   }
 
@@ -186,12 +186,12 @@ fn Watcher.poll(self, edit named: Set<Text>, elapsed: Duration) -> List<Job> {
     survey,
     now: Clock.now(),
     elapsed,
-    min_idle: @timing.idle,
-    patience: @timing.patience,
-    save_timeout: @timing.save_timeout,
+    min_idle: @options.idle,
+    patience: @options.patience,
+    save_timeout: @options.save_timeout,
     busy: busy.with_job(),
     awaited: busy.awaited,
-    is_reserving: @timing.reserve,
+    is_reserving: @options.reserve,
     canceling: busy.canceling,
     pending_calls: Busy.pending_calls(Clock.monotonic()),
   }))
@@ -213,7 +213,7 @@ fn Watcher.work_on(self, job: Job) {
 
 // The request stays in the ledger until a poll that begins after this shows the session running.
 fn Watcher.resume(self, resume: Resume) {
-  is_restorable = @services.resume(resume, @timing.save_timeout) catch e {
+  is_restorable = @services.resume(resume, @options.save_timeout) catch e {
     log_failure("{resume.session} didn't resume, and will be asked again: {e}")
     true
   }
