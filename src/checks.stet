@@ -289,9 +289,3 @@ pub fn Ledger.rest(edit self, session: Str, until: Moment) {
 
   if not @is_kept(session, until) { @kept_until[session] = until }
 }
-
-fn Ledger.tell(edit self, notice: Notice) { @outbox[notice.session] = notice }
-
-pub fn Ledger.mark_delivered(edit self, notice: Notice) {
-  if @outbox.get(notice.session) == notice { @outbox.swap_remove(notice.session) }
-}

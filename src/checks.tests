@@ -143,10 +143,3 @@ test "a resting session is left out until its time is up, which is never brought
   expect ledger.review(round_of(blocked(), busy: [], now: start + 2h)).size == 1
   expect ledger.kept_until.is_empty()
 }
-
-test "delivering a notice doesn't drop a newer one" {
-  var ledger = Ledger {}
-  ledger.tell(notices.resumed("ann", "a"))
-  ledger.mark_delivered(notices.parked("ann", "a", "a.chk"))
-  expect ledger.outbox["a"].event is :resumed
-}

@@ -1,5 +1,6 @@
 // All that the reclaimer remembers, and the rules for changing it. Nothing here does any I/O.
 part plans, checks, reservations, parkings, saved_parking, comebacks, handovers, resuming, requests
+part outbox, earnings
 
 import json { Json }
 import ./choice { Holder }
@@ -23,7 +24,7 @@ pub data Ledger {
   unreadable: Set<Text> = Set(),
   // Sessions to leave alone, after an objection or a failure.
   kept_until: Map<Text, Moment> = Map(),
-  // Notices that haven't been delivered yet. A session's latest replaces any earlier one.
+  // Notices that haven't been delivered yet.
   outbox: Map<Text, Notice> = Map(),
   // Sessions whose plan was just called off, and how many more polls a new plan may wait for each.
   called_off: Map<Text, Int> = Map(),
@@ -255,7 +256,7 @@ pub fn Ledger.review(edit self, round: Round) -> List<Job> {
   @follow_reservations(round.survey)
   @kept_until.retain((_, until) => round.now < until)
   @held_back_until.retain((_, until) => round.now < until)
-  @outbox.retain((session, _) => round.survey.has_entry(session))
+  @drop_unlisted_notices(round.survey)
 
   var jobs = @make_plans(round).map(plan => Job.carry_out(plan))
   @age_call_offs()
@@ -264,12 +265,4 @@ pub fn Ledger.review(edit self, round: Round) -> List<Job> {
   jobs += resumes.map(resume => Job.resume(resume, @outbox.get(resume.session)))
   jobs += @due_notices(round, resumes).map(notice => Job.deliver(notice))
   jobs + @start_cancels(round).map(waiter => Job.unreserve(waiter))
-}
-
-// A session that's being resumed has its notice delivered by that job.
-fn Ledger.due_notices(self, round: Round, resumes: [Resume]) -> List<Notice> {
-  @outbox.filter_map((session, notice) => {
-    is_resuming = resumes.any(resume => resume.session == session)
-    if round.busy.has(session) or is_resuming { none } else { copy notice }
-  })
 }
