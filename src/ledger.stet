@@ -1,6 +1,6 @@
 // All that the reclaimer remembers, and the rules for changing it. Nothing here does any I/O.
-part plans, checks, reservations, parkings, saved_parking, comebacks, handovers, resuming, requests
-part outbox, earnings
+part line, plans, checks, reservations, commits, parkings, saved_parking, comebacks, handovers
+part resuming, requests, outbox, earnings
 
 import json { Json }
 import ./choice { Holder }

@@ -32,47 +32,6 @@ fn Ledger.has_plan_for(self, waiter: Str) -> Bool {
   @put_off.has(waiter) or @plans.any(plan => plan.waiter.session == waiter)
 }
 
-// How many free licenses of a kind are left, once each of these waiters who can start already or
-// has a plan has taken what it needs.
-spec fn Ledger.free_after(self, waiters: [Waiter], free: Licenses, kind: Str) -> Int {
-  claim 0 <= result <= count(free, kind)
-  claim result == count(free, kind) or any waiter in waiters { count(waiter.needs, kind) > 0 }
-
-  last = waiters.last() else return count(free, kind)
-  earlier = waiters[..waiters.size - 1]
-  can_start = every other, number in last.needs { number <= @free_after(earlier, free, other) }
-  has_plan = @put_off.has(last.session)
-    or any plan in @plans { plan.waiter.session == last.session }
-  left = @free_after(earlier, free, kind)
-  if can_start or has_plan { max(left - count(last.needs, kind), 0) } else { left }
-}
-
-// Returns what the waiter at this place in the line needs beyond the free licenses. Those ahead of
-// it come first if they can start already or have a plan, so no free license is counted twice.
-fn Ledger.shortfall(self, line: [Waiter], place: Size, free: Licenses) -> Licenses {
-  // It never counts on more than the service calls free.
-  claim every kind: Text {
-    count(line[place].needs, kind) <= Int(count(free, kind)) + count(result, kind)
-  }
-
-  // Nor on less than those ahead leave.
-  claim every kind: Text {
-    count(result, kind)
-      == max(count(line[place].needs, kind) - @free_after(line[..place], free, kind), 0)
-  }
-
-  var spare = copy free
-  for at, ahead in line[..place] {
-    invariant every kind: Text { count(spare, kind) == @free_after(line[..at], free, kind) }
-
-    if is_nothing(beyond(ahead.needs, spare)) or @has_plan_for(ahead.session) {
-      spare = beyond(spare, ahead.needs)
-    }
-  }
-
-  beyond(line[place].needs, spare)
-}
-
 // Whether one of these sessions would be parked for nothing, because others would be served before
 // the intended waiter and leave it too little. Those ahead who have a plan are left to that.
 // It doesn't apply with `--reserve`, since a reservation beats the queue.

@@ -10,10 +10,6 @@ pub data Reservation { so_far: Licenses, needs: Licenses? }
 // The plan's sessions or its waiter's needs have changed, so it has to reserve again.
 pub data Outdated {}
 
-fn Ledger.waiter(self, session: Str, survey: Survey) -> Waiter? {
-  @line(survey).first_where(waiter => waiter.session == session)
-}
-
 // Returns what to reserve for the sessions that are still in a plan. From now on the waiter's
 // reservation is this plan's, and no poll has it canceled.
 pub fn Ledger.begin_reserving(

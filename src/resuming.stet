@@ -79,93 +79,6 @@ spec fn has_rival(
     }
 }
 
-// The parked sessions that are wanted back, as waiters. Those whose owners have asked come first,
-// in the order of asking, except that one whose resume fails goes to the back. One whose tool has
-// joined the service's queue is on its way already. One that's being restored keeps its place,
-// since its tool may not have taken its licenses yet.
-fn Ledger.returning(self, survey: Survey) -> List<Waiter> {
-  claim every id, parking in @parkings {
-    if parking.is_returning(id, survey) {
-      any waiter in result { waiter.session == id }
-    }
-  }
-
-  claim every waiter in result {
-    @parkings.get(waiter.session) is some(parking)
-      and parking.is_returning(waiter.session, survey)
-      and every kind: Text {
-        count(waiter.needs, kind) == parking.lacks(waiter.session, kind, survey)
-      }
-  }
-
-  claim every j in 0..result.size {
-    every i in 0..j {
-      result[i].session != result[j].session
-        and @parkings.get(result[i].session) is some(ahead)
-        and @parkings.get(result[j].session) is some(behind)
-        and ahead.turn() <= behind.turn()
-    }
-  }
-
-  wanted = @parkings
-    .filter(
-      (id, parking) => (survey.is_parked(id) or parking.stage is :restoring)
-        and parking.return_state.is_wanted()
-        and not survey.is_queued(id)
-    )
-    .into_list()
-    .sorted_by(((_, parking)) => parking.place_in_line())
-
-  wanted.map(((id, parking)) => Waiter {
-    session: id,
-    user: parking.owner,
-    needs: beyond(parking.licenses, survey.held_by(id)),
-  })
-}
-
-fn Parking.place_in_line(self) -> (Int, Bool, Moment) {
-  turn = if @return_state.setback is some(setback) { Int(setback.turn) } else { 0 }
-  requested_at = @return_state.requested_at()
-  (turn, requested_at is none, requested_at else @since)
-}
-
-// Everyone who wants licenses. The service serves its own queue first, so that comes first here.
-fn Ledger.line(self, survey: Survey) -> List<Waiter> {
-  claim identical(result, survey.pool.queue + @returning(survey))
-
-  survey.pool.queue + @returning(survey)
-}
-
-// The same, with only what each needs beyond its reservation.
-fn Ledger.line_less_reserved(self, survey: Survey) -> List<Waiter> {
-  // A license that's set aside counts for its own waiter, and for nobody else.
-  spec waiters = @line(survey)
-  claim result.size == waiters.size
-  claim every place, waiter in waiters {
-    result[place].session == waiter.session and every kind: Text {
-      count(result[place].needs, kind)
-        == max(count(waiter.needs, kind) - set_aside(waiter.session, kind, survey), 0)
-    }
-  }
-
-  less_reserved(@line(survey), survey.pool.reserved)
-}
-
-fn less_reserved(waiters: [Waiter], reserved: Map<Text, Licenses>) -> List<Waiter> {
-  claim result.size == waiters.size
-  claim every place, waiter in waiters {
-    result[place].session == waiter.session and every kind: Text {
-      own = if reserved.get(waiter.session) is some(so_far) { count(so_far, kind) } else { 0 }
-      count(result[place].needs, kind) == max(Int(count(waiter.needs, kind)) - own, 0)
-    }
-  }
-
-  waiters.map(waiter => Waiter {
-    ..waiter,
-    needs: beyond(waiter.needs, reserved.get(waiter.session) else Licenses()),
-  })
-}
-
 // A resume of this session has failed or been given up, and nobody has asked for it since.
 spec fn needs_asking_again(id: Str, parkings: Map<Text, Parking>) -> Bool {
   parkings.get(id) is some(parking)
