@@ -5,6 +5,7 @@ part resuming, requests, outbox, earnings
 import json { Json }
 import ./choice { Holder }
 import ./hours { History }
+import ./late_calls { CallsAtPoll, SavedCalls }
 import ./licenses { Licenses, beyond, count, is_nothing, part_in }
 import ./notices { Notice, Obstacle }
 import ./return_state { LatestTry, Request, ReturnState, Setback, Turn }
@@ -35,7 +36,7 @@ pub data Ledger {
   // The number of the plan that each waiter's reservation belongs to. Any other is to be canceled.
   reserved_by: Map<Text, Int> = Map(),
   // Waiters for whom a reserve or a cancel could still be carried out, for the next watcher.
-  pending_calls: Set<Text> = Set(),
+  pending_calls: SavedCalls = SavedCalls(),
   // Waiters who get no plan for now, since their licenses couldn't be reserved.
   held_back_until: Map<Text, Moment> = Map(),
   history: History = History {},
@@ -66,10 +67,7 @@ pub data Round {
   awaited: Set<Text>,
   // The watcher has `--reserve`.
   is_reserving: Bool = false,
-  // The waiters whose reservation was being canceled when the poll began.
-  canceling: Set<Text> = Set(),
-  // Those for whom a reserve or a cancel could still be carried out, as of now.
-  pending_calls: Set<Text> = Set(),
+  late_calls: CallsAtPoll = CallsAtPoll {},
 }
 
 // Slow work that the watcher does beside its polling.
@@ -126,7 +124,7 @@ pub fn Ledger.review(edit self, round: Round) -> List<Job> {
   }
 
   claim every id, _ in round.survey.pool.reserved {
-    if round.is_reserving and not @reserved_by.has(id) and not round.canceling.has(id) {
+    if round.is_reserving and not @reserved_by.has(id) and not round.late_calls.canceling.has(id) {
       any job in result { job is :unreserve(waiter) and waiter == id }
     }
   }
@@ -264,5 +262,7 @@ pub fn Ledger.review(edit self, round: Round) -> List<Job> {
   prove are_alike(followed, @parkings)
   jobs += resumes.map(resume => Job.resume(resume, @outbox.get(resume.session)))
   jobs += @due_notices(round, resumes).map(notice => Job.deliver(notice))
-  jobs + @start_cancels(round).map(waiter => Job.unreserve(waiter))
+  cancels = @due_cancels(round)
+  @pending_calls.refresh(round.late_calls, cancels)
+  jobs + cancels.map(waiter => Job.unreserve(waiter))
 }

@@ -12,7 +12,7 @@ fn Watcher.carry_out(self, plan: Plan) {
     match failure {
       Obstacle(obstacle) => @store.change((edit ledger) => {
         if obstacle is :not_reserved {
-          ledger.held_back_until[plan.waiter.session] = Clock.now() + @options.patience
+          ledger.hold_back(plan.waiter.session, Clock.now() + @options.patience)
         }
 
         ledger.call_off(plan.number, obstacle)
@@ -185,34 +185,20 @@ fn Watcher.save(self, session: Str) -> Text {
 
 // Returns what the service has promised.
 fn Watcher.reserve(self, plan: Plan, survey: Survey) -> Reserve {
-  reserve = @wait_to_reserve(plan, survey)
-  var is_promised = true
+  waiter = plan.waiter.session
+  reserve = late_calls.begin_reserve(@store, waiter, @options.poll / 2, (edit ledger) => {
+    ledger.begin_reserving(plan, survey, @options.patience)
+  })
+
+  var failure: error.Error? = none
   @services.reserve(reserve) catch e {
-    log_failure("plan {plan.number}: can't reserve for {reserve.session}: {e}")
-    if is_unanswered(e) { Busy.doubt_call(reserve.session, Clock.monotonic()) }
-    is_promised = false
+    log_failure("plan {plan.number}: can't reserve for {waiter}: {e}")
+    failure = e
   }
 
-  Busy.stop_reserving(reserve.session)
-  @record_answer(reserve.session)
-  if is_promised { return reserve }
+  @end_call(:reserve, waiter, failure)
+  if failure is none { return reserve }
   fail if tasks.is_canceled() { Obstacle.interrupted } else { Obstacle.not_reserved }
-}
-
-// A call names only the session, so one that's meant for an older reservation would end or replace
-// this one. The plan is looked up again after each wait, since it may have become the older one.
-fn Watcher.wait_to_reserve(self, plan: Plan, survey: Survey) -> Reserve {
-  claim if succeeds { result.session == plan.waiter.session }
-
-  loop {
-    reserve =
-      @store.change((edit ledger) => ledger.begin_reserving(plan, survey, @options.patience))
-    if Busy.start_reserving(reserve.session, Clock.monotonic()) { return reserve }
-
-    while Busy.has_call_pending(reserve.session, Clock.monotonic()) {
-      if tasks.sleep(@options.poll / 2) is not :woke { fail Obstacle.interrupted }
-    }
-  }
 }
 
 fn Watcher.commit_and_release(

@@ -21,7 +21,6 @@ pub fn Ledger.begin_reserving(
   plan = @plan(warned.number) else fail Obstacle.ended
   waiter = @waiter(warned.waiter.session, survey) else fail Obstacle.waiter_gone
   @reserved_by[waiter.session] = warned.number
-  @pending_calls.add(waiter.session)
   Reserve {
     session: waiter.session,
     needs: waiter.needs,
@@ -103,21 +102,21 @@ fn Ledger.is_to_cancel(self, waiter: Str, round: Round) -> Bool {
 }
 
 // Returns the waiters whose reservations are to be canceled now.
-fn Ledger.start_cancels(edit self, round: Round) -> List<Text> {
+fn Ledger.due_cancels(self, round: Round) -> List<Text> {
   claim every waiter in result { round.is_reserving and not @reserved_by.has(waiter) }
   claim every id, _ in round.survey.pool.reserved {
-    if round.is_reserving and not @reserved_by.has(id) and not round.canceling.has(id) {
+    if round.is_reserving and not @reserved_by.has(id) and not round.late_calls.canceling.has(id) {
       result.has(id)
     }
   }
 
-  due = round.survey.pool.reserved.keys()
-    .filter(waiter => @is_to_cancel(waiter, round) and not round.canceling.has(waiter))
-  @pending_calls = Set.of(due).union(round.pending_calls)
-  due
+  round.survey.pool.reserved.keys()
+    .filter(waiter => @is_to_cancel(waiter, round) and not round.late_calls.canceling.has(waiter))
 }
 
 // Its licenses couldn't be reserved, and trying again at once would only warn people for nothing.
-pub fn Ledger.is_held_back(self, waiter: Str, now: Moment) -> Bool {
+pub fn Ledger.hold_back(edit self, waiter: Str, until: Moment) { @held_back_until[waiter] = until }
+
+fn Ledger.is_held_back(self, waiter: Str, now: Moment) -> Bool {
   @held_back_until.get(waiter) is some(until) and now < until
 }

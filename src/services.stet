@@ -109,11 +109,6 @@ pub fn Services.unreserve(self, session: Str) {
   _ = @licenses.post("/unreserve", :json(json.encode(Unreserve { session })))
 }
 
-// The call went out, but no answer came, or only a gateway's. So it may yet be carried out.
-pub fn is_unanswered(failure: error.Error) -> Bool {
-  not failure.had_no_effect() and (failure.code.to_int() is none | some(502 | 504))
-}
-
 pub fn Services.release(self, release: Release) {
   tools = web.Client { ..@tools, retry: web.Retry { max_attempts: 3, time_limit: 30s } }
   _ = tools.post("/release", :json(json.encode(release)), effect: :repeatable)

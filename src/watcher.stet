@@ -3,18 +3,17 @@ part parking_job
 
 import backoff
 import cli
+import error
 import queue
 import system { unquoted_line }
 import tasks
 import ./choice { Holder }
+import ./late_calls { Call, CallTracker, Calls }
 import ./ledger { Job, Ledger, Member, Outdated, Plan, Release, Reserve, Resume, Round }
 import ./notices { Notice, Obstacle }
-import ./services { Services, is_unanswered }
+import ./services { Services }
 import ./store { Store }
 import ./survey { Survey }
-
-// A reserve or a cancel that got no answer may still be carried out this much later.
-const late_call_time = 30s
 
 pub type Period = Duration where 100ms <= it <= 8760h, "has to be from 100ms to 8760h"
 
@@ -29,18 +28,7 @@ pub data WatchOptions is cli.Cli {
 
 pub data Watcher { services: Services, store: Store, options: WatchOptions }
 
-shared port Busy = BusySessions {
-  start,
-  narrow_plan,
-  stop_awaiting,
-  start_reserving,
-  stop_reserving,
-  doubt_call,
-  has_call_pending,
-  pending_calls,
-  finish,
-  snapshot,
-}
+shared port Busy = BusySessions { start, narrow_plan, stop_awaiting, finish, snapshot }
 
 type BusySessions {
   // The sessions that each plan's job still works on, by the plan's number.
@@ -48,10 +36,6 @@ type BusySessions {
   // The sessions that have another job running, and those of them whose resume call hasn't ended.
   sessions: Set<Text> = Set(),
   awaited: Set<Text> = Set(),
-  // The waiters with a reserve or a cancel under way, and those with one that got no answer.
-  reserving: Set<Text> = Set(),
-  canceling: Set<Text> = Set(),
-  in_doubt_until: Map<Text, MonotonicTime> = Map(),
 }
 
 fn BusySessions.start(edit self, job: Job) {
@@ -62,7 +46,6 @@ fn BusySessions.start(edit self, job: Job) {
   }
 
   if job is :resume(resume, _) { @awaited.add(resume.session) }
-  if job is :unreserve(waiter) { @canceling.add(waiter) }
 }
 
 // The plan's other sessions have been let off, and may have jobs of their own.
@@ -76,37 +59,12 @@ fn BusySessions.with_job(self) -> Set<Text> {
 
 fn BusySessions.stop_awaiting(edit self, session: Str) { @awaited.swap_remove(session) }
 
-// Returns false if an earlier call could still end or replace the reservation.
-fn BusySessions.start_reserving(edit self, waiter: Str, now: MonotonicTime) -> Bool {
-  if @has_call_pending(waiter, now) { return false }
-  @reserving.add(waiter)
-  true
-}
-
-fn BusySessions.stop_reserving(edit self, waiter: Str) { @reserving.swap_remove(waiter) }
-
-fn BusySessions.doubt_call(edit self, waiter: Str, now: MonotonicTime) {
-  @in_doubt_until.retain((_, until) => now < until)
-  @in_doubt_until[waiter] = now + late_call_time
-}
-
-fn BusySessions.has_call_pending(self, waiter: Str, now: MonotonicTime) -> Bool {
-  @pending_calls(now).has(waiter)
-}
-
-// The waiters for whom a reserve or a cancel could still be carried out.
-fn BusySessions.pending_calls(self, now: MonotonicTime) -> Set<Text> {
-  in_doubt = @in_doubt_until.filter((_, until) => now < until)
-  Set.of(in_doubt.keys()).union(@reserving).union(@canceling)
-}
-
 fn BusySessions.finish(edit self, job: Job) {
   if job is :carry_out(plan) {
     @members.swap_remove(plan.number)
     return
   }
 
-  if job is :unreserve(waiter) { @canceling.swap_remove(waiter) }
   for session in job.sessions() {
     @sessions.swap_remove(session)
     @stop_awaiting(session)
@@ -118,20 +76,15 @@ fn BusySessions.snapshot(self) -> BusySessions { self }
 // Runs until the task is canceled.
 pub fn Watcher.run(self) {
   _lock = @store.become_watcher()
-
-  // The last watcher's calls have ended by now, but may not have been carried out.
-  until = Clock.monotonic() + late_call_time
-  in_doubt_until = Map.of(@store.load().pending_calls.keys(), waiter => (copy waiter, until))
-
+  calls = CallTracker(@store.load().pending_calls, Clock.monotonic())
   Log.line("watching")
-  with Busy = BusySessions { in_doubt_until } {
+  with Busy = BusySessions {}, Calls = calls {
     queue.Queue<Job>.new(64).feed_workers(
       max_tasks: tasks.unlimited,
       start => @keep_polling(start),
       job => {
         @work_on(job)
         Busy.finish(job)
-        if job is :unreserve(waiter) { @record_answer(waiter) }
       },
     ) catch queue.Unfinished(_) {}  // The next run picks up from the ledger.
   }
@@ -150,7 +103,11 @@ fn Watcher.keep_polling(self, start: fn(take Job) -> Bool) {
     previous = if jobs is none { none } else { began }
 
     // Starting a job may wait, and the rest have to count as under way meanwhile.
-    for job in jobs else [] { Busy.start(job) }
+    for job in jobs else [] {
+      Busy.start(job)
+      if job is :unreserve(waiter) { Calls.begin_cancel(waiter) }
+    }
+
     for job in jobs else [] {
       if not start(job) { return }
     }
@@ -170,10 +127,11 @@ fn Watcher.poll(self, edit named: Set<Text>, elapsed: Duration) -> List<Job> {
       and any Services.survey(_) returned polled { identical(polled, round.survey) }
   }
 
-  claim before Services.survey(_) { Busy.snapshot called }
+  claim before Services.survey(_) { Busy.snapshot called and Calls.being_canceled called }
 
-  // This comes first, so that a job which ends during the poll isn't judged by an older survey.
+  // These come first, so that a job which ends during the poll isn't judged by an older survey.
   busy = Busy.snapshot()
+  canceling = Calls.being_canceled()
   survey = @services.survey()
   for id, reason in survey.unreadable {
     if not named.has(id) {
@@ -192,8 +150,7 @@ fn Watcher.poll(self, edit named: Set<Text>, elapsed: Duration) -> List<Job> {
     busy: busy.with_job(),
     awaited: busy.awaited,
     is_reserving: @options.reserve,
-    canceling: busy.canceling,
-    pending_calls: Busy.pending_calls(Clock.monotonic()),
+    late_calls: late_calls.at_poll(canceling),
   }))
 }
 
@@ -229,21 +186,24 @@ fn Watcher.resume(self, resume: Resume) {
 // If this fails, the next poll that lists the reservation orders it again.
 fn Watcher.unreserve(self, waiter: Str) {
   // A plan may have begun to reserve since the poll. One that begins after this waits for the job.
-  if @store.load().reserved_by.has(waiter) { return }
-
-  @services.unreserve(waiter) catch e {
-    log_failure("can't cancel the reservation for {waiter}: {e}")
-    if is_unanswered(e) { Busy.doubt_call(waiter, Clock.monotonic()) }
+  is_due = (not @store.load().reserved_by.has(waiter)) catch e {
+    log_failure("can't update the ledger: {e}")
+    false
   }
+
+  var failure: error.Error? = none
+  if is_due {
+    @services.unreserve(waiter) catch e {
+      log_failure("can't cancel the reservation for {waiter}: {e}")
+      failure = e
+    }
+  }
+
+  @end_call(:cancel, waiter, failure)
 }
 
-// Spares the next watcher a wait for a call that's done. If this fails, the next poll does it.
-fn Watcher.record_answer(self, waiter: Str) {
-  @store.change((edit ledger) => {
-    if not Busy.has_call_pending(waiter, Clock.monotonic()) {
-      ledger.pending_calls.swap_remove(waiter)
-    }
-  }) catch e {
+fn Watcher.end_call(self, call: Call, waiter: Str, failure: error.Error?) {
+  late_calls.end(@store, call, waiter, failure) catch e {
     log_failure("can't update the ledger: {e}")
   }
 }
