@@ -1,5 +1,5 @@
 // Chooses which idle sessions to park, so that together they give up all that a waiter is short of.
-import ./licenses { Licenses, beyond, count, is_nothing, part_in, totals }
+import ./licenses { Licenses, Totals, beyond, count, is_nothing, part_in, totals }
 
 pub data Holder { session: Text, holds: Licenses, idle_seconds: u32 }
 
@@ -64,9 +64,7 @@ pub fn choose(idle: [Holder], short: Licenses, max_steps: Int = max_search_steps
   trim(proposal.reversed(), short)
 }
 
-pub fn holdings(holders: [Holder]) -> Map<Text, Int> {
-  totals(holders.map(holder => copy holder.holds))
-}
+pub fn holdings(holders: [Holder]) -> Totals { totals(holders.map(holder => copy holder.holds)) }
 
 // Returns the licenses among those `offered` that would save parking sessions for a waiter, with
 // none to spare. `chosen` is what it takes without them, if any sessions will do.

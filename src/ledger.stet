@@ -1,12 +1,12 @@
 // All that the reclaimer remembers, and the rules for changing it. Nothing here does any I/O.
-part line, plans, checks, reservations, commits, parkings, saved_parking, comebacks, handovers
-part resuming, requests, outbox, earnings
+part line, plans, supply, checks, reservations, commits, parkings, saved_parking, comebacks
+part handovers, resuming, requests, outbox, earnings
 
 import json { Json }
 import ./choice { Holder }
 import ./hours { History }
 import ./late_calls { CallsAtPoll, SavedCalls }
-import ./licenses { Licenses, beyond, count, is_nothing, part_in }
+import ./licenses { Licenses, Totals, beyond, count, is_nothing, part_in }
 import ./notices { Notice, Obstacle }
 import ./return_state { LatestTry, Request, ReturnState, Setback, Turn }
 import ./survey { Session, Survey, Waiter }

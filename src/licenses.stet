@@ -3,6 +3,10 @@
 // A kind that isn't listed has a count of 0.
 pub type Licenses = Map<Text, u32>
 
+// The sum of several lots of licenses. The service may give any u32 for each, so a sum needs an
+// Int.
+pub type Totals = Map<Text, Int>
+
 pub fn count(licenses: Licenses, kind: Str) -> u32 {
   claim if licenses.has(kind) { result == licenses[kind] } else { result == 0 }
 
@@ -26,7 +30,7 @@ pub fn beyond(wanted: Licenses, taken: Licenses) -> Licenses {
 }
 
 // Returns as much of `wanted` as these totals have.
-pub fn part_in(wanted: Licenses, sums: Map<Text, Int>) -> Licenses {
+pub fn part_in(wanted: Licenses, sums: Totals) -> Licenses {
   var part = Licenses()
   for kind, number in wanted {
     if sums.get(kind) is some(sum) and sum > 0 { part[kind] = u32(min(Int(number), sum)) }
@@ -35,8 +39,8 @@ pub fn part_in(wanted: Licenses, sums: Map<Text, Int>) -> Licenses {
   part
 }
 
-pub fn totals(lots: [Licenses]) -> Map<Text, Int> {
-  var sums = Map<Text, Int>()
+pub fn totals(lots: [Licenses]) -> Totals {
+  var sums = Totals()
   for lot in lots {
     for kind, number in lot { sums.get_or_insert(kind, 0) += number }
   }

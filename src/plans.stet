@@ -59,44 +59,10 @@ fn Ledger.is_overtaken(self, holders: [Holder], intended: Str, survey: Survey) -
   holders.any(holder => holder.holds.all((kind, number) => number <= wasted[kind]))
 }
 
-// A session that's queued for a license only looks idle.
-fn Ledger.is_available(self, session: Str, round: Round) -> Bool {
-  not round.survey.is_queued(session)
-    and not @is_kept(session, round.now)
-    and not @plans.any(plan => plan.has(session))
-}
-
-// A session with an undelivered notice has an owner who may be out of reach, and who mustn't get
-// that notice after a new warning.
-fn Ledger.can_warn(self, session: Str, round: Round) -> Bool {
-  not @outbox.has(session) and not round.busy.has(session)
-}
-
-// The tools say that it has been unused for the `--idle` time, and it isn't waiting for a license.
-spec fn is_long_idle(id: Str, round: Round) -> Bool {
-  round.survey.sessions.get(id) is some(session)
-    and session.state is :running
-    and Duration.from_seconds(session.idle_seconds) >= round.min_idle
-    and every waiter in round.survey.pool.queue { waiter.session != id }
-}
-
 // The member is just as this poll shows it, and has been unused for the `--idle` time.
 spec fn is_idle_member(member: Member, round: Round) -> Bool {
   is_untouched(member, round.survey)
     and Duration.from_seconds(member.idle_seconds) >= round.min_idle
-}
-
-fn Ledger.idle_holders(self, round: Round) -> List<Holder> {
-  claim choice.are_distinct(result)
-  claim every holder in result { is_long_idle(holder.session, round) }
-
-  round.survey.sessions.filter_map((id, session) => {
-    holds = try round.survey.pool.held.get(id)
-    is_idle =
-      session.state is :running and Duration.from_seconds(session.idle_seconds) >= round.min_idle
-    if not is_idle or not @is_available(id, round) { return none }
-    Holder { session: id, holds, idle_seconds: session.idle_seconds }
-  })
 }
 
 // Each waiter who's put off now has been for one poll more than before, and for two at most.
@@ -105,8 +71,7 @@ spec fn is_one_poll_later(before: Map<Text, Int>, after: Map<Text, Int>) -> Bool
 }
 
 // Makes a plan for each waiter whom idle sessions could unblock, in the line's order, and returns
-// the new plans. One is put off if a better one needs an owner who's still to hear of a call-off.
-// Those behind then go on as if it had been made, so that it can still be made later.
+// the new plans.
 fn Ledger.make_plans(edit self, round: Round) -> List<Plan> {
   claim every plan in result {
     every member in plan.members { is_idle_member(member, round) }
@@ -120,75 +85,94 @@ fn Ledger.make_plans(edit self, round: Round) -> List<Plan> {
   claim is_one_poll_later(old @put_off, @put_off)
   claim @adds_no_agreement_to(old self)
 
-  survey = round.survey
-  holders = @idle_holders(round)
-  var idle = holders.filter(holder => @can_warn(holder.session, round))
-  untold = holders.filter(
-    holder => @called_off.has(holder.session) and not @can_warn(holder.session, round)
-  )
-  waiters = @line(survey)
-  line = @line_less_reserved(survey)
-  var surplus = @surplus_coming(line, survey)
+  whole_needs = @line(round.survey)
+  line = @line_less_reserved(round.survey)
+  var supply = @supply(line, round), made = List<Plan>()
   was_put_off = replace(edit @put_off, Map())
-  var made = List<Plan>()
   for place, waiter in line {
-    invariant choice.are_distinct(idle)
-    invariant every holder in idle { is_long_idle(holder.session, round) }
+    invariant choice.are_distinct(supply.idle)
+    invariant every holder in supply.idle { is_long_idle(holder.session, round) }
 
-    if @has_plan_for(waiter.session) or not @may_have_plan(waiter.session, survey) { continue }
-    if @is_held_back(waiter.session, round.now) { continue }
-    short = @shortfall(line, place, survey.pool.free)
-    if is_nothing(short) { continue }
-    best = choice.choose(idle, short)
-
-    // Another plan's surplus can't be counted on, but it may save parking someone, so wait for it.
-    // A plan that was put off is past that point.
+    if not @may_get_new_plan(waiter.session, round) { continue }
+    short = @shortfall(line, place, round.survey.pool.free)
     polls_waited = was_put_off.get(waiter.session) else 0
-    if polls_waited == 0
-        and choice.helpful_part(idle, short, best, part_in(short, surplus)) is some(help) {
-      for kind, number in help { surplus[kind] -= number }
-      continue
+    match @decide(waiter.session, short, polls_waited, supply, round) {
+      :no_plan => {}
+      :wait_for_surplus(share) => supply.take_surplus(share)
+      // Those behind go on as if the plan had been made, so that it still can be.
+      :put_off(chosen) => {
+        supply.take_sessions(chosen, short)
+        @put_off[waiter.session] = polls_waited + 1
+      }
+      :warn(chosen) => {
+        supply.take_sessions(chosen, short)
+        made.push(@add_plan(whole_needs[place], chosen, round.survey))
+      }
     }
-
-    chosen = best else continue
-    if not round.is_reserving and @is_overtaken(chosen, waiter.session, survey) { continue }
-
-    is_worth_waiting = polls_waited < max_polls_put_off
-      and @is_better_with(untold, idle, short, waiter.session, round)
-    add_surplus(edit surplus, chosen, short)
-    idle.retain(holder => not chosen.any(member => member.session == holder.session))
-    if is_worth_waiting {
-      @put_off[waiter.session] = polls_waited + 1
-      continue
-    }
-
-    @last_plan_number += 1
-    plan = Plan {
-      number: @last_plan_number,
-      waiter: waiters[place],
-      members: chosen.map(holder => as_member(holder, survey)),
-    }
-
-    @plans.push(plan)
-    made.push(plan)
   }
 
   made
 }
 
-// Whether this waiter's plan would have one of the `untold` sessions, if they could be warned.
-fn Ledger.is_better_with(
+fn Ledger.may_get_new_plan(self, waiter: Str, round: Round) -> Bool {
+  not @has_plan_for(waiter)
+    and @may_have_plan(waiter, round.survey)
+    and not @is_held_back(waiter, round.now)
+}
+
+type Decision = no_plan | wait_for_surplus(Licenses) | put_off(List<Holder>) | warn(List<Holder>)
+
+// What to do for a waiter who's short of these licenses, and has been put off for this many polls.
+fn Ledger.decide(
   self,
-  untold: [Holder],
-  idle: [Holder],
-  short: Licenses,
   waiter: Str,
+  short: Licenses,
+  polls_waited: Int,
+  supply: Supply,
+  round: Round,
+) -> Decision {
+  if is_nothing(short) { return :no_plan }
+  best = choice.choose(supply.idle, short)
+
+  // Another plan's surplus can't be counted on, but it may save parking someone, so wait for it.
+  // A plan that was put off is past that point.
+  if polls_waited == 0 {
+    offered = part_in(short, supply.surplus)
+    if choice.helpful_part(supply.idle, short, best, offered) is some(share) {
+      return :wait_for_surplus(share)
+    }
+  }
+
+  chosen = best else return :no_plan
+  if not round.is_reserving and @is_overtaken(chosen, waiter, round.survey) { return :no_plan }
+
+  is_worth_waiting =
+    polls_waited < max_polls_put_off and @is_better_with_untold(waiter, short, supply, round)
+  if is_worth_waiting { :put_off(chosen) } else { :warn(chosen) }
+}
+
+// Whether this waiter's plan would have one of the untold sessions, if they could be warned.
+fn Ledger.is_better_with_untold(
+  self,
+  waiter: Str,
+  short: Licenses,
+  supply: Supply,
   round: Round,
 ) -> Bool {
-  not untold.is_empty()
-    and choice.choose(idle + untold, short) is some(best)
-    and best.any(holder => untold.has(holder))
+  not supply.untold.is_empty()
+    and choice.choose(supply.idle + supply.untold, short) is some(best)
+    and best.any(holder => supply.untold.has(holder))
     and (round.is_reserving or not @is_overtaken(best, waiter, round.survey))
+}
+
+fn Ledger.add_plan(edit self, waiter: Waiter, chosen: [Holder], survey: Survey) -> Plan {
+  proved require choice.are_distinct(chosen)
+
+  @last_plan_number += 1
+  members = chosen.map(holder => as_member(holder, survey))
+  plan = Plan { number: @last_plan_number, waiter, members }
+  @plans.push(plan)
+  plan
 }
 
 fn Ledger.age_call_offs(edit self) {
@@ -215,25 +199,4 @@ fn Plan.holders(self, survey: Survey) -> List<Holder> {
     holds: survey.held_by(member.session),
     idle_seconds: member.idle_seconds,
   })
-}
-
-// What the plans have still to free beyond their waiters' needs. It's worked out at each poll,
-// since a member may have let go already, or no longer be needed.
-fn Ledger.surplus_coming(self, line: [Waiter], survey: Survey) -> Map<Text, Int> {
-  var surplus = Map<Text, Int>()
-  for plan in @plans {
-    place = line.find_where(waiter => waiter.session == plan.waiter.session)
-    short = place.map(at => @shortfall(line, at, survey.pool.free)) else Licenses()
-    holders = plan.holders(survey)
-    leaving = if plan.committed_at is none { choice.trim(holders, short) } else { holders }
-    add_surplus(edit surplus, leaving, short)
-  }
-
-  surplus
-}
-
-fn add_surplus(edit surplus: Map<Text, Int>, holders: [Holder], short: Licenses) {
-  for kind, number in choice.holdings(holders) {
-    surplus.get_or_insert(kind, 0) += max(number - count(short, kind), 0)
-  }
 }
