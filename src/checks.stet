@@ -219,7 +219,7 @@ pub fn Ledger.confirm(
   @plans[at].members.retain(member => needed.any(holder => holder.session == member.session))
   for member in members {
     if not @plans[at].has(member.session) {
-      @called_off[member.session] = max_polls_put_off
+      @called_off[member.session] = CallOff {}
       @tell(notices.called_off(member.owner, member.session, :not_needed))
     }
   }
@@ -247,7 +247,7 @@ pub fn Ledger.call_off(edit self, number: Int, obstacle: Obstacle) {
     // Its owner has been told that it's parked, and only they may have it resumed.
     if @parkings.get(member.session)?.return_state.has_fallen_back() == true { continue }
 
-    @called_off[member.session] = max_polls_put_off
+    @called_off[member.session] = CallOff {}
     if plan.committed_at is none {
       @tell(notices.called_off(member.owner, member.session, obstacle))
     } else if @parkings.has(member.session) {  // Otherwise it's back in use, and its owner was told.

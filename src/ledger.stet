@@ -27,8 +27,8 @@ pub data Ledger {
   kept_until: Map<Text, Moment> = Map(),
   // Notices that haven't been delivered yet.
   outbox: Map<Text, Notice> = Map(),
-  // Sessions whose plan was just called off, and how many more polls a new plan may wait for each.
-  called_off: Map<Text, Int> = Map(),
+  // Sessions whose plan was just called off, so that a new plan may wait for them.
+  called_off: Map<Text, CallOff> = Map(),
   // Waiters whose plan is waiting for such a session, and how many polls in a row it has.
   put_off: Map<Text, Int> = Map(),
   // The reservations at the last poll, for `status`.

@@ -175,9 +175,22 @@ fn Ledger.add_plan(edit self, waiter: Waiter, chosen: [Holder], survey: Survey) 
   plan
 }
 
+// How many polls there have been since a session's plan was called off.
+pub data CallOff { polls: Int = 0 }
+
+// Saved ledgers have the number of polls that are left.
+pub CallOff is StandIn {
+  fn stand_in(self) -> Int { max_polls_put_off - @polls }
+
+  // A call-off that is on record counts for the next poll, even if its number is damaged.
+  fn from_stand_in(take polls_left: Int) -> CallOff? {
+    CallOff { polls: max_polls_put_off - max(polls_left, 1) }
+  }
+}
+
 fn Ledger.age_call_offs(edit self) {
-  @called_off.retain((_, polls_left) => polls_left > 1)
-  for _, edit polls_left in @called_off { polls_left -= 1 }
+  for _, edit call_off in @called_off { call_off.polls += 1 }
+  @called_off.retain((_, call_off) => call_off.polls < max_polls_put_off)
 }
 
 fn as_member(holder: Holder, survey: Survey) -> Member {

@@ -1,3 +1,4 @@
+import json
 import ./helpers { Lot, blocked, checkpoints, committed, of, park, round_of, start, survey_of }
 import ./licenses { totals }
 
@@ -171,8 +172,20 @@ test "a plan that's put off keeps its free licenses from a session that's waitin
   for plans in ["", "", "w: s1 s2"] { expect ledger.polled(survey) == plans }
 }
 
+test "a saved call-off lasts for the polls that it had left" {
+  polls_left = each(1, 2)
+  var ledger = json.decode_saved<Ledger>("\{\"called_off\": \{\"a\": {polls_left}\}\}")
+  for _ in 0..polls_left {
+    expect ledger.called_off.has("a")
+    _ = ledger.polled(blocked())
+    ledger = json.decode_saved<Ledger>(json.encode(ledger))
+  }
+
+  expect ledger.called_off.is_empty()
+}
+
 test "a damaged count of polls is dropped like one that has run out" {
-  var ledger = Ledger { called_off: Map.of_pairs([("a", Int.min_value())]) }
+  var ledger = json.decode_saved<Ledger>(`{"called_off": {"a": -9223372036854775808}}`)
   expect ledger.polled(blocked()) == "w: a b" and ledger.called_off.is_empty()
 }
 
