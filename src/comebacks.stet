@@ -82,9 +82,7 @@ spec fn Comeback.is_followed_in(self, id: Str, ledger: Ledger, round: Round) -> 
 
 fn Ledger.follow_comebacks(edit self, round: Round) {
   claim every id, was in old @parkings { @parkings.get(id) is some(same) and identical(same, was) }
-  claim every id, was in old @comebacks {
-    (old @parkings).has(id) or was.is_followed_in(id, self, round)
-  }
+  claim follows_comebacks(old self, self, round)
 
   // One that's on record again isn't wanted back, whatever it was before.
   claim every id, parking in @parkings {

@@ -37,7 +37,7 @@ spec fn Handover.is_deserted(self, round: Round) -> Bool {
 }
 
 // Each session that this plan parked is to be resumed, unless its tool can't restore it.
-spec fn is_given_back(plan: Int, parkings: Map<Text, Parking>) -> Bool {
+spec fn is_given_back(plan: Int, parkings: Parkings) -> Bool {
   every _, parking in parkings {
     if parking.plan == plan {
       parking.return_state.is_undone or parking.return_state.request is :given_up(_)
@@ -46,9 +46,7 @@ spec fn is_given_back(plan: Int, parkings: Map<Text, Parking>) -> Bool {
 }
 
 fn Ledger.follow_handovers(edit self, round: Round) {
-  claim every handover in old @handovers {
-    if handover.is_deserted(round) { is_given_back(handover.plan, @parkings) }
-  }
+  claim gives_back_deserted(old @handovers, @parkings, round)
 
   // Nothing is undone while each waiter is still waiting, or has started.
   claim (any handover in old @handovers { handover.is_deserted(round) })
@@ -61,9 +59,7 @@ fn Ledger.follow_handovers(edit self, round: Round) {
 
   earlier = replace(edit @handovers, [])
   for at, handover in earlier {
-    invariant every done in earlier[..at] {
-      if done.is_deserted(round) { is_given_back(done.plan, @parkings) }
-    }
+    invariant gives_back_deserted(earlier[..at], @parkings, round)
 
     if handover.is_over(round) { continue }
     if round.survey.is_queued(handover.waiter) {

@@ -1,6 +1,6 @@
 // All that the reclaimer remembers, and the rules for changing it. Nothing here does any I/O.
-part line, plans, supply, checks, reservations, commits, parkings, saved_parking, comebacks
-part handovers, resuming, requests, outbox, earnings
+part review, guarantees, line, plans, supply, checks, reservations, commits, parkings
+part saved_parking, comebacks, handovers, resuming, requests, outbox, earnings
 
 import json { Json }
 import ./choice { Holder }
@@ -85,184 +85,4 @@ pub fn Job.sessions(self) -> List<Text> {
     :deliver(notice) => [notice.session]
     :unreserve(_) => []
   }
-}
-
-// Brings the ledger up to date with a poll, and returns the jobs to start.
-pub fn Ledger.review(edit self, round: Round) -> List<Job> {
-  // Nobody is warned about a session unless it has been idle for long enough.
-  claim every job in result {
-    if job is :carry_out(plan) {
-      every member in plan.members { is_idle_member(member, round) }
-    }
-  }
-
-  // Nor for a session whose resume has failed, until it's asked for again.
-  claim every job in result {
-    if job is :carry_out(plan) { not needs_asking_again(plan.waiter.session, @parkings) }
-  }
-
-  // That holds from the poll that shows the failure, and no later poll lifts it.
-  claim every id, was in old @parkings {
-    has_just_failed = was.has_failed_to_resume(id, round) and is_shown_parked(id, round.survey)
-    if has_just_failed or needs_asking_again(id, old @parkings) {
-      needs_asking_again(id, @parkings) or not @parkings.has(id)
-    }
-  }
-
-  // Nor is anyone warned for a waiter who's held back, and no poll cuts that short.
-  claim every waiter, until in old @held_back_until {
-    if round.now < until {
-      @held_back_until.get(waiter) == until and every job in result {
-        if job is :carry_out(plan) { plan.waiter.session != waiter }
-      }
-    }
-  }
-
-  // With `--reserve`, just those reservations that belong to no plan are canceled.
-  claim every job in result {
-    if job is :unreserve(waiter) { round.is_reserving and not @reserved_by.has(waiter) }
-  }
-
-  claim every id, _ in round.survey.pool.reserved {
-    if round.is_reserving and not @reserved_by.has(id) and not round.late_calls.canceling.has(id) {
-      any job in result { job is :unreserve(waiter) and waiter == id }
-    }
-  }
-
-  // Sessions that were parked for a waiter who has left without starting are to be resumed.
-  claim every handover in old @handovers {
-    if handover.is_deserted(round) { is_given_back(handover.plan, @parkings) }
-  }
-
-  // Nobody's plan is put off for more than two polls in a row.
-  claim is_one_poll_later(old @put_off, @put_off)
-
-  // An objection lasts for its whole time.
-  claim every id, until in old @kept_until {
-    until <= round.now or (@kept_until.get(id) is some(later) and later >= until)
-  }
-
-  // No agreement is carried over to a new plan.
-  claim @adds_no_agreement_to(old self)
-
-  // Only the service's word makes a license count as freed.
-  claim every id, parking in @parkings { parking.agrees_with(id, round.survey) }
-
-  // A parked session's checkpoint is kept, and so is a request to resume it.
-  claim every id, was in old @parkings {
-    if @parkings.get(id) is some(parking) {
-      parking.continues(was)
-    } else {
-      was.may_leave_record(id, round)
-    }
-  }
-
-  // One that's taken to be running still has its checkpoint kept aside.
-  claim every id, was in old @parkings {
-    if not @parkings.has(id) and round.survey.sessions.has(id) {
-      is_kept_aside(id, was, round.now, @comebacks)
-    }
-  }
-
-  // That lasts until it's parked again or a much later poll agrees, or a newer plan has a
-  // checkpoint.
-  claim every id, was in old @comebacks {
-    (old @parkings).has(id) or was.is_followed_in(id, self, round)
-  }
-
-  // No poll loses the way back while the answer to a resume is awaited, whatever it shows.
-  claim every id, _ in old @parkings {
-    if round.awaited.has(id) { @parkings.has(id) }
-  }
-
-  // A session that's next for its licenses is resumed, and so is one that its reservation covers.
-  claim every id, _ in @parkings {
-    if is_next(id, @parkings, round) or @is_provided_for(id, round) {
-      any job in result { job is :resume(resume, _) and resume.session == id }
-    }
-  }
-
-  // Each try is on record, has the licenses that it needs, and uses the session's own checkpoint.
-  claim every job in result {
-    if job is :resume(resume, _) {
-      @parkings.get(resume.session) is some(parking)
-        and parking.return_state.latest_try is :unjudged
-        and parking.has_room(resume.session, round.survey)
-        and parking.checkpoint == resume.checkpoint
-    }
-  }
-
-  // A session whose try has failed goes behind all the others.
-  claim every id, was in old @parkings {
-    if was.has_failed_to_resume(id, round) and is_shown_parked(id, round.survey) {
-      @parkings.get(id) is some(parking) and every other, rival in old @parkings {
-        parking.is_behind(rival) or not @parkings.has(other)
-      }
-    }
-  }
-
-  // Hours are counted once, while the stages are still those of the poll before.
-  claim Ledger.count_hours.calls.size == 1
-  claim before Ledger.count_hours(ledger, given) {
-    identical(ledger.parkings, old @parkings) and identical(given, round)
-  }
-
-  @polled_at = round.now
-  @seen = Set.of(round.survey.sessions.keys())
-  @unreadable = Set.of(round.survey.unreadable.keys())
-  @count_hours(round)
-  @follow_comebacks(round)
-  spec on_record = @parkings
-  @follow_parkings(round)
-  spec followed = @parkings
-  prove every id, was in old @parkings {
-    if followed.get(id) is some(parking) {
-      parking.continues(was)
-    } else {
-      was.may_leave_record(id, round)
-    }
-  }
-
-  prove every id, was in old @comebacks {
-    (old @parkings).has(id) or was.is_followed_in(id, self, round)
-  }
-
-  @confirm_rejections(round)
-  @follow_handovers(round)
-  prove have_same_tries(on_record, @parkings)
-  prove every id, parking in @parkings { parking.agrees_with(id, round.survey) }
-  prove every handover in old @handovers {
-    if handover.is_deserted(round) { is_given_back(handover.plan, @parkings) }
-  }
-
-  @follow_resumes(round)
-  prove every handover in old @handovers {
-    if handover.is_deserted(round) { is_given_back(handover.plan, @parkings) }
-  }
-
-  prove every id, was in old @parkings {
-    if was.has_failed_to_resume(id, round) and is_shown_parked(id, round.survey) {
-      @parkings.get(id) is some(parking) and every other, rival in old @parkings {
-        parking.is_behind(rival) or not @parkings.has(other)
-      }
-    }
-  }
-
-  @check_plans(round)
-  prove @keeps_objections_of(old self)
-
-  @follow_reservations(round.survey)
-  @kept_until.retain((_, until) => round.now < until)
-  @held_back_until.retain((_, until) => round.now < until)
-  @drop_unlisted_notices(round.survey)
-
-  var jobs = @make_plans(round).map(plan => Job.carry_out(plan))
-  @age_call_offs()
-  resumes = @start_resumes(round)
-  prove are_alike(followed, @parkings)
-  jobs += resumes.map(resume => Job.resume(resume, @outbox.get(resume.session)))
-  jobs += @due_notices(round, resumes).map(notice => Job.deliver(notice))
-  cancels = @due_cancels(round)
-  @pending_calls.refresh(round.late_calls, cancels)
-  jobs + cancels.map(waiter => Job.unreserve(waiter))
 }

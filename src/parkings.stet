@@ -28,6 +28,8 @@ pub data Parking {
   return_state: ReturnState = ReturnState(),
 }
 
+pub type Parkings = Map<Text, Parking>  // by session
+
 // The tools say that the session is parked, and the service lists no license as held by it.
 spec fn is_confirmed_free(id: Str, survey: Survey) -> Bool {
   is_shown_parked(id, survey) and every kind: Text { listed(id, kind, survey) == 0 }
@@ -89,7 +91,7 @@ spec fn Parking.continues(self, was: Parking) -> Bool {
 }
 
 // The same sessions are on record, at the same stages, and none has lost anything.
-pub spec fn are_alike(before: Map<Text, Parking>, after: Map<Text, Parking>) -> Bool {
+pub spec fn are_alike(before: Parkings, after: Parkings) -> Bool {
   (every id, _ in after { before.has(id) }) and every id, was in before {
     after.get(id) is some(parking) and parking.stage == was.stage and parking.continues(was)
   }
@@ -113,34 +115,17 @@ fn Ledger.follow_parkings(edit self, round: Round) {
   claim @keeps_objections_of(old self)
   claim have_same_tries(old @parkings, @parkings)
   claim identical(@handovers, old @handovers)
-  claim every id, parking in @parkings { parking.agrees_with(id, round.survey) }
-
-  claim every id, was in old @parkings {
-    if @parkings.get(id) is some(parking) {
-      parking.continues(was)
-    } else {
-      was.may_leave_record(id, round)
-    }
-  }
-
-  claim every id, was in old @parkings {
-    if not @parkings.has(id) and round.survey.sessions.has(id) {
-      is_kept_aside(id, was, round.now, @comebacks)
-    }
-  }
-
+  claim stages_agree_with(@parkings, round.survey)
+  claim keeps_checkpoints(old @parkings, @parkings, round)
+  claim sets_checkpoints_aside(old @parkings, @parkings, @comebacks, round)
   claim every id, was in old @comebacks {
     (old @parkings).has(id) or is_kept_aside(id, was.parking, was.since, @comebacks)
   }
 
   earlier = copy @parkings
   for id, parking in earlier {
-    invariant every other, was in earlier {
-      if not @parkings.has(other) and round.survey.sessions.has(other) {
-        is_kept_aside(other, was, round.now, @comebacks)
-      }
-    }
-
+    invariant keeps_checkpoints(earlier, @parkings, round)
+    invariant sets_checkpoints_aside(earlier, @parkings, @comebacks, round)
     invariant every other, was in old @comebacks {
       earlier.has(other) or is_kept_aside(other, was.parking, was.since, @comebacks)
     }
@@ -151,14 +136,6 @@ fn Ledger.follow_parkings(edit self, round: Round) {
 
     invariant every other, seen in @parkings {
       _rest.has(other) or seen.agrees_with(other, round.survey)
-    }
-
-    invariant every other, was in earlier {
-      if @parkings.get(other) is some(kept) {
-        kept.continues(was)
-      } else {
-        was.may_leave_record(other, round)
-      }
     }
 
     match next_stage(id, parking, round) {

@@ -16,8 +16,6 @@ spec fn Parking.turn(self) -> Int {
   if @return_state.setback is some(setback) { setback.turn } else { 0 }
 }
 
-spec fn Parking.is_behind(self, other: Parking) -> Bool { @turn() > other.turn() }
-
 spec fn Parking.is_asked_again(self) -> Bool {
   @return_state.setback is some(setback) and setback.is_asked_again
 }
@@ -37,7 +35,7 @@ spec fn Parking.has_room(self, id: Str, survey: Survey) -> Bool {
 }
 
 // Its licenses are free, it has no job, and nobody who may be ahead of it wants any of those kinds.
-spec fn is_next(id: Str, parkings: Map<Text, Parking>, round: Round) -> Bool {
+spec fn is_next(id: Str, parkings: Parkings, round: Round) -> Bool {
   survey = round.survey
   parking = parkings.get(id) else return false
   parking.is_returning(id, survey)
@@ -63,13 +61,7 @@ spec fn Ledger.is_provided_for(self, id: Str, round: Round) -> Bool {
 }
 
 // Someone in the service's queue wants this kind, or another session whose turn is no later does.
-spec fn has_rival(
-  id: Str,
-  turn: Int,
-  kind: Str,
-  parkings: Map<Text, Parking>,
-  survey: Survey,
-) -> Bool {
+spec fn has_rival(id: Str, turn: Int, kind: Str, parkings: Parkings, survey: Survey) -> Bool {
   (any waiter in survey.pool.queue { count(waiter.needs, kind) > 0 })
     or any other, rival in parkings {
       other != id
@@ -80,7 +72,7 @@ spec fn has_rival(
 }
 
 // A resume of this session has failed or been given up, and nobody has asked for it since.
-spec fn needs_asking_again(id: Str, parkings: Map<Text, Parking>) -> Bool {
+spec fn needs_asking_again(id: Str, parkings: Parkings) -> Bool {
   parkings.get(id) is some(parking)
     and (parking.is_given_up() or (parking.turn() > 0 and not parking.is_asked_again()))
 }
@@ -88,7 +80,7 @@ spec fn needs_asking_again(id: Str, parkings: Map<Text, Parking>) -> Bool {
 // The same, but it also counts a failure that no poll has recorded yet.
 spec fn has_failed_since_asked(
   id: Str,
-  parkings: Map<Text, Parking>,
+  parkings: Parkings,
   survey: Survey,
   awaited: Set<Text>,
 ) -> Bool {
@@ -203,12 +195,7 @@ fn Ledger.start_resumes(edit self, round: Round) -> List<Resume> {
     }
   }
 
-  claim every resume in result {
-    @parkings.get(resume.session) is some(parking)
-      and parking.return_state.latest_try is :unjudged
-      and parking.has_room(resume.session, round.survey)
-      and parking.checkpoint == resume.checkpoint
-  }
+  claim every resume in result { is_proper_try(resume, @parkings, round.survey) }
 
   due = @due_resumes(round)
   for at, resume in due {
@@ -236,14 +223,15 @@ fn Ledger.start_resumes(edit self, round: Round) -> List<Resume> {
 }
 
 // No try has been started, ended, forgotten or asked for again.
-spec fn have_same_tries(before: Map<Text, Parking>, after: Map<Text, Parking>) -> Bool {
+spec fn Parking.has_same_tries_as(self, was: Parking) -> Bool {
+  @return_state.setback == was.return_state.setback
+    and (@return_state.latest_try is :unjudged) == (was.return_state.latest_try is :unjudged)
+    and @is_given_up() == was.is_given_up()
+}
+
+spec fn have_same_tries(before: Parkings, after: Parkings) -> Bool {
   every id, parking in after {
-    before.get(id) is some(was)
-      and parking.turn() == was.turn()
-      and (parking.return_state.latest_try is :unjudged)
-        == (was.return_state.latest_try is :unjudged)
-      and parking.is_asked_again() == was.is_asked_again()
-      and parking.is_given_up() == was.is_given_up()
+    before.get(id) is some(was) and parking.has_same_tries_as(was)
   }
 }
 
@@ -267,8 +255,7 @@ fn Ledger.follow_resumes(edit self, round: Round) {
   claim every id, was in old @parkings {
     @parkings.get(id) is some(parking)
       and if was.has_failed_to_resume(id, round) {
-        not parking.is_asked_again()
-          and every _, other in old @parkings { parking.turn() > other.turn() }
+        not parking.is_asked_again() and is_sent_back(id, old @parkings, @parkings)
       } else {
         identical(parking, was)
       }
@@ -286,7 +273,7 @@ fn Ledger.follow_resumes(edit self, round: Round) {
       @parkings.get(done) is some(now)
         and now.turn() >= was.turn()
         and if not _rest.has(done) and was.has_failed_to_resume(done, round) {
-          not now.is_asked_again() and every _, other in earlier { now.turn() > other.turn() }
+          not now.is_asked_again() and is_sent_back(done, earlier, @parkings)
         } else {
           identical(now, was)
         }
