@@ -21,6 +21,19 @@ spec fn Ledger.has_objection(self, session: Str, now: Moment) -> Bool {
   any id, until in @kept_until { id == session and until > now }
 }
 
+// Nothing about this member stops its plan. It may be unreadable, since it's then let off.
+spec fn Ledger.is_no_obstacle(self, member: Member, survey: Survey, now: Moment) -> Bool {
+  (is_untouched(member, survey) or survey.unreadable.has(member.session))
+    and not @has_objection(member.session, now)
+}
+
+// That's so of each of the plan's members, and each is as it was when its owner was warned.
+spec fn Ledger.may_go_on(self, plan: Plan, warned: Plan, survey: Survey, now: Moment) -> Bool {
+  every member in plan.members {
+    warned.members.has(member) and @is_no_obstacle(member, survey, now)
+  }
+}
+
 pub spec fn Ledger.keeps_objections_of(self, earlier: Ledger) -> Bool {
   every id, until in earlier.kept_until { @kept_until.get(id) is some(later) and later >= until }
 }
@@ -83,10 +96,7 @@ fn check_untouched(member: Member, survey: Survey) {
 // without one whose entry can't be read.
 fn Ledger.still_needed(self, plan: Plan, survey: Survey, now: Moment) -> List<Holder> {
   claim if succeeds {
-    every member in plan.members {
-      (is_untouched(member, survey) or survey.unreadable.has(member.session))
-        and not @has_objection(member.session, now)
-    }
+    every member in plan.members { @is_no_obstacle(member, survey, now) }
   }
 
   claim if succeeds {
@@ -161,11 +171,7 @@ pub fn Ledger.confirm(
     any plan in old @plans {
       plan.number == warned.number
         and (every holder in result { plan.has(holder.session) })
-        and every member in plan.members {
-          warned.members.has(member)
-            and (is_untouched(member, survey) or survey.unreadable.has(member.session))
-            and not (old self).has_objection(member.session, now)
-        }
+        and (old self).may_go_on(plan, warned, survey, now)
     }
   }
 

@@ -30,11 +30,7 @@ pub fn Ledger.commit(
     any plan in old @plans {
       plan.number == warned.number
         and (every release in result { plan.has(release.session) })
-        and every member in plan.members {
-          warned.members.has(member)
-            and (is_untouched(member, survey) or survey.unreadable.has(member.session))
-            and not (old self).has_objection(member.session, now)
-        }
+        and (old self).may_go_on(plan, warned, survey, now)
     }
   }
 
