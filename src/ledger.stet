@@ -16,7 +16,7 @@ pub data Ledger {
   polled_at: Moment? = none,
   last_plan_number: Int = 0,
   plans: List<Plan> = [],
-  parkings: Map<Text, Parking> = Map(),
+  parkings: Parkings = Map(),
   comebacks: Map<Text, Comeback> = Map(),
   handovers: List<Handover> = [],
   // The sessions at the last poll, so that an objection with a typo isn't taken as done.

@@ -295,7 +295,7 @@ fn Ledger.follow_resumes(edit self, round: Round) {
     last_turn = @parkings.filter_map((_, other) => other.return_state.setback?.turn).max()
     @parkings[id].return_state.fail_try(if last_turn is some(last) { last + 1 } else { 1 })
     @reserved_by.swap_remove(id)
-    if not parking.return_state.has_failed_since_asked() {
+    if not parking.return_state.is_stalled_by_failure() {
       @tell(notices.try_failed(parking.owner, id, parking.checkpoint))
     }
   }

@@ -56,12 +56,12 @@ pub fn ReturnState.is_given_up(self) -> Bool { @request is :given_up(_) }
 
 pub fn ReturnState.has_fallen_back(self) -> Bool { @request is :given_up(:fell_back) }
 
-pub fn ReturnState.has_failed_since_asked(self) -> Bool {
+pub fn ReturnState.is_stalled_by_failure(self) -> Bool {
   @setback is some(setback) and not setback.is_asked_again
 }
 
 // Nobody is parked for a stalled session.
-pub fn ReturnState.is_stalled(self) -> Bool { @is_given_up() or @has_failed_since_asked() }
+pub fn ReturnState.is_stalled(self) -> Bool { @is_given_up() or @is_stalled_by_failure() }
 
 // ## Changes
 
