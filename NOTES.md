@@ -40,7 +40,8 @@ These are the rules that a user would notice, and that neither SPEC.md nor READM
   a share only if that's all that it's short of.
 - After a call-off, any waiter's plan that would be better with one of the old members is put off for
   up to two good polls, while that owner is told. Meanwhile those behind can't take the sessions or
-  free licenses that it would otherwise use. A warning or a save that's still under way isn't waited for.
+  free licenses that it would otherwise use, though someone ahead who gets a plan can. A warning or a save
+  that's still under way isn't waited for.
 
 ### Calling plans off
 - One session's use, objection, undelivered warning or failed save calls off its whole plan.

@@ -226,9 +226,62 @@ test "if no owner can be reached, everyone has the same plan two polls later as 
   var hasty = Ledger { ..ledger, called_off: Map() }
   _ = hasty.polled(survey)
   for _ in 0..3 { _ = ledger.polled(survey) }
-  for plan in hasty.plans {
-    expect ledger.plans.any(same => same.waiter == plan.waiter and same.members == plan.members)
+
+  // The exception is in the next two tests. Someone ahead, who had no plan at first, may get one
+  // meanwhile, and take the sessions or the free licenses.
+  var latecomers = List<Plan>()
+  for waiter in survey.pool.queue {
+    plan = ledger.plans.first_where(it => it.waiter == waiter)
+    first = hasty.plans.first_where(it => it.waiter == waiter) else {
+      if plan is some(late) { latecomers.push(late) }
+      continue
+    }
+
+    if plan?.members == first.members { continue }
+    expect latecomers.any(late => are_rivals(late, first, survey.pool.free))
+    break
   }
+}
+
+fn are_rivals(one: Plan, other: Plan, free: Licenses) -> Bool {
+  one.members.any(member => other.has(member.session))
+    or free.any((kind, _) => one.waiter.needs.has(kind) and other.waiter.needs.has(kind))
+}
+
+test "a plan doesn't keep a free license from someone ahead who gets a plan later" {
+  survey = survey_of(
+    big_and_small + [("eve", "wave"), ("fay", "wave"), ("a", "sim sim"), ("b", "sim wave")],
+    [("v", "sim sim wave"), ("w", "sim"), ("x", "sim wave lint"), ("y", "sim"), ("z", "sim lint")],
+    free: "sim lint",
+  )
+
+  var ledger = after_call_off(survey)
+  for plans in ["y: s1, z: s2", "", "v: big eve, x: a fay"] {
+    expect ledger.polled(survey) == plans
+  }
+
+  expect ledger.outbox["s2"] == notices.called_off("s2-owner", "s2", :not_enough)
+}
+
+test "a plan that's put off doesn't keep its sessions from someone ahead" {
+  idle = [("a", "sim wave"), ("b", "sim wave"), ("c", "sim sim wave"), ("d", "sim wave lint")]
+  survey = survey_of(
+    big_and_small + [("eve", "wave"), ("fay", "wave")] + idle,
+    [
+      ("v", "sim sim wave"),
+      ("w", "sim wave"),
+      ("x", "sim sim wave"),
+      ("y", "sim wave"),
+      ("z", "sim wave lint"),
+    ],
+    free: "sim lint",
+  )
+
+  // z's plan, of big and eve, is put off. x waits for c's spare sim, with which d would do.
+  var ledger = after_call_off(survey)
+  expect ledger.polled(survey) == "v: b, w: c, y: d"
+  expect ledger.polled(survey) == "x: big eve"
+  expect ledger.polled(survey) == "z: fay s1"
 }
 
 // ## Waiting for a surplus
