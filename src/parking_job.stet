@@ -185,6 +185,8 @@ fn Watcher.save(self, session: Str) -> Text {
 
 // Returns what the service has promised.
 fn Watcher.reserve(self, plan: Plan, survey: Survey) -> Reserve {
+  claim if succeeds { result.session == plan.waiter.session }
+
   waiter = plan.waiter.session
   reserve = late_calls.begin_reserve(@store, waiter, @options.poll / 2, (edit ledger) => {
     ledger.begin_reserving(plan, survey, @options.patience)
